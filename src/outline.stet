@@ -1,0 +1,87 @@
+// A slab's convex outline, and the support along each of its edges.
+import ./geometry { Plane, Point, point }
+
+pub const microns_per_meter = 1e6
+
+// Within 10 km of the origin, a float still resolves a millionth of a micron.
+pub type Microns = Int where -10_000_000_000 <= it <= 10_000_000_000
+
+// A position that the engineer gave. It's in whole microns, so that questions such as "is this on
+// the edge?" have exact answers.
+pub data Spot { x: Microns, y: Microns }
+
+pub fn Spot.point(self) -> Point {
+  point(F64(@x) / microns_per_meter, F64(@y) / microns_per_meter)
+}
+
+// Positive if `at` is to the left of the line from `from` to `to`, and zero if it's on that line.
+fn leftness(from: Spot, to: Spot, at: Spot) -> i128 {
+  i128(to.x - from.x) * i128(at.y - from.y) - i128(to.y - from.y) * i128(at.x - from.x)
+}
+
+pub type Support = free | simple | fixed
+
+// `support` is that of the edge from this corner to the next.
+pub data Corner { at: Spot, support: Support }
+
+// The slab lies to the left of each of its edges.
+pub data Edge { from: Spot, to: Spot, support: Support }
+
+pub fn Edge.is_supported(self) -> Bool { @support != :free }
+
+pub fn Edge.is_in_line_with(self, other: Edge) -> Bool {
+  leftness(@from, @to, other.from) == 0 and leftness(@from, @to, other.to) == 0
+}
+
+// The plane whose drop is the distance inward from this edge.
+pub fn Edge.inward(self) -> Plane {
+  along = point(F64(@to.x - @from.x), F64(@to.y - @from.y))
+  Plane.through(@from.point(), 0.0, along.perpendicular() * (1.0 / along.length()))
+}
+
+// `corner` is a position in the list that was given.
+pub type OutlineError = too_few_corners | no_area | repeated(corner: Int) | not_convex(corner: Int)
+
+// The edges run counterclockwise.
+pub type Outline { pub readonly edges: List<Edge> }
+
+// The corners may run either way around, and may lie along a side, where its support changes.
+pub fn Outline.new(corners: [Corner]) -> Outline {
+  if corners.size < 3 { fail OutlineError.too_few_corners }
+
+  var edges = List<Edge>()
+  for i, corner in corners {
+    if corners[..i].any(earlier => earlier.at == corner.at) { fail OutlineError.repeated(i) }
+    to = corners[(i + 1) % corners.size].at
+    edges.push(Edge { from: corner.at, to, support: corner.support })
+  }
+
+  if edges.all(edge => edge.is_in_line_with(edges[0])) { fail OutlineError.no_area }
+
+  is_clockwise = edges.sum(edge => leftness(edge.from, edge.to, corners[0].at)) < 0
+  if is_clockwise {
+    edges = edges.map(edge => Edge { ..edge, from: edge.to, to: edge.from })
+  }
+
+  // A dent is looked for first, so that the corner that's blamed is the one at fault.
+  for i, edge in edges {
+    if edge.excludes(corners[(i + 2) % corners.size].at) {
+      fail OutlineError.not_convex((i + 1) % corners.size)
+    }
+  }
+
+  // A star turns the same way at every corner, and is only caught here.
+  for i, edge in edges {
+    if corners.any(corner => edge.excludes(corner.at)) { fail OutlineError.not_convex(i) }
+  }
+
+  if is_clockwise { edges.reverse() }
+  Outline { edges }
+}
+
+fn Edge.excludes(self, at: Spot) -> Bool { leftness(@from, @to, at) < 0 }
+
+// A spot on an edge counts as contained.
+pub fn Outline.contains(self, at: Spot) -> Bool { not @edges.any(edge => edge.excludes(at)) }
+
+pub fn Outline.corners(self) -> List<Point> { @edges.map(edge => edge.from.point()) }
