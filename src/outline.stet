@@ -85,3 +85,28 @@ fn Edge.excludes(self, at: Spot) -> Bool { leftness(@from, @to, at) < 0 }
 pub fn Outline.contains(self, at: Spot) -> Bool { not @edges.any(edge => edge.excludes(at)) }
 
 pub fn Outline.corners(self) -> List<Point> { @edges.map(edge => edge.from.point()) }
+
+// Puts the spots of any one straight line in order.
+fn Spot.rank(self) -> (Int, Int) { (@x, @y) }
+
+fn ranks_of(a: Spot, b: Spot) -> ((Int, Int), (Int, Int)) {
+  (min(a.rank(), b.rank()), max(a.rank(), b.rank()))
+}
+
+// Whether supports lie under all of a stretch of the slab, which may be a single spot.
+pub fn Outline.supports(self, from: Spot, to: Spot) -> Bool {
+  (first, last) = ranks_of(from, to)
+  var touches_support = false
+  for edge in @edges {
+    if leftness(edge.from, edge.to, from) != 0 or leftness(edge.from, edge.to, to) != 0 { continue }
+
+    (start, end) = ranks_of(edge.from, edge.to)
+    if edge.is_supported() {
+      if start <= last and first <= end { touches_support = true }
+    } else if start < last and first < end {
+      return false
+    }
+  }
+
+  touches_support
+}

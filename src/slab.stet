@@ -1,0 +1,37 @@
+// A slab, with its steel and its loads. Forces are in kN.
+import ./geometry { Rectangle, area_of }
+import ./outline { Outline, Spot }
+
+// The moments that the bars along x and those along y resist, in kNm per meter of width.
+pub data Strength { x: F64, y: F64 }
+
+pub data Steel { bottom: Strength, top: Strength }
+
+// Every load acts downward.
+pub type Load =
+  | uniform(pressure: F64)
+  | point(force: F64, at: Spot)
+  | line(per_meter: F64, from: Spot, to: Spot)
+  | patch(pressure: F64, area: Rectangle)
+
+pub data Slab { outline: Outline, steel: Steel, loads: List<Load> }
+
+pub fn Load.force(self, outline: Outline) -> F64 {
+  match self {
+    :uniform(pressure) => pressure * area_of(outline.corners()).total
+    :point(force, _) => force
+    :line(per_meter, from, to) => per_meter * (to.point() - from.point()).length()
+    :patch(pressure, area) => pressure * area_of(area.corners()).total
+  }
+}
+
+// A load that stands wholly on supports goes straight into them.
+pub fn Load.bends(self, outline: Outline) -> Bool {
+  match self {
+    :uniform(_) | :patch(_, _) => true
+    :point(_, at) => not outline.supports(at, at)
+    :line(_, from, to) => not outline.supports(from, to)
+  }
+}
+
+pub fn Slab.total_load(self) -> F64 { @loads.sum(load => load.force(@outline)) }

@@ -1,0 +1,160 @@
+// Reads the text in which an engineer describes a slab. README.md has the format.
+import ./geometry { Rectangle }
+import ./outline { Corner, Microns, Outline, Spot, Support, microns_per_meter }
+import ./slab { Load, Slab, Steel, Strength }
+
+// These keep every product of a load, a strength and some lengths well inside a float's range.
+const least_amount = 1e-6
+const greatest_amount = 1e9
+
+// `line` is none if the fault is in the file as a whole.
+pub data Mistake { line: Int?, message: Text }
+
+data BadLine { message: Text }
+
+table Keyword | form: Str {
+  corner      | "corner X Y SUPPORT"
+  bottom      | "bottom MX MY"
+  top         | "top MX MY"
+  uniform     | "uniform Q"
+  point       | "point P at X Y"
+  line        | "line W from X Y to X Y"
+  patch       | "patch Q from X Y to X Y"
+}
+
+type Statement = corner(Corner) | bottom(Strength) | top(Strength) | load(Load, reach: List<Spot>)
+
+fn number(word: Str) -> F64 {
+  if word.to_float() is some(value) and value.is_finite() { return value }
+  fail BadLine { message: "expected a number, but found \"{word}\"" }
+}
+
+fn coordinate(word: Str) -> Microns {
+  if (number(word) * microns_per_meter).round().to_int() is some(whole)
+      and Microns.of(whole) is some(microns) {
+    return microns
+  }
+
+  fail BadLine { message: "a coordinate must be from -10000 to 10000 m" }
+}
+
+fn spot(x: Str, y: Str) -> Spot { Spot { x: coordinate(x), y: coordinate(y) } }
+
+fn load_size(word: Str) -> F64 {
+  size = number(word)
+  if least_amount <= size <= greatest_amount { return size }
+  fail BadLine { message: "a load acts downward, and must be from 1e-6 to 1e9" }
+}
+
+fn moment(word: Str) -> F64 {
+  size = number(word)
+  if size == 0.0 or least_amount <= size <= greatest_amount { return size }
+  fail BadLine { message: "a bending strength must be 0, or from 1e-6 to 1e9" }
+}
+
+fn corner(at: Spot, support_name: Str) -> Statement {
+  support = Support.from_name(support_name)
+    else fail BadLine { message: "a support is free, simple or fixed, and not \"{support_name}\"" }
+
+  :corner(Corner { at, support })
+}
+
+fn line_load(per_meter: F64, from: Spot, to: Spot) -> Statement {
+  if from == to { fail BadLine { message: "this line load has no length" } }
+  :load(:line(per_meter, from, to), [from, to])
+}
+
+fn patch_load(pressure: F64, from: Spot, to: Spot) -> Statement {
+  if from.x == to.x or from.y == to.y { fail BadLine { message: "this patch has no area" } }
+  area = Rectangle.around([from.point(), to.point()])
+  :load(:patch(pressure, area), [from, to, Spot { ..from, x: to.x }, Spot { ..from, y: to.y }])
+}
+
+fn statement(words: [Str]) -> Statement {
+  keyword = Keyword.from_name(words[0]) else {
+    known = Keyword.all.map(each => each.name).join(", ")
+    fail BadLine { message: "\"{words[0]}\" isn't one of: {known}" }
+  }
+
+  match (keyword, words[1..]) {
+    (:corner, [x, y, support]) => corner(spot(x, y), support)
+    (:bottom, [x, y]) => :bottom(Strength { x: moment(x), y: moment(y) })
+    (:top, [x, y]) => :top(Strength { x: moment(x), y: moment(y) })
+    (:uniform, [size]) => :load(:uniform(load_size(size)), [])
+    (:point, [size, "at", x, y]) => :load(:point(load_size(size), spot(x, y)), [spot(x, y)])
+    (:line, [size, "from", x1, y1, "to", x2, y2]) => {
+      line_load(load_size(size), spot(x1, y1), spot(x2, y2))
+    }
+    (:patch, [size, "from", x1, y1, "to", x2, y2]) => {
+      patch_load(load_size(size), spot(x1, y1), spot(x2, y2))
+    }
+    else => fail BadLine { message: "expected \"{keyword.form}\"" }
+  }
+}
+
+// Here and below, each thing that was read is paired with the number of its line.
+fn statements(text: Str) -> List<(Int, Statement)> {
+  var found = List<(Int, Statement)>()
+  for index, line in text.trim_prefix("\u{FEFF}").lines() {
+    words = line.cut('#').0.words().list()
+    if words.is_empty() { continue }
+
+    parsed = statement(words) catch e { fail Mistake { line: index + 1, message: e.message } }
+    found.push((index + 1, parsed))
+  }
+
+  found
+}
+
+fn outline_of(corners: [(Int, Corner)]) -> Outline {
+  Outline(corners.map(numbered => numbered.1)) catch e {
+    fail match e {
+      :too_few_corners => Mistake { line: none, message: "a slab needs at least three corners" }
+      :no_area => Mistake { line: none, message: "the corners all lie on one line" }
+      :repeated(i) => Mistake { line: corners[i].0, message: "this corner was already given" }
+      :not_convex(i) => Mistake { line: corners[i].0, message: "the outline isn't convex here" }
+    }
+  }
+}
+
+fn only_strength(keyword: Keyword, given: [(Int, Strength)]) -> Strength {
+  match given {
+    [] => fail Mistake { line: none, message: "a line \"{keyword.form}\" is missing" }
+    [(_, strength)] => strength
+    else => fail Mistake { line: given[1].0, message: "\"{keyword.name}\" was already given" }
+  }
+}
+
+pub fn parse(text: Str) -> Slab {
+  var corners = List<(Int, Corner)>(), reached = List<(Int, Spot)>(), loads = List<Load>()
+  var bottoms = List<(Int, Strength)>(), tops = List<(Int, Strength)>()
+  for (line, parsed) in statements(text) {
+    match parsed {
+      :corner(given) => corners.push((line, given))
+      :bottom(strength) => bottoms.push((line, strength))
+      :top(strength) => tops.push((line, strength))
+      :load(load, reach) => {
+        loads.push(load)
+        for at in reach { reached.push((line, at)) }
+      }
+    }
+  }
+
+  outline = outline_of(corners)
+  steel = Steel { bottom: only_strength(:bottom, bottoms), top: only_strength(:top, tops) }
+  for (line, at) in reached {
+    if not outline.contains(at) {
+      fail Mistake { line, message: "this load reaches off the slab" }
+    }
+  }
+
+  if not outline.edges.any(edge => edge.is_supported()) {
+    fail Mistake { line: none, message: "every edge is free, so nothing holds the slab up" }
+  }
+
+  if not loads.any(load => load.bends(outline)) {
+    fail Mistake { line: none, message: "a slab needs a load that isn't standing on a support" }
+  }
+
+  Slab { outline, steel, loads }
+}
