@@ -1,0 +1,76 @@
+import ./geometry { area_of, point }
+import ./outline { Spot }
+import ./samples { all_simple, rectangle, slab_of, unit_steel_and_load }
+
+fn square() -> Outline { rectangle(4.0, 4.0, all_simple, unit_steel_and_load).outline }
+
+// With so few choices, planes often coincide, or meet at a corner or along an edge.
+type Small = Int where -2 <= it <= 2
+type Offset = Int where -4 <= it <= 8
+type Coefficients = List<(Small, Small, Offset)> where 1 <= it.size <= 8
+
+test "every point is in one piece, whose plane drops least there" (coefficients: Coefficients) {
+  outline = slab_of(
+    "corner 0 0 simple; corner 2 0 free; corner 4 0 free; corner 4 2 free; corner 2 4 free;"
+      + "corner 0 4 free; {unit_steel_and_load}"
+  ).outline
+  planes = coefficients.map(((x, y, offset)) => geometry.Plane {
+    slope: point(F64(x), F64(y)),
+    offset: F64(offset),
+  })
+
+  tiling = Tiling(outline, planes.map(plane => Plane.near(plane)))
+  shapes = tiling.pieces.map(piece => piece.corners.map(corner => corner.rounded()))
+  expect shapes.sum(shape => area_of(shape).total).is_near(14.0, 1e-9)
+
+  for step in 0..64 {
+    at = point(F64(step % 8) / 2.0 + 0.12345, F64(step / 8) / 2.0 + 0.31416)
+    expect shapes.count(shape => surrounds(shape, at)) == if at.x + at.y < 6.0 { 1 } else { 0 }
+    found = shapes.find_where(shape => surrounds(shape, at)) else continue
+    drops = planes.map(plane => plane.drop_at(at))
+    expect match tiling.pieces[found].panel {
+      :still => drops.any(drop => drop <= 0.0)
+      :moving(i) => drops.all(drop => drop >= drops[i] > 0.0)
+    }
+  }
+}
+
+fn surrounds(shape: [geometry.Point], at: geometry.Point) -> Bool {
+  for i, from in shape {
+    if (shape[(i + 1) % shape.size] - from).cross(at - from) < 0.0 { return false }
+  }
+
+  true
+}
+
+fn piece(plane: Int, corners: [(Int, Int)]) -> Piece {
+  points = corners.map(((x, y)) => Point.at(Spot { x: x * 1_000_000, y: y * 1_000_000 }))
+  Piece { panel: :moving(plane), corners: points }
+}
+
+test "the check finds the two panels of a hinge, and rejects gaps and overlaps" {
+  lower = piece(0, [(0, 0), (4, 0), (4, 4)])
+  upper = piece(1, [(0, 0), (4, 4), (0, 4)])
+  seams = checked_seams(square(), [lower, upper]) else panic("two halves cover the square")
+  expect seams.map(seam => (seam.panel, seam.beyond)) == [
+    (:moving(0), :panel(:moving(1))),
+    (:moving(0), :edge(0)),
+    (:moving(0), :edge(1)),
+    (:moving(1), :edge(2)),
+    (:moving(1), :edge(3)),
+  ]
+
+  island = piece(2, [(2, 1), (3, 1), (3, 2)])
+  island_face_down = piece(3, [(3, 2), (3, 1), (2, 1)])
+  overhang = piece(1, [(0, 0), (4, 4), (2, 5), (0, 4)])
+  (west, north) = (piece(1, [(0, 0), (2, 2), (0, 4)]), piece(2, [(2, 2), (4, 4), (0, 4)]))
+  expect checked_seams(square(), []) is none
+  expect checked_seams(square(), [lower]) is none
+  expect checked_seams(square(), [lower, upper, upper]) is none
+  expect checked_seams(square(), [lower, upper, island]) is none
+  expect checked_seams(square(), [lower, upper, island, island_face_down]) is none
+  expect checked_seams(square(), [lower, overhang]) is none
+
+  // These cover the square, but the diagonal would border three panels.
+  expect checked_seams(square(), [lower, west, north]) is none
+}
