@@ -1,0 +1,100 @@
+// The two sides of the work equation: what the loads do, and what the steel absorbs.
+import ./geometry { Plane, Point, Rectangle, Resultant, area_of, clip, point }
+import ./slab { Load, Strength }
+
+// A panel that moves. Its corners run counterclockwise.
+pub data Facet { plane: Plane, corners: List<Point> }
+
+pub fn Facet.deepest_corner(self) -> Point {
+  @corners.max_by(corner => @plane.drop_at(corner)) else panic("a facet has no corners")
+}
+
+pub fn Facet.greatest_drop(self) -> F64 { @plane.drop_at(@deepest_corner()) }
+
+pub fn greatest_drop(facets: [Facet]) -> F64 {
+  var greatest = 0.0
+  for facet in facets { greatest = max(greatest, facet.greatest_drop()) }
+  greatest
+}
+
+// The work absorbed by the bars along x, and by those along y.
+pub data BarWork { x: F64, y: F64 }
+
+pub fn BarWork.total(self) -> F64 { @x + @y }
+
+// Johansen's criterion: each set of bars yields across the hinge's projected length, through the
+// change of slope along those bars. `span` is from one end of the hinge to the other, and `kink` is
+// the difference between its two panels' slopes.
+pub fn absorbed(strength: Strength, span: Point, kink: Point) -> BarWork {
+  BarWork { x: strength.x * (kink.x * span.y).abs(), y: strength.y * (kink.y * span.x).abs() }
+}
+
+// The resultant of all the loads on each facet. What stands on a hinge goes to just one of them.
+pub fn loads_on(facets: [Facet], loads: [Load]) -> List<Resultant> {
+  var carried = List.filled(facets.size, Resultant.zero())
+  for load in loads {
+    match load {
+      :uniform(pressure) => for i, facet in facets {
+        carried[i] = carried[i].plus(area_of(facet.corners).times(pressure))
+      }
+      :patch(pressure, area) => for i, facet in facets {
+        carried[i] = carried[i].plus(area_within(facet.corners, area).times(pressure))
+      }
+      :line(per_meter, from, to) => for i in 0..facets.size {
+        carried[i] =
+          carried[i].plus(length_on(facets, i, from.point(), to.point()).times(per_meter))
+      }
+      :point(force, at) => if facet_under(facets, at.point()) is some(i) {
+        carried[i] = carried[i].plus(Resultant.at(at.point(), force))
+      }
+    }
+  }
+
+  carried
+}
+
+pub fn done_by(carried: [Resultant], facets: [Facet]) -> F64 {
+  var work = 0.0
+  for i, facet in facets { work += carried[i].work_on(facet.plane) }
+  work
+}
+
+// Returns none where the slab stays still.
+pub fn facet_under(facets: [Facet], at: Point) -> Int? {
+  lowest = try facets.find_min_by(facet => facet.plane.drop_at(at))
+  if facets[lowest].plane.drop_at(at) > 0.0 { lowest } else { none }
+}
+
+fn area_within(corners: [Point], area: Rectangle) -> Resultant {
+  var inside = clip(corners, Plane.through(area.low, 0.0, point(1.0, 0.0)))
+  inside = clip(inside, Plane.through(area.low, 0.0, point(0.0, 1.0)))
+  inside = clip(inside, Plane.through(area.high, 0.0, point(-1.0, 0.0)))
+  area_of(clip(inside, Plane.through(area.high, 0.0, point(0.0, -1.0))))
+}
+
+// The length of the part of a line that is on one facet.
+fn length_on(facets: [Facet], index: Int, from: Point, to: Point) -> Resultant {
+  (first, last) = (facets[index].plane.drop_at(from), facets[index].plane.drop_at(to))
+  var part = Interval { start: 0.0, end: 1.0 }.where_positive(first, last)
+  for i, other in facets {
+    (gap_first, gap_last) = (other.plane.drop_at(from) - first, other.plane.drop_at(to) - last)
+    wins_tie = gap_first == 0.0 and gap_last == 0.0 and index <= i
+    if not wins_tie { part = part.where_positive(gap_first, gap_last) }
+    if part.start >= part.end { return Resultant.zero() }
+  }
+
+  middle = from.mix(to, (part.start + part.end) / 2.0)
+  Resultant.at(middle, (to - from).length() * (part.end - part.start))
+}
+
+data Interval { start: F64, end: F64 }
+
+// Keeps the part where a value that runs straight from `first` at 0 to `last` at 1 is positive.
+fn Interval.where_positive(self, first: F64, last: F64) -> Interval {
+  match (first > 0.0, last > 0.0) {
+    (true, true) => self
+    (true, false) => Interval { ..self, end: min(@end, first / (first - last)) }
+    (false, true) => Interval { ..self, start: max(@start, first / (first - last)) }
+    (false, false) => Interval { ..self, end: @start }
+  }
+}
