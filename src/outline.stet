@@ -110,3 +110,25 @@ pub fn Outline.supports(self, from: Spot, to: Spot) -> Bool {
 
   touches_support
 }
+
+// The supported edges, with those that continue one another in a straight line joined into one.
+pub fn Outline.walls(self) -> List<Edge> {
+  var walls = List<Edge>()
+  for edge in @edges {
+    if not edge.is_supported() { continue }
+    if walls.last() is some(last) and edge.continues(last) {
+      walls[walls.size - 1].to = edge.to
+    } else {
+      walls.push(edge)
+    }
+  }
+
+  if walls.last() is some(last) and walls[0].continues(last) {
+    walls[0].from = last.from
+    _ = walls.pop()
+  }
+
+  walls
+}
+
+fn Edge.continues(self, before: Edge) -> Bool { before.to == @from and @is_in_line_with(before) }

@@ -1,0 +1,86 @@
+// A way for the slab to collapse, and the load at which it would.
+import ./border { Border, Course, Kind }
+import ./exact
+import ./sketch { Sketch }
+import ./slab { Slab }
+import ./tiling { Seam, Tiling }
+import ./work { Facet }
+
+// The deepest point drops by 1 m, and so work is in kNm.
+pub type Pattern {
+  pub readonly sketch: Sketch,
+  pub readonly facets: List<Facet>,
+  pub readonly borders: List<Border>,
+  pub readonly load_work: F64,
+
+  // All the loads are multiplied by this at collapse.
+  pub readonly load_factor: F64,
+}
+  claim @load_factor >= 0.0
+
+// Returns none if no load moves, since nothing would then drive the collapse.
+pub fn Pattern.from_sketch(slab: Slab, sketch: Sketch) -> Pattern? {
+  planes = sketch.map(tilt => tilt.exact_plane())
+  tiling = Tiling(slab.outline, planes)
+  if tiling.seams.any(seam => leaves_support(seam, slab, planes)) {
+    panic("a pattern drops through a support")
+  }
+
+  facets_by_plane = unit_facets(tiling, planes)
+  facets = facets_by_plane.values()
+  load_work = work.done_by(work.loads_on(facets, slab.loads), facets)
+  if load_work <= 0.0 { return none }
+
+  borders = tiling.seams.filter_map(seam => border_along(seam, slab, facets_by_plane))
+  load_factor = total_work(borders) / load_work
+  if not (load_factor >= 0.0) { panic("a collapse load isn't a number") }
+  Pattern { sketch, facets, borders, load_work, load_factor }
+}
+
+fn total_work(borders: [Border]) -> F64 { borders.sum(border => border.work.total()) }
+
+pub fn Pattern.absorbed_work(self) -> F64 { total_work(@borders) }
+
+// The one that absorbs most comes first.
+pub fn Pattern.hinges(self) -> List<Border> {
+  @borders.filter(border => border.is_hinge()).sorted_by(border => -border.work.total())
+}
+
+fn leaves_support(seam: Seam, slab: Slab, planes: [exact.Plane]) -> Bool {
+  (:moving(plane), :edge(edge)) = (seam.panel, seam.beyond) else return false
+  slab.outline.edges[edge].is_supported()
+    and (planes[plane].sign_at(seam.from) != 0 or planes[plane].sign_at(seam.to) != 0)
+}
+
+// The moving panels, scaled so that the greatest drop is 1, by the positions of their planes.
+fn unit_facets(tiling: Tiling, planes: [exact.Plane]) -> Map<Int, Facet> {
+  var facets = Map<Int, Facet>()
+  for piece in tiling.pieces {
+    :moving(i) = piece.panel else continue
+    corners = piece.corners.map(corner => corner.rounded())
+    facets[i] = Facet { plane: planes[i].rounded(), corners }
+  }
+
+  scale = 1.0 / work.greatest_drop(facets.values())
+  for _, edit facet in facets { facet.plane = facet.plane.times(scale) }
+  facets
+}
+
+// Returns none for a seam that no moving panel touches.
+fn border_along(seam: Seam, slab: Slab, facets: Map<Int, Facet>) -> Border? {
+  (plane, kind) = match (seam.panel, seam.beyond) {
+    (:still, :panel(:still)) | (:still, :edge(_)) => return none
+    (:still, :panel(:moving(i))) | (:moving(i), :panel(:still)) => (i, Kind.hogging)
+    (:moving(i), :panel(:moving(j))) => (i, Kind.sagging(panel_of(facets, j)))
+    (:moving(i), :edge(edge)) => (i, Kind.edge(slab.outline.edges[edge].support))
+  }
+
+  panel = panel_of(facets, plane)
+  slopes = facets.map((_, facet) => facet.plane.slope)
+  kink = if kind is :sagging(other) { slopes[panel] - slopes[other] } else { slopes[panel] }
+  Border(kind, Course { panel, from: seam.from.rounded(), to: seam.to.rounded(), kink }, slab.steel)
+}
+
+fn panel_of(facets: Map<Int, Facet>, plane: Int) -> Int {
+  facets.keys().find(plane) else panic("a seam borders a panel that has no piece")
+}

@@ -1,0 +1,51 @@
+import ./geometry { Plane, point }
+import ./samples { all_fixed, all_simple, rectangle, unit_steel_and_load }
+import ./sketch { Tilt }
+
+fn about_walls(slab: Slab) -> Sketch {
+  slab.outline.walls().map(wall => Tilt.about_wall(wall, 3.0))
+}
+
+fn folded(slab: Slab, more: List<Tilt> = []) -> Pattern {
+  Pattern.from_sketch(slab, about_walls(slab) + more) else panic("no load moves")
+}
+
+test "a square's diagonals give 24 m/L², or 48 with fixed edges" {
+  simple = folded(rectangle(1.0, 1.0, all_simple, unit_steel_and_load))
+  expect simple.load_factor.is_near(24.0, 1e-9)
+  expect simple.hinges().map(hinge => hinge.work.total().round_to(9)) == [2.0, 2.0, 2.0, 2.0]
+
+  fixed = folded(rectangle(1.0, 1.0, all_fixed, unit_steel_and_load))
+  expect fixed.load_factor.is_near(48.0, 1e-9)
+  expect fixed.hinges().size == 8
+}
+
+test "a one-way span has one hinge, and its free edges absorb nothing" {
+  span =
+    folded(rectangle(4.0, 3.0, "free simple free simple", "bottom 10 99; top 99 99; uniform 1"))
+  [hinge] = span.hinges() else panic("expected one hinge")
+  expect hinge.kind == :sagging(1) and hinge.course.panel == 0
+  expect hinge.course.length() == 3.0 and hinge.course.rotation().is_near(1.0, 1e-12)
+  expect span.absorbed_work().is_near(30.0, 1e-9)
+  expect span.load_factor.is_near(8.0 * 10.0 / 16.0, 1e-9)
+  expect span.borders.count(border => border.kind == :edge(:free)) == 4
+}
+
+test "a corner breaks off at twice the top strength, if the load is on it" {
+  tip = Tilt.loose(Plane.through(point(4.0, 3.0), 1.0, point(1.0, 1.0)))
+  supports = "fixed free free fixed"
+  broken = folded(rectangle(4.0, 3.0, supports, "bottom 99 99; top 7 7; point 1 at 4 3"), [tip])
+  expect broken.hinges().map(hinge => hinge.kind) == [:hogging]
+  expect broken.load_factor.is_near(14.0, 1e-9)
+
+  elsewhere = rectangle(4.0, 3.0, supports, "bottom 99 99; top 7 7; point 1 at 1 1")
+  expect Pattern.from_sketch(elsewhere, about_walls(elsewhere) + [tip]) is none
+}
+
+test "the check notices a panel that drops through a support" {
+  slab = rectangle(4.0, 3.0, "free simple free simple", unit_steel_and_load)
+  wall_count = each(1, 2)
+  planes = about_walls(slab)[..wall_count].map(tilt => tilt.exact_plane())
+  expect Tiling(slab.outline, planes).seams.any(seam => leaves_support(seam, slab, planes))
+    == (wall_count == 1)
+}

@@ -1,0 +1,36 @@
+// The few numbers that decide a pattern's geometry, and that the search adjusts.
+import ./exact
+import ./geometry { Plane, Point }
+import ./outline { Edge, Spot }
+
+// How one panel moves.
+pub type Tilt =
+  | about_wall(wall: Edge, slope: F64)
+  | about_wall_end(wall: Edge, slope: Point)  // Its axis touches the wall, and may swing away.
+  | loose(Plane)
+
+// A sketch needs a tilt about each wall or one of its ends. That plane doesn't drop anywhere on the
+// wall, so it keeps the slab on the wall even if no panel follows it.
+pub type Sketch = List<Tilt>
+
+// The end that would drop further.
+fn pivot(wall: Edge, slope: Point) -> Spot {
+  through_start = exact.Plane.through(wall.from, slope)
+  if through_start.sign_at(exact.Point.at(wall.to)) > 0 { wall.to } else { wall.from }
+}
+
+pub fn Tilt.plane(self) -> Plane {
+  match self {
+    :about_wall(wall, slope) => wall.inward().times(slope)
+    :about_wall_end(wall, slope) => Plane.through(pivot(wall, slope).point(), 0.0, slope)
+    :loose(plane) => plane
+  }
+}
+
+pub fn Tilt.exact_plane(self) -> exact.Plane {
+  match self {
+    :about_wall(wall, slope) => exact.Plane.about(wall, slope)
+    :about_wall_end(wall, slope) => exact.Plane.through(pivot(wall, slope), slope)
+    :loose(plane) => exact.Plane.near(plane)
+  }
+}
