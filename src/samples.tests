@@ -1,4 +1,6 @@
 // Slabs that the tests of several modules share.
+import math { tau }
+import random
 import ./slab { Slab }
 import ./slab_file
 
@@ -18,3 +20,30 @@ pub fn slab_of(lines: Str) -> Slab {
 pub const all_simple = "simple simple simple simple"
 pub const all_fixed = "fixed fixed fixed fixed"
 pub const unit_steel_and_load = "bottom 1 1; top 1 1; uniform 1"
+
+// A slab of three to six sides, with any supports, uneven steel and one to three kinds of load.
+pub fn any_slab(seed: u32) -> Slab {
+  var rng = random.new(seed), lines = List<Text>()
+  (sides, width, depth) = (rng.between(3, 6), 4.0 + 4.0 * rng.float(), 4.0 + 2.0 * rng.float())
+  for i in 0..sides {
+    angle = tau * (F64(i) + 0.3 * rng.float()) / F64(sides)
+    support = ["simple", "fixed", "free"][rng.below(if i == 0 { 2 } else { 3 })]
+    lines.push("corner {width * angle.cos()} {depth * angle.sin()} {support}")
+  }
+
+  lines.push("bottom {rng.between(10, 50)} {rng.between(10, 50)}")
+  lines.push("top {10 * rng.below(6)} {10 * rng.below(6)}")
+  for _ in 0..rng.between(1, 3) {
+    (from, to) = (near_middle(edit rng), near_middle(edit rng))
+    lines.push(match rng.below(4) {
+      0 => "uniform 2"
+      1 => "point 80 at {from}"
+      2 => "line 50 from {from} to {to}"
+      else => "patch 200 from {from} to {to}"
+    })
+  }
+
+  slab_of(lines.join(";"))
+}
+
+fn near_middle(edit rng: random.Rng) -> Text { "{rng.float() - 0.5} {rng.float() - 0.5}" }
