@@ -45,6 +45,8 @@ pub fn Resultant.times(self, factor: F64) -> Resultant {
 
 pub fn Resultant.center(self) -> Point { @moment * (1.0 / @total) }
 
+pub fn Resultant.moment_about(self, place: Point) -> Point { @moment - place * @total }
+
 // The work that this force does on a panel that drops to `plane`.
 pub fn Resultant.work_on(self, plane: Plane) -> F64 {
   plane.slope.dot(@moment) + plane.offset * @total

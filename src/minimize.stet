@@ -7,7 +7,7 @@ const sufficient_flattening = 0.9
 const trials_per_line = 40
 const first_step = 0.1
 
-// The search ends when a round of steps lowers the value by less than this fraction.
+// The search ends when a round of steps lowers the value by less than this.
 const least_gain = 1e-7
 const max_rounds = 40
 
@@ -41,7 +41,7 @@ pub fn minimize(start: [F64], measure: fn([F64]) -> Sample?) -> List<F64>? {
       here = next
     }
 
-    if before - here.sample.value <= least_gain * before.abs() { break }
+    if before - here.sample.value <= least_gain { break }
   }
 
   here.at

@@ -13,8 +13,9 @@ pub type Tilt =
 // wall, so it keeps the slab on the wall even if no panel follows it.
 pub type Sketch = List<Tilt>
 
-// The end that would drop further.
-fn pivot(wall: Edge, slope: Point) -> Spot {
+// The end of the wall that a panel with this slope turns about, so that the other end does not
+// drop.
+pub fn pivot(wall: Edge, slope: Point) -> Spot {
   through_start = exact.Plane.through(wall.from, slope)
   if through_start.sign_at(exact.Point.at(wall.to)) > 0 { wall.to } else { wall.from }
 }

@@ -1,0 +1,108 @@
+// Moves a sketch's hinges to where its collapse load is lowest.
+import ./estimate { estimate }
+import ./geometry { Plane, Point, Resultant, point }
+import ./minimize { Sample, minimize }
+import ./sketch { Sketch, Tilt, pivot }
+import ./slab { Slab }
+
+// Sketches start with hinges running exactly into corners and loads, where there's no gradient.
+const nudge = 1e-3
+
+// Two estimates that differ by less than this fraction are the same, as far as the minimizer can
+// tell.
+const resolution = 1e-6
+
+// Returns none if no load moves.
+pub fn adjusted(slab: Slab, sketch: Sketch) -> Sketch? {
+  without_idle_panels(slab, try minimized(slab, sketch))
+}
+
+// The minimizer turns up to three knobs for each tilt. They start at 0, and are scaled so that a
+// turn of 1 is a large change, whatever the size of the slab or of the pattern.
+data Knobs { start: Sketch, deepest: Point, depth: F64 }
+
+fn knob_count(tilt: Tilt) -> Size {
+  match tilt {
+    :about_wall(_, _) => 1
+    :about_wall_end(_, _) => 2
+    :loose(_) => 3
+  }
+}
+
+fn Knobs.sketch_at(self, turns: [F64]) -> Sketch {
+  var sketch = List<Tilt>(), rest = turns
+  for tilt in @start {
+    sketch.push(match tilt {
+      :about_wall(wall, slope) => :about_wall(wall, slope * rest[0].exp())
+      :about_wall_end(wall, slope) => {
+        :about_wall_end(wall, slope + point(rest[0], rest[1]) * slope.length())
+      }
+      :loose(plane) => {
+        swing = point(rest[0], rest[1]) * plane.slope.length()
+        :loose(plane.plus(Plane.through(@deepest, rest[2] * @depth, swing)))
+      }
+    })
+
+    rest = rest[knob_count(tilt)..]
+  }
+
+  sketch
+}
+
+// The chain rule, from a gradient for each of `sketch`'s planes to one for each knob.
+fn Knobs.gradient(self, sketch: Sketch, by_plane: [Resultant]) -> List<F64> {
+  var gradient = List<F64>()
+  for i, tilt in sketch {
+    pull = by_plane[i]
+    steepness = @start[i].plane().slope.length()
+    match tilt {
+      :about_wall(_, _) => gradient.push(pull.work_on(tilt.plane()))
+      :about_wall_end(wall, slope) => {
+        swing = pull.moment_about(pivot(wall, slope).point()) * steepness
+        gradient.extend([swing.x, swing.y])
+      }
+      :loose(_) => {
+        swing = pull.moment_about(@deepest) * steepness
+        gradient.extend([swing.x, swing.y, pull.total * @depth])
+      }
+    }
+  }
+
+  gradient
+}
+
+fn minimized(slab: Slab, start: Sketch) -> Sketch? {
+  first = try estimate(slab, start)
+  lowest = try first.facets.max_by(facet => facet.greatest_drop())
+  knobs = Knobs { start, deepest: lowest.deepest_corner(), depth: lowest.greatest_drop() }
+  nudges = List.filled_by(start.sum(knob_count), i => nudge * F64(i + 1).sin())
+  turns = try minimize(nudges, at => {
+    sketch = knobs.sketch_at(at)
+    found = try estimate(slab, sketch)
+
+    // The logarithm gives every slab the same scale. It has no value if nothing resists the
+    // pattern.
+    if found.load_factor <= 0.0 {
+      return Sample { value: -F64.infinity(), gradient: at.map(_ => 0.0) }
+    }
+
+    gradient = knobs.gradient(sketch, found.gradient).map(each => each / found.load_factor)
+    Sample { value: found.load_factor.ln(), gradient }
+  })
+
+  // A sketch that was already at its best keeps its exact symmetry.
+  moved = knobs.sketch_at(turns)
+  if (try estimate(slab, moved)).load_factor < first.load_factor { moved } else { start }
+}
+
+// Leaves out the panels that have vanished, shrunk to slivers, or come to lie flat with a neighbor.
+fn without_idle_panels(slab: Slab, take sketch: Sketch) -> Sketch? {
+  limit = (try estimate(slab, sketch)).load_factor * (1.0 + resolution)
+  for i in reverse 0..sketch.size {
+    if sketch[i] is not :loose(_) { continue }
+    fewer = sketch[..i] + sketch[i + 1..]
+    if estimate(slab, fewer) is some(found) and found.load_factor <= limit { sketch = fewer }
+  }
+
+  sketch
+}
