@@ -1,6 +1,7 @@
 // A way for the slab to collapse, and the load at which it would.
 import ./border { Border, Course, Kind }
 import ./exact
+import ./geometry { Point }
 import ./sketch { Sketch }
 import ./slab { Slab }
 import ./tiling { Seam, Tiling }
@@ -40,6 +41,10 @@ pub fn Pattern.from_sketch(slab: Slab, sketch: Sketch) -> Pattern? {
 fn total_work(borders: [Border]) -> F64 { borders.sum(border => border.work.total()) }
 
 pub fn Pattern.absorbed_work(self) -> F64 { total_work(@borders) }
+
+pub fn Pattern.drop_at(self, at: Point) -> F64 {
+  if work.facet_under(@facets, at) is some(i) { @facets[i].plane.drop_at(at) } else { 0.0 }
+}
 
 // The one that absorbs most comes first.
 pub fn Pattern.hinges(self) -> List<Border> {
