@@ -1,0 +1,25 @@
+// These compare the search with collapse loads that are known from plate theory.
+import ./ranking { weakest }
+import ./samples { all_simple, rectangle, unit_steel_and_load }
+
+fn lowest(slab: Slab) -> F64 { weakest(search(slab), 1)[0].load_factor }
+
+// By how many percent the search's answer is above `known`.
+fn excess(slab: Slab, known: F64) -> F64 { (100.0 * (lowest(slab) / known - 1.0)).round_to(3) }
+
+test "a simply supported square fails at 24 m/L², at any size" {
+  side = each(0.001, 1.0, 10_000.0)
+  expect excess(rectangle(side, side, all_simple, unit_steel_and_load), 24.0 / side / side) == 0.0
+}
+
+test "a cantilever and one-way spans fail as beams do" {
+  expect excess(rectangle(2.0, 5.0, "free free free fixed", unit_steel_and_load), 0.5) == 0.0
+  expect excess(rectangle(4.0, 5.0, "free fixed free fixed", unit_steel_and_load), 1.0) == 0.0
+
+  knife_edge = "bottom 3 3; top 3 3; line 1 from 1 0 to 1 5"
+  expect excess(rectangle(4.0, 5.0, "free simple free simple", knife_edge), 4.0) == 0.0
+}
+
+test "a slab on one simple support tips under any load" {
+  expect lowest(rectangle(2.0, 5.0, "free free free simple", unit_steel_and_load)) == 0.0
+}
