@@ -5,7 +5,7 @@ import ./pattern { Pattern }
 const least_difference = 0.08
 
 // The first pattern governs. Of patterns that look alike, only the weakest is kept.
-pub fn weakest(found: [Pattern], count: Size) -> List<Pattern> {
+pub fn weakest(found: [Pattern], count: Int) -> List<Pattern> {
   require count >= 1
 
   claim result.is_empty() == found.is_empty()

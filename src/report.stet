@@ -1,0 +1,32 @@
+// The report that's printed in the terminal.
+import unicode
+import ./pattern { Pattern }
+import ./slab { Slab }
+import ./wording { Table }
+
+// The first pattern is the one that governs.
+pub fn report(slab: Slab, patterns: [Pattern]) -> Text {
+  require patterns.size > 0
+
+  var paragraphs: List<Text> = [wording.summary(slab, patterns[0]).join("\n")]
+  for rank, pattern in patterns {
+    paragraphs.append([
+      wording.heading(rank, slab, pattern),
+      wording.balance(pattern),
+      aligned(wording.hinge_table(pattern)),
+      aligned(wording.steel_table(slab, pattern)),
+    ])
+  }
+
+  paragraphs.join("\n\n") + "\n"
+}
+
+fn aligned(grid: Table) -> Text {
+  alignments = List.filled_by(grid.rows[0].size, column => if column < grid.text_columns {
+    unicode.Align.left
+  } else {
+    :right
+  })
+
+  unicode.format_table(grid.rows, alignments).trim_end()
+}

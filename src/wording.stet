@@ -1,0 +1,135 @@
+// The sentences and tables that tell the engineer what was found.
+import ./border { Border }
+import ./geometry { Point }
+import ./pattern { Pattern }
+import ./reinforcement { Layer }
+import ./slab { Slab }
+
+// Four significant figures, or all the whole digits if there are more.
+fn figure(value: F64) -> Text {
+  if value == 0.0 { return "0" }
+  exponent = (value.abs() / 0.99995).log10().floor().to_int() else panic("a result isn't finite")
+  if exponent < -5 {
+    return "{(value / F64(10).powi(exponent)).to_fixed(3)}e{exponent}"
+  }
+
+  value.to_fixed(max(3 - exponent, 0))
+}
+
+// Adding zero turns -0 into 0.
+fn meters(value: F64) -> Text { (value.round_to(3) + 0.0).to_fixed(3) }
+
+fn position(at: Point) -> Text { "({meters(at.x)}, {meters(at.y)})" }
+
+fn share(work: F64, pattern: Pattern) -> Text {
+  total = pattern.absorbed_work()
+  if total == 0.0 { "-" } else { "{(100.0 * work / total).to_fixed(1)}%" }
+}
+
+// A to Z, and then AA, AB and so on.
+pub fn panel_name(panel: Int) -> Text {
+  require panel >= 0
+
+  letter = Char(u8(panel % 26) + 'A')
+  if panel < 26 { "{letter}" } else { "{panel_name(panel / 26 - 1)}{letter}" }
+}
+
+// Every collapse load is put into words here.
+fn collapse_load(slab: Slab, pattern: Pattern) -> Text {
+  claim result.ends_with("(upper bound on the true strength)")
+
+  load = figure(pattern.load_factor * slab.total_load())
+  "{load} kN, {figure(pattern.load_factor)} x the given loads "
+    + "(upper bound on the true strength)"
+}
+
+// The findings, a sentence to a line.
+pub fn summary(slab: Slab, governing: Pattern) -> List<Text> {
+  verdict = if governing.load_factor < 1.0 {
+    "The slab CANNOT CARRY the given loads."
+  } else {
+    "This doesn't show that the slab is safe: a pattern that wasn't found may be weaker."
+  }
+
+  ["Collapse load: " + collapse_load(slab, governing), verdict, governing_steel(governing)]
+}
+
+fn governing_steel(pattern: Pattern) -> Text {
+  layers = reinforcement.governing(pattern)
+    .map(layer => "{layer.title} ({share(layer.work_in(pattern), pattern)} of the work)")
+  if layers.is_empty() { return "No reinforcement resists the weakest pattern." }
+  "Governing reinforcement: {layers.join(", ")}"
+}
+
+// `rank` is 0 for the weakest.
+pub fn heading(rank: Int, slab: Slab, pattern: Pattern) -> Text {
+  "Pattern {rank + 1}{if rank == 0 { " governs" } else { "" }}: " + collapse_load(slab, pattern)
+}
+
+// Where several hinges nearly meet at a point, tiny ones join them up.
+fn is_negligible(hinge: Border, pattern: Pattern) -> Bool {
+  hinge.course.length() < 0.0005 and hinge.work.total() <= 1e-4 * pattern.absorbed_work()
+}
+
+// The hinges that get a row and a number of their own, in that order.
+pub fn numbered_hinges(pattern: Pattern) -> List<Border> {
+  pattern.hinges().filter(hinge => not is_negligible(hinge, pattern))
+}
+
+// The first row has the titles. The first `text_columns` columns hold words, and the rest numbers.
+pub data Table { rows: List<List<Text>>, text_columns: Int }
+
+fn hinge_row(number: Int, hinge: Border, pattern: Pattern) -> List<Text> {
+  (course, work) = (hinge.course, hinge.work.total())
+  (fold, beyond): (Text, Text) = match hinge.kind {
+    :sagging(other) => ("sagging", panel_name(other))
+    :hogging => ("hogging", "still")
+    :edge(_) => ("hogging", "support")
+  }
+
+  [
+    "{number}",
+    fold,
+    "{panel_name(course.panel)}/{beyond}",
+    position(course.from),
+    position(course.to),
+    meters(course.length()),
+    course.rotation().to_fixed(4),
+    figure(work),
+    share(work, pattern),
+  ]
+}
+
+fn sum_row(title: Text, work: F64, pattern: Pattern) -> List<Text> {
+  ["", title, "", "", "", "", "", figure(work), share(work, pattern)]
+}
+
+pub fn hinge_table(pattern: Pattern) -> Table {
+  var rows: List<List<Text>> = [
+    ["No.", "Hinge", "Between", "From", "To", "Length m", "Turn rad", "Work kNm", "Share"],
+  ]
+  for i, hinge in numbered_hinges(pattern) { rows.push(hinge_row(i + 1, hinge, pattern)) }
+
+  tiny = pattern.hinges().filter(hinge => is_negligible(hinge, pattern))
+  if not tiny.is_empty() {
+    rows.push(sum_row("{tiny.size} tiny", tiny.sum(hinge => hinge.work.total()), pattern))
+  }
+
+  rows.push(sum_row("total", pattern.absorbed_work(), pattern))
+  Table { rows, text_columns: 5 }
+}
+
+pub fn steel_table(slab: Slab, pattern: Pattern) -> Table {
+  var rows: List<List<Text>> = [["Reinforcement", "Strength kNm/m", "Work kNm", "Share"]]
+  for layer in Layer.all {
+    work = layer.work_in(pattern)
+    rows.push([layer.title, figure(layer.strength(slab.steel)), figure(work), share(work, pattern)])
+  }
+
+  Table { rows, text_columns: 1 }
+}
+
+pub fn balance(pattern: Pattern) -> Text {
+  "As the deepest point drops 1 m, the given loads do {figure(pattern.load_work)} kNm of work"
+    + " and the hinges absorb {figure(pattern.absorbed_work())} kNm."
+}
