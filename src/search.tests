@@ -1,6 +1,5 @@
 // These compare the search with collapse loads that are known from plate theory.
-import ./ranking { weakest }
-import ./samples { all_simple, rectangle, unit_steel_and_load }
+import ./samples { all_fixed, all_simple, rectangle, unit_steel_and_load }
 
 fn lowest(slab: Slab) -> F64 { weakest(search(slab), 1)[0].load_factor }
 
@@ -22,4 +21,13 @@ test "a cantilever and one-way spans fail as beams do" {
 
 test "a slab on one simple support tips under any load" {
   expect lowest(rectangle(2.0, 5.0, "free free free simple", unit_steel_and_load)) == 0.0
+}
+
+test "corner fans bring a fixed square from 48 to within 1% of Fox's exact 42.851" {
+  expect 0.0 < excess(rectangle(1.0, 1.0, all_fixed, unit_steel_and_load), 42.851) < 1.0
+}
+
+test "without top steel, a square is weaker than the 22 m/L² of single corner levers" {
+  slab = rectangle(1.0, 1.0, all_simple, "bottom 1 1; top 0 0; uniform 1")
+  expect 42.851 / 2.0 < lowest(slab) < 22.0
 }
