@@ -3,7 +3,7 @@
 import ./estimate { estimate }
 import ./geometry { Plane, Point }
 import ./sketch { Sketch }
-import ./slab { Slab }
+import ./slab { Slab, Steel }
 
 // The cosine of 15°. Forking a hinge between axes that are closer than that gains next to nothing.
 const nearly_parallel = 0.966
@@ -23,6 +23,7 @@ pub fn forked(slab: Slab, sketch: Sketch) -> Sketch? {
       if next.fence is :neighbor(_) { continue }
 
       (left, right) = (sketch[cell.tilt].plane(), sketch[other].plane())
+      if are_nearly_parallel(left, right, slab.steel) { continue }
       if wedge(left, right, side.from, next.from) is some(plane) { more.push(:loose(plane)) }
     }
   }
@@ -30,11 +31,14 @@ pub fn forked(slab: Slab, sketch: Sketch) -> Sketch? {
   if more.is_empty() { none } else { sketch + more }
 }
 
+fn are_nearly_parallel(left: Plane, right: Plane, steel: Steel) -> Bool {
+  (a, b) = (left.slope.times(steel.stretch()), right.slope.times(steel.stretch()))
+  a.dot(b) > nearly_parallel * a.length() * b.length()
+}
+
 // The plane of a panel that opens along the hinge between two others, from its inner end to the
 // rim.
 fn wedge(left: Plane, right: Plane, inner: Point, rim: Point) -> Plane? {
-  if (try left.slope.normalize()).dot(try right.slope.normalize()) > nearly_parallel { return none }
-
   inward = try (inner - rim).normalize()
   steepening = inward * (first_cut * (left.slope - right.slope).length())
   left.plus(right).times(0.5).plus(Plane.through(inner, 0.0, steepening))

@@ -93,6 +93,8 @@ pub fn Rectangle.around(points: [Point]) -> Rectangle {
 
 pub fn Rectangle.extent(self) -> Point { @high - @low }
 
+pub fn Rectangle.center(self) -> Point { @low.mix(@high, 0.5) }
+
 // These run counterclockwise.
 pub fn Rectangle.corners(self) -> List<Point> {
   [@low, point(@high.x, @low.y), @high, point(@low.x, @high.y)]

@@ -39,6 +39,11 @@ pub fn Edge.inward(self) -> Plane {
   Plane.through(@from.point(), 0.0, along.perpendicular() * (1.0 / along.length()))
 }
 
+pub fn Edge.nearest_to(self, at: Point) -> Point {
+  (from, along) = (@from.point(), @to.point() - @from.point())
+  from + along * ((at - from).dot(along) / along.length_squared()).clamp(0.0, 1.0)
+}
+
 // `corner` is a position in the list that was given.
 pub type OutlineError = too_few_corners | no_area | repeated(corner: Int) | not_convex(corner: Int)
 

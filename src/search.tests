@@ -1,4 +1,5 @@
 // These compare the search with collapse loads that are known from plate theory.
+import math { pi }
 import ./samples { all_fixed, all_simple, rectangle, unit_steel_and_load }
 
 fn lowest(slab: Slab) -> F64 { weakest(search(slab), 1)[0].load_factor }
@@ -30,4 +31,20 @@ test "corner fans bring a fixed square from 48 to within 1% of Fox's exact 42.85
 test "without top steel, a square is weaker than the 22 m/L² of single corner levers" {
   slab = rectangle(1.0, 1.0, all_simple, "bottom 1 1; top 0 0; uniform 1")
   expect 42.851 / 2.0 < lowest(slab) < 22.0
+}
+
+test "a point load makes a fan at 2π (m + m'), wherever it stands" {
+  at = each("3 2", "0.3 0.5")
+  slab = rectangle(6.0, 4.0, all_fixed, "bottom 3 3; top 2 2; point 1 at {at}")
+  expect 0.0 < excess(slab, 2.0 * pi * 5.0) < 0.4
+}
+
+test "with unequal bars the fan is an ellipse, and their geometric mean counts" {
+  slab = rectangle(6.0, 4.0, all_fixed, "bottom 4 1; top 4 1; point 1 at 3 2")
+  expect 0.0 < excess(slab, 2.0 * pi * 4.0) < 0.4
+}
+
+test "a point load on a free edge makes a partial fan at (π + 2) m" {
+  slab = rectangle(6.0, 4.0, "free fixed fixed fixed", "bottom 1 1; top 1 1; point 1 at 2 0")
+  expect 0.0 < excess(slab, pi + 2.0) < 0.4
 }

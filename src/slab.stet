@@ -1,11 +1,19 @@
 // A slab, with its steel and its loads. Forces are in kN.
-import ./geometry { Rectangle, area_of }
+import ./geometry { Point, Rectangle, area_of, point }
 import ./outline { Outline, Spot }
 
 // The moments that the bars along x and those along y resist, in kNm per meter of width.
 pub data Strength { x: F64, y: F64 }
 
 pub data Steel { bottom: Strength, top: Strength }
+
+// A slab with unequal bars folds like one with equal bars that's stretched by these factors along x
+// and y. They only guide the search, which can't use a stretch of zero.
+pub fn Steel.stretch(self) -> Point {
+  strength = point(@bottom.x + @top.x, @bottom.y + @top.y)
+  shares = strength.normalize() else return point(1.0, 1.0)
+  shares.map(share => max(share / shares.max_abs_component(), 0.01).sqrt())
+}
 
 // Every load acts downward.
 pub type Load =
