@@ -4,9 +4,14 @@ import ./geometry { Plane, Point, Resultant, point }
 import ./minimize { Sample, minimize }
 import ./sketch { Sketch, Tilt, pivot }
 import ./slab { Slab }
+import ./work { greatest_drop }
 
 // Sketches start with hinges running exactly into corners and loads, where there's no gradient.
 const nudge = 1e-3
+
+// Some moves don't change the load at all, such as steepening every panel, and the minimizer could
+// drift along one until a float overflowed.
+const greatest_turn = 40.0
 
 // Two estimates that differ by less than this fraction are the same, as far as the minimizer can
 // tell.
@@ -77,6 +82,7 @@ fn minimized(slab: Slab, start: Sketch) -> Sketch? {
   knobs = Knobs { start, deepest: lowest.deepest_corner(), depth: lowest.greatest_drop() }
   nudges = List.filled_by(start.sum(knob_count), i => nudge * F64(i + 1).sin())
   turns = try minimize(nudges, at => {
+    if at.any(turn => turn.abs() > greatest_turn) { return none }
     sketch = knobs.sketch_at(at)
     found = try estimate(slab, sketch)
 
@@ -92,7 +98,11 @@ fn minimized(slab: Slab, start: Sketch) -> Sketch? {
 
   // A sketch that was already at its best keeps its exact symmetry.
   moved = knobs.sketch_at(turns)
-  if (try estimate(slab, moved)).load_factor < first.load_factor { moved } else { start }
+  last = try estimate(slab, moved)
+  if last.load_factor >= first.load_factor { return start }
+
+  depth = greatest_drop(last.facets)
+  moved.map(tilt => tilt.times(1.0 / depth))
 }
 
 // Leaves out the panels that have vanished, shrunk to slivers, or come to lie flat with a neighbor.

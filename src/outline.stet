@@ -39,10 +39,17 @@ pub fn Edge.inward(self) -> Plane {
   Plane.through(@from.point(), 0.0, along.perpendicular() * (1.0 / along.length()))
 }
 
-pub fn Edge.nearest_to(self, at: Point) -> Point {
-  (from, along) = (@from.point(), @to.point() - @from.point())
-  from + along * ((at - from).dot(along) / along.length_squared()).clamp(0.0, 1.0)
+// How far along the edge a point is: 0 beside its start, and 1 beside its end.
+pub fn Edge.progress(self, at: Point) -> F64 {
+  along = @to.point() - @from.point()
+  (at - @from.point()).dot(along) / along.length_squared()
 }
+
+pub fn Edge.nearest_to(self, at: Point) -> Point {
+  @from.point().mix(@to.point(), @progress(at).clamp(0.0, 1.0))
+}
+
+pub fn Edge.has_on_left(self, at: Spot) -> Bool { leftness(@from, @to, at) > 0 }
 
 // `corner` is a position in the list that was given.
 pub type OutlineError = too_few_corners | no_area | repeated(corner: Int) | not_convex(corner: Int)

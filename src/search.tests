@@ -1,6 +1,6 @@
 // These compare the search with collapse loads that are known from plate theory.
 import math { pi }
-import ./samples { all_fixed, all_simple, rectangle, unit_steel_and_load }
+import ./samples { all_fixed, all_simple, rectangle, slab_of, unit_steel_and_load }
 
 fn lowest(slab: Slab) -> F64 { weakest(search(slab), 1)[0].load_factor }
 
@@ -46,5 +46,26 @@ test "with unequal bars the fan is an ellipse, and their geometric mean counts" 
 
 test "a point load on a free edge makes a partial fan at (π + 2) m" {
   slab = rectangle(6.0, 4.0, "free fixed fixed fixed", "bottom 1 1; top 1 1; point 1 at 2 0")
+  expect 0.0 < excess(slab, pi + 2.0) < 0.4
+}
+
+test "a loaded free corner snaps off at twice the top strength" {
+  slab = rectangle(6.0, 4.0, "fixed free free fixed", "bottom 9 9; top 1 1; point 1 at 6 4")
+  expect excess(slab, 2.0) == 0.0
+}
+
+test "an overhang snaps off between the ends of its walls" {
+  balcony = "corner 0 0 fixed; corner 1 0 fixed; corner 1 1 free; corner 1 4 free; corner 0 4 free;"
+    + "corner 0 1 fixed; bottom 9 9; uniform 1;"
+  expect excess(slab_of(balcony + "top 9 9"), 2.0) == 0.0
+  expect lowest(slab_of(balcony + "top 9 0")) == 0.0
+}
+
+test "a load over an opening in a wall makes the fan of a free edge" {
+  support = each("simple", "fixed")
+  slab = slab_of(
+    "corner 0 0 {support}; corner 2 0 free; corner 4 0 {support}; corner 6 0 fixed; corner 6 4 fixed;"
+      + "corner 0 4 fixed; bottom 1 1; top 1 1; point 1 at 3 0"
+  )
   expect 0.0 < excess(slab, pi + 2.0) < 0.4
 }

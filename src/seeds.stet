@@ -1,7 +1,7 @@
 // First guesses at how a slab might fold. Each drops by about 1 where it's aimed.
 import math { tau }
 import ./geometry { Plane, Point, Rectangle, area_of, point }
-import ./outline { Edge, Outline }
+import ./outline { Edge, Outline, Spot, microns_per_meter }
 import ./sketch { Sketch, Tilt }
 import ./slab { Load, Slab }
 
@@ -19,9 +19,10 @@ fn middle_of(target: Target) -> Point { Rectangle.around(target).center() }
 pub fn seeds(slab: Slab) -> List<Sketch> {
   outline = slab.outline
   loaded = slab.loads.filter(load => load.bends(outline)).filter_map(footprint)
-  var sketches = List<Sketch>()
+  var sketches = break_offs(outline)
   for target in weak_spots(outline) + loaded {
-    sketches.push_unique(envelope(outline, target, 1.0))
+    sketches.push_unique(envelope(outline, target))
+    sketches.push_unique(swung_envelope(outline, target, 1.0))
   }
 
   for target in loaded {
@@ -50,31 +51,80 @@ fn weak_spots(outline: Outline) -> List<Target> {
   targets
 }
 
-// A panel turns about each wall, and they all reach `drop` at the target.
-fn envelope(outline: Outline, target: Target, drop: F64) -> Sketch {
-  var sketch = List<Tilt>()
-  for wall in outline.walls() {
-    // One panel serves for all the walls in a line.
-    if sketch.any(tilt => tilt is :about_wall(other, _) and other.is_in_line_with(wall)) {
-      continue
-    }
+// A panel turns about each wall, and they all drop by 1 at the target.
+fn envelope(outline: Outline, target: Target) -> Sketch {
+  var sketch = Sketch()
+  for wall in outline.walls() { add_wall_panel(edit sketch, outline, wall, target, 1.0) }
+  sketch
+}
 
-    sketch.push(:about_wall(wall, drop / reach_from(wall, target)))
+// The same, but if the target is past a wall's free end, that panel's axis swings round to face it.
+// This is how a slab sags over an opening in a wall.
+fn swung_envelope(outline: Outline, target: Target, drop: F64) -> Sketch {
+  var sketch = Sketch()
+  middle = middle_of(target)
+  for wall in outline.walls() {
+    if free_end_facing(outline, wall, middle) is some(end) {
+      toward = middle - end.point()
+      sketch.push(:about_wall_end(wall, toward * (drop / toward.length_squared())))
+    } else {
+      add_wall_panel(edit sketch, outline, wall, target, drop)
+    }
   }
 
   sketch
 }
 
-// How far the target reaches from the wall's line.
-fn reach_from(wall: Edge, target: Target) -> F64 {
-  var reach = 0.0
-  for at in target { reach = max(reach, wall.inward().drop_at(at)) }
-  reach
+fn free_end_facing(outline: Outline, wall: Edge, at: Point) -> Spot? {
+  progress = wall.progress(at)
+  end = if progress < 0.0 { wall.from } else if progress > 1.0 { wall.to } else { return none }
+  is_free =
+    outline.edges.any(edge => not edge.is_supported() and (edge.from == end or edge.to == end))
+  if is_free { end } else { none }
+}
+
+fn add_wall_panel(edit sketch: Sketch, outline: Outline, wall: Edge, target: Target, drop: F64) {
+  // One panel serves for all the walls in a line.
+  if sketch.any(tilt => tilt is :about_wall(other, _) and other.is_in_line_with(wall)) { return }
+
+  // No slope would reach a target that's in line with the wall, so that panel aims at the far side.
+  inward = wall.inward()
+  to_target = inward.drop_at(furthest(target, inward.slope))
+  to_far_side = inward.drop_at(furthest(outline.corners(), inward.slope))
+  reach = if to_target * microns_per_meter > 0.5 { to_target } else { to_far_side }
+  sketch.push(:about_wall(wall, drop / reach))
+}
+
+// Whatever overhangs the line from one wall to the next can snap off along it, and so can each free
+// corner of the overhang.
+fn break_offs(outline: Outline) -> List<Sketch> {
+  var sketches = List<Sketch>()
+  walls = outline.walls()
+  for i, wall in walls {
+    root = Edge { from: walls[(i + 1) % walls.size].from, to: wall.to, support: :fixed }
+    for j, edge in outline.edges {
+      next = outline.edges[(j + 1) % outline.edges.size]
+      if not root.has_on_left(edge.to) or edge.is_in_line_with(next) { continue }
+
+      sketches.push_unique([:about_wall(root, 1.0)])
+      sketches.push(broken_corner(root, edge, next))
+    }
+  }
+
+  sketches
+}
+
+// The crack runs between the middles of the two edges that meet at the corner.
+fn broken_corner(root: Edge, before: Edge, after: Edge) -> Sketch {
+  tip = before.to.point()
+  outward = Edge { ..root, from: after.to, to: before.from }.inward()
+  piece = Plane.through(tip, 1.0, outward.slope * (2.0 / outward.drop_at(tip)))
+  [:about_wall(root, 2.0 / root.inward().drop_at(tip)), :loose(piece)]
 }
 
 // The slab dishes around the target, and stays still beyond `radius`.
 fn fan(slab: Slab, target: Target, radius: F64) -> Sketch {
-  var sketch = envelope(slab.outline, target, out_of_play)
+  var sketch = swung_envelope(slab.outline, target, out_of_play)
   for i in 0..fan_panels {
     angle = tau * F64(i) / F64(fan_panels)
     outward = point(angle.cos(), angle.sin()).over(slab.steel.stretch())

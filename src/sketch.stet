@@ -10,7 +10,8 @@ pub type Tilt =
   | loose(Plane)
 
 // A sketch needs a tilt about each wall or one of its ends. That plane doesn't drop anywhere on the
-// wall, so it keeps the slab on the wall even if no panel follows it.
+// wall, so it keeps the slab on the wall even if no panel follows it. A line that has all the
+// walls behind it can stand in for them, as the root of an overhang does.
 pub type Sketch = List<Tilt>
 
 // The end of the wall that a panel with this slope turns about, so that the other end does not
@@ -33,5 +34,13 @@ pub fn Tilt.exact_plane(self) -> exact.Plane {
     :about_wall(wall, slope) => exact.Plane.about(wall, slope)
     :about_wall_end(wall, slope) => exact.Plane.through(pivot(wall, slope), slope)
     :loose(plane) => exact.Plane.near(plane)
+  }
+}
+
+pub fn Tilt.times(self, factor: F64) -> Tilt {
+  match self {
+    :about_wall(wall, slope) => :about_wall(wall, slope * factor)
+    :about_wall_end(wall, slope) => :about_wall_end(wall, slope * factor)
+    :loose(plane) => :loose(plane.times(factor))
   }
 }
