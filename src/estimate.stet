@@ -2,7 +2,8 @@
 // inner loop, so it uses floats. No load that it finds is reported until the pattern is rebuilt
 // exactly.
 import ./geometry { Plane, Point, Resultant, point }
-import ./sketch { Sketch }
+import ./outline { Edge }
+import ./sketch { Sketch, Tilt }
 import ./slab { Slab, Strength }
 import ./work { Facet }
 
@@ -77,7 +78,7 @@ fn cut_into_cells(slab: Slab, sketch: Sketch, planes: [Plane]) -> List<Cell> {
   var cells = List<Cell>(), spare = List<Side>()
   for tilt, plane in planes {
     var sides = copy whole
-    if sketch[tilt] is not :about_wall(_, _) { cut(edit sides, edit spare, plane, :own_axis) }
+    if not turns_about_edge(sketch[tilt], edges) { cut(edit sides, edit spare, plane, :own_axis) }
 
     // The walls are in order, so starting with the tilts on either side leaves little to cut.
     for step in 0..planes.size {
@@ -94,6 +95,12 @@ fn cut_into_cells(slab: Slab, sketch: Sketch, planes: [Plane]) -> List<Cell> {
   }
 
   cells
+}
+
+// Cutting along such an axis would leave it to rounding whether the side is an edge or a top crack.
+fn turns_about_edge(tilt: Tilt, edges: [Edge]) -> Bool {
+  :about_wall(axis, _) = tilt else return false
+  edges.any(edge => edge.from == axis.from and edge.is_in_line_with(axis))
 }
 
 // Keeps the part where `line` isn't negative. `spare` is only scratch space.

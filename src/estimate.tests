@@ -1,7 +1,6 @@
 import random
 import ./pattern { Pattern }
-import ./samples { any_slab }
-import ./sketch { Tilt }
+import ./samples { any_slab, rectangle, unit_steel_and_load }
 
 // Every plane drops by about 1 at the origin, which is near all the loads.
 fn any_sketch(slab: Slab, seed: u32) -> Sketch {
@@ -53,4 +52,10 @@ test "the gradient predicts what a small move does" (seed: u32) {
     rise = factor_after(slab, sketch, i, change) - factor_after(slab, sketch, i, change.times(-1.0))
     expect (rise / 2.0).is_near(here.gradient[i].work_on(change), 1e-12 * (1.0 + here.load_factor))
   }
+}
+
+test "an overhang's root is a top crack, though it isn't along an edge" {
+  slab = rectangle(1.0, 1.0, "simple free free simple", unit_steel_and_load)
+  root = Edge { ..slab.outline.edges[0], from: slab.outline.edges[3].from }
+  expect estimated(slab, [:about_wall(root, 1.0)]).load_factor.is_near(12.0, 1e-9)
 }
