@@ -9,7 +9,7 @@ import ./sketch { Sketch }
 import ./slab { Slab }
 
 // This many of the weakest patterns are refined in each round.
-const contenders = 6
+const contenders = 12
 const rounds = 2
 
 // Returns every pattern that was found. The same slab always gives the same ones.

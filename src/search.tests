@@ -69,3 +69,19 @@ test "a load over an opening in a wall makes the fan of a free edge" {
   )
   expect 0.0 < excess(slab, pi + 2.0) < 0.4
 }
+
+test "an overhang with no top bars across it falls under any load" {
+  slab = slab_of(
+    "corner 0 0 fixed; corner 3 1 free; corner 5 3 free; corner 1 4 fixed; bottom 9 9; top 0 9; uniform 1"
+  )
+  expect lowest(slab) == 0.0
+}
+
+// This was once missed, and gave 47.3. A search from 1,000 random guesses finds 33.8.
+test "a strip of load that runs past the end of a wall breaks the free edge there" {
+  slab = slab_of(
+    "corner 0 0 simple; corner 4 0 free; corner 4 5 simple; corner 0 5 simple; corner 0 2.5 free;"
+      + "bottom 30 30; top 20 20; patch 10 from 0 4 to 0.5 1"
+  )
+  expect excess(slab, 33.8).abs() < 1.0
+}

@@ -1,5 +1,6 @@
 // First guesses at how a slab might fold. Each drops by about 1 where it's aimed.
 import math { tau }
+import random
 import ./geometry { Plane, Point, Rectangle, area_of, point }
 import ./outline { Edge, Outline, Spot, microns_per_meter }
 import ./sketch { Sketch, Tilt }
@@ -11,6 +12,8 @@ const fan_panels = 8
 // A plane that drops this much further than the rest only holds the slab on its wall, for now.
 const out_of_play = 1.05
 
+const scattered_guesses = 96
+
 // The corners of a place that a guess is aimed at: a point, a line or a rectangle.
 type Target = List<Point>
 
@@ -19,17 +22,14 @@ fn middle_of(target: Target) -> Point { Rectangle.around(target).center() }
 pub fn seeds(slab: Slab) -> List<Sketch> {
   outline = slab.outline
   loaded = slab.loads.filter(load => load.bends(outline)).filter_map(footprint)
-  var sketches = break_offs(outline)
+  var sketches = break_offs(outline) + break_offs_along_bars(outline)
   for target in weak_spots(outline) + loaded {
     sketches.push_unique(envelope(outline, target))
     sketches.push_unique(swung_envelope(outline, target, 1.0))
-  }
-
-  for target in loaded {
     for radius in fan_radii(outline, target) { sketches.push_unique(fan(slab, target, radius)) }
   }
 
-  sketches
+  sketches + List.filled_by(scattered_guesses, i => scattered(outline, i))
 }
 
 fn footprint(load: Load) -> Target? {
@@ -114,6 +114,13 @@ fn break_offs(outline: Outline) -> List<Sketch> {
   sketches
 }
 
+const along_bars = [point(1.0, 0.0), point(0.0, 1.0), point(-1.0, 0.0), point(0.0, -1.0)]
+
+// A crack that runs along one set of bars gets no help from them, however strong they are.
+fn break_offs_along_bars(outline: Outline) -> List<Sketch> {
+  along_bars.map(outward => outline.walls().map(wall => Tilt.about_wall_end(wall, outward)))
+}
+
 // The crack runs between the middles of the two edges that meet at the corner.
 fn broken_corner(root: Edge, before: Edge, after: Edge) -> Sketch {
   tip = before.to.point()
@@ -126,8 +133,7 @@ fn broken_corner(root: Edge, before: Edge, after: Edge) -> Sketch {
 fn fan(slab: Slab, target: Target, radius: F64) -> Sketch {
   var sketch = swung_envelope(slab.outline, target, out_of_play)
   for i in 0..fan_panels {
-    angle = tau * F64(i) / F64(fan_panels)
-    outward = point(angle.cos(), angle.sin()).over(slab.steel.stretch())
+    outward = heading(tau * F64(i) / F64(fan_panels)).over(slab.steel.stretch())
     to_rim = outward.dot(furthest(target, outward) - middle_of(target)) + radius
     sketch.push(:loose(Plane.through(middle_of(target), 1.0, outward * (-1.0 / to_rim))))
   }
@@ -146,6 +152,29 @@ fn fan_radii(outline: Outline, target: Target) -> [F64; 2] {
 
   [clear / 2.0, wide]
 }
+
+// Finds what the guesses above miss: an envelope that's aimed anywhere, with up to three top cracks
+// across it. The same `index` always gives the same guess.
+fn scattered(outline: Outline, index: Int) -> Sketch {
+  var rng = random.new(index)
+  corners = outline.corners()
+  aim = area_of(corners).center().mix(corners[rng.below(corners.size)], rng.float())
+  var sketch = if rng.chance(0.5) {
+    envelope(outline, [aim])
+  } else {
+    swung_envelope(outline, [aim], 1.0)
+  }
+
+  for _ in 0..rng.below(4) {
+    outward = if rng.chance(0.5) { along_bars[rng.below(4)] } else { heading(tau * rng.float()) }
+    to_crack = outward.dot(furthest(corners, outward) - aim) * (0.3 + 0.7 * rng.float())
+    sketch.push(:loose(Plane.through(aim, 1.0, outward * (-1.0 / to_crack))))
+  }
+
+  sketch
+}
+
+fn heading(angle: F64) -> Point { point(angle.cos(), angle.sin()) }
 
 fn furthest(points: [Point], direction: Point) -> Point {
   points.max_by(at => direction.dot(at)) else panic("a target has no corners")
