@@ -1,0 +1,108 @@
+// Checks what the search returns against plate theory, with none of the program's own arithmetic.
+import ./geometry { Point, point }
+import ./pattern { Pattern }
+import ./ranking { weakest }
+import ./samples { any_slab, rectangle }
+import ./search { search }
+import ./slab { Load, Slab }
+
+fn surrounds(corners: [Point], at: Point) -> Bool {
+  for i, from in corners {
+    side = corners[(i + 1) % corners.size] - from
+    if side.cross(at - from) < -1e-12 { return false }
+  }
+
+  true
+}
+
+// This goes by the panels that are drawn, and not by which plane is lowest.
+fn drop_at(pattern: Pattern, at: Point) -> F64 {
+  facet = pattern.facets.first_where(each => surrounds(each.corners, at)) else return 0.0
+  facet.plane.slope.dot(at) + facet.plane.offset
+}
+
+fn mean_over(steps: Int, value: fn(F64) -> F64) -> F64 {
+  var sum = 0.0
+  for i in 0..steps { sum += value((F64(i) + 0.5) / F64(steps)) }
+  sum / F64(steps)
+}
+
+fn volume(pattern: Pattern, low: Point, high: Point) -> F64 {
+  size = high - low
+  size.x * size.y
+    * mean_over(250, u => mean_over(250, v => drop_at(pattern, low + size.times(point(u, v)))))
+}
+
+fn sampled_work(load: Load, pattern: Pattern) -> F64 {
+  match load {
+    :uniform(pressure) => pressure * volume(pattern, point(-8.0, -6.0), point(8.0, 6.0))
+    :patch(pressure, area) => pressure * volume(pattern, area.low, area.high)
+    :point(force, at) => force * drop_at(pattern, at.point())
+    :line(per_meter, from, to) => {
+      (start, span) = (from.point(), to.point() - from.point())
+      per_meter * span.length() * mean_over(1000, t => drop_at(pattern, start + span * t))
+    }
+  }
+}
+
+fn expect_joined_and_supported(slab: Slab, pattern: Pattern) {
+  for hinge in pattern.hinges() {
+    for end in [hinge.course.from, hinge.course.to] {
+      beyond = if hinge.kind is :sagging(i) { pattern.facets[i].plane.drop_at(end) } else { 0.0 }
+      expect pattern.facets[hinge.course.panel].plane.drop_at(end).is_near(beyond, 1e-6)
+    }
+  }
+
+  for edge in slab.outline.edges {
+    if edge.support == :free { continue }
+    expect mean_over(50, t => drop_at(pattern, edge.from.point().mix(edge.to.point(), t)).abs())
+      < 1e-6
+  }
+}
+
+// Every side of every moving panel is accounted for by one border, so no hinge is lost or doubled.
+fn expect_one_border_for_each_side(pattern: Pattern) {
+  for i, facet in pattern.facets {
+    around = pattern.borders.filter(each => each.course.panel == i or each.kind == :sagging(i))
+    expect around.size == facet.corners.size
+    expect around.all(
+      each => facet.corners.has(each.course.from) and facet.corners.has(each.course.to)
+    )
+  }
+}
+
+fn expect_johansen_work(slab: Slab, pattern: Pattern) {
+  for border in pattern.borders {
+    var kink = pattern.facets[border.course.panel].plane.slope, bars = slab.steel.top
+    if border.kind is :sagging(other) {
+      kink -= pattern.facets[other].plane.slope
+      bars = slab.steel.bottom
+    }
+
+    angle = kink.y.atan2(kink.x)
+    moment = bars.x * angle.cos().powi(2) + bars.y * angle.sin().powi(2)
+    work = moment * (border.course.to - border.course.from).length() * kink.length()
+    is_unrestrained = border.kind is :edge(:free) | :edge(:simple)
+    expect border.work.total().is_near(if is_unrestrained { 0.0 } else { work }, 1e-4)
+  }
+}
+
+test "the weakest patterns are true mechanisms, whose work balances" {
+  slab = any_slab(u32(each(0..12)))
+  for pattern in weakest(search(slab), 2) {
+    expect_joined_and_supported(slab, pattern)
+    expect_one_border_for_each_side(pattern)
+    expect_johansen_work(slab, pattern)
+    done = pattern.load_factor * slab.loads.sum(load => sampled_work(load, pattern))
+    expect done.is_near(pattern.hinges().sum(hinge => hinge.work.total()), 0.01 * done)
+  }
+}
+
+// Strips that span each way as beams are in equilibrium, so the slab is at least that strong.
+test "no load is found below what the strip method shows to be safe" {
+  (south, east, width) = (each("simple", "fixed"), each("simple", "fixed"), each(3.0, 40.0))
+  slab = rectangle(width, 2.0, "{south} {east} {south} {east}", "bottom 7 3; top 2 5; uniform 1")
+  along_x = 8.0 * (if east == "fixed" { 9.0 } else { 7.0 }) / (width * width)
+  along_y = 8.0 * (if south == "fixed" { 8.0 } else { 3.0 }) / 4.0
+  expect search(slab).all(pattern => pattern.load_factor >= along_x + along_y)
+}
