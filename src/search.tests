@@ -85,3 +85,12 @@ test "a strip of load that runs past the end of a wall breaks the free edge ther
   )
   expect excess(slab, 33.8).abs() < 1.0
 }
+
+test "a huge load on a support does no work, even far from the origin" {
+  slab = slab_of(
+    "corner 9999 9999 fixed; corner 10000 9999 fixed; corner 10000 10000 fixed;"
+      + "corner 9999 10000 fixed; bottom 1 1; top 1 1; point 1e9 at 9999.5 10000; uniform 1e-6"
+  )
+  expect slab.total_load() > 1e9
+  expect 0.0 < excess(slab, 42.851e6) < 1.0
+}

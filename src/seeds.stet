@@ -21,7 +21,7 @@ fn middle_of(target: Target) -> Point { Rectangle.around(target).center() }
 
 pub fn seeds(slab: Slab) -> List<Sketch> {
   outline = slab.outline
-  loaded = slab.loads.filter(load => load.bends(outline)).filter_map(footprint)
+  loaded = slab.loads.filter_map(footprint)
   var sketches = break_offs(outline) + break_offs_along_bars(outline)
   for target in weak_spots(outline) + loaded {
     sketches.push_unique(envelope(outline, target))

@@ -22,7 +22,16 @@ pub type Load =
   | line(per_meter: F64, from: Spot, to: Spot)
   | patch(pressure: F64, area: Rectangle)
 
-pub data Slab { outline: Outline, steel: Steel, loads: List<Load> }
+pub data Slab {
+  outline: Outline,
+  steel: Steel,
+
+  // These are the ones that bend the slab.
+  loads: List<Load>,
+
+  // The rest are only added up, so that rounding can't make them seem to do work.
+  load_on_supports: F64,
+}
 
 pub fn Load.force(self, outline: Outline) -> F64 {
   match self {
@@ -42,4 +51,4 @@ pub fn Load.bends(self, outline: Outline) -> Bool {
   }
 }
 
-pub fn Slab.total_load(self) -> F64 { @loads.sum(load => load.force(@outline)) }
+pub fn Slab.total_load(self) -> F64 { @load_on_supports + @loads.sum(load => load.force(@outline)) }

@@ -152,9 +152,11 @@ pub fn parse(text: Str) -> Slab {
     fail Mistake { line: none, message: "every edge is free, so nothing holds the slab up" }
   }
 
-  if not loads.any(load => load.bends(outline)) {
+  bending = loads.filter(load => load.bends(outline))
+  if bending.is_empty() {
     fail Mistake { line: none, message: "a slab needs a load that isn't standing on a support" }
   }
 
-  Slab { outline, steel, loads }
+  load_on_supports = loads.filter(load => not load.bends(outline)).sum(load => load.force(outline))
+  Slab { outline, steel, loads: bending, load_on_supports }
 }
