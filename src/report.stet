@@ -1,6 +1,7 @@
 // The report that's printed in the terminal.
 import unicode
 import ./pattern { Pattern }
+import ./plot { legend, plot }
 import ./slab { Slab }
 import ./wording { Table }
 
@@ -8,10 +9,11 @@ import ./wording { Table }
 pub fn report(slab: Slab, patterns: [Pattern]) -> Text {
   require patterns.size > 0
 
-  var paragraphs: List<Text> = [wording.summary(slab, patterns[0]).join("\n")]
+  var paragraphs: List<Text> = [wording.summary(slab, patterns[0]).join("\n"), legend]
   for rank, pattern in patterns {
     paragraphs.append([
       wording.heading(rank, slab, pattern),
+      plot(slab, pattern),
       wording.balance(pattern),
       aligned(wording.hinge_table(pattern)),
       aligned(wording.steel_table(slab, pattern)),
