@@ -51,14 +51,15 @@ pub fn summary(slab: Slab, governing: Pattern) -> List<Text> {
     "This doesn't show that the slab is safe: a pattern that wasn't found may be weaker."
   }
 
-  ["Collapse load: " + collapse_load(slab, governing), verdict, governing_steel(governing)]
+  ["Collapse load: " + collapse_load(slab, governing), verdict] + governing_steel(governing)
 }
 
-fn governing_steel(pattern: Pattern) -> Text {
+fn governing_steel(pattern: Pattern) -> List<Text> {
   layers = reinforcement.governing(pattern)
-    .map(layer => "{layer.title} ({share(layer.work_in(pattern), pattern)} of the work)")
-  if layers.is_empty() { return "No reinforcement resists the weakest pattern." }
-  "Governing reinforcement: {layers.join(", ")}"
+  if layers.is_empty() { return ["No reinforcement resists the weakest pattern."] }
+  layers.map(layer => {
+    "Governing reinforcement: {layer.title} ({share(layer.work_in(pattern), pattern)} of the work)"
+  })
 }
 
 // `rank` is 0 for the weakest.
@@ -66,9 +67,12 @@ pub fn heading(rank: Int, slab: Slab, pattern: Pattern) -> Text {
   "Pattern {rank + 1}{if rank == 0 { " governs" } else { "" }}: " + collapse_load(slab, pattern)
 }
 
+const negligible_share = 1e-4
+
 // Where several hinges nearly meet at a point, tiny ones join them up.
 fn is_negligible(hinge: Border, pattern: Pattern) -> Bool {
-  hinge.course.length() < 0.0005 and hinge.work.total() <= 1e-4 * pattern.absorbed_work()
+  hinge.course.length() < 0.0005
+    and hinge.work.total() <= negligible_share * pattern.absorbed_work()
 }
 
 // The hinges that get a row and a number of their own, in that order.
@@ -111,8 +115,9 @@ pub fn hinge_table(pattern: Pattern) -> Table {
   for i, hinge in numbered_hinges(pattern) { rows.push(hinge_row(i + 1, hinge, pattern)) }
 
   tiny = pattern.hinges().filter(hinge => is_negligible(hinge, pattern))
-  if not tiny.is_empty() {
-    rows.push(sum_row("{tiny.size} tiny", tiny.sum(hinge => hinge.work.total()), pattern))
+  tiny_work = tiny.sum(hinge => hinge.work.total())
+  if tiny_work > negligible_share * pattern.absorbed_work() {
+    rows.push(sum_row("{tiny.size} tiny", tiny_work, pattern))
   }
 
   rows.push(sum_row("total", pattern.absorbed_work(), pattern))

@@ -29,7 +29,8 @@ uniform 12
 END
 expect_exit 0 "$PROGRAM" square.slab
 expect_text out 'Collapse load: 600.0 kN, 2.000 x the given loads (upper bound on the true strength)'
-expect_text out 'bottom bars along x (50.0% of the work), bottom bars along y (50.0% of the work)'
+expect_text out 'bottom bars along x (50.0% of the work)'
+expect_text out 'bottom bars along y (50.0% of the work)'
 
 expect_exit 2 "$PROGRAM" missing
 expect_text err 'no such file or folder'
