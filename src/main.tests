@@ -1,5 +1,5 @@
 // These tests run the real main on a simulated machine.
-import server/scenarios { CommandResult, run_command }
+import server/scenarios { CommandResult, read_file, run_command }
 
 // As a beam, this carries 8 (30 + 10) / 4² = 20 kN/m².
 const span = """
@@ -59,5 +59,23 @@ test "mistakes get a message and an exit code" with scenarios {
       == CommandResult { exit_code: 2, stderr: "slabfold: \"x\": no such file or folder\n" }
     expect run_command("span.slab --show 0").exit_code == 2
     expect run_command("--help").stdout.contains("corner X Y SUPPORT")
+  })
+}
+
+test "--svg saves the same findings, with a plan" with scenarios {
+  with_tool(() => {
+    expect run_command("span.slab --svg out.svg") == run_command("span.slab")
+    svg = read_file("out.svg") else panic("nothing was saved")
+    expect summary_of(span).all(line => svg.contains(line.replace("'", "&#39;")))
+    expect svg.contains(`<polyline points="450,247 450,452" stroke="#1558b0"`)
+    expect svg.contains(">75.0%</text>")
+  })
+}
+
+test "--svg never replaces the slab, and says if it can't save" with scenarios {
+  with_tool(() => {
+    expect run_command("span.slab --svg ./span.slab").exit_code == 2
+    expect read_file("span.slab") == span
+    expect run_command("span.slab --svg missing/out.svg").exit_code == 3
   })
 }

@@ -1,0 +1,133 @@
+// Draws a pattern's plan in SVG.
+import markup
+import ./border { Border }
+import ./geometry { Point, Rectangle, area_of, point }
+import ./outline { Edge }
+import ./pattern { Pattern }
+import ./slab { Load, Slab }
+import ./wording { numbered_hinges, panel_name }
+import ./work { Facet }
+
+// These are in pixels.
+const label_spacing = 19.0
+const least_numbered_length = 24.0
+const least_labeled_area = 900.0
+
+const sagging_color = "#1558b0"
+const hogging_color = "#c5301c"
+const load_color = "#1c7a4a"
+
+// Where on the page a plan goes.
+pub type View { bounds: Rectangle, top_left: Point, pixels_per_meter: F64 }
+
+pub fn View.new(slab: Slab, top_left: Point, room: Point) -> View {
+  bounds = Rectangle.around(slab.outline.corners())
+  fit = room.over(bounds.extent())
+  View { bounds, top_left, pixels_per_meter: min(fit.x, fit.y) }
+}
+
+pub fn View.height(self) -> F64 { (@bounds.extent().y * @pixels_per_meter).ceil() }
+
+fn View.locate(self, at: Point) -> Point {
+  offset = point(at.x - @bounds.low.x, @bounds.high.y - at.y)
+  (@top_left + offset * @pixels_per_meter).map(pixels => pixels.round_to(1))
+}
+
+fn View.points(self, corners: [Point]) -> Text {
+  corners.map(corner => "{@locate(corner).x},{@locate(corner).y}").join(" ")
+}
+
+// The shading runs from the panel's axis to where it would drop by 1.
+fn View.panel(self, facet: Facet, id: Str) -> Html {
+  run = facet.plane.slope * (1.0 / facet.plane.slope.length_squared())
+  axis = facet.deepest_corner() - run * facet.greatest_drop()
+  (from, to) = (@locate(axis), @locate(axis + run))
+  """
+    <linearGradient id="{id}" gradientUnits="userSpaceOnUse"
+      x1="{from.x}" y1="{from.y}" x2="{to.x}" y2="{to.y}">
+    <stop offset="0" stop-color="#fffaf0"/><stop offset="1" stop-color="#efb963"/></linearGradient>
+    <polygon points="{@points(facet.corners)}" fill="url(#{id})"/>
+
+    """
+}
+
+fn View.edge(self, edge: Edge) -> Html {
+  (width, color, dashes) = match edge.support {
+    :free => (1.0, "#333", "2 3")
+    :simple => (5.0, "#999", "none")
+    :fixed => (10.0, "#333", "none")
+  }
+
+  outward = edge.inward().slope * (-width / 2.0 / @pixels_per_meter)
+  """
+    <polyline points="{@points([edge.from.point() + outward, edge.to.point() + outward])}"
+      stroke="{color}" stroke-width="{width}" stroke-dasharray="{dashes}"/>
+
+    """
+}
+
+fn View.load(self, load: Load) -> Html {
+  match load {
+    :uniform(_) => ""
+    :point(_, at) => "<circle cx='{@locate(at.point()).x}' cy='{@locate(at.point()).y}' r='5'/>\n"
+    :line(_, from, to) => {
+      "<polyline points='{@points([from.point(), to.point()])}' stroke-width='6' opacity='0.4'/>\n"
+    }
+    :patch(_, area) => "<polygon points='{@points(area.corners())}' fill-opacity='0.1'/>\n"
+  }
+}
+
+fn color_of(hinge: Border) -> Text {
+  if hinge.kind is :sagging(_) { sagging_color } else { hogging_color }
+}
+
+fn View.hinge(self, hinge: Border, most_work: F64) -> Html {
+  weight = if most_work > 0.0 { hinge.work.total() / most_work } else { 0.0 }
+  dashes = if hinge.kind is :sagging(_) { "none" } else { "9 4" }
+  """
+    <polyline points="{@points([hinge.course.from, hinge.course.to])}" stroke="{color_of(hinge)}"
+      stroke-width="{(1.2 + 2.8 * weight).round_to(1)}" stroke-dasharray="{dashes}"/>
+
+    """
+}
+
+// Numbers the hinges and names the panels, wherever there's room.
+fn View.labels(self, pattern: Pattern) -> List<Html> {
+  var taken = List<Point>(), labels = List<Html>()
+  for i, facet in pattern.facets {
+    area = area_of(facet.corners)
+    if area.total * @pixels_per_meter.powi(2) < least_labeled_area { continue }
+    at = first_clear([@locate(area.center())], edit taken) else continue
+    labels.push("<text x='{at.x}' y='{at.y}' dy='5' font-size='14'>{panel_name(i)}</text>\n")
+  }
+
+  for i, hinge in numbered_hinges(pattern) {
+    if hinge.course.length() * @pixels_per_meter < least_numbered_length { continue }
+    places = [0.5, 0.3, 0.7].map(along => @locate(hinge.course.from.mix(hinge.course.to, along)))
+    at = first_clear(places, edit taken) else continue
+    labels.push("<circle cx='{at.x}' cy='{at.y}' r='8.5' fill='#fff' stroke='{color_of(hinge)}'/>")
+    labels.push("<text x='{at.x}' y='{at.y}' dy='3.5' font-size='10'>{i + 1}</text>\n")
+  }
+
+  labels
+}
+
+fn first_clear(places: [Point], edit taken: List<Point>) -> Point? {
+  clear = try places.first_where(at => taken.all(other => (at - other).length() >= label_spacing))
+  taken.push(clear)
+  clear
+}
+
+// `id` has to differ from that of any other plan on the page.
+pub fn View.plan(self, slab: Slab, pattern: Pattern, id: Str) -> Html {
+  hinges = numbered_hinges(pattern)
+  panels = List.filled_by(pattern.facets.size, i => @panel(pattern.facets[i], "{id}-{i}"))
+  """
+    <polygon points="{@points(slab.outline.corners())}" fill="#e4e6e9"/>
+    {panels}{slab.outline.edges.map(edge => @edge(edge))}
+    {hinges.map(hinge => @hinge(hinge, hinges[0].work.total()))}
+    <g fill="{load_color}" stroke="{load_color}">{slab.loads.map(load => @load(load))}</g>
+    <g text-anchor="middle">{@labels(pattern)}</g>
+
+    """
+}
