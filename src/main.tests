@@ -30,8 +30,8 @@ test "the report gives the load, the steel that governs and each hinge's work" w
     ]
 
     output = run_command("span.slab -n 1").stdout.words().list().join(" ")
-    expect output.contains("1 sagging A/B (2.000, 1.000) (2.000, 0.000) 1.000 1.0000 30.00 75.0%")
-    expect output.contains("A/support (4.000, 0.000) (4.000, 1.000) 1.000 0.5000 5.000 12.5%")
+    expect output.contains("1 sagging B/A (2.000, 1.000) (2.000, 0.000) 1.000 1.0000 30.00 75.0%")
+    expect output.contains("B/support (4.000, 0.000) (4.000, 1.000) 1.000 0.5000 5.000 12.5%")
     expect output.contains("total 40.00 100.0%")
     expect output.contains("top bars along x 10.00 10.00 25.0% top bars along y 10.00 0 0.0%")
   })

@@ -58,6 +58,7 @@ fn leaves_support(seam: Seam, slab: Slab, planes: [exact.Plane]) -> Bool {
 }
 
 // The moving panels, scaled so that the greatest drop is 1, by the positions of their planes.
+// They're in counterclockwise order, so that neighbors get neighboring names.
 fn unit_facets(tiling: Tiling, planes: [exact.Plane]) -> Map<Int, Facet> {
   var facets = Map<Int, Facet>()
   for piece in tiling.pieces {
@@ -67,8 +68,8 @@ fn unit_facets(tiling: Tiling, planes: [exact.Plane]) -> Map<Int, Facet> {
   }
 
   scale = 1.0 / work.greatest_drop(facets.values())
-  for _, edit facet in facets { facet.plane = facet.plane.times(scale) }
-  facets
+  scaled = facets.map((i, facet) => (i, Facet { ..facet, plane: facet.plane.times(scale) }))
+  Map.of_pairs(scaled.sorted_by(((_, facet)) => facet.plane.slope.y.atan2(facet.plane.slope.x)))
 }
 
 // Returns none for a seam that no moving panel touches.

@@ -24,7 +24,7 @@ test "a one-way span has one hinge, and its free edges absorb nothing" {
   span =
     folded(rectangle(4.0, 3.0, "free simple free simple", "bottom 10 99; top 99 99; uniform 1"))
   [hinge] = span.hinges() else panic("expected one hinge")
-  expect hinge.kind == :sagging(1) and hinge.course.panel == 0
+  expect hinge.kind == :sagging(0) and hinge.course.panel == 1
   expect hinge.course.length() == 3.0 and hinge.course.rotation().is_near(1.0, 1e-12)
   expect span.absorbed_work().is_near(30.0, 1e-9)
   expect span.load_factor.is_near(8.0 * 10.0 / 16.0, 1e-9)
