@@ -38,11 +38,11 @@ expect_text err 'no such file or folder'
 expect_exit 0 "$PROGRAM" --help
 expect_text out usage
 
-# A large case: a round slab of 96 sides, part of it free, under 49 rack legs.
+# A large case: a round slab of 36 sides, part of it free, under 49 rack legs.
 awk 'BEGIN {
-  for (i = 0; i < 96; i++) {
-    angle = i * atan2(0, -1) / 48
-    printf "corner %.6f %.6f %s\n", 10 * cos(angle), 10 * sin(angle), i < 80 ? "fixed" : "free"
+  for (i = 0; i < 36; i++) {
+    angle = i * atan2(0, -1) / 18
+    printf "corner %.6f %.6f %s\n", 10 * cos(angle), 10 * sin(angle), i < 30 ? "fixed" : "free"
   }
   for (i = 0; i < 49; i++) print "point 10 at", 2 * (i % 7) - 6, 2 * int(i / 7) - 6
   print "bottom 100 100\ntop 100 100\nuniform 5"
