@@ -10,6 +10,9 @@ pub fn weakest(found: [Pattern], count: Int) -> List<Pattern> {
 
   claim result.is_empty() == found.is_empty()
   claim every each in found { result[0].load_factor <= each.load_factor }
+  claim every each in result {
+    any source in found { identical(each, source) }
+  }
 
   var kept = List<Pattern>()
   for candidate in found.sorted_by(each => each.load_factor) {

@@ -7,7 +7,8 @@ import ./wording { Table }
 
 // The first pattern is the one that governs.
 pub fn report(slab: Slab, patterns: [Pattern]) -> Text {
-  require patterns.size > 0
+  proved require patterns.size > 0
+  proved require every each in patterns { patterns[0].load_factor <= each.load_factor }
 
   var paragraphs: List<Text> = [wording.summary(slab, patterns[0]).join("\n"), legend]
   for rank, pattern in patterns {

@@ -69,7 +69,8 @@ fn Page.pattern(edit self, rank: Int, slab: Slab, pattern: Pattern) {
 
 // The first pattern is the one that governs.
 pub fn sheet(slab: Slab, patterns: [Pattern]) -> Text {
-  require patterns.size > 0
+  proved require patterns.size > 0
+  proved require every each in patterns { patterns[0].load_factor <= each.load_factor }
 
   var page = Page {}
   summary = wording.summary(slab, patterns[0])

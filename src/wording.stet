@@ -45,6 +45,8 @@ fn collapse_load(slab: Slab, pattern: Pattern) -> Text {
 
 // The findings, a sentence to a line.
 pub fn summary(slab: Slab, governing: Pattern) -> List<Text> {
+  claim result.size > 0 and result[0].ends_with("(upper bound on the true strength)")
+
   verdict = if governing.load_factor < 1.0 {
     "The slab CANNOT CARRY the given loads."
   } else {
@@ -64,6 +66,8 @@ fn governing_steel(pattern: Pattern) -> List<Text> {
 
 // `rank` is 0 for the weakest.
 pub fn heading(rank: Int, slab: Slab, pattern: Pattern) -> Text {
+  claim result.ends_with("(upper bound on the true strength)")
+
   "Pattern {rank + 1}{if rank == 0 { " governs" } else { "" }}: " + collapse_load(slab, pattern)
 }
 
