@@ -4,6 +4,7 @@
 - **Do all the loads grow together?** The spec speaks of one collapse load but of several loads. They all grow by one factor, self-weight included, and the collapse load is their total at that factor.
 - **Does a simple support hold the slab down?** It does here, so corners can't lift. A slab that merely rests on its walls can be weaker.
 - **What is "the reinforcement that governs"?** It's taken as the layer of bars (bottom or top, along x or y) that absorbs the most work in the weakest pattern.
+- **Does the top steel cover the whole slab?** It does here. Where top bars stop short of midspan, a real slab can crack at their ends under a lower load.
 
 ## Rules that must always hold
 1. The panels of every pattern cover my slab, with no gap and no overlap.
@@ -12,3 +13,16 @@
 4. The lowest load that was found is the one that governs.
 5. That load is always labeled an upper bound on the true strength.
 6. It really is an upper bound: the panels stay joined, the slab stays on its supports, and the hinges absorb just the work that the loads do.
+
+## Other rules
+- Whatever stays still counts as one panel, even if it's in several corners.
+- A hinge along a fixed edge isn't inside the slab, and borders one panel and the support.
+- Positions are rounded to a micron, and must be within 10 km of the origin. Loads and strengths are from 1e-6 to 1e9, and a strength may be 0.
+- A slab is refused if a load reaches off it, if it has no support, or if all of its loads stand on supports. So is one that floats can't resolve, which is about a billion times narrower than its distance from the origin.
+- A load on a support does no work, but counts in the total.
+- Before a pattern is ranked, panels that lower its load by less than a millionth are taken out.
+- Of patterns whose drops differ by less than 8% of the greatest drop, only the weakest is shown, so there may be fewer than `--show` asks for.
+- Layers of bars whose work is within 0.1% of the greatest all govern.
+- A hinge that's under 0.5 mm long and absorbs at most 0.01% of the work has no row, but counts in the total. If such hinges add up to more than that, they share a row.
+- A plan leaves out a label that it has no room for.
+- `--svg` replaces its file, unless that's the slab's own.
