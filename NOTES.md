@@ -1,10 +1,7 @@
 # Notes
 
 ## Open questions about the spec
-- **Do all the loads grow together?** The spec speaks of one collapse load but of several loads. They all grow by one factor, self-weight included, and the collapse load is their total at that factor.
-- **Does a simple support hold the slab down?** It does here, so corners can't lift. A slab that merely rests on its walls can be weaker.
-- **What is "the reinforcement that governs"?** It's taken as the layer of bars (bottom or top, along x or y) that absorbs the most work in the weakest pattern.
-- **Does the top steel cover the whole slab?** It does here. Where top bars stop short of midspan, a real slab can crack at their ends under a lower load.
+None.
 
 ## Rules that must always hold
 1. The panels of every pattern cover my slab, with no gap and no overlap.
@@ -15,6 +12,10 @@
 6. It really is an upper bound: the panels stay joined, the slab stays on its supports, and the hinges absorb just the work that the loads do.
 
 ## Other rules
+- All the loads grow by one factor, self-weight included, and the collapse load is their total at that factor.
+- A simple support holds the slab down, so corners can't lift. A slab that merely rests on its walls can be weaker.
+- The reinforcement that governs is the layer of bars (bottom or top, along x or y) that absorbs the most work in the weakest pattern.
+- The top steel covers the whole slab. Where top bars stop short of midspan, a real slab can crack at their ends under a lower load.
 - Whatever stays still counts as one panel, even if it's in several corners.
 - A hinge along a fixed edge isn't inside the slab, and borders one panel and the support.
 - Positions are rounded to a micron, and must be within 10 km of the origin. Loads and strengths are from 1e-6 to 1e9, and a strength may be 0.
