@@ -79,3 +79,24 @@ test "--svg never replaces the slab, and says if it can't save" with scenarios {
     expect run_command("span.slab --svg missing/out.svg").exit_code == 3
   })
 }
+
+// The lines of a report, with single spaces.
+fn lines_of(options: Str, slab: Str) -> List<Text> {
+  output = run_command(options, input: slab.replace(";", "\n")).stdout
+  output.lines().map(line => line.words().list().join(" "))
+}
+
+const skew_span = "corner 0 0 free; corner 8 0 simple; corner 12 5 free; corner 4 5 simple;"
+  + "bottom 30 30; top 30 30; uniform 10"
+
+test "a skew span's supports aren't shown as hinges, in either report" with scenarios {
+  with_tool(() => {
+    printed = lines_of("--show 20 --svg out.svg", skew_span).join("\n")
+    svg = read_file("out.svg") else panic("nothing was saved")
+    for corner in ["(0.000, 0.000)", "(8.000, 0.000)", "(12.000, 5.000)", "(4.000, 5.000)"] {
+      expect not printed.contains(corner) and not svg.contains(corner)
+    }
+
+    expect printed.contains("(8.000, 5.000)") and svg.contains("(8.000, 5.000)")
+  })
+}
