@@ -47,3 +47,34 @@ pub fn any_slab(seed: u32) -> Slab {
 }
 
 fn near_middle(edit rng: random.Rng) -> Text { "{rng.float() - 0.5} {rng.float() - 0.5}" }
+
+// A four-sided slab, square or skew, whose supports change along its sides: whole walls, part
+// walls, or pads at the corners. Half of them have no top bars.
+pub fn any_slab_on_broken_walls(seed: u32) -> Slab {
+  var rng = random.new(seed), lines = List<Text>()
+  (width, depth, skew) = (rng.between(4, 8), rng.between(3, 6), rng.below(3))
+  corners = [(0, 0), (width, 0), (width + skew, depth), (skew, depth)]
+  for i, (x, y) in corners {
+    (next_x, next_y) = corners[(i + 1) % 4]
+    stretches: List<(F64, Text)> = match rng.below(if i == 0 { 3 } else { 6 }) {
+      0 => [(0.0, "simple")]
+      1 => [(0.0, "simple"), (F64(rng.between(1, 9)) / 10.0, "free")]
+      2 => [(0.0, "simple"), (0.05, "free"), (0.95, "simple")]
+      3 => [(0.0, "fixed"), (0.5, "simple")]
+      else => [(0.0, "free")]
+    }
+
+    for (start, support) in stretches {
+      (along_x, along_y) = (start * F64(next_x - x), start * F64(next_y - y))
+      lines.push("corner {F64(x) + along_x} {F64(y) + along_y} {support}")
+    }
+  }
+
+  top = 30 * rng.below(2)
+  lines.push("bottom {rng.between(10, 50)} {rng.between(10, 50)}; top {top} {top}; uniform 10")
+  if rng.chance(0.5) {
+    lines.push("point 80 at {2.0 + 2.0 * rng.float()} {3.0 * rng.float()}")
+  }
+
+  slab_of(lines.join(";"))
+}

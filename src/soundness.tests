@@ -2,7 +2,7 @@
 import ./geometry { Point, point }
 import ./pattern { Pattern }
 import ./ranking { weakest }
-import ./samples { any_slab, rectangle }
+import ./samples { any_slab, any_slab_on_broken_walls, rectangle }
 import ./search { search }
 import ./slab { Load, Slab }
 
@@ -96,6 +96,35 @@ test "the weakest patterns are true mechanisms, whose work balances" {
     done = pattern.load_factor * slab.loads.sum(load => sampled_work(load, pattern))
     expect done.is_near(pattern.hinges().sum(hinge => hinge.work.total()), 0.01 * done)
   }
+}
+
+fn distance_to_segment(at: Point, from: Point, to: Point) -> F64 {
+  progress = (at - from).dot(to - from) / (to - from).length_squared()
+  (at - from.mix(to, progress.clamp(0.0, 1.0))).length()
+}
+
+// This goes by where the work is absorbed, whatever kind of side the program takes it for. A border
+// and an edge run together if both pass within 4 mm of two places that are 10 cm apart.
+fn expect_free_turning_at_edges(slab: Slab, pattern: Pattern) {
+  for edge in slab.outline.edges {
+    if edge.support == :fixed { continue }
+    (start, end) = (edge.from.point(), edge.to.point())
+    for border in pattern.borders {
+      (from, to) = (border.course.from, border.course.to)
+      meetings = [from, to, start, end].filter(
+        at => distance_to_segment(at, from, to) < 0.004
+          and distance_to_segment(at, start, end) < 0.004
+      )
+      if meetings.any(a => meetings.any(b => (a - b).length() > 0.1)) {
+        expect not border.is_hinge() and border.work.total() == 0.0
+      }
+    }
+  }
+}
+
+test "in every pattern, the slab turns freely along its simple supports and free edges" {
+  slab = any_slab_on_broken_walls(u32(each(0..60)))
+  for pattern in search(slab) { expect_free_turning_at_edges(slab, pattern) }
 }
 
 // Strips that span each way as beams are in equilibrium, so the slab is at least that strong.
