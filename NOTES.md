@@ -1,13 +1,13 @@
 # Notes
 
 ## Open questions about the spec
-None.
+- **May the governing pattern have a crack along an edge, if nothing else is as weak?** Rules 3 and 4 clash where a layer of bars has no strength. With `top 0 0` and a point load 2 mm from a free edge, a 4 mm sliver breaks away at 0.18 kN, and the next pattern carries 90 kN. With `bottom 30 0` on four simple supports, the slab tears right beside two of them. Hiding such a crack would overstate the strength, so rule 4 wins.
 
 ## Rules that must always hold
 1. The panels of every pattern cover my slab, with no gap and no overlap.
 2. Each hinge inside the slab borders exactly two panels.
-3. A free edge absorbs no work.
-4. The lowest load that was found is the one that governs.
+3. A simple support or a free edge absorbs no work, and no pattern that I'm shown has a hinge along one. README.md says how near that is, and gives the one exception.
+4. The lowest load that was found is the one that governs. Doing without a hinge along an edge may raise it by 0.1% at most.
 5. That load is always labeled an upper bound on the true strength.
 6. It really is an upper bound: the panels stay joined, the slab stays on its supports, and the hinges absorb just the work that the loads do.
 
@@ -21,6 +21,7 @@ None.
 - Positions are rounded to a micron, and must be within 10 km of the origin. Loads and strengths are from 1e-6 to 1e9, and a strength may be 0.
 - A slab is refused if a load reaches off it, if it has no support, or if all of its loads stand on supports. So is one that floats can't resolve, which is about a billion times narrower than its distance from the origin.
 - A load on a support does no work, but counts in the total.
+- A crack doesn't count as along an edge if it's under half a micron long, or overlaps the edge by at most 1% of the shorter of the two.
 - Before a pattern is ranked, panels that lower its load by less than a millionth are taken out.
 - Of patterns whose drops differ by less than 8% of the greatest drop, only the weakest is shown, so there may be fewer than `--show` asks for.
 - Layers of bars whose work is within 0.1% of the greatest all govern.

@@ -100,3 +100,59 @@ test "a skew span's supports aren't shown as hinges, in either report" with scen
     expect printed.contains("(8.000, 5.000)") and svg.contains("(8.000, 5.000)")
   })
 }
+
+// Each has its governing load, and that pattern's hinges.
+const reported_slabs: List<(Text, Text, List<Text>)> = [
+  (
+    skew_span,
+    "246.0 kN, 0.6150",
+    ["1 sagging B/A (8.000, 5.000) (4.000, 0.000) 6.403 0.6403 123.0 100.0%"],
+  ),
+  (
+    "corner 0 0 simple; corner 5 0 free; corner 6 0 free; corner 6 4 simple; corner 0 4 free;"
+      + "bottom 30 30; top 30 30; uniform 10",
+    "360.0 kN, 1.500",
+    ["1 sagging B/A (6.000, 2.000) (0.000, 2.000) 6.000 1.0000 180.0 100.0%"],
+  ),
+  (
+    "corner 0 0 simple; corner 5.5 0 free; corner 7 0 free; corner 7 3 fixed; corner 0 3 free;"
+      + "bottom 19 32; top 49 41; uniform 8",
+    "941.1 kN, 5.602",
+    [
+      "1 sagging B/A (7.000, 1.195) (0.000, 1.195) 7.000 1.3908 311.5 66.2%",
+      "2 hogging A/support (7.000, 3.000) (0.000, 3.000) 7.000 0.5540 159.0 33.8%",
+    ],
+  ),
+  (
+    "corner 0 0 simple; corner 0.2 0 free; corner 5.8 0 simple; corner 6 0 free; corner 6 8 simple;"
+      + "corner 5.8 8 free; corner 0.2 8 simple; corner 0 8 free; bottom 30 30; top 30 30; uniform 10",
+    "180.0 kN, 0.3750",
+    ["1 sagging B/A (6.000, 4.000) (0.000, 4.000) 6.000 0.5000 90.00 100.0%"],
+  ),
+  (
+    "corner 0 0 simple; corner 6 0 free; corner 6 4 simple; corner 0 4 free; bottom 30 30;"
+      + "top 30 30; line 100 from 0 0.02 to 6 0.02",
+    "9045 kN, 15.08",
+    ["1 sagging B/A (6.000, 0.020) (0.000, 0.020) 6.000 50.2513 9045 100.0%"],
+  ),
+]
+
+fn hinge_rows(lines: [Text]) -> List<Text> {
+  lines.filter(line => line.contains(" sagging ") or line.contains(" hogging "))
+}
+
+// Whether a row's hinge has both ends within 5 mm of y = 0, where no slab above has a fixed edge.
+fn is_along_south(row: Str) -> Bool {
+  ys = row.words().filter_map(word => try word.strip_suffix(")")?.to_float())
+  ys.size == 2 and ys.all(y => y <= 0.005)
+}
+
+test "spans on part walls and pads keep their real hinges, and show no others" with scenarios {
+  (slab, load, hinges) = reported_slabs[each(0..reported_slabs.size)]
+  with_tool(() => {
+    governing = lines_of("--show 1", slab)
+    expect governing[0].starts_with("Collapse load: {load} x")
+    expect hinge_rows(governing) == hinges
+    expect not hinge_rows(lines_of("--show 20", slab)).any(row => is_along_south(row))
+  })
+}

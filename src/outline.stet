@@ -39,6 +39,14 @@ pub fn Edge.inward(self) -> Plane {
   Plane.through(@from.point(), 0.0, along.perpendicular() * (1.0 / along.length()))
 }
 
+// How far inward from this edge's line the furthest of the points is.
+pub fn Edge.clearance(self, points: [Point]) -> F64 {
+  inward = @inward()
+  var furthest = 0.0
+  for at in points { furthest = max(furthest, inward.drop_at(at)) }
+  furthest
+}
+
 // How far along the edge a point is: 0 beside its start, and 1 beside its end.
 pub fn Edge.progress(self, at: Point) -> F64 {
   along = @to.point() - @from.point()

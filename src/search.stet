@@ -2,6 +2,7 @@
 import parallel
 import ./adjust { adjusted }
 import ./fork { forked }
+import ./graze { has_graze, straightened }
 import ./pattern { Pattern }
 import ./ranking { weakest }
 import ./seeds { seeds }
@@ -12,8 +13,21 @@ import ./slab { Slab }
 const contenders = 12
 const rounds = 2
 
-// Returns every pattern that was found. The same slab always gives the same ones.
+// Doing without a graze may raise the governing load by this factor, and no more.
+const greatest_rise = 1.001
+
+// Returns the patterns that were found and may be shown. The same slab always gives the same ones.
 pub fn search(slab: Slab) -> List<Pattern> {
+  // Only one pattern may have a graze, and only if all the rest are over 0.1% stronger.
+  claim result.count(each => has_graze(slab, each)) <= 1
+  claim every grazing in result {
+    every other in result {
+      if has_graze(slab, grazing) and not has_graze(slab, other) {
+        other.load_factor > grazing.load_factor * 1.001
+      }
+    }
+  }
+
   var latest = develop(slab, seeds(slab))
   var found = copy latest
   for _ in 0..rounds {
@@ -22,7 +36,33 @@ pub fn search(slab: Slab) -> List<Pattern> {
     found.extend(latest)
   }
 
-  found
+  // This comes last, since a pattern with a graze may still fork into the weakest one.
+  mended = parallel.map(weakest(found, contenders), pattern => mend(slab, pattern))
+  without_grazes(slab, found + mended.filter_map(pattern => pattern))
+}
+
+// Lets the slab turn freely where the pattern has a graze. Returns none if it has none, or if that
+// can't be done.
+fn mend(slab: Slab, pattern: Pattern) -> Pattern? {
+  next = try best_pattern(slab, try straightened(slab, pattern))
+  if has_graze(slab, next) { mend(slab, next) } else { next }
+}
+
+// Where no bars cross an edge, the weakest crack really can be right beside it. Leaving that out
+// would overstate the slab's strength, so it stays if nothing else is as weak.
+fn without_grazes(slab: Slab, found: [Pattern]) -> List<Pattern> {
+  // Leaving patterns out never raises the governing load by more than 0.1%.
+  claim every each in found {
+    any kept in result { kept.load_factor <= each.load_factor * 1.001 }
+  }
+
+  lowest = found.min_by(pattern => pattern.load_factor) else return []
+  var kept = found.filter(pattern => not has_graze(slab, pattern))
+  if kept.all(pattern => pattern.load_factor > lowest.load_factor * greatest_rise) {
+    kept.push(lowest)
+  }
+
+  kept
 }
 
 fn develop(slab: Slab, sketches: [Sketch]) -> List<Pattern> {

@@ -94,3 +94,41 @@ test "a huge load on a support does no work, even far from the origin" {
   expect slab.total_load() > 1e9
   expect 0.0 < excess(slab, 42.851e6) < 1.0
 }
+
+// The lowest pattern that's developed has a graze. Just leaving it out would give 469.0 and 160.3.
+test "a governing pattern is mended, and not lost, if it has a graze" {
+  (lines, load_with_graze) = each(
+    (
+      "corner 0 0 simple; corner 7.9 0 simple; corner 9.1 4.3 simple; corner 1.2 4.3 free;"
+        + "bottom 40 22; top 0 0; uniform 10",
+      454.25,
+    ),
+    (
+      "corner 0 0 simple; corner 0.1 0 free; corner 3.2 0 simple; corner 3.3 0 free;"
+        + "corner 3.3 6.3 simple; corner 3.2 6.3 free; corner 0.1 6.3 simple; corner 0 6.3 free;"
+        + "bottom 16 39; top 43 6; uniform 10; point 80 at 0.22 5.55; point 80 at 1.2 4.29",
+      160.07,
+    ),
+  )
+  slab = slab_of(lines)
+  governing = weakest(search(slab), 1)[0]
+  expect not has_graze(slab, governing)
+  expect governing.load_factor * slab.total_load() <= load_with_graze
+}
+
+test "a span cracks under a line load, however near its support that is" {
+  gap = each(0.0001, 0.001, 0.02)
+  loading = "bottom 1 1; top 1 1; line 1 from 0 {gap} to 6 {gap}"
+  slab = rectangle(6.0, 4.0, "simple free simple free", loading)
+  expect excess(slab, 1.0 / gap + 1.0 / (4.0 - gap)) == 0.0
+  expect not has_graze(slab, weakest(search(slab), 1)[0])
+}
+
+test "where no bars cross an edge, the crack beside it still governs" {
+  one_way = rectangle(6.0, 4.0, all_simple, "bottom 1 0; top 1 1; uniform 1")
+  expect excess(one_way, 8.0 / 36.0) == 0.0
+
+  // A sliver that's 4 mm wide breaks away. Every pattern without a graze carries over 90.
+  loading = "bottom 30 30; top 0 0; point 1 at 2 0.002"
+  expect excess(rectangle(6.0, 4.0, "free simple simple simple", loading), 0.18) == 0.0
+}

@@ -4,7 +4,7 @@ import random
 import ./geometry { Plane, Point, Rectangle, area_of, point }
 import ./outline { Edge, Outline, Spot, microns_per_meter }
 import ./sketch { Sketch, Tilt }
-import ./slab { Load, Slab }
+import ./slab { Slab }
 
 // Two rounds of forking make 32 of them, which is within 0.4% of a true cone.
 const fan_panels = 8
@@ -21,7 +21,7 @@ fn middle_of(target: Target) -> Point { Rectangle.around(target).center() }
 
 pub fn seeds(slab: Slab) -> List<Sketch> {
   outline = slab.outline
-  loaded = slab.loads.filter_map(footprint)
+  loaded = slab.loads.filter_map(load => load.footprint())
   var sketches = break_offs(outline) + break_offs_along_bars(outline)
   for target in weak_spots(outline) + loaded {
     sketches.push_unique(envelope(outline, target))
@@ -30,15 +30,6 @@ pub fn seeds(slab: Slab) -> List<Sketch> {
   }
 
   sketches + List.filled_by(scattered_guesses, i => scattered(outline, i))
-}
-
-fn footprint(load: Load) -> Target? {
-  match load {
-    :uniform(_) => none
-    :point(_, at) => [at.point()]
-    :line(_, from, to) => [from.point(), to.point()]
-    :patch(_, area) => area.corners()
-  }
 }
 
 // The middle of the slab, and that of each free edge.

@@ -42,6 +42,16 @@ pub fn Load.force(self, outline: Outline) -> F64 {
   }
 }
 
+// The corners of the place where a load stands, or none if it's everywhere.
+pub fn Load.footprint(self) -> List<Point>? {
+  match self {
+    :uniform(_) => none
+    :point(_, at) => [at.point()]
+    :line(_, from, to) => [from.point(), to.point()]
+    :patch(_, area) => area.corners()
+  }
+}
+
 // A load that stands wholly on supports goes straight into them.
 pub fn Load.bends(self, outline: Outline) -> Bool {
   match self {

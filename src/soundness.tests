@@ -1,5 +1,5 @@
 // Checks what the search returns against plate theory, with none of the program's own arithmetic.
-import ./geometry { Point, point }
+import ./geometry { Point, Rectangle, area_of, point }
 import ./pattern { Pattern }
 import ./ranking { weakest }
 import ./samples { any_slab, any_slab_on_broken_walls, rectangle }
@@ -12,7 +12,8 @@ fn surrounds(corners: [Point], at: Point) -> Bool {
     if side.cross(at - from) < -1e-12 { return false }
   }
 
-  true
+  // A panel that has shrunk to a point has no side that's long enough to shut anything out.
+  area_of(corners).total > 1e-12
 }
 
 // This goes by the panels that are drawn, and not by which plane is lowest.
@@ -33,9 +34,10 @@ fn volume(pattern: Pattern, low: Point, high: Point) -> F64 {
     * mean_over(250, u => mean_over(250, v => drop_at(pattern, low + size.times(point(u, v)))))
 }
 
-fn sampled_work(load: Load, pattern: Pattern) -> F64 {
+fn sampled_work(load: Load, slab: Slab, pattern: Pattern) -> F64 {
+  bounds = Rectangle.around(slab.outline.corners())
   match load {
-    :uniform(pressure) => pressure * volume(pattern, point(-8.0, -6.0), point(8.0, 6.0))
+    :uniform(pressure) => pressure * volume(pattern, bounds.low, bounds.high)
     :patch(pressure, area) => pressure * volume(pattern, area.low, area.high)
     :point(force, at) => force * drop_at(pattern, at.point())
     :line(per_meter, from, to) => {
@@ -88,12 +90,13 @@ fn expect_johansen_work(slab: Slab, pattern: Pattern) {
 }
 
 test "the weakest patterns are true mechanisms, whose work balances" {
-  slab = any_slab(u32(each(0..12)))
+  seed = u32(each(0..12))
+  slab = if each(true, false) { any_slab(seed) } else { any_slab_on_broken_walls(seed) }
   for pattern in weakest(search(slab), 2) {
     expect_joined_and_supported(slab, pattern)
     expect_one_border_for_each_side(pattern)
     expect_johansen_work(slab, pattern)
-    done = pattern.load_factor * slab.loads.sum(load => sampled_work(load, pattern))
+    done = pattern.load_factor * slab.loads.sum(load => sampled_work(load, slab, pattern))
     expect done.is_near(pattern.hinges().sum(hinge => hinge.work.total()), 0.01 * done)
   }
 }
