@@ -75,14 +75,14 @@ In all of these, one convex part of the slab dishes downward, and the top cracks
 | Point load, fixed edges | 2π (m + m') | under 0.4% more |
 | Point load on a free edge, by a partial fan | (π + 2) m | under 0.4% more |
 
-An ordinary slab takes well under a second, even with 400 point loads. An outline of 200 sides takes about 15 s on four cores.
+An ordinary slab takes well under a second, even with 400 point loads. An outline of 200 sides takes about 15 s on four cores, but one on simple supports took 100 s.
 
 ## Hinges along an edge
 A slab turns freely at a simple support or a free edge. If a pattern has a hinge along one, its panel is made to turn about the edge itself and the pattern is adjusted again, or else the pattern is left out.
 
 A hinge counts as **along an edge** if the stretch of it that's beside the edge stays **within 10 mm** of it, and within a twentieth of that stretch's own length. So a crack that meets a support or cuts off a corner more steeply than 1 in 20 is kept. So is a sagging crack that reaches over a tenth of the way out to the far side of a point, line or patch load, however near the edge that load stands.
 
-There's one exception. Where a layer of bars has no strength, the weakest crack really can be that near: a slab with `bottom 30 0` tears beside its north and south walls, and one with `top 0 0` sheds a sliver of a loaded free edge. If every pattern without such a crack is over 0.1% stronger, the weakest one governs and is shown as it is. No other pattern is excepted.
+There's one exception. Where a layer of bars has no strength, the weakest crack really can be that near: a slab with `bottom 30 0` tears beside its north and south walls, and one with `top 0 0` sheds a sliver of a loaded free edge. The same goes for a slab that's only millimeters wide. If every pattern without such a crack is over 0.1% stronger, the weakest one governs and is shown as it is. No other pattern is excepted.
 
 ## How far it's checked
 **Proved:**
