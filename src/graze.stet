@@ -1,6 +1,5 @@
 // A graze is a hinge that lies along a simple support or a free edge. The slab turns freely there,
 // so it has no reason to crack. The search makes one when an axis ends up a hair off the edge.
-import arrays
 import ./border { Border }
 import ./geometry { Point }
 import ./outline { Edge, microns_per_meter }
@@ -53,7 +52,7 @@ fn stretch_beside(edge: Edge, from: Point, to: Point) -> [Point; 2]? {
   (first, last) = (edge.progress(from), edge.progress(to))
   (start, end) = (first.clamp(0.0, 1.0), last.clamp(0.0, 1.0))
   if (end - start).abs() <= stray_overlap * min((last - first).abs(), 1.0) { return none }
-  arrays.map([start, end], progress => from.mix(to, (progress - first) / (last - first)))
+  [from.mix(to, (start - first) / (last - first)), from.mix(to, (end - first) / (last - first))]
 }
 
 fn is_out_by_a_load(gap: F64, edge: Edge, slab: Slab) -> Bool {
