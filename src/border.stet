@@ -1,7 +1,7 @@
 // A straight side of a moving panel, and the work that is absorbed along it.
 import ./geometry { Point }
 import ./outline { Support }
-import ./slab { Steel }
+import ./slab { Steel, Strength }
 import ./work { BarWork, absorbed }
 
 pub type Kind =
@@ -20,7 +20,20 @@ pub type Border { pub readonly kind: Kind, pub readonly course: Course, pub read
   // A free edge absorbs no work, and nor does a simple support.
   claim if @kind is :edge(:free) | :edge(:simple) { @work.x == 0.0 and @work.y == 0.0 }
 
+// Each layer absorbs its strength, times its change of slope, times the width of it that's crossed.
+pub spec fn yields(hinge: Border, bars: Strength) -> Bool {
+  Course { from, to, kink, .. } = hinge.course
+  identical(hinge.work.x, bars.x * (kink.x * (to.y - from.y)).abs())
+    and identical(hinge.work.y, bars.y * (kink.y * (to.x - from.x)).abs())
+}
+
 pub fn Border.new(kind: Kind, course: Course, steel: Steel) -> Border {
+  claim result.kind == kind and identical(result.course, course)
+
+  // Every hinge absorbs work: by the bottom bars if it sags, and otherwise by the top ones.
+  claim if kind is :sagging(_) { yields(result, steel.bottom) }
+  claim if kind is :hogging | :edge(:fixed) { yields(result, steel.top) }
+
   span = course.to - course.from
   work = match kind {
     :sagging(_) => absorbed(steel.bottom, span, course.kink)

@@ -19,8 +19,17 @@ pub type Pattern {
 }
   claim @load_factor >= 0.0
 
+  // At collapse, the hinges absorb just the work that the loads do.
+  claim @load_work > 0.0
+  claim @load_factor == @borders.sum(border => border.work.x + border.work.y) / @load_work
+
 // Returns none if no load moves, since nothing would then drive the collapse.
 pub fn Pattern.from_sketch(slab: Slab, sketch: Sketch) -> Pattern? {
+  // The loads' work is that of all the slab's loads, on the very panels that are reported.
+  claim if result is some(pattern) {
+    pattern.load_work == work.done_by(work.loads_on(pattern.facets, slab.loads), pattern.facets)
+  }
+
   planes = sketch.map(tilt => tilt.exact_plane())
   tiling = Tiling(slab.outline, planes)
   if tiling.seams.any(seam => leaves_support(seam, slab, planes)) {
@@ -40,7 +49,11 @@ pub fn Pattern.from_sketch(slab: Slab, sketch: Sketch) -> Pattern? {
 
 fn total_work(borders: [Border]) -> F64 { borders.sum(border => border.work.total()) }
 
-pub fn Pattern.absorbed_work(self) -> F64 { total_work(@borders) }
+pub fn Pattern.absorbed_work(self) -> F64 {
+  claim result / @load_work == @load_factor
+
+  total_work(@borders)
+}
 
 pub fn Pattern.drop_at(self, at: Point) -> F64 {
   if work.facet_under(@facets, at) is some(i) { @facets[i].plane.drop_at(at) } else { 0.0 }
