@@ -2,12 +2,14 @@
 import cli
 import io
 import system
+import ./pattern { Pattern }
 import ./ranking { weakest }
-import ./report { report }
+import ./report { announces, report }
 import ./search { search }
 import ./sheet { sheet }
 import ./slab { Slab }
 import ./slab_file
+import ./wording
 
 type Count = Int where it >= 1
 
@@ -49,7 +51,45 @@ fn read_slab(options: Options) -> Slab {
   }
 }
 
+spec fn is_lowest(pattern: Pattern, found: [Pattern]) -> Bool {
+  (any each in found { identical(each, pattern) })
+    and every each in found { pattern.load_factor <= each.load_factor }
+}
+
+// In any report, the summary and the word "governs" only go to the lowest pattern that was found.
+claim before wording.summary(described, pattern) {
+  any search(slab) returned found { identical(slab, described) and is_lowest(pattern, found) }
+}
+
+claim before wording.heading(rank, described, pattern) {
+  any search(slab) returned found {
+    identical(slab, described) and (rank != 0 or is_lowest(pattern, found))
+  }
+}
+
+fn print_report(slab: Slab, patterns: [Pattern]) {
+  proved require patterns.size > 0
+  proved require every each in patterns { patterns[0].load_factor <= each.load_factor }
+
+  claim if succeeds {
+    io.printed() is some(out) and announces(out, wording.collapse_load(slab, patterns[0]))
+  }
+
+  io.with_stdout(print => print(report(slab, patterns))) catch e {
+    fail Failure.write_failed("the output is incomplete: {e.text()}")
+  }
+}
+
 fn run(options: Options) {
+  // Every run that succeeds has printed the lowest load that was found.
+  claim if succeeds {
+    any search(slab) returned found {
+      any print_report(described, shown) returned _ {
+        identical(described, slab) and is_lowest(shown[0], found)
+      }
+    }
+  }
+
   slab = read_slab(options)
   patterns = weakest(search(slab), options.show)
   if patterns.is_empty() {
@@ -63,9 +103,7 @@ fn run(options: Options) {
     }
   }
 
-  io.with_stdout(print => print(report(slab, patterns))) catch e {
-    fail Failure.write_failed("the output is incomplete: {e.text()}")
-  }
+  print_report(slab, patterns)
 }
 
 fn report_error(exit_code: u8, message: Str) -> u8 {

@@ -156,3 +156,43 @@ test "spans on part walls and pads keep their real hinges, and show no others" w
     expect not hinge_rows(lines_of("--show 20", slab)).any(row => is_along_south(row))
   })
 }
+
+const mezzanine = "corner 0 0 free; corner 8 0 simple; corner 8 5 fixed; corner 0 5 simple;"
+  + "bottom 30 20; top 20 20; uniform 6; point 80 at 3 0.4"
+
+// The first number after `marker`.
+fn number_after(marker: Str, line: Str) -> F64 {
+  rest = line.cut_text(marker).1 else panic("no {marker} in {line}")
+  rest.words().first()?.to_float() else panic("no number after {marker} in {line}")
+}
+
+test "in both reports, only the lowest load governs, and each is an upper bound" with scenarios {
+  with_tool(() => {
+    lines = lines_of("--show 20 --svg out.svg", mezzanine)
+    svg = read_file("out.svg") else panic("nothing was saved")
+    headings = lines.filter(line => line.starts_with("Pattern "))
+    loads = headings.map(heading => number_after(":", heading))
+    expect loads.size > 3 and loads.is_sorted() and loads[0] < loads[loads.size - 1]
+    expect lines[0].replace("Collapse load", "Pattern 1 governs") == headings[0]
+    expect lines.count(line => line.contains("governs")) == 1 and svg.count("governs") == 1
+    for line in headings + [lines[0]] {
+      expect line.ends_with("(upper bound on the true strength)") and svg.contains(">{line}<")
+    }
+  })
+}
+
+test "in every pattern that's printed, the figures add up" with scenarios {
+  with_tool(() => {
+    sections = lines_of("--show 20", mezzanine).join("\n").split_text("\nPattern ").list()
+    for section in sections[1..] {
+      (done, absorbed) = (number_after("loads do", section), number_after("hinges absorb", section))
+      factor = number_after("kN,", section)
+      expect (factor * done).is_near(absorbed, 0.002 * absorbed)
+      expect number_after(":", section).is_near(factor * 320.0, 0.001 * factor * 320.0)
+
+      rows = hinge_rows(section.lines().map(line => "{line}"))
+      works = rows.map(row => row.words().get(9)?.to_float() else panic("no work in {row}"))
+      expect works.sum().is_near(absorbed, 0.002 * absorbed)
+    }
+  })
+}

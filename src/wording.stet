@@ -35,7 +35,10 @@ pub fn panel_name(panel: Int) -> Text {
 }
 
 // Every collapse load is put into words here.
-fn collapse_load(slab: Slab, pattern: Pattern) -> Text {
+pub fn collapse_load(slab: Slab, pattern: Pattern) -> Text {
+  claim result.starts_with(
+    "{figure(pattern.load_factor * slab.total_load())} kN, {figure(pattern.load_factor)} x "
+  )
   claim result.ends_with("(upper bound on the true strength)")
 
   load = figure(pattern.load_factor * slab.total_load())
@@ -46,6 +49,10 @@ fn collapse_load(slab: Slab, pattern: Pattern) -> Text {
 // The findings, a sentence to a line.
 pub fn summary(slab: Slab, governing: Pattern) -> List<Text> {
   claim result.size > 0 and result[0].ends_with("(upper bound on the true strength)")
+  claim result[0] == "Collapse load: {collapse_load(slab, governing)}"
+
+  // A slab that's known to be too weak is always called out, and no other is.
+  claim (result[1] == "The slab CANNOT CARRY the given loads.") == (governing.load_factor < 1.0)
 
   verdict = if governing.load_factor < 1.0 {
     "The slab CANNOT CARRY the given loads."
@@ -67,6 +74,13 @@ fn governing_steel(pattern: Pattern) -> List<Text> {
 // `rank` is 0 for the weakest.
 pub fn heading(rank: Int, slab: Slab, pattern: Pattern) -> Text {
   claim result.ends_with("(upper bound on the true strength)")
+  claim if rank == 0 {
+    result == "Pattern 1 governs: {collapse_load(slab, pattern)}"
+  }
+
+  claim if rank != 0 {
+    result == "Pattern {rank + 1}: {collapse_load(slab, pattern)}"
+  }
 
   "Pattern {rank + 1}{if rank == 0 { " governs" } else { "" }}: " + collapse_load(slab, pattern)
 }
