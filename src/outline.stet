@@ -1,5 +1,6 @@
 // A slab's convex outline, and the support along each of its edges.
 import ./geometry { Plane, Point, point }
+import ./ideal { Triple, next, turn }
 
 pub const microns_per_meter = 1e6
 
@@ -10,12 +11,16 @@ pub type Microns = Int where -10_000_000_000 <= it <= 10_000_000_000
 // the edge?" have exact answers.
 pub data Spot { x: Microns, y: Microns }
 
+pub spec fn Spot.ideal(self) -> Triple { Triple { x: @x, y: @y, w: 1 } }
+
 pub fn Spot.point(self) -> Point {
   point(F64(@x) / microns_per_meter, F64(@y) / microns_per_meter)
 }
 
 // Positive if `at` is to the left of the line from `from` to `to`, and zero if it's on that line.
 fn leftness(from: Spot, to: Spot, at: Spot) -> i128 {
+  claim result == turn(from.ideal(), to.ideal(), at.ideal())
+
   i128(to.x - from.x) * i128(at.y - from.y) - i128(to.y - from.y) * i128(at.x - from.x)
 }
 
@@ -27,9 +32,24 @@ pub data Corner { at: Spot, support: Support }
 // The slab lies to the left of each of its edges.
 pub data Edge { from: Spot, to: Spot, support: Support }
 
+// Positive on the slab's side of this edge's line, and zero on that line.
+pub spec fn Edge.inset(self, at: Triple) -> Int { turn(@from.ideal(), @to.ideal(), at) }
+
 pub fn Edge.is_supported(self) -> Bool { @support != :free }
 
+spec fn Edge.passes_by(self, other: Edge) -> Bool {
+  @inset(other.from.ideal()) != 0 or @inset(other.to.ideal()) != 0
+}
+
+proof fn flipped_passes_by(edge: Edge, other: Edge) {
+  claim edge.flipped().passes_by(other.flipped()) == edge.passes_by(other)
+}
+
+fn Edge.flipped(self) -> Edge { Edge { ..self, from: @to, to: @from } }
+
 pub fn Edge.is_in_line_with(self, other: Edge) -> Bool {
+  claim result == not @passes_by(other)
+
   leftness(@from, @to, other.from) == 0 and leftness(@from, @to, other.to) == 0
 }
 
@@ -62,8 +82,43 @@ pub fn Edge.has_on_left(self, at: Spot) -> Bool { leftness(@from, @to, at) > 0 }
 // `corner` is a position in the list that was given.
 pub type OutlineError = too_few_corners | no_area | repeated(corner: Int) | not_convex(corner: Int)
 
+// Whether each edge has some length, and ends where the next one starts.
+pub spec fn is_ring(edges: [Edge]) -> Bool {
+  every i, edge in edges {
+    edge.from != edge.to and edge.to == edges[next(i, edges.size)].from
+  }
+}
+
+proof fn ring_turns_around(ring: [Edge], turned: [Edge]) {
+  require is_ring(ring), turned.size == ring.size
+  require every i, edge in turned { edge == ring[ring.size - 1 - i].flipped() }
+  claim is_ring(turned)
+
+  prove every i, edge in turned {
+    edge.from != edge.to and edge.to == turned[next(i, turned.size)].from
+  } by {
+    prove ring[ring.size - 1 - next(i, ring.size)].to == ring[ring.size - 1 - i].from
+  }
+}
+
 // The edges run counterclockwise.
 pub type Outline { pub readonly edges: List<Edge> }
+  claim @edges.size >= 3 and is_ring(@edges)
+
+  // It's convex, and has some area.
+  claim every edge in @edges {
+    every other in @edges { edge.inset(other.from.ideal()) >= 0 }
+  }
+  claim any edge in @edges {
+    any other in @edges {
+      edge.inset(other.from.ideal()) > 0 or edge.inset(other.to.ideal()) > 0
+    }
+  }
+
+// Whether a point is in the slab or on its outline.
+pub spec fn Outline.covers(self, at: Triple) -> Bool {
+  every edge in @edges { edge.inset(at) >= 0 }
+}
 
 // The corners may run either way around, and may lie along a side, where its support changes.
 pub fn Outline.new(corners: [Corner]) -> Outline {
@@ -71,6 +126,15 @@ pub fn Outline.new(corners: [Corner]) -> Outline {
 
   var edges = List<Edge>()
   for i, corner in corners {
+    invariant edges.size == i
+    invariant every j, edge in edges {
+      edge.from == corners[j].at and edge.to == corners[next(j, corners.size)].at
+    }
+
+    invariant every j in 0..i {
+      every k in 0..j { corners[k].at != corners[j].at }
+    }
+
     if corners[..i].any(earlier => earlier.at == corner.at) { fail OutlineError.repeated(i) }
     to = corners[(i + 1) % corners.size].at
     edges.push(Edge { from: corner.at, to, support: corner.support })
@@ -78,10 +142,14 @@ pub fn Outline.new(corners: [Corner]) -> Outline {
 
   if edges.all(edge => edge.is_in_line_with(edges[0])) { fail OutlineError.no_area }
 
+  spec given = edges
+  prove is_ring(given)
+  spec off_line = edges.find_where(edge => edge.passes_by(edges[0])) else 0
+  prove given[off_line].passes_by(given[0])
   is_clockwise = edges.sum(edge => leftness(edge.from, edge.to, corners[0].at)) < 0
-  if is_clockwise {
-    edges = edges.map(edge => Edge { ..edge, from: edge.to, to: edge.from })
-  }
+  if is_clockwise { edges = edges.map(edge => edge.flipped()) }
+
+  prove edges[off_line].passes_by(edges[0]) by { flipped_passes_by(given[off_line], given[0]) }
 
   // A dent is looked for first, so that the corner that's blamed is the one at fault.
   for i, edge in edges {
@@ -95,7 +163,18 @@ pub fn Outline.new(corners: [Corner]) -> Outline {
     if corners.any(corner => edge.excludes(corner.at)) { fail OutlineError.not_convex(i) }
   }
 
+  prove every edge in edges {
+    every other in edges {
+      edge.inset(other.from.ideal()) >= 0 and edge.inset(other.to.ideal()) >= 0
+    }
+  }
+
+  spec (base, apex) = (edges[off_line], edges[0])
+  prove base.inset(apex.from.ideal()) > 0 or base.inset(apex.to.ideal()) > 0
+
   if is_clockwise { edges.reverse() }
+  prove if is_clockwise { is_ring(edges) } by { ring_turns_around(given, edges) }
+  prove edges.has(base) and edges.has(apex)
   Outline { edges }
 }
 
