@@ -1,7 +1,10 @@
 // Plane geometry with no rounding. Many hinges can meet at one point, and floats would disagree
 // about which panels touch there.
+part proofs/exact
+
 import big { Integer }
 import ./geometry
+import ./ideal { Triple, is_same_point, meeting, next, runs_along, surrounds, turn }
 import ./outline { Edge, Outline, Spot, microns_per_meter }
 
 // A slope of 1, as a whole number. It's so large that converting a float loses nothing that
@@ -19,17 +22,31 @@ fn ratio(top: Integer, bottom: Integer) -> F64 {
 // The point (x / w, y / w), in microns. w is positive.
 pub data Point { x: Integer, y: Integer, w: Integer }
 
+pub spec fn Point.ideal(self) -> Triple { Triple { x: @x.value(), y: @y.value(), w: @w.value() } }
+
+pub spec fn ideal_points(points: [Point]) -> [Triple] { points.map(point => point.ideal()) }
+
 pub fn Point.at(spot: Spot) -> Point {
+  claim result.ideal() == spot.ideal()
+
   Point { x: Integer.from_int(spot.x), y: Integer.from_int(spot.y), w: Integer.from_int(1) }
 }
 
 fn Point.in_lowest_terms(self) -> Point {
+  claim if @ideal().w > 0 {
+    result.ideal().w > 0 and is_same_point(result.ideal(), @ideal())
+  }
+
   common = @w.magnitude.gcd(@x.magnitude).gcd(@y.magnitude).to_integer()
   Point { x: divided(@x, common), y: divided(@y, common), w: divided(@w, common) }
 }
 
 fn divided(number: Integer, factor: Integer) -> Integer {
-  (number.div_rem_truncated(factor) else panic("a point's w is zero")).quotient
+  claim result.value() * factor.value() == number.value()
+
+  division = number.div_rem_truncated(factor) else panic("a point's w is zero")
+  if not division.remainder.is_zero() { panic("a common factor doesn't divide a number") }
+  division.quotient
 }
 
 pub fn Point.rounded(self) -> geometry.Point {
@@ -38,6 +55,11 @@ pub fn Point.rounded(self) -> geometry.Point {
 
 // A plane that drops by ax + by + c. It also stands for the line along which that is zero.
 pub data Plane { a: Integer, b: Integer, c: Integer }
+
+pub spec fn Plane.ideal(self) -> Triple { Triple { x: @a.value(), y: @b.value(), w: @c.value() } }
+
+// The drop at a point, times the point's w.
+pub spec fn Plane.drop(self, at: Triple) -> Int { @ideal().at(at) }
 
 pub fn Plane.near(plane: geometry.Plane) -> Plane {
   Plane {
@@ -49,6 +71,9 @@ pub fn Plane.near(plane: geometry.Plane) -> Plane {
 
 // A plane that is zero at both points, and drops on the left of the way from one to the other.
 pub fn Plane.left_of(from: Point, to: Point) -> Plane {
+  claim result.ideal() == ideal.line_through(from.ideal(), to.ideal())
+  claim every at: Triple { result.drop(at) == turn(from.ideal(), to.ideal(), at) }
+
   Plane {
     a: from.y.mul(to.w).sub(from.w.mul(to.y)),
     b: from.w.mul(to.x).sub(from.x.mul(to.w)),
@@ -56,7 +81,12 @@ pub fn Plane.left_of(from: Point, to: Point) -> Plane {
   }
 }
 
-pub fn Plane.inside(edge: Edge) -> Plane { Plane.left_of(Point.at(edge.from), Point.at(edge.to)) }
+pub fn Plane.inside(edge: Edge) -> Plane {
+  claim result.ideal() == ideal.line_through(edge.from.ideal(), edge.to.ideal())
+  claim every at: Triple { result.drop(at) == edge.inset(at) }
+
+  Plane.left_of(Point.at(edge.from), Point.at(edge.to))
+}
 
 // A plane that is exactly zero along the edge, and has very nearly this slope.
 pub fn Plane.about(edge: Edge, slope: F64) -> Plane {
@@ -78,22 +108,42 @@ pub fn Plane.rounded(self) -> geometry.Plane {
 }
 
 pub fn Plane.minus(self, other: Plane) -> Plane {
+  claim every at: Triple { result.drop(at) == @drop(at) - other.drop(at) }
+
   Plane { a: @a.sub(other.a), b: @b.sub(other.b), c: @c.sub(other.c) }
 }
 
-pub fn Plane.negated(self) -> Plane { Plane { a: @a.neg(), b: @b.neg(), c: @c.neg() } }
+pub fn Plane.negated(self) -> Plane {
+  claim every at: Triple { result.drop(at) == -@drop(at) }
+
+  Plane { a: @a.neg(), b: @b.neg(), c: @c.neg() }
+}
 
 // 1 where the plane drops, -1 where it rises, and 0 on its line.
 pub fn Plane.sign_at(self, at: Point) -> Int {
+  claim result == @drop(at.ideal()).sign()
+
   @a.mul(at.x).add(@b.mul(at.y)).add(@c.mul(at.w)).sign()
 }
 
 // The lines mustn't be parallel.
 fn Plane.crossing(self, other: Plane) -> Point {
-  x = @b.mul(other.c).sub(@c.mul(other.b))
-  y = @c.mul(other.a).sub(@a.mul(other.c))
-  w = @a.mul(other.b).sub(@b.mul(other.a))
-  if w.negative { Point { x: x.neg(), y: y.neg(), w: w.neg() } } else { Point { x, y, w } }
+  claim result.ideal() == meeting(@ideal(), other.ideal())
+
+  found = Point {
+    x: @b.mul(other.c).sub(@c.mul(other.b)),
+    y: @c.mul(other.a).sub(@a.mul(other.c)),
+    w: @a.mul(other.b).sub(@b.mul(other.a)),
+  }
+
+  prove found.ideal() == ideal.line_through(@ideal(), other.ideal())
+  found.with_positive_w()
+}
+
+fn Point.with_positive_w(take self) -> Point {
+  claim result.ideal() == ideal.with_positive_w((old self).ideal())
+
+  if @w.sign() < 0 { Point { x: @x.neg(), y: @y.neg(), w: @w.neg() } } else { self }
 }
 
 // A side keeps its line, so that the numbers don't grow from one cut to the next.
@@ -101,26 +151,96 @@ data Side { from: Point, line: Plane }
 
 // A convex polygon that runs counterclockwise. It has no sides if it has no area.
 pub type Polygon { sides: List<Side> }
+  claim @sides.is_empty() or is_convex(@sides)
+
+// Whether a point is in the polygon or on one of its sides.
+pub spec fn Polygon.covers(self, at: Triple) -> Bool {
+  opaque
+  not @sides.is_empty() and is_within(@sides, at)
+}
 
 pub fn Polygon.new(outline: Outline) -> Polygon {
+  claim every at: Triple { result.covers(at) == outline.covers(at) }
+
   sides = outline.edges.map(edge => Side { from: Point.at(edge.from), line: Plane.inside(edge) })
+  proof outline_is_convex(outline, sides)
   Polygon { sides }
 }
 
-pub fn Polygon.is_empty(self) -> Bool { @sides.is_empty() }
+pub fn Polygon.is_empty(self) -> Bool {
+  claim if result {
+    every at: Triple { not @covers(at) }
+  }
+
+  @sides.is_empty()
+}
 
 // These are in lowest terms, so two corners are in the same place only if they're `==`.
-pub fn Polygon.corners(self) -> List<Point> { @sides.map(side => side.from.in_lowest_terms()) }
+pub fn Polygon.corners(self) -> List<Point> {
+  claim every corner in result { corner.ideal().w > 0 }
+  claim every at: Triple {
+    if at.w > 0 { surrounds(ideal_points(result), at) == @covers(at) }
+  }
+
+  corners = @sides.map(side => side.from.in_lowest_terms())
+  prove every at: Triple {
+    if at.w > 0 and not @sides.is_empty() {
+      surrounds(ideal_points(corners), at) == is_within(@sides, at)
+    }
+  } by {
+    corners_match_lines(@sides, ideal_points(corners), at)
+  }
+
+  corners
+}
 
 // The part where `fence` drops.
 pub fn Polygon.clipped(take self, fence: Plane) -> Polygon {
+  claim every at: Triple {
+    if at.w > 0 and result.covers(at) { (old self).covers(at) and fence.drop(at) >= 0 }
+  }
+
+  claim every at: Triple {
+    if at.w > 0 and (old self).covers(at) and fence.drop(at) > 0 { result.covers(at) }
+  }
+
   signs = @sides.map(side => fence.sign_at(side.from))
+  proof signs_decide(@sides, fence.ideal())
   if not signs.has(1) { return Polygon { sides: [] } }
   if not signs.has(-1) { return self }
 
+  sides = cut(@sides, signs, fence)
+  proof cut_is_convex(@sides, sides, fence.ideal())
+  Polygon { sides }
+}
+
+// Cuts a polygon that has corners on both sides of the fence.
+fn cut(uncut: [Side], signs: [Int], fence: Plane) -> List<Side> {
+  proved require is_closed(uncut) and signs.size == uncut.size
+  proved require every i, side in uncut { signs[i] == fence.drop(side.from.ideal()).sign() }
+  proved require signs.has(1) and signs.has(-1)
+
+  claim is_cut_from(uncut, result, fence.ideal())
+
   var sides = List<Side>()
-  for i, side in @sides {
-    match (signs[i], signs[(i + 1) % signs.size]) {
+  for i, side in uncut {
+    invariant is_path_on(uncut, sides, fence.ideal())
+    invariant is_cut_so_far(uncut, sides, fence.ideal(), i)
+
+    following = (i + 1) % signs.size
+    prove following == next(i, signs.size)
+    proof if signs[i] * signs[following] == -1 { side_meets_fence(uncut, i, fence.ideal()) }
+    proof if signs[following] == -1 and signs[i] >= 0 {
+      spec exit = if signs[i] == 0 {
+        side.from.ideal()
+      } else {
+        meeting(side.line.ideal(), fence.ideal())
+      }
+
+      leaves_along_fence(uncut, i, exit, fence.ideal())
+    }
+
+    match (signs[i], signs[following]) {
       (1, -1) => sides.append([side, Side { from: side.line.crossing(fence), line: fence }])
       (0, -1) => sides.push(Side { from: side.from, line: fence })
       (-1, 1) => sides.push(Side { from: side.line.crossing(fence), line: side.line })
@@ -129,5 +249,5 @@ pub fn Polygon.clipped(take self, fence: Plane) -> Polygon {
     }
   }
 
-  Polygon { sides }
+  sides
 }

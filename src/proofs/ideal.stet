@@ -172,11 +172,15 @@ pub proof fn corners_decide(corners: [Triple], middle: Triple, plane: Triple, po
   enclosed_is_no_higher(corners, plane, near)
 }
 
+pub spec fn with_positive_w(point: Triple) -> Triple {
+  opaque
+  if point.w < 0 { Triple { x: -point.x, y: -point.y, w: -point.w } } else { point }
+}
+
 // Where two lines that aren't parallel meet.
 pub spec fn meeting(line: Triple, fence: Triple) -> Triple {
   opaque
-  spec raw = line_through(line, fence)
-  if raw.w < 0 { Triple { x: -raw.x, y: -raw.y, w: -raw.w } } else { raw }
+  with_positive_w(line_through(line, fence))
 }
 
 // Whether a side has one end on each side of a fence.
@@ -252,4 +256,61 @@ pub proof fn fence_runs_on(exit: Triple, to: Triple, line: Triple, fence: Triple
   line_tells_side(exit, to, line, entry)
   turns_agree(exit, to, entry)
   runs_by_witness(exit, entry, fence, to)
+}
+
+pub proof fn line_through_runs(from: Triple, to: Triple) {
+  require from.w == 1, to.w == 1, from != to
+  claim runs_along(from, to, line_through(from, to))
+  claim every point: Triple { line_through(from, to).at(point) == turn(from, to, point) }
+
+  spec line = line_through(from, to)
+  turns_agree(from, to, line)
+  prove line.x != 0 or line.y != 0
+  prove line.at(line) > 0
+}
+
+pub spec fn centroid(a: Triple, b: Triple, c: Triple) -> Triple {
+  opaque
+  Triple { x: a.x + b.x + c.x, y: a.y + b.y + c.y, w: a.w + b.w + c.w }
+}
+
+pub proof fn centroid_is_clear(a: Triple, b: Triple, c: Triple, line: Triple) {
+  require turn(a, b, c) > 0, line.at(a) >= 0, line.at(b) >= 0, line.at(c) >= 0
+  claim centroid(a, b, c).w == a.w + b.w + c.w and turn(a, b, centroid(a, b, c)) > 0
+  claim if line.at(line) > 0 { line.at(centroid(a, b, c)) > 0 }
+
+  prove turn(a, b, centroid(a, b, c)) == turn(a, b, c)
+  prove line.at(centroid(a, b, c)) == line.at(a) + line.at(b) + line.at(c)
+
+  cramer(line, a, b, c, line)
+}
+
+proof fn same_ends_same_turn(a: Triple, b: Triple, like_a: Triple, like_b: Triple, point: Triple) {
+  require a.w > 0, b.w > 0, like_a.w > 0, like_b.w > 0
+  require is_same_point(a, like_a), is_same_point(b, like_b)
+  claim (turn(a, b, point) >= 0) == (turn(like_a, like_b, point) >= 0)
+
+  same_point_same_sign(a, like_a, line_through(b, point))
+  same_point_same_sign(b, like_b, line_through(point, like_a))
+  turns_agree(b, point, a)
+  turns_agree(b, point, like_a)
+  turns_agree(point, like_a, b)
+  turns_agree(point, like_a, like_b)
+}
+
+pub proof fn same_corners_surround(corners: [Triple], others: [Triple], point: Triple) {
+  require corners.size == others.size
+  require every i, corner in corners {
+    corner.w > 0 and others[i].w > 0 and is_same_point(corner, others[i])
+  }
+
+  claim surrounds(corners, point) == surrounds(others, point)
+
+  prove every i in 0..corners.size {
+    (turn(corners[i], corners[next(i, corners.size)], point) >= 0)
+      == (turn(others[i], others[next(i, corners.size)], point) >= 0)
+  } by {
+    spec j = next(i, corners.size)
+    same_ends_same_turn(corners[i], corners[j], others[i], others[j], point)
+  }
 }
