@@ -3,7 +3,10 @@
 // Each moving panel lies in a plane. At every point the slab follows the plane that drops least,
 // and stays still if that one would rise. So the slab never tears, and its panels and hinges follow
 // from the planes alone.
-import ./exact { Plane, Point, Polygon }
+part proofs/tiling
+
+import ./exact { Plane, Point, Polygon, ideal_points }
+import ./ideal { Triple }
 import ./outline { Outline }
 
 // All that stays still is one rigid body, even if it's in several places.
@@ -12,47 +15,165 @@ pub type Panel = still | moving(plane: Int)
 // A convex polygon. A moving panel is one piece, and the still panel may be many.
 pub data Piece { panel: Panel, corners: List<Point> }
 
+// Whether a point is in this piece or on one of its sides.
+pub spec fn Piece.covers(self, at: Triple) -> Bool {
+  opaque
+  at.w > 0 and ideal.surrounds(ideal_points(@corners), at)
+}
+
+// Whether the slab moves with this panel at a point.
+pub spec fn Panel.leads(self, planes: [Plane], at: Triple) -> Bool {
+  match self {
+    :still => any plane in planes { plane.drop(at) <= 0 }
+    :moving(i) => {
+      0 <= i < planes.size and planes[i].drop(at) >= 0 and is_lowest(planes[i], planes, at)
+    }
+  }
+}
+
+pub spec fn Panel.drop(self, planes: [Plane], at: Triple) -> Int {
+  if self is :moving(i) and 0 <= i < planes.size { planes[i].drop(at) } else { 0 }
+}
+
+pub spec fn is_lowest(plane: Plane, planes: [Plane], at: Triple) -> Bool {
+  every other in planes { plane.drop(at) <= other.drop(at) }
+}
+
+// Whether the lowest plane meets another at a point, or is level with the supports there. Such
+// points lie on a few straight lines, and only they can be on the border between two pieces.
+spec fn is_on_crease(planes: [Plane], at: Triple) -> Bool {
+  any plane in planes {
+    is_lowest(plane, planes, at)
+      and (plane.drop(at) == 0
+        or any other in planes { other != plane and other.drop(at) == plane.drop(at) })
+  }
+}
+
 pub type Beyond = panel(Panel) | edge(Int)
 
 // A side of a piece, with `panel` on its left.
 pub data Seam { from: Point, to: Point, panel: Panel, beyond: Beyond }
 
 pub type Tiling {
-  outline: Outline,
+  pub readonly outline: Outline,
+  pub readonly planes: List<Plane>,
   pub readonly pieces: List<Piece>,
   pub readonly seams: List<Seam>,
 }
-  // No Tiling exists that hasn't passed the check.
-  claim checked_seams(@outline, @pieces) == @seams
-
-pub fn Tiling.new(outline: Outline, planes: [Plane]) -> Tiling {
-  pieces = cut_into_pieces(outline, planes)
-  seams = checked_seams(outline, pieces) else panic("the panels don't cover the slab exactly once")
-  Tiling { outline, pieces, seams }
-}
-
-fn cut_into_pieces(outline: Outline, planes: [Plane]) -> List<Piece> {
-  var pieces = List<Piece>()
-  for i, plane in planes {
-    if planes[..i].has(plane) { continue }
-
-    var lowest = Polygon(outline)
-    for other in planes {
-      if other != plane { lowest = lowest.clipped(other.minus(plane)) }
-    }
-
-    moving = lowest.clipped(plane)
-    still = if moving.is_empty() { lowest } else { lowest.clipped(plane.negated()) }
-    if not moving.is_empty() {
-      pieces.push(Piece { panel: :moving(i), corners: moving.corners() })
-    }
-
-    if not still.is_empty() {
-      pieces.push(Piece { panel: :still, corners: still.corners() })
+  // The pieces cover the slab, with no gap and no overlap.
+  claim every at: Triple {
+    if at.w > 0 and @outline.covers(at) and not is_on_crease(@planes, at) {
+      @pieces.count(piece => piece.covers(at)) == 1
     }
   }
 
+  // No piece reaches off the slab, or past where its plane drops least.
+  claim every piece in @pieces { piece.is_in_place(@outline, @planes) }
+
+  // The panels stay joined: wherever two pieces touch, they drop by the same amount.
+  claim every at: Triple {
+    every a in @pieces {
+      every b in @pieces {
+        if a.covers(at) and b.covers(at) { a.panel.drop(@planes, at) == b.panel.drop(@planes, at) }
+      }
+    }
+  }
+
+  // No Tiling exists that hasn't passed the check.
+  claim checked_seams(@outline, @pieces) == @seams
+
+pub spec fn Piece.is_in_place(self, outline: Outline, planes: [Plane]) -> Bool {
+  (every corner in @corners { corner.ideal().w > 0 }) and every at: Triple {
+    if @covers(at) { outline.covers(at) and @panel.leads(planes, at) }
+  }
+}
+
+pub fn Tiling.new(outline: Outline, planes: [Plane]) -> Tiling {
+  require planes.size > 0
+
+  claim result.outline == outline and result.planes == planes
+
+  pieces = cut_into_pieces(outline, planes)
+  prove every at: Triple {
+    if at.w > 0 and outline.covers(at) and not is_on_crease(planes, at) {
+      pieces.count(piece => piece.covers(at)) == 1
+    }
+  } by {
+    one_plane_owns(planes, at)
+  }
+
+  seams = checked_seams(outline, pieces) else panic("the panels don't cover the slab exactly once")
+  Tiling { outline, planes, pieces, seams }
+}
+
+fn cut_into_pieces(outline: Outline, planes: [Plane]) -> List<Piece> {
+  claim every piece in result { piece.is_in_place(outline, planes) }
+  claim covers_once(result, outline, planes, planes.size)
+
+  var pieces = List<Piece>()
+  for i in 0..planes.size {
+    invariant every piece in pieces { piece.is_in_place(outline, planes) }
+    invariant covers_once(pieces, outline, planes, i)
+
+    if not planes[..i].has(planes[i]) { pieces.append(pieces_under(outline, planes, i)) }
+  }
+
   pieces
+}
+
+// The part of the slab where one plane is lowest, split into what moves and what stays still.
+fn pieces_under(outline: Outline, planes: [Plane], i: Int) -> List<Piece> {
+  require 0 <= i < planes.size
+
+  claim every piece in result { piece.is_in_place(outline, planes) }
+  claim every at: Triple {
+    if at.w > 0
+        and outline.covers(at)
+        and is_alone_lowest(planes[i], planes, at)
+        and planes[i].drop(at) != 0 {
+      result.count(piece => piece.covers(at)) == 1
+    }
+  }
+
+  claim every at: Triple {
+    if not is_lowest(planes[i], planes, at) { result.count(piece => piece.covers(at)) == 0 }
+  }
+
+  plane = planes[i]
+  lowest = where_lowest(outline, planes, plane)
+  moving = lowest.clipped(plane)
+  still = if moving.is_empty() { lowest } else { lowest.clipped(plane.negated()) }
+  as_pieces(:moving(i), moving) + as_pieces(:still, still)
+}
+
+fn where_lowest(outline: Outline, planes: [Plane], plane: Plane) -> Polygon {
+  claim is_where_lowest(result, outline, planes, plane)
+
+  var lowest = Polygon(outline)
+  for i, other in planes {
+    invariant is_where_lowest(lowest, outline, planes[..i], plane)
+
+    if other != plane { lowest = lowest.clipped(other.minus(plane)) }
+  }
+
+  lowest
+}
+
+// There's one piece, or none if the polygon is empty.
+fn as_pieces(panel: Panel, polygon: Polygon) -> List<Piece> {
+  claim every piece in result {
+    piece.panel == panel
+      and (every corner in piece.corners { corner.ideal().w > 0 })
+      and every at: Triple {
+        if piece.covers(at) { at.w > 0 and polygon.covers(at) }
+      }
+  }
+
+  claim every at: Triple {
+    result.count(piece => piece.covers(at)) == if at.w > 0 and polygon.covers(at) { 1 } else { 0 }
+  }
+
+  if polygon.is_empty() { [] } else { [Piece { panel, corners: polygon.corners() }] }
 }
 
 // Returns each side once, with what lies on both sides of it, or none unless the pieces cover the
