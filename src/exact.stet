@@ -90,6 +90,8 @@ pub fn Plane.inside(edge: Edge) -> Plane {
 
 // A plane that is exactly zero along the edge, and has very nearly this slope.
 pub fn Plane.about(edge: Edge, slope: F64) -> Plane {
+  claim result.drop(edge.from.ideal()) == 0 and result.drop(edge.to.ideal()) == 0
+
   length = F64(edge.to.x - edge.from.x).hypot(F64(edge.to.y - edge.from.y))
   (line, factor) = (Plane.inside(edge), whole(slope / length))
   Plane { a: line.a.mul(factor), b: line.b.mul(factor), c: line.c.mul(factor) }

@@ -35,6 +35,14 @@ pub data Edge { from: Spot, to: Spot, support: Support }
 // Positive on the slab's side of this edge's line, and zero on that line.
 pub spec fn Edge.inset(self, at: Triple) -> Int { turn(@from.ideal(), @to.ideal(), at) }
 
+// Whether a point is on this edge, between its ends.
+pub spec fn Edge.passes_through(self, at: Triple) -> Bool {
+  at.w > 0
+    and @inset(at) == 0
+    and min(@from.x, @to.x) * at.w <= at.x <= max(@from.x, @to.x) * at.w
+    and min(@from.y, @to.y) * at.w <= at.y <= max(@from.y, @to.y) * at.w
+}
+
 pub fn Edge.is_supported(self) -> Bool { @support != :free }
 
 spec fn Edge.passes_by(self, other: Edge) -> Bool {

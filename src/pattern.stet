@@ -1,15 +1,18 @@
 // A way for the slab to collapse, and the load at which it would.
 import ./border { Border, Course, Kind }
-import ./exact
 import ./geometry { Point }
 import ./sketch { Sketch }
 import ./slab { Slab }
+import ./support { stays_on_supports, supported_tiling }
 import ./tiling { Seam, Tiling }
 import ./work { Facet }
 
 // The deepest point drops by 1 m, and so work is in kNm.
 pub type Pattern {
   pub readonly sketch: Sketch,
+
+  // The exact panels and hinges, from which the facets and borders were rounded.
+  tiling: ProofOnly<Tiling>,
   pub readonly facets: List<Facet>,
   pub readonly borders: List<Border>,
   pub readonly load_work: F64,
@@ -18,6 +21,7 @@ pub type Pattern {
   pub readonly load_factor: F64,
 }
   claim @load_factor >= 0.0
+  claim stays_on_supports(@tiling)
 
   // At collapse, the hinges absorb just the work that the loads do.
   claim @load_work > 0.0
@@ -25,26 +29,27 @@ pub type Pattern {
 
 // Returns none if no load moves, since nothing would then drive the collapse.
 pub fn Pattern.from_sketch(slab: Slab, sketch: Sketch) -> Pattern? {
+  claim if result is some(pattern) { pattern.tiling.outline == slab.outline }
+
   // The loads' work is that of all the slab's loads, on the very panels that are reported.
   claim if result is some(pattern) {
-    pattern.load_work == work.done_by(work.loads_on(pattern.facets, slab.loads), pattern.facets)
+    identical(pattern.load_work, work_of_loads(slab, pattern.facets))
   }
 
-  planes = sketch.map(tilt => tilt.exact_plane())
-  tiling = Tiling(slab.outline, planes)
-  if tiling.seams.any(seam => leaves_support(seam, slab, planes)) {
-    panic("a pattern drops through a support")
-  }
-
-  facets_by_plane = unit_facets(tiling, planes)
+  tiling = supported_tiling(slab.outline, sketch.map(tilt => tilt.exact_plane()))
+  facets_by_plane = unit_facets(tiling)
   facets = facets_by_plane.values()
-  load_work = work.done_by(work.loads_on(facets, slab.loads), facets)
+  load_work = work_of_loads(slab, facets)
   if load_work <= 0.0 { return none }
 
   borders = tiling.seams.filter_map(seam => border_along(seam, slab, facets_by_plane))
   load_factor = total_work(borders) / load_work
   if not (load_factor >= 0.0) { panic("a collapse load isn't a number") }
-  Pattern { sketch, facets, borders, load_work, load_factor }
+  Pattern { sketch, tiling: proof_only(tiling), facets, borders, load_work, load_factor }
+}
+
+fn work_of_loads(slab: Slab, facets: [Facet]) -> F64 {
+  work.done_by(work.loads_on(facets, slab.loads), facets)
 }
 
 fn total_work(borders: [Border]) -> F64 { borders.sum(border => border.work.total()) }
@@ -64,20 +69,14 @@ pub fn Pattern.hinges(self) -> List<Border> {
   @borders.filter(border => border.is_hinge()).sorted_by(border => -border.work.total())
 }
 
-fn leaves_support(seam: Seam, slab: Slab, planes: [exact.Plane]) -> Bool {
-  (:moving(plane), :edge(edge)) = (seam.panel, seam.beyond) else return false
-  slab.outline.edges[edge].is_supported()
-    and (planes[plane].sign_at(seam.from) != 0 or planes[plane].sign_at(seam.to) != 0)
-}
-
 // The moving panels, scaled so that the greatest drop is 1, by the positions of their planes.
 // They're in counterclockwise order, so that neighbors get neighboring names.
-fn unit_facets(tiling: Tiling, planes: [exact.Plane]) -> Map<Int, Facet> {
+fn unit_facets(tiling: Tiling) -> Map<Int, Facet> {
   var facets = Map<Int, Facet>()
   for piece in tiling.pieces {
     :moving(i) = piece.panel else continue
     corners = piece.corners.map(corner => corner.rounded())
-    facets[i] = Facet { plane: planes[i].rounded(), corners }
+    facets[i] = Facet { plane: tiling.planes[i].rounded(), corners }
   }
 
   scale = 1.0 / work.greatest_drop(facets.values())

@@ -42,10 +42,10 @@ test "a corner breaks off at twice the top strength, if the load is on it" {
   expect Pattern.from_sketch(elsewhere, about_walls(elsewhere) + [tip]) is none
 }
 
-test "the check notices a panel that drops through a support" {
+test "a sketch that leaves out a wall still can't drop through it" {
   slab = rectangle(4.0, 3.0, "free simple free simple", unit_steel_and_load)
-  wall_count = each(1, 2)
-  planes = about_walls(slab)[..wall_count].map(tilt => tilt.exact_plane())
-  expect Tiling(slab.outline, planes).seams.any(seam => leaves_support(seam, slab, planes))
-    == (wall_count == 1)
+  (wall_count, load_factor) = each((0, 0.5), (1, 2.0 / 3.0), (2, 0.5))
+  pattern = Pattern.from_sketch(slab, about_walls(slab)[..wall_count]) else panic("no load moves")
+  expect pattern.facets.size == 2 and pattern.load_factor.is_near(load_factor, 1e-12)
+  expect pattern.drop_at(point(each(0.0, 4.0), each(0.0, 1.0, 3.0))).is_near(0.0, 1e-12)
 }

@@ -4,7 +4,9 @@ import ./pattern { Pattern }
 import ./ranking { weakest }
 import ./samples { any_slab, any_slab_on_broken_walls, rectangle }
 import ./search { search }
+import ./seeds { seeds }
 import ./slab { Load, Slab }
+import ./support { supported_tiling }
 
 fn surrounds(corners: [Point], at: Point) -> Bool {
   for i, from in corners {
@@ -137,4 +139,13 @@ test "no load is found below what the strip method shows to be safe" {
   along_x = 8.0 * (if east == "fixed" { 9.0 } else { 7.0 }) / (width * width)
   along_y = 8.0 * (if south == "fixed" { 8.0 } else { 3.0 }) / 4.0
   expect search(slab).all(pattern => pattern.load_factor >= along_x + along_y)
+}
+
+test "every sketch of the search holds the slab on its supports, with no panel added" {
+  seed = u32(each(0..12))
+  slab = if each(true, false) { any_slab(seed) } else { any_slab_on_broken_walls(seed) }
+  for sketch in seeds(slab) + search(slab).map(pattern => pattern.sketch) {
+    planes = sketch.map(tilt => tilt.exact_plane())
+    expect supported_tiling(slab.outline, planes).planes == planes
+  }
 }
