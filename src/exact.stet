@@ -53,6 +53,22 @@ pub fn Point.rounded(self) -> geometry.Point {
   geometry.point(ratio(@x, @w) / microns_per_meter, ratio(@y, @w) / microns_per_meter)
 }
 
+pub fn Point.is_on(self, edge: Edge) -> Bool {
+  claim result == edge.passes_through(@ideal())
+
+  @w.sign() > 0
+    and Plane.inside(edge).sign_at(self) == 0
+    and is_between(@x, @w, edge.from.x, edge.to.x)
+    and is_between(@y, @w, edge.from.y, edge.to.y)
+}
+
+// Whether top / bottom is between two numbers, for a positive `bottom`.
+fn is_between(top: Integer, bottom: Integer, a: Int, b: Int) -> Bool {
+  claim result == (min(a, b) * bottom.value() <= top.value() <= max(a, b) * bottom.value())
+
+  bottom.mul_int(min(a, b)).compare(top) <= 0 and top.compare(bottom.mul_int(max(a, b))) <= 0
+}
+
 // A plane that drops by ax + by + c. It also stands for the line along which that is zero.
 pub data Plane { a: Integer, b: Integer, c: Integer }
 

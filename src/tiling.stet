@@ -6,8 +6,8 @@
 part proofs/tiling
 
 import ./exact { Plane, Point, Polygon, ideal_points }
-import ./ideal { Triple }
-import ./outline { Outline }
+import ./ideal { Triple, next, turn }
+import ./outline { Edge, Outline }
 
 // All that stays still is one rigid body, even if it's in several places.
 pub type Panel = still | moving(plane: Int)
@@ -54,6 +54,48 @@ pub type Beyond = panel(Panel) | edge(Int)
 // A side of a piece, with `panel` on its left.
 pub data Seam { from: Point, to: Point, panel: Panel, beyond: Beyond }
 
+// Whether a piece has this side, on its way around counterclockwise.
+pub spec fn Piece.has_side(self, from: Point, to: Point) -> Bool {
+  any i, corner in @corners { corner == from and @corners[next(i, @corners.size)] == to }
+}
+
+// Whether just one piece has this side, and it belongs to `panel`.
+pub spec fn is_side_of(pieces: [Piece], panel: Panel, from: Point, to: Point) -> Bool {
+  opaque
+  any i, piece in pieces {
+    piece.panel == panel and every j, other in pieces { other.has_side(from, to) == (j == i) }
+  }
+}
+
+pub spec fn Seam.lies_on(self, edge: Edge) -> Bool {
+  edge.passes_through(@from.ideal()) and edge.passes_through(@to.ideal())
+}
+
+// Whether there's one piece on the seam's left, and on its right either one piece or the edge that
+// it names.
+pub spec fn Seam.is_true_to(self, outline: Outline, pieces: [Piece]) -> Bool {
+  is_side_of(pieces, @panel, @from, @to) and match @beyond {
+    :panel(other) => is_side_of(pieces, other, @to, @from)
+    :edge(i) => 0 <= i < outline.edges.size and @lies_on(outline.edges[i])
+  }
+}
+
+// Whether a seam runs along this side, from either of the pieces that share it.
+spec fn has_seam(seams: [Seam], from: Point, to: Point) -> Bool {
+  any seam in seams {
+    (seam.from == from and seam.to == to)
+      or (seam.beyond is :panel(_) and seam.from == to and seam.to == from)
+  }
+}
+
+spec fn has_every_side(seams: [Seam], pieces: [Piece]) -> Bool {
+  every piece in pieces {
+    every i, from in piece.corners {
+      has_seam(seams, from, piece.corners[next(i, piece.corners.size)])
+    }
+  }
+}
+
 pub type Tiling {
   pub readonly outline: Outline,
   pub readonly planes: List<Plane>,
@@ -78,6 +120,10 @@ pub type Tiling {
       }
     }
   }
+
+  // Each seam borders exactly two pieces, or one piece and the outline, and no side lacks a seam.
+  claim every seam in @seams { seam.is_true_to(@outline, @pieces) }
+  claim has_every_side(@seams, @pieces)
 
   // No Tiling exists that hasn't passed the check.
   claim checked_seams(@outline, @pieces) == @seams
@@ -183,39 +229,103 @@ fn as_pieces(panel: Panel, polygon: Polygon) -> List<Piece> {
 // the outline, then all the pieces together wind once around each point of the slab. So each point
 // is in exactly one of them.
 fn checked_seams(outline: Outline, pieces: [Piece]) -> List<Seam>? {
-  var unmatched = Map<(Point, Point), Panel>()
-  for piece in pieces {
-    if not is_convex(piece.corners) { return none }
+  claim if result is some(seams) {
+    (every seam in seams { seam.is_true_to(outline, pieces) })
+      and has_every_side(seams, pieces)
+      and every piece in pieces { piece.is_convex() }
+  }
+
+  if not pieces.all(piece => is_convex(piece.corners)) { return none }
+  owners = try owners_of_sides(pieces)
+  (shared, rim) = try paired(owners, pieces)
+  spec unshared = rim
+  around = try seams_around(outline, rim)
+  proof no_side_is_lost(owners, pieces, unshared, shared, around)
+  shared + around
+}
+
+// The position of the piece that has each side.
+type Owners = Map<(Point, Point), Int>
+
+// For each corner where a side starts that no other piece shares, that side's end and its panel.
+type Rim = Map<Point, (Point, Panel)>
+
+// Returns none if two pieces are on the same side of one.
+fn owners_of_sides(pieces: [Piece]) -> Owners? {
+  claim if result is some(owners) {
+    are_owners(owners, pieces) and has_sides_of(owners, pieces, pieces.size)
+  }
+
+  var owners = Owners()
+  for owner, piece in pieces {
+    invariant are_owners(owners, pieces) and has_sides_of(owners, pieces, owner)
+
     for i, from in piece.corners {
-      side = (from, piece.corners[(i + 1) % piece.corners.size])
-      if unmatched.has(side) { return none }
-      unmatched[side] = piece.panel
+      invariant are_owners(owners, pieces) and has_sides_of(owners, pieces, owner)
+      invariant has_first_sides(owners, piece, owner, i)
+
+      following = (i + 1) % piece.corners.size
+      prove following == next(i, piece.corners.size)
+      side = (from, piece.corners[following])
+      if owners.has(side) { return none }
+      owners[side] = owner
     }
   }
 
-  var seams = List<Seam>(), rim = Map<Point, (Point, Panel)>()
-  for (from, to) in unmatched.keys() {
-    panel = unmatched.swap_remove((from, to)) else continue
-    if unmatched.swap_remove((to, from)) is some(other) {
-      seams.push(Seam { from, to, panel, beyond: :panel(other) })
+  owners
+}
+
+// Makes a seam of each side that two pieces share, and returns the other sides too.
+fn paired(owners: Owners, pieces: [Piece]) -> (List<Seam>, Rim)? {
+  proved require are_owners(owners, pieces) and has_sides_of(owners, pieces, pieces.size)
+
+  claim if result is some((seams, rim)) {
+    are_paired(seams, rim, pieces)
+      and every (from, to), _ in owners { is_placed(seams, rim, from, to) }
+  }
+
+  var seams = List<Seam>(), rim = Rim()
+  for (from, to), owner in owners {
+    invariant are_paired(seams, rim, pieces)
+    invariant every start, (end, _) in rim { not owners.has((end, start)) }
+    invariant every (start, end), _ in owners {
+      _rest.has((start, end))
+        or is_placed(seams, rim, start, end)
+        or (is_left_to_other(owners, start, end) and _rest.has((end, start)))
+    }
+
+    panel = pieces[owner].panel
+    proof owner_has_side(owners, pieces, from, to)
+    if owners.get((to, from)) is some(other) {
+      proof owner_has_side(owners, pieces, to, from)
+      if owner <= other {
+        seams.push(Seam { from, to, panel, beyond: :panel(pieces[other].panel) })
+      }
     } else {
       if rim.has(from) { return none }
       rim[from] = (to, panel)
     }
   }
 
-  seams + try seams_around(outline, rim)
+  (seams, rim)
 }
 
 // Follows the sides in `rim` around the outline. Returns none if they leave it, or any is left
 // over.
-fn seams_around(outline: Outline, take rim: Map<Point, (Point, Panel)>) -> List<Seam>? {
+fn seams_around(outline: Outline, take rim: Rim) -> List<Seam>? {
+  claim if result is some(seams) { is_rim_moved(outline, old rim, Rim(), seams) }
+
+  spec given = rim
   var seams = List<Seam>()
   for index, edge in outline.edges {
+    invariant is_rim_moved(outline, given, rim, seams)
+
     var from = Point.at(edge.from)
     while from != Point.at(edge.to) {
+      invariant is_rim_moved(outline, given, rim, seams) and edge.passes_through(from.ideal())
+
       (to, panel) = try rim.swap_remove(from)
-      if Plane.inside(edge).sign_at(to) != 0 { return none }
+      if not to.is_on(edge) { return none }
       seams.push(Seam { from, to, panel, beyond: :edge(index) })
       from = to
     }
@@ -226,8 +336,16 @@ fn seams_around(outline: Outline, take rim: Map<Point, (Point, Panel)>) -> List<
 
 // Whether the corners go once counterclockwise around a convex polygon that has some area.
 fn is_convex(corners: [Point]) -> Bool {
+  claim if result {
+    every i in 0..corners.size { faces_inward(ideal_points(corners), i) }
+  }
+
   for i, from in corners {
-    side = Plane.left_of(from, corners[(i + 1) % corners.size])
+    invariant every j in 0..i { faces_inward(ideal_points(corners), j) }
+
+    following = (i + 1) % corners.size
+    prove following == next(i, corners.size)
+    side = Plane.left_of(from, corners[following])
     signs = corners.map(corner => side.sign_at(corner))
     if corners[..i].has(from) or signs.has(-1) or not signs.has(1) { return false }
   }

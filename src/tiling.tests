@@ -74,3 +74,14 @@ test "the check finds the two panels of a hinge, and rejects gaps and overlaps" 
   // These cover the square, but the diagonal would border three panels.
   expect checked_seams(square(), [lower, west, north]) is none
 }
+
+// The south side is two edges in a line, so a seam there could be given either one's support.
+test "the check rejects a side that runs past the end of its edge" {
+  outline = slab_of(
+    "corner 0 0 free; corner 2 0 fixed; corner 4 0 free; corner 0 4 free; {unit_steel_and_load}"
+  ).outline
+  expect checked_seams(outline, [piece(0, [(0, 0), (4, 0), (0, 4)])]) is none
+
+  seams = checked_seams(outline, [piece(0, [(0, 0), (2, 0), (4, 0), (0, 4)])])
+  expect seams?.map(seam => seam.beyond) == [:edge(0), :edge(1), :edge(2), :edge(3)]
+}

@@ -49,3 +49,97 @@ proof fn one_plane_owns(planes: [Plane], at: Triple) {
   require planes.size > 0, not is_on_crease(planes, at)
   claim owns(planes, first_lowest(planes, at, planes.size), at)
 }
+
+// Whether the corners are all left of the side that starts at corner `i` or on it, and not all on
+// it.
+spec fn faces_inward(corners: [Triple], i: Int) -> Bool {
+  0 <= i < corners.size
+    and (every corner in corners {
+      turn(corners[i], corners[next(i, corners.size)], corner) >= 0
+    })
+    and any corner in corners { turn(corners[i], corners[next(i, corners.size)], corner) > 0 }
+}
+
+spec fn Piece.is_convex(self) -> Bool {
+  every i in 0..@corners.size { faces_inward(ideal_points(@corners), i) }
+}
+
+spec fn are_owners(owners: Owners, pieces: [Piece]) -> Bool {
+  every (from, to), owner in owners {
+    0 <= owner < pieces.size and pieces[owner].has_side(from, to)
+  }
+}
+
+spec fn has_first_sides(owners: Owners, piece: Piece, owner: Int, count: Int) -> Bool {
+  every i, from in piece.corners {
+    i >= count or owners.get((from, piece.corners[next(i, piece.corners.size)])) == owner
+  }
+}
+
+spec fn has_sides_of(owners: Owners, pieces: [Piece], count: Int) -> Bool {
+  every owner, piece in pieces {
+    owner >= count or has_first_sides(owners, piece, owner, piece.corners.size)
+  }
+}
+
+proof fn owner_has_side(owners: Owners, pieces: [Piece], from: Point, to: Point) {
+  require are_owners(owners, pieces), has_sides_of(owners, pieces, pieces.size)
+  claim if owners.get((from, to)) is some(owner) {
+    0 <= owner < pieces.size and is_side_of(pieces, pieces[owner].panel, from, to)
+  }
+}
+
+spec fn are_paired(seams: [Seam], rim: Rim, pieces: [Piece]) -> Bool {
+  (every seam in seams {
+    seam.beyond is :panel(other)
+      and is_side_of(pieces, seam.panel, seam.from, seam.to)
+      and is_side_of(pieces, other, seam.to, seam.from)
+  }) and every from, (to, panel) in rim { is_side_of(pieces, panel, from, to) }
+}
+
+spec fn is_placed(seams: [Seam], rim: Rim, from: Point, to: Point) -> Bool {
+  has_seam(seams, from, to) or (rim.get(from) is some((end, _)) and end == to)
+}
+
+// Of two pieces that share a side, the earlier one makes the seam.
+spec fn is_left_to_other(owners: Owners, from: Point, to: Point) -> Bool {
+  owners.get((from, to)) is some(owner) and owners.get((to, from)) is some(other) and other < owner
+}
+
+// Whether each side of `given` is still in `left` or has become a seam on an edge, and each seam
+// was such a side.
+spec fn is_rim_moved(outline: Outline, given: Rim, left: Rim, seams: [Seam]) -> Bool {
+  (every from, side in left { given.get(from) == side })
+    and (every from, (to, _) in given { left.has(from) or has_seam(seams, from, to) })
+    and every seam in seams {
+      given.get(seam.from) == (seam.to, seam.panel)
+        and seam.beyond is :edge(i)
+        and 0 <= i < outline.edges.size
+        and seam.lies_on(outline.edges[i])
+    }
+}
+
+proof fn no_side_is_lost(
+  owners: Owners,
+  pieces: [Piece],
+  rim: Rim,
+  shared: [Seam],
+  around: [Seam],
+) {
+  require has_sides_of(owners, pieces, pieces.size)
+  require every (from, to), _ in owners { is_placed(shared, rim, from, to) }
+  require every from, (to, _) in rim { has_seam(around, from, to) }
+  claim has_every_side(shared + around, pieces)
+
+  prove every (from, to), _ in owners { has_seam(shared + around, from, to) } by {
+    prove has_seam(shared, from, to) or has_seam(around, from, to)
+  }
+
+  prove every piece in pieces {
+    every i, from in piece.corners {
+      has_seam(shared + around, from, piece.corners[next(i, piece.corners.size)])
+    }
+  } by {
+    prove owners.has((from, piece.corners[next(i, piece.corners.size)]))
+  }
+}
