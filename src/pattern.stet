@@ -1,6 +1,7 @@
 // A way for the slab to collapse, and the load at which it would.
 import ./border { Border, Course, Kind }
 import ./geometry { Point }
+import ./outline { Outline }
 import ./sketch { Sketch }
 import ./slab { Slab }
 import ./support { stays_on_supports, supported_tiling }
@@ -23,9 +24,40 @@ pub type Pattern {
   claim @load_factor >= 0.0
   claim stays_on_supports(@tiling)
 
+  // Each border's kind follows from where it lies, and no side of a moving panel lacks a border.
+  claim every border in @borders {
+    any seam in @tiling.seams {
+      is_along(border, seam) and suits(border.kind, seam, @tiling.outline)
+    }
+  }
+  claim every seam in @tiling.seams {
+    if seam.panel is :moving(_) or seam.beyond is :panel(:moving(_)) {
+      any border in @borders {
+        is_along(border, seam) and suits(border.kind, seam, @tiling.outline)
+      }
+    }
+  }
+
   // At collapse, the hinges absorb just the work that the loads do.
   claim @load_work > 0.0
   claim @load_factor == @borders.sum(border => border.work.x + border.work.y) / @load_work
+
+spec fn is_along(border: Border, seam: Seam) -> Bool {
+  identical(border.course.from, seam.from.rounded())
+    and identical(border.course.to, seam.to.rounded())
+}
+
+// Whether a border may be of this kind. It has an edge's support only if it lies on that edge, and
+// is otherwise inside the slab.
+spec fn suits(kind: Kind, seam: Seam, outline: Outline) -> Bool {
+  opaque
+  spec is_between_moving = seam.panel is :moving(_) and seam.beyond is :panel(:moving(_))
+  match kind {
+    :edge(support) => any edge in outline.edges { edge.support == support and seam.lies_on(edge) }
+    :sagging(_) => seam.is_inside(outline) and is_between_moving
+    :hogging => seam.is_inside(outline) and not is_between_moving
+  }
+}
 
 // Returns none if no load moves, since nothing would then drive the collapse.
 pub fn Pattern.from_sketch(slab: Slab, sketch: Sketch) -> Pattern? {
@@ -86,6 +118,16 @@ fn unit_facets(tiling: Tiling) -> Map<Int, Facet> {
 
 // Returns none for a seam that no moving panel touches.
 fn border_along(seam: Seam, slab: Slab, facets: Map<Int, Facet>) -> Border? {
+  proved require match seam.beyond {
+    :edge(i) => 0 <= i < slab.outline.edges.size and seam.lies_on(slab.outline.edges[i])
+    :panel(_) => seam.is_inside(slab.outline)
+  }
+
+  claim (result is not none) == (seam.panel is :moving(_) or seam.beyond is :panel(:moving(_)))
+  claim if result is some(border) {
+    is_along(border, seam) and suits(border.kind, seam, slab.outline)
+  }
+
   (plane, kind) = match (seam.panel, seam.beyond) {
     (:still, :panel(:still)) | (:still, :edge(_)) => return none
     (:still, :panel(:moving(i))) | (:moving(i), :panel(:still)) => (i, Kind.hogging)

@@ -57,6 +57,12 @@ fn without_grazes(slab: Slab, found: [Pattern]) -> List<Pattern> {
   }
 
   lowest = found.min_by(pattern => pattern.load_factor) else return []
+  prove every each in found {
+    lowest.load_factor * greatest_rise <= each.load_factor * greatest_rise
+  }
+
+  prove lowest.load_factor <= lowest.load_factor * greatest_rise
+
   var kept = found.filter(pattern => not has_graze(slab, pattern))
   if kept.all(pattern => pattern.load_factor > lowest.load_factor * greatest_rise) {
     kept.push(lowest)

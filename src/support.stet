@@ -6,6 +6,7 @@ import ./tiling { Tiling }
 
 // Whether no piece drops or lifts at any point of a supported edge.
 pub spec fn stays_on_supports(tiling: Tiling) -> Bool {
+  opaque
   every edge in tiling.outline.edges {
     every piece in tiling.pieces {
       every at: Triple {

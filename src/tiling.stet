@@ -71,6 +71,13 @@ pub spec fn Seam.lies_on(self, edge: Edge) -> Bool {
   edge.passes_through(@from.ideal()) and edge.passes_through(@to.ideal())
 }
 
+// Whether a seam isn't even in line with any edge.
+pub spec fn Seam.is_inside(self, outline: Outline) -> Bool {
+  every edge in outline.edges {
+    edge.inset(@from.ideal()) != 0 or edge.inset(@to.ideal()) != 0
+  }
+}
+
 // Whether there's one piece on the seam's left, and on its right either one piece or the edge that
 // it names.
 pub spec fn Seam.is_true_to(self, outline: Outline, pieces: [Piece]) -> Bool {
@@ -125,6 +132,13 @@ pub type Tiling {
   claim every seam in @seams { seam.is_true_to(@outline, @pieces) }
   claim has_every_side(@seams, @pieces)
 
+  // A seam between two pieces is inside the slab, and no moving panel is hinged to itself.
+  claim every seam in @seams {
+    if seam.beyond is :panel(other) {
+      seam.is_inside(@outline) and (other != seam.panel or other == :still)
+    }
+  }
+
   // No Tiling exists that hasn't passed the check.
   claim checked_seams(@outline, @pieces) == @seams
 
@@ -149,17 +163,30 @@ pub fn Tiling.new(outline: Outline, planes: [Plane]) -> Tiling {
   }
 
   seams = checked_seams(outline, pieces) else panic("the panels don't cover the slab exactly once")
+  prove every seam in seams {
+    if seam.beyond is :panel(other) {
+      seam.is_inside(outline) and (other != seam.panel or other == :still)
+    }
+  } by {
+    shared_side_is_inside(outline, planes, pieces, seam)
+  }
+
   Tiling { outline, planes, pieces, seams }
 }
 
 fn cut_into_pieces(outline: Outline, planes: [Plane]) -> List<Piece> {
   claim every piece in result { piece.is_in_place(outline, planes) }
   claim covers_once(result, outline, planes, planes.size)
+  claim has_whole_panels(result)
 
   var pieces = List<Piece>()
   for i in 0..planes.size {
     invariant every piece in pieces { piece.is_in_place(outline, planes) }
     invariant covers_once(pieces, outline, planes, i)
+    invariant has_whole_panels(pieces)
+    invariant every piece in pieces {
+      if piece.panel is :moving(plane) { plane < i }
+    }
 
     if not planes[..i].has(planes[i]) { pieces.append(pieces_under(outline, planes, i)) }
   }
@@ -170,6 +197,10 @@ fn cut_into_pieces(outline: Outline, planes: [Plane]) -> List<Piece> {
 // The part of the slab where one plane is lowest, split into what moves and what stays still.
 fn pieces_under(outline: Outline, planes: [Plane], i: Int) -> List<Piece> {
   require 0 <= i < planes.size
+
+  claim every j, piece in result {
+    piece.panel == :still or (piece.panel == :moving(i) and j == 0)
+  }
 
   claim every piece in result { piece.is_in_place(outline, planes) }
   claim every at: Triple {
@@ -207,6 +238,7 @@ fn where_lowest(outline: Outline, planes: [Plane], plane: Plane) -> Polygon {
 
 // There's one piece, or none if the polygon is empty.
 fn as_pieces(panel: Panel, polygon: Polygon) -> List<Piece> {
+  claim result.size <= 1
   claim every piece in result {
     piece.panel == panel
       and (every corner in piece.corners { corner.ideal().w > 0 })

@@ -143,3 +143,92 @@ proof fn no_side_is_lost(
     prove owners.has((from, piece.corners[next(i, piece.corners.size)]))
   }
 }
+
+// Whether each moving panel is just one piece.
+spec fn has_whole_panels(pieces: [Piece]) -> Bool {
+  every i, piece in pieces {
+    every j in 0..i { piece.panel == :still or pieces[j].panel != piece.panel }
+  }
+}
+
+// A side along an edge runs the way that the edge does, or its piece would be off the slab.
+proof fn side_runs_with_edge(outline: Outline, planes: [Plane], piece: Piece, i: Int, edge: Edge) {
+  require piece.is_in_place(outline, planes), piece.is_convex(), 0 <= i < piece.corners.size
+
+  spec corners = ideal_points(piece.corners)
+  spec (from, to) = (corners[i], corners[next(i, corners.size)])
+
+  require outline.edges.has(edge), edge.inset(from) == 0, edge.inset(to) == 0
+
+  spec line = ideal.line_through(edge.from.ideal(), edge.to.ideal())
+  claim turn(from, to, line) > 0
+
+  ideal.line_through_runs(edge.from.ideal(), edge.to.ideal())
+  prove line.at(line) > 0
+  prove faces_inward(corners, i)
+  spec inner = corners[corners.find_where(corner => turn(from, to, corner) > 0) else 0]
+  prove every j in 0..corners.size {
+    turn(corners[j], corners[next(j, corners.size)], inner) >= 0
+  } by {
+    prove faces_inward(corners, j)
+  }
+
+  prove piece.covers(inner)
+  prove line.at(inner) >= 0
+  ideal.cramer(line, from, to, line, inner)
+}
+
+proof fn pieces_face_apart(
+  outline: Outline,
+  planes: [Plane],
+  left: Piece,
+  right: Piece,
+  seam: Seam,
+) {
+  require left.is_in_place(outline, planes), left.is_convex(), left.has_side(seam.from, seam.to)
+  require right.is_in_place(outline, planes), right.is_convex(), right.has_side(seam.to, seam.from)
+  claim seam.is_inside(outline) and left != right
+
+  spec (from, to) = (seam.from.ideal(), seam.to.ideal())
+  prove every i, start in left.corners {
+    every j, end in right.corners {
+      if start == seam.from
+          and left.corners[next(i, left.corners.size)] == seam.to
+          and end == seam.to
+          and right.corners[next(j, right.corners.size)] == seam.from {
+        seam.is_inside(outline) and left != right
+      }
+    }
+  } by {
+    prove faces_inward(ideal_points(left.corners), i)
+      and faces_inward(ideal_points(right.corners), j)
+    prove every at: Triple { turn(from, to, at) == -turn(to, from, at) } by {
+      ideal.turns_agree(from, to, at)
+    }
+
+    prove every edge in outline.edges { edge.inset(from) != 0 or edge.inset(to) != 0 } by {
+      if edge.inset(from) == 0 and edge.inset(to) == 0 {
+        side_runs_with_edge(outline, planes, left, i, edge)
+        side_runs_with_edge(outline, planes, right, j, edge)
+      }
+    }
+  }
+}
+
+proof fn shared_side_is_inside(outline: Outline, planes: [Plane], pieces: [Piece], seam: Seam) {
+  require every piece in pieces { piece.is_in_place(outline, planes) and piece.is_convex() }
+  require has_whole_panels(pieces), seam.is_true_to(outline, pieces)
+  claim if seam.beyond is :panel(other) {
+    seam.is_inside(outline) and (other != seam.panel or other == :still)
+  }
+
+  prove every left in pieces {
+    every right in pieces {
+      if left.has_side(seam.from, seam.to) and right.has_side(seam.to, seam.from) {
+        seam.is_inside(outline) and left != right
+      }
+    }
+  } by {
+    pieces_face_apart(outline, planes, left, right, seam)
+  }
+}
