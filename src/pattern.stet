@@ -1,9 +1,9 @@
 // A way for the slab to collapse, and the load at which it would.
-import ./border { Border, Course, Kind }
+import ./border { Border, Course, Kind, yields }
 import ./geometry { Point }
 import ./outline { Outline }
 import ./sketch { Sketch }
-import ./slab { Slab }
+import ./slab { Slab, Steel }
 import ./support { stays_on_supports, supported_tiling }
 import ./tiling { Seam, Tiling }
 import ./work { Facet }
@@ -59,6 +59,22 @@ spec fn suits(kind: Kind, seam: Seam, outline: Outline) -> Bool {
   }
 }
 
+// Whether a hinge absorbs what its bars do, as they bend through the change in slope across it.
+spec fn is_priced(border: Border, facets: [Facet], steel: Steel) -> Bool {
+  opaque
+  Course { panel, kink, .. } = border.course
+  0 <= panel < facets.size and match border.kind {
+    :sagging(other) => {
+      0 <= other < facets.size
+        and identical(kink, facets[panel].plane.slope - facets[other].plane.slope)
+        and yields(border, steel.bottom)
+    }
+    :hogging | :edge(:fixed) =>
+      identical(kink, facets[panel].plane.slope) and yields(border, steel.top)
+    :edge(:simple) | :edge(:free) => true
+  }
+}
+
 // Returns none if no load moves, since nothing would then drive the collapse.
 pub fn Pattern.from_sketch(slab: Slab, sketch: Sketch) -> Pattern? {
   claim if result is some(pattern) { pattern.tiling.outline == slab.outline }
@@ -66,6 +82,11 @@ pub fn Pattern.from_sketch(slab: Slab, sketch: Sketch) -> Pattern? {
   // The loads' work is that of all the slab's loads, on the very panels that are reported.
   claim if result is some(pattern) {
     identical(pattern.load_work, work_of_loads(slab, pattern.facets))
+  }
+
+  // The hinges' work is that of the slab's bars, as those panels turn against each other.
+  claim if result is some(pattern) {
+    every border in pattern.borders { is_priced(border, pattern.facets, slab.steel) }
   }
 
   tiling = supported_tiling(slab.outline, sketch.map(tilt => tilt.exact_plane()))
@@ -127,6 +148,8 @@ fn border_along(seam: Seam, slab: Slab, facets: Map<Int, Facet>) -> Border? {
   claim if result is some(border) {
     is_along(border, seam) and suits(border.kind, seam, slab.outline)
   }
+
+  claim if result is some(border) { is_priced(border, facets.values(), slab.steel) }
 
   (plane, kind) = match (seam.panel, seam.beyond) {
     (:still, :panel(:still)) | (:still, :edge(_)) => return none
