@@ -44,7 +44,7 @@ pub fn estimate(slab: Slab, sketch: Sketch) -> Estimate? {
 
   carried = work.loads_on(facets, slab.loads)
   load_work = work.done_by(carried, facets)
-  if not (load_work > 0.0 and is_resolved(facets)) { return none }
+  if not (load_work > 0.0 and work.is_resolved(facets, greatest_cancellation)) { return none }
 
   var gradient = List.filled(planes.size, Resultant.zero()), absorbed = 0.0
   for cell in cells {
@@ -62,14 +62,6 @@ pub fn estimate(slab: Slab, sketch: Sketch) -> Estimate? {
 
   for edit each in gradient { each = each.times(1.0 / load_work) }
   Estimate { load_factor, cells, facets, gradient }
-}
-
-fn is_resolved(facets: [Facet]) -> Bool {
-  limit = work.greatest_drop(facets) * greatest_cancellation
-  facets.all(facet => {
-    steepness = facet.plane.slope.max_abs_component()
-    facet.corners.all(corner => steepness * corner.max_abs_component() < limit)
-  })
 }
 
 fn cut_into_cells(slab: Slab, sketch: Sketch, planes: [Plane]) -> List<Cell> {

@@ -8,6 +8,10 @@ import ./support { stays_on_supports, supported_tiling }
 import ./tiling { Seam, Tiling }
 import ./work { Facet }
 
+// A panel can be too thin for the search to see, and so steep that floats can't give its drop or
+// its work. This leaves five good digits, and is looser than the limit that the search works to.
+const greatest_cancellation = 1e10
+
 // The deepest point drops by 1 m, and so work is in kNm.
 pub type Pattern {
   pub readonly sketch: Sketch,
@@ -75,7 +79,8 @@ spec fn is_priced(border: Border, facets: [Facet], steel: Steel) -> Bool {
   }
 }
 
-// Returns none if no load moves, since nothing would then drive the collapse.
+// Returns none if no load moves, since nothing would then drive the collapse, or if floats can't
+// resolve the pattern.
 pub fn Pattern.from_sketch(slab: Slab, sketch: Sketch) -> Pattern? {
   claim if result is some(pattern) { pattern.tiling.outline == slab.outline }
 
@@ -93,7 +98,7 @@ pub fn Pattern.from_sketch(slab: Slab, sketch: Sketch) -> Pattern? {
   facets_by_plane = unit_facets(tiling)
   facets = facets_by_plane.values()
   load_work = work_of_loads(slab, facets)
-  if load_work <= 0.0 { return none }
+  if load_work <= 0.0 or not work.is_resolved(facets, greatest_cancellation) { return none }
 
   borders = tiling.seams.filter_map(seam => border_along(seam, slab, facets_by_plane))
   load_factor = total_work(borders) / load_work

@@ -49,3 +49,10 @@ test "a sketch that leaves out a wall still can't drop through it" {
   expect pattern.facets.size == 2 and pattern.load_factor.is_near(load_factor, 1e-12)
   expect pattern.drop_at(point(each(0.0, 4.0), each(0.0, 1.0, 3.0))).is_near(0.0, 1e-12)
 }
+
+test "a panel that's too steep for floats to give its drop makes no pattern" {
+  slab = rectangle(4.0, 3.0, "free simple free simple", unit_steel_and_load)
+  (walls, slope) = (slab.outline.walls(), each(1e8, 1e17))
+  pattern = Pattern.from_sketch(slab, [:about_wall(walls[0], slope), :about_wall(walls[1], 1.0)])
+  expect (pattern is none) == (slope == 1e17)
+}

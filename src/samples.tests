@@ -78,3 +78,30 @@ pub fn any_slab_on_broken_walls(seed: u32) -> Slab {
 
   slab_of(lines.join(";"))
 }
+
+// A rectangle whose loads stand on whole meters, so that they're often right on a hinge, an edge or
+// a corner. Some layers of bars have no strength.
+pub fn any_slab_on_a_grid(seed: u32) -> Slab {
+  var rng = random.new(seed), lines = List<Text>()
+  (width, depth) = (2 * rng.between(1, 3), 2 * rng.between(1, 2))
+  supports =
+    List.filled_by(4, i => ["simple", "fixed", "free"][rng.below(if i == 0 { 2 } else { 3 })])
+  lines.push("bottom {10 * rng.between(1, 3)} {10 * rng.below(4)}")
+  lines.push("top {10 * rng.below(3)} {10 * rng.below(3)}")
+  for i in 0..rng.between(1, 3) {
+    (x, y) = (rng.below(width), rng.below(depth))
+    (far_x, far_y) = (rng.between(x + 1, width), rng.between(y + 1, depth))
+
+    // The first load is never all on a support.
+    lines.push(match rng.below(if i == 0 { 3 } else { 6 }) {
+      0 => "patch 20 from {x} {y} to {far_x} {far_y}"
+      1 => "line 50 from {x} {y} to {far_x} {far_y}"
+      2 => "line 50 from {width / 2} 0 to {width / 2} {depth}"
+      3 => "line 50 from {x} {far_y} to {far_x} {far_y}"
+      4 => "point 80 at {far_x} {far_y}"
+      else => "uniform 5"
+    })
+  }
+
+  rectangle(F64(width), F64(depth), supports.join(" "), lines.join(";"))
+}

@@ -1,8 +1,8 @@
 // Checks what the search returns against plate theory, with none of the program's own arithmetic.
-import ./geometry { Point, Rectangle, area_of, point }
+import ./geometry { Point, Rectangle, point }
 import ./pattern { Pattern }
 import ./ranking { weakest }
-import ./samples { any_slab, any_slab_on_broken_walls, rectangle }
+import ./samples { any_slab, any_slab_on_a_grid, any_slab_on_broken_walls, rectangle, slab_of }
 import ./search { search }
 import ./seeds { seeds }
 import ./slab { Load, Slab }
@@ -15,13 +15,21 @@ fn surrounds(corners: [Point], at: Point) -> Bool {
   }
 
   // A panel that has shrunk to a point has no side that's long enough to shut anything out.
-  area_of(corners).total > 1e-12
+  bounds = Rectangle.around(corners)
+  (at - at.max(bounds.low).min(bounds.high)).length() <= 1e-12
 }
 
-// This goes by the panels that are drawn, and not by which plane is lowest.
+// This goes by the panels that are drawn. Which plane is lowest only matters within a hair of a
+// hinge, where two of them seem to hold the point.
 fn drop_at(pattern: Pattern, at: Point) -> F64 {
-  facet = pattern.facets.first_where(each => surrounds(each.corners, at)) else return 0.0
-  facet.plane.slope.dot(at) + facet.plane.offset
+  var drop: F64? = none
+  for facet in pattern.facets {
+    if not surrounds(facet.corners, at) { continue }
+    here = facet.plane.slope.dot(at) + facet.plane.offset
+    drop = min(drop else here, here)
+  }
+
+  drop else 0.0
 }
 
 fn mean_over(steps: Int, value: fn(F64) -> F64) -> F64 {
@@ -101,6 +109,107 @@ test "the weakest patterns are true mechanisms, whose work balances" {
     done = pattern.load_factor * slab.loads.sum(load => sampled_work(load, slab, pattern))
     expect done.is_near(pattern.hinges().sum(hinge => hinge.work.total()), 0.01 * done)
   }
+}
+
+// The part of a polygon where `margin` isn't negative.
+fn trimmed(corners: [Point], margin: fn(Point) -> F64) -> List<Point> {
+  var kept = List<Point>()
+  for i, from in corners {
+    to = corners[(i + 1) % corners.size]
+    if margin(from) >= 0.0 { kept.push(from) }
+    if margin(from) * margin(to) < 0.0 {
+      kept.push(from + (to - from) * (margin(from) / (margin(from) - margin(to))))
+    }
+  }
+
+  kept
+}
+
+// The volume that's swept within a rectangle. Each panel is a fan of triangular prisms.
+fn swept_volume(pattern: Pattern, area: Rectangle) -> F64 {
+  var volume = 0.0
+  for facet in pattern.facets {
+    var part = trimmed(trimmed(facet.corners, at => at.x - area.low.x), at => area.high.x - at.x)
+    part = trimmed(trimmed(part, at => at.y - area.low.y), at => area.high.y - at.y)
+    for i in 2..part.size {
+      drops =
+        [part[0], part[i - 1], part[i]].sum(at => facet.plane.slope.dot(at) + facet.plane.offset)
+      volume += (part[i - 1] - part[0]).cross(part[i] - part[0]) * drops / 6.0
+    }
+  }
+
+  volume
+}
+
+// The drop only bends where a line crosses a border, so between those the middle is the mean.
+fn mean_drop_along(pattern: Pattern, start: Point, span: Point) -> F64 {
+  crossings = pattern.borders.map(border => {
+    along = border.course.to - border.course.from
+    (border.course.from - start).cross(along) / span.cross(along)
+  })
+
+  stops = (crossings.filter(t => 0.0 < t < 1.0) + [0.0, 1.0]).sorted_by(t => t)
+  var mean = 0.0
+  for i in 1..stops.size {
+    middle = start + span * ((stops[i - 1] + stops[i]) / 2.0)
+    mean += (stops[i] - stops[i - 1]) * drop_at(pattern, middle)
+  }
+
+  mean
+}
+
+fn integrated_work(load: Load, slab: Slab, pattern: Pattern) -> F64 {
+  match load {
+    :uniform(pressure) => pressure * swept_volume(pattern, Rectangle.around(slab.outline.corners()))
+    :patch(pressure, area) => pressure * swept_volume(pattern, area)
+    :point(force, at) => force * drop_at(pattern, at.point())
+    :line(per_meter, from, to) => {
+      span = to.point() - from.point()
+      per_meter * span.length() * mean_drop_along(pattern, from.point(), span)
+    }
+  }
+}
+
+fn expect_sound(slab: Slab, pattern: Pattern) {
+  expect_joined_and_supported(slab, pattern)
+  expect_one_border_for_each_side(pattern)
+  expect_johansen_work(slab, pattern)
+
+  done = slab.loads.sum(load => integrated_work(load, slab, pattern))
+  absorbed = pattern.hinges().sum(hinge => hinge.work.total())
+
+  // A tiny, steep panel may lose nine of a float's digits, and a report shows four.
+  expect pattern.load_work.is_near(done, 1e-5 * done)
+  expect (pattern.load_factor * done).is_near(absorbed, 1e-5 * absorbed)
+}
+
+// `--show` can print any pattern that the search returns.
+test "every pattern is a true mechanism, whose work balances" {
+  seed = u32(each(0..20))
+  slab = match each(0..3) {
+    0 => any_slab(seed)
+    1 => any_slab_on_broken_walls(seed)
+    else => any_slab_on_a_grid(seed)
+  }
+
+  patterns = search(slab)
+  expect not patterns.is_empty()
+  for pattern in patterns { expect_sound(slab, pattern) }
+}
+
+// The first once had a sliver with a slope of 1e17, whose hinge was 32 m out of joint. The others
+// fold within a micron of a load.
+test "patterns at the limit of what floats resolve are true mechanisms too" {
+  slab = match each(0..3) {
+    0 => slab_of(
+      "corner 0 0 simple; corner 5 0 free; corner 7 3 free; corner 2 3 fixed; corner 1 1.5 simple;"
+        + "bottom 24 29; top 0 0; uniform 10; point 80 at 3.695465 1.318166"
+    )
+    1 => any_slab_on_a_grid(180)
+    else => any_slab_on_a_grid(800)
+  }
+
+  for pattern in search(slab) { expect_sound(slab, pattern) }
 }
 
 fn distance_to_segment(at: Point, from: Point, to: Point) -> F64 {

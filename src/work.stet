@@ -17,6 +17,15 @@ pub fn greatest_drop(facets: [Facet]) -> F64 {
   greatest
 }
 
+// Whether no plane's terms are `cancellation` times larger than the drop that they add up to.
+pub fn is_resolved(facets: [Facet], cancellation: F64) -> Bool {
+  limit = greatest_drop(facets) * cancellation
+  facets.all(facet => {
+    steepness = facet.plane.slope.max_abs_component()
+    facet.corners.all(corner => steepness * corner.max_abs_component() < limit)
+  })
+}
+
 // The work absorbed by the bars along x, and by those along y.
 pub data BarWork { x: F64, y: F64 }
 
