@@ -1,0 +1,95 @@
+// A slab's mirror image is just as strong. test/mirror.sh compares what the search finds in each.
+import ./geometry { Plane, Point, Rectangle, point }
+import ./graze { has_graze }
+import ./outline { Corner, Edge, Outline, Spot }
+import ./pattern { Pattern }
+import ./reinforcement { Layer }
+import ./samples { any_slab, any_slab_on_broken_walls }
+import ./search { search }
+import ./sketch { Tilt }
+import ./slab { Load, Slab, Steel, Strength }
+
+type Mirror = east_west | north_south | diagonal
+
+fn Mirror.spot(self, at: Spot) -> Spot {
+  match self {
+    :east_west => Spot { x: -at.x, y: at.y }
+    :north_south => Spot { x: at.x, y: -at.y }
+    :diagonal => Spot { x: at.y, y: at.x }
+  }
+}
+
+fn Mirror.vector(self, at: Point) -> Point {
+  match self {
+    :east_west => point(-at.x, at.y)
+    :north_south => point(at.x, -at.y)
+    :diagonal => point(at.y, at.x)
+  }
+}
+
+fn Mirror.bars(self, bars: Strength) -> Strength {
+  if self == :diagonal { Strength { x: bars.y, y: bars.x } } else { bars }
+}
+
+fn Mirror.load(self, load: Load) -> Load {
+  match load {
+    :uniform(_) => load
+    :point(force, at) => :point(force, @spot(at))
+    :line(per_meter, from, to) => :line(per_meter, @spot(from), @spot(to))
+    :patch(pressure, area) =>
+      :patch(pressure, Rectangle.around([@vector(area.low), @vector(area.high)]))
+  }
+}
+
+// The corners now run clockwise.
+fn Mirror.slab(self, slab: Slab) -> Slab {
+  corners = slab.outline.edges.map(edge => Corner { at: @spot(edge.from), support: edge.support })
+  Slab {
+    ..slab,
+    outline: Outline(corners),
+    steel: Steel { bottom: @bars(slab.steel.bottom), top: @bars(slab.steel.top) },
+    loads: slab.loads.map(load => @load(load)),
+  }
+}
+
+// The slab has to stay on its left.
+fn Mirror.wall(self, wall: Edge) -> Edge {
+  Edge { ..wall, from: @spot(wall.to), to: @spot(wall.from) }
+}
+
+fn Mirror.tilt(self, tilt: Tilt) -> Tilt {
+  match tilt {
+    :about_wall(wall, slope) => :about_wall(@wall(wall), slope)
+    :about_wall_end(wall, slope) => :about_wall_end(@wall(wall), @vector(slope))
+    :loose(plane) => :loose(Plane { ..plane, slope: @vector(plane.slope) })
+  }
+}
+
+table Mirror.layer(self, layer: Layer) -> Layer {
+  :diagonal | :bottom_x => :bottom_y
+  :diagonal | :bottom_y => :bottom_x
+  :diagonal | :top_x    => :top_y
+  :diagonal | :top_y    => :top_x
+  _         | _         => layer
+}
+
+test "each pattern's mirror image gives the same load, from the same bars" {
+  seed = u32(each(0..10))
+  slab = if each(true, false) { any_slab(seed) } else { any_slab_on_broken_walls(seed) }
+  patterns = search(slab)
+  for mirror in Mirror.all {
+    image = mirror.slab(slab)
+    expect image.total_load().is_near(slab.total_load(), 1e-9)
+    for pattern in patterns {
+      sketch = pattern.sketch.map(tilt => mirror.tilt(tilt))
+      twin = Pattern.from_sketch(image, sketch) else panic("the image has no such pattern")
+      expect twin.load_factor.is_near(pattern.load_factor, 1e-9 * pattern.load_factor)
+      expect twin.hinges().size == pattern.hinges().size
+      expect has_graze(image, twin) == has_graze(slab, pattern)
+      for layer in Layer.all {
+        work = mirror.layer(layer).work_in(twin)
+        expect work.is_near(layer.work_in(pattern), 1e-9 * pattern.absorbed_work())
+      }
+    }
+  }
+}
