@@ -10,6 +10,7 @@ pub fn weakest(found: [Pattern], count: Int) -> List<Pattern> {
 
   claim result.is_empty() == found.is_empty()
   claim every each in found { result[0].load_factor <= each.load_factor }
+  claim every i in 1..result.size { result[i - 1].load_factor <= result[i].load_factor }
   claim every each in result {
     any source in found { identical(each, source) }
   }

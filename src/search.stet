@@ -28,9 +28,22 @@ pub fn search(slab: Slab) -> List<Pattern> {
     }
   }
 
+  // No pattern that was ever developed is lost, unless one that's kept is as weak, to within 0.1%.
+  claim every develop(_, _) returned developed {
+    every each in developed {
+      any kept in result { kept.load_factor <= each.load_factor * 1.001 }
+    }
+  }
+
   var latest = develop(slab, seeds(slab))
   var found = copy latest
   for _ in 0..rounds {
+    invariant every develop(_, _) returned developed {
+      every each in developed {
+        any kept in found { identical(kept, each) }
+      }
+    }
+
     forks = weakest(latest, contenders).filter_map(pattern => forked(slab, pattern.sketch))
     latest = develop(slab, forks)
     found.extend(latest)
