@@ -5,7 +5,7 @@ import ./outline { Outline }
 import ./sketch { Sketch }
 import ./slab { Slab, Steel }
 import ./support { stays_on_supports, supported_tiling }
-import ./tiling { Seam, Tiling }
+import ./tiling { Piece, Seam, Tiling }
 import ./work { Facet }
 
 // A panel can be too thin for the search to see, and so steep that floats can't give its drop or
@@ -28,6 +28,9 @@ pub type Pattern {
   claim @load_factor >= 0.0
   claim stays_on_supports(@tiling)
 
+  // The panels that are drawn and loaded are the tiling's moving pieces.
+  claim are_rounded_from(@facets, @tiling.pieces)
+
   // Each border's kind follows from where it lies, and no side of a moving panel lacks a border.
   claim every border in @borders {
     any seam in @tiling.seams {
@@ -45,6 +48,21 @@ pub type Pattern {
   // At collapse, the hinges absorb just the work that the loads do.
   claim @load_work > 0.0
   claim @load_factor == @borders.sum(border => border.work.x + border.work.y) / @load_work
+
+spec fn is_rounded_from(facet: Facet, piece: Piece) -> Bool {
+  piece.panel is :moving(_)
+    and identical(facet.corners, piece.corners.map(corner => corner.rounded()))
+}
+
+spec fn are_rounded_from(facets: [Facet], pieces: [Piece]) -> Bool {
+  opaque
+  (every facet in facets {
+    any piece in pieces { is_rounded_from(facet, piece) }
+  })
+    and every piece in pieces {
+      piece.panel == :still or any facet in facets { is_rounded_from(facet, piece) }
+    }
+}
 
 spec fn is_along(border: Border, seam: Seam) -> Bool {
   identical(border.course.from, seam.from.rounded())
@@ -130,8 +148,22 @@ pub fn Pattern.hinges(self) -> List<Border> {
 // The moving panels, scaled so that the greatest drop is 1, by the positions of their planes.
 // They're in counterclockwise order, so that neighbors get neighboring names.
 fn unit_facets(tiling: Tiling) -> Map<Int, Facet> {
+  claim are_rounded_from(result.values(), tiling.pieces)
+
   var facets = Map<Int, Facet>()
-  for piece in tiling.pieces {
+  for done, piece in tiling.pieces {
+    invariant every i, facet in facets {
+      any earlier in tiling.pieces[..done] {
+        earlier.panel == :moving(i) and is_rounded_from(facet, earlier)
+      }
+    }
+
+    invariant every earlier in tiling.pieces[..done] {
+      if earlier.panel is :moving(i) {
+        facets.get(i) is some(facet) and is_rounded_from(facet, earlier)
+      }
+    }
+
     :moving(i) = piece.panel else continue
     corners = piece.corners.map(corner => corner.rounded())
     facets[i] = Facet { plane: tiling.planes[i].rounded(), corners }

@@ -119,6 +119,8 @@ pub type Tiling {
   // No piece reaches off the slab, or past where its plane drops least.
   claim every piece in @pieces { piece.is_in_place(@outline, @planes) }
 
+  claim has_whole_panels(@pieces)
+
   // The panels stay joined: wherever two pieces touch, they drop by the same amount.
   claim every at: Triple {
     every a in @pieces {
