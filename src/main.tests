@@ -196,3 +196,26 @@ test "in every pattern that's printed, the figures add up" with scenarios {
     }
   })
 }
+
+test "a slab with no bars at all carries nothing" with scenarios {
+  with_tool(() => {
+    bare = span.replace("30 30", "0 0").replace("10 10", "0 0") + "\nline 5 from 1 0 to 1 1"
+    expect summary_of(bare) == [
+      "Collapse load: 0 kN, 0 x the given loads (upper bound on the true strength)",
+      "The slab CANNOT CARRY the given loads.",
+      "No reinforcement resists the weakest pattern.",
+    ]
+    expect run_command("--svg out.svg", input: bare).exit_code == 0
+  })
+}
+
+test "a slab that floats can't resolve is refused, and given no load" with scenarios {
+  with_tool(() => {
+    sliver = "corner 9999 0 simple\ncorner 9999.000001 0 simple\ncorner 9999.000001 1 simple\n"
+      + "corner 9999 1 simple\nbottom 1 1\ntop 1 1\nuniform 1"
+    expect run_command("", input: sliver) == CommandResult {
+      exit_code: 1,
+      stderr: "slabfold: the slab is too narrow, or its loads too near a support, to analyze\n",
+    }
+  })
+}

@@ -2,6 +2,7 @@
 import ./geometry { Point, Rectangle, point }
 import ./pattern { Pattern }
 import ./ranking { weakest }
+import ./reinforcement { Layer, governing }
 import ./samples { any_slab, any_slab_on_a_grid, any_slab_on_broken_walls, rectangle, slab_of }
 import ./search { search }
 import ./seeds { seeds }
@@ -170,10 +171,31 @@ fn integrated_work(load: Load, slab: Slab, pattern: Pattern) -> F64 {
   }
 }
 
+// The layers that govern are those within 0.1% of the most work, if any of them does work.
+fn expect_busiest_bars_govern(pattern: Pattern) {
+  sagging = pattern.hinges().filter(hinge => hinge.kind is :sagging(_))
+  hogging = pattern.hinges().filter(hinge => hinge.kind is not :sagging(_))
+  works = [
+    (Layer.bottom_x, sagging.sum(hinge => hinge.work.x)),
+    (Layer.bottom_y, sagging.sum(hinge => hinge.work.y)),
+    (Layer.top_x, hogging.sum(hinge => hinge.work.x)),
+    (Layer.top_y, hogging.sum(hinge => hinge.work.y)),
+  ]
+
+  most = works.map(((_, work)) => work).max() else 0.0
+  expect governing(pattern)
+    == works.filter_map(((layer, work)) => if work > 0.0 and work >= 0.999 * most {
+      layer
+    } else {
+      none
+    })
+}
+
 fn expect_sound(slab: Slab, pattern: Pattern) {
   expect_joined_and_supported(slab, pattern)
   expect_one_border_for_each_side(pattern)
   expect_johansen_work(slab, pattern)
+  expect_busiest_bars_govern(pattern)
 
   done = slab.loads.sum(load => integrated_work(load, slab, pattern))
   absorbed = pattern.hinges().sum(hinge => hinge.work.total())

@@ -1,3 +1,6 @@
+import ./samples { all_simple, rectangle }
+import ./sketch { Tilt }
+
 test "figures have four significant digits" {
   values = [0.0, 24.0, 9.99999, 0.0123456, 123456.7, 2.5e-9]
   expect values.map(figure).join(" ") == "0 24.00 10.00 0.01235 123457 2.500e-9"
@@ -9,4 +12,16 @@ test panel_name {
   25  => "Z"
   26  => "AA"
   702 => "AAA"
+}
+
+// The ridge of a slab that's nearly square is as long as the difference between its sides.
+test "a hinge that's under 0.5 mm long has no row, but counts in the total" {
+  ridge = each(0.0004, 0.0006)
+  slab = rectangle(4.0 + ridge, 4.0, all_simple, "bottom 1 1; top 1 1; uniform 1")
+  sketch = slab.outline.walls().map(wall => Tilt.about_wall(wall, 1.0))
+  pattern = Pattern.from_sketch(slab, sketch) else panic("no load moves")
+  expect pattern.hinges().size == 5
+  expect pattern.absorbed_work().is_near(8.0 + ridge, 1e-9)
+  expect hinge_table(pattern).rows[1..].map(row => row[1])
+    == List<Text>.filled(if ridge < 0.0005 { 4 } else { 5 }, "sagging") + ["total"]
 }
