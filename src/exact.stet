@@ -154,7 +154,6 @@ fn Plane.crossing(self, other: Plane) -> Point {
     w: @a.mul(other.b).sub(@b.mul(other.a)),
   }
 
-  prove found.ideal() == ideal.line_through(@ideal(), other.ideal())
   found.with_positive_w()
 }
 

@@ -101,12 +101,6 @@ proof fn ring_turns_around(ring: [Edge], turned: [Edge]) {
   require is_ring(ring), turned.size == ring.size
   require every i, edge in turned { edge == ring[ring.size - 1 - i].flipped() }
   claim is_ring(turned)
-
-  prove every i, edge in turned {
-    edge.from != edge.to and edge.to == turned[next(i, turned.size)].from
-  } by {
-    prove ring[ring.size - 1 - next(i, ring.size)].to == ring[ring.size - 1 - i].from
-  }
 }
 
 // The edges run counterclockwise.
@@ -137,10 +131,6 @@ pub fn Outline.new(corners: [Corner]) -> Outline {
     invariant edges.size == i
     invariant every j, edge in edges {
       edge.from == corners[j].at and edge.to == corners[next(j, corners.size)].at
-    }
-
-    invariant every j in 0..i {
-      every k in 0..j { corners[k].at != corners[j].at }
     }
 
     if corners[..i].any(earlier => earlier.at == corner.at) { fail OutlineError.repeated(i) }

@@ -19,14 +19,11 @@ pub fn report(slab: Slab, patterns: [Pattern]) -> Text {
 
   var text = opening(slab, patterns[0])
   for rank, pattern in patterns {
-    invariant text.starts_with("Collapse load: {wording.collapse_load(slab, patterns[0])}")
     invariant rank == 0
       or text.contains("Pattern 1 governs: {wording.collapse_load(slab, patterns[0])}")
 
     heading = wording.heading(rank, slab, pattern)
-    spec before = text
     text.add("\n{heading}\n\n{details(slab, pattern)}\n")
-    prove appears_at(text.bytes, heading.bytes, before.size + 1)
   }
 
   text

@@ -38,12 +38,6 @@ pub fn search(slab: Slab) -> List<Pattern> {
   var latest = develop(slab, seeds(slab))
   var found = copy latest
   for _ in 0..rounds {
-    invariant every develop(_, _) returned developed {
-      every each in developed {
-        any kept in found { identical(kept, each) }
-      }
-    }
-
     forks = weakest(latest, contenders).filter_map(pattern => forked(slab, pattern.sketch))
     latest = develop(slab, forks)
     found.extend(latest)

@@ -183,9 +183,7 @@ fn cut_into_pieces(outline: Outline, planes: [Plane]) -> List<Piece> {
 
   var pieces = List<Piece>()
   for i in 0..planes.size {
-    invariant every piece in pieces { piece.is_in_place(outline, planes) }
     invariant covers_once(pieces, outline, planes, i)
-    invariant has_whole_panels(pieces)
     invariant every piece in pieces {
       if piece.panel is :moving(plane) { plane < i }
     }
@@ -229,9 +227,7 @@ fn where_lowest(outline: Outline, planes: [Plane], plane: Plane) -> Polygon {
   claim is_where_lowest(result, outline, planes, plane)
 
   var lowest = Polygon(outline)
-  for i, other in planes {
-    invariant is_where_lowest(lowest, outline, planes[..i], plane)
-
+  for other in planes {
     if other != plane { lowest = lowest.clipped(other.minus(plane)) }
   }
 
@@ -292,14 +288,11 @@ fn owners_of_sides(pieces: [Piece]) -> Owners? {
 
   var owners = Owners()
   for owner, piece in pieces {
-    invariant are_owners(owners, pieces) and has_sides_of(owners, pieces, owner)
-
     for i, from in piece.corners {
       invariant are_owners(owners, pieces) and has_sides_of(owners, pieces, owner)
       invariant has_first_sides(owners, piece, owner, i)
 
       following = (i + 1) % piece.corners.size
-      prove following == next(i, piece.corners.size)
       side = (from, piece.corners[following])
       if owners.has(side) { return none }
       owners[side] = owner
@@ -352,8 +345,6 @@ fn seams_around(outline: Outline, take rim: Rim) -> List<Seam>? {
   spec given = rim
   var seams = List<Seam>()
   for index, edge in outline.edges {
-    invariant is_rim_moved(outline, given, rim, seams)
-
     var from = Point.at(edge.from)
     while from != Point.at(edge.to) {
       invariant is_rim_moved(outline, given, rim, seams) and edge.passes_through(from.ideal())

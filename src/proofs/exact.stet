@@ -83,7 +83,6 @@ proof fn signs_decide(sides: [Side], fence: Triple) {
       if at.w > 0 and is_within(sides, at) { fence.at(at) >= 0 }
     } by {
       within_is_surrounded(sides, at)
-      surrounded_is_no_higher(sides, fence, at)
     }
   }
 
@@ -93,11 +92,9 @@ proof fn signs_decide(sides: [Side], fence: Triple) {
     }
   } by {
     spec reverse_fence = Triple { x: -fence.x, y: -fence.y, w: -fence.w }
-    prove every at: Triple { reverse_fence.at(at) == -fence.at(at) }
     prove every at: Triple {
       if at.w > 0 and is_within(sides, at) { fence.at(at) <= 0 }
     } by {
-      within_is_surrounded(sides, at)
       surrounded_is_no_higher(sides, reverse_fence, at)
     }
   }
@@ -119,8 +116,6 @@ proof fn outline_is_convex(outline: Outline, sides: [Side]) {
   } by {
     ideal.line_through_runs(edge.from.ideal(), edge.to.ideal())
   }
-
-  prove is_closed(sides)
 
   // Three corners that aren't in a line have a middle that's clear of every side.
   prove every i, edge in edges {
@@ -147,13 +142,10 @@ proof fn triangle_has_middle(sides: [Side], base: Int, apex: Int) {
   ideal.centroid_is_clear(a, b, c, sides[base].line.ideal())
   prove every i, side in sides { side.line.drop(middle) > 0 } by {
     prove side.leads_to(sides[next(i, sides.size)].from.ideal())
-    prove side.line.drop(side.line.ideal()) > 0
     ideal.centroid_is_clear(a, b, c, side.line.ideal())
   }
 
   within_is_surrounded(sides, middle)
-  prove turn(corners_of(sides)[base], corners_of(sides)[next(base, sides.size)], middle) > 0
-  prove is_middle(sides, middle)
 }
 
 // Whether a side starts in what's left of a polygon, and follows the fence or one of its lines.
@@ -245,17 +237,9 @@ proof fn cut_has_middle(uncut: [Side], sides: [Side], fence: Triple, old_middle:
   prove every side in sides { side.line.drop(middle) > 0 }
   within_is_surrounded(sides, middle)
   if not ideal.encloses(corners_of(sides), middle) {
-    prove every i, side in sides {
-      turn(side.from.ideal(), sides[next(i, sides.size)].from.ideal(), middle) == 0
-    } by {
-      prove turn(corners_of(sides)[i], corners_of(sides)[next(i, sides.size)], middle) == 0
-    }
-
     stays_put(sides, middle, fence, kept)
     stays_put(sides, middle, fence, on_fence)
   }
-
-  prove is_middle(sides, middle)
 }
 
 proof fn cut_is_convex(uncut: [Side], sides: [Side], fence: Triple) {
@@ -271,14 +255,12 @@ proof fn cut_is_convex(uncut: [Side], sides: [Side], fence: Triple) {
     if is_within(uncut, at) and fence.at(at) >= 0 { is_within(sides, at) }
   }
 
-  prove is_closed(sides)
   prove every middle: Triple {
     if is_middle(uncut, middle) { is_convex(sides) }
   } by {
     cut_has_middle(uncut, sides, fence, middle)
   }
 
-  prove is_convex(sides)
   prove every at: Triple {
     if at.w > 0 and is_within(sides, at) { is_within(uncut, at) and fence.at(at) >= 0 }
   } by {

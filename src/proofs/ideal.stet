@@ -41,7 +41,6 @@ pub proof fn same_point_same_sign(a: Triple, b: Triple, plane: Triple) {
 
   prove plane.at(a) * b.w - plane.at(b) * a.w
     == plane.x * (a.x * b.w - b.x * a.w) + plane.y * (a.y * b.w - b.y * a.w)
-  prove plane.at(a) * b.w == plane.at(b) * a.w
 }
 
 pub proof fn line_tells_side(from: Triple, to: Triple, line: Triple, point: Triple) {
@@ -58,7 +57,6 @@ pub proof fn runs_by_witness(from: Triple, to: Triple, line: Triple, witness: Tr
   require line.at(witness) < 0, turn(from, to, witness) <= 0
   claim runs_along(from, to, line)
 
-  prove line.x != 0 or line.y != 0 or line.w != 0
   prove line.at(line) > 0
 
   cramer(line, from, to, line, witness)
@@ -72,6 +70,8 @@ pub proof fn side_has_no_length(from: Triple, to: Triple, line: Triple, witness:
 
   spec east = Triple { x: 1, y: 0, w: 0 }
   spec north = Triple { x: 0, y: 1, w: 0 }
+
+  // Then the side is in line with every direction.
   cramer(line, from, to, witness, east)
   cramer(line, from, to, witness, north)
   prove turn(from, to, east) == 0 and turn(from, to, north) == 0
@@ -98,7 +98,6 @@ proof fn keeps_turning(corners: [Triple], line: Triple, point: Triple, count: In
 
   decreases count
 
-  turns_agree(corners[0], corners[0], point)
   if count > 0 {
     keeps_turning(corners, line, point, count - 1)
     turns_add_up(
@@ -135,6 +134,8 @@ proof fn enclosed_is_no_higher(corners: [Triple], plane: Triple, point: Triple) 
   if plane.at(point) < 0 {
     spec line = parallel_through(plane, point)
     drop_of_parallel(plane, point, point)
+
+    // All the corners would be to one side of the point, so they couldn't go around it.
     prove every corner in corners { line.at(corner) > 0 } by {
       drop_of_parallel(plane, point, corner)
     }
@@ -168,7 +169,6 @@ pub proof fn corners_decide(corners: [Triple], middle: Triple, plane: Triple, po
     turn_at_blend(corners[i], corners[next(i, corners.size)], middle, weight, point)
   }
 
-  prove near.w > 0
   enclosed_is_no_higher(corners, plane, near)
 }
 
@@ -198,6 +198,8 @@ proof fn lines_meet_once(line: Triple, fence: Triple, point: Triple, witness: Tr
 
   spec raw = line_through(line, fence)
   prove raw.x * point.w - point.x * raw.w == line.y * fence.at(point) - fence.y * line.at(point)
+
+  // The same goes for y.
   prove raw.y * point.w - point.y * raw.w == fence.x * line.at(point) - line.x * fence.at(point)
   prove is_same_point(raw, point)
   prove turn(witness, raw, line)
@@ -223,13 +225,12 @@ pub proof fn meeting_is_between(
   spec of_to = fence.at(from).abs()
   spec between = blend(of_from, from, of_to, to)
   drop_at_blend(line, of_from, from, of_to, to)
-  drop_at_blend(fence, of_from, from, of_to, to)
   drop_at_blend(plane, of_from, from, of_to, to)
+
+  // This point is on both lines, so it's where they meet.
   prove between.w > 0 and line.at(between) == 0 and fence.at(between) == 0
   lines_meet_once(line, fence, between, from)
   same_point_same_sign(meeting(line, fence), between, line)
-  same_point_same_sign(meeting(line, fence), between, fence)
-  same_point_same_sign(meeting(line, fence), between, plane)
 }
 
 pub proof fn both_parts_run_along(from: Triple, to: Triple, line: Triple, fence: Triple) {
@@ -254,7 +255,6 @@ pub proof fn fence_runs_on(exit: Triple, to: Triple, line: Triple, fence: Triple
   claim runs_along(exit, entry, fence)
 
   line_tells_side(exit, to, line, entry)
-  turns_agree(exit, to, entry)
   runs_by_witness(exit, entry, fence, to)
 }
 
@@ -264,9 +264,7 @@ pub proof fn line_through_runs(from: Triple, to: Triple) {
   claim every point: Triple { line_through(from, to).at(point) == turn(from, to, point) }
 
   spec line = line_through(from, to)
-  turns_agree(from, to, line)
   prove line.x != 0 or line.y != 0
-  prove line.at(line) > 0
 }
 
 pub spec fn centroid(a: Triple, b: Triple, c: Triple) -> Triple {
@@ -292,10 +290,7 @@ proof fn same_ends_same_turn(a: Triple, b: Triple, like_a: Triple, like_b: Tripl
 
   same_point_same_sign(a, like_a, line_through(b, point))
   same_point_same_sign(b, like_b, line_through(point, like_a))
-  turns_agree(b, point, a)
   turns_agree(b, point, like_a)
-  turns_agree(point, like_a, b)
-  turns_agree(point, like_a, like_b)
 }
 
 pub proof fn same_corners_surround(corners: [Triple], others: [Triple], point: Triple) {

@@ -131,17 +131,7 @@ proof fn no_side_is_lost(
   require every from, (to, _) in rim { has_seam(around, from, to) }
   claim has_every_side(shared + around, pieces)
 
-  prove every (from, to), _ in owners { has_seam(shared + around, from, to) } by {
-    prove has_seam(shared, from, to) or has_seam(around, from, to)
-  }
-
-  prove every piece in pieces {
-    every i, from in piece.corners {
-      has_seam(shared + around, from, piece.corners[next(i, piece.corners.size)])
-    }
-  } by {
-    prove owners.has((from, piece.corners[next(i, piece.corners.size)]))
-  }
+  prove every (from, to), _ in owners { has_seam(shared + around, from, to) }
 }
 
 // Whether each moving panel is just one piece.
@@ -165,13 +155,7 @@ proof fn side_runs_with_edge(outline: Outline, planes: [Plane], piece: Piece, i:
 
   ideal.line_through_runs(edge.from.ideal(), edge.to.ideal())
   prove line.at(line) > 0
-  prove faces_inward(corners, i)
   spec inner = corners[corners.find_where(corner => turn(from, to, corner) > 0) else 0]
-  prove every j in 0..corners.size {
-    turn(corners[j], corners[next(j, corners.size)], inner) >= 0
-  } by {
-    prove faces_inward(corners, j)
-  }
 
   prove piece.covers(inner)
   prove line.at(inner) >= 0
@@ -202,9 +186,7 @@ proof fn pieces_face_apart(
   } by {
     prove faces_inward(ideal_points(left.corners), i)
       and faces_inward(ideal_points(right.corners), j)
-    prove every at: Triple { turn(from, to, at) == -turn(to, from, at) } by {
-      ideal.turns_agree(from, to, at)
-    }
+    prove every at: Triple { turn(from, to, at) == -turn(to, from, at) }
 
     prove every edge in outline.edges { edge.inset(from) != 0 or edge.inset(to) != 0 } by {
       if edge.inset(from) == 0 and edge.inset(to) == 0 {
