@@ -2,6 +2,7 @@
 
 ## Open questions about the spec
 - **May the governing pattern have a crack along an edge, if nothing else is as weak?** Rules 3 and 4 clash where a layer of bars has no strength. With `top 0 0` and a point load 2 mm from a free edge, a 4 mm sliver breaks away at 0.18 kN, and the next pattern carries 90 kN. With `bottom 30 0` on four simple supports, the slab tears right beside two of them. Hiding such a crack would overstate the strength, so rule 4 wins.
+- **Must a slab and its mirror image get the same load, and how much time is that worth?** Today they needn't, and README.md has the figures. Retrying the weakest patterns took up to twice as long, at best halved the number that differ by over 1%, and left the worst as it was. Searching the image too would double the time, for one mirror. Always turning a slab the same way first would be free, but would raise as many of today's loads as it lowered. So the search is unchanged.
 
 ## Rules that must always hold
 1. The panels of every pattern cover my slab, with no gap and no overlap.
@@ -20,6 +21,7 @@
 - A hinge along a fixed edge isn't inside the slab, and borders one panel and the support.
 - Positions are rounded to a micron, and must be within 10 km of the origin. Loads and strengths are from 1e-6 to 1e9, and a strength may be 0.
 - A slab is refused if a load reaches off it, if it has no support, or if all of its loads stand on supports. So is one that floats can't resolve, which is about a billion times narrower than its distance from the origin.
+- A pattern is left out if it has a panel so steep that floats can't give its drop to about five digits. Its load doesn't count as found.
 - A load on a support does no work, but counts in the total.
 - A crack doesn't count as along an edge if it's under half a micron long, or overlaps the edge by at most 1% of the shorter of the two.
 - Before a pattern is ranked, panels that lower its load by less than a millionth are taken out.

@@ -85,15 +85,23 @@ A hinge counts as **along an edge** if the stretch of it that's beside the edge 
 There's one exception. Where a layer of bars has no strength, the weakest crack really can be that near: a slab with `bottom 30 0` tears beside its north and south walls, and one with `top 0 0` sheds a sliver of a loaded free edge. The same goes for a slab that's only millimeters wide. If every pattern without such a crack is over 0.1% stronger, the weakest one governs and is shown as it is. No other pattern is excepted.
 
 ## How far it's checked
-**Proved:**
-- A free edge or a simple support is given no work. Deciding which sides of a panel lie on such an edge is only tested.
-- The search returns at most one pattern with a hinge along such an edge, and only if all its others are over 0.1% stronger. Leaving patterns out for this never raises the governing load by more than 0.1%. Deciding which hinges lie along an edge is only tested.
-- Of all the patterns that the search returns, one with the lowest load is ranked first, and both reports are given the lowest first. That they call it the governing one is only tested.
-- The summary's first line and every pattern's heading end with "(upper bound on the true strength)". Printing them is only tested.
+Panels and hinges are worked out exactly, and then rounded to floats for the work and the drawings. The proofs about geometry stop at that rounding.
 
-**Checked on every pattern as the program runs,** in exact arithmetic. It would stop rather than report one that failed.
-- The panels cover the slab with no gap or overlap.
-- Each hinge inside the slab borders exactly two panels.
-- The slab stays on its supports.
+**Proved, for every slab and whatever the search tries:**
+- The panels cover the slab with no gap or overlap: every point of it is in exactly one panel, unless it's on a line where the slab can fold. No panel reaches off the slab.
+- Wherever two panels touch, they drop by the same amount, and no point of a supported edge drops or lifts.
+- The moving panels that a pattern holds, for its loads and its plans, have those panels' corners, rounded. Rounding and scaling their slopes is only tested.
+- The load factor is the hinges' work over the loads' work. Each hinge absorbs what Johansen's rule gives for the slab's bars and the turn between the panels that it names, from the bottom bars if it sags and the top ones if it hogs. That it names the right panels and is counted once is only tested, as is working out the loads' work and their total.
+- The search returns at most one pattern with a hinge along a simple support or a free edge, and only if all its others are over 0.1% stronger. Leaving patterns out never raises the governing load by more than 0.1%. Deciding which hinges are near enough to count as along an edge is only tested, and so is dropping a guess that moves no load or that floats can't resolve.
+- Every run that succeeds prints a report that opens with the lowest load that the search returned, and gives that load under "Pattern 1 governs". In both reports, the summary and a heading that says "governs" are only ever made for a pattern with the lowest load. The patterns are ranked from weakest to strongest. Writing a number's digits, and putting the text on the SVG page, are only tested.
+- The summary's first line and every pattern's heading end with "(upper bound on the true strength)", and the summary says "CANNOT CARRY" just when the load factor is below 1.
 
-**Only tested:** the work and the loads, which are computed in floats, against textbook results and an independent model; how low the search gets; reading the file; and the drawings.
+**Checked on every pattern as the program runs:** that the panels' sides pair up, and that those left over run around the outline. It would stop rather than report a pattern that failed. That none fails is only tested, but it's proved that in one that passes:
+- Each hinge inside the slab is a whole side of exactly two different panels, and every side of a moving panel is a hinge or lies on an edge.
+- A side is given an edge's support only if it lies on that edge, between its ends, and any other side is clear of the outline. A side that's given a free edge or a simple support absorbs no work.
+
+The proofs also rest on a check, each time that a corner is put in lowest terms, that the division is exact.
+
+**Only tested:** the loads' work, against an independent model, for every pattern of some 60 slabs; which bars govern; reading the file; the tables and the drawings; and how low the search gets, against textbook results and mirror images.
+
+**A slab and its mirror image can get different loads,** since the search can settle in a different pattern for each. Both are upper bounds, so the lower is the better answer. Of 300 four-sided slabs, 2 differed by over 1%. In a harder set of 1,000, with corner pads and some with no top bars, 25 did, and the worst by 11.5%. Two that agree can both be too high: a longer search lowered one slab's load by 14%.
