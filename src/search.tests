@@ -132,3 +132,9 @@ test "where no bars cross an edge, the crack beside it still governs" {
   loading = "bottom 30 30; top 0 0; point 1 at 2 0.002"
   expect excess(rectangle(6.0, 4.0, "free simple simple simple", loading), 0.18) == 0.0
 }
+
+// The thinner the sliver that breaks away under the load, the less its one sagging hinge absorbs.
+test "with no top bars, a free edge can't carry a point load" {
+  loading = "bottom 29 50; top 0 0; point 10 at 5 0.4; uniform 5"
+  expect lowest(rectangle(5.0, 4.0, "simple free simple fixed", loading)) < 0.001
+}
