@@ -17,8 +17,11 @@ const greatest_turn = 40.0
 // tell.
 const resolution = 1e-6
 
-// Returns none if no load moves.
+// Returns none if no load moves in the sketch that's given, or if floats can't resolve it.
 pub fn adjusted(slab: Slab, sketch: Sketch) -> Sketch? {
+  // No guess is lost on the way, however weak it turns out to be.
+  claim (result is none) == (estimate(slab, sketch) is none)
+
   without_idle_panels(slab, try minimized(slab, sketch))
 }
 

@@ -1,5 +1,6 @@
 // These compare the search with collapse loads that are known from plate theory.
 import math { pi }
+import random
 import ./samples { all_fixed, all_simple, rectangle, slab_of, unit_steel_and_load }
 
 fn lowest(slab: Slab) -> F64 { weakest(search(slab), 1)[0].load_factor }
@@ -137,4 +138,20 @@ test "where no bars cross an edge, the crack beside it still governs" {
 test "with no top bars, a free edge can't carry a point load" {
   loading = "bottom 29 50; top 0 0; point 10 at 5 0.4; uniform 5"
   expect lowest(rectangle(5.0, 4.0, "simple free simple fixed", loading)) < 0.001
+}
+
+// The search thins the sliver until floats can't resolve it, which is sooner far from the origin.
+test "with no top bars, no free edge carries a point load, wherever the slab stands" {
+  var rng = random.new(each(0..20))
+  origin = each(0, 100, 9000)
+  (east, north) = (origin + rng.between(4, 12), origin + rng.between(3, 8))
+  [south_wall, north_wall, west_wall] =
+    List.filled_by(3, _ => ["simple", "fixed"][rng.below(2)]) else panic("there are three walls")
+  slab = slab_of(
+    "corner {origin} {origin} {south_wall}; corner {east} {origin} free;"
+      + "corner {east} {north} {north_wall}; corner {origin} {north} {west_wall};"
+      + "bottom {rng.between(20, 50)} {rng.between(20, 50)}; top 0 0; uniform 5;"
+      + "point 10 at {east} {F64(origin) + F64(rng.between(1, 29)) / 10.0}"
+  )
+  expect lowest(slab) < 0.1
 }
