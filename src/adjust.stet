@@ -1,5 +1,5 @@
 // Moves a sketch's hinges to where its collapse load is lowest.
-import ./estimate { estimate }
+import ./estimate { Estimate, estimate }
 import ./geometry { Plane, Point, Resultant, point }
 import ./minimize { Sample, minimize }
 import ./sketch { Sketch, Tilt, pivot }
@@ -22,7 +22,8 @@ pub fn adjusted(slab: Slab, sketch: Sketch) -> Sketch? {
   // No guess is lost on the way, however weak it turns out to be.
   claim (result is none) == (estimate(slab, sketch) is none)
 
-  without_idle_panels(slab, try minimized(slab, sketch))
+  (best, load_factor) = minimized(slab, sketch, try estimate(slab, sketch))
+  without_idle_panels(slab, best, load_factor)
 }
 
 // The minimizer turns up to three knobs for each tilt. They start at 0, and are scaled so that a
@@ -79,12 +80,13 @@ fn Knobs.gradient(self, sketch: Sketch, by_plane: [Resultant]) -> List<F64> {
   gradient
 }
 
-fn minimized(slab: Slab, start: Sketch) -> Sketch? {
-  first = try estimate(slab, start)
-  lowest = try first.facets.max_by(facet => facet.greatest_drop())
+// Returns the best sketch and its load factor. That sketch may be at the very limit of what floats
+// resolve, where estimating it afresh could fail.
+fn minimized(slab: Slab, start: Sketch, first: Estimate) -> (Sketch, F64) {
+  lowest = first.facets.max_by(facet => facet.greatest_drop()) else panic("no panel moves")
   knobs = Knobs { start, deepest: lowest.deepest_corner(), depth: lowest.greatest_drop() }
   nudges = List.filled_by(start.sum(knob_count), i => nudge * F64(i + 1).sin())
-  turns = try minimize(nudges, at => {
+  turns = minimize(nudges, at => {
     if at.any(turn => turn.abs() > greatest_turn) { return none }
     sketch = knobs.sketch_at(at)
     found = try estimate(slab, sketch)
@@ -97,20 +99,20 @@ fn minimized(slab: Slab, start: Sketch) -> Sketch? {
 
     gradient = knobs.gradient(sketch, found.gradient).map(each => each / found.load_factor)
     Sample { value: found.load_factor.ln(), gradient }
-  })
+  }) else return (start, first.load_factor)
 
   // A sketch that was already at its best keeps its exact symmetry.
   moved = knobs.sketch_at(turns)
-  last = try estimate(slab, moved)
-  if last.load_factor >= first.load_factor { return start }
+  last = estimate(slab, moved) else panic("the minimizer stopped where there's no estimate")
+  if last.load_factor >= first.load_factor { return (start, first.load_factor) }
 
   depth = greatest_drop(last.facets)
-  moved.map(tilt => tilt.times(1.0 / depth))
+  (moved.map(tilt => tilt.times(1.0 / depth)), last.load_factor)
 }
 
 // Leaves out the panels that have vanished, shrunk to slivers, or come to lie flat with a neighbor.
-fn without_idle_panels(slab: Slab, take sketch: Sketch) -> Sketch? {
-  limit = (try estimate(slab, sketch)).load_factor * (1.0 + resolution)
+fn without_idle_panels(slab: Slab, take sketch: Sketch, load_factor: F64) -> Sketch {
+  limit = load_factor * (1.0 + resolution)
   for i in reverse 0..sketch.size {
     if sketch[i] is not :loose(_) { continue }
     fewer = sketch[..i] + sketch[i + 1..]
