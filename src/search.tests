@@ -155,3 +155,9 @@ test "with no top bars, no free edge carries a point load, wherever the slab sta
   )
   expect lowest(slab) < 0.1
 }
+
+// A quarter of the fan gives way to one panel, which turns about the support with no top crack.
+test "a point load near a simple support makes a partial fan at (3π + 2) m" {
+  slab = rectangle(30.0, 20.0, all_simple, "bottom 1 1; top 1 1; point 1 at 3 1")
+  expect 0.0 < excess(slab, 3.0 * pi + 2.0) < 0.4
+}
