@@ -161,3 +161,30 @@ test "a point load near a simple support makes a partial fan at (3π + 2) m" {
   slab = rectangle(30.0, 20.0, all_simple, "bottom 1 1; top 1 1; point 1 at 3 1")
   expect 0.0 < excess(slab, 3.0 * pi + 2.0) < 0.4
 }
+
+// Johansen's round fan about a point load that stands this far from the two walls of a corner.
+// Where its rim would cross a wall, one panel turns about that simple support.
+fn weakest_round_fan(bottom: F64, top: F64, to_walls: [F64; 2]) -> F64 {
+  var least = F64.infinity()
+  for step in 1..=200 {
+    radius = to_walls[0].hypot(to_walls[1]) * F64(step) / 200.0
+    half_angles = to_walls.map(distance => min(distance / radius, 1.0).acos())
+    saved = half_angles.sum(angle => 2.0 * angle * (bottom + top) - 2.0 * bottom * angle.tan())
+    least = min(least, 2.0 * pi * (bottom + top) - saved)
+  }
+
+  least
+}
+
+// With bars along x that are s² times as strong, a slab carries s times as much as one with equal
+// bars that's s times shorter.
+test "a point load near any corner of simple supports is as weak as Johansen's fans show" {
+  var rng = random.new(each(0..60))
+  (width, depth) = (F64(rng.between(10, 40)), F64(rng.between(10, 20)))
+  (bottom, top, s) = (F64(rng.between(20, 50)), F64(rng.between(10, 50)), 0.7 + 0.7 * rng.float())
+  (gap_x, gap_y) = (F64(rng.between(1, 20)) / 10.0, F64(rng.between(1, 20)) / 10.0)
+  (x, y) = ([gap_x, width - gap_x][rng.below(2)], [gap_y, depth - gap_y][rng.below(2)])
+  loading = "bottom {s * s * bottom} {bottom}; top {s * s * top} {top}; point 1 at {x} {y}"
+  known = s * weakest_round_fan(bottom, top, [gap_x / s, gap_y])
+  expect excess(rectangle(width, depth, all_simple, loading), known) < 1.0
+}
