@@ -12,6 +12,10 @@ const fan_panels = 8
 // A plane that drops this much further than the rest only holds the slab on its wall, for now.
 const out_of_play = 1.05
 
+// A fan that runs into a simple support is weakest at √2 times that support's distance, if the top
+// and bottom bars are alike.
+const past_wall = 1.5
+
 const scattered_guesses = 96
 
 // The corners of a place that a guess is aimed at: a point, a line or a rectangle.
@@ -27,6 +31,10 @@ pub fn seeds(slab: Slab) -> List<Sketch> {
     sketches.push_unique(envelope(outline, target))
     sketches.push_unique(swung_envelope(outline, target, 1.0))
     for radius in fan_radii(outline, target) { sketches.push_unique(fan(slab, target, radius)) }
+  }
+
+  for target in loaded {
+    for radius in radii_past_walls(slab, target) { sketches.push_unique(fan(slab, target, radius)) }
   }
 
   sketches + List.filled_by(scattered_guesses, i => scattered(outline, i))
@@ -142,6 +150,14 @@ fn fan_radii(outline: Outline, target: Target) -> [F64; 2] {
   }
 
   [clear / 2.0, wide]
+}
+
+// A fan saves some of its top crack by running into a simple support, but one that stops short has
+// no reason to grow. These reach past the nearest wall, and past the next, for a load in a corner.
+fn radii_past_walls(slab: Slab, target: Target) -> List<F64> {
+  (middle, stretch) = (middle_of(target), slab.steel.stretch())
+  to_walls = slab.outline.walls().map(wall => (middle - wall.nearest_to(middle)).over(stretch))
+  to_walls.map(way => way.length() * past_wall).sorted_by(radius => radius).first_items(2)
 }
 
 // Finds what the guesses above miss: an envelope that's aimed anywhere, with up to three top cracks
