@@ -188,3 +188,11 @@ test "a point load near any corner of simple supports is as weak as Johansen's f
   known = s * weakest_round_fan(bottom, top, [gap_x / s, gap_y])
   expect excess(rectangle(width, depth, all_simple, loading), known) < 1.0
 }
+
+test "with no top bars, a slanted free edge can't carry a point load either" {
+  slab = slab_of(
+    "corner 0 0 fixed; corner 6 0 free; corner 8 6 fixed; corner 0 6 simple; bottom 36 36; top 0 0;"
+      + "point 10 at 7 3; uniform 5"
+  )
+  expect lowest(slab) < 0.001
+}
