@@ -196,3 +196,20 @@ test "with no top bars, a slanted free edge can't carry a point load either" {
   )
   expect lowest(slab) < 0.001
 }
+
+// A triangle breaks away along the whole edge, with its apex twice as far in as the load. With no
+// top bars only the hinge down its middle absorbs work, and the load drops half as far as the edge.
+test "with no top bars, a free edge at any slant is as weak as a sliver shows" {
+  var rng = random.new(each(0..30))
+  (width, depth, skew) = (rng.between(4, 12), rng.between(3, 8), rng.between(1, 3))
+  (along, inset) = (F64(rng.between(1, 9)) / 10.0, each(0.0, 0.005))
+  (length, bottom) = (F64(skew).hypot(F64(depth)), F64(rng.between(20, 50)))
+  x = F64(width) + along * F64(skew) - inset * F64(depth) / length
+  y = along * F64(depth) + inset * F64(skew) / length
+  slab = slab_of(
+    "corner 0 0 fixed; corner {width} 0 free; corner {width + skew} {depth} simple;"
+      + "corner 0 {depth} simple; bottom {bottom} {bottom}; top 0 0; point 10 at {x} {y}; uniform 5"
+  )
+  sliver = 4.0 * bottom * inset / (along * (1.0 - along) * length)
+  expect 10.0 * lowest(slab) < sliver + 0.1
+}
