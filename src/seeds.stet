@@ -16,6 +16,12 @@ const out_of_play = 1.05
 // and bottom bars are alike.
 const past_wall = 1.5
 
+// In meters. Floats resolve a sliver this wide even 10 km from the origin.
+const least_sliver_width = 1e-4
+
+// A fan serves for a load that's further from a free edge than this fraction of the edge's length.
+const sliver_reach = 0.05
+
 const scattered_guesses = 96
 
 // The corners of a place that a guess is aimed at: a point, a line or a rectangle.
@@ -35,6 +41,7 @@ pub fn seeds(slab: Slab) -> List<Sketch> {
 
   for target in loaded {
     for radius in radii_past_walls(slab, target) { sketches.push_unique(fan(slab, target, radius)) }
+    if sliver(outline, target) is some(sketch) { sketches.push_unique(sketch) }
   }
 
   sketches + List.filled_by(scattered_guesses, i => scattered(outline, i))
@@ -158,6 +165,25 @@ fn radii_past_walls(slab: Slab, target: Target) -> List<F64> {
   (middle, stretch) = (middle_of(target), slab.steel.stretch())
   to_walls = slab.outline.walls().map(wall => (middle - wall.nearest_to(middle)).over(stretch))
   to_walls.map(way => way.length() * past_wall).sorted_by(radius => radius).first_items(2)
+}
+
+// With no top bars, a thin triangle breaks away along the whole of the nearest free edge. It's
+// weakest with its apex twice as far in as the load.
+fn sliver(outline: Outline, target: Target) -> Sketch? {
+  middle = middle_of(target)
+  free_edges = outline.edges.filter(edge => not edge.is_supported())
+  edge = try free_edges.min_by(each => (middle - each.nearest_to(middle)).length())
+  inset = edge.clearance([middle])
+  if inset > sliver_reach * (edge.to.point() - edge.from.point()).length() { return none }
+
+  apex = middle + edge.inward().slope * max(inset, least_sliver_width)
+  var sketch = swung_envelope(outline, target, out_of_play)
+  for end in [edge.from, edge.to] {
+    across = (end.point() - apex).perpendicular()
+    sketch.push(:loose(Plane.through(middle, 1.0, across * (1.0 / across.dot(middle - apex)))))
+  }
+
+  sketch
 }
 
 // Finds what the guesses above miss: an envelope that's aimed anywhere, with up to three top cracks
