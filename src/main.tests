@@ -80,6 +80,17 @@ test "--svg never replaces the slab, and says if it can't save" with scenarios {
   })
 }
 
+test "--svg doesn't replace a slab that came on standard input" with scenarios {
+  with_tool(() => {
+    expect run_command("--svg span.slab", input: span) == CommandResult {
+      exit_code: 2,
+      stderr: "slabfold: --svg would overwrite the slab's own file\n",
+    }
+
+    expect read_file("span.slab") == span
+  })
+}
+
 // The lines of a report, with single spaces.
 fn lines_of(options: Str, slab: Str) -> List<Text> {
   output = run_command(options, input: slab.replace(";", "\n")).stdout
