@@ -35,6 +35,27 @@ expect_text out 'bottom bars along y (50.0% of the work)'
 expect_exit 2 "$PROGRAM" missing
 expect_text err 'no such file or folder'
 
+# However the slab arrives, and by whatever name --svg reaches its file, that file is left alone.
+# Any other file is replaced, even one of the same size.
+cp square.slab own.slab
+ln -s own.slab soft_link
+ln own.slab hard_link
+for arrival in '"$@" own.slab' '"$@" soft_link' '"$@" < own.slab' '"$@" <> own.slab' \
+  '"$@" /dev/stdin < own.slab' 'cat own.slab | "$@"' 'cat own.slab | "$@" /dev/stdin'; do
+  for name in own.slab ./own.slab soft_link hard_link; do
+    expect_exit 2 sh -c "$arrival" sh "$PROGRAM" --svg "$name"
+    cmp square.slab "$name"
+  done
+
+  tr 5 6 < square.slab > other
+  expect_exit 0 sh -c "$arrival" sh "$PROGRAM" --svg other
+  expect_text other '</svg>'
+done
+
+# An output that isn't a plain file is written to, and never read.
+"$PROGRAM" square.slab --svg /dev/stdout | cat > out
+expect_text out '</svg>'
+
 expect_exit 0 "$PROGRAM" --help
 expect_text out usage
 
