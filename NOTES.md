@@ -29,4 +29,4 @@
 - Layers of bars whose work is within 0.1% of the greatest all govern.
 - A hinge that's under 0.5 mm long and absorbs at most 0.01% of the work has no row, but counts in the total. If such hinges add up to more than that, they share a row.
 - A plan leaves out a label that it has no room for.
-- `--svg` replaces its file, unless that's the slab's own.
+- `--svg` replaces its file, unless that's the slab's own or an exact copy of it, even if the slab came on standard input.

@@ -34,21 +34,29 @@ Options is cli.Cli { file as "FILE", show as "-n --show" }
 // Each case holds the message for the user.
 type Failure = bad_slab(Text) | cannot_start(Text) | write_failed(Text)
 
-fn read_input(options: Options) -> List<u8> {
-  if options.file is some(input)
-      and options.svg is some(output)
-      and io.is_same_file(input.path(), output.path()) {
-    fail Failure.cannot_start("--svg would overwrite the slab's own file")
-  }
-
-  io.reader_or_stdin(options.file?.path()).read_all()
+// A pipe doesn't say which file it came from, so the slab's file is known by what it holds.
+fn is_slab_file(output: Path, input: [u8]) -> Bool {
+  stat = io.stat(output) else return false
+  stat.kind == :file and stat.size == input.size and io.read(output) == input
 }
 
 fn read_slab(options: Options) -> Slab {
-  bytes = read_input(options) catch io.Error(e) { fail Failure.cannot_start("{e}") }
-  slab_file.parse(bytes.utf8_lossy()) catch e {
+  bytes = io.reader_or_stdin(options.file?.path()).read_all() catch e {
+    fail Failure.cannot_start("{e}")
+  }
+
+  slab = slab_file.parse(bytes.utf8_lossy()) catch e {
     fail Failure.bad_slab(if e.line is some(line) { "line {line}: {e.message}" } else { e.message })
   }
+
+  if options.svg is some(file) {
+    is_own = is_slab_file(file.path(), bytes) catch e { fail Failure.write_failed("{e}") }
+    if is_own {
+      fail Failure.cannot_start("--svg would overwrite the slab's own file")
+    }
+  }
+
+  slab
 }
 
 spec fn is_lowest(pattern: Pattern, found: [Pattern]) -> Bool {
