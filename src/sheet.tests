@@ -28,3 +28,10 @@ fn expect_text_on_page(svg: Str) {
 test "a slab in site coordinates keeps its last column" {
   expect_text_on_page(sheet_at(5000, 9000, "bottom 30 30; top 30 30; uniform 5"))
 }
+
+// With no top bars, a sliver under the point load turns through a huge angle.
+test "every column is on the page, however long its figures are" {
+  (origin, bottom, top) = (each(0, 100, -9999), each(1e-6, 30.0, 1e9), each(0.0, 30.0))
+  loading = "bottom {bottom} {bottom}; top {top} {top}; point 10 at {origin} {origin + 1}"
+  expect_text_on_page(sheet_at(origin, origin, loading))
+}
