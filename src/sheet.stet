@@ -7,12 +7,12 @@ import ./slab { Slab }
 import ./wording { Table }
 
 // These are in pixels.
-const page_width = 900.0
+const least_width = 900.0
 const margin = 40.0
 const line_height = 19.0
 const letter_width = 7.8
 const column_gap = 24.0
-const plan_room = point(page_width - 2.0 * margin, 500.0)
+const plan_room = point(least_width - 2.0 * margin, 500.0)
 
 const legend = """
   Blue hinges sag (bottom bars yield) and dashed red ones hog (top bars yield). Thicker ones absorb more work.
@@ -20,8 +20,8 @@ const legend = """
   Edges are dotted if free, gray if simply supported, and black if fixed.
   """
 
-// `y` is how far down the page has been filled.
-type Page { parts: List<Html> = [], y: F64 = 0.0 }
+// `y` is how far down the page has been filled. It widens to hold its widest table.
+type Page { parts: List<Html> = [], y: F64 = 0.0, width: F64 = least_width }
 
 fn Page.line(edit self, text: Str) {
   @y += line_height
@@ -43,6 +43,7 @@ fn Page.grid(edit self, grid: Table) {
     }
   }
 
+  @width = max(@width, widths.sum() + F64(widths.size - 1) * column_gap + 2.0 * margin)
   @y += line_height
   for index, row in grid.rows {
     @y += line_height
@@ -82,8 +83,8 @@ pub fn sheet(slab: Slab, patterns: [Pattern]) -> Text {
 
   height = page.y + margin
   svg: Html = """
-    <svg xmlns="http://www.w3.org/2000/svg" width="{page_width}" height="{height}"
-      viewBox="0 0 {page_width} {height}" font-family="sans-serif" font-size="13" fill="#222">
+    <svg xmlns="http://www.w3.org/2000/svg" width="{page.width}" height="{height}"
+      viewBox="0 0 {page.width} {height}" font-family="sans-serif" font-size="13" fill="#222">
     <title>How a slab would fold</title>
     <rect width="100%" height="100%" fill="#fff"/>
     {page.parts}</svg>
