@@ -213,3 +213,12 @@ test "with no top bars, a free edge at any slant is as weak as a sliver shows" {
   sliver = 4.0 * bottom * inset / (along * (1.0 - along) * length)
   expect 10.0 * lowest(slab) < sliver + 0.1
 }
+
+// Straightening one graze leads to a much weaker pattern, which still has another.
+test "a pattern that's found while mending another can govern" {
+  slab = slab_of(
+    "corner 0 0 fixed; corner 6 0 simple; corner 6 0.6 free; corner 6 1.4 fixed; corner 6 2 simple;"
+      + "corner 0 2 free; bottom 0 18; top 0 0; uniform 6; line 20 from 5.8 1.2 to 6 1.2"
+  )
+  expect lowest(slab) < 1.45
+}
