@@ -28,7 +28,8 @@ pub fn search(slab: Slab) -> List<Pattern> {
     }
   }
 
-  // No pattern that was ever developed is lost, unless one that's kept is as weak, to within 0.1%.
+  // No pattern that was ever built is lost, unless one that's kept is as weak, to within 0.1%.
+  claim never uses Pattern.from_sketch except [develop]
   claim every develop(_, _) returned developed {
     every each in developed {
       any kept in result { kept.load_factor <= each.load_factor * 1.001 }
@@ -79,6 +80,12 @@ fn without_grazes(slab: Slab, found: [Pattern]) -> List<Pattern> {
 }
 
 fn develop(slab: Slab, sketches: [Sketch]) -> List<Pattern> {
+  claim every sketch in sketches {
+    if best_pattern(slab, sketch) is some(built) {
+      any each in result { identical(each, built) }
+    }
+  }
+
   parallel.map(sketches, sketch => best_pattern(slab, sketch)).filter_map(pattern => pattern)
 }
 
