@@ -39,21 +39,32 @@ pub fn search(slab: Slab) -> List<Pattern> {
   var latest = develop(slab, seeds(slab))
   var found = copy latest
   for _ in 0..rounds {
+    invariant every develop(_, _) returned developed {
+      every each in developed {
+        any kept in found { identical(kept, each) }
+      }
+    }
+
     forks = weakest(latest, contenders).filter_map(pattern => forked(slab, pattern.sketch))
     latest = develop(slab, forks)
     found.extend(latest)
   }
 
-  // This comes last, since a pattern with a graze may still fork into the weakest one.
-  mended = parallel.map(weakest(found, contenders), pattern => mend(slab, pattern))
-  without_grazes(slab, found + mended.filter_map(pattern => pattern))
-}
+  // Now let the slab turn freely where a pattern has a graze. This comes last, since such a pattern
+  // may still fork into the weakest one. Straightening one graze can lead to another.
+  latest = weakest(found, contenders)
+  while not latest.is_empty() {
+    invariant every develop(_, _) returned developed {
+      every each in developed {
+        any kept in found { identical(kept, each) }
+      }
+    }
 
-// Lets the slab turn freely where the pattern has a graze. Returns none if it has none, or if that
-// can't be done.
-fn mend(slab: Slab, pattern: Pattern) -> Pattern? {
-  next = try best_pattern(slab, try straightened(slab, pattern))
-  if has_graze(slab, next) { mend(slab, next) } else { next }
+    latest = develop(slab, latest.filter_map(pattern => straightened(slab, pattern)))
+    found.extend(latest)
+  }
+
+  without_grazes(slab, found)
 }
 
 // Where no bars cross an edge, the weakest crack really can be right beside it. Leaving that out
