@@ -64,18 +64,19 @@ There may be any number of loads. They all act downward, and grow together until
 It exits with 0 after an analysis, whatever that found, 1 for a mistake in the slab, 2 for a wrong option or an unreadable file, and 3 if output couldn't be written.
 
 ## What it searches
-It tries panels that turn about the supports, corner levers and corner fans, fans around loads and at free edges, sagging over openings in walls, and overhangs and corners that snap off.
+It tries panels that turn about the supports, corner levers and corner fans, fans around loads, into supports and at free edges, sagging over openings in walls, and overhangs, corners and slivers of a free edge that snap off.
 
-In all of these, one convex part of the slab dishes downward, and the top cracks only around that part. **It doesn't try a top crack between two moving panels, or a panel that lifts.** So it may overestimate most for a slab on very short walls, or one that overhangs its walls.
+In all of these, one convex part of the slab dishes downward, and the top cracks only around that part. **It doesn't try a top crack between two moving panels, or a panel that lifts.** So it may overestimate most for a slab on very short walls, or one that overhangs its walls. An 8 m by 4 m slab on four 0.2 m corner pads gets a load 31% above that of a simple pattern whose ends lift. NOTES.md has that case.
 
 | Case | Theory | Found |
 |-|-|-|
 | Simply supported square, uniform load | 24 m/L² | 24.00 |
 | Fixed square, uniform load | 42.851 m/L² | under 1% more |
 | Point load, fixed edges | 2π (m + m') | under 0.4% more |
+| Point load near a simple support, by a partial fan | (3π + 2) m | under 0.4% more |
 | Point load on a free edge, by a partial fan | (π + 2) m | under 0.4% more |
 
-An ordinary slab takes well under a second, even with 400 point loads. An outline of 200 sides takes about 15 s on four cores, but one on simple supports took 100 s.
+An ordinary slab takes well under a second, and one with 400 point loads a second or two. On four cores, an outline of 200 sides takes from 15 s to 100 s, and one of 360 took two minutes. For a round slab, 48 sides come within 0.5% in under a second.
 
 ## Hinges along an edge
 A slab turns freely at a simple support or a free edge. If a pattern has a hinge along one, its panel is made to turn about the edge itself and the pattern is adjusted again, or else the pattern is left out.
@@ -92,7 +93,8 @@ Panels and hinges are worked out exactly, and then rounded to floats for the wor
 - Wherever two panels touch, they drop by the same amount, and no point of a supported edge drops or lifts.
 - The moving panels that a pattern holds, for its loads and its plans, have those panels' corners, rounded. Rounding and scaling their slopes is only tested.
 - The load factor is the hinges' work over the loads' work. Each hinge absorbs what Johansen's rule gives for the slab's bars and the turn between the panels that it names, from the bottom bars if it sags and the top ones if it hogs. That it names the right panels and is counted once is only tested, as is working out the loads' work and their total.
-- The search returns at most one pattern with a hinge along a simple support or a free edge, and only if all its others are over 0.1% stronger. Leaving patterns out never raises the governing load by more than 0.1%. Deciding which hinges are near enough to count as along an edge is only tested, and so is dropping a guess that moves no load or that floats can't resolve.
+- The search returns at most one pattern with a hinge along a simple support or a free edge, and only if all its others are over 0.1% stronger. Deciding which hinges are near enough to count as along an edge is only tested.
+- No pattern that the search builds is lost, unless one that it returns is as weak, to within 0.1%. A guess can be dropped before it's built, because it moves no load or floats can't resolve it. That this spares the weakest is only tested.
 - Every run that succeeds prints a report that opens with the lowest load that the search returned, and gives that load under "Pattern 1 governs". In both reports, the summary and a heading that says "governs" are only ever made for a pattern with the lowest load. The patterns are ranked from weakest to strongest. Writing a number's digits, and putting the text on the SVG page, are only tested.
 - The summary's first line and every pattern's heading end with "(upper bound on the true strength)", and the summary says "CANNOT CARRY" just when the load factor is below 1.
 
@@ -104,4 +106,4 @@ The proofs also rest on a check, each time that a corner is put in lowest terms,
 
 **Only tested:** the loads' work, against an independent model, for every pattern of some 60 slabs; which bars govern; reading the file; the tables and the drawings; and how low the search gets, against textbook results and mirror images.
 
-**A slab and its mirror image can get different loads,** since the search can settle in a different pattern for each. Both are upper bounds, so the lower is the better answer. Of 300 four-sided slabs, 2 differed by over 1%. In a harder set of 1,000, with corner pads and some with no top bars, 25 did, and the worst by 11.5%. Two that agree can both be too high: a longer search lowered one slab's load by 14%.
+**A slab and its mirror image can get different loads,** since the search can settle in a different pattern for each. Both are upper bounds, so the lower is the better answer. Of 300 four-sided slabs, 2 differed by over 1%. In a harder set of 1,000, with corner pads and some with no top bars, 20 did. The worst difference that's been seen is 11.5%. Two that agree can both be too high: one slender slab on three short walls got a load 30% above that of the same slab with more support.
