@@ -63,6 +63,13 @@ pub fn area_of(corners: [Point]) -> Resultant {
   area
 }
 
+// A point inside a convex polygon, however little area it has.
+pub fn mean_of(corners: [Point]) -> Point {
+  var sum = point(0.0, 0.0)
+  for corner in corners { sum += corner }
+  sum * (1.0 / F64(corners.size))
+}
+
 // The part of a convex polygon where `fence` isn't negative.
 pub fn clip(corners: [Point], fence: Plane) -> List<Point> {
   var kept = List<Point>()

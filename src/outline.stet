@@ -45,6 +45,8 @@ pub spec fn Edge.passes_through(self, at: Triple) -> Bool {
 
 pub fn Edge.is_supported(self) -> Bool { @support != :free }
 
+pub fn Edge.length(self) -> F64 { (@to.point() - @from.point()).length() }
+
 spec fn Edge.passes_by(self, other: Edge) -> Bool {
   @inset(other.from.ideal()) != 0 or @inset(other.to.ideal()) != 0
 }

@@ -174,7 +174,7 @@ fn sliver(outline: Outline, target: Target) -> Sketch? {
   free_edges = outline.edges.filter(edge => not edge.is_supported())
   edge = try free_edges.min_by(each => (middle - each.nearest_to(middle)).length())
   inset = edge.clearance([middle])
-  if inset > sliver_reach * (edge.to.point() - edge.from.point()).length() { return none }
+  if inset > sliver_reach * edge.length() { return none }
 
   apex = middle + edge.inward().slope * max(inset, least_sliver_width)
   var sketch = swung_envelope(outline, target, out_of_play)

@@ -9,7 +9,7 @@ const stand_in_cost = 1e6
 const shift = 1e-7
 
 // Anything smaller is only rounding.
-const least_gain = 1e-7
+const least_saving = 1e-7
 const least_weight = 1e-9
 
 // Rounding could keep the steps going forever. About ten for each equation are usually enough.
@@ -28,10 +28,12 @@ fn Unknown.dot(self, values: [F64]) -> F64 {
   sum
 }
 
-// What a unit of it would save in its better direction, compared with what it costs.
+// What a unit of it would save in its better direction, compared with what it costs. Rounding alone
+// never makes this positive, or a free unknown would seem to gain the most, and crowd out the rest.
 fn Unknown.gain(self, prices: [F64]) -> F64 {
   worth = @dot(prices)
-  max(worth - @cost.up, -worth - @cost.down) / (@cost.up + @cost.down + least_gain)
+  saving = max(worth - @cost.up, -worth - @cost.down)
+  (saving - least_saving) / (@cost.up + @cost.down + least_saving)
 }
 
 // One of the unknowns that needn't be zero, with its row of the basis's inverse. `unknown` is none
@@ -157,7 +159,7 @@ pub fn cheapest(unknowns: [Unknown], totals: [F64]) -> List<F64>? {
     for _ in 0..promising.size.ceil_div(4) {
       best = promising.find_max_by(i => unknowns[i].gain(basis.prices)) else break
       index = promising.swap_remove(best)
-      if unknowns[index].gain(basis.prices) <= least_gain { break }
+      if unknowns[index].gain(basis.prices) <= 0.0 { break }
       if basis.bring_in(index, unknowns[index]) { has_moved = true }
       steps_left -= 1
     }
@@ -179,7 +181,7 @@ fn most_promising(unknowns: [Unknown], prices: [F64]) -> List<Int> {
       if gain > greatest { (best, greatest) = (i, gain) }
     }
 
-    if greatest > least_gain { promising.push(best) }
+    if greatest > 0.0 { promising.push(best) }
   }
 
   promising

@@ -92,14 +92,19 @@ fn length_on(facets: [Facet], index: Int, from: Point, to: Point) -> Resultant {
     if part.start >= part.end { return Resultant.zero() }
   }
 
-  middle = from.mix(to, (part.start + part.end) / 2.0)
-  Resultant.at(middle, (to - from).length() * (part.end - part.start))
+  part.length_along(from, to)
 }
 
-data Interval { start: F64, end: F64 }
+// A part of a line that runs from 0 to 1. It's empty unless it starts before it ends.
+pub data Interval { start: F64, end: F64 }
+
+pub fn Interval.length_along(self, from: Point, to: Point) -> Resultant {
+  middle = from.mix(to, (@start + @end) / 2.0)
+  Resultant.at(middle, (to - from).length() * max(@end - @start, 0.0))
+}
 
 // Keeps the part where a value that runs straight from `first` at 0 to `last` at 1 is positive.
-fn Interval.where_positive(self, first: F64, last: F64) -> Interval {
+pub fn Interval.where_positive(self, first: F64, last: F64) -> Interval {
   match (first > 0.0, last > 0.0) {
     (true, true) => self
     (true, false) => Interval { ..self, end: min(@end, first / (first - last)) }

@@ -1,0 +1,99 @@
+// The places between which a net's hinges may run.
+import ./geometry { Point, Rectangle, area_of, point }
+import ./outline { Edge, Outline, Support }
+
+// As fractions of the grid's spacing: a place that's asked for is left out if it's this near to
+// another knot, and the grid's own give way sooner.
+const least_gap = 0.02
+const least_grid_gap = 0.3
+
+// The first knots run counterclockwise around the outline, and `rim` has the edge that leads on
+// from each of those. The rest are inside.
+pub data Knots { places: List<Point>, rim: List<Edge> }
+
+pub fn Knots.after(self, knot: Int) -> Int { (knot + 1) % @rim.size }
+
+pub fn Knots.support(self, knot: Int) -> Support { @rim[knot].support }
+
+// Whether the line between two knots runs along the outline.
+pub fn Knots.share_a_side(self, a: Int, b: Int) -> Bool {
+  if max(a, b) >= @rim.size { return false }
+  @edges_at(a).any(edge => @edges_at(b).any(other => edge.is_in_line_with(other)))
+}
+
+// They differ only at a corner.
+fn Knots.edges_at(self, knot: Int) -> [Edge; 2] {
+  edge = @rim[knot]
+  is_corner = @places[knot] == edge.from.point()
+  [edge, if is_corner { @rim[(knot + @rim.size - 1) % @rim.size] } else { edge }]
+}
+
+// There's a knot at each corner and each of the `wanted` places, among a grid of about `count`.
+pub fn Knots.new(outline: Outline, count: Int, wanted: [Point]) -> Knots {
+  spacing = spacing_for(outline, count)
+  var places = List<Point>(), rim = List<Edge>()
+  for edge in outline.edges {
+    for at in along(edge, spacing, wanted) {
+      places.push(at)
+      rim.push(edge)
+    }
+  }
+
+  for (more, gap) in [(copy wanted, least_gap), (grid(outline, spacing), least_grid_gap)] {
+    for at in more {
+      if outline.edges.all(edge => edge.inward().drop_at(at) > gap * spacing) {
+        add_if_clear(edit places, at, gap * spacing)
+      }
+    }
+  }
+
+  Knots { places, rim }
+}
+
+// By Pick's theorem, the knots number the squares within, and half the steps around.
+fn spacing_for(outline: Outline, count: Int) -> F64 {
+  area = area_of(outline.corners()).total
+  half_way = outline.edges.sum(edge => edge.length()) / 2.0
+  (half_way + (half_way.powi(2) + 4.0 * area * F64(count)).sqrt()) / (2.0 * F64(count))
+}
+
+fn add_if_clear(edit places: List<Point>, at: Point, gap: F64) {
+  if places.all(other => (other - at).length() > gap) { places.push(at) }
+}
+
+// The fractions at which a length is divided into steps of about `spacing`, and at least `fewest`.
+fn divisions(length: F64, spacing: F64, fewest: Int) -> List<F64> {
+  steps = max((length / spacing).round().to_int() else panic("a slab has no size"), fewest)
+  List.filled_by(steps - 1, i => F64(i + 1) / F64(steps))
+}
+
+// These are in order, from the edge's start to short of its end.
+fn along(edge: Edge, spacing: F64, wanted: [Point]) -> List<Point> {
+  (from, to) = (edge.from.point(), edge.to.point())
+  var places: List<Point> = [to, from]
+  for at in wanted {
+    if (edge.nearest_to(at) - at).length() <= least_gap * spacing {
+      add_if_clear(edit places, edge.nearest_to(at), least_gap * spacing)
+    }
+  }
+
+  for fraction in divisions(edge.length(), spacing, 1) {
+    add_if_clear(edit places, from.mix(to, fraction), least_grid_gap * spacing)
+  }
+
+  places[1..].sorted_by(at => edge.progress(at))
+}
+
+// Its rows run along the longest edge. Some of it may be off the slab.
+fn grid(outline: Outline, spacing: F64) -> List<Point> {
+  longest = outline.edges.max_by(edge => edge.length()) else panic("an outline has edges")
+  inward = longest.inward().slope
+  onward = -inward.perpendicular()
+  bounds = Rectangle.around(outline.corners().map(at => point(at.dot(onward), at.dot(inward))))
+  divisions(bounds.extent().y, spacing, 2).flat_map(row => {
+    divisions(bounds.extent().x, spacing, 2).map(column => {
+      at = bounds.low + bounds.extent().times(point(column, row))
+      onward * at.x + inward * at.y
+    })
+  })
+}

@@ -1,0 +1,20 @@
+import ./samples { all_simple, rectangle, unit_steel_and_load }
+
+fn knots_of(count: Int, wanted: [Point]) -> Knots {
+  Knots(rectangle(4.0, 2.0, all_simple, unit_steel_and_load).outline, count, wanted)
+}
+
+test "the knots run around the outline, and then fill it" {
+  knots = knots_of(14, [])
+  expect knots.rim.size == 12
+  expect knots.places[3..6] == [point(3.0, 0.0), point(4.0, 0.0), point(4.0, 1.0)]
+  expect knots.places[12..] == [point(1.0, 1.0), point(2.0, 1.0), point(3.0, 1.0)]
+  expect knots.share_a_side(0, 4) and knots.share_a_side(4, 6)
+  expect not knots.share_a_side(3, 5) and not knots.share_a_side(0, 12)
+}
+
+test "a place that's wanted gets one knot, and the grid gives way to it" {
+  knots = knots_of(14, [point(1.125, 0.001), point(2.25, 1.0), point(2.25, 1.001), point(0.0, 0.0)])
+  expect knots.places[..3] == [point(0.0, 0.0), point(1.125, 0.0), point(2.0, 0.0)]
+  expect knots.places[12..] == [point(2.25, 1.0), point(1.0, 1.0), point(3.0, 1.0)]
+}

@@ -1,0 +1,35 @@
+import ./samples { all_fixed, all_simple, rectangle, slab_of, unit_steel_and_load }
+
+fn folded(slab: Slab, count: Int, wanted: List<Point> = []) -> Folding {
+  weakest_folding(slab, Knots(slab.outline, count, wanted)) else panic("no load moves")
+}
+
+test "a net finds a square's diagonals, and the corner levers of a fixed one" {
+  expect folded(rectangle(1.0, 1.0, all_simple, unit_steel_and_load), 24).load_factor
+    .is_near(24.0, 1e-6)
+  expect 42.851 < folded(rectangle(1.0, 1.0, all_fixed, unit_steel_and_load), 48).load_factor < 44.1
+}
+
+test "each kind of load breaks a span as it would a beam, even on a free edge" {
+  (load, moment) = each(
+    ("uniform 1", 2.0),
+    ("patch 1 from 1 0 to 3 1", 1.5),
+    ("line 1 from 2 0 to 2 1", 1.0),
+    ("line 0.5 from 0 0 to 4 0; line 0.5 from 0 1 to 4 1", 2.0),
+    ("point 0.5 at 2 0; point 0.5 at 2 1", 1.0),
+  )
+  span = rectangle(4.0, 1.0, "free simple free simple", "bottom 3 99; top 99 99; {load}")
+  expect folded(span, 26).load_factor.is_near(3.0 / moment, 1e-6)
+}
+
+// This is the pattern that was worked by hand for a slab on four pads.
+test "a net lets the ends of a slab lift between its pads" {
+  slab = slab_of(
+    "corner 0 0 simple; corner 0.2 0 free; corner 7.8 0 simple; corner 8 0 free; corner 8 4 simple;"
+      + "corner 7.8 4 free; corner 0.2 4 simple; corner 0 4 free; bottom 30 30; top 30 30; uniform 5"
+  )
+  found = folded(slab, 44, [point(0.0, 0.2), point(0.0, 3.8), point(8.0, 0.2), point(8.0, 3.8)])
+  expect found.load_factor.is_near(1.0, 0.001)
+  expect found.facets.sum(facet => area_of(facet.corners).total).is_near(32.0, 1e-9)
+  expect found.facets.any(facet => facet.corners.any(at => facet.plane.drop_at(at) < -1e-3))
+}
