@@ -32,8 +32,9 @@ data Knobs { start: Sketch, deepest: Point, depth: F64 }
 
 fn knob_count(tilt: Tilt) -> Size {
   match tilt {
+    :still => 0
     :about_wall(_, _) => 1
-    :about_wall_end(_, _) => 2
+    :about_wall_end(_, _) | :about_spot(_, _) => 2
     :loose(_) => 3
   }
 }
@@ -46,6 +47,10 @@ fn Knobs.sketch_at(self, turns: [F64]) -> Sketch {
       :about_wall_end(wall, slope) => {
         :about_wall_end(wall, slope + point(rest[0], rest[1]) * slope.length())
       }
+      :about_spot(spot, slope) => {
+        :about_spot(spot, slope + point(rest[0], rest[1]) * slope.length())
+      }
+      :still => :still
       :loose(plane) => {
         swing = point(rest[0], rest[1]) * plane.slope.length()
         :loose(plane.plus(Plane.through(@deepest, rest[2] * @depth, swing)))
@@ -70,6 +75,11 @@ fn Knobs.gradient(self, sketch: Sketch, by_plane: [Resultant]) -> List<F64> {
         swing = pull.moment_about(pivot(wall, slope).point()) * steepness
         gradient.extend([swing.x, swing.y])
       }
+      :about_spot(spot, _) => {
+        swing = pull.moment_about(spot.point()) * steepness
+        gradient.extend([swing.x, swing.y])
+      }
+      :still => {}
       :loose(_) => {
         swing = pull.moment_about(@deepest) * steepness
         gradient.extend([swing.x, swing.y, pull.total * @depth])

@@ -9,20 +9,24 @@ import ./work { Facet }
 
 // If a plane's terms are this much larger than the drop that they add up to, too few digits are
 // left, and the search would chase rounding errors.
-const greatest_cancellation = 1e9
+pub const greatest_cancellation = 1e9
 
 // What ends a panel on one side.
 pub type Fence = edge(Int) | own_axis | neighbor(tilt: Int)
 
 pub data Side { from: Point, fence: Fence }
 
-// The panel that follows one of the sketch's tilts.
+// A convex part of the slab that follows one of the tilts.
 pub data Cell { tilt: Int, sides: List<Side> }
+
+pub fn Cell.facet(self, planes: [Plane]) -> Facet {
+  Facet { panel: @tilt, plane: planes[@tilt], corners: @sides.map(side => side.from) }
+}
 
 pub data Estimate {
   load_factor: F64,
 
-  // There's one of each for every panel that moves.
+  // There's a facet for each cell.
   cells: List<Cell>,
   facets: List<Facet>,
 
@@ -37,11 +41,7 @@ pub fn estimate(slab: Slab, sketch: Sketch) -> Estimate? {
   if not planes.all(plane => plane.slope.is_finite() and plane.offset.is_finite()) { return none }
 
   cells = cut_into_cells(slab, sketch, planes)
-  facets = cells.map(cell => Facet {
-    plane: planes[cell.tilt],
-    corners: cell.sides.map(side => side.from),
-  })
-
+  facets = cells.map(cell => cell.facet(planes))
   carried = work.loads_on(facets, slab.loads)
   load_work = work.done_by(carried, facets)
   if not (load_work > 0.0 and work.is_resolved(facets, greatest_cancellation)) { return none }
@@ -64,9 +64,14 @@ pub fn estimate(slab: Slab, sketch: Sketch) -> Estimate? {
   Estimate { load_factor, cells, facets, gradient }
 }
 
-fn cut_into_cells(slab: Slab, sketch: Sketch, planes: [Plane]) -> List<Cell> {
+pub fn whole_slab(slab: Slab) -> List<Side> {
   edges = slab.outline.edges
-  whole = List.filled_by(edges.size, i => Side { from: edges[i].from.point(), fence: :edge(i) })
+  List.filled_by(edges.size, i => Side { from: edges[i].from.point(), fence: :edge(i) })
+}
+
+// There's one for each panel that moves.
+fn cut_into_cells(slab: Slab, sketch: Sketch, planes: [Plane]) -> List<Cell> {
+  (edges, whole) = (slab.outline.edges, whole_slab(slab))
   var cells = List<Cell>(), spare = List<Side>()
   for tilt, plane in planes {
     var sides = copy whole
@@ -96,7 +101,7 @@ fn turns_about_edge(tilt: Tilt, edges: [Edge]) -> Bool {
 }
 
 // Keeps the part where `line` isn't negative. `spare` is only scratch space.
-fn cut(edit sides: List<Side>, edit spare: List<Side>, line: Plane, fence: Fence) {
+pub fn cut(edit sides: List<Side>, edit spare: List<Side>, line: Plane, fence: Fence) {
   if sides.all(side => line.drop_at(side.from) >= 0.0) { return }
 
   spare.clear()
@@ -164,7 +169,7 @@ fn add_nodal_forces(edit gradient: [Resultant], cell: Cell, slab: Slab, planes: 
 }
 
 // The slope of the plane that was cut along to make a side of a panel with this slope.
-fn normal(fence: Fence, slope: Point, slab: Slab, planes: [Plane]) -> Point {
+pub fn normal(fence: Fence, slope: Point, slab: Slab, planes: [Plane]) -> Point {
   match fence {
     :edge(i) => slab.outline.edges[i].inward().slope
     :own_axis => slope

@@ -61,7 +61,9 @@ fn Mirror.tilt(self, tilt: Tilt) -> Tilt {
   match tilt {
     :about_wall(wall, slope) => :about_wall(@wall(wall), slope)
     :about_wall_end(wall, slope) => :about_wall_end(@wall(wall), @vector(slope))
+    :about_spot(spot, slope) => :about_spot(@spot(spot), @vector(slope))
     :loose(plane) => :loose(Plane { ..plane, slope: @vector(plane.slope) })
+    :still => :still
   }
 }
 

@@ -25,7 +25,7 @@ data Step { from: Int, to: Int, rise: Plane }
 // One way to move: a line turns, or a knot between two free edges drops.
 data Move { steps: List<Step>, cost: Cost }
 
-// The facets cover the slab, even where it stays still, and a panel may be several of them.
+// The facets cover the slab, even where it stays still. Neighbors may lie in the same plane.
 pub data Folding { load_factor: F64, facets: List<Facet> }
 
 // Returns none if no load can move.
@@ -193,14 +193,14 @@ fn facets_between(slab: Slab, knots: Knots, steps: [Step], size: F64) -> List<Fa
   }
 
   shadows = steps.filter_map(step => step.shadow(knots))
-  parts.map(corners => {
-    middle = mean_of(corners)
+  List.filled_by(parts.size, panel => {
+    middle = mean_of(parts[panel])
     var plane = Plane.level(0.0)
     for shadow in shadows {
       if shadow.covers(middle) { plane = plane.plus(shadow.rise) }
     }
 
-    Facet { plane, corners }
+    Facet { panel, plane, corners: parts[panel] }
   })
 }
 

@@ -1,4 +1,4 @@
-import ./samples { all_fixed, all_simple, rectangle, slab_of, unit_steel_and_load }
+import ./samples { all_fixed, all_simple, on_four_pads, rectangle, slab_of, unit_steel_and_load }
 
 fn folded(slab: Slab, count: Int, wanted: List<Point> = []) -> Folding {
   weakest_folding(slab, Knots(slab.outline, count, wanted)) else panic("no load moves")
@@ -24,10 +24,7 @@ test "each kind of load breaks a span as it would a beam, even on a free edge" {
 
 // This is the pattern that was worked by hand for a slab on four pads.
 test "a net lets the ends of a slab lift between its pads" {
-  slab = slab_of(
-    "corner 0 0 simple; corner 0.2 0 free; corner 7.8 0 simple; corner 8 0 free; corner 8 4 simple;"
-      + "corner 7.8 4 free; corner 0.2 4 simple; corner 0 4 free; bottom 30 30; top 30 30; uniform 5"
-  )
+  slab = slab_of(on_four_pads)
   found = folded(slab, 44, [point(0.0, 0.2), point(0.0, 3.8), point(8.0, 0.2), point(8.0, 3.8)])
   expect found.load_factor.is_near(1.0, 0.001)
   expect found.facets.sum(facet => area_of(facet.corners).total).is_near(32.0, 1e-9)

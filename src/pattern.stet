@@ -166,7 +166,7 @@ fn unit_facets(tiling: Tiling) -> Map<Int, Facet> {
 
     :moving(i) = piece.panel else continue
     corners = piece.corners.map(corner => corner.rounded())
-    facets[i] = Facet { plane: tiling.planes[i].rounded(), corners }
+    facets[i] = Facet { panel: i, plane: tiling.planes[i].rounded(), corners }
   }
 
   scale = 1.0 / work.greatest_drop(facets.values())

@@ -1,6 +1,10 @@
 // Slabs that the tests of several modules share.
 import math { tau }
 import random
+import ./geometry { Plane, point }
+import ./outline { Edge }
+import ./relief { Dish, Relief }
+import ./sketch { Tilt }
 import ./slab { Slab }
 import ./slab_file
 
@@ -104,4 +108,44 @@ pub fn any_slab_on_a_grid(seed: u32) -> Slab {
   }
 
   rectangle(F64(width), F64(depth), supports.join(" "), lines.join(";"))
+}
+
+// Three dishes that share a panel about each wall, and a fourth that holds the slab down on them.
+// Their other planes drop by about 1 at the origin, which is near all the loads of `any_slab`.
+pub fn any_relief(slab: Slab, seed: u32) -> Relief {
+  var rng = random.stream(seed, 2), dishes = List<Dish>()
+  walls = slab.outline.walls()
+  var tilts =
+    walls.map(wall => Tilt.about_wall(wall, (0.8 + 0.4 * rng.float()) / wall.inward().offset))
+  for _ in 0..3 {
+    dishes.push(List.filled_by(walls.size, i => i) + [tilts.size, tilts.size + 1])
+    for _ in 0..2 {
+      slope = point(rng.float() - 0.5, rng.float() - 0.5)
+      tilts.push(:loose(Plane { slope, offset: 0.6 + 0.4 * rng.float() }))
+    }
+  }
+
+  // A slab on just one wall can lift off it.
+  dishes.push([tilts.size])
+  tilts.push(if walls.size == 1 { :about_wall(walls[0], -0.02) } else { :still })
+  Relief { tilts, dishes }
+}
+
+// The ends turn about the pads' inner ends, and the corners lift. It fails at 1.000 x its load.
+pub const on_four_pads =
+  "corner 0 0 simple; corner 0.2 0 free; corner 7.8 0 simple; corner 8 0 free;"
+    + "corner 8 4 simple; corner 7.8 4 free; corner 0.2 4 simple; corner 0 4 free;"
+    + "bottom 30 30; top 30 30; uniform 5"
+
+pub fn lifting_between_pads(slab: Slab) -> Relief {
+  edges = slab.outline.edges
+  Relief {
+    tilts: [
+      :about_wall(Edge { ..edges[0], from: edges[6].from }, 0.25),
+      :about_wall(Edge { ..edges[2], to: edges[4].to }, 0.25),
+      :about_wall(edges[0], -0.25),
+      :about_wall(edges[4], -0.25),
+    ],
+    dishes: [[0, 1], [2], [3]],
+  }
 }

@@ -7,7 +7,9 @@ import ./outline { Edge, Spot }
 pub type Tilt =
   | about_wall(wall: Edge, slope: F64)
   | about_wall_end(wall: Edge, slope: Point)  // Its axis touches the wall, and may swing away.
+  | about_spot(Spot, slope: Point)
   | loose(Plane)
+  | still
 
 // A sketch needs a tilt about each wall or one of its ends. That plane doesn't drop anywhere on the
 // wall, so it keeps the slab on the wall even if no panel follows it. A line that has all the
@@ -25,7 +27,9 @@ pub fn Tilt.plane(self) -> Plane {
   match self {
     :about_wall(wall, slope) => wall.inward().times(slope)
     :about_wall_end(wall, slope) => Plane.through(pivot(wall, slope).point(), 0.0, slope)
+    :about_spot(spot, slope) => Plane.through(spot.point(), 0.0, slope)
     :loose(plane) => plane
+    :still => Plane.level(0.0)
   }
 }
 
@@ -33,7 +37,8 @@ pub fn Tilt.exact_plane(self) -> exact.Plane {
   match self {
     :about_wall(wall, slope) => exact.Plane.about(wall, slope)
     :about_wall_end(wall, slope) => exact.Plane.through(pivot(wall, slope), slope)
-    :loose(plane) => exact.Plane.near(plane)
+    :about_spot(spot, slope) => exact.Plane.through(spot, slope)
+    :loose(_) | :still => exact.Plane.near(@plane())
   }
 }
 
@@ -41,6 +46,8 @@ pub fn Tilt.times(self, factor: F64) -> Tilt {
   match self {
     :about_wall(wall, slope) => :about_wall(wall, slope * factor)
     :about_wall_end(wall, slope) => :about_wall_end(wall, slope * factor)
+    :about_spot(spot, slope) => :about_spot(spot, slope * factor)
     :loose(plane) => :loose(plane.times(factor))
+    :still => :still
   }
 }

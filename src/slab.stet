@@ -5,6 +5,8 @@ import ./outline { Outline, Spot }
 // The moments that the bars along x and those along y resist, in kNm per meter of width.
 pub data Strength { x: F64, y: F64 }
 
+pub fn Strength.times(self, factor: F64) -> Strength { Strength { x: @x * factor, y: @y * factor } }
+
 pub data Steel { bottom: Strength, top: Strength }
 
 // A slab with unequal bars folds like one with equal bars that's stretched by these factors along x

@@ -1,9 +1,10 @@
 // The two sides of the work equation: what the loads do, and what the steel absorbs.
 import ./geometry { Plane, Point, Rectangle, Resultant, area_of, clip, point }
+import ./relief { Dish, leader_at }
 import ./slab { Load, Strength }
 
-// A panel that moves. Its corners run counterclockwise.
-pub data Facet { plane: Plane, corners: List<Point> }
+// A convex part of a panel, which may be all of it. Its corners run counterclockwise.
+pub data Facet { panel: Int, plane: Plane, corners: List<Point> }
 
 pub fn Facet.deepest_corner(self) -> Point {
   @corners.max_by(corner => @plane.drop_at(corner)) else panic("a facet has no corners")
@@ -38,7 +39,8 @@ pub fn absorbed(strength: Strength, span: Point, kink: Point) -> BarWork {
   BarWork { x: strength.x * (kink.x * span.y).abs(), y: strength.y * (kink.y * span.x).abs() }
 }
 
-// The resultant of all the loads on each facet. What stands on a hinge goes to just one of them.
+// The resultant of all the loads on each facet of one dish. What stands on a hinge goes to just one
+// of them.
 pub fn loads_on(facets: [Facet], loads: [Load]) -> List<Resultant> {
   var carried = List.filled(facets.size, Resultant.zero())
   for load in loads {
@@ -66,6 +68,64 @@ pub fn done_by(carried: [Resultant], facets: [Facet]) -> F64 {
   var work = 0.0
   for i, facet in facets { work += carried[i].work_on(facet.plane) }
   work
+}
+
+// The same for each plane of a relief. Each facet's panel is the position of its plane.
+pub fn loads_on_relief(
+  planes: [Plane],
+  dishes: [Dish],
+  facets: [Facet],
+  loads: [Load],
+) -> List<Resultant> {
+  var carried = List.filled(planes.size, Resultant.zero())
+  for load in loads {
+    match load {
+      :uniform(pressure) => for facet in facets {
+        carried[facet.panel] = carried[facet.panel].plus(area_of(facet.corners).times(pressure))
+      }
+      :patch(pressure, area) => for facet in facets {
+        carried[facet.panel] =
+          carried[facet.panel].plus(area_within(facet.corners, area).times(pressure))
+      }
+      :line(per_meter, from, to) => for part in straight_parts(facets, from.point(), to.point()) {
+        i = leader_at(planes, dishes, from.point().mix(to.point(), (part.start + part.end) / 2.0))
+        carried[i] = carried[i].plus(part.length_along(from.point(), to.point()).times(per_meter))
+      }
+      :point(force, at) => {
+        i = leader_at(planes, dishes, at.point())
+        carried[i] = carried[i].plus(Resultant.at(at.point(), force))
+      }
+    }
+  }
+
+  carried
+}
+
+pub fn done_on(carried: [Resultant], planes: [Plane]) -> F64 {
+  var work = 0.0
+  for i, plane in planes { work += carried[i].work_on(plane) }
+  work
+}
+
+// A side that ends within this fraction of its length of a line may still reach it, but for
+// rounding.
+const overrun = 1e-6
+
+// Divides a line wherever it crosses a side of a facet, so that it doesn't bend within any part.
+fn straight_parts(facets: [Facet], from: Point, to: Point) -> List<Interval> {
+  var stops: List<F64> = [0.0, 1.0]
+  for facet in facets {
+    for i, start in facet.corners {
+      side = facet.corners[(i + 1) % facet.corners.size] - start
+      spread = (to - from).cross(side)
+      (on_line, on_side) =
+        ((start - from).cross(side) / spread, (start - from).cross(to - from) / spread)
+      if 0.0 < on_line < 1.0 and -overrun < on_side < 1.0 + overrun { stops.push(on_line) }
+    }
+  }
+
+  stops.sort_by(stop => stop)
+  List.filled_by(stops.size - 1, i => Interval { start: stops[i], end: stops[i + 1] })
 }
 
 // Returns none where the slab stays still.

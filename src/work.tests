@@ -4,10 +4,12 @@ import ./samples { all_simple, rectangle }
 fn trough() -> List<Facet> {
   [
     Facet {
+      panel: 0,
       plane: Plane.through(point(0.0, 0.0), 0.0, point(1.0, 0.0)),
       corners: Rectangle { low: point(0.0, 0.0), high: point(1.0, 2.0) }.corners(),
     },
     Facet {
+      panel: 1,
       plane: Plane.through(point(2.0, 0.0), 0.0, point(-1.0, 0.0)),
       corners: Rectangle { low: point(1.0, 0.0), high: point(2.0, 2.0) }.corners(),
     },

@@ -1,0 +1,212 @@
+// Estimates a relief's collapse load, as estimate.stet does that of one dish. A panel needn't be
+// convex here, so it may be several cells.
+import ./estimate { Cell, Estimate, Fence, Side, cut, greatest_cancellation, normal, whole_slab }
+import ./geometry { Plane, Point, Resultant, point }
+import ./relief { Dish, Relief }
+import ./slab { Slab, Strength }
+import ./work { Facet }
+
+// Drops that differ by less than this are the same. A relief drops by about 1.
+const hair = 1e-9
+
+// Returns none if the slab would leave a support, if the loads do no work, or if floats can't
+// resolve the pattern.
+pub fn survey(slab: Slab, relief: Relief) -> Estimate? {
+  planes = relief.tilts.map(tilt => tilt.plane())
+  if not planes.all(plane => plane.slope.is_finite() and plane.offset.is_finite()) { return none }
+  if not is_held(slab, planes, relief.dishes) { return none }
+
+  cells = cut_into_cells(slab, planes, relief.dishes)
+  facets = cells.map(cell => cell.facet(planes))
+  carried = work.loads_on_relief(planes, relief.dishes, facets, slab.loads)
+  load_work = work.done_on(carried, planes)
+  if not (load_work > 0.0 and work.is_resolved(facets, greatest_cancellation)) { return none }
+
+  var gradient = List.filled(planes.size, Resultant.zero()), absorbed = 0.0
+  for stretch in stretches(slab, planes, cells) {
+    absorbed += stretch.add_to(edit gradient, slab, planes)
+  }
+
+  // This is the quotient rule.
+  load_factor = absorbed / load_work
+  for i, edit each in gradient {
+    each = each.plus(carried[i].times(-load_factor)).times(1.0 / load_work)
+  }
+
+  Estimate { load_factor, cells, facets, gradient }
+}
+
+// No dish may drop along a support, and one of them mustn't lift there.
+fn is_held(slab: Slab, planes: [Plane], dishes: [Dish]) -> Bool {
+  slab.outline.edges.all(edge => {
+    ends = [edge.from.point(), edge.to.point()]
+    not edge.is_supported()
+      or (dishes.all(dish => dish.any(i => ends.all(end => planes[i].drop_at(end) <= hair)))
+        and dishes.any(dish => dish.all(i => ends.all(end => planes[i].drop_at(end) >= -hair))))
+  })
+}
+
+fn cut_into_cells(slab: Slab, planes: [Plane], dishes: [Dish]) -> List<Cell> {
+  whole = whole_slab(slab)
+  var cells = List<Cell>(), spare = List<Side>()
+  for index, dish in dishes {
+    for tilt in dish {
+      var lowest = Cell { tilt, sides: whole }
+      for other in dish { keep_above(edit lowest, edit spare, planes, other) }
+      if lowest.sides.is_empty() { continue }
+
+      // Where two dishes follow the same plane, the earlier one has the cell.
+      var parts: List<Cell> = [lowest]
+      for other_index, other in dishes {
+        if other_index < index or not other.has(tilt) {
+          for i in reverse 0..parts.size { cut_out(edit parts, i, edit spare, planes, other) }
+        }
+      }
+
+      cells.append(parts)
+    }
+  }
+
+  cells
+}
+
+// Keeps the part where `line` is positive. One that's along a side is left out, or else rounding
+// would decide whether the side is an edge or a crack.
+fn trim(edit sides: List<Side>, edit spare: List<Side>, line: Plane, other: Int) {
+  if sides.all(side => line.drop_at(side.from) <= hair) {
+    sides.clear()
+  } else if sides.any(side => line.drop_at(side.from) < -hair) {
+    cut(edit sides, edit spare, line, :neighbor(other))
+  }
+}
+
+// Keeps the part where another plane drops further than this cell's.
+fn keep_above(edit cell: Cell, edit spare: List<Side>, planes: [Plane], other: Int) {
+  if other == cell.tilt { return }
+  trim(edit cell.sides, edit spare, planes[other].minus(planes[cell.tilt]), other)
+}
+
+// Takes from one of the parts whatever `dish` drops further in, which may leave several.
+fn cut_out(
+  edit parts: List<Cell>,
+  index: Int,
+  edit spare: List<Side>,
+  planes: [Plane],
+  dish: Dish,
+) {
+  tilt = parts[index].tilt
+  is_clear = dish.any(other => {
+    gap = planes[other].minus(planes[tilt])
+    other != tilt and parts[index].sides.all(side => gap.drop_at(side.from) <= hair)
+  })
+
+  if is_clear { return }
+
+  var lost = copy parts[index], left = List<Cell>()
+  for other in dish {
+    if other == tilt { continue }
+    var beside = copy lost
+    trim(edit beside.sides, edit spare, planes[tilt].minus(planes[other]), other)
+    if not beside.sides.is_empty() { left.push(beside) }
+    keep_above(edit lost, edit spare, planes, other)
+    if lost.sides.is_empty() { return }
+  }
+
+  _ = parts.swap_remove(index)
+  parts.append(left)
+}
+
+// Where a stretch ends, and the line that crosses it there.
+data End { at: Point, fence: Fence }
+
+// A part of a cell's side, and the moments along it. Sagging ones are positive.
+data Stretch { tilt: Int, fence: Fence, from: End, to: End, moments: Strength }
+
+// Each of a hinge's two panels has half of its work.
+fn stretches(slab: Slab, planes: [Plane], cells: [Cell]) -> List<Stretch> {
+  (bottom, top) = (slab.steel.bottom, slab.steel.top)
+  var sagging = List<Stretch>(), hogging = List<Stretch>()
+  for cell in cells {
+    count = cell.sides.size
+    for i, side in cell.sides {
+      if side.fence is :edge(edge) and slab.outline.edges[edge].support != :fixed { continue }
+
+      (before, after) = (cell.sides[(i + count - 1) % count], cell.sides[(i + 1) % count])
+      (from, to) =
+        (End { at: side.from, fence: before.fence }, End { at: after.from, fence: after.fence })
+      share = if side.fence is :edge(_) { 1.0 } else { 0.5 }
+      stretch = Stretch {
+        tilt: cell.tilt,
+        fence: side.fence,
+        from,
+        to,
+        moments: bottom.times(share),
+      }
+
+      if stretch.kink(planes).cross(to.at - from.at) > 0.0 {
+        sagging.push(stretch)
+      } else {
+        hogging.push(Stretch { ..stretch, moments: top.times(-share) })
+      }
+    }
+  }
+
+  var inner = List<Stretch>()
+  for one in sagging {
+    for other in hogging {
+      if one.tilt == other.tilt
+          and one.fence == other.fence
+          and one.canceling(other) is some(both) {
+        inner.push(both)
+      }
+    }
+  }
+
+  sagging + hogging + inner
+}
+
+// Where two cells of one panel lie on either side of a line, there's no hinge between them.
+fn Stretch.canceling(self, other: Stretch) -> Stretch? {
+  along = @to.at - @from.at
+  from = if along.dot(other.to.at - @from.at) > 0.0 { other.to } else { @from }
+  to = if along.dot(other.from.at - @to.at) < 0.0 { other.from } else { @to }
+  if along.dot(to.at - from.at) <= 0.0 { return none }
+
+  moments = Strength { x: other.moments.x - @moments.x, y: other.moments.y - @moments.y }
+  Stretch { ..self, from, to, moments }
+}
+
+fn Stretch.kink(self, planes: [Plane]) -> Point {
+  slope = planes[@tilt].slope
+  if @fence is :neighbor(other) { slope - planes[other].slope } else { slope }
+}
+
+// Returns the work that's absorbed, and adds how that changes with each plane to the gradient.
+fn Stretch.add_to(self, edit gradient: [Resultant], slab: Slab, planes: [Plane]) -> F64 {
+  (kink, span) = (@kink(planes), @to.at - @from.at)
+  couple = Resultant { total: 0.0, moment: point(@moments.x * span.y, -@moments.y * span.x) }
+  @pull(edit gradient, @fence, couple)
+
+  // An end moves when either of the lines that cross there does.
+  lengthening = point(-@moments.y * kink.y, @moments.x * kink.x)
+  own = normal(@fence, planes[@tilt].slope, slab, planes)
+  for (end, pull) in [(@to, lengthening), (@from, -lengthening)] {
+    crossing = normal(end.fence, planes[@tilt].slope, slab, planes)
+    spread = own.cross(crossing)
+    if spread == 0.0 { continue }
+
+    for (fence, share) in [(@fence, pull.cross(crossing)), (end.fence, own.cross(pull))] {
+      if fence is :neighbor(_) {
+        @pull(edit gradient, fence, Resultant.at(end.at, share / spread))
+      }
+    }
+  }
+
+  couple.moment.dot(kink)
+}
+
+// Adds a force to this stretch's panel, and its opposite to any that's beyond the fence.
+fn Stretch.pull(self, edit gradient: [Resultant], fence: Fence, force: Resultant) {
+  gradient[@tilt] = gradient[@tilt].plus(force)
+  if fence is :neighbor(other) { gradient[other] = gradient[other].plus(force.times(-1.0)) }
+}

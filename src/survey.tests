@@ -1,0 +1,52 @@
+import ./estimate { estimate }
+import ./samples { any_relief, any_slab, lifting_between_pads, on_four_pads, slab_of }
+import ./sketch { Tilt }
+
+fn surveyed(slab: Slab, relief: Relief) -> Estimate {
+  survey(slab, relief) else panic("no load moves")
+}
+
+test "a survey of one dish agrees with its estimate" (seed: u32) {
+  slab = any_slab(seed)
+  sketch = any_relief(slab, seed).tilts[..slab.outline.walls().size + 2]
+  known = estimate(slab, copy sketch) else panic("no load moves")
+  expect surveyed(slab, Relief.of(copy sketch)).load_factor
+    .is_near(known.load_factor, 1e-9 * (1.0 + known.load_factor))
+}
+
+// Per unit of slope, the middle crack absorbs 240 and those by the pads 48. The load does 5 x 3.8²
+// x 4 of work, less 5 x 0.2² x 4 where the ends lift, of which the pads' corners save a sliver.
+test "the pattern that was worked by hand for four pads has its load" {
+  slab = slab_of(on_four_pads)
+  done = 5.0 * (4.0 * 3.8.powi(2) - 4.0 * 0.2.powi(2) + 4.0 * 0.2.powi(3) / 6.0)
+  expect surveyed(slab, lifting_between_pads(slab)).load_factor.is_near(288.0 / done, 1e-9)
+}
+
+test "a relief that would drop through a support, or lift off it, has no load" {
+  slab = slab_of(on_four_pads)
+  relief = lifting_between_pads(slab)
+  expect survey(slab, Relief { ..relief, dishes: [[0, 1], [2]] }) is none
+  expect survey(slab, Relief { ..relief, dishes: [[0], [2], [3]] }) is none
+}
+
+fn factor_after(slab: Slab, take relief: Relief, index: Int, change: Plane) -> F64 {
+  relief.tilts[index] = :loose(relief.tilts[index].plane().plus(change))
+  surveyed(slab, relief).load_factor
+}
+
+test "the gradient predicts what a small move does" (seed: u32) {
+  slab = any_slab(seed)
+  relief = any_relief(slab, seed)
+  here = surveyed(slab, relief)
+  for i, tilt in relief.tilts {
+    direction = if tilt is :loose(_) {
+      Plane { slope: point(0.3, -0.2), offset: 1.0 }
+    } else {
+      tilt.plane()
+    }
+
+    change = direction.times(1e-7)
+    rise = factor_after(slab, relief, i, change) - factor_after(slab, relief, i, change.times(-1.0))
+    expect (rise / 2.0).is_near(here.gradient[i].work_on(change), 1e-12 * (1.0 + here.load_factor))
+  }
+}
