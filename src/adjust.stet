@@ -2,9 +2,13 @@
 import ./estimate { Estimate, estimate }
 import ./geometry { Plane, Point, Resultant, point }
 import ./minimize { Sample, minimize }
+import ./net { Folding }
+import ./relief { Relief }
 import ./sketch { Sketch, Tilt, pivot }
 import ./slab { Slab }
-import ./work { greatest_drop }
+import ./survey { survey }
+import ./trace { traced }
+import ./work { Facet, greatest_drop }
 
 // Sketches start with hinges running exactly into corners and loads, where there's no gradient.
 const nudge = 1e-3
@@ -17,13 +21,61 @@ const greatest_turn = 40.0
 // tell.
 const resolution = 1e-6
 
+// A relief is traced up to this many times more, with the first of these blurs that raises its load
+// by no more than this fraction.
+const tracings = 4
+const blurs = [1e-2, 1e-3, 1e-4, 1e-5, 1e-7]
+const price_of_simplicity = 1e-4
+
 // Returns none if no load moves in the sketch that's given, or if floats can't resolve it.
 pub fn adjusted(slab: Slab, sketch: Sketch) -> Sketch? {
   // No guess is lost on the way, however weak it turns out to be.
   claim (result is none) == (estimate(slab, sketch) is none)
 
-  (best, load_factor) = minimized(slab, sketch, try estimate(slab, sketch))
+  (best, load_factor) =
+    minimized(sketch, try estimate(slab, sketch), moved => estimate(slab, moved))
   without_idle_panels(slab, best, load_factor)
+}
+
+// Returns a relief that starts in a folding's shape, or none if floats can't follow that.
+pub fn adjusted_relief(slab: Slab, folding: Folding) -> Relief? {
+  var best = try simplest(slab, folding.facets, folding.load_factor)
+
+  // The minimizer can stall where a panel vanishes, or meets a support. Tracing it afresh frees it.
+  for _ in 0..tracings {
+    before = best.found.load_factor
+    next = best.minimized(slab) else break
+    if next.found.load_factor <= before * (1.0 + price_of_simplicity) { best = next }
+    if best.found.load_factor > before * (1.0 - price_of_simplicity) { break }
+  }
+
+  best.relief
+}
+
+data Draft { relief: Relief, found: Estimate }
+
+fn Draft.minimized(self, slab: Slab) -> Draft? {
+  dishes = @relief.dishes
+  (tilts, _) =
+    minimized(@relief.tilts, @found, moved => survey(slab, Relief { tilts: moved, dishes }))
+  last = try survey(slab, Relief { tilts, dishes })
+  simplest(slab, last.facets, last.load_factor)
+}
+
+// Traces the facets with as few panels as leave their load all but the same, or else as well as it
+// can.
+fn simplest(slab: Slab, facets: [Facet], load_factor: F64) -> Draft? {
+  var drafts = List<Draft>()
+  for blur in blurs {
+    relief = traced(slab.outline, facets, blur) else continue
+    found = survey(slab, relief) else continue
+    drafts.push(Draft { relief, found })
+    if drafts[drafts.size - 1].found.load_factor <= load_factor * (1.0 + price_of_simplicity) {
+      break
+    }
+  }
+
+  drafts.min_by(draft => draft.found.load_factor)
 }
 
 // The minimizer turns up to three knobs for each tilt. They start at 0, and are scaled so that a
@@ -92,14 +144,14 @@ fn Knobs.gradient(self, sketch: Sketch, by_plane: [Resultant]) -> List<F64> {
 
 // Returns the best sketch and its load factor. That sketch may be at the very limit of what floats
 // resolve, where estimating it afresh could fail.
-fn minimized(slab: Slab, start: Sketch, first: Estimate) -> (Sketch, F64) {
+fn minimized(start: Sketch, first: Estimate, measure: fn(Sketch) -> Estimate?) -> (Sketch, F64) {
   lowest = first.facets.max_by(facet => facet.greatest_drop()) else panic("no panel moves")
   knobs = Knobs { start, deepest: lowest.deepest_corner(), depth: lowest.greatest_drop() }
   nudges = List.filled_by(start.sum(knob_count), i => nudge * F64(i + 1).sin())
   turns = minimize(nudges, at => {
     if at.any(turn => turn.abs() > greatest_turn) { return none }
     sketch = knobs.sketch_at(at)
-    found = try estimate(slab, sketch)
+    found = try measure(sketch)
 
     // The logarithm gives every slab the same scale. It has no value if nothing resists the
     // pattern.
@@ -113,7 +165,7 @@ fn minimized(slab: Slab, start: Sketch, first: Estimate) -> (Sketch, F64) {
 
   // A sketch that was already at its best keeps its exact symmetry.
   moved = knobs.sketch_at(turns)
-  last = estimate(slab, moved) else panic("the minimizer stopped where there's no estimate")
+  last = measure(moved) else panic("the minimizer stopped where there's no estimate")
   if last.load_factor >= first.load_factor { return (start, first.load_factor) }
 
   depth = greatest_drop(last.facets)

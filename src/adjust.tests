@@ -1,5 +1,7 @@
+import ./knots { Knots }
+import ./net { weakest_folding }
 import ./pattern { Pattern }
-import ./samples { all_simple, rectangle, unit_steel_and_load }
+import ./samples { all_simple, on_four_pads, rectangle, slab_of, unit_steel_and_load }
 
 fn adjusted_about_walls(slab: Slab, more: List<Tilt> = []) -> Pattern {
   start = slab.outline.walls().map(wall => Tilt.about_wall(wall, 1.0)) + more
@@ -27,4 +29,14 @@ test "a panel that doesn't lower the load is left out" {
   notch = Tilt.loose(Plane.through(point(1.0, 0.0), 0.8, point(0.0, 1.0)))
   best = adjusted_about_walls(span, [notch])
   expect best.sketch.size == 2 and best.load_factor.is_near(2.0, 1e-5)
+}
+
+test "a relief from any coarse net settles on the pattern that was worked by hand for four pads" {
+  slab = slab_of(on_four_pads)
+  folding =
+    weakest_folding(slab, Knots(slab.outline, each(30, 50, 80), [])) else panic("no load moves")
+  best = adjusted_relief(slab, folding) else panic("it can't be traced")
+  found = survey(slab, best) else panic("no load moves")
+  expect folding.load_factor > 1.1 and found.load_factor.is_near(1.0, 0.001)
+  expect best.tilts.size == 4
 }

@@ -1,5 +1,6 @@
 // Estimates a relief's collapse load, as estimate.stet does that of one dish. A panel needn't be
-// convex here, so it may be several cells.
+// convex here, so it may be several cells. Where three planes meet along one line, a hinge may be
+// given the wrong two. That can only mislead the search, since every pattern is rebuilt exactly.
 import ./estimate { Cell, Estimate, Fence, Side, cut, greatest_cancellation, normal, whole_slab }
 import ./geometry { Plane, Point, Resultant, point }
 import ./relief { Dish, Relief }

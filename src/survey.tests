@@ -1,6 +1,5 @@
 import ./estimate { estimate }
 import ./samples { any_relief, any_slab, lifting_between_pads, on_four_pads, slab_of }
-import ./sketch { Tilt }
 
 fn surveyed(slab: Slab, relief: Relief) -> Estimate {
   survey(slab, relief) else panic("no load moves")
