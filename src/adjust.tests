@@ -28,7 +28,7 @@ test "a panel that doesn't lower the load is left out" {
   span = rectangle(2.0, 1.0, "free simple free simple", unit_steel_and_load)
   notch = Tilt.loose(Plane.through(point(1.0, 0.0), 0.8, point(0.0, 1.0)))
   best = adjusted_about_walls(span, [notch])
-  expect best.sketch.size == 2 and best.load_factor.is_near(2.0, 1e-5)
+  expect best.relief.sketch()?.size == 2 and best.load_factor.is_near(2.0, 1e-5)
 }
 
 test "a relief from any coarse net settles on the pattern that was worked by hand for four pads" {

@@ -4,13 +4,14 @@ import ./outline { Support }
 import ./slab { Steel, Strength }
 import ./work { BarWork, absorbed }
 
-pub type Kind =
-  | sagging(other_panel: Int)  // A hinge with another moving panel, which cracks the underside.
-  | hogging                    // A hinge with the still panel, which cracks the top.
-  | edge(Support)
+// What lies on the other side.
+pub type Kind = moving(other_panel: Int) | still | edge(Support)
+
+// A hinge that sags cracks the underside, and one that hogs cracks the top.
+pub type Fold = sagging | hogging
 
 // `panel` is a position among the pattern's moving panels, and `kink` is the change in slope.
-pub data Course { panel: Int, from: Point, to: Point, kink: Point }
+pub data Course { panel: Int, from: Point, to: Point, kink: Point, fold: Fold }
 
 pub fn Course.length(self) -> F64 { (@to - @from).length() }
 
@@ -31,14 +32,15 @@ pub fn Border.new(kind: Kind, course: Course, steel: Steel) -> Border {
   claim result.kind == kind and identical(result.course, course)
 
   // Every hinge absorbs work: by the bottom bars if it sags, and otherwise by the top ones.
-  claim if kind is :sagging(_) { yields(result, steel.bottom) }
-  claim if kind is :hogging | :edge(:fixed) { yields(result, steel.top) }
+  claim if kind is not :edge(:free) | :edge(:simple) {
+    yields(result, if course.fold == :sagging { steel.bottom } else { steel.top })
+  }
 
   span = course.to - course.from
-  work = match kind {
-    :sagging(_) => absorbed(steel.bottom, span, course.kink)
-    :hogging | :edge(:fixed) => absorbed(steel.top, span, course.kink)
-    :edge(:simple) | :edge(:free) => BarWork { x: 0.0, y: 0.0 }
+  work = match (kind, course.fold) {
+    (:edge(:simple) | :edge(:free), _) => BarWork { x: 0.0, y: 0.0 }
+    (_, :sagging) => absorbed(steel.bottom, span, course.kink)
+    (_, :hogging) => absorbed(steel.top, span, course.kink)
   }
 
   Border { kind, course, work }
@@ -46,3 +48,5 @@ pub fn Border.new(kind: Kind, course: Course, steel: Steel) -> Border {
 
 // Whether the slab cracks here.
 pub fn Border.is_hinge(self) -> Bool { @kind is not :edge(:free) | :edge(:simple) }
+
+pub fn Border.sags(self) -> Bool { @course.fold == :sagging }

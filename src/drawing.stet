@@ -78,12 +78,12 @@ fn View.load(self, load: Load) -> Html {
 }
 
 fn color_of(hinge: Border) -> Text {
-  if hinge.kind is :sagging(_) { sagging_color } else { hogging_color }
+  if hinge.sags() { sagging_color } else { hogging_color }
 }
 
 fn View.hinge(self, hinge: Border, most_work: F64) -> Html {
   weight = if most_work > 0.0 { hinge.work.total() / most_work } else { 0.0 }
-  dashes = if hinge.kind is :sagging(_) { "none" } else { "9 4" }
+  dashes = if hinge.sags() { "none" } else { "9 4" }
   """
     <polyline points="{@points([hinge.course.from, hinge.course.to])}" stroke="{color_of(hinge)}"
       stroke-width="{(1.2 + 2.8 * weight).round_to(1)}" stroke-dasharray="{dashes}"/>

@@ -131,10 +131,20 @@ pub fn Plane.minus(self, other: Plane) -> Plane {
   Plane { a: @a.sub(other.a), b: @b.sub(other.b), c: @c.sub(other.c) }
 }
 
-pub fn Plane.negated(self) -> Plane {
-  claim every at: Triple { result.drop(at) == -@drop(at) }
+// The plane of whatever stays still.
+pub fn Plane.still() -> Plane {
+  claim every at: Triple { result.drop(at) == 0 }
 
-  Plane { a: @a.neg(), b: @b.neg(), c: @c.neg() }
+  Plane { a: Integer.from_int(0), b: Integer.from_int(0), c: Integer.from_int(0) }
+}
+
+pub fn Plane.is_still(self) -> Bool { @a.is_zero() and @b.is_zero() and @c.is_zero() }
+
+// Whether this plane drops more and more, going to the left of the way from one point to another.
+pub fn Plane.drops_left_of(self, from: Point, to: Point) -> Bool {
+  claim result == (turn(from.ideal(), to.ideal(), Triple { ..@ideal(), w: 0 }) > 0)
+
+  Plane.left_of(from, to).sign_at(Point { x: @a, y: @b, w: Integer.from_int(0) }) > 0
 }
 
 // 1 where the plane drops, -1 where it rises, and 0 on its line.

@@ -28,8 +28,8 @@ data Graze { edge: Edge, ends: [Point; 2], reach: F64 }
 pub fn has_graze(slab: Slab, pattern: Pattern) -> Bool { not grazes(slab, pattern).is_empty() }
 
 fn grazes(slab: Slab, pattern: Pattern) -> List<Graze> {
-  cracks = pattern.borders.filter(
-    border => border.kind is not :edge(_) and border.course.length() >= least_distance
+  cracks = pattern.cracks.filter(
+    crack => crack.kind is not :edge(_) and crack.course.length() >= least_distance
   )
   slab.outline.edges
     .filter(edge => edge.support != :fixed)
@@ -40,9 +40,7 @@ fn graze_of(crack: Border, edge: Edge, slab: Slab) -> Graze? {
   ends = try stretch_beside(edge, crack.course.from, crack.course.to)
   gap = edge.clearance(ends)
   reach = min(greatest_gap, greatest_gap_per_length * (ends[1] - ends[0]).length())
-  if gap > reach or (crack.kind is :sagging(_) and is_out_by_a_load(gap, edge, slab)) {
-    return none
-  }
+  if gap > reach or (crack.sags() and is_out_by_a_load(gap, edge, slab)) { return none }
 
   Graze { edge, ends, reach }
 }
@@ -65,9 +63,10 @@ fn is_out_by_a_load(gap: F64, edge: Edge, slab: Slab) -> Bool {
 // The pattern's sketch, with each axis that runs beside a graze moved exactly onto the edge.
 // Returns none unless that leaves fewer axes free to swing, so repeating it comes to an end.
 pub fn straightened(slab: Slab, pattern: Pattern) -> Sketch? {
-  var sketch = pattern.sketch
+  given = try pattern.relief.sketch()
+  var sketch = copy given
   for graze in grazes(slab, pattern) { sketch = graze.straighten(sketch) }
-  if free_axes(sketch) < free_axes(pattern.sketch) { sketch } else { none }
+  if free_axes(sketch) < free_axes(given) { sketch } else { none }
 }
 
 fn free_axes(sketch: Sketch) -> Int { sketch.count(tilt => tilt is not :about_wall(_, _)) }

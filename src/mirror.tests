@@ -4,6 +4,7 @@ import ./graze { has_graze }
 import ./outline { Corner, Edge, Outline, Spot }
 import ./pattern { Pattern }
 import ./reinforcement { Layer }
+import ./relief { Relief }
 import ./samples { any_slab, any_slab_on_broken_walls }
 import ./search { search }
 import ./sketch { Tilt }
@@ -83,8 +84,12 @@ test "each pattern's mirror image gives the same load, from the same bars" {
     image = mirror.slab(slab)
     expect image.total_load().is_near(slab.total_load(), 1e-9)
     for pattern in patterns {
-      sketch = pattern.sketch.map(tilt => mirror.tilt(tilt))
-      twin = Pattern.from_sketch(image, sketch) else panic("the image has no such pattern")
+      relief = Relief {
+        ..pattern.relief,
+        tilts: pattern.relief.tilts.map(tilt => mirror.tilt(tilt)),
+      }
+
+      twin = Pattern.from_relief(image, relief) else panic("the image has no such pattern")
       expect twin.load_factor.is_near(pattern.load_factor, 1e-9 * pattern.load_factor)
       expect twin.hinges().size == pattern.hinges().size
       expect has_graze(image, twin) == has_graze(slab, pattern)

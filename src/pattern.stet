@@ -1,7 +1,10 @@
 // A way for the slab to collapse, and the load at which it would.
-import ./border { Border, Course, Kind, yields }
-import ./geometry { Point }
+import ./border { Border, Course, Fold, Kind, yields }
+import ./exact
+import ./geometry { Plane, Point }
+import ./hinges { hinges_along }
 import ./outline { Outline }
+import ./relief { Relief, Surface }
 import ./sketch { Sketch }
 import ./slab { Slab, Steel }
 import ./support { stays_on_supports, supported_tiling }
@@ -14,12 +17,18 @@ const greatest_cancellation = 1e10
 
 // The deepest point drops by 1 m, and so work is in kNm.
 pub type Pattern {
-  pub readonly sketch: Sketch,
+  pub readonly relief: Relief,
 
   // The exact panels and hinges, from which the facets and borders were rounded.
   tiling: ProofOnly<Tiling>,
+
+  // Its first planes are those of the moving panels, in the order of their names.
+  pub readonly surface: Surface,
   pub readonly facets: List<Facet>,
   pub readonly borders: List<Border>,
+
+  // The borders where the slab cracks, with those that continue one another joined into one.
+  pub readonly cracks: List<Border>,
   pub readonly load_work: F64,
 
   // All the loads are multiplied by this at collapse.
@@ -34,13 +43,13 @@ pub type Pattern {
   // Each border's kind follows from where it lies, and no side of a moving panel lacks a border.
   claim every border in @borders {
     any seam in @tiling.seams {
-      is_along(border, seam) and suits(border.kind, seam, @tiling.outline)
+      is_along(border, seam) and suits(border, seam, @tiling.outline)
     }
   }
   claim every seam in @tiling.seams {
-    if seam.panel is :moving(_) or seam.beyond is :panel(:moving(_)) {
+    if seam.panel != plane_beyond(seam) {
       any border in @borders {
-        is_along(border, seam) and suits(border.kind, seam, @tiling.outline)
+        is_along(border, seam) and suits(border, seam, @tiling.outline)
       }
     }
   }
@@ -50,7 +59,7 @@ pub type Pattern {
   claim @load_factor == @borders.sum(border => border.work.x + border.work.y) / @load_work
 
 spec fn is_rounded_from(facet: Facet, piece: Piece) -> Bool {
-  piece.panel is :moving(_)
+  not piece.plane.is_still()
     and identical(facet.corners, piece.corners.map(corner => corner.rounded()))
 }
 
@@ -60,7 +69,7 @@ spec fn are_rounded_from(facets: [Facet], pieces: [Piece]) -> Bool {
     any piece in pieces { is_rounded_from(facet, piece) }
   })
     and every piece in pieces {
-      piece.panel == :still or any facet in facets { is_rounded_from(facet, piece) }
+      piece.plane.is_still() or any facet in facets { is_rounded_from(facet, piece) }
     }
 }
 
@@ -69,63 +78,90 @@ spec fn is_along(border: Border, seam: Seam) -> Bool {
     and identical(border.course.to, seam.to.rounded())
 }
 
-// Whether a border may be of this kind. It has an edge's support only if it lies on that edge, and
-// is otherwise inside the slab.
-spec fn suits(kind: Kind, seam: Seam, outline: Outline) -> Bool {
+// All is still beyond the outline.
+fn plane_beyond(seam: Seam) -> exact.Plane {
+  if seam.beyond is :panel(other) { other } else { exact.Plane.still() }
+}
+
+// Whether a border may be of its kind. It has an edge's support only if it lies on that edge, and
+// is otherwise inside the slab, between two different panels.
+spec fn suits(border: Border, seam: Seam, outline: Outline) -> Bool {
   opaque
-  spec is_between_moving = seam.panel is :moving(_) and seam.beyond is :panel(:moving(_))
-  match kind {
+  spec is_between_moving = not seam.panel.is_still() and not plane_beyond(seam).is_still()
+  seam.panel != plane_beyond(seam) and match border.kind {
     :edge(support) => any edge in outline.edges { edge.support == support and seam.lies_on(edge) }
-    :sagging(_) => seam.is_inside(outline) and is_between_moving
-    :hogging => seam.is_inside(outline) and not is_between_moving
+    :moving(_) => seam.is_inside(outline) and is_between_moving
+    :still => seam.is_inside(outline) and not is_between_moving
   }
 }
 
 // Whether a hinge absorbs what its bars do, as they bend through the change in slope across it.
-spec fn is_priced(border: Border, facets: [Facet], steel: Steel) -> Bool {
+spec fn is_priced(border: Border, planes: [Plane], steel: Steel) -> Bool {
   opaque
-  Course { panel, kink, .. } = border.course
-  0 <= panel < facets.size and match border.kind {
-    :sagging(other) => {
-      0 <= other < facets.size
-        and identical(kink, facets[panel].plane.slope - facets[other].plane.slope)
-        and yields(border, steel.bottom)
+  Course { panel, kink, fold, .. } = border.course
+  spec bars = if fold == :sagging { steel.bottom } else { steel.top }
+  0 <= panel < planes.size and match border.kind {
+    :moving(other) => {
+      0 <= other < planes.size
+        and other != panel
+        and identical(kink, planes[panel].slope - planes[other].slope)
+        and yields(border, bars)
     }
-    :hogging | :edge(:fixed) =>
-      identical(kink, facets[panel].plane.slope) and yields(border, steel.top)
+    :still | :edge(:fixed) => identical(kink, planes[panel].slope) and yields(border, bars)
     :edge(:simple) | :edge(:free) => true
   }
 }
 
-// Returns none if no load moves, since nothing would then drive the collapse, or if floats can't
-// resolve the pattern.
 pub fn Pattern.from_sketch(slab: Slab, sketch: Sketch) -> Pattern? {
+  Pattern.from_relief(slab, Relief.of(sketch))
+}
+
+// Returns none if the loads do no work, since nothing would then drive the collapse, or if floats
+// can't resolve the pattern.
+pub fn Pattern.from_relief(slab: Slab, relief: Relief) -> Pattern? {
   claim if result is some(pattern) { pattern.tiling.outline == slab.outline }
 
   // The loads' work is that of all the slab's loads, on the very panels that are reported.
   claim if result is some(pattern) {
-    identical(pattern.load_work, work_of_loads(slab, pattern.facets))
+    identical(pattern.load_work, work_of_loads(slab, relief, pattern.surface, pattern.facets))
   }
 
   // The hinges' work is that of the slab's bars, as those panels turn against each other.
   claim if result is some(pattern) {
-    every border in pattern.borders { is_priced(border, pattern.facets, slab.steel) }
+    every border in pattern.borders { is_priced(border, pattern.surface.planes, slab.steel) }
   }
 
-  tiling = supported_tiling(slab.outline, sketch.map(tilt => tilt.exact_plane()))
-  facets_by_plane = unit_facets(tiling)
-  facets = facets_by_plane.values()
-  load_work = work_of_loads(slab, facets)
-  if load_work <= 0.0 or not work.is_resolved(facets, greatest_cancellation) { return none }
+  tiling = supported_tiling(slab.outline, relief.exact_dishes())
+  (names, surface) = try unit_surface(tiling)
+  facets = moving_facets(tiling.pieces, names, surface.planes)
+  load_work = work_of_loads(slab, relief, surface, facets)
+  if not (load_work > 0.0 and work.is_resolved(facets, greatest_cancellation)) { return none }
 
-  borders = tiling.seams.filter_map(seam => border_along(seam, slab, facets_by_plane))
+  borders = tiling.seams.filter_map(seam => border_along(seam, slab, names, surface.planes))
   load_factor = total_work(borders) / load_work
   if not (load_factor >= 0.0) { panic("a collapse load isn't a number") }
-  Pattern { sketch, tiling: proof_only(tiling), facets, borders, load_work, load_factor }
+
+  cracks = hinges_along(borders, slab)
+  Pattern {
+    relief,
+    tiling: proof_only(tiling),
+    surface,
+    facets,
+    borders,
+    cracks,
+    load_work,
+    load_factor,
+  }
 }
 
-fn work_of_loads(slab: Slab, facets: [Facet]) -> F64 {
-  work.done_by(work.loads_on(facets, slab.loads), facets)
+// Either way would do for a sketch. But its last digit decides which of two equal patterns is shown
+// and refined, and so changes what the search finds.
+fn work_of_loads(slab: Slab, relief: Relief, surface: Surface, facets: [Facet]) -> F64 {
+  if relief.sketch() is none {
+    work.done_on(work.loads_on_surface(surface, facets, slab.loads), surface.planes)
+  } else {
+    work.done_by(work.loads_on(facets, slab.loads), facets)
+  }
 }
 
 fn total_work(borders: [Border]) -> F64 { borders.sum(border => border.work.total()) }
@@ -136,71 +172,92 @@ pub fn Pattern.absorbed_work(self) -> F64 {
   total_work(@borders)
 }
 
-pub fn Pattern.drop_at(self, at: Point) -> F64 {
-  if work.facet_under(@facets, at) is some(i) { @facets[i].plane.drop_at(at) } else { 0.0 }
-}
+pub fn Pattern.drop_at(self, at: Point) -> F64 { @surface.drop_at(at) }
 
 // The one that absorbs most comes first.
-pub fn Pattern.hinges(self) -> List<Border> {
-  @borders.filter(border => border.is_hinge()).sorted_by(border => -border.work.total())
-}
+pub fn Pattern.hinges(self) -> List<Border> { @cracks.sorted_by(hinge => -hinge.work.total()) }
 
-// The moving panels, scaled so that the greatest drop is 1, by the positions of their planes.
-// They're in counterclockwise order, so that neighbors get neighboring names.
-fn unit_facets(tiling: Tiling) -> Map<Int, Facet> {
-  claim are_rounded_from(result.values(), tiling.pieces)
+// The facets of each moving panel, in the order of their names.
+pub fn Pattern.panels(self) -> List<List<Facet>> { @facets.group_by(facet => facet.panel).values() }
 
-  var facets = Map<Int, Facet>()
-  for done, piece in tiling.pieces {
-    invariant every i, facet in facets {
-      any earlier in tiling.pieces[..done] {
-        earlier.panel == :moving(i) and is_rounded_from(facet, earlier)
-      }
-    }
-
-    invariant every earlier in tiling.pieces[..done] {
-      if earlier.panel is :moving(i) {
-        facets.get(i) is some(facet) and is_rounded_from(facet, earlier)
-      }
-    }
-
-    :moving(i) = piece.panel else continue
-    corners = piece.corners.map(corner => corner.rounded())
-    facets[i] = Facet { panel: i, plane: tiling.planes[i].rounded(), corners }
+// The tiling's planes, both exact and scaled so that the greatest drop is 1. The moving panels'
+// come first, in counterclockwise order, so that neighbors get neighboring names. Returns none if
+// nothing drops.
+fn unit_surface(tiling: Tiling) -> (List<exact.Plane>, Surface)? {
+  var names = List<exact.Plane>(), depth = 0.0
+  for piece in tiling.pieces {
+    if piece.plane.is_still() { continue }
+    names.push_unique(piece.plane)
+    plane = piece.plane.rounded()
+    for corner in piece.corners { depth = max(depth, plane.drop_at(corner.rounded())) }
   }
 
-  scale = 1.0 / work.greatest_drop(facets.values())
-  scaled = facets.map((i, facet) => (i, Facet { ..facet, plane: facet.plane.times(scale) }))
-  Map.of_pairs(scaled.sorted_by(((_, facet)) => facet.plane.slope.y.atan2(facet.plane.slope.x)))
+  if depth == 0.0 { return none }
+
+  names.sort_by(plane => {
+    slope = plane.rounded().times(1.0 / depth).slope
+    slope.y.atan2(slope.x)
+  })
+
+  for dish in tiling.dishes {
+    for plane in dish { names.push_unique(plane) }
+  }
+
+  planes = names.map(plane => plane.rounded().times(1.0 / depth))
+  dishes = tiling.dishes.map(dish => dish.map(plane => panel_of(names, plane)))
+  (names, Surface { planes, dishes })
 }
 
-// Returns none for a seam that no moving panel touches.
-fn border_along(seam: Seam, slab: Slab, facets: Map<Int, Facet>) -> Border? {
+fn moving_facets(pieces: [Piece], names: [exact.Plane], planes: [Plane]) -> List<Facet> {
+  claim are_rounded_from(result, pieces)
+
+  facets = pieces.filter(piece => not piece.plane.is_still()).map(piece => {
+    panel = panel_of(names, piece.plane)
+    Facet { panel, plane: planes[panel], corners: piece.corners.map(corner => corner.rounded()) }
+  })
+
+  facets.sorted_by(facet => facet.panel)
+}
+
+// Returns none for a seam within one panel, or where the still one meets the outline.
+fn border_along(seam: Seam, slab: Slab, names: [exact.Plane], planes: [Plane]) -> Border? {
   proved require match seam.beyond {
     :edge(i) => 0 <= i < slab.outline.edges.size and seam.lies_on(slab.outline.edges[i])
     :panel(_) => seam.is_inside(slab.outline)
   }
 
-  claim (result is not none) == (seam.panel is :moving(_) or seam.beyond is :panel(:moving(_)))
-  claim if result is some(border) {
-    is_along(border, seam) and suits(border.kind, seam, slab.outline)
+  claim (result is none) == (seam.panel == plane_beyond(seam))
+  claim if result is some(border) { is_along(border, seam) and suits(border, seam, slab.outline) }
+  claim if result is some(border) { is_priced(border, planes, slab.steel) }
+
+  beyond = plane_beyond(seam)
+  if seam.panel == beyond { return none }
+
+  (plane, kind) = match seam.beyond {
+    :edge(edge) => (seam.panel, Kind.edge(slab.outline.edges[edge].support))
+    :panel(other) if seam.panel.is_still() => (other, Kind.still)
+    :panel(other) if other.is_still() => (seam.panel, Kind.still)
+    :panel(other) => (seam.panel, Kind.moving(panel_of(names, other)))
   }
 
-  claim if result is some(border) { is_priced(border, facets.values(), slab.steel) }
+  panel = panel_of(names, plane)
+  slope = planes[panel].slope
+  kink = if kind is :moving(other) { slope - planes[other].slope } else { slope }
 
-  (plane, kind) = match (seam.panel, seam.beyond) {
-    (:still, :panel(:still)) | (:still, :edge(_)) => return none
-    (:still, :panel(:moving(i))) | (:moving(i), :panel(:still)) => (i, Kind.hogging)
-    (:moving(i), :panel(:moving(j))) => (i, Kind.sagging(panel_of(facets, j)))
-    (:moving(i), :edge(edge)) => (i, Kind.edge(slab.outline.edges[edge].support))
+  // At a hinge that sags, each panel's plane would go on to drop further than the other panel does.
+  fold: Fold = if beyond.minus(seam.panel).drops_left_of(seam.from, seam.to) {
+    :sagging
+  } else {
+    :hogging
   }
 
-  panel = panel_of(facets, plane)
-  slopes = facets.map((_, facet) => facet.plane.slope)
-  kink = if kind is :sagging(other) { slopes[panel] - slopes[other] } else { slopes[panel] }
-  Border(kind, Course { panel, from: seam.from.rounded(), to: seam.to.rounded(), kink }, slab.steel)
+  Border(
+    kind,
+    Course { panel, from: seam.from.rounded(), to: seam.to.rounded(), kink, fold },
+    slab.steel,
+  )
 }
 
-fn panel_of(facets: Map<Int, Facet>, plane: Int) -> Int {
-  facets.keys().find(plane) else panic("a seam borders a panel that has no piece")
+fn panel_of(names: [exact.Plane], plane: exact.Plane) -> Int {
+  names.find(plane) else panic("a plane has no name")
 }

@@ -1,5 +1,8 @@
 import ./geometry { Plane, point }
-import ./samples { all_fixed, all_simple, rectangle, unit_steel_and_load }
+import ./samples {
+  all_fixed, all_simple, lifting_between_pads, on_four_pads, rectangle, slab_of,
+  unit_steel_and_load,
+}
 import ./sketch { Tilt }
 
 fn about_walls(slab: Slab) -> Sketch {
@@ -24,7 +27,7 @@ test "a one-way span has one hinge, and its free edges absorb nothing" {
   span =
     folded(rectangle(4.0, 3.0, "free simple free simple", "bottom 10 99; top 99 99; uniform 1"))
   [hinge] = span.hinges() else panic("expected one hinge")
-  expect hinge.kind == :sagging(0) and hinge.course.panel == 1
+  expect hinge.sags() and hinge.kind == :moving(0) and hinge.course.panel == 1
   expect hinge.course.length() == 3.0 and hinge.course.rotation().is_near(1.0, 1e-12)
   expect span.absorbed_work().is_near(30.0, 1e-9)
   expect span.load_factor.is_near(8.0 * 10.0 / 16.0, 1e-9)
@@ -35,7 +38,7 @@ test "a corner breaks off at twice the top strength, if the load is on it" {
   tip = Tilt.loose(Plane.through(point(4.0, 3.0), 1.0, point(1.0, 1.0)))
   supports = "fixed free free fixed"
   broken = folded(rectangle(4.0, 3.0, supports, "bottom 99 99; top 7 7; point 1 at 4 3"), [tip])
-  expect broken.hinges().map(hinge => hinge.kind) == [:hogging]
+  expect broken.hinges().map(hinge => (hinge.course.fold, hinge.kind)) == [(:hogging, :still)]
   expect broken.load_factor.is_near(14.0, 1e-9)
 
   elsewhere = rectangle(4.0, 3.0, supports, "bottom 99 99; top 7 7; point 1 at 1 1")
@@ -55,4 +58,32 @@ test "a panel that's too steep for floats to give its drop makes no pattern" {
   (walls, slope) = (slab.outline.walls(), each(1e8, 1e17))
   pattern = Pattern.from_sketch(slab, [:about_wall(walls[0], slope), :about_wall(walls[1], 1.0)])
   expect (pattern is none) == (slope == 1e17)
+}
+
+test "where the ends lift between four pads, a top crack parts each end from each pad" {
+  slab = slab_of(on_four_pads)
+  pattern = Pattern.from_relief(slab, lifting_between_pads(slab)) else panic("no load moves")
+  expect pattern.load_factor.is_near(1.0, 0.001) and pattern.panels().size == 4
+  expect pattern.drop_at(point(4.0, 1.0)).is_near(1.0, 1e-12)
+  expect pattern.drop_at(point(0.0, 2.0)).is_near(-0.2 / 3.8, 1e-12)
+
+  hinges = pattern.hinges()
+  expect hinges.all(hinge => hinge.kind is :moving(_))
+  expect hinges.map(hinge => (hinge.course.fold, hinge.course.length().round_to(3)))
+    == [(Fold.sagging, 4.0)] + List.filled(4, (Fold.hogging, 0.283))
+}
+
+test "a panel that lifts from a fixed edge cracks its underside" {
+  slab = slab_of(on_four_pads.replace("simple", "fixed").replace("top 30 30", "top 7 7"))
+  pattern = Pattern.from_relief(slab, lifting_between_pads(slab)) else panic("no load moves")
+  at_pads = pattern.hinges().filter(hinge => hinge.kind is :edge(_))
+  expect at_pads.size == 4
+  expect at_pads.all(hinge => hinge.sags() and hinge.work.total().is_near(30.0 * 0.2 / 3.8, 1e-9))
+}
+
+test "a relief that would lift off a support is held down" {
+  slab = slab_of(on_four_pads)
+  relief = Relief { ..lifting_between_pads(slab), dishes: [[0, 1]] }
+  pattern = Pattern.from_relief(slab, relief) else panic("no load moves")
+  expect pattern.drop_at(point(each(0.0, 0.1, 8.0), each(0.0, 4.0))) == 0.0
 }

@@ -97,12 +97,9 @@ fn Canvas.text(self) -> Text {
 pub fn plot(slab: Slab, pattern: Pattern) -> Text {
   var canvas = Canvas(Rectangle.around(slab.outline.corners()))
   for edge in slab.outline.edges { canvas.edge(edge) }
-  for border in pattern.borders {
-    match border.kind {
-      :sagging(_) => canvas.line(border.course.from, border.course.to, :solid)
-      :hogging => canvas.line(border.course.from, border.course.to, :dashed)
-      :edge(_) => {}
-    }
+  for crack in pattern.cracks {
+    if crack.kind is :edge(_) { continue }
+    canvas.line(crack.course.from, crack.course.to, if crack.sags() { :solid } else { :dashed })
   }
 
   for load in slab.loads {

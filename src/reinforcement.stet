@@ -20,7 +20,7 @@ pub fn Layer.strength(self, steel: Steel) -> F64 {
 }
 
 fn Layer.work_along(self, border: Border) -> F64 {
-  match (self, border.kind is :sagging(_)) {
+  match (self, border.sags()) {
     (:bottom_x, true) | (:top_x, false) => border.work.x
     (:bottom_y, true) | (:top_y, false) => border.work.y
     else => 0.0

@@ -5,6 +5,7 @@
 // into flat panels can be written so, and no choice of planes can tear the slab.
 import ./geometry { Plane, Point }
 import ./sketch { Sketch, Tilt }
+import ./tiling
 
 // Positions among a relief's tilts. Dishes may share them.
 pub type Dish = List<Int>
@@ -19,15 +20,34 @@ pub fn Relief.of(sketch: Sketch) -> Relief {
   }
 }
 
+// The sketch that a relief was made of. Returns none if it has any other shape.
+pub fn Relief.sketch(self) -> Sketch? {
+  sketch = @tilts.first_items(@tilts.size - 1)
+  if Relief.of(copy sketch) == self { copy sketch } else { none }
+}
+
+pub fn Relief.surface(self) -> Surface {
+  Surface { planes: @tilts.map(tilt => tilt.plane()), dishes: @dishes }
+}
+
+pub fn Relief.exact_dishes(self) -> List<tiling.Dish> {
+  planes = @tilts.map(tilt => tilt.exact_plane())
+  @dishes.map(dish => dish.map(i => planes[i]))
+}
+
+// A relief's planes, in floats.
+pub data Surface { planes: List<Plane>, dishes: List<Dish> }
+
 // The position of the plane that the slab follows at a point.
-pub fn leader_at(planes: [Plane], dishes: [Dish], at: Point) -> Int {
+pub fn Surface.leader_at(self, at: Point) -> Int {
   var leader = 0, deepest = -F64.infinity()
-  for dish in dishes {
-    least = dish.min_by(i => planes[i].drop_at(at)) else panic("a dish has no planes")
-    if planes[least].drop_at(at) > deepest {
-      (leader, deepest) = (least, planes[least].drop_at(at))
-    }
+  for dish in @dishes {
+    least = dish.min_by(i => @planes[i].drop_at(at)) else panic("a dish has no planes")
+    drop = @planes[least].drop_at(at)
+    if drop > deepest { (leader, deepest) = (least, drop) }
   }
 
   leader
 }
+
+pub fn Surface.drop_at(self, at: Point) -> F64 { @planes[@leader_at(at)].drop_at(at) }

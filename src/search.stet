@@ -45,7 +45,8 @@ pub fn search(slab: Slab) -> List<Pattern> {
       }
     }
 
-    forks = weakest(latest, contenders).filter_map(pattern => forked(slab, pattern.sketch))
+    forks =
+      weakest(latest, contenders).filter_map(pattern => forked(slab, try pattern.relief.sketch()))
     latest = develop(slab, forks)
     found.extend(latest)
   }

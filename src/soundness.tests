@@ -1,13 +1,19 @@
 // Checks what the search returns against plate theory, with none of the program's own arithmetic.
-import ./geometry { Point, Rectangle, point }
+import ./border { Border }
+import ./geometry { Plane, Point, Rectangle, point }
 import ./pattern { Pattern }
 import ./ranking { weakest }
 import ./reinforcement { Layer, governing }
-import ./samples { any_slab, any_slab_on_a_grid, any_slab_on_broken_walls, rectangle, slab_of }
+import ./relief { Relief }
+import ./samples {
+  any_relief, any_slab, any_slab_on_a_grid, any_slab_on_broken_walls, rectangle, slab_of,
+}
 import ./search { search }
 import ./seeds { seeds }
 import ./slab { Load, Slab }
 import ./support { supported_tiling }
+import ./survey { survey }
+import ./work { Facet }
 
 fn surrounds(corners: [Point], at: Point) -> Bool {
   for i, from in corners {
@@ -59,10 +65,11 @@ fn sampled_work(load: Load, slab: Slab, pattern: Pattern) -> F64 {
 }
 
 fn expect_joined_and_supported(slab: Slab, pattern: Pattern) {
+  panels = pattern.panels()
   for hinge in pattern.hinges() {
     for end in [hinge.course.from, hinge.course.to] {
-      beyond = if hinge.kind is :sagging(i) { pattern.facets[i].plane.drop_at(end) } else { 0.0 }
-      expect pattern.facets[hinge.course.panel].plane.drop_at(end).is_near(beyond, 1e-6)
+      beyond = if hinge.kind is :moving(i) { panels[i][0].plane.drop_at(end) } else { 0.0 }
+      expect panels[hinge.course.panel][0].plane.drop_at(end).is_near(beyond, 1e-6)
     }
   }
 
@@ -73,25 +80,49 @@ fn expect_joined_and_supported(slab: Slab, pattern: Pattern) {
   }
 }
 
+// The same for both ways along a side.
+fn ends_of(from: Point, to: Point) -> List<(u64, u64)> {
+  [from, to].map(at => (at.x.bits(), at.y.bits())).sorted()
+}
+
 // Every side of every moving panel is accounted for by one border, so no hinge is lost or doubled.
+// Only a side that two of its own facets share has none.
 fn expect_one_border_for_each_side(pattern: Pattern) {
-  for i, facet in pattern.facets {
-    around = pattern.borders.filter(each => each.course.panel == i or each.kind == :sagging(i))
-    expect around.size == facet.corners.size
-    expect around.all(
-      each => facet.corners.has(each.course.from) and facet.corners.has(each.course.to)
+  for i, facets in pattern.panels() {
+    var unmatched = Map<List<(u64, u64)>, Int>()
+    for facet in facets {
+      for j, from in facet.corners {
+        unmatched.increment(ends_of(from, facet.corners[(j + 1) % facet.corners.size]))
+      }
+    }
+
+    for border in pattern.borders {
+      if border.course.panel == i or border.kind == :moving(i) {
+        unmatched.get_or_insert(ends_of(border.course.from, border.course.to), 0) -= 1
+      }
+    }
+
+    expect unmatched.all(
+      (_, count) => count == 0 or (facets.size > 1 and count > 0 and count % 2 == 0)
     )
   }
 }
 
-fn expect_johansen_work(slab: Slab, pattern: Pattern) {
-  for border in pattern.borders {
-    var kink = pattern.facets[border.course.panel].plane.slope, bars = slab.steel.top
-    if border.kind is :sagging(other) {
-      kink -= pattern.facets[other].plane.slope
-      bars = slab.steel.bottom
-    }
+// A hinge sags if the plane beyond it passes under the facet that it borders.
+fn sags_beside(facets: [Facet], border: Border, beyond: Plane) -> Bool {
+  facet = facets.first_where(
+    each => each.corners.has(border.course.from) and each.corners.has(border.course.to)
+  ) else panic("a border has no facet")
+  facet.corners.sum(at => beyond.drop_at(at) - facet.plane.drop_at(at)) > 0.0
+}
 
+fn expect_johansen_work(slab: Slab, pattern: Pattern) {
+  panels = pattern.panels()
+  for border in pattern.borders {
+    facets = panels[border.course.panel]
+    beyond = if border.kind is :moving(other) { panels[other][0].plane } else { Plane.level(0.0) }
+    kink = facets[0].plane.slope - beyond.slope
+    bars = if sags_beside(facets, border, beyond) { slab.steel.bottom } else { slab.steel.top }
     angle = kink.y.atan2(kink.x)
     moment = bars.x * angle.cos().powi(2) + bars.y * angle.sin().powi(2)
     work = moment * (border.course.to - border.course.from).length() * kink.length()
@@ -173,8 +204,8 @@ fn integrated_work(load: Load, slab: Slab, pattern: Pattern) -> F64 {
 
 // The layers that govern are those within 0.1% of the most work, if any of them does work.
 fn expect_busiest_bars_govern(pattern: Pattern) {
-  sagging = pattern.hinges().filter(hinge => hinge.kind is :sagging(_))
-  hogging = pattern.hinges().filter(hinge => hinge.kind is not :sagging(_))
+  sagging = pattern.hinges().filter(hinge => hinge.course.fold == :sagging)
+  hogging = pattern.hinges().filter(hinge => hinge.course.fold == :hogging)
   works = [
     (Layer.bottom_x, sagging.sum(hinge => hinge.work.x)),
     (Layer.bottom_y, sagging.sum(hinge => hinge.work.y)),
@@ -217,6 +248,17 @@ test "every pattern is a true mechanism, whose work balances" {
   patterns = search(slab)
   expect not patterns.is_empty()
   for pattern in patterns { expect_sound(slab, pattern) }
+}
+
+// These cross sagging hinges with hogging ones, and some of them lift.
+test "any relief is a true mechanism, whose load is what a survey estimates" (seed: u32) {
+  slab = any_slab(seed)
+  relief = any_relief(slab, seed)
+  pattern = Pattern.from_relief(slab, relief) else panic("no load moves")
+  expect_sound(slab, pattern)
+
+  found = survey(slab, relief) else panic("no load moves")
+  expect found.load_factor.is_near(pattern.load_factor, 1e-9 * (1.0 + pattern.load_factor))
 }
 
 // The first once had a sliver with a slope of 1e17, whose hinge was 32 m out of joint. The others
@@ -275,8 +317,8 @@ test "no load is found below what the strip method shows to be safe" {
 test "every sketch of the search holds the slab on its supports, with no panel added" {
   seed = u32(each(0..12))
   slab = if each(true, false) { any_slab(seed) } else { any_slab_on_broken_walls(seed) }
-  for sketch in seeds(slab) + search(slab).map(pattern => pattern.sketch) {
-    planes = sketch.map(tilt => tilt.exact_plane())
-    expect supported_tiling(slab.outline, planes).planes == planes
+  for relief in seeds(slab).map(seed_sketch => Relief.of(seed_sketch))
+      + search(slab).map(pattern => pattern.relief) {
+    expect supported_tiling(slab.outline, relief.exact_dishes()).dishes == relief.exact_dishes()
   }
 }

@@ -2,7 +2,7 @@
 import ./exact { Plane, Point }
 import ./ideal { Triple }
 import ./outline { Edge, Outline }
-import ./tiling { Tiling }
+import ./tiling { Dish, Tiling }
 
 // Whether no piece drops or lifts at any point of a supported edge.
 pub spec fn stays_on_supports(tiling: Tiling) -> Bool {
@@ -11,56 +11,69 @@ pub spec fn stays_on_supports(tiling: Tiling) -> Bool {
     every piece in tiling.pieces {
       every at: Triple {
         if edge.support != :free and edge.passes_through(at) and piece.covers(at) {
-          piece.panel.drop(tiling.planes, at) == 0
+          piece.plane.drop(at) == 0
         }
       }
     }
   }
 }
 
-// The slab follows the plane that drops least, so one plane is enough to hold an edge. Every sketch
-// of the search has one for each wall. If a caller's doesn't, a panel is added that turns about it.
-pub fn supported_tiling(outline: Outline, take planes: List<Plane>) -> Tiling {
+// One plane is enough to keep a dish from dropping through an edge, and one dish to keep the slab
+// from lifting off it. Whatever the search proposes has them. If a caller's dishes don't, they get
+// a panel that turns about the edge, or one that stays still.
+pub fn supported_tiling(outline: Outline, dishes: [Dish]) -> Tiling {
   claim result.outline == outline and stays_on_supports(result)
 
-  for i, edge in outline.edges {
-    invariant every earlier in outline.edges[..i] { is_held(earlier, planes) }
-
-    if edge.is_supported() and not planes.any(plane => holds(plane, edge)) {
-      planes.push(Plane.about(edge, 1.0))
-    }
+  var held = dishes.map(dish => held_up(outline, dish))
+  if not outline.edges.all(
+    edge => not edge.is_supported() or held.any(dish => dish.all(plane => holds_down(plane, edge)))
+  ) {
+    held.push([Plane.still()])
   }
 
-  tiling = Tiling(outline, planes)
-  prove every edge in outline.edges {
-    every plane in planes {
-      every at: Triple {
-        if stays_up(plane, edge) and edge.passes_through(at) { plane.drop(at) <= 0 }
-      }
-    }
-  } by {
-    ends_decide(edge, plane.ideal(), at)
-  }
-
-  tiling
+  Tiling(outline, held)
 }
 
-fn holds(plane: Plane, edge: Edge) -> Bool {
+fn held_up(outline: Outline, take dish: Dish) -> Dish {
+  claim every edge in outline.edges { is_held_up(edge, result) }
+
+  for i, edge in outline.edges {
+    invariant every earlier in outline.edges[..i] { is_held_up(earlier, dish) }
+
+    if edge.is_supported() and not dish.any(plane => holds_up(plane, edge)) {
+      dish.push(Plane.about(edge, 1.0))
+    }
+  }
+
+  dish
+}
+
+fn holds_up(plane: Plane, edge: Edge) -> Bool {
   claim result == stays_up(plane, edge)
 
   plane.sign_at(Point.at(edge.from)) <= 0 and plane.sign_at(Point.at(edge.to)) <= 0
+}
+
+fn holds_down(plane: Plane, edge: Edge) -> Bool {
+  claim result == stays_down(plane, edge)
+
+  plane.sign_at(Point.at(edge.from)) >= 0 and plane.sign_at(Point.at(edge.to)) >= 0
 }
 
 spec fn stays_up(plane: Plane, edge: Edge) -> Bool {
   plane.drop(edge.from.ideal()) <= 0 and plane.drop(edge.to.ideal()) <= 0
 }
 
-spec fn is_held(edge: Edge, planes: [Plane]) -> Bool {
-  edge.support == :free or any plane in planes { stays_up(plane, edge) }
+spec fn stays_down(plane: Plane, edge: Edge) -> Bool {
+  plane.drop(edge.from.ideal()) >= 0 and plane.drop(edge.to.ideal()) >= 0
+}
+
+spec fn is_held_up(edge: Edge, dish: [Plane]) -> Bool {
+  edge.support == :free or any plane in dish { stays_up(plane, edge) }
 }
 
 // A plane that drops at neither end of an edge drops nowhere along it.
-proof fn ends_decide(edge: Edge, plane: Triple, at: Triple) {
+pub proof fn ends_decide(edge: Edge, plane: Triple, at: Triple) {
   require edge.from != edge.to, edge.passes_through(at)
 
   spec (from, to) = (edge.from.ideal(), edge.to.ideal())

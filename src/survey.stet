@@ -13,13 +13,14 @@ const hair = 1e-9
 // Returns none if the slab would leave a support, if the loads do no work, or if floats can't
 // resolve the pattern.
 pub fn survey(slab: Slab, relief: Relief) -> Estimate? {
-  planes = relief.tilts.map(tilt => tilt.plane())
+  surface = relief.surface()
+  planes = surface.planes
   if not planes.all(plane => plane.slope.is_finite() and plane.offset.is_finite()) { return none }
   if not is_held(slab, planes, relief.dishes) { return none }
 
   cells = cut_into_cells(slab, planes, relief.dishes)
   facets = cells.map(cell => cell.facet(planes))
-  carried = work.loads_on_relief(planes, relief.dishes, facets, slab.loads)
+  carried = work.loads_on_surface(surface, facets, slab.loads)
   load_work = work.done_on(carried, planes)
   if not (load_work > 0.0 and work.is_resolved(facets, greatest_cancellation)) { return none }
 

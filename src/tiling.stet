@@ -1,19 +1,19 @@
 // Divides a slab into rigid panels.
 //
-// Each moving panel lies in a plane. At every point the slab follows the plane that drops least,
-// and stays still if that one would rise. So the slab never tears, and its panels and hinges follow
-// from the planes alone.
+// Each panel lies in a plane, and the planes are grouped in dishes. At every point a dish follows
+// its plane that drops least, and the slab follows the dish that drops furthest. So the slab never
+// tears, and its panels and hinges follow from the dishes alone.
 part proofs/tiling
 
 import ./exact { Plane, Point, Polygon, ideal_points }
 import ./ideal { Triple, next, turn }
 import ./outline { Edge, Outline }
 
-// All that stays still is one rigid body, even if it's in several places.
-pub type Panel = still | moving(plane: Int)
+pub type Dish = List<Plane>
 
-// A convex polygon. A moving panel is one piece, and the still panel may be many.
-pub data Piece { panel: Panel, corners: List<Point> }
+// A convex polygon. All the pieces that lie in one plane are one panel, even if they're apart, and
+// so is all that stays still.
+pub data Piece { plane: Plane, corners: List<Point> }
 
 // Whether a point is in this piece or on one of its sides.
 pub spec fn Piece.covers(self, at: Triple) -> Bool {
@@ -21,38 +21,36 @@ pub spec fn Piece.covers(self, at: Triple) -> Bool {
   at.w > 0 and ideal.surrounds(ideal_points(@corners), at)
 }
 
-// Whether the slab moves with this panel at a point.
-pub spec fn Panel.leads(self, planes: [Plane], at: Triple) -> Bool {
-  match self {
-    :still => any plane in planes { plane.drop(at) <= 0 }
-    :moving(i) => {
-      0 <= i < planes.size and planes[i].drop(at) >= 0 and is_lowest(planes[i], planes, at)
-    }
-  }
-}
-
-pub spec fn Panel.drop(self, planes: [Plane], at: Triple) -> Int {
-  if self is :moving(i) and 0 <= i < planes.size { planes[i].drop(at) } else { 0 }
+// Whether the slab drops as far as this plane does at a point: no dish drops further, and one of
+// them drops that far.
+pub spec fn leads(plane: Plane, dishes: [Dish], at: Triple) -> Bool {
+  (every dish in dishes {
+    any other in dish { other.drop(at) <= plane.drop(at) }
+  }) and any dish in dishes { is_lowest(plane, dish, at) }
 }
 
 pub spec fn is_lowest(plane: Plane, planes: [Plane], at: Triple) -> Bool {
   every other in planes { plane.drop(at) <= other.drop(at) }
 }
 
-// Whether the lowest plane meets another at a point, or is level with the supports there. Such
-// points lie on a few straight lines, and only they can be on the border between two pieces.
-spec fn is_on_crease(planes: [Plane], at: Triple) -> Bool {
-  any plane in planes {
-    is_lowest(plane, planes, at)
-      and (plane.drop(at) == 0
-        or any other in planes { other != plane and other.drop(at) == plane.drop(at) })
+// Whether two planes cross at a point. Such points lie on a few straight lines, and only they can
+// be on the border between two pieces.
+spec fn is_on_crease(dishes: [Dish], at: Triple) -> Bool {
+  any dish in dishes {
+    any plane in dish {
+      any other in dishes { crosses(plane, other, at) }
+    }
   }
 }
 
-pub type Beyond = panel(Panel) | edge(Int)
+spec fn crosses(plane: Plane, dish: [Plane], at: Triple) -> Bool {
+  any other in dish { other != plane and other.drop(at) == plane.drop(at) }
+}
 
-// A side of a piece, with `panel` on its left.
-pub data Seam { from: Point, to: Point, panel: Panel, beyond: Beyond }
+pub type Beyond = panel(Plane) | edge(Int)
+
+// A side of a piece, which is on its left and lies in the plane `panel`.
+pub data Seam { from: Point, to: Point, panel: Plane, beyond: Beyond }
 
 // Whether a piece has this side, on its way around counterclockwise.
 pub spec fn Piece.has_side(self, from: Point, to: Point) -> Bool {
@@ -60,10 +58,10 @@ pub spec fn Piece.has_side(self, from: Point, to: Point) -> Bool {
 }
 
 // Whether just one piece has this side, and it belongs to `panel`.
-pub spec fn is_side_of(pieces: [Piece], panel: Panel, from: Point, to: Point) -> Bool {
+pub spec fn is_side_of(pieces: [Piece], panel: Plane, from: Point, to: Point) -> Bool {
   opaque
   any i, piece in pieces {
-    piece.panel == panel and every j, other in pieces { other.has_side(from, to) == (j == i) }
+    piece.plane == panel and every j, other in pieces { other.has_side(from, to) == (j == i) }
   }
 }
 
@@ -105,27 +103,25 @@ spec fn has_every_side(seams: [Seam], pieces: [Piece]) -> Bool {
 
 pub type Tiling {
   pub readonly outline: Outline,
-  pub readonly planes: List<Plane>,
+  pub readonly dishes: List<Dish>,
   pub readonly pieces: List<Piece>,
   pub readonly seams: List<Seam>,
 }
   // The pieces cover the slab, with no gap and no overlap.
   claim every at: Triple {
-    if at.w > 0 and @outline.covers(at) and not is_on_crease(@planes, at) {
+    if at.w > 0 and @outline.covers(at) and not is_on_crease(@dishes, at) {
       @pieces.count(piece => piece.covers(at)) == 1
     }
   }
 
-  // No piece reaches off the slab, or past where its plane drops least.
-  claim every piece in @pieces { piece.is_in_place(@outline, @planes) }
-
-  claim has_whole_panels(@pieces)
+  // No piece reaches off the slab, or past where the slab follows its plane.
+  claim every piece in @pieces { piece.is_in_place(@outline, @dishes) }
 
   // The panels stay joined: wherever two pieces touch, they drop by the same amount.
   claim every at: Triple {
     every a in @pieces {
       every b in @pieces {
-        if a.covers(at) and b.covers(at) { a.panel.drop(@planes, at) == b.panel.drop(@planes, at) }
+        if a.covers(at) and b.covers(at) { a.plane.drop(at) == b.plane.drop(at) }
       }
     }
   }
@@ -134,122 +130,95 @@ pub type Tiling {
   claim every seam in @seams { seam.is_true_to(@outline, @pieces) }
   claim has_every_side(@seams, @pieces)
 
-  // A seam between two pieces is inside the slab, and no moving panel is hinged to itself.
+  // A seam between two pieces is inside the slab.
   claim every seam in @seams {
-    if seam.beyond is :panel(other) {
-      seam.is_inside(@outline) and (other != seam.panel or other == :still)
-    }
+    if seam.beyond is :panel(_) { seam.is_inside(@outline) }
   }
 
   // No Tiling exists that hasn't passed the check.
   claim checked_seams(@outline, @pieces) == @seams
 
-pub spec fn Piece.is_in_place(self, outline: Outline, planes: [Plane]) -> Bool {
+pub spec fn Piece.is_in_place(self, outline: Outline, dishes: [Dish]) -> Bool {
   (every corner in @corners { corner.ideal().w > 0 }) and every at: Triple {
-    if @covers(at) { outline.covers(at) and @panel.leads(planes, at) }
+    if @covers(at) { outline.covers(at) and leads(@plane, dishes, at) }
   }
 }
 
-pub fn Tiling.new(outline: Outline, planes: [Plane]) -> Tiling {
-  require planes.size > 0
+pub fn Tiling.new(outline: Outline, dishes: [Dish]) -> Tiling {
+  require dishes.size > 0 and dishes.all(dish => dish.size > 0)
 
-  claim result.outline == outline and result.planes == planes
+  claim result.outline == outline and result.dishes == dishes
 
-  pieces = cut_into_pieces(outline, planes)
-  prove every at: Triple {
-    if at.w > 0 and outline.covers(at) and not is_on_crease(planes, at) {
-      pieces.count(piece => piece.covers(at)) == 1
-    }
-  } by {
-    one_plane_owns(planes, at)
-  }
-
+  pieces = as_pieces(cut_into_regions(outline, dishes))
   seams = checked_seams(outline, pieces) else panic("the panels don't cover the slab exactly once")
   prove every seam in seams {
-    if seam.beyond is :panel(other) {
-      seam.is_inside(outline) and (other != seam.panel or other == :still)
-    }
+    if seam.beyond is :panel(_) { seam.is_inside(outline) }
   } by {
-    shared_side_is_inside(outline, planes, pieces, seam)
+    shared_side_is_inside(outline, dishes, pieces, seam)
   }
 
-  Tiling { outline, planes, pieces, seams }
+  Tiling { outline, dishes, pieces, seams }
 }
 
-fn cut_into_pieces(outline: Outline, planes: [Plane]) -> List<Piece> {
-  claim every piece in result { piece.is_in_place(outline, planes) }
-  claim covers_once(result, outline, planes, planes.size)
-  claim has_whole_panels(result)
+// A piece that's still being cut.
+data Region { plane: Plane, polygon: Polygon }
 
-  var pieces = List<Piece>()
-  for i in 0..planes.size {
-    invariant covers_once(pieces, outline, planes, i)
-    invariant every piece in pieces {
-      if piece.panel is :moving(plane) { plane < i }
+// Each dish cuts the whole slab, even where another drops further. That makes more pieces than the
+// panels need, but no corner of one is then partway along a side of another.
+fn cut_into_regions(outline: Outline, dishes: [Dish]) -> List<Region> {
+  var regions = divided(Polygon(outline), dishes[0])
+  for done in 1..dishes.size { regions = deepened(regions, dishes[done]) }
+
+  regions
+}
+
+// Cuts the regions wherever one more dish folds, or drops further than they do.
+fn deepened(regions: [Region], dish: Dish) -> List<Region> {
+  var parts = List<Region>()
+  for region in regions {
+    for lowest in divided(region.polygon, dish) { parts.append(deeper_of(region.plane, lowest)) }
+  }
+
+  parts
+}
+
+// Splits a region between its own plane and a rival, by which of them drops further.
+fn deeper_of(rival: Plane, region: Region) -> List<Region> {
+  lost = region.polygon.clipped(rival.minus(region.plane))
+  if lost.is_empty() { return [region] }
+
+  as_regions(rival, lost)
+    + as_regions(region.plane, region.polygon.clipped(region.plane.minus(rival)))
+}
+
+// Divides a polygon among a dish's planes, by which of them drops least.
+fn divided(polygon: Polygon, dish: Dish) -> List<Region> {
+  var regions = List<Region>()
+  for i, plane in dish {
+    if not dish[..i].has(plane) {
+      regions.append(as_regions(plane, where_lowest(polygon, dish, plane)))
     }
-
-    if not planes[..i].has(planes[i]) { pieces.append(pieces_under(outline, planes, i)) }
   }
 
-  pieces
+  regions
 }
 
-// The part of the slab where one plane is lowest, split into what moves and what stays still.
-fn pieces_under(outline: Outline, planes: [Plane], i: Int) -> List<Piece> {
-  require 0 <= i < planes.size
-
-  claim every j, piece in result {
-    piece.panel == :still or (piece.panel == :moving(i) and j == 0)
-  }
-
-  claim every piece in result { piece.is_in_place(outline, planes) }
-  claim every at: Triple {
-    if at.w > 0
-        and outline.covers(at)
-        and is_alone_lowest(planes[i], planes, at)
-        and planes[i].drop(at) != 0 {
-      result.count(piece => piece.covers(at)) == 1
-    }
-  }
-
-  claim every at: Triple {
-    if not is_lowest(planes[i], planes, at) { result.count(piece => piece.covers(at)) == 0 }
-  }
-
-  plane = planes[i]
-  lowest = where_lowest(outline, planes, plane)
-  moving = lowest.clipped(plane)
-  still = if moving.is_empty() { lowest } else { lowest.clipped(plane.negated()) }
-  as_pieces(:moving(i), moving) + as_pieces(:still, still)
-}
-
-fn where_lowest(outline: Outline, planes: [Plane], plane: Plane) -> Polygon {
-  claim is_where_lowest(result, outline, planes, plane)
-
-  var lowest = Polygon(outline)
-  for other in planes {
+fn where_lowest(polygon: Polygon, dish: Dish, plane: Plane) -> Polygon {
+  var lowest = copy polygon
+  for other in dish {
+    if lowest.is_empty() { break }
     if other != plane { lowest = lowest.clipped(other.minus(plane)) }
   }
 
   lowest
 }
 
-// There's one piece, or none if the polygon is empty.
-fn as_pieces(panel: Panel, polygon: Polygon) -> List<Piece> {
-  claim result.size <= 1
-  claim every piece in result {
-    piece.panel == panel
-      and (every corner in piece.corners { corner.ideal().w > 0 })
-      and every at: Triple {
-        if piece.covers(at) { at.w > 0 and polygon.covers(at) }
-      }
-  }
+fn as_regions(plane: Plane, take polygon: Polygon) -> List<Region> {
+  if polygon.is_empty() { [] } else { [Region { plane, polygon }] }
+}
 
-  claim every at: Triple {
-    result.count(piece => piece.covers(at)) == if at.w > 0 and polygon.covers(at) { 1 } else { 0 }
-  }
-
-  if polygon.is_empty() { [] } else { [Piece { panel, corners: polygon.corners() }] }
+fn as_pieces(regions: [Region]) -> List<Piece> {
+  regions.map(region => Piece { plane: region.plane, corners: region.polygon.corners() })
 }
 
 // Returns each side once, with what lies on both sides of it, or none unless the pieces cover the
@@ -278,7 +247,7 @@ fn checked_seams(outline: Outline, pieces: [Piece]) -> List<Seam>? {
 type Owners = Map<(Point, Point), Int>
 
 // For each corner where a side starts that no other piece shares, that side's end and its panel.
-type Rim = Map<Point, (Point, Panel)>
+type Rim = Map<Point, (Point, Plane)>
 
 // Returns none if two pieces are on the same side of one.
 fn owners_of_sides(pieces: [Piece]) -> Owners? {
@@ -321,12 +290,12 @@ fn paired(owners: Owners, pieces: [Piece]) -> (List<Seam>, Rim)? {
         or (is_left_to_other(owners, start, end) and _rest.has((end, start)))
     }
 
-    panel = pieces[owner].panel
+    panel = pieces[owner].plane
     proof owner_has_side(owners, pieces, from, to)
     if owners.get((to, from)) is some(other) {
       proof owner_has_side(owners, pieces, to, from)
       if owner <= other {
-        seams.push(Seam { from, to, panel, beyond: :panel(pieces[other].panel) })
+        seams.push(Seam { from, to, panel, beyond: :panel(pieces[other].plane) })
       }
     } else {
       if rim.has(from) { return none }

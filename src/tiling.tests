@@ -8,18 +8,19 @@ fn square() -> Outline { rectangle(4.0, 4.0, all_simple, unit_steel_and_load).ou
 type Small = Int where -2 <= it <= 2
 type Offset = Int where -4 <= it <= 8
 type Coefficients = List<(Small, Small, Offset)> where 1 <= it.size <= 8
+type Dishes = List<Coefficients> where 1 <= it.size <= 4
 
-test "every point is in one piece, whose plane drops least there" (coefficients: Coefficients) {
+test "every point is in one piece, which follows the deepest dish" (given: Dishes) {
   outline = slab_of(
     "corner 0 0 simple; corner 2 0 free; corner 4 0 free; corner 4 2 free; corner 2 4 free;"
       + "corner 0 4 free; {unit_steel_and_load}"
   ).outline
-  planes = coefficients.map(((x, y, offset)) => geometry.Plane {
+  dishes = given.map(dish => dish.map(((x, y, offset)) => geometry.Plane {
     slope: point(F64(x), F64(y)),
     offset: F64(offset),
-  })
+  }))
 
-  tiling = Tiling(outline, planes.map(plane => Plane.near(plane)))
+  tiling = Tiling(outline, dishes.map(dish => dish.map(plane => Plane.near(plane))))
   shapes = tiling.pieces.map(piece => piece.corners.map(corner => corner.rounded()))
   expect shapes.sum(shape => area_of(shape).total).is_near(14.0, 1e-9)
 
@@ -27,11 +28,8 @@ test "every point is in one piece, whose plane drops least there" (coefficients:
     at = point(F64(step % 8) / 2.0 + 0.12345, F64(step / 8) / 2.0 + 0.31416)
     expect shapes.count(shape => surrounds(shape, at)) == if at.x + at.y < 6.0 { 1 } else { 0 }
     found = shapes.find_where(shape => surrounds(shape, at)) else continue
-    drops = planes.map(plane => plane.drop_at(at))
-    expect match tiling.pieces[found].panel {
-      :still => drops.any(drop => drop <= 0.0)
-      :moving(i) => drops.all(drop => drop >= drops[i] > 0.0)
-    }
+    drops = dishes.filter_map(dish => dish.map(plane => plane.drop_at(at)).min())
+    expect tiling.pieces[found].plane.rounded().drop_at(at) == drops.max()
   }
 }
 
@@ -43,9 +41,11 @@ fn surrounds(shape: [geometry.Point], at: geometry.Point) -> Bool {
   true
 }
 
-fn piece(plane: Int, corners: [(Int, Int)]) -> Piece {
+fn level(drop: Int) -> Plane { Plane.near(geometry.Plane.level(F64(drop))) }
+
+fn piece(drop: Int, corners: [(Int, Int)]) -> Piece {
   points = corners.map(((x, y)) => Point.at(Spot { x: x * 1_000_000, y: y * 1_000_000 }))
-  Piece { panel: :moving(plane), corners: points }
+  Piece { plane: level(drop), corners: points }
 }
 
 test "the check finds the two panels of a hinge, and rejects gaps and overlaps" {
@@ -53,11 +53,11 @@ test "the check finds the two panels of a hinge, and rejects gaps and overlaps" 
   upper = piece(1, [(0, 0), (4, 4), (0, 4)])
   seams = checked_seams(square(), [lower, upper]) else panic("two halves cover the square")
   expect seams.map(seam => (seam.panel, seam.beyond)) == [
-    (:moving(0), :panel(:moving(1))),
-    (:moving(0), :edge(0)),
-    (:moving(0), :edge(1)),
-    (:moving(1), :edge(2)),
-    (:moving(1), :edge(3)),
+    (level(0), :panel(level(1))),
+    (level(0), :edge(0)),
+    (level(0), :edge(1)),
+    (level(1), :edge(2)),
+    (level(1), :edge(3)),
   ]
 
   island = piece(2, [(2, 1), (3, 1), (3, 2)])

@@ -1,6 +1,5 @@
 import ./knots { Knots }
 import ./net { Folding, weakest_folding }
-import ./relief { leader_at }
 import ./samples { any_slab, any_slab_on_broken_walls, lifting_between_pads, on_four_pads, slab_of }
 import ./slab { Slab }
 import ./survey { survey }
@@ -14,11 +13,10 @@ fn folded_and_traced(seed: u32) -> (Slab, Folding, Relief) {
 
 test "a net's folding is traced with the same shape, and stays on its supports" (seed: u32) {
   (slab, folding, relief) = folded_and_traced(seed)
-  (planes, depth) = (relief.tilts.map(tilt => tilt.plane()), greatest_drop(folding.facets))
+  (surface, depth) = (relief.surface(), greatest_drop(folding.facets))
   for facet in folding.facets {
     for at in facet.corners + [mean_of(facet.corners)] {
-      drop = planes[leader_at(planes, relief.dishes, at)].drop_at(at)
-      expect drop.is_near(facet.plane.drop_at(at) / depth, 1e-5)
+      expect surface.drop_at(at).is_near(facet.plane.drop_at(at) / depth, 1e-5)
     }
   }
 

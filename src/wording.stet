@@ -103,15 +103,15 @@ pub data Table { rows: List<List<Text>>, text_columns: Int }
 
 fn hinge_row(number: Int, hinge: Border, pattern: Pattern) -> List<Text> {
   (course, work) = (hinge.course, hinge.work.total())
-  (fold, beyond): (Text, Text) = match hinge.kind {
-    :sagging(other) => ("sagging", panel_name(other))
-    :hogging => ("hogging", "still")
-    :edge(_) => ("hogging", "support")
+  beyond: Text = match hinge.kind {
+    :moving(other) => panel_name(other)
+    :still => "still"
+    :edge(_) => "support"
   }
 
   [
     "{number}",
-    fold,
+    course.fold.name,
     "{panel_name(course.panel)}/{beyond}",
     position(course.from),
     position(course.to),

@@ -1,6 +1,6 @@
 // The two sides of the work equation: what the loads do, and what the steel absorbs.
 import ./geometry { Plane, Point, Rectangle, Resultant, area_of, clip, point }
-import ./relief { Dish, leader_at }
+import ./relief { Surface }
 import ./slab { Load, Strength }
 
 // A convex part of a panel, which may be all of it. Its corners run counterclockwise.
@@ -70,14 +70,9 @@ pub fn done_by(carried: [Resultant], facets: [Facet]) -> F64 {
   work
 }
 
-// The same for each plane of a relief. Each facet's panel is the position of its plane.
-pub fn loads_on_relief(
-  planes: [Plane],
-  dishes: [Dish],
-  facets: [Facet],
-  loads: [Load],
-) -> List<Resultant> {
-  var carried = List.filled(planes.size, Resultant.zero())
+// The same for each plane of any surface. Each facet's panel is the position of its plane.
+pub fn loads_on_surface(surface: Surface, facets: [Facet], loads: [Load]) -> List<Resultant> {
+  var carried = List.filled(surface.planes.size, Resultant.zero())
   for load in loads {
     match load {
       :uniform(pressure) => for facet in facets {
@@ -88,11 +83,11 @@ pub fn loads_on_relief(
           carried[facet.panel].plus(area_within(facet.corners, area).times(pressure))
       }
       :line(per_meter, from, to) => for part in straight_parts(facets, from.point(), to.point()) {
-        i = leader_at(planes, dishes, from.point().mix(to.point(), (part.start + part.end) / 2.0))
+        i = surface.leader_at(from.point().mix(to.point(), (part.start + part.end) / 2.0))
         carried[i] = carried[i].plus(part.length_along(from.point(), to.point()).times(per_meter))
       }
       :point(force, at) => {
-        i = leader_at(planes, dishes, at.point())
+        i = surface.leader_at(at.point())
         carried[i] = carried[i].plus(Resultant.at(at.point(), force))
       }
     }
@@ -129,7 +124,7 @@ fn straight_parts(facets: [Facet], from: Point, to: Point) -> List<Interval> {
 }
 
 // Returns none where the slab stays still.
-pub fn facet_under(facets: [Facet], at: Point) -> Int? {
+fn facet_under(facets: [Facet], at: Point) -> Int? {
   lowest = try facets.find_min_by(facet => facet.plane.drop_at(at))
   if facets[lowest].plane.drop_at(at) > 0.0 { lowest } else { none }
 }

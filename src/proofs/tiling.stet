@@ -1,55 +1,6 @@
 // Why the pieces cover the slab once.
 part of tiling
 
-spec fn is_alone_lowest(plane: Plane, planes: [Plane], at: Triple) -> Bool {
-  every other in planes { other == plane or plane.drop(at) < other.drop(at) }
-}
-
-spec fn is_where_lowest(polygon: Polygon, outline: Outline, planes: [Plane], plane: Plane) -> Bool {
-  every at: Triple {
-    if at.w > 0 {
-      (if polygon.covers(at) { outline.covers(at) and is_lowest(plane, planes, at) })
-        and (if outline.covers(at) and is_alone_lowest(plane, planes, at) { polygon.covers(at) })
-    }
-  }
-}
-
-// Of planes that are the same, the first gets the pieces.
-spec fn owns(planes: [Plane], i: Int, at: Triple) -> Bool {
-  0 <= i < planes.size
-    and planes[i].drop(at) != 0
-    and is_alone_lowest(planes[i], planes, at)
-    and every j in 0..i { planes[j] != planes[i] }
-}
-
-// Whether the points that the first `done` planes own are covered once, and the rest not yet.
-spec fn covers_once(pieces: [Piece], outline: Outline, planes: [Plane], done: Int) -> Bool {
-  every at: Triple {
-    every i in 0..planes.size {
-      if at.w > 0 and outline.covers(at) and owns(planes, i, at) {
-        pieces.count(piece => piece.covers(at)) == if i < done { 1 } else { 0 }
-      }
-    }
-  }
-}
-
-spec fn first_lowest(planes: [Plane], at: Triple, count: Int) -> Int {
-  require 1 <= count <= planes.size
-  claim 0 <= result < count
-  claim every j in 0..count { planes[result].drop(at) <= planes[j].drop(at) }
-  claim every j in 0..result { planes[result].drop(at) < planes[j].drop(at) }
-  decreases count
-
-  if count == 1 { return 0 }
-  best = first_lowest(planes, at, count - 1)
-  if planes[count - 1].drop(at) < planes[best].drop(at) { count - 1 } else { best }
-}
-
-proof fn one_plane_owns(planes: [Plane], at: Triple) {
-  require planes.size > 0, not is_on_crease(planes, at)
-  claim owns(planes, first_lowest(planes, at, planes.size), at)
-}
-
 // Whether the corners are all left of the side that starts at corner `i` or on it, and not all on
 // it.
 spec fn faces_inward(corners: [Triple], i: Int) -> Bool {
@@ -85,7 +36,7 @@ spec fn has_sides_of(owners: Owners, pieces: [Piece], count: Int) -> Bool {
 proof fn owner_has_side(owners: Owners, pieces: [Piece], from: Point, to: Point) {
   require are_owners(owners, pieces), has_sides_of(owners, pieces, pieces.size)
   claim if owners.get((from, to)) is some(owner) {
-    0 <= owner < pieces.size and is_side_of(pieces, pieces[owner].panel, from, to)
+    0 <= owner < pieces.size and is_side_of(pieces, pieces[owner].plane, from, to)
   }
 }
 
@@ -134,16 +85,9 @@ proof fn no_side_is_lost(
   prove every (from, to), _ in owners { has_seam(shared + around, from, to) }
 }
 
-// Whether each moving panel is just one piece.
-spec fn has_whole_panels(pieces: [Piece]) -> Bool {
-  every i, piece in pieces {
-    every j in 0..i { piece.panel == :still or pieces[j].panel != piece.panel }
-  }
-}
-
 // A side along an edge runs the way that the edge does, or its piece would be off the slab.
-proof fn side_runs_with_edge(outline: Outline, planes: [Plane], piece: Piece, i: Int, edge: Edge) {
-  require piece.is_in_place(outline, planes), piece.is_convex(), 0 <= i < piece.corners.size
+proof fn side_runs_with_edge(outline: Outline, dishes: [Dish], piece: Piece, i: Int, edge: Edge) {
+  require piece.is_in_place(outline, dishes), piece.is_convex(), 0 <= i < piece.corners.size
 
   spec corners = ideal_points(piece.corners)
   spec (from, to) = (corners[i], corners[next(i, corners.size)])
@@ -164,14 +108,14 @@ proof fn side_runs_with_edge(outline: Outline, planes: [Plane], piece: Piece, i:
 
 proof fn pieces_face_apart(
   outline: Outline,
-  planes: [Plane],
+  dishes: [Dish],
   left: Piece,
   right: Piece,
   seam: Seam,
 ) {
-  require left.is_in_place(outline, planes), left.is_convex(), left.has_side(seam.from, seam.to)
-  require right.is_in_place(outline, planes), right.is_convex(), right.has_side(seam.to, seam.from)
-  claim seam.is_inside(outline) and left != right
+  require left.is_in_place(outline, dishes), left.is_convex(), left.has_side(seam.from, seam.to)
+  require right.is_in_place(outline, dishes), right.is_convex(), right.has_side(seam.to, seam.from)
+  claim seam.is_inside(outline)
 
   spec (from, to) = (seam.from.ideal(), seam.to.ideal())
   prove every i, start in left.corners {
@@ -180,7 +124,7 @@ proof fn pieces_face_apart(
           and left.corners[next(i, left.corners.size)] == seam.to
           and end == seam.to
           and right.corners[next(j, right.corners.size)] == seam.from {
-        seam.is_inside(outline) and left != right
+        seam.is_inside(outline)
       }
     }
   } by {
@@ -190,27 +134,25 @@ proof fn pieces_face_apart(
 
     prove every edge in outline.edges { edge.inset(from) != 0 or edge.inset(to) != 0 } by {
       if edge.inset(from) == 0 and edge.inset(to) == 0 {
-        side_runs_with_edge(outline, planes, left, i, edge)
-        side_runs_with_edge(outline, planes, right, j, edge)
+        side_runs_with_edge(outline, dishes, left, i, edge)
+        side_runs_with_edge(outline, dishes, right, j, edge)
       }
     }
   }
 }
 
-proof fn shared_side_is_inside(outline: Outline, planes: [Plane], pieces: [Piece], seam: Seam) {
-  require every piece in pieces { piece.is_in_place(outline, planes) and piece.is_convex() }
-  require has_whole_panels(pieces), seam.is_true_to(outline, pieces)
-  claim if seam.beyond is :panel(other) {
-    seam.is_inside(outline) and (other != seam.panel or other == :still)
-  }
+proof fn shared_side_is_inside(outline: Outline, dishes: [Dish], pieces: [Piece], seam: Seam) {
+  require every piece in pieces { piece.is_in_place(outline, dishes) and piece.is_convex() }
+  require seam.is_true_to(outline, pieces)
+  claim if seam.beyond is :panel(_) { seam.is_inside(outline) }
 
   prove every left in pieces {
     every right in pieces {
       if left.has_side(seam.from, seam.to) and right.has_side(seam.to, seam.from) {
-        seam.is_inside(outline) and left != right
+        seam.is_inside(outline)
       }
     }
   } by {
-    pieces_face_apart(outline, planes, left, right, seam)
+    pieces_face_apart(outline, dishes, left, right, seam)
   }
 }
