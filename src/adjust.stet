@@ -23,9 +23,13 @@ const resolution = 1e-6
 
 // A relief is traced up to this many times more, with the first of these blurs that raises its load
 // by no more than this fraction.
-const tracings = 4
+const tracings = 3
 const blurs = [1e-2, 1e-3, 1e-4, 1e-5, 1e-7]
 const price_of_simplicity = 1e-4
+
+// This much takes about a tenth of a second. An intricate relief would otherwise creep on for
+// minutes.
+const effort = 2_500_000
 
 // Returns none if no load moves in the sketch that's given, or if floats can't resolve it.
 pub fn adjusted(slab: Slab, sketch: Sketch) -> Sketch? {
@@ -33,7 +37,7 @@ pub fn adjusted(slab: Slab, sketch: Sketch) -> Sketch? {
   claim (result is none) == (estimate(slab, sketch) is none)
 
   (best, load_factor) =
-    minimized(sketch, try estimate(slab, sketch), moved => estimate(slab, moved))
+    minimized(sketch, try estimate(slab, sketch), Int.max_value(), moved => estimate(slab, moved))
   without_idle_panels(slab, best, load_factor)
 }
 
@@ -54,10 +58,19 @@ pub fn adjusted_relief(slab: Slab, folding: Folding) -> Relief? {
 
 data Draft { relief: Relief, found: Estimate }
 
+// A survey takes about as long as this product says, so each relief gets about the same time.
+fn Draft.samples(self, slab: Slab) -> Int {
+  planes = @relief.dishes.sum(dish => dish.size)
+  effort / ((@found.cells.size + 10) * (planes + slab.loads.size + slab.outline.edges.size))
+}
+
 fn Draft.minimized(self, slab: Slab) -> Draft? {
   dishes = @relief.dishes
-  (tilts, _) =
-    minimized(@relief.tilts, @found, moved => survey(slab, Relief { tilts: moved, dishes }))
+  (tilts, _) = minimized(@relief.tilts, @found, @samples(slab), moved => survey(slab, Relief {
+    tilts: moved,
+    dishes,
+  }))
+
   last = try survey(slab, Relief { tilts, dishes })
   simplest(slab, last.facets, last.load_factor)
 }
@@ -144,11 +157,16 @@ fn Knobs.gradient(self, sketch: Sketch, by_plane: [Resultant]) -> List<F64> {
 
 // Returns the best sketch and its load factor. That sketch may be at the very limit of what floats
 // resolve, where estimating it afresh could fail.
-fn minimized(start: Sketch, first: Estimate, measure: fn(Sketch) -> Estimate?) -> (Sketch, F64) {
+fn minimized(
+  start: Sketch,
+  first: Estimate,
+  most_samples: Int,
+  measure: fn(Sketch) -> Estimate?,
+) -> (Sketch, F64) {
   lowest = first.facets.max_by(facet => facet.greatest_drop()) else panic("no panel moves")
   knobs = Knobs { start, deepest: lowest.deepest_corner(), depth: lowest.greatest_drop() }
   nudges = List.filled_by(start.sum(knob_count), i => nudge * F64(i + 1).sin())
-  turns = minimize(nudges, at => {
+  turns = minimize(nudges, most_samples, at => {
     if at.any(turn => turn.abs() > greatest_turn) { return none }
     sketch = knobs.sketch_at(at)
     found = try measure(sketch)

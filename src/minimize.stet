@@ -26,14 +26,22 @@ fn moved(from: [F64], direction: [F64], distance: F64) -> List<F64> {
 }
 
 // `measure` returns none where the function isn't defined. The result is no higher than `start`.
-pub fn minimize(start: [F64], measure: fn([F64]) -> Sample?) -> List<F64>? {
+// No step is begun once it has taken `most_samples`.
+pub fn minimize(start: [F64], most_samples: Int, measure: fn([F64]) -> Sample?) -> List<F64>? {
   var here = Visit { at: start, sample: try measure(start) }
   var curvature = InverseHessian(start.size)
+  var samples = 1
   for _ in 0..max_rounds {
     before = here.sample.value
     for _ in 0..start.size + 10 {
+      if samples >= most_samples { return here.at }
+
       direction = curvature.times(here.sample.gradient).map(each => -each)
-      next = search_line(here, direction, measure) else return here.at
+      next = search_line(here, direction, at => {
+        samples += 1
+        measure(at)
+      }) else return here.at
+
       curvature.learn(
         moved(next.at, here.at, -1.0),
         moved(next.sample.gradient, here.sample.gradient, -1.0),

@@ -1,6 +1,5 @@
 // Estimates a relief's collapse load, as estimate.stet does that of one dish. A panel needn't be
-// convex here, so it may be several cells. Where three planes meet along one line, a hinge may be
-// given the wrong two. That can only mislead the search, since every pattern is rebuilt exactly.
+// convex here, so it may be several cells.
 import ./estimate { Cell, Estimate, Fence, Side, cut, greatest_cancellation, normal, whole_slab }
 import ./geometry { Plane, Point, Resultant, point }
 import ./relief { Dish, Relief }
@@ -9,6 +8,9 @@ import ./work { Facet }
 
 // Drops that differ by less than this are the same. A relief drops by about 1.
 const hair = 1e-9
+
+// A hinge's two sides may differ by this fraction of the longest side, since hairs are left out.
+const greatest_mismatch = 1e-4
 
 // Returns none if the slab would leave a support, if the loads do no work, or if floats can't
 // resolve the pattern.
@@ -19,6 +21,8 @@ pub fn survey(slab: Slab, relief: Relief) -> Estimate? {
   if not is_held(slab, planes, relief.dishes) { return none }
 
   cells = cut_into_cells(slab, planes, relief.dishes)
+  if not is_paired(planes.size, cells) { return none }
+
   facets = cells.map(cell => cell.facet(planes))
   carried = work.loads_on_surface(surface, facets, slab.loads)
   load_work = work.done_on(carried, planes)
@@ -116,6 +120,23 @@ fn cut_out(
 
   _ = parts.swap_remove(index)
   parts.append(left)
+}
+
+// Whether each hinge is as long from one side as from the other. Where three planes meet along one
+// line, a cell can take the wrong one for its neighbor, and the load could then seem far too low.
+fn is_paired(plane_count: Size, cells: [Cell]) -> Bool {
+  var unpaired = List.filled(plane_count * plane_count, point(0.0, 0.0)), longest = 0.0
+  for cell in cells {
+    for i, side in cell.sides {
+      span = cell.sides[(i + 1) % cell.sides.size].from - side.from
+      longest = max(longest, span.max_abs_component())
+      if side.fence is :neighbor(other) {
+        unpaired[min(cell.tilt, other) * plane_count + max(cell.tilt, other)] += span
+      }
+    }
+  }
+
+  unpaired.all(span => span.max_abs_component() <= greatest_mismatch * longest)
 }
 
 // Where a stretch ends, and the line that crosses it there.

@@ -1,5 +1,8 @@
 import ./estimate { estimate }
-import ./samples { any_relief, any_slab, lifting_between_pads, on_four_pads, slab_of }
+import ./samples {
+  any_relief, any_slab, lifting_between_pads, on_four_pads, rectangle, slab_of, unit_steel_and_load,
+}
+import ./sketch { Tilt }
 
 fn surveyed(slab: Slab, relief: Relief) -> Estimate {
   survey(slab, relief) else panic("no load moves")
@@ -48,4 +51,13 @@ test "the gradient predicts what a small move does" (seed: u32) {
     rise = factor_after(slab, relief, i, change) - factor_after(slab, relief, i, change.times(-1.0))
     expect (rise / 2.0).is_near(here.gradient[i].work_on(change), 1e-12 * (1.0 + here.load_factor))
   }
+}
+
+// The still panel and two others all meet along x = 3. Mixing them up would give 1.5, and not 2.
+test "a relief with three planes along one hinge is refused" {
+  slab = rectangle(4.0, 2.0, "free free free fixed", unit_steel_and_load)
+  gentle = Plane.through(point(3.0, 0.0), 0.0, point(1.0, 0.0))
+  tilts: List<Tilt> = [:still, :loose(gentle), :loose(gentle.times(2.0))]
+  expect survey(slab, Relief { tilts, dishes: [[0], [1], [2]] }) is none
+  expect surveyed(slab, Relief { tilts, dishes: [[0], [2]] }).load_factor.is_near(2.0, 1e-9)
 }

@@ -10,8 +10,13 @@ import ./work { Facet, greatest_drop }
 // the slab doesn't follow it.
 const guard_steepness = 3.0
 
+// Every dish cuts all the others, so the time to build a relief exactly grows at least as its
+// dishes times their planes. This many take up to half a second.
+const greatest_intricacy = 2000
+
 // The facets have to cover the slab. Drops that differ by less than the fraction `blur` of the
-// greatest are taken to be the same. Returns none if that blurs them too much to follow.
+// greatest are taken to be the same. Returns none if that blurs them too much to follow, or leaves
+// them too intricate.
 pub fn traced(outline: Outline, facets: [Facet], blur: F64) -> Relief? {
   var tracing = Tracing(outline, facets, blur)
   var dishes = List<Dish>(), missed = copy tracing.facets
@@ -21,6 +26,7 @@ pub fn traced(outline: Outline, facets: [Facet], blur: F64) -> Relief? {
 
     missed = missed.flat_map(facet => tracing.outside(dish, facet))
     dishes.push(dish)
+    if dishes.size * dishes.sum(each => each.size) > greatest_intricacy { return none }
   }
 
   for edge in copy tracing.supports {
@@ -29,7 +35,12 @@ pub fn traced(outline: Outline, facets: [Facet], blur: F64) -> Relief? {
     }
   }
 
-  Relief { tilts: tracing.tilts, dishes }
+  // A panel that's within the blur of its neighbors is in no dish.
+  used = Set.of(dishes.flat_map(dish => dish)).keys()
+  Relief {
+    tilts: used.map(i => tracing.tilts[i]),
+    dishes: dishes.map(dish => dish.filter_map(i => used.find(i))),
+  }
 }
 
 // Each facet's panel is a position among the tilts, and there's a plane for each of those.
