@@ -1,17 +1,20 @@
 // Draws a pattern's plan in SVG.
 import markup
 import ./border { Border }
-import ./geometry { Point, Rectangle, area_of, point }
+import ./geometry { Point, Rectangle, point }
 import ./outline { Edge }
+import ./panel { Panel }
 import ./pattern { Pattern }
 import ./slab { Load, Slab }
 import ./wording { numbered_hinges, panel_name }
-import ./work { Facet }
 
 // These are in pixels.
 const label_spacing = 19.0
 const least_numbered_length = 24.0
 const least_labeled_area = 900.0
+
+// A panel whose drop varies by less than this has just one color.
+const least_shaded_drop = 1e-3
 
 const sagging_color = "#1558b0"
 const hogging_color = "#c5301c"
@@ -37,18 +40,40 @@ fn View.points(self, corners: [Point]) -> Text {
   corners.map(corner => "{@locate(corner).x},{@locate(corner).y}").join(" ")
 }
 
-// The shading runs from the panel's axis to where it would drop by 1.
-fn View.panel(self, facet: Facet, id: Str) -> Html {
-  run = facet.plane.slope * (1.0 / facet.plane.slope.length_squared())
+// The shading runs from the panel's axis to where it would drop by 1. One that's level has no axis.
+fn View.panel(self, panel: Panel, id: Str) -> Html {
+  (facet, slope) = (panel.facets[0], panel.plane.slope)
+  if slope.length() * @bounds.extent().length() < least_shaded_drop {
+    return @shape(panel, shade(facet.greatest_drop()))
+  }
+
+  run = slope * (1.0 / slope.length_squared())
   axis = facet.deepest_corner() - run * facet.greatest_drop()
   (from, to) = (@locate(axis), @locate(axis + run))
   """
     <linearGradient id="{id}" gradientUnits="userSpaceOnUse"
       x1="{from.x}" y1="{from.y}" x2="{to.x}" y2="{to.y}">
     <stop offset="0" stop-color="#fffaf0"/><stop offset="1" stop-color="#efb963"/></linearGradient>
-    <polygon points="{@points(facet.corners)}" fill="url(#{id})"/>
-
+    {@shape(panel, "url(#{id})")}
     """
+}
+
+// The color that the shading has at this drop.
+fn shade(drop: F64) -> Text {
+  [red, green, blue] = [(255.0, 239.0), (250.0, 185.0), (240.0, 99.0)].map(
+    ((light, dark)) => (light + (dark - light) * drop.clamp(0.0, 1.0)).round()
+  ) else panic("a color has three parts")
+  "rgb({red},{green},{blue})"
+}
+
+// Several facets make one path, or else hairlines would show between them.
+fn View.shape(self, panel: Panel, fill: Str) -> Html {
+  if panel.facets is [only] {
+    return "<polygon points=\"{@points(only.corners)}\" fill=\"{fill}\"/>\n"
+  }
+
+  outlines = panel.facets.map(facet => "M{@points(facet.corners)}Z").join("")
+  "<path d=\"{outlines}\" fill=\"{fill}\"/>\n"
 }
 
 fn View.edge(self, edge: Edge) -> Html {
@@ -94,11 +119,13 @@ fn View.hinge(self, hinge: Border, most_work: F64) -> Html {
 // Numbers the hinges and names the panels, wherever there's room.
 fn View.labels(self, pattern: Pattern) -> List<Html> {
   var taken = List<Point>(), labels = List<Html>()
-  for i, facet in pattern.facets {
-    area = area_of(facet.corners)
+  for panel in pattern.panels() {
+    area = panel.room_for_name()
     if area.total * @pixels_per_meter.powi(2) < least_labeled_area { continue }
     at = first_clear([@locate(area.center())], edit taken) else continue
-    labels.push("<text x='{at.x}' y='{at.y}' dy='5' font-size='14'>{panel_name(i)}</text>\n")
+    labels.push(
+      "<text x='{at.x}' y='{at.y}' dy='5' font-size='14'>{panel_name(panel.number)}</text>\n"
+    )
   }
 
   for i, hinge in numbered_hinges(pattern) {
@@ -121,7 +148,7 @@ fn first_clear(places: [Point], edit taken: List<Point>) -> Point? {
 // `id` has to differ from that of any other plan on the page.
 pub fn View.plan(self, slab: Slab, pattern: Pattern, id: Str) -> Html {
   hinges = numbered_hinges(pattern)
-  panels = List.filled_by(pattern.facets.size, i => @panel(pattern.facets[i], "{id}-{i}"))
+  panels = pattern.panels().map(panel => @panel(panel, "{id}-{panel.number}"))
   """
     <polygon points="{@points(slab.outline.corners())}" fill="#e4e6e9"/>
     {panels}{slab.outline.edges.map(edge => @edge(edge))}

@@ -4,6 +4,7 @@ import ./exact
 import ./geometry { Plane, Point }
 import ./hinges { hinges_along }
 import ./outline { Outline }
+import ./panel { Panel, panels_of }
 import ./relief { Relief, Surface }
 import ./sketch { Sketch }
 import ./slab { Slab, Steel }
@@ -177,8 +178,8 @@ pub fn Pattern.drop_at(self, at: Point) -> F64 { @surface.drop_at(at) }
 // The one that absorbs most comes first.
 pub fn Pattern.hinges(self) -> List<Border> { @cracks.sorted_by(hinge => -hinge.work.total()) }
 
-// The facets of each moving panel, in the order of their names.
-pub fn Pattern.panels(self) -> List<List<Facet>> { @facets.group_by(facet => facet.panel).values() }
+// These are in the order of their names.
+pub fn Pattern.panels(self) -> List<Panel> { panels_of(@facets) }
 
 // The tiling's planes, both exact and scaled so that the greatest drop is 1. The moving panels'
 // come first, in counterclockwise order, so that neighbors get neighboring names. Returns none if

@@ -1,5 +1,5 @@
 // Draws a pattern in the terminal. Each Braille character is a grid of dots, 2 across and 4 down.
-import ./geometry { Point, Rectangle, area_of, point }
+import ./geometry { Point, Rectangle, point }
 import ./outline { Edge }
 import ./pattern { Pattern }
 import ./slab { Slab }
@@ -106,10 +106,10 @@ pub fn plot(slab: Slab, pattern: Pattern) -> Text {
     if load is :point(_, at) { canvas.label(at.point(), "*") }
   }
 
-  for i, facet in pattern.facets {
-    area = area_of(facet.corners)
+  for panel in pattern.panels() {
+    area = panel.room_for_name()
     has_room = area.total * canvas.dots_per_meter.powi(2) >= least_labeled_area
-    if has_room { canvas.label(area.center(), panel_name(i)) }
+    if has_room { canvas.label(area.center(), panel_name(panel.number)) }
   }
 
   canvas.text()

@@ -39,7 +39,7 @@ fn opening(slab: Slab, governing: Pattern) -> Text {
 fn details(slab: Slab, pattern: Pattern) -> Text {
   paragraphs: List<Text> = [
     plot(slab, pattern),
-    wording.balance(pattern),
+    wording.balance(pattern).join("\n"),
     aligned(wording.hinge_table(pattern)),
     aligned(wording.steel_table(slab, pattern)),
   ]

@@ -63,7 +63,7 @@ fn Page.pattern(edit self, rank: Int, slab: Slab, pattern: Pattern) {
   view = View(slab, point(margin, @y + line_height), plan_room)
   @parts.push(view.plan(slab, pattern, "pattern-{rank + 1}"))
   @y += view.height() + 2.0 * line_height
-  @line(wording.balance(pattern))
+  for line in wording.balance(pattern) { @line(line) }
   @grid(wording.hinge_table(pattern))
   @grid(wording.steel_table(slab, pattern))
 }

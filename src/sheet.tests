@@ -1,5 +1,7 @@
+import ./geometry { Plane }
 import ./ranking { weakest }
-import ./samples { slab_of }
+import ./report { report }
+import ./samples { lifting_between_pads, on_four_pads, slab_of }
 import ./search { search }
 
 // A slab of 6 m by 4 m, whose southwest corner is at (x, y).
@@ -34,4 +36,24 @@ test "every column is on the page, however long its figures are" {
   (origin, bottom, top) = (each(0, 100, -9999), each(1e-6, 30.0, 1e9), each(0.0, 30.0))
   loading = "bottom {bottom} {bottom}; top {top} {top}; point 10 at {origin} {origin + 1}"
   expect_text_on_page(sheet_at(origin, origin, loading))
+}
+
+test "both reports say which panels lift, and draw a panel that's in two places" {
+  slab = slab_of(on_four_pads)
+  pattern = Pattern.from_relief(slab, lifting_between_pads(slab)) else panic("no load moves")
+  expect report(slab, [pattern]).contains(" kNm.\nPanels that lift: A, B, C, D\n\nNo.")
+
+  svg = sheet(slab, [pattern])
+  (_, below) = svg.cut_text("As the deepest point")
+  expect below?.lines().get(1)?.ends_with(">Panels that lift: A, B, C, D</text>") == true
+  expect svg.count("<path d=") >= 2 and svg.count(">B</text>") == 1
+}
+
+test "a panel that drops without turning gets one color" {
+  slab = slab_of(on_four_pads)
+  var relief = lifting_between_pads(slab)
+  relief.tilts.push(:loose(Plane.level(0.5)))
+  relief.dishes[0].push(4)
+  svg = sheet(slab, [Pattern.from_relief(slab, relief) else panic("no load moves")])
+  expect svg.contains(`fill="rgb(239,185,99)"`) and not svg.contains("NaN")
 }

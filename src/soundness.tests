@@ -68,8 +68,8 @@ fn expect_joined_and_supported(slab: Slab, pattern: Pattern) {
   panels = pattern.panels()
   for hinge in pattern.hinges() {
     for end in [hinge.course.from, hinge.course.to] {
-      beyond = if hinge.kind is :moving(i) { panels[i][0].plane.drop_at(end) } else { 0.0 }
-      expect panels[hinge.course.panel][0].plane.drop_at(end).is_near(beyond, 1e-6)
+      beyond = if hinge.kind is :moving(i) { panels[i].plane.drop_at(end) } else { 0.0 }
+      expect panels[hinge.course.panel].plane.drop_at(end).is_near(beyond, 1e-6)
     }
   }
 
@@ -88,7 +88,8 @@ fn ends_of(from: Point, to: Point) -> List<(u64, u64)> {
 // Every side of every moving panel is accounted for by one border, so no hinge is lost or doubled.
 // Only a side that two of its own facets share has none.
 fn expect_one_border_for_each_side(pattern: Pattern) {
-  for i, facets in pattern.panels() {
+  for i, panel in pattern.panels() {
+    facets = panel.facets
     var unmatched = Map<List<(u64, u64)>, Int>()
     for facet in facets {
       for j, from in facet.corners {
@@ -119,8 +120,8 @@ fn sags_beside(facets: [Facet], border: Border, beyond: Plane) -> Bool {
 fn expect_johansen_work(slab: Slab, pattern: Pattern) {
   panels = pattern.panels()
   for border in pattern.borders {
-    facets = panels[border.course.panel]
-    beyond = if border.kind is :moving(other) { panels[other][0].plane } else { Plane.level(0.0) }
+    facets = panels[border.course.panel].facets
+    beyond = if border.kind is :moving(other) { panels[other].plane } else { Plane.level(0.0) }
     kink = facets[0].plane.slope - beyond.slope
     bars = if sags_beside(facets, border, beyond) { slab.steel.bottom } else { slab.steel.top }
     angle = kink.y.atan2(kink.x)

@@ -152,7 +152,16 @@ pub fn steel_table(slab: Slab, pattern: Pattern) -> Table {
   Table { rows, text_columns: 1 }
 }
 
-pub fn balance(pattern: Pattern) -> Text {
-  "As the deepest point drops 1 m, the given loads do {figure(pattern.load_work)} kNm of work"
-    + " and the hinges absorb {figure(pattern.absorbed_work())} kNm."
+// In meters, as the deepest point drops by 1.
+const least_lift = 0.001
+
+// The sentence on work, and a line for the panels that lift, if any do.
+pub fn balance(pattern: Pattern) -> List<Text> {
+  work =
+    "As the deepest point drops 1 m, the given loads do {figure(pattern.load_work)} kNm of work"
+      + " and the hinges absorb {figure(pattern.absorbed_work())} kNm."
+  lifting = pattern.panels().filter(panel => panel.lifts_by_over(least_lift))
+  if lifting.is_empty() { return [work] }
+
+  [work, "Panels that lift: {lifting.map(panel => panel_name(panel.number)).join(", ")}"]
 }

@@ -1,4 +1,4 @@
-import ./samples { all_simple, rectangle }
+import ./samples { all_simple, lifting_between_pads, on_four_pads, rectangle, slab_of }
 import ./sketch { Tilt }
 
 test "figures have four significant digits" {
@@ -24,4 +24,23 @@ test "a hinge that's under 0.5 mm long has no row, but counts in the total" {
   expect pattern.absorbed_work().is_near(8.0 + ridge, 1e-9)
   expect hinge_table(pattern).rows[1..].map(row => row[1])
     == List<Text>.filled(if ridge < 0.0005 { 4 } else { 5 }, "sagging") + ["total"]
+}
+
+// The ends lift by the pads' length, over the distance from the pads to the middle.
+test "the panels that rise by over 1 mm are named under the sentence on work" {
+  pad = each(0.0039, 0.0041, 0.2)
+  slab = slab_of(on_four_pads.replace("0.2", "{pad}").replace("7.8", "{8.0 - pad}"))
+  pattern = Pattern.from_relief(slab, lifting_between_pads(slab)) else panic("no load moves")
+  lines = balance(pattern)
+  expect lines[0].starts_with("As the deepest point drops 1 m")
+  expect lines[1..].join("") == if pad > 0.004 { "Panels that lift: A, B, C, D" } else { "" }
+}
+
+test "a top crack between moving panels hogs, and names both" {
+  slab = slab_of(on_four_pads)
+  pattern = Pattern.from_relief(slab, lifting_between_pads(slab)) else panic("no load moves")
+  expect hinge_table(pattern).rows[1..6]
+      .map(row => "{row[1]} {row[2].split('/').list().sorted().join("/")}")
+      .sorted()
+    == ["hogging A/B", "hogging A/D", "hogging B/C", "hogging C/D", "sagging B/D"]
 }
