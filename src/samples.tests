@@ -149,3 +149,7 @@ pub fn lifting_between_pads(slab: Slab) -> Relief {
     dishes: [[0, 1], [2], [3]],
   }
 }
+
+// It turns about the wall and drops past the pier, and fails at 1.112 x its load, or a little less.
+pub const on_a_wall_and_a_pier = "corner 0 0 simple; corner 10 0 free; corner 10 4 free;"
+  + "corner 5.25 4 simple; corner 4.75 4 free; corner 0 4 free; bottom 30 30; top 30 30; uniform 8"

@@ -1,0 +1,45 @@
+// The nets on which the search looks for top cracks between moving panels, and panels that lift.
+import ./geometry { Point }
+import ./knots { Knots }
+import ./pattern { Pattern }
+import ./slab { Slab }
+
+// Each grid suits some patterns better than others, so several coarse ones beat one that's fine.
+const first_grids = [24, 34, 48, 64, 84, 110]
+
+// Only so many places of the heaviest loads get a knot, and so many of the busiest hinges.
+const most_loaded_places = 12
+const most_hinges = 40
+const most_bent_hinges = 16
+
+pub fn first_nets(slab: Slab) -> List<Knots> {
+  first_grids.map(count => Knots(slab.outline, count, loaded_places(slab)))
+}
+
+fn loaded_places(slab: Slab) -> List<Point> {
+  heaviest = slab.loads.sorted_by(load => -load.force(slab.outline))
+  places = heaviest.filter_map(load => load.footprint()).flat_map(footprint => footprint)
+  copy places.first_items(most_loaded_places)
+}
+
+// The grid of a net that refines a pattern, and how far it lets a hinge's middle move aside, as a
+// fraction of its length.
+pub data Refinement { grid: Int, bend: F64 }
+
+// A net that has a pattern's own hinges, and lets each of them bend or fork. So a top crack can
+// open into a fan, and a sagging one curve into an arc.
+pub fn net_around(slab: Slab, pattern: Pattern, refinement: Refinement) -> Knots {
+  hinges = pattern.hinges()
+  var wanted = List<Point>()
+  for hinge in hinges.first_items(most_hinges) {
+    wanted.append([hinge.course.from, hinge.course.to])
+  }
+
+  for hinge in hinges.filter(each => each.kind is not :edge(_)).first_items(most_bent_hinges) {
+    (from, to) = (hinge.course.from, hinge.course.to)
+    aside = (to - from).perpendicular() * refinement.bend
+    wanted.append([from.mix(to, 0.5) + aside, from.mix(to, 0.5) - aside])
+  }
+
+  Knots(slab.outline, refinement.grid, loaded_places(slab) + wanted)
+}
