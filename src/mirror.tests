@@ -5,7 +5,7 @@ import ./outline { Corner, Edge, Outline, Spot }
 import ./pattern { Pattern }
 import ./reinforcement { Layer }
 import ./relief { Relief }
-import ./samples { any_slab, any_slab_on_broken_walls }
+import ./samples { any_slab, any_slab_on_broken_walls, on_a_wall_and_a_pier, on_four_pads, slab_of }
 import ./search { search }
 import ./sketch { Tilt }
 import ./slab { Load, Slab, Steel, Strength }
@@ -99,4 +99,27 @@ test "each pattern's mirror image gives the same load, from the same bars" {
       }
     }
   }
+}
+
+// Each has a load at which it's known to fail, with top cracks between moving panels.
+const on_short_walls: List<(Text, F64)> = [
+  (on_a_wall_and_a_pier, 1.112),
+  (on_four_pads, 1.000),
+  (
+    "corner 0 0 free; corner 9 0 free; corner 9 4.5 simple; corner 8 5.5 simple; corner 0 5.5 free;"
+      + "bottom 30 30; top 30 30; uniform 1",
+    0.806,
+  ),
+  (
+    "corner 0 0 simple; corner 1.5 0 free; corner 5.5 0 simple; corner 5.5 4 free; corner 0 4 free;"
+      + "bottom 40 40; top 20 20; uniform 5; point 80 at 2.7 1.4",
+    0.980,
+  ),
+]
+
+test "slabs on piers and short walls come within 2% of their known loads, as do their images" {
+  (lines, known) = on_short_walls[each(0..on_short_walls.size)]
+  slab = if each(true, false) { each(Mirror.all).slab(slab_of(lines)) } else { slab_of(lines) }
+  lowest = search(slab).map(pattern => pattern.load_factor).min() else panic("no pattern was found")
+  expect lowest <= 1.02 * known
 }
