@@ -153,3 +153,29 @@ pub fn lifting_between_pads(slab: Slab) -> Relief {
 // It turns about the wall and drops past the pier, and fails at 1.112 x its load, or a little less.
 pub const on_a_wall_and_a_pier = "corner 0 0 simple; corner 10 0 free; corner 10 4 free;"
   + "corner 5.25 4 simple; corner 4.75 4 free; corner 0 4 free; bottom 30 30; top 30 30; uniform 8"
+
+// A rectangle on three or four sides' piers and short walls, with uneven bars.
+pub fn any_slab_on_piers(seed: u32) -> Slab {
+  var rng = random.new(seed), lines = List<Text>()
+  (width, depth) = (F64(rng.between(5, 12)), F64(rng.between(3, 7)))
+  corners = [point(0.0, 0.0), point(width, 0.0), point(width, depth), point(0.0, depth)]
+  for i, from in corners {
+    to = corners[(i + 1) % 4]
+    (start, support) = (F64(rng.between(1, 7)) / 10.0, ["simple", "fixed"][rng.below(2)])
+    stretches: List<(F64, Text)> = match rng.below(if i == 3 { 6 } else { 3 }) {
+      0 => [(0.0, support), (start, "free")]
+      1 | 2 => [(0.0, "free"), (start, support), (start + 0.06, "free")]
+      else => [(0.0, "free")]
+    }
+
+    for (along, name) in stretches {
+      at = from.mix(to, along)
+      lines.push("corner {at.x} {at.y} {name}")
+    }
+  }
+
+  for layer in ["bottom", "top"] { lines.push("{layer} {rng.between(10, 50)} {rng.between(10, 50)}") }
+  lines.push("uniform 5")
+  if rng.chance(0.3) { lines.push("point 80 at {1.0 + 3.0 * rng.float()} {1.0 + rng.float()}") }
+  slab_of(lines.join(";"))
+}

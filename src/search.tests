@@ -1,7 +1,11 @@
 // These compare the search with collapse loads that are known from plate theory.
 import math { pi }
 import random
-import ./samples { all_fixed, all_simple, rectangle, slab_of, unit_steel_and_load }
+import ./knots { Knots }
+import ./net { weakest_folding }
+import ./samples {
+  all_fixed, all_simple, any_slab_on_piers, rectangle, slab_of, unit_steel_and_load,
+}
 
 fn lowest(slab: Slab) -> F64 { weakest(search(slab), 1)[0].load_factor }
 
@@ -221,4 +225,31 @@ test "a pattern that's found while mending another can govern" {
       + "corner 0 2 free; bottom 0 18; top 0 0; uniform 6; line 20 from 5.8 1.2 to 6 1.2"
   )
   expect lowest(slab) < 1.45
+}
+
+// One crack runs across the middle. Each half turns about the line between its pads' inner ends, so
+// the end lifts, and a top crack at 45° leaves a small triangle on each pad.
+test "a slab of any size on four pads is as weak as its lifting ends show" {
+  var rng = random.new(each(0..10))
+  (length, width, pad) =
+    (F64(rng.between(6, 12)), F64(rng.between(3, 5)), F64(rng.between(1, 6)) / 10.0)
+  (bottom, top) = (F64(rng.between(20, 50)), F64(rng.between(10, 50)))
+  slab = slab_of(
+    "corner 0 0 simple; corner {pad} 0 free; corner {length - pad} 0 simple; corner {length} 0 free;"
+      + "corner {length} {width} simple; corner {length - pad} {width} free;"
+      + "corner {pad} {width} simple; corner 0 {width} free;"
+      + "bottom {bottom} {bottom}; top {top} {top}; uniform 1"
+  )
+  absorbed = 2.0 * bottom * width + 8.0 * top * pad
+  done = width * ((length / 2.0 - pad).powi(2) - pad.powi(2)) + 4.0 * pad.powi(3) / 6.0
+  expect excess(slab, absorbed / done) < 0.2
+}
+
+// A linear program finds the very weakest pattern on a net, of whatever kind. This net is finer
+// than any that the search starts from.
+test "no pattern of any kind on a fine net is much weaker than what the search finds" {
+  slab = any_slab_on_piers(u32(each(0..16)))
+  loaded = slab.loads.filter_map(load => load.footprint()).flat_map(places => places)
+  finest = weakest_folding(slab, Knots(slab.outline, 150, loaded)) else panic("no load moves")
+  expect excess(slab, finest.load_factor) < 0.2
 }
