@@ -7,9 +7,12 @@ import ./outline { Edge, Outline, Support }
 const least_gap = 0.02
 const least_grid_gap = 0.3
 
+// A free edge may cut across corners that are within this fraction of the slab's mean radius.
+const greatest_shortcut = 0.01
+
 // The first knots run counterclockwise around the outline, and `rim` has the edge that leads on
 // from each of those. The rest are inside.
-pub data Knots { places: List<Point>, rim: List<Edge> }
+pub data Knots { corners: List<Point>, places: List<Point>, rim: List<Edge> }
 
 pub fn Knots.after(self, knot: Int) -> Int { (knot + 1) % @rim.size }
 
@@ -28,11 +31,12 @@ fn Knots.edges_at(self, knot: Int) -> [Edge; 2] {
   [edge, if is_corner { @rim[(knot + @rim.size - 1) % @rim.size] } else { edge }]
 }
 
-// There's a knot at each corner and each of the `wanted` places, among a grid of about `count`.
+// There's a knot at each main corner and each of the `wanted` places, among a grid of about
+// `count`.
 pub fn Knots.new(outline: Outline, count: Int, wanted: [Point]) -> Knots {
-  spacing = spacing_for(outline, count)
+  (spacing, edges) = (spacing_for(outline, count), main_edges(outline))
   var places = List<Point>(), rim = List<Edge>()
-  for edge in outline.edges {
+  for edge in edges {
     for at in along(edge, spacing, wanted) {
       places.push(at)
       rim.push(edge)
@@ -41,13 +45,37 @@ pub fn Knots.new(outline: Outline, count: Int, wanted: [Point]) -> Knots {
 
   for (more, gap) in [(copy wanted, least_gap), (grid(outline, spacing), least_grid_gap)] {
     for at in more {
-      if outline.edges.all(edge => edge.inward().drop_at(at) > gap * spacing) {
+      if edges.all(edge => edge.inward().drop_at(at) > gap * spacing) {
         add_if_clear(edit places, at, gap * spacing)
       }
     }
   }
 
-  Knots { places, rim }
+  Knots { corners: edges.map(edge => edge.from.point()), places, rim }
+}
+
+// A net takes a time that grows as the cube of its knots, so a corner that hardly matters gets
+// none.
+pub fn main_edges(outline: Outline) -> List<Edge> {
+  radius = 2.0 * area_of(outline.corners()).total / outline.edges.sum(edge => edge.length())
+  var edges = List<Edge>(), skipped = List<Point>()
+  for edge in outline.edges {
+    skipped.push(edge.from.point())
+    if edit edges.last() is some(last) and last.support == edge.support {
+      outward = Edge { ..last, from: edge.to, to: last.from }
+      is_free_curve =
+        not edge.is_supported() and outward.clearance(skipped) <= greatest_shortcut * radius
+      if is_free_curve or edge.is_in_line_with(last) {
+        last.to = edge.to
+        continue
+      }
+    }
+
+    edges.push(edge)
+    skipped.clear()
+  }
+
+  edges
 }
 
 // By Pick's theorem, the knots number the squares within, and half the steps around.

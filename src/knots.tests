@@ -1,4 +1,5 @@
-import ./samples { all_simple, rectangle, unit_steel_and_load }
+import math { pi }
+import ./samples { all_simple, rectangle, slab_of, unit_steel_and_load }
 
 fn knots_of(count: Int, wanted: [Point]) -> Knots {
   Knots(rectangle(4.0, 2.0, all_simple, unit_steel_and_load).outline, count, wanted)
@@ -17,4 +18,15 @@ test "a place that's wanted gets one knot, and the grid gives way to it" {
   knots = knots_of(14, [point(1.125, 0.001), point(2.25, 1.0), point(2.25, 1.001), point(0.0, 0.0)])
   expect knots.places[..3] == [point(0.0, 0.0), point(1.125, 0.0), point(2.0, 0.0)]
   expect knots.places[12..] == [point(2.25, 1.0), point(1.0, 1.0), point(3.0, 1.0)]
+}
+
+test "corners along a wall get no knots, and a free curve gets few" {
+  wall = List.filled_by(100, i => "corner {F64(i) / 10.0 - 5.0} 0 fixed")
+  arc = List.filled_by(200, i => {
+    angle = pi * F64(i) / 200.0
+    "corner {5.0 * angle.cos()} {5.0 * angle.sin()} free"
+  })
+
+  edges = main_edges(slab_of((wall + arc + [unit_steel_and_load]).join(";")).outline)
+  expect edges[0].length() == 10.0 and 10 < edges.size < 20
 }

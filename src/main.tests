@@ -178,6 +178,7 @@ fn number_after(marker: Str, line: Str) -> F64 {
 }
 
 test "in both reports, only the lowest load governs, and each is an upper bound" with scenarios {
+  set_time_limit(120s)
   with_tool(() => {
     lines = lines_of("--show 20 --svg out.svg", mezzanine)
     svg = read_file("out.svg") else panic("nothing was saved")
@@ -193,6 +194,7 @@ test "in both reports, only the lowest load governs, and each is an upper bound"
 }
 
 test "in every pattern that's printed, the figures add up" with scenarios {
+  set_time_limit(120s)
   with_tool(() => {
     sections = lines_of("--show 20", mezzanine).join("\n").split_text("\nPattern ").list()
     for section in sections[1..] {

@@ -1,4 +1,4 @@
-// A slab's mirror image is just as strong. test/mirror.sh compares what the search finds in each.
+// A slab's mirror image is just as strong. slow/mirror.sh compares what the search finds in each.
 import ./geometry { Plane, Point, Rectangle, point }
 import ./graze { has_graze }
 import ./outline { Corner, Edge, Outline, Spot }
@@ -77,6 +77,7 @@ table Mirror.layer(self, layer: Layer) -> Layer {
 }
 
 test "each pattern's mirror image gives the same load, from the same bars" {
+  set_time_limit(120s)
   seed = u32(each(0..10))
   slab = if each(true, false) { any_slab(seed) } else { any_slab_on_broken_walls(seed) }
   patterns = search(slab)

@@ -3,7 +3,7 @@
 // 2014): with the knots fixed, the turns of the hinges are the unknowns of a linear program.
 import ./geometry { Plane, Point, Resultant, area_of, clip, mean_of, point }
 import ./knots { Knots }
-import ./outline { Outline, Support }
+import ./outline { Support }
 import ./simplex { Cost, Term, Unknown, cheapest }
 import ./slab { Load, Slab, Strength }
 import ./work { Facet, Interval, absorbed }
@@ -31,7 +31,7 @@ pub data Folding { load_factor: F64, facets: List<Facet> }
 // Returns none if no load can move.
 pub fn weakest_folding(slab: Slab, knots: Knots) -> Folding? {
   moves = turns(slab, knots) + drops(knots)
-  size = area_of(slab.outline.corners()).total.sqrt()
+  size = area_of(knots.corners).total.sqrt()
   load = slab.loads.sum(each => each.force(slab.outline)) * size
   moment = strongest(slab) * size
 
@@ -53,7 +53,7 @@ pub fn weakest_folding(slab: Slab, knots: Knots) -> Folding? {
     steps.append(move.steps.map(step => Step { ..step, rise: step.rise.times(amounts[i]) }))
   }
 
-  Folding { load_factor: work / load, facets: facets_between(slab, knots, steps, size) }
+  Folding { load_factor: work / load, facets: facets_between(knots, steps, size) }
 }
 
 fn strongest(slab: Slab) -> F64 {
@@ -163,9 +163,9 @@ fn Shadow.area_within(self, corners: [Point]) -> Resultant {
   area_of(clip(clip(clip(corners, @near), @far.times(-1.0)), @past))
 }
 
-fn Shadow.load(self, load: Load, outline: Outline) -> Resultant {
+fn Shadow.load(self, load: Load, outline: [Point]) -> Resultant {
   match load {
-    :uniform(pressure) => @area_within(outline.corners()).times(pressure)
+    :uniform(pressure) => @area_within(outline).times(pressure)
     :patch(pressure, area) => @area_within(area.corners()).times(pressure)
     :point(force, at) => Resultant.at(at.point(), if @covers(at.point()) { force } else { 0.0 })
     :line(per_meter, from, to) => {
@@ -181,12 +181,12 @@ fn Shadow.load(self, load: Load, outline: Outline) -> Resultant {
 
 fn Step.work(self, slab: Slab, knots: Knots) -> F64 {
   shadow = @shadow(knots) else return 0.0
-  slab.loads.sum(load => shadow.load(load, slab.outline).work_on(shadow.rise))
+  slab.loads.sum(load => shadow.load(load, knots.corners).work_on(shadow.rise))
 }
 
 // Cuts the slab along each step, in just the parts that it passes through.
-fn facets_between(slab: Slab, knots: Knots, steps: [Step], size: F64) -> List<Facet> {
-  var parts: List<List<Point>> = [slab.outline.corners()]
+fn facets_between(knots: Knots, steps: [Step], size: F64) -> List<Facet> {
+  var parts: List<List<Point>> = [copy knots.corners]
   for step in steps.sorted_by(each => -(knots.places[each.to] - knots.places[each.from]).length()) {
     (from, to) = (knots.places[step.from], knots.places[step.to])
     parts = parts.flat_map(part => halves(part, from, to, 1e-7 * size))

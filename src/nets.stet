@@ -1,11 +1,12 @@
 // The nets on which the search looks for top cracks between moving panels, and panels that lift.
 import ./geometry { Point }
-import ./knots { Knots }
+import ./knots { Knots, main_edges }
 import ./pattern { Pattern }
 import ./slab { Slab }
 
 // Each grid suits some patterns better than others, so several coarse ones beat one that's fine.
-const first_grids = [24, 34, 48, 64, 84, 110]
+const coarse_grids = [24, 34, 48, 64, 84]
+const finest_grid = 110
 
 // Only so many places of the heaviest loads get a knot, and so many of the busiest hinges.
 const most_loaded_places = 12
@@ -13,8 +14,12 @@ const most_hinges = 40
 const most_bent_hinges = 16
 
 pub fn first_nets(slab: Slab) -> List<Knots> {
-  first_grids.map(count => Knots(slab.outline, count, loaded_places(slab)))
+  grids = coarse_grids.filter(grid => suits(grid, slab)) + [finest_grid]
+  grids.map(grid => Knots(slab.outline, grid, loaded_places(slab)))
 }
+
+// A grid adds little to an outline that has far more corners, and the net would still be slow.
+fn suits(grid: Int, slab: Slab) -> Bool { 2 * main_edges(slab.outline).size <= 3 * grid }
 
 fn loaded_places(slab: Slab) -> List<Point> {
   heaviest = slab.loads.sorted_by(load => -load.force(slab.outline))
@@ -27,8 +32,11 @@ fn loaded_places(slab: Slab) -> List<Point> {
 pub data Refinement { grid: Int, bend: F64 }
 
 // A net that has a pattern's own hinges, and lets each of them bend or fork. So a top crack can
-// open into a fan, and a sagging one curve into an arc.
-pub fn net_around(slab: Slab, pattern: Pattern, refinement: Refinement) -> Knots {
+// open into a fan, and a sagging one curve into an arc. Returns none if the grid is too coarse for
+// the outline.
+pub fn net_around(slab: Slab, pattern: Pattern, refinement: Refinement) -> Knots? {
+  if not suits(refinement.grid, slab) { return none }
+
   hinges = pattern.hinges()
   var wanted = List<Point>()
   for hinge in hinges.first_items(most_hinges) {

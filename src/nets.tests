@@ -12,7 +12,9 @@ fn settled(slab: Slab, knots: Knots) -> Pattern {
 test "a net around a pattern opens its top cracks into a fan" {
   slab = slab_of(on_a_wall_and_a_pier)
   first = settled(slab, first_nets(slab)[0])
-  refined = settled(slab, net_around(slab, first, Refinement { grid: 30, bend: 0.1 }))
+  around =
+    net_around(slab, first, Refinement { grid: 30, bend: 0.1 }) else panic("it has few sides")
+  refined = settled(slab, around)
   expect refined.load_factor < 0.99 * first.load_factor
   expect refined.hinges().count(hinge => not hinge.sags())
     > first.hinges().count(hinge => not hinge.sags())

@@ -174,8 +174,14 @@ pub fn any_slab_on_piers(seed: u32) -> Slab {
     }
   }
 
-  for layer in ["bottom", "top"] { lines.push("{layer} {rng.between(10, 50)} {rng.between(10, 50)}") }
+  for layer in ["bottom", "top"] {
+    lines.push("{layer} {rng.between(10, 50)} {rng.between(10, 50)}")
+  }
+
   lines.push("uniform 5")
-  if rng.chance(0.3) { lines.push("point 80 at {1.0 + 3.0 * rng.float()} {1.0 + rng.float()}") }
+  if rng.chance(0.3) {
+    lines.push("point 80 at {1.0 + 3.0 * rng.float()} {1.0 + rng.float()}")
+  }
+
   slab_of(lines.join(";"))
 }

@@ -1,8 +1,11 @@
 // Searches for the patterns in which a slab is weakest.
 import parallel
-import ./adjust { adjusted }
+import ./adjust { adjusted, adjusted_relief }
 import ./fork { forked }
 import ./graze { has_graze, straightened }
+import ./knots { Knots }
+import ./net { weakest_folding }
+import ./nets { Refinement, first_nets, net_around }
 import ./pattern { Pattern }
 import ./ranking { weakest }
 import ./seeds { seeds }
@@ -12,6 +15,26 @@ import ./slab { Slab }
 // This many of the weakest patterns are refined in each round.
 const contenders = 12
 const rounds = 2
+
+// A round refines the weakest reliefs, if their loads are under `reach` times the one to beat.
+data Round { reach: F64, refinements: [Refinement; 2] }
+
+const relief_contenders = 2
+
+const relief_rounds = [
+  Round {
+    reach: 1.05,
+    refinements: [Refinement { grid: 30, bend: 0.1 }, Refinement { grid: 48, bend: 0.05 }],
+  },
+  Round {
+    reach: 1.01,
+    refinements: [Refinement { grid: 40, bend: 0.15 }, Refinement { grid: 60, bend: 0.03 }],
+  },
+  Round {
+    reach: 1.0,
+    refinements: [Refinement { grid: 24, bend: 0.07 }, Refinement { grid: 54, bend: 0.12 }],
+  },
+]
 
 // Doing without a graze may raise the governing load by this factor, and no more.
 const greatest_rise = 1.001
@@ -29,14 +52,36 @@ pub fn search(slab: Slab) -> List<Pattern> {
   }
 
   // No pattern that was ever built is lost, unless one that's kept is as weak, to within 0.1%.
-  claim never uses Pattern.from_sketch except [develop]
+  claim never uses Pattern.from_relief except [develop]
   claim every develop(_, _) returned developed {
     every each in developed {
       any kept in result { kept.load_factor <= each.load_factor * 1.001 }
     }
   }
 
-  var latest = develop(slab, seeds(slab))
+  dishes = search_dishes(slab)
+  shown = without_grazes(slab, dishes)
+  to_beat = lowest_of(shown) else return shown
+  reliefs = search_reliefs(slab, to_beat)
+
+  // A net often finds a dish again, only less neatly.
+  if reliefs.all(relief => to_beat <= relief.load_factor * greatest_rise) { return shown }
+  without_grazes(slab, dishes + reliefs)
+}
+
+fn lowest_of(patterns: [Pattern]) -> F64? {
+  patterns.min_by(pattern => pattern.load_factor)?.load_factor
+}
+
+// In these, one convex part of the slab dishes downward, and the rest stays still.
+fn search_dishes(slab: Slab) -> List<Pattern> {
+  claim every develop(_, _) returned developed {
+    every each in developed {
+      any kept in result { identical(kept, each) }
+    }
+  }
+
+  var latest = develop(slab, seeds(slab).map(seed => Guess.sketch(seed)))
   var found = copy latest
   for _ in 0..rounds {
     invariant every develop(_, _) returned developed {
@@ -47,7 +92,7 @@ pub fn search(slab: Slab) -> List<Pattern> {
 
     forks =
       weakest(latest, contenders).filter_map(pattern => forked(slab, try pattern.relief.sketch()))
-    latest = develop(slab, forks)
+    latest = develop(slab, forks.map(fork => Guess.sketch(fork)))
     found.extend(latest)
   }
 
@@ -61,11 +106,44 @@ pub fn search(slab: Slab) -> List<Pattern> {
       }
     }
 
-    latest = develop(slab, latest.filter_map(pattern => straightened(slab, pattern)))
+    latest =
+      develop(slab, latest.filter_map(pattern => Guess.sketch(try straightened(slab, pattern))))
     found.extend(latest)
   }
 
-  without_grazes(slab, found)
+  found
+}
+
+// These may crack on top anywhere, and lift. They're refined for as long as they might get below
+// `to_beat`.
+fn search_reliefs(slab: Slab, to_beat: F64) -> List<Pattern> {
+  claim every develop(_, _) returned developed {
+    every each in developed {
+      any kept in result { identical(kept, each) }
+    }
+  }
+
+  if to_beat == 0.0 { return [] }
+
+  var found = develop(slab, first_nets(slab).map(knots => Guess.net(knots)))
+  for round in relief_rounds {
+    invariant every develop(_, _) returned developed {
+      every each in developed {
+        any kept in found { identical(kept, each) }
+      }
+    }
+
+    hopefuls = weakest(found, relief_contenders)
+      .filter(pattern => pattern.load_factor < to_beat * round.reach)
+    nets = hopefuls.flat_map(
+      pattern => round.refinements.filter_map(
+        each => Guess.net(try net_around(slab, pattern, each))
+      )
+    )
+    found.extend(develop(slab, nets))
+  }
+
+  found
 }
 
 // Where no bars cross an edge, the weakest crack really can be right beside it. Leaving that out
@@ -91,16 +169,22 @@ fn without_grazes(slab: Slab, found: [Pattern]) -> List<Pattern> {
   kept
 }
 
-fn develop(slab: Slab, sketches: [Sketch]) -> List<Pattern> {
-  claim every sketch in sketches {
-    if best_pattern(slab, sketch) is some(built) {
+type Guess = sketch(Sketch) | net(Knots)
+
+fn develop(slab: Slab, guesses: [Guess]) -> List<Pattern> {
+  claim every guess in guesses {
+    if best_pattern(slab, guess) is some(built) {
       any each in result { identical(each, built) }
     }
   }
 
-  parallel.map(sketches, sketch => best_pattern(slab, sketch)).filter_map(pattern => pattern)
+  parallel.map(guesses, guess => best_pattern(slab, guess)).filter_map(pattern => pattern)
 }
 
-fn best_pattern(slab: Slab, sketch: Sketch) -> Pattern? {
-  Pattern.from_sketch(slab, try adjusted(slab, sketch))
+fn best_pattern(slab: Slab, guess: Guess) -> Pattern? {
+  match guess {
+    :sketch(sketch) => Pattern.from_sketch(slab, try adjusted(slab, sketch))
+    :net(knots) =>
+      Pattern.from_relief(slab, try adjusted_relief(slab, try weakest_folding(slab, knots)))
+  }
 }

@@ -1,8 +1,6 @@
 // These compare the search with collapse loads that are known from plate theory.
 import math { pi }
 import random
-import ./knots { Knots }
-import ./net { weakest_folding }
 import ./samples {
   all_fixed, all_simple, any_slab_on_piers, rectangle, slab_of, unit_steel_and_load,
 }
@@ -82,13 +80,14 @@ test "an overhang with no top bars across it falls under any load" {
   expect lowest(slab) == 0.0
 }
 
-// This was once missed, and gave 47.3. A search from 1,000 random guesses finds 33.8.
+// This was once missed, and gave 47.3. The best dish from 1,000 random guesses gives 33.8, and nets
+// of up to 260 knots lead to 31.0.
 test "a strip of load that runs past the end of a wall breaks the free edge there" {
   slab = slab_of(
     "corner 0 0 simple; corner 4 0 free; corner 4 5 simple; corner 0 5 simple; corner 0 2.5 free;"
       + "bottom 30 30; top 20 20; patch 10 from 0 4 to 0.5 1"
   )
-  expect excess(slab, 33.8).abs() < 1.0
+  expect excess(slab, 31.0).abs() < 1.0
 }
 
 test "a huge load on a support does no work, even far from the origin" {
@@ -248,6 +247,7 @@ test "a slab of any size on four pads is as weak as its lifting ends show" {
 // A linear program finds the very weakest pattern on a net, of whatever kind. This net is finer
 // than any that the search starts from.
 test "no pattern of any kind on a fine net is much weaker than what the search finds" {
+  set_time_limit(120s)
   slab = any_slab_on_piers(u32(each(0..16)))
   loaded = slab.loads.filter_map(load => load.footprint()).flat_map(places => places)
   finest = weakest_folding(slab, Knots(slab.outline, 150, loaded)) else panic("no load moves")

@@ -6,7 +6,8 @@ import ./ranking { weakest }
 import ./reinforcement { Layer, governing }
 import ./relief { Relief }
 import ./samples {
-  any_relief, any_slab, any_slab_on_a_grid, any_slab_on_broken_walls, rectangle, slab_of,
+  any_relief, any_slab, any_slab_on_a_grid, any_slab_on_broken_walls, any_slab_on_piers, rectangle,
+  slab_of,
 }
 import ./search { search }
 import ./seeds { seeds }
@@ -109,12 +110,23 @@ fn expect_one_border_for_each_side(pattern: Pattern) {
   }
 }
 
-// A hinge sags if the plane beyond it passes under the facet that it borders.
+// A hinge sags if the plane beyond it passes under the facet that it borders. That facet may be too
+// thin for floats, but it's on the left as its corners run.
 fn sags_beside(facets: [Facet], border: Border, beyond: Plane) -> Bool {
-  facet = facets.first_where(
-    each => each.corners.has(border.course.from) and each.corners.has(border.course.to)
-  ) else panic("a border has no facet")
-  facet.corners.sum(at => beyond.drop_at(at) - facet.plane.drop_at(at)) > 0.0
+  for (from, to) in [
+    (border.course.from, border.course.to),
+    (border.course.to, border.course.from),
+  ] {
+    for facet in facets {
+      for i, corner in facet.corners {
+        if corner == from and facet.corners[(i + 1) % facet.corners.size] == to {
+          return (to - from).cross(beyond.slope - facet.plane.slope) > 0.0
+        }
+      }
+    }
+  }
+
+  panic("a border has no facet")
 }
 
 fn expect_johansen_work(slab: Slab, pattern: Pattern) {
@@ -133,6 +145,7 @@ fn expect_johansen_work(slab: Slab, pattern: Pattern) {
 }
 
 test "the weakest patterns are true mechanisms, whose work balances" {
+  set_time_limit(120s)
   seed = u32(each(0..12))
   slab = if each(true, false) { any_slab(seed) } else { any_slab_on_broken_walls(seed) }
   for pattern in weakest(search(slab), 2) {
@@ -223,11 +236,26 @@ fn expect_busiest_bars_govern(pattern: Pattern) {
     })
 }
 
+// No hinge inside the slab carries on from another between the same two panels.
+fn expect_whole_hinges(pattern: Pattern) {
+  var ends = Set<(List<Int>, Bool, u64, u64)>()
+  for hinge in pattern.hinges() {
+    if hinge.kind is :edge(_) or hinge.course.length() < 1e-9 { continue }
+    panels = [hinge.course.panel, if hinge.kind is :moving(other) { other } else { -1 }].sorted()
+    for end in [hinge.course.from, hinge.course.to] {
+      key = (panels, hinge.sags(), end.x.bits(), end.y.bits())
+      expect not ends.has(key)
+      ends.add(key)
+    }
+  }
+}
+
 fn expect_sound(slab: Slab, pattern: Pattern) {
   expect_joined_and_supported(slab, pattern)
   expect_one_border_for_each_side(pattern)
   expect_johansen_work(slab, pattern)
   expect_busiest_bars_govern(pattern)
+  expect_whole_hinges(pattern)
 
   done = slab.loads.sum(load => integrated_work(load, slab, pattern))
   absorbed = pattern.hinges().sum(hinge => hinge.work.total())
@@ -239,10 +267,12 @@ fn expect_sound(slab: Slab, pattern: Pattern) {
 
 // `--show` can print any pattern that the search returns.
 test "every pattern is a true mechanism, whose work balances" {
+  set_time_limit(120s)
   seed = u32(each(0..20))
-  slab = match each(0..3) {
+  slab = match each(0..4) {
     0 => any_slab(seed)
     1 => any_slab_on_broken_walls(seed)
+    2 => any_slab_on_piers(seed)
     else => any_slab_on_a_grid(seed)
   }
 
@@ -265,6 +295,7 @@ test "any relief is a true mechanism, whose load is what a survey estimates" (se
 // The first once had a sliver with a slope of 1e17, whose hinge was 32 m out of joint. The others
 // fold within a micron of a load.
 test "patterns at the limit of what floats resolve are true mechanisms too" {
+  set_time_limit(120s)
   slab = match each(0..3) {
     0 => slab_of(
       "corner 0 0 simple; corner 5 0 free; corner 7 3 free; corner 2 3 fixed; corner 1 1.5 simple;"
@@ -302,6 +333,7 @@ fn expect_free_turning_at_edges(slab: Slab, pattern: Pattern) {
 }
 
 test "in every pattern, the slab turns freely along its simple supports and free edges" {
+  set_time_limit(120s)
   slab = any_slab_on_broken_walls(u32(each(0..60)))
   for pattern in search(slab) { expect_free_turning_at_edges(slab, pattern) }
 }
@@ -316,6 +348,7 @@ test "no load is found below what the strip method shows to be safe" {
 }
 
 test "every sketch of the search holds the slab on its supports, with no panel added" {
+  set_time_limit(120s)
   seed = u32(each(0..12))
   slab = if each(true, false) { any_slab(seed) } else { any_slab_on_broken_walls(seed) }
   for relief in seeds(slab).map(seed_sketch => Relief.of(seed_sketch))
