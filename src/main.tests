@@ -232,3 +232,38 @@ test "a slab that floats can't resolve is refused, and given no load" with scena
     }
   })
 }
+
+// Its walls are slanted, so that no millimeter between their ends is exactly on one.
+const slanted = "corner 0 0 simple; corner 7 2 free; corner 6 5.5 simple; corner -1 3.5 free;"
+  + "bottom 30 30; top 30 30"
+
+test "what's written to the millimeter can be put on a slanted side" with scenarios {
+  (slab, load) = each(
+    ("{slanted}; uniform 10; point 400 at 2 0.571", "1205"),
+    ("{slanted}; uniform 10; point 400 at 2 0.572", "1205"),
+    ("{slanted}; uniform 10; line 50 from 2 0.571 to 4 1.143", "668.4"),
+    (slanted.replace("corner 7 2", "corner 6.4 1.829 free; corner 7 2") + "; uniform 10", "480.0"),
+  )
+  with_tool(() => {
+    lines = lines_of("--show 1", slab)
+    expect lines.first()?.starts_with("Collapse load: {load} kN, 1.811 x") == true
+    expect hinge_rows(lines)
+      == ["1 sagging B/A (6.500, 3.750) (-0.500, 1.750) 7.280 1.0989 240.0 100.0%"]
+  })
+}
+
+test "what's further from a slanted side is refused, as is a slab whose one load is on it"
+    with scenarios {
+  (slab, message) = each(
+    (
+      slanted.replace("corner 7 2", "corner 6.4 1.831 free; corner 7 2") + "; uniform 10",
+      "line 2: the outline isn't convex here",
+    ),
+    ("{slanted}; uniform 10; point 400 at 2 0.569", "line 8: this load reaches off the slab"),
+    ("{slanted}; point 400 at 2 0.572", "a slab needs a load that isn't standing on a support"),
+  )
+  with_tool(() => {
+    expect run_command("", input: slab.replace(";", "\n"))
+      == CommandResult { exit_code: 1, stderr: "slabfold: {message}\n" }
+  })
+}
