@@ -1,4 +1,6 @@
-import ./geometry { point }
+import math { tau }
+import random
+import ./geometry { Point, point }
 
 const unloaded = """
   corner 0 0 fixed  # The wall.
@@ -69,4 +71,100 @@ test "a damaged file is read or refused" (position: u16, new_byte: u8?) {
   index = Int(position) % bytes.size
   if new_byte is some(byte) { bytes[index] = byte } else { bytes.truncate(index) }
   expect not refusal(bytes.utf8_lossy()).is_empty()
+}
+
+// A triangle with one side at any slant, and at any place. Its corners are given to the micron.
+data Wedge { from: Point, to: Point, apex: Point, is_clockwise: Bool }
+
+fn any_wedge(seed: u32) -> Wedge {
+  var rng = random.new(seed)
+  from = point(rng.float(), rng.float()) * [1.0, 9000.0][rng.below(2)]
+  angle = if rng.chance(0.2) { 0.0 } else { tau * rng.float() }
+  span = point(angle.cos(), angle.sin()) * (4.0 + 20.0 * rng.float())
+  [start, end, apex] = [from, from + span, from + span * 0.5 + span.perpendicular()].map(
+    at => at.map(meters => meters.round_to(6))
+  ) else panic("there are three corners")
+  Wedge { from: start, to: end, apex, is_clockwise: rng.chance(0.5) }
+}
+
+// The place that's this fraction of the way along the side, and this many millimeters inside it.
+fn Wedge.at(self, along: F64, inset: F64) -> Point {
+  @from.mix(@to, along) + (@to - @from).perpendicular().normalize_or_zero() * (inset / 1000.0)
+}
+
+fn words_for(at: Point) -> Text { "{at.x.to_fixed(6)} {at.y.to_fixed(6)}" }
+
+// The side starts as a wall, and changes between that and free at each of the `more` corners.
+fn Wedge.text(self, more: [Point], loads: Str) -> Text {
+  corners = [@from] + more + [@to, @apex]
+  supports =
+    List.filled_by(corners.size, i => if i <= more.size and i % 2 == 0 { "simple" } else { "free" })
+  lines = List.filled_by(corners.size, i => if @is_clockwise {
+    "corner {words_for(corners[(i + 1) % corners.size])} {supports[i]}"
+  } else {
+    "corner {words_for(corners[i])} {supports[i]}"
+  })
+
+  (if @is_clockwise { lines.reversed() } else { lines }).join("\n")
+    + "\nbottom 1 1\ntop 1 1\nuniform 1\n{loads}"
+}
+
+type Inset = Int where -998 <= it <= 998
+
+test "corners that dent any side by up to 1 mm lie exactly on it" (seed: u32, a: Inset, b: Inset) {
+  wedge = any_wedge(seed)
+  dents = [
+    wedge.at(0.3, 0.002 + F64(a).abs() / 1001.0),
+    wedge.at(0.6, 0.002 + F64(b).abs() / 1001.0),
+  ]
+  outline = parse(wedge.text(dents, "")).outline
+  [first, second] = outline.walls() else panic("there are two walls")
+  expect first.is_in_line_with(second)
+  for at in [wedge.from, wedge.at(0.3, 0.0), wedge.at(0.6, 0.0), wedge.to] {
+    expect outline.corners().any(corner => (corner - at).length() < 2e-5)
+  }
+}
+
+test "a corner that bulges stays, and dents don't add up to over 1 mm" (seed: u32) {
+  wedge = any_wedge(seed)
+  bulge = wedge.at(0.4, -0.5)
+  expect parse(wedge.text([bulge], "")).outline.corners().any(at => (at - bulge).length() < 1e-6)
+
+  // Each of these is under 1 mm from the line between its neighbors.
+  bowed = [wedge.at(0.25, 0.8), wedge.at(0.5, 1.2), wedge.at(0.75, 0.8)]
+  expect refusal(wedge.text(bowed, "")).ends_with("the outline isn't convex here")
+  expect refusal(wedge.text([wedge.at(0.5, 1.002)], "")).ends_with("the outline isn't convex here")
+}
+
+test "a load within 1 mm of any wall stands on it, and no other does" (
+  seed: u32,
+  a: Inset,
+  b: Inset,
+) {
+  wedge = any_wedge(seed)
+  (start, end) =
+    (words_for(wedge.at(0.2, F64(a) / 1000.0)), words_for(wedge.at(0.7, F64(b) / 1000.0)))
+  slab = parse(wedge.text([], "point 5 at {start}\nline 2 from {start} to {end}"))
+  expect slab.loads == [:uniform(1.0)]
+  expect slab.load_on_supports.is_near(5.0 + (wedge.to - wedge.from).length(), 1e-4)
+
+  (inside, outside) = (words_for(wedge.at(0.5, 1.002)), words_for(wedge.at(0.5, -1.002)))
+  for load in ["point 5 at", "line 2 from {start} to"] {
+    expect parse(wedge.text([], "{load} {inside}")).loads.size == 2
+    expect refusal(wedge.text([], "{load} {outside}")) == "7: this load reaches off the slab"
+  }
+}
+
+test "a load that's up to 1 mm off any free edge ends at that edge" (seed: u32, a: Inset) {
+  wedge = any_wedge(seed)
+  place = words_for(wedge.at(0.6, F64(a) / 1000.0))
+  slab = parse(
+    wedge.text(
+      [wedge.at(0.2, 0.5)],
+      "point 5 at {place}\nline 2 from {place} to {words_for(wedge.apex)}",
+    )
+  )
+  [_, :point(_, at), :line(_, from, _)] = slab.loads else panic("all three loads bend the slab")
+  expect at == from and slab.outline.contains(at)
+  expect (at.point() - wedge.at(0.6, max(F64(a), 0.0) / 1000.0)).length() < 2e-5
 }
