@@ -5,11 +5,11 @@ part proofs/exact
 import big { Integer }
 import ./geometry
 import ./ideal { Triple, is_same_point, meeting, next, runs_along, surrounds, turn }
-import ./outline { Edge, Outline, Spot, microns_per_meter }
+import ./outline { Edge, Outline, Spot, grains_per_meter }
 
 // A slope of 1, as a whole number. It's so large that converting a float loses nothing that
 // matters.
-const unit_slope = F64(2).powi(100)
+const unit_slope = F64(2).powi(120)
 
 fn whole(value: F64) -> Integer {
   Integer.from_float((value * unit_slope).round()) else panic("a plane isn't finite")
@@ -19,7 +19,7 @@ fn ratio(top: Integer, bottom: Integer) -> F64 {
   top.divide_to_float(bottom) else panic("a ratio doesn't fit in a float")
 }
 
-// The point (x / w, y / w), in microns. w is positive.
+// The point (x / w, y / w), in grains. w is positive.
 pub data Point { x: Integer, y: Integer, w: Integer }
 
 pub spec fn Point.ideal(self) -> Triple { Triple { x: @x.value(), y: @y.value(), w: @w.value() } }
@@ -50,7 +50,7 @@ fn divided(number: Integer, factor: Integer) -> Integer {
 }
 
 pub fn Point.rounded(self) -> geometry.Point {
-  geometry.point(ratio(@x, @w) / microns_per_meter, ratio(@y, @w) / microns_per_meter)
+  geometry.point(ratio(@x, @w) / grains_per_meter, ratio(@y, @w) / grains_per_meter)
 }
 
 pub fn Point.is_on(self, edge: Edge) -> Bool {
@@ -81,7 +81,7 @@ pub fn Plane.near(plane: geometry.Plane) -> Plane {
   Plane {
     a: whole(plane.slope.x),
     b: whole(plane.slope.y),
-    c: whole(plane.offset * microns_per_meter),
+    c: whole(plane.offset * grains_per_meter),
   }
 }
 
@@ -122,7 +122,7 @@ pub fn Plane.through(spot: Spot, slope: geometry.Point) -> Plane {
 pub fn Plane.rounded(self) -> geometry.Plane {
   one = whole(1.0)
   slope = geometry.point(ratio(@a, one), ratio(@b, one))
-  geometry.Plane { slope, offset: ratio(@c, one) / microns_per_meter }
+  geometry.Plane { slope, offset: ratio(@c, one) / grains_per_meter }
 }
 
 pub fn Plane.minus(self, other: Plane) -> Plane {

@@ -4,17 +4,23 @@ import ./ideal { Triple, next, turn }
 
 pub const microns_per_meter = 1e6
 
-// Within 10 km of the origin, a float still resolves a millionth of a micron.
-pub type Microns = Int where -10_000_000_000 <= it <= 10_000_000_000
+// The engineer gives positions in microns, but a slanted side may pass through none between its
+// ends. It does pass through this many grains, so a corner or a load can be put exactly on it.
+pub const grains_per_micron = 1_048_576
+pub const grains_per_meter = microns_per_meter * F64(grains_per_micron)
 
-// A position that the engineer gave. It's in whole microns, so that questions such as "is this on
+// Within 10 km of the origin, a float still resolves a millionth of a micron.
+const greatest_grains = 10_000_000_000 * grains_per_micron
+pub type Grains = Int where -greatest_grains <= it <= greatest_grains
+
+// A position that the engineer gave. It's in whole grains, so that questions such as "is this on
 // the edge?" have exact answers.
-pub data Spot { x: Microns, y: Microns }
+pub data Spot { x: Grains, y: Grains }
 
 pub spec fn Spot.ideal(self) -> Triple { Triple { x: @x, y: @y, w: 1 } }
 
 pub fn Spot.point(self) -> Point {
-  point(F64(@x) / microns_per_meter, F64(@y) / microns_per_meter)
+  point(F64(@x) / grains_per_meter, F64(@y) / grains_per_meter)
 }
 
 // Positive if `at` is to the left of the line from `from` to `to`, and zero if it's on that line.

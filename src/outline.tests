@@ -1,4 +1,4 @@
-fn corners_at(spots: [(Microns, Microns)]) -> List<Corner> {
+fn corners_at(spots: [(Grains, Grains)]) -> List<Corner> {
   spots.map(((x, y)) => Corner { at: Spot { x, y }, support: :simple })
 }
 

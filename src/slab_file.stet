@@ -1,6 +1,6 @@
 // Reads the text in which an engineer describes a slab. README.md has the format.
 import ./geometry { Rectangle }
-import ./outline { Corner, Microns, Outline, Spot, Support, microns_per_meter }
+import ./outline { Corner, Grains, Outline, Spot, Support, grains_per_micron, microns_per_meter }
 import ./slab { Load, Slab, Steel, Strength }
 
 // These keep every product of a load, a strength and some lengths well inside a float's range.
@@ -29,10 +29,11 @@ fn number(word: Str) -> F64 {
   fail BadLine { message: "expected a number, but found \"{word}\"" }
 }
 
-fn coordinate(word: Str) -> Microns {
-  if (number(word) * microns_per_meter).round().to_int() is some(whole)
-      and Microns.of(whole) is some(microns) {
-    return microns
+fn coordinate(word: Str) -> Grains {
+  if (number(word) * microns_per_meter).round().to_int() is some(microns)
+      and microns.checked_mul(grains_per_micron) is some(whole)
+      and Grains.of(whole) is some(grains) {
+    return grains
   }
 
   fail BadLine { message: "a coordinate must be from -10000 to 10000 m" }

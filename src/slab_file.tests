@@ -30,7 +30,7 @@ test "every kind of line is read" {
   expect slab.outline.edges.map(edge => edge.support) == [:fixed, :free, :simple]
   expect slab.steel.bottom == Strength { x: 30.0, y: 20.0 }
   expect slab.steel.top == Strength { x: 15.0, y: 0.0 }
-  expect slab.loads[1] == :point(10.0, Spot { x: 1_000_000, y: 1_500_000 })
+  expect slab.loads[1] is :point(force, at) and force == 10.0 and at.point() == point(1.0, 1.5)
   expect slab.loads.map(load => load.force(slab.outline)) == [20.0, 10.0, 6.0, 8.0]
   expect slab.total_load() == 44.0
 }

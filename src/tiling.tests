@@ -1,5 +1,5 @@
 import ./geometry { area_of, point }
-import ./outline { Spot }
+import ./outline { Spot, grains_per_micron }
 import ./samples { all_simple, rectangle, slab_of, unit_steel_and_load }
 
 fn square() -> Outline { rectangle(4.0, 4.0, all_simple, unit_steel_and_load).outline }
@@ -41,10 +41,12 @@ fn surrounds(shape: [geometry.Point], at: geometry.Point) -> Bool {
   true
 }
 
+const meter = 1_000_000 * grains_per_micron
+
 fn level(drop: Int) -> Plane { Plane.near(geometry.Plane.level(F64(drop))) }
 
 fn piece(drop: Int, corners: [(Int, Int)]) -> Piece {
-  points = corners.map(((x, y)) => Point.at(Spot { x: x * 1_000_000, y: y * 1_000_000 }))
+  points = corners.map(((x, y)) => Point.at(Spot { x: x * meter, y: y * meter }))
   Piece { plane: level(drop), corners: points }
 }
 
