@@ -1,7 +1,7 @@
 # Notes
 
 ## Open questions about the spec
-- **Should a position within a micron or so of a slanted side count as on it?** Today only an exact one does. On the side from (0, 0) to (3, 1), a corner at (2, 0.666667) is refused as not convex, and a point load at (1, 0.333333) as off the slab. One at (1, 0.333334) bends the slab, though a wall is meant to carry it, and gives too low a load. Snapping would mend these, but would move what the engineer wrote.
+None.
 
 ## Rules that must always hold
 1. The panels of every pattern, lifting or not, cover my slab, with no gap and no overlap.
@@ -23,7 +23,9 @@
 - A hinge sags if it cracks the underside, even beside the still panel or a fixed edge, as where a panel lifts from one.
 - A hinge along a fixed edge isn't inside the slab, and borders one panel and the support.
 - Positions are rounded to a micron, and must be within 10 km of the origin. Loads and strengths are from 1e-6 to 1e9, and a strength may be 0.
-- A slab is refused if a load reaches off it, if it has no support, or if all of its loads stand on supports. So is one that floats can't resolve, which is about a billion times narrower than its distance from the origin.
+- The 1 mm rule is in README.md. A corner or a load that it moves goes to the nearest point of the side, so a line load may swing a little. A patch never stands on a support.
+- An edge or a load that the 1 mm rule leaves with no size is left out.
+- A slab is refused if a load reaches over 1 mm off it, if it has no support, or if all of its loads stand on supports. So is one that floats can't resolve, which is about a billion times narrower than its distance from the origin.
 - A pattern is left out if it has a panel so steep that floats can't give its drop to about five digits. Its load doesn't count as found.
 - A load on a support does no work, but counts in the total.
 - A crack doesn't count as along an edge if it's under half a micron long, or overlaps the edge by at most 1% of the shorter of the two.

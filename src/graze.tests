@@ -49,9 +49,9 @@ test "only the stretch of a crack that's beside an edge counts" {
 
 test "a sagging crack beside a support is real only if a load stands out there" {
   (load, is_real) = each(
-    ("line 9 from 0 0.001 to 6 0.001", true),
+    ("line 9 from 0 0.002 to 6 0.002", true),
     ("patch 9 from 0 0 to 6 0.002", true),
-    ("point 9 at 3 0.001", true),
+    ("point 9 at 3 0.002", true),
     ("line 9 from 3 0.001 to 3 2", false),
     ("point 9 at 3 0.02", false),
     ("", false),

@@ -1,5 +1,5 @@
 // A slab's convex outline, and the support along each of its edges.
-import ./geometry { Plane, Point, point }
+import ./geometry { Plane, Point, clip, point }
 import ./ideal { Triple, next, turn }
 
 pub const microns_per_meter = 1e6
@@ -91,6 +91,16 @@ pub fn Edge.progress(self, at: Point) -> F64 {
 
 pub fn Edge.nearest_to(self, at: Point) -> Point {
   @from.point().mix(@to.point(), @progress(at).clamp(0.0, 1.0))
+}
+
+// A spot that's exactly on this edge, and within a millionth of a side's length of the nearest
+// point.
+pub fn Edge.spot_nearest_to(self, at: Spot) -> Spot {
+  steps = (@to.x - @from.x).gcd(@to.y - @from.y)
+  (run, rise) = (i128((@to.x - @from.x) / steps), i128((@to.y - @from.y) / steps))
+  (along, stride) = (run * (at.x - @from.x) + rise * (at.y - @from.y), run * run + rise * rise)
+  step = ((2 * along + stride) / (2 * stride)).clamp(0, steps)
+  Spot { x: @from.x + Int(run * step), y: @from.y + Int(rise * step) }
 }
 
 pub fn Edge.has_on_left(self, at: Spot) -> Bool { leftness(@from, @to, at) > 0 }
@@ -191,29 +201,16 @@ pub fn Outline.contains(self, at: Spot) -> Bool { not @edges.any(edge => edge.ex
 
 pub fn Outline.corners(self) -> List<Point> { @edges.map(edge => edge.from.point()) }
 
-// Puts the spots of any one straight line in order.
-fn Spot.rank(self) -> (Int, Int) { (@x, @y) }
-
-fn ranks_of(a: Spot, b: Spot) -> ((Int, Int), (Int, Int)) {
-  (min(a.rank(), b.rank()), max(a.rank(), b.rank()))
-}
-
-// Whether supports lie under all of a stretch of the slab, which may be a single spot.
-pub fn Outline.supports(self, from: Spot, to: Spot) -> Bool {
-  (first, last) = ranks_of(from, to)
-  var touches_support = false
+// The part of a convex polygon that's on the slab.
+pub fn Outline.part_of(self, corners: [Point]) -> List<Point> {
+  var part = copy corners
   for edge in @edges {
-    if leftness(edge.from, edge.to, from) != 0 or leftness(edge.from, edge.to, to) != 0 { continue }
-
-    (start, end) = ranks_of(edge.from, edge.to)
-    if edge.is_supported() {
-      if start <= last and first <= end { touches_support = true }
-    } else if start < last and first < end {
-      return false
-    }
+    // One that only touches an edge isn't cut, whatever rounding says.
+    inward = edge.inward()
+    if part.any(at => inward.drop_at(at) < -1e-9) { part = clip(part, inward) }
   }
 
-  touches_support
+  part
 }
 
 // The supported edges, with those that continue one another in a straight line joined into one.

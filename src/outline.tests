@@ -37,15 +37,6 @@ test "an outline contains its edges, and nothing a micron beyond" {
   expect not triangle.contains(Spot { x: 2, y: 3 })
 }
 
-test "a stretch is supported only if none of it overhangs" {
-  var corners = corners_at([(0, 0), (2, 0), (4, 0), (6, 0), (0, 4)])
-  corners[2].support = :free
-  outline = Outline(corners)
-  (from, to) = (each(0..=6), each(0..=5))
-  expect outline.supports(Spot { x: from, y: 0 }, Spot { x: to, y: 0 }) == (from <= 4 and to <= 4)
-  expect not outline.supports(Spot { x: 2, y: 0 }, Spot { x: 0, y: 2 })
-}
-
 test "supports in a line are one wall, unless there's an opening between them" {
   var corners = corners_at([(2, 0), (3, 0), (4, 0), (5, 0), (6, 0), (0, 4), (0, 0)])
   corners[2].support = :free

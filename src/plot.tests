@@ -3,7 +3,7 @@ import ./samples { rectangle }
 import ./sketch { Tilt }
 
 fn plan_of(width: F64, depth: F64) -> Text {
-  loads = "bottom 1 1; top 1 1; point 1 at {width / 8.0} {depth / 2.0}"
+  loads = "bottom 1 1; top 1 1; uniform 1; point 1 at {width / 8.0} {depth / 2.0}"
   slab = rectangle(width, depth, "free simple free fixed", loads)
   sketch = slab.outline.walls().map(wall => Tilt.about_wall(wall, 1.0))
   crack = Tilt.loose(Plane.through(point(width * 0.75, 0.0), 0.0, point(-1.0, 0.0)))

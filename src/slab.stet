@@ -40,7 +40,7 @@ pub fn Load.force(self, outline: Outline) -> F64 {
     :uniform(pressure) => pressure * area_of(outline.corners()).total
     :point(force, _) => force
     :line(per_meter, from, to) => per_meter * (to.point() - from.point()).length()
-    :patch(pressure, area) => pressure * area_of(area.corners()).total
+    :patch(pressure, area) => pressure * area_of(outline.part_of(area.corners())).total
   }
 }
 
@@ -51,15 +51,6 @@ pub fn Load.footprint(self) -> List<Point>? {
     :point(_, at) => [at.point()]
     :line(_, from, to) => [from.point(), to.point()]
     :patch(_, area) => area.corners()
-  }
-}
-
-// A load that stands wholly on supports goes straight into them.
-pub fn Load.bends(self, outline: Outline) -> Bool {
-  match self {
-    :uniform(_) | :patch(_, _) => true
-    :point(_, at) => not outline.supports(at, at)
-    :line(_, from, to) => not outline.supports(from, to)
   }
 }
 

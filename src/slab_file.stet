@@ -2,6 +2,7 @@
 import ./geometry { Rectangle }
 import ./outline { Corner, Grains, Outline, Spot, Support, grains_per_micron, microns_per_meter }
 import ./slab { Load, Slab, Steel, Strength }
+import ./snap { ended_at_edges, stands_on_supports, without_dents }
 
 // These keep every product of a load, a strength and some lengths well inside a float's range.
 const least_amount = 1e-6
@@ -107,6 +108,20 @@ fn statements(text: Str) -> List<(Int, Statement)> {
   found
 }
 
+// An edge that only ran into a dent has no length once that's gone, and is left out.
+fn straightened(given: [(Int, Corner)]) -> List<(Int, Corner)> {
+  moved = without_dents(given.map(numbered => numbered.1))
+  var corners = List<(Int, Corner)>()
+  for i, (line, corner) in given {
+    next = (i + 1) % given.size
+    if moved[i].at != moved[next].at or corner.at == given[next].1.at {
+      corners.push((line, moved[i]))
+    }
+  }
+
+  corners
+}
+
 fn outline_of(corners: [(Int, Corner)]) -> Outline {
   Outline(corners.map(numbered => numbered.1)) catch e {
     fail match e {
@@ -127,37 +142,38 @@ fn only_strength(keyword: Keyword, given: [(Int, Strength)]) -> Strength {
 }
 
 pub fn parse(text: Str) -> Slab {
-  var corners = List<(Int, Corner)>(), reached = List<(Int, Spot)>(), loads = List<Load>()
+  var corners = List<(Int, Corner)>(), given_loads = List<(Int, Load, List<Spot>)>()
   var bottoms = List<(Int, Strength)>(), tops = List<(Int, Strength)>()
   for (line, parsed) in statements(text) {
     match parsed {
       :corner(given) => corners.push((line, given))
       :bottom(strength) => bottoms.push((line, strength))
       :top(strength) => tops.push((line, strength))
-      :load(load, reach) => {
-        loads.push(load)
-        for at in reach { reached.push((line, at)) }
-      }
+      :load(load, reach) => given_loads.push((line, load, reach))
     }
   }
 
-  outline = outline_of(corners)
+  outline = outline_of(straightened(corners))
   steel = Steel { bottom: only_strength(:bottom, bottoms), top: only_strength(:top, tops) }
-  for (line, at) in reached {
-    if not outline.contains(at) {
-      fail Mistake { line, message: "this load reaches off the slab" }
-    }
+  var loads = List<Load>()
+  for (line, given, reach) in given_loads {
+    load = ended_at_edges(outline, given, reach)
+      else fail Mistake { line, message: "this load reaches off the slab" }
+
+    // Nothing is left of a tiny one that was all beyond an edge.
+    if load.force(outline) > 0.0 { loads.push(load) }
   }
 
   if not outline.edges.any(edge => edge.is_supported()) {
     fail Mistake { line: none, message: "every edge is free, so nothing holds the slab up" }
   }
 
-  bending = loads.filter(load => load.bends(outline))
+  bending = loads.filter(load => not stands_on_supports(outline, load))
   if bending.is_empty() {
     fail Mistake { line: none, message: "a slab needs a load that isn't standing on a support" }
   }
 
-  load_on_supports = loads.filter(load => not load.bends(outline)).sum(load => load.force(outline))
+  load_on_supports =
+    loads.filter(load => stands_on_supports(outline, load)).sum(load => load.force(outline))
   Slab { outline, steel, loads: bending, load_on_supports }
 }

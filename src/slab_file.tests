@@ -49,7 +49,7 @@ test refusal_of_line {
   "corner -1 2 pinned"      => "7: a support is free, simple or fixed, and not \"pinned\""
   "corner 1 2 free"         => "7: the outline isn't convex here"
   "corner 0 0 free"         => "7: this corner was already given"
-  "point 1 at 2 2.000001"   => "7: this load reaches off the slab"
+  "point 1 at 2 2.001415"   => "7: this load reaches off the slab"
   "patch 1 from 0 3 to 3 0" => "7: this load reaches off the slab"
   "patch 1 from 1 1 to 1 2" => "7: this patch has no area"
   "line 1 from 1 1 to 1 1"  => "7: this line load has no length"
@@ -167,4 +167,59 @@ test "a load that's up to 1 mm off any free edge ends at that edge" (seed: u32, 
   [_, :point(_, at), :line(_, from, _)] = slab.loads else panic("all three loads bend the slab")
   expect at == from and slab.outline.contains(at)
   expect (at.point() - wedge.at(0.6, max(F64(a), 0.0) / 1000.0)).length() < 2e-5
+}
+
+// The south side has a wall from 0 to 2 m, which changes from simple to fixed halfway.
+const part_wall = "corner 0 0 simple\ncorner 1 0 fixed\ncorner 2 0 free\ncorner 4 0 free\n"
+  + "corner 4 3 free\ncorner 0 3 simple\nbottom 1 1\ntop 1 1\n"
+
+fn fate_of(load: Str) -> Text {
+  slab = parse(part_wall + "uniform 1\n" + load) catch _ { return "refused" }
+  if slab.loads.size > 1 {
+    "bends"
+  } else if slab.load_on_supports > 0.0 {
+    "stands"
+  } else {
+    "gone"
+  }
+}
+
+test fate_of {
+  "point 1 at 0.5 0.001"               => "stands"
+  "point 1 at 0.5 0.001001"            => "bends"
+  "point 1 at 0.5 -0.001"              => "stands"
+  "point 1 at 0.5 -0.001001"           => "refused"
+  "point 1 at 2.001 0"                 => "stands"
+  "point 1 at 2.0008 0.0008"           => "bends"
+  "point 1 at 4.0007 3.0007"           => "bends"
+  "point 1 at 4.0008 3.0008"           => "refused"
+  "line 1 from 0 0.001 to 2 0.001"     => "stands"
+  "line 1 from 0 0 to 2.001 0"         => "stands"
+  "line 1 from 0 0 to 2.002 0"         => "bends"
+  "line 1 from 2 0 to 0 2"             => "bends"
+  "line 1 from 0.002 0 to 0 0.0019"    => "stands"
+  "line 1 from 3 -0.001 to 4 -0.001"   => "bends"
+  "line 1 from 3 -0.001 to 3 -0.0005"  => "gone"
+  "patch 1 from 0 0 to 1 0.001"        => "bends"
+  "patch 1 from 3 -0.001 to 4 -0.0005" => "gone"
+  "patch 1 from 3 -0.001001 to 4 1"    => "refused"
+}
+
+test "only the part of a load that's on the slab counts in the total" {
+  load = each("patch 1 from 3 2 to 4.001 3", "line 1 from 3 2 to 4.001 2")
+  expect parse(part_wall + load).total_load().is_near(1.0, 1e-9)
+}
+
+test "a corner that dents a square side goes just where it would have been written" {
+  dented = part_wall.replace("corner 2 0 ", "corner 2 {each(0.000001, 0.001)} ")
+  expect parse(dented + "uniform 1") == parse(part_wall + "uniform 1")
+}
+
+test "a notch that's 1 mm deep is filled in, and keeps its support" {
+  notch =
+    "corner 3 0 free\ncorner 3 0.001 fixed\ncorner 3.5 0.001 free\ncorner 3.5 0 free\ncorner 4 0"
+  walls = parse(part_wall.replace("corner 4 0", notch) + "uniform 1").outline.walls()
+  expect walls.any(
+    wall => (wall.from.point(), wall.to.point()) == (point(3.0, 0.0), point(3.5, 0.0))
+  )
 }
