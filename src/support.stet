@@ -2,7 +2,7 @@
 import ./exact { Plane, Point }
 import ./ideal { Triple }
 import ./outline { Edge, Outline }
-import ./tiling { Dish, Tiling }
+import ./tiling { Dish, Tiling, leads }
 
 // Whether no piece drops or lifts at any point of a supported edge.
 pub spec fn stays_on_supports(tiling: Tiling) -> Bool {
@@ -24,18 +24,42 @@ pub spec fn stays_on_supports(tiling: Tiling) -> Bool {
 pub fn supported_tiling(outline: Outline, dishes: [Dish]) -> Tiling {
   claim result.outline == outline and stays_on_supports(result)
 
-  var held = dishes.map(dish => held_up(outline, dish))
-  if not outline.edges.all(
-    edge => not edge.is_supported() or held.any(dish => dish.all(plane => holds_down(plane, edge)))
-  ) {
-    held.push([Plane.still()])
+  held = held_down(outline, dishes.map(dish => held_up(outline, dish)))
+  tiling = Tiling(outline, held)
+  prove every edge in outline.edges {
+    every piece in tiling.pieces {
+      every at: Triple {
+        if edge.support != :free and edge.passes_through(at) and piece.covers(at) {
+          piece.plane.drop(at) == 0
+        }
+      }
+    }
+  } by {
+    if edge.support != :free and edge.passes_through(at) and piece.covers(at) {
+      stays_level(edge, held, piece.plane, at)
+    }
   }
 
-  Tiling(outline, held)
+  tiling
+}
+
+fn held_down(outline: Outline, take dishes: List<Dish>) -> List<Dish> {
+  proved require every dish in dishes { is_held_up_all_around(outline, dish) }
+
+  claim every dish in result { is_held_up_all_around(outline, dish) }
+  claim every edge in outline.edges { is_held_down(edge, result) }
+
+  for edge in outline.edges {
+    if edge.is_supported() and not dishes.any(dish => dish.all(plane => holds_down(plane, edge))) {
+      return dishes + [[Plane.still()]]
+    }
+  }
+
+  dishes
 }
 
 fn held_up(outline: Outline, take dish: Dish) -> Dish {
-  claim every edge in outline.edges { is_held_up(edge, result) }
+  claim is_held_up_all_around(outline, result)
 
   for i, edge in outline.edges {
     invariant every earlier in outline.edges[..i] { is_held_up(earlier, dish) }
@@ -72,8 +96,47 @@ spec fn is_held_up(edge: Edge, dish: [Plane]) -> Bool {
   edge.support == :free or any plane in dish { stays_up(plane, edge) }
 }
 
+spec fn is_held_up_all_around(outline: Outline, dish: [Plane]) -> Bool {
+  every edge in outline.edges { is_held_up(edge, dish) }
+}
+
+spec fn is_held_down(edge: Edge, dishes: [Dish]) -> Bool {
+  edge.support == :free or any dish in dishes {
+    every plane in dish { stays_down(plane, edge) }
+  }
+}
+
+proof fn stays_level(edge: Edge, dishes: [Dish], leader: Plane, at: Triple) {
+  require edge.support != :free, edge.from != edge.to, edge.passes_through(at)
+  require leads(leader, dishes, at), is_held_down(edge, dishes)
+  require every dish in dishes { is_held_up(edge, dish) }
+  claim leader.drop(at) == 0
+
+  prove every dish in dishes {
+    every plane in dish { not stays_up(plane, edge) or plane.drop(at) <= 0 }
+  } by {
+    if stays_up(plane, edge) { ends_decide(edge, plane.ideal(), at) }
+  }
+
+  prove every dish in dishes {
+    every plane in dish { not stays_down(plane, edge) or plane.drop(at) >= 0 }
+  } by {
+    if stays_down(plane, edge) { lifts_nowhere(edge, plane.ideal(), at) }
+  }
+}
+
+proof fn lifts_nowhere(edge: Edge, plane: Triple, at: Triple) {
+  require edge.from != edge.to, edge.passes_through(at)
+  require plane.at(edge.from.ideal()) >= 0, plane.at(edge.to.ideal()) >= 0
+  claim plane.at(at) >= 0
+
+  spec upturned = Triple { x: -plane.x, y: -plane.y, w: -plane.w }
+  prove every point: Triple { upturned.at(point) == -plane.at(point) }
+  ends_decide(edge, upturned, at)
+}
+
 // A plane that drops at neither end of an edge drops nowhere along it.
-pub proof fn ends_decide(edge: Edge, plane: Triple, at: Triple) {
+proof fn ends_decide(edge: Edge, plane: Triple, at: Triple) {
   require edge.from != edge.to, edge.passes_through(at)
 
   spec (from, to) = (edge.from.ideal(), edge.to.ideal())

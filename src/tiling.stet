@@ -166,35 +166,106 @@ data Region { plane: Plane, polygon: Polygon }
 // Each dish cuts the whole slab, even where another drops further. That makes more pieces than the
 // panels need, but no corner of one is then partway along a side of another.
 fn cut_into_regions(outline: Outline, dishes: [Dish]) -> List<Region> {
+  proved require dishes.size > 0 and every dish in dishes { dish.size > 0 }
+
+  claim every region in result { region.follows(outline, dishes, dishes.size) }
+  claim covers_once(result, outline, dishes)
+
   var regions = divided(Polygon(outline), dishes[0])
-  for done in 1..dishes.size { regions = deepened(regions, dishes[done]) }
+  for done in 1..dishes.size {
+    invariant every region in regions { region.follows(outline, dishes, done) }
+    invariant covers_once(regions, outline, dishes)
+
+    var parts = List<Region>()
+    for i, region in regions {
+      invariant every part in parts { part.follows(outline, dishes, done + 1) }
+      invariant every at: Triple {
+        if at.w > 0 and not is_on_crease(dishes, at) {
+          layers(parts, at) == layers(regions[..i], at)
+        }
+      }
+
+      more = deepened(region, dishes[done])
+      proof one_more_dish(outline, dishes, done, region, more)
+      parts.append(more)
+    }
+
+    regions = parts
+  }
 
   regions
 }
 
-// Cuts the regions wherever one more dish folds, or drops further than they do.
-fn deepened(regions: [Region], dish: Dish) -> List<Region> {
+// Cuts a region wherever one more dish folds, or drops further than it does.
+fn deepened(region: Region, dish: Dish) -> List<Region> {
+  proved require dish.size > 0
+
+  claim every part in result { part.deepens(region, dish) }
+  claim every at: Triple {
+    if at.w > 0 and not has_tie(dish, at) and not crosses(region.plane, dish, at) {
+      layers(result, at) == layer(region.polygon, at)
+    }
+  }
+
   var parts = List<Region>()
-  for region in regions {
-    for lowest in divided(region.polygon, dish) { parts.append(deeper_of(region.plane, lowest)) }
+  rivals = divided(region.polygon, dish)
+  for i, rival in rivals {
+    invariant every part in parts { part.deepens(region, dish) }
+    invariant every at: Triple {
+      if at.w > 0 and not crosses(region.plane, dish, at) {
+        layers(parts, at) == layers(rivals[..i], at)
+      }
+    }
+
+    parts.append(deeper_of(region.plane, rival))
   }
 
   parts
 }
 
-// Splits a region between its own plane and a rival, by which of them drops further.
-fn deeper_of(rival: Plane, region: Region) -> List<Region> {
-  lost = region.polygon.clipped(rival.minus(region.plane))
-  if lost.is_empty() { return [region] }
+// Splits a rival's region between its plane and the given one, by which of them drops further.
+fn deeper_of(plane: Plane, rival: Region) -> List<Region> {
+  claim every part in result {
+    (part.plane == plane or part.plane == rival.plane) and every at: Triple {
+      if at.w > 0 and part.polygon.covers(at) {
+        rival.polygon.covers(at)
+          and part.plane.drop(at) == max(plane.drop(at), rival.plane.drop(at))
+      }
+    }
+  }
 
-  as_regions(rival, lost)
-    + as_regions(region.plane, region.polygon.clipped(region.plane.minus(rival)))
+  claim every at: Triple {
+    if at.w > 0 and (plane == rival.plane or plane.drop(at) != rival.plane.drop(at)) {
+      layers(result, at) == layer(rival.polygon, at)
+    }
+  }
+
+  if plane == rival.plane { return [rival] }
+  kept = rival.polygon.clipped(plane.minus(rival.plane))
+  if kept.is_empty() { return [rival] }
+
+  as_regions(plane, kept) + as_regions(rival.plane, rival.polygon.clipped(rival.plane.minus(plane)))
 }
 
 // Divides a polygon among a dish's planes, by which of them drops least.
 fn divided(polygon: Polygon, dish: Dish) -> List<Region> {
+  proved require dish.size > 0
+
+  claim every region in result { region.is_lowest_in(polygon, dish) }
+  claim every at: Triple {
+    if at.w > 0 and not has_tie(dish, at) { layers(result, at) == layer(polygon, at) }
+  }
+
   var regions = List<Region>()
   for i, plane in dish {
+    invariant every region in regions { region.is_lowest_in(polygon, dish) }
+    invariant every at: Triple {
+      if at.w > 0 and not has_tie(dish, at) {
+        layers(regions, at)
+          == if first_lowest(dish, at, dish.size) < i { layer(polygon, at) } else { 0 }
+      }
+    }
+
     if not dish[..i].has(plane) {
       regions.append(as_regions(plane, where_lowest(polygon, dish, plane)))
     }
@@ -204,8 +275,12 @@ fn divided(polygon: Polygon, dish: Dish) -> List<Region> {
 }
 
 fn where_lowest(polygon: Polygon, dish: Dish, plane: Plane) -> Polygon {
+  claim is_where_lowest(result, polygon, dish, plane)
+
   var lowest = copy polygon
-  for other in dish {
+  for i, other in dish {
+    invariant is_where_lowest(lowest, polygon, dish[..i], plane)
+
     if lowest.is_empty() { break }
     if other != plane { lowest = lowest.clipped(other.minus(plane)) }
   }
@@ -213,12 +288,35 @@ fn where_lowest(polygon: Polygon, dish: Dish, plane: Plane) -> Polygon {
   lowest
 }
 
-fn as_regions(plane: Plane, take polygon: Polygon) -> List<Region> {
+// There's one region, or none if the polygon is empty.
+fn as_regions(plane: Plane, polygon: Polygon) -> List<Region> {
+  claim every region in result { region.plane == plane and identical(region.polygon, polygon) }
+  claim every at: Triple { layers(result, at) == layer(polygon, at) }
+
   if polygon.is_empty() { [] } else { [Region { plane, polygon }] }
 }
 
 fn as_pieces(regions: [Region]) -> List<Piece> {
-  regions.map(region => Piece { plane: region.plane, corners: region.polygon.corners() })
+  claim result.size == regions.size and every i, piece in result { piece.is_made_of(regions[i]) }
+  claim every at: Triple {
+    if at.w > 0 {
+      result.count(piece => piece.covers(at)) == layers(regions, at)
+    }
+  }
+
+  var pieces = List<Piece>()
+  for done, region in regions {
+    invariant pieces.size == done and every i, piece in pieces { piece.is_made_of(regions[i]) }
+    invariant every at: Triple {
+      if at.w > 0 {
+        pieces.count(piece => piece.covers(at)) == layers(regions[..done], at)
+      }
+    }
+
+    pieces.push(Piece { plane: region.plane, corners: region.polygon.corners() })
+  }
+
+  pieces
 }
 
 // Returns each side once, with what lies on both sides of it, or none unless the pieces cover the

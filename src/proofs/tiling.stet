@@ -1,6 +1,104 @@
 // Why the pieces cover the slab once.
 part of tiling
 
+// How many times a point is covered.
+spec fn layer(polygon: Polygon, at: Triple) -> Int {
+  if polygon.covers(at) { 1 } else { 0 }
+}
+
+spec fn layers(regions: [Region], at: Triple) -> Int {
+  regions.count(region => region.polygon.covers(at))
+}
+
+spec fn covers_once(regions: [Region], outline: Outline, dishes: [Dish]) -> Bool {
+  every at: Triple {
+    if at.w > 0 and outline.covers(at) and not is_on_crease(dishes, at) { layers(regions, at) == 1 }
+  }
+}
+
+spec fn has_tie(dish: [Plane], at: Triple) -> Bool {
+  any plane in dish { crosses(plane, dish, at) }
+}
+
+spec fn is_alone_lowest(plane: Plane, planes: [Plane], at: Triple) -> Bool {
+  every other in planes { other == plane or plane.drop(at) < other.drop(at) }
+}
+
+spec fn is_where_lowest(part: Polygon, whole: Polygon, planes: [Plane], plane: Plane) -> Bool {
+  every at: Triple {
+    if at.w > 0 {
+      (if part.covers(at) { whole.covers(at) and is_lowest(plane, planes, at) })
+        and (if whole.covers(at) and is_alone_lowest(plane, planes, at) { part.covers(at) })
+    }
+  }
+}
+
+// Of planes that are the same, the first gets the region.
+spec fn first_lowest(planes: [Plane], at: Triple, count: Int) -> Int {
+  require 1 <= count <= planes.size
+  claim 0 <= result < count
+  claim every j in 0..count { planes[result].drop(at) <= planes[j].drop(at) }
+  claim every j in 0..result { planes[result].drop(at) < planes[j].drop(at) }
+  decreases count
+
+  if count == 1 { return 0 }
+  best = first_lowest(planes, at, count - 1)
+  if planes[count - 1].drop(at) < planes[best].drop(at) { count - 1 } else { best }
+}
+
+spec fn Region.is_lowest_in(self, whole: Polygon, dish: [Plane]) -> Bool {
+  dish.has(@plane) and every at: Triple {
+    if at.w > 0 and @polygon.covers(at) { whole.covers(at) and is_lowest(@plane, dish, at) }
+  }
+}
+
+// Whether this is a part of `whole`, and drops as far as the deeper of that and the dish.
+spec fn Region.deepens(self, whole: Region, dish: [Plane]) -> Bool {
+  (@plane == whole.plane or dish.has(@plane)) and every at: Triple {
+    if at.w > 0 and @polygon.covers(at) {
+      whole.polygon.covers(at)
+        and @plane.drop(at) >= whole.plane.drop(at)
+        and (any other in dish { other.drop(at) <= @plane.drop(at) })
+        and (@plane.drop(at) == whole.plane.drop(at) or is_lowest(@plane, dish, at))
+    }
+  }
+}
+
+// Whether a region is on the slab, and drops as far as the deepest of the first `count` dishes.
+spec fn Region.follows(self, outline: Outline, dishes: [Dish], count: Int) -> Bool {
+  0 <= count <= dishes.size and (any dish in dishes { dish.has(@plane) }) and every at: Triple {
+    if at.w > 0 and @polygon.covers(at) {
+      outline.covers(at)
+        and (every i in 0..count {
+          any other in dishes[i] { other.drop(at) <= @plane.drop(at) }
+        })
+        and any i in 0..count { is_lowest(@plane, dishes[i], at) }
+    }
+  }
+}
+
+proof fn one_more_dish(
+  outline: Outline,
+  dishes: [Dish],
+  done: Int,
+  whole: Region,
+  parts: [Region],
+) {
+  require 0 <= done < dishes.size, whole.follows(outline, dishes, done)
+  require every part in parts { part.deepens(whole, dishes[done]) }
+  claim every part in parts { part.follows(outline, dishes, done + 1) }
+  claim every at: Triple {
+    is_on_crease(dishes, at)
+      or not (has_tie(dishes[done], at) or crosses(whole.plane, dishes[done], at))
+  }
+}
+
+spec fn Piece.is_made_of(self, region: Region) -> Bool {
+  @plane == region.plane
+    and (every corner in @corners { corner.ideal().w > 0 })
+    and every at: Triple { @covers(at) == (at.w > 0 and region.polygon.covers(at)) }
+}
+
 // Whether the corners are all left of the side that starts at corner `i` or on it, and not all on
 // it.
 spec fn faces_inward(corners: [Triple], i: Int) -> Bool {
