@@ -140,9 +140,18 @@ pub fn Plane.still() -> Plane {
 
 pub fn Plane.is_still(self) -> Bool { @a.is_zero() and @b.is_zero() and @c.is_zero() }
 
-// Whether this plane drops more and more, going to the left of the way from one point to another.
+// Whether a plane that is zero at both points drops on the left of the way from one to the other.
 pub fn Plane.drops_left_of(self, from: Point, to: Point) -> Bool {
-  claim result == (turn(from.ideal(), to.ideal(), Triple { ..@ideal(), w: 0 }) > 0)
+  claim every at: Triple {
+    if from.ideal().w > 0
+        and @drop(from.ideal()) == 0
+        and @drop(to.ideal()) == 0
+        and turn(from.ideal(), to.ideal(), at) > 0 {
+      result == (@drop(at) > 0)
+    }
+  } by {
+    ideal.slope_tells_side(from.ideal(), to.ideal(), @ideal(), at)
+  }
 
   Plane.left_of(from, to).sign_at(Point { x: @a, y: @b, w: Integer.from_int(0) }) > 0
 }

@@ -3,6 +3,7 @@ import ./border { Border, Course, Fold, Kind, yields }
 import ./exact
 import ./geometry { Plane, Point }
 import ./hinges { hinges_along }
+import ./ideal { Triple, turn }
 import ./outline { Outline }
 import ./panel { Panel, panels_of }
 import ./relief { Relief, Surface }
@@ -89,10 +90,25 @@ fn plane_beyond(seam: Seam) -> exact.Plane {
 spec fn suits(border: Border, seam: Seam, outline: Outline) -> Bool {
   opaque
   spec is_between_moving = not seam.panel.is_still() and not plane_beyond(seam).is_still()
-  seam.panel != plane_beyond(seam) and match border.kind {
+  seam.panel != plane_beyond(seam) and folds_as(border.course.fold, seam) and match border.kind {
     :edge(support) => any edge in outline.edges { edge.support == support and seam.lies_on(edge) }
     :moving(_) => seam.is_inside(outline) and is_between_moving
     :still => seam.is_inside(outline) and not is_between_moving
+  }
+}
+
+// Where two planes meet along a seam, it sags just if the one beyond passes under the seam's own
+// piece.
+spec fn folds_as(fold: Fold, seam: Seam) -> Bool {
+  opaque
+  spec (from, to, beyond) = (seam.from.ideal(), seam.to.ideal(), plane_beyond(seam))
+  every at: Triple {
+    if from.w > 0
+        and beyond.drop(from) == seam.panel.drop(from)
+        and beyond.drop(to) == seam.panel.drop(to)
+        and turn(from, to, at) > 0 {
+      (fold == :sagging) == (beyond.drop(at) > seam.panel.drop(at))
+    }
   }
 }
 
@@ -245,7 +261,6 @@ fn border_along(seam: Seam, slab: Slab, names: [exact.Plane], planes: [Plane]) -
   slope = planes[panel].slope
   kink = if kind is :moving(other) { slope - planes[other].slope } else { slope }
 
-  // At a hinge that sags, each panel's plane would go on to drop further than the other panel does.
   fold: Fold = if beyond.minus(seam.panel).drops_left_of(seam.from, seam.to) {
     :sagging
   } else {

@@ -51,6 +51,20 @@ pub proof fn line_tells_side(from: Triple, to: Triple, line: Triple, point: Trip
   cramer(line, from, to, line, point)
 }
 
+// A plane that is zero along a line drops on whichever side of it its slope points to.
+pub proof fn slope_tells_side(from: Triple, to: Triple, plane: Triple, point: Triple) {
+  spec slope = Triple { x: plane.x, y: plane.y, w: 0 }
+  claim if from.w > 0 and plane.at(from) == 0 and plane.at(to) == 0 and turn(from, to, point) > 0 {
+    (turn(from, to, slope) > 0) == (plane.at(point) > 0)
+  }
+
+  cramer(plane, from, to, slope, point)
+  prove plane.at(slope) > 0 or (plane.x == 0 and plane.y == 0)
+  prove if plane.x == 0 and plane.y == 0 and from.w > 0 and plane.at(from) == 0 {
+    plane.at(point) == 0 and turn(from, to, slope) == 0
+  }
+}
+
 // One point off the line is enough to tell which way it runs.
 pub proof fn runs_by_witness(from: Triple, to: Triple, line: Triple, witness: Triple) {
   require line.at(from) == 0, line.at(to) == 0
