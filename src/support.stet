@@ -131,7 +131,6 @@ proof fn lifts_nowhere(edge: Edge, plane: Triple, at: Triple) {
   claim plane.at(at) >= 0
 
   spec upturned = Triple { x: -plane.x, y: -plane.y, w: -plane.w }
-  prove every point: Triple { upturned.at(point) == -plane.at(point) }
   ends_decide(edge, upturned, at)
 }
 

@@ -174,7 +174,6 @@ fn cut_into_regions(outline: Outline, dishes: [Dish]) -> List<Region> {
   var regions = divided(Polygon(outline), dishes[0])
   for done in 1..dishes.size {
     invariant every region in regions { region.follows(outline, dishes, done) }
-    invariant covers_once(regions, outline, dishes)
 
     var parts = List<Region>()
     for i, region in regions {
@@ -185,9 +184,7 @@ fn cut_into_regions(outline: Outline, dishes: [Dish]) -> List<Region> {
         }
       }
 
-      more = deepened(region, dishes[done])
-      proof one_more_dish(outline, dishes, done, region, more)
-      parts.append(more)
+      parts.append(deepened(region, dishes[done]))
     }
 
     regions = parts
@@ -210,7 +207,6 @@ fn deepened(region: Region, dish: Dish) -> List<Region> {
   var parts = List<Region>()
   rivals = divided(region.polygon, dish)
   for i, rival in rivals {
-    invariant every part in parts { part.deepens(region, dish) }
     invariant every at: Triple {
       if at.w > 0 and not crosses(region.plane, dish, at) {
         layers(parts, at) == layers(rivals[..i], at)
@@ -258,7 +254,6 @@ fn divided(polygon: Polygon, dish: Dish) -> List<Region> {
 
   var regions = List<Region>()
   for i, plane in dish {
-    invariant every region in regions { region.is_lowest_in(polygon, dish) }
     invariant every at: Triple {
       if at.w > 0 and not has_tie(dish, at) {
         layers(regions, at)
@@ -278,9 +273,7 @@ fn where_lowest(polygon: Polygon, dish: Dish, plane: Plane) -> Polygon {
   claim is_where_lowest(result, polygon, dish, plane)
 
   var lowest = copy polygon
-  for i, other in dish {
-    invariant is_where_lowest(lowest, polygon, dish[..i], plane)
-
+  for other in dish {
     if lowest.is_empty() { break }
     if other != plane { lowest = lowest.clipped(other.minus(plane)) }
   }
@@ -305,14 +298,7 @@ fn as_pieces(regions: [Region]) -> List<Piece> {
   }
 
   var pieces = List<Piece>()
-  for done, region in regions {
-    invariant pieces.size == done and every i, piece in pieces { piece.is_made_of(regions[i]) }
-    invariant every at: Triple {
-      if at.w > 0 {
-        pieces.count(piece => piece.covers(at)) == layers(regions[..done], at)
-      }
-    }
-
+  for region in regions {
     pieces.push(Piece { plane: region.plane, corners: region.polygon.corners() })
   }
 

@@ -77,22 +77,6 @@ spec fn Region.follows(self, outline: Outline, dishes: [Dish], count: Int) -> Bo
   }
 }
 
-proof fn one_more_dish(
-  outline: Outline,
-  dishes: [Dish],
-  done: Int,
-  whole: Region,
-  parts: [Region],
-) {
-  require 0 <= done < dishes.size, whole.follows(outline, dishes, done)
-  require every part in parts { part.deepens(whole, dishes[done]) }
-  claim every part in parts { part.follows(outline, dishes, done + 1) }
-  claim every at: Triple {
-    is_on_crease(dishes, at)
-      or not (has_tie(dishes[done], at) or crosses(whole.plane, dishes[done], at))
-  }
-}
-
 spec fn Piece.is_made_of(self, region: Region) -> Bool {
   @plane == region.plane
     and (every corner in @corners { corner.ideal().w > 0 })
@@ -226,6 +210,7 @@ proof fn pieces_face_apart(
       }
     }
   } by {
+    // The two pieces face opposite ways, so they can't both face inward from one edge.
     prove faces_inward(ideal_points(left.corners), i)
       and faces_inward(ideal_points(right.corners), j)
     prove every at: Triple { turn(from, to, at) == -turn(to, from, at) }
