@@ -1,6 +1,7 @@
 #!/bin/sh
 # Compares the collapse loads of 300 ordinary slabs with those of their mirror images. The two are
-# equally strong, so a difference is how far the search fell short on one of them.
+# equally strong, so a difference is how far the search fell short on one of them. It takes five
+# minutes, so run it by hand, in an empty folder, with $PROGRAM set to the built program.
 set -eu
 
 # Each slab is a rectangle, square or skew, with whole or part walls and one to three loads. They
@@ -48,7 +49,7 @@ for slab in *.slab; do
   awk -v slab="$slab" 'FNR == 1 { loads = loads " " $3 } END { print slab loads }' report image_report
 done > loads
 
-# Today 60 differ by over 0.1%, and 2 by over 1%. Any change to the search reshuffles which ones, so
+# Today 37 differ by over 0.1%, and 1 by over 1%. Any change to the search reshuffles which ones, so
 # the limits leave a little room.
 awk '
 {

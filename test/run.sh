@@ -76,3 +76,12 @@ expect_text round.svg "$(head -n 1 out)"
 mv out first
 expect_exit 0 "$PROGRAM" < round.slab
 diff first out
+
+# A slab on a wall and a pier, under 400 rack legs. As one dish it would carry 0.65 x its loads.
+awk 'BEGIN {
+  print "corner 0 0 simple\ncorner 10 0 free\ncorner 10 4 free\ncorner 5.25 4 simple"
+  print "corner 4.75 4 free\ncorner 0 4 free\nbottom 30 30\ntop 30 30\nuniform 8"
+  for (i = 0; i < 400; i++) print "point 1 at", 0.25 + 0.5 * (i % 20), 0.1 + 0.2 * int(i / 20)
+}' > racks.slab
+expect_exit 0 "$PROGRAM" racks.slab
+awk 'NR == 1 { exit !($5 < 0.5) }' out
