@@ -1,7 +1,7 @@
 # Notes
 
 ## Open questions about the spec
-None.
+- **Is 1 mm enough for a dent?** A side's two ends and a corner along it can each be rounded the wrong way, which makes a dent of up to 1.4 mm. Of some 350 slabs that were turned to any angle and written to the millimeter, 4 were refused as not convex, with dents of up to 1.2 mm. The limit is as the owner gave it.
 
 ## Rules that must always hold
 1. The panels of every pattern, lifting or not, cover my slab, with no gap and no overlap.

@@ -11,39 +11,39 @@ Finds how a concrete slab would give way, by yield-line analysis. It builds patt
 It shows up to three patterns, unless `--show` says otherwise. `--svg` also saves the report with color plans. This is part of what it prints:
 
 ```
-Collapse load: 557.3 kN, 1.478 x the given loads (upper bound on the true strength)
+Collapse load: 555.0 kN, 1.472 x the given loads (upper bound on the true strength)
 This doesn't show that the slab is safe: a pattern that wasn't found may be weaker.
-Governing reinforcement: bottom bars along x (53.7% of the work)
+Governing reinforcement: bottom bars along x (53.1% of the work)
 
   ⡆ ⡆ ⡆ ⡆ ⡆ ⡆ ⡆ ⡆ ⡆ ⡆ ⡆ ⡆ ⡆ ⡆ ⡆ ⡆ ⡆ ⡆ ⡆ ⡆ ⡆ ⡆ ⡆ ⡆ ⡆ ⡆ ⡆ ⡆ ⡆ ⡆ ⡆ ⡆ ⡆
-  ⡏⠉⠉⠉⠉⠉⠉⠉⠉⣉⡉⠩⠝⠉⠋⡏⠉⠉⠉⠉⠉⠉⠉⠉⠉⠉⠉⠉⠉⠉⠉⠉⠉⠉⠉⠉⠉⢉⠏⠙⠛⠉⢭⠍⡉⠉⠉⠉⠉⠉⠉⠉⠉⠉⠉⠉⠉⠉⠉⠉⠉⠉⠉⠉⡇
-  ⡇     ⢀ ⠊⠸⡀    ⢱                     ⡸    ⡜ ⠈ ⠤⡀                ⡇
-  ⡇   ⣄⠈⠁   ⢱    ⠈⡆                    ⡇   ⢠⠃   ⢠⠋⠒               ⡇
-  ⡇ ⢀⠈ ⢣     ⢣    ⢱                   ⢸    ⡎   ⢀⠇   ⢱⠂            ⡇
-  ⣇⠐⠁   ⠱⡀    ⢇   ⠈⡆                  ⡎   ⢰⠁   ⡎   ⢠⠃ ⠑⠄          ⡇
-  ⡗⢄     ⠘⡄   ⠈⢆   ⢱                 ⢠⠃   ⡇   ⡸   ⢀⠎    ⢢         ⡇
-  ⡇ ⠣⡀    ⠈⢆   ⠘⡄ G⠈⡆       F        ⡸   ⡸   ⢰⠁  ⢀⠎       ⡄       ⡇
-  ⡇  ⠈⠢⡀   ⠈⢢ H ⠸⡀  ⢱               ⢀⠇  ⢠⠃  ⢠⠃  ⢀⠎        ⠈⢀      ⡇
-  ⡇    ⠈⢆  I ⠱⡀  ⠱⡀ ⠈⡆              ⢸ D ⡜ C ⡎  ⢀⠎           ⠑     ⡇
-  ⡇      ⠑⢄   ⠑⡄  ⢣  ⢱              ⡇  ⢰⠁  ⡜  ⢀⠎             ⠈⠢   ⡇
-  ⡇        ⠑⡄  ⠈⢆  ⢣ ⠈⡆            ⣼⠁  ⡎  ⡜ B⢀⠎                ⠐⡄ ⡇
-  ⡇         ⠈⠢⡀ ⠈⢢ ⠈⢆ ⢱          ⢀⠎⡸  ⢸  ⢰⠁  ⡎                   ⢠⡇
-  ⡇           ⠈⠢⡀ ⠱⡀⠘⡄⠈⡆        ⢀⠎ ⡇ ⢀⠇ ⢠⠃  ⡜                     ⠁
-  ⡇             ⠑⢄ ⠑⡄⠘⡄⢱       ⢠⠃ ⢰⠁ ⡸ ⢀⠎  ⡜       A            ⠁
-  ⡇               ⠑⢄⠘⢄⠱⡈⡆     ⡠⠃  ⡜ ⢠⠃ ⡜  ⡜                   ⠁
-  ⡇        J        ⠣⡈⢢⢱⢱    ⡰⠁   ⡇ ⡎ ⡰⠁ ⡜                  ⠁
-  ⡇                  ⠈⠢⡣⣫⡆  ⡰⠁ E ⢸ ⢰⠁⢠⠃ ⡜                 ⠁
-  ⡇                    ⠈⢟⣷ ⡜     ⡜ ⡇⢀⠇ ⡜                ⠁
-  ⡇                      ⠙*     ⢀⠇⡸ ⡎ ⡰⠁              ⠁
-  ⡇                        ⢣    ⢸⢀⠇⡸ ⡰⠁             ⠁
-  ⠁ ⠁ ⠁ ⠁ ⠁ ⠁ ⠁ ⠁ ⠁ ⠁ ⠁ ⠁ ⠁ ⠁ ⠁ ⠉⠈⠁⠁⠁⠁⠁ ⠁ ⠁ ⠁ ⠁ ⠁ ⠁
+  ⡏⠉⠉⠉⠉⠉⠉⠉⠉⠉⣉⡭⠉⠛⡏⠉⢹⠉⠉⠉⠉⠉⠉⠉⠉⠉⠉⠉⠉⠉⠉⠉⠉⠉⠉⠉⠉⢹⠉⠙⢻⠋⠩⢍⡉⠉⠉⠉⠉⠉⠉⠉⠉⠉⠉⠉⠉⠉⠉⠉⠉⠉⠉⠉⡇
+  ⡇     ⢀⠐⠊⢆ ⠘⡄ ⢣ ⠈⡆                   ⡇  ⡇  ⡎⠈ ⢢⢄                ⡇
+  ⡇   ⣠⠈⠉⢆ ⠘⡄ ⢱ ⠈⡆ ⢣                  ⢰⠁ ⢸  ⡸  ⢠⠇  ⢢⡀             ⡇
+  ⡇ ⣄⠈ ⠣⡀⠈⢆ ⠘⡄ ⢇ ⢱ ⠸⡀                 ⡸  ⡇ ⢀⠇ ⢠⠃F ⡰⠁⠈ ⢄           ⡇
+  ⣧  ⠱⡀ ⠱⡀ ⢣ ⠸⡀⠘⡄⠈⡆ ⡇                 ⡇ ⢸  ⡜ ⢠⠃ ⢀⠜ D ⣀⠜⠢          ⡇
+  ⡗⢄⡀ ⠈⢆ ⠘⢄ ⢣ ⠱⡀⠸⡀⢸ ⢸                ⢸  ⡎ ⢰⠁ ⡎ ⢱⠣  ⢀⠜   ⠐⡄        ⡇
+  ⡇ ⠈⢆  ⠣⡀⠈⢆ ⢣ ⢣N⢣M⢇L⡇               ⡎ ⢰⠁⢀⠇ ⡸ ⢀⠎ ⠈⡱⠥      ⢄       ⡇
+  ⡇ ⡀⠊⠑⢄⡀⠘⢄ ⢣P⢣O⢣⠈⢆⠸⡀⢱              ⢀⠇ ⡎ ⡜ ⢠⠃ ⡜  ⡜⠁  ⠒⠄  A ⠁⡄     ⡇
+  ⡇⠊    ⠑⢄R⠣Q⠱⡀⠣⡀⢇⠘⡄⢣⠘⡄      K      ⢸J⢰I⢠⠃ ⡎ ⡰⠁ ⡜ ⠢⠄   B⠢   ⠈⢀    ⡇
+  ⡗⢄      ⠑⡄⠑⢄⠘⡄⠱⡈⢆⢱⠘⡄⢇             ⡇ ⡇ ⡎H⡸ ⢠⠃ ⡰⠁   ⠈⠑ ⠤⡀ ⠑⠄  ⠃   ⡇
+  ⡇ ⠑⢄     ⠈⠢⡈⠢⡈⢆⠱⡘⡄⢇⢱⢸            ⢠⠃⢸ ⢸ ⢠⠃⢀⠎ ⢠⠃         ⠈⠒ ⣈⡒ ⠘⠄ ⡇
+  ⡇   ⠑⢄     ⠘⢄⠑⡌⢢⠱⡘⡌⡎⡆⡇           ⡸ ⡎⢀⠇ ⡎G⡜ ⢀⠇               ⠐⠫⠂⣢⡇
+  ⡇     ⠑⢄     ⠑⢌⢢⠱⡱⡸⡸⣸⢸           ⡇⢰⠁⡜ ⡜ ⡰E ⡜                   ⠈⠁
+  ⡇       ⠑⢄  S ⠈⠢⡱⡑⡵⡱⣣⢏⡆         ⢰⠁⡎⢠⠃⢰⠁⢠⠃ ⡸                   ⠁
+  ⡇         ⠑⢄    ⠈⢎⢎⢞⣵⢿⣣         ⡜⢰⠁⡎⢀⠇⢀⠎ ⢰⠁      C          ⠁
+  ⡇           ⠑⢄⡀   ⠑⢽⣺⣿⣿⡀        ⡇⡎⢸ ⡜ ⡜ ⢀⠇                ⠁
+  ⡇      U      ⠈⠢⡀   ⠻⣿⣿⣇       ⢸⢰⢁⠇⢰⠁⡰⠁ ⡎               ⠁
+  ⡇               ⠈⠢⡀  ⠈⢻⣿       ⡎⡜⡜⢀⠇⢠⠃ ⡜              ⠁
+  ⡇                 ⠈⠢⡀  ⠙*     ⢀⢧⢳⠁⡜⢀⠎ ⢰⠁            ⠁
+  ⡇                   ⠈⠢⡀  ⢣    ⢸⡜⡎⢰⠁⡜ ⢠⠃           ⠁
+  ⠁ ⠁ ⠁ ⠁ ⠁ ⠁ ⠁ ⠁ ⠁ ⠁ ⠁ ⠉ ⠁ ⠁ ⠁ ⠁⠉⠁⠁⠁⠁⠁⠈⠁ ⠁ ⠁ ⠁ ⠁ ⠁
 
-As the deepest point drops 1 m, the given loads do 130.4 kNm of work and the hinges absorb 192.8 kNm.
+As the deepest point drops 1 m, the given loads do 131.2 kNm of work and the hinges absorb 193.1 kNm.
 
 No.  Hinge    Between    From            To              Length m  Turn rad  Work kNm   Share
-1    sagging  J/I        (3.000, 0.400)  (0.000, 3.726)     4.479    0.1971     35.25   18.3%
-2    hogging  F/support  (4.748, 5.000)  (1.838, 5.000)     2.910    0.2004     23.32   12.1%
-3    hogging  A/still    (8.000, 2.000)  (6.368, 4.160)     2.708    0.2288     16.89    8.8%
+1    sagging  S/R        (3.000, 0.400)  (0.462, 3.338)     3.882    0.1694     26.51   13.7%
+2    hogging  K/support  (4.693, 5.000)  (2.030, 5.000)     2.663    0.2000     21.30   11.0%
+3    hogging  A/still    (6.592, 4.009)  (8.000, 2.000)     2.453    0.2094     13.66    7.1%
 ```
 
 ## Describing a slab
@@ -61,12 +61,27 @@ The slab comes from a file such as [examples/mezzanine.slab](examples/mezzanine.
 
 There may be any number of loads. They all act downward, and grow together until the slab collapses. Supports hold the slab down as well as up.
 
+**What's within 1 mm of a side is on it,** on any side, so positions can be written to the millimeter:
+- A corner that dents the outline by 1 mm or less lies on the straight side. That side runs between the corners that bulge, which stay where they are, so dents don't add up to more.
+- A load that reaches off the slab by 1 mm or less ends at its edge.
+- A point load, or a whole line load, within 1 mm of supports stands on them. It counts in the total, but doesn't bend the slab.
+
+A deeper dent, or a load that reaches further off, is refused.
+
 It exits with 0 after an analysis, whatever that found, 1 for a mistake in the slab, 2 for a wrong option or an unreadable file, and 3 if output couldn't be written.
 
 ## What it searches
-It tries panels that turn about the supports, corner levers and corner fans, fans around loads, into supports and at free edges, sagging over openings in walls, and overhangs, corners and slivers of a free edge that snap off.
+It first tries patterns in which one convex part of the slab dishes downward: panels that turn about the supports, corner levers and corner fans, fans around loads, into supports and at free edges, sagging over openings in walls, and overhangs, corners and slivers of a free edge that snap off.
 
-In all of these, one convex part of the slab dishes downward, and the top cracks only around that part. **It doesn't try a top crack between two moving panels, or a panel that lifts.** So it may overestimate most for a slab on very short walls, or one that overhangs its walls. An 8 m by 4 m slab on four 0.2 m corner pads gets a load 31% above that of a simple pattern whose ends lift. NOTES.md has that case.
+It then tries patterns of any shape, with **top cracks between moving panels, and panels that lift.** That's how a slab fails on piers and short walls. It lays six nets of about 24 to 110 points over the slab, and finds the very weakest pattern whose hinges run between each net's points, by linear programming. It moves those hinges freely, and refines the weakest patterns on up to three more rounds of nets.
+
+A top crack between moving panels is a hogging hinge that names both. A load does negative work where it's lifted, and supports still hold the slab down. If a panel rises anywhere by over 1 mm as the deepest point drops 1 m, both reports have a line such as `Panels that lift: A, C` under the sentence on work.
+
+**What's still not tried:**
+- Top cracks between moving panels, or lifting, in a pattern that no net hints at, such as one that's much smaller than a net's spacing and away from the corners and the heaviest loads. Only twelve places of loads get a point of their own.
+- Such patterns that are very intricate, with over about 50 panels. Fans of top cracks get only a few, so a finer one may be a little weaker.
+- Refining such a pattern if it starts over 5% stronger than the weakest dish, or if the outline has over 90 main corners. Those are its corners but for most of those along a straight side or a free curve.
+- Curved hinges, and a slab that comes away from its supports.
 
 | Case | Theory | Found |
 |-|-|-|
@@ -75,35 +90,36 @@ In all of these, one convex part of the slab dishes downward, and the top cracks
 | Point load, fixed edges | 2π (m + m') | under 0.4% more |
 | Point load near a simple support, by a partial fan | (3π + 2) m | under 0.4% more |
 | Point load on a free edge, by a partial fan | (π + 2) m | under 0.4% more |
+| Four corner pads, by one crack and lifting ends | worked by hand | under 0.2% more, or less |
 
-An ordinary slab takes well under a second, and one with 400 point loads a second or two. On four cores, an outline of 200 sides takes from 15 s to 100 s, and one of 360 took two minutes. For a round slab, 48 sides come within 0.5% in under a second.
+On four cores, an ordinary slab takes about half a second and seldom over 1.5 s, and one with 400 point loads about 2 s. An outline of 200 supported sides takes from half a minute to a few minutes, and the time grows about as the cube of their number. For a round slab, 48 sides come within 0.5% in 2 s.
 
 ## Hinges along an edge
-A slab turns freely at a simple support or a free edge. If a pattern has a hinge along one, its panel is made to turn about the edge itself and the pattern is adjusted again, or else the pattern is left out.
+A slab turns freely at a simple support or a free edge. If a pattern has a hinge along one, the pattern is left out. If it's one dish, its panel is first made to turn about the edge itself, and it's adjusted again.
 
-A hinge counts as **along an edge** if the stretch of it that's beside the edge stays **within 10 mm** of it, and within a twentieth of that stretch's own length. So a crack that meets a support or cuts off a corner more steeply than 1 in 20 is kept. So is a sagging crack that reaches over a tenth of the way out to the far side of a point, line or patch load, however near the edge that load stands.
+A hinge counts as **along an edge** if the stretch of it that's beside the edge stays **within 10 mm** of it, and within a twentieth of that stretch's own length. So a crack that meets a support or cuts off a corner more steeply than 1 in 20 is kept. So is a sagging crack that reaches over a tenth of the way out to the far side of a point, line or patch load, however near the edge that load stands, unless the 1 mm rule puts it on a support.
 
-There's one exception. Where a layer of bars has no strength, the weakest crack really can be that near: a slab with `bottom 30 0` tears beside its north and south walls, and one with `top 0 0` sheds a sliver of a loaded free edge. The same goes for a slab that's only millimeters wide. If every pattern without such a crack is over 0.1% stronger, the weakest one governs and is shown as it is. No other pattern is excepted.
+There's one exception: a crack along an edge may govern if nothing else is as weak. Where a layer of bars has no strength, the weakest crack really can be that near: a slab with `bottom 30 0` tears beside its north and south walls, and one with `top 0 0` sheds a sliver of a loaded free edge. The same goes for a slab that's only millimeters wide. If every pattern without such a crack is over 0.1% stronger, the weakest one governs and is shown as it is. No other pattern is excepted.
 
 ## How far it's checked
 Panels and hinges are worked out exactly, and then rounded to floats for the work and the drawings. The proofs about geometry stop at that rounding.
 
-**Proved, for every slab and whatever the search tries:**
-- The panels cover the slab with no gap or overlap: every point of it is in exactly one panel, unless it's on a line where the slab can fold. No panel reaches off the slab.
+**Proved, for every slab and whatever the search tries, lifting or not:**
+- The panels cover the slab with no gap or overlap: every point of it is in exactly one panel, unless it's on a line where two of the pattern's planes cross. No panel reaches off the slab.
 - Wherever two panels touch, they drop by the same amount, and no point of a supported edge drops or lifts.
-- The moving panels that a pattern holds, for its loads and its plans, have those panels' corners, rounded. Rounding and scaling their slopes is only tested.
-- The load factor is the hinges' work over the loads' work. Each hinge absorbs what Johansen's rule gives for the slab's bars and the turn between the panels that it names, from the bottom bars if it sags and the top ones if it hogs. That it names the right panels and is counted once is only tested, as is working out the loads' work and their total.
+- The moving panels that a pattern holds, for its loads and its plans, are made of those panels' convex pieces, with their corners rounded. Rounding and scaling their slopes is only tested, as is saying which of them lift.
+- The load factor is the hinges' work over the loads' work. Each hinge absorbs what Johansen's rule gives for the slab's bars and the turn between the panels that it names, from the bottom bars if it sags and the top ones if it hogs. Which of those it does follows exactly from its two panels' planes. That it names the right panels and is counted once is only tested, as are joining its stretches into one row of the table, and working out the loads' work and their total.
 - The search returns at most one pattern with a hinge along a simple support or a free edge, and only if all its others are over 0.1% stronger. Deciding which hinges are near enough to count as along an edge is only tested.
-- No pattern that the search builds is lost, unless one that it returns is as weak, to within 0.1%. A guess can be dropped before it's built, because it moves no load or floats can't resolve it. That this spares the weakest is only tested.
+- No pattern that the search builds is lost, unless one that it returns is as weak, to within 0.1%. A guess can be dropped before it's built, because it moves no load, it's too intricate or floats can't resolve it. That this spares the weakest is only tested.
 - Every run that succeeds prints a report that opens with the lowest load that the search returned, and gives that load under "Pattern 1 governs". In both reports, the summary and a heading that says "governs" are only ever made for a pattern with the lowest load. The patterns are ranked from weakest to strongest. Writing a number's digits, and putting the text on the SVG page, are only tested.
 - The summary's first line and every pattern's heading end with "(upper bound on the true strength)", and the summary says "CANNOT CARRY" just when the load factor is below 1.
 
-**Checked on every pattern as the program runs:** that the panels' sides pair up, and that those left over run around the outline. It would stop rather than report a pattern that failed. That none fails is only tested, but it's proved that in one that passes:
-- Each hinge inside the slab is a whole side of exactly two different panels, and every side of a moving panel is a hinge or lies on an edge.
+**Checked on every pattern as the program runs:** that the sides of the panels' pieces pair up, and that those left over run around the outline. It would stop rather than report a pattern that failed. That none fails is only tested, but it's proved that in one that passes:
+- Each stretch of a hinge inside the slab is a whole side of exactly two pieces, of two different panels. Every side of a moving piece is a hinge, lies on an edge, or is shared with another piece of its own panel.
 - A side is given an edge's support only if it lies on that edge, between its ends, and any other side is clear of the outline. A side that's given a free edge or a simple support absorbs no work.
 
 The proofs also rest on a check, each time that a corner is put in lowest terms, that the division is exact.
 
-**Only tested:** the loads' work, against an independent model, for every pattern of some 60 slabs; which bars govern; reading the file; the tables and the drawings; and how low the search gets, against textbook results and mirror images.
+**Only tested:** the loads' work, against an independent model, for every pattern of some 80 slabs; which bars govern; reading the file, and the 1 mm rule; the tables and the drawings; and how low the search gets, against textbook results, finer nets and mirror images.
 
-**A slab and its mirror image can get different loads,** since the search can settle in a different pattern for each. Both are upper bounds, so the lower is the better answer. Of 300 four-sided slabs, 2 differed by over 1%. In a harder set of 1,000, with corner pads and some with no top bars, 20 did. The worst difference that's been seen is 11.5%. Two that agree can both be too high: one slender slab on three short walls got a load 30% above that of the same slab with more support.
+**A slab and its mirror image can get different loads,** since the search can settle in a different pattern for each. Both are upper bounds, so the lower is the better answer. Of the 300 four-sided slabs in slow/mirror.sh, one differs by over 1%, and none by over 2%. Two that agree can both be too high.
