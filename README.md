@@ -79,7 +79,7 @@ A top crack between moving panels is a hogging hinge that names both. A load doe
 
 **What's still not tried:**
 - Top cracks between moving panels, or lifting, in a pattern that no net hints at, such as one that's much smaller than a net's spacing and away from the corners and the heaviest loads. Only twelve places of loads get a point of their own.
-- Such patterns that are very intricate, with over about 50 panels. Fans of top cracks get only a few, so a finer one may be a little weaker.
+- Such patterns that are very intricate, with over about 50 panels. A fan of top cracks gets only a few panels, so a finer one may be a little weaker.
 - Refining such a pattern if it starts over 5% stronger than the weakest dish, or if the outline has over 90 main corners. Those are its corners but for most of those along a straight side or a free curve.
 - Curved hinges, and a slab that comes away from its supports.
 
