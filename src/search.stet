@@ -149,6 +149,8 @@ fn search_reliefs(slab: Slab, to_beat: F64) -> List<Pattern> {
 // Where no bars cross an edge, the weakest crack really can be right beside it. Leaving that out
 // would overstate the slab's strength, so it stays if nothing else is as weak.
 fn without_grazes(slab: Slab, found: [Pattern]) -> List<Pattern> {
+  claim result.count(each => has_graze(slab, each)) <= 1
+
   // Leaving patterns out never raises the governing load by more than 0.1%.
   claim every each in found {
     any kept in result { kept.load_factor <= each.load_factor * 1.001 }
