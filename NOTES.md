@@ -1,7 +1,7 @@
 # Notes
 
 ## Open questions about the spec
-- **Is 1 mm enough for a dent?** A side's two ends and a corner along it can each be rounded the wrong way, which makes a dent of up to 1.4 mm. Of some 350 slabs that were turned to any angle and written to the millimeter, 4 were refused as not convex, with dents of up to 1.2 mm. The limit is as the owner gave it.
+- **May a patch that stands on a column overhang it by 1 mm?** The ticket says "wholly on a column", and also that the 1 mm rule covers columns. I took it that it may, and that columns which touch count as one.
 
 ## Rules that must always hold
 1. The panels of every pattern, lifting or not, cover my slab, with no gap and no overlap.
@@ -10,6 +10,7 @@
 4. The lowest load that was found is the one that governs. Doing without a hinge along an edge may raise it by 0.1% at most.
 5. That load is always labeled an upper bound on the true strength.
 6. It really is an upper bound: the panels stay joined, the slab stays on its supports, and the hinges absorb just the work that the loads do.
+7. In no pattern does any point of a column or a wall drop or lift.
 
 ## Other rules
 - All the loads grow by one factor, self-weight included, and the collapse load is their total at that factor.
@@ -21,10 +22,14 @@
 - The top steel covers the whole slab. Where top bars stop short of midspan, a real slab can crack at their ends under a lower load.
 - Whatever stays still counts as one panel, even if it's in several corners. So does whatever moves in one plane, and its letter is drawn once.
 - A hinge sags if it cracks the underside, even beside the still panel or a fixed edge, as where a panel lifts from one.
-- A hinge along a fixed edge isn't inside the slab, and borders one panel and the support.
+- A hinge along a fixed edge isn't inside the slab, and borders one panel and the support. One over an inner wall or at a column's face is inside it, and borders two panels, of which one may be the still one.
 - Positions are rounded to a micron, and must be within 10 km of the origin. Loads and strengths are from 1e-6 to 1e9, and a strength may be 0.
-- The 1 mm rule is in README.md. A corner or a load that it moves goes to the nearest point of the side, so a line load may swing a little. A patch never stands on a support.
-- An edge or a load that the 1 mm rule leaves with no size is left out.
+- The 1 mm rule is in README.md. A corner, a load, a point column or a wall's end that it moves goes to the nearest point of the side, so a line load or a wall may swing a little. A patch never stands on an edge or a wall.
+- An edge, a load, a wall or a cast-in column that the 1 mm rule leaves with no size is left out.
+- A wall that joins a side adds a corner only where the support changes. It joins before any point column is left out.
+- The limit of 100 columns and walls counts every one that's written, even if it joins a side or is left out.
+- A column's W and D are rounded to a micron, and one that rounds to 0 isn't positive.
+- The legends only explain columns and walls if one remains.
 - A slab is refused if a load reaches over 1 mm off it, if it has no support, or if all of its loads stand on supports. So is one that floats can't resolve, which is about a billion times narrower than its distance from the origin.
 - A pattern is left out if it has a panel so steep that floats can't give its drop to about five digits. Its load doesn't count as found.
 - A load on a support does no work, but counts in the total.
