@@ -23,6 +23,9 @@ type Count = Int where it >= 1
 //   point P at X Y            kN
 //   line W from X Y to X Y    kN/m
 //   patch Q from X Y to X Y   kN/m2 on a rectangle with these opposite corners
+//   column at X Y             a point, on which the slab turns freely
+//   column W by D at X Y      cast in, W along x and D along y about that center
+//   wall from X Y to X Y      a line that the slab runs on over, and may turn about
 data Options {
   file: cli.File?,
   show: Count = 3,  // show up to N of the weakest patterns

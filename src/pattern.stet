@@ -6,10 +6,11 @@ import ./hinges { hinges_along }
 import ./ideal { Triple, turn }
 import ./outline { Outline }
 import ./panel { Panel, panels_of }
+import ./prop { Prop }
 import ./relief { Relief, Surface }
 import ./sketch { Sketch }
 import ./slab { Slab, Steel }
-import ./support { stays_on_supports, supported_tiling }
+import ./support { stays_on_props, stays_on_supports, supported_tiling }
 import ./tiling { Piece, Seam, Tiling }
 import ./work { Facet }
 
@@ -23,6 +24,7 @@ pub type Pattern {
 
   // The exact panels and hinges, from which the facets and borders were rounded.
   tiling: ProofOnly<Tiling>,
+  props: ProofOnly<List<Prop>>,
 
   // Its first planes are those of the moving panels, in the order of their names.
   pub readonly surface: Surface,
@@ -37,7 +39,7 @@ pub type Pattern {
   pub readonly load_factor: F64,
 }
   claim @load_factor >= 0.0
-  claim stays_on_supports(@tiling)
+  claim stays_on_supports(@tiling) and stays_on_props(@tiling, @props)
 
   // The panels that are drawn and loaded are the tiling's moving pieces.
   claim are_rounded_from(@facets, @tiling.pieces)
@@ -136,7 +138,9 @@ pub fn Pattern.from_sketch(slab: Slab, sketch: Sketch) -> Pattern? {
 // Returns none if the loads do no work, since nothing would then drive the collapse, or if floats
 // can't resolve the pattern.
 pub fn Pattern.from_relief(slab: Slab, relief: Relief) -> Pattern? {
-  claim if result is some(pattern) { pattern.tiling.outline == slab.outline }
+  claim if result is some(pattern) {
+    pattern.tiling.outline == slab.outline and pattern.props == slab.props
+  }
 
   // The loads' work is that of all the slab's loads, on the very panels that are reported.
   claim if result is some(pattern) {
@@ -148,7 +152,7 @@ pub fn Pattern.from_relief(slab: Slab, relief: Relief) -> Pattern? {
     every border in pattern.borders { is_priced(border, pattern.surface.planes, slab.steel) }
   }
 
-  tiling = supported_tiling(slab.outline, relief.exact_dishes())
+  tiling = supported_tiling(slab.outline, slab.props, relief.exact_dishes())
   (names, surface) = try unit_surface(tiling)
   facets = moving_facets(tiling.pieces, names, surface.planes)
   load_work = work_of_loads(slab, relief, surface, facets)
@@ -162,6 +166,7 @@ pub fn Pattern.from_relief(slab: Slab, relief: Relief) -> Pattern? {
   Pattern {
     relief,
     tiling: proof_only(tiling),
+    props: proof_only(slab.props),
     surface,
     facets,
     borders,

@@ -87,3 +87,20 @@ test "a relief that would lift off a support is held down" {
   pattern = Pattern.from_relief(slab, relief) else panic("no load moves")
   expect pattern.drop_at(point(each(0.0, 0.1, 8.0), each(0.0, 4.0))) == 0.0
 }
+
+test "whatever a relief proposes, no column or wall drops or lifts" {
+  prop = each("column at {each(0.1, 4.0)} 2", "column 1 by 1 at 4 2", "wall from 0.1 1 to 0.1 3")
+  slab = slab_of("{on_four_pads}; {prop}")
+  var relief = lifting_between_pads(slab)
+
+  // This dish drops beside the south edge, and is clear of every support.
+  relief.dishes.push([4, 5, 6])
+  relief.tilts.append(
+    [point(1.0, 0.0), point(-1.0, 0.0), point(0.0, -1.0)].map(
+      slope => Tilt.loose(Plane.through(point(4.0, 0.0), 1.0, slope))
+    )
+  )
+
+  pattern = Pattern.from_relief(slab, relief) else panic("no load moves")
+  for at in slab.props[0].footprint() { expect pattern.drop_at(at) == 0.0 }
+}

@@ -1,6 +1,7 @@
 // A slab, with its steel and its loads. Forces are in kN.
 import ./geometry { Point, Rectangle, area_of, point }
 import ./outline { Outline, Spot }
+import ./prop { Prop }
 
 // The moments that the bars along x and those along y resist, in kNm per meter of width.
 pub data Strength { x: F64, y: F64 }
@@ -26,6 +27,7 @@ pub type Load =
 
 pub data Slab {
   outline: Outline,
+  props: List<Prop>,
   steel: Steel,
 
   // These are the ones that bend the slab.

@@ -1,12 +1,15 @@
 // Reads the text in which an engineer describes a slab. README.md has the format.
 import ./geometry { Rectangle }
 import ./outline { Corner, Grains, Outline, Spot, Support, grains_per_micron, microns_per_meter }
+import ./prop { Prop }
 import ./slab { Load, Slab, Steel, Strength }
-import ./snap { ended_at_edges, stands_on_supports, without_dents }
+import ./snap { ended_at_edges, prop_on_slab, stands_on_supports, without_dents }
 
 // These keep every product of a load, a strength and some lengths well inside a float's range.
 const least_amount = 1e-6
 const greatest_amount = 1e9
+
+const most_props = 100
 
 // `line` is none if the fault is in the file as a whole.
 pub data Mistake { line: Int?, message: Text }
@@ -21,9 +24,16 @@ table Keyword | form: Str {
   point       | "point P at X Y"
   line        | "line W from X Y to X Y"
   patch       | "patch Q from X Y to X Y"
+  column      | "column [W by D] at X Y"
+  wall        | "wall from X Y to X Y"
 }
 
-type Statement = corner(Corner) | bottom(Strength) | top(Strength) | load(Load, reach: List<Spot>)
+type Statement =
+  | corner(Corner)
+  | bottom(Strength)
+  | top(Strength)
+  | load(Load, reach: List<Spot>)
+  | prop(Prop)
 
 fn number(word: Str) -> F64 {
   if word.to_float() is some(value) and value.is_finite() { return value }
@@ -72,6 +82,30 @@ fn patch_load(pressure: F64, from: Spot, to: Spot) -> Statement {
   :load(:patch(pressure, area), [from, to, Spot { ..from, x: to.x }, Spot { ..from, y: to.y }])
 }
 
+// The coordinates of a column's two faces.
+fn faces(center: Grains, size_word: Str) -> (Grains, Grains) {
+  microns = (number(size_word) * microns_per_meter).round()
+  if microns <= 0.0 { fail BadLine { message: "a column's size must be positive" } }
+
+  if microns.to_int(1, Int.max_value() / grains_per_micron) is some(whole)
+      and Grains.of(center - whole * grains_per_micron / 2) is some(low)
+      and Grains.of(center + whole * grains_per_micron / 2) is some(high) {
+    return (low, high)
+  }
+
+  fail BadLine { message: "this column reaches over 10000 m from the origin" }
+}
+
+fn cast_column(width: Str, depth: Str, center: Spot) -> Statement {
+  ((west, east), (south, north)) = (faces(center.x, width), faces(center.y, depth))
+  :prop(:cast_column(Spot { x: west, y: south }, Spot { x: east, y: north }))
+}
+
+fn wall(from: Spot, to: Spot) -> Statement {
+  if from == to { fail BadLine { message: "this wall has no length" } }
+  :prop(:wall(from, to))
+}
+
 fn statement(words: [Str]) -> Statement {
   keyword = Keyword.from_name(words[0]) else {
     known = Keyword.all.map(each => each.name).join(", ")
@@ -90,6 +124,9 @@ fn statement(words: [Str]) -> Statement {
     (:patch, [size, "from", x1, y1, "to", x2, y2]) => {
       patch_load(load_size(size), spot(x1, y1), spot(x2, y2))
     }
+    (:column, ["at", x, y]) => :prop(:point_column(spot(x, y)))
+    (:column, [width, "by", depth, "at", x, y]) => cast_column(width, depth, spot(x, y))
+    (:wall, ["from", x1, y1, "to", x2, y2]) => wall(spot(x1, y1), spot(x2, y2))
     else => fail BadLine { message: "expected \"{keyword.form}\"" }
   }
 }
@@ -141,19 +178,39 @@ fn only_strength(keyword: Keyword, given: [(Int, Strength)]) -> Strength {
   }
 }
 
+fn props_on(outline: Outline, given: [(Int, Prop)]) -> List<Prop> {
+  if given.get(most_props) is some((line, _)) {
+    fail Mistake { line, message: "a slab can have at most {most_props} columns and walls" }
+  }
+
+  var props = List<Prop>()
+  for (line, written) in given {
+    name = if written is :wall(_, _) { "wall" } else { "column" }
+    prop = prop_on_slab(outline, written)
+      else fail Mistake { line, message: "this {name} reaches off the slab" }
+
+    if not prop.has_vanished() { props.push(prop) }
+  }
+
+  props
+}
+
 pub fn parse(text: Str) -> Slab {
   var corners = List<(Int, Corner)>(), given_loads = List<(Int, Load, List<Spot>)>()
   var bottoms = List<(Int, Strength)>(), tops = List<(Int, Strength)>()
+  var given_props = List<(Int, Prop)>()
   for (line, parsed) in statements(text) {
     match parsed {
       :corner(given) => corners.push((line, given))
       :bottom(strength) => bottoms.push((line, strength))
       :top(strength) => tops.push((line, strength))
       :load(load, reach) => given_loads.push((line, load, reach))
+      :prop(prop) => given_props.push((line, prop))
     }
   }
 
   outline = outline_of(straightened(corners))
+  props = props_on(outline, given_props)
   steel = Steel { bottom: only_strength(:bottom, bottoms), top: only_strength(:top, tops) }
   var loads = List<Load>()
   for (line, given, reach) in given_loads {
@@ -164,7 +221,7 @@ pub fn parse(text: Str) -> Slab {
     if load.force(outline) > 0.0 { loads.push(load) }
   }
 
-  if not outline.edges.any(edge => edge.is_supported()) {
+  if props.is_empty() and not outline.edges.any(edge => edge.is_supported()) {
     fail Mistake { line: none, message: "every edge is free, so nothing holds the slab up" }
   }
 
@@ -175,5 +232,5 @@ pub fn parse(text: Str) -> Slab {
 
   load_on_supports =
     loads.filter(load => stands_on_supports(outline, load)).sum(load => load.force(outline))
-  Slab { outline, steel, loads: bending, load_on_supports }
+  Slab { outline, props, steel, loads: bending, load_on_supports }
 }

@@ -38,7 +38,7 @@ test "every kind of line is read" {
 fn refusal_of_line(line: Str) -> Text { refusal(unloaded + line) }
 
 test refusal_of_line {
-  "snow 1"                  => "7: \"snow\" isn't one of: corner, bottom, top, uniform, point, line, patch"
+  "snow 1"                  => "7: \"snow\" isn't one of: corner, bottom, top, uniform, point, line, patch, column, wall"
   "point 1 2 3"             => "7: expected \"point P at X Y\""
   "uniform 1,5"             => "7: expected a number, but found \"1,5\""
   "uniform NaN"             => "7: expected a number, but found \"NaN\""
@@ -222,4 +222,53 @@ test "a notch that's 1 mm deep is filled in, and keeps its support" {
   expect walls.any(
     wall => (wall.from.point(), wall.to.point()) == (point(3.0, 0.0), point(3.5, 0.0))
   )
+}
+
+// No edge holds this slab up.
+const floor =
+  "corner 0 0 free\ncorner 6 0 free\ncorner 6 4 free\ncorner 0 4 free\nbottom 1 1\ntop 1 1\n"
+
+fn props_of(lines: Str) -> List<Prop> { parse(part_wall + "uniform 1\n" + lines).props }
+
+test "columns and walls are read, and may touch, cross or overlap" {
+  props = props_of("column at 1 2\ncolumn 0.4 by 0.5 at 1 2\nwall from 3 1 to 1 2")
+  expect props.map(prop => prop.footprint()) == [
+    [point(1.0, 2.0)],
+    [point(0.8, 1.75), point(1.2, 1.75), point(1.2, 2.25), point(0.8, 2.25)],
+    [point(3.0, 1.0), point(1.0, 2.0)],
+  ]
+}
+
+fn refusal_of_prop(line: Str) -> Text { refusal(floor + "uniform 1\n" + line) }
+
+test refusal_of_prop {
+  "column 0.4 by 0.4 at 3 2"      => "accepted"
+  "column 0.4 at 3 2"             => "8: expected \"column [W by D] at X Y\""
+  "wall 1 1 2 2"                  => "8: expected \"wall from X Y to X Y\""
+  "column 0.4 by 0 at 5 2"        => "8: a column's size must be positive"
+  "column -1e300 by 1 at 5 2"     => "8: a column's size must be positive"
+  "column 1 by 1e308 at 5 2"      => "8: this column reaches over 10000 m from the origin"
+  "wall from 5 2 to 5 2"          => "8: this wall has no length"
+  "column 0.4 by 0.4 at 3 3.802"  => "8: this column reaches off the slab"
+  "column at 6.001001 2"          => "8: this column reaches off the slab"
+  "wall from 3 2 to 3 -0.001001"  => "8: this wall reaches off the slab"
+  "wall from 3 4.001 to 3 4.0005" => "0: every edge is free, so nothing holds the slab up"
+  "column 1 by 0.001 at 3 4.0005" => "0: every edge is free, so nothing holds the slab up"
+}
+
+test "there may be 100 columns and walls, and no more" {
+  hundred = "column 1 by 1 at 3 2\nwall from 1 1 to 2 2\n".repeat(50)
+  expect refusal_of_prop(hundred) == "accepted"
+  expect refusal_of_prop(hundred + "column at 1 1")
+    == "108: a slab can have at most 100 columns and walls"
+}
+
+test "a column or a wall that's up to 1 mm off the slab ends at its edge" {
+  (off, on) = each(
+    ("column at 4.001 2", "column at 4 2"),
+    ("wall from 1 3.001 to 4.001 1", "wall from 1 3 to 4 1"),
+    ("column 0.402 by 0.4 at 3.8 1", "column 0.401 by 0.4 at 3.7995 1"),
+    ("column 0.4 by 0.4 at 0.1995 2.8005", "column 0.3995 by 0.3995 at 0.19975 2.80025"),
+  )
+  expect props_of(off) == props_of(on)
 }

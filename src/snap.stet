@@ -1,7 +1,8 @@
 // The 1 mm rule. Positions are written to the millimeter, and so are seldom exactly on a slanted
 // side. What's that near to a side is taken to be on it.
-import ./geometry { Plane, Point }
-import ./outline { Corner, Edge, Outline, Spot }
+import ./geometry { Plane, Point, Rectangle }
+import ./outline { Corner, Edge, Outline, Spot, grains_per_micron, microns_per_meter }
+import ./prop { Prop }
 import ./slab { Load }
 import ./work { Interval }
 
@@ -65,6 +66,34 @@ pub fn ended_at_edges(outline: Outline, load: Load, corners: [Spot]) -> Load? {
     :line(per_meter, from, to) =>
       :line(per_meter, try on_slab(outline, from), try on_slab(outline, to))
   }
+}
+
+// The same for a column or a wall.
+pub fn prop_on_slab(outline: Outline, prop: Prop) -> Prop? {
+  if prop.corners().any(at => on_slab(outline, at) is none) { return none }
+
+  match prop {
+    :point_column(at) => :point_column(try on_slab(outline, at))
+    :wall(from, to) => :wall(try on_slab(outline, from), try on_slab(outline, to))
+
+    // It stays a rectangle, so a corner may still be a hair past a slanted side.
+    :cast_column(low, high) => {
+      part = outline.part_of(prop.footprint())
+      if part.is_empty() { return Prop.cast_column(low, low) }
+
+      Rectangle { low: start, high: end } = Rectangle.around(part)
+      :cast_column(
+        Spot { x: max(low.x, micron_below(start.x)), y: max(low.y, micron_below(start.y)) },
+        Spot { x: min(high.x, -micron_below(-end.x)), y: min(high.y, -micron_below(-end.y)) },
+      )
+    }
+  }
+}
+
+// In grains. What's only below a whole micron by rounding counts as on it.
+fn micron_below(meters: F64) -> Int {
+  microns = (meters * microns_per_meter + 1e-3).floor().to_int() else panic("a place isn't finite")
+  microns * grains_per_micron
 }
 
 // A load that's wholly within 1 mm of supports goes straight into them.

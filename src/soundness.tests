@@ -353,6 +353,7 @@ test "every sketch of the search holds the slab on its supports, with no panel a
   slab = if each(true, false) { any_slab(seed) } else { any_slab_on_broken_walls(seed) }
   for relief in seeds(slab).map(seed_sketch => Relief.of(seed_sketch))
       + search(slab).map(pattern => pattern.relief) {
-    expect supported_tiling(slab.outline, relief.exact_dishes()).dishes == relief.exact_dishes()
+    expect supported_tiling(slab.outline, slab.props, relief.exact_dishes()).dishes
+      == relief.exact_dishes()
   }
 }

@@ -2,6 +2,7 @@
 import ./exact { Plane, Point }
 import ./ideal { Triple }
 import ./outline { Edge, Outline }
+import ./prop { Prop }
 import ./tiling { Dish, Tiling, leads }
 
 // Whether no piece drops or lifts at any point of a supported edge.
@@ -18,13 +19,25 @@ pub spec fn stays_on_supports(tiling: Tiling) -> Bool {
   }
 }
 
-// One plane is enough to keep a dish from dropping through an edge, and one dish to keep the slab
+// Whether no piece drops or lifts at any point of a column or an inner wall.
+pub spec fn stays_on_props(tiling: Tiling, props: [Prop]) -> Bool {
+  opaque
+  every prop in props {
+    every piece in tiling.pieces {
+      every at: Triple {
+        if prop.covers(at) and piece.covers(at) { piece.plane.drop(at) == 0 }
+      }
+    }
+  }
+}
+
+// One plane is enough to keep a dish from dropping through a support, and one dish to keep the slab
 // from lifting off it. Whatever the search proposes has them. If a caller's dishes don't, they get
 // a panel that turns about the edge, or one that stays still.
-pub fn supported_tiling(outline: Outline, dishes: [Dish]) -> Tiling {
-  claim result.outline == outline and stays_on_supports(result)
+pub fn supported_tiling(outline: Outline, props: [Prop], dishes: [Dish]) -> Tiling {
+  claim result.outline == outline and stays_on_supports(result) and stays_on_props(result, props)
 
-  held = held_down(outline, dishes.map(dish => held_up(outline, dish)))
+  held = held_down(outline, props, dishes.map(dish => held_up(outline, propped(props, dish))))
   tiling = Tiling(outline, held)
   prove every edge in outline.edges {
     every piece in tiling.pieces {
@@ -43,7 +56,7 @@ pub fn supported_tiling(outline: Outline, dishes: [Dish]) -> Tiling {
   tiling
 }
 
-fn held_down(outline: Outline, take dishes: List<Dish>) -> List<Dish> {
+fn held_down(outline: Outline, props: [Prop], take dishes: List<Dish>) -> List<Dish> {
   proved require every dish in dishes { is_held_up_all_around(outline, dish) }
 
   claim every dish in result { is_held_up_all_around(outline, dish) }
@@ -55,7 +68,24 @@ fn held_down(outline: Outline, take dishes: List<Dish>) -> List<Dish> {
     }
   }
 
-  dishes
+  if props.all(prop => dishes.any(dish => dish.all(plane => keeps_down(plane, prop)))) {
+    return dishes
+  }
+
+  dishes + [[Plane.still()]]
+}
+
+fn propped(props: [Prop], take dish: Dish) -> Dish {
+  if props.all(prop => dish.any(plane => keeps_up(plane, prop))) { return dish }
+  dish + [Plane.still()]
+}
+
+fn keeps_up(plane: Plane, prop: Prop) -> Bool {
+  prop.corners().all(corner => plane.sign_at(Point.at(corner)) <= 0)
+}
+
+fn keeps_down(plane: Plane, prop: Prop) -> Bool {
+  prop.corners().all(corner => plane.sign_at(Point.at(corner)) >= 0)
 }
 
 fn held_up(outline: Outline, take dish: Dish) -> Dish {
