@@ -102,6 +102,16 @@ pub fn Rectangle.extent(self) -> Point { @high - @low }
 
 pub fn Rectangle.center(self) -> Point { @low.mix(@high, 0.5) }
 
+// Each of these is positive on the rectangle's side of one of its four sides.
+pub fn Rectangle.fences(self) -> [Plane; 4] {
+  [
+    Plane.through(@low, 0.0, point(1.0, 0.0)),
+    Plane.through(@low, 0.0, point(0.0, 1.0)),
+    Plane.through(@high, 0.0, point(-1.0, 0.0)),
+    Plane.through(@high, 0.0, point(0.0, -1.0)),
+  ]
+}
+
 // These run counterclockwise.
 pub fn Rectangle.corners(self) -> List<Point> {
   [@low, point(@high.x, @low.y), @high, point(@low.x, @high.y)]

@@ -89,6 +89,11 @@ pub fn Edge.progress(self, at: Point) -> F64 {
   (at - @from.point()).dot(along) / along.length_squared()
 }
 
+// This puts spots in their exact order along the edge. It's 0 beside its start.
+pub fn Edge.rank_of(self, at: Spot) -> i128 {
+  i128(@to.x - @from.x) * i128(at.x - @from.x) + i128(@to.y - @from.y) * i128(at.y - @from.y)
+}
+
 pub fn Edge.nearest_to(self, at: Point) -> Point {
   @from.point().mix(@to.point(), @progress(at).clamp(0.0, 1.0))
 }
@@ -214,23 +219,46 @@ pub fn Outline.part_of(self, corners: [Point]) -> List<Point> {
 }
 
 // The supported edges, with those that continue one another in a straight line joined into one.
-pub fn Outline.walls(self) -> List<Edge> {
-  var walls = List<Edge>()
-  for edge in @edges {
-    if not edge.is_supported() { continue }
-    if walls.last() is some(last) and edge.continues(last) {
-      walls[walls.size - 1].to = edge.to
+pub fn Outline.walls(self) -> List<Edge> { joined(@edges.filter(edge => edge.is_supported())) }
+
+// The same for all the edges. A side's support is only that of its first edge.
+pub fn Outline.sides(self) -> List<Edge> { joined(@edges) }
+
+fn joined(edges: [Edge]) -> List<Edge> {
+  var lines = List<Edge>()
+  for edge in edges {
+    if lines.last() is some(last) and edge.continues(last) {
+      lines[lines.size - 1].to = edge.to
     } else {
-      walls.push(edge)
+      lines.push(edge)
     }
   }
 
-  if walls.last() is some(last) and walls[0].continues(last) {
-    walls[0].from = last.from
-    _ = walls.pop()
+  if lines.last() is some(last) and lines[0].continues(last) {
+    lines[0].from = last.from
+    _ = lines.pop()
   }
 
-  walls
+  lines
 }
 
 fn Edge.continues(self, before: Edge) -> Bool { before.to == @from and @is_in_line_with(before) }
+
+// The spots that a string around them all would bend at, counterclockwise.
+pub fn convex_hull(spots: [Spot]) -> List<Spot> {
+  in_order = spots.sorted_by(spot => (spot.x, spot.y))
+  Set.of(left_turns(in_order) + left_turns(in_order.reversed())).keys()
+}
+
+fn left_turns(spots: [Spot]) -> List<Spot> {
+  var path = List<Spot>()
+  for spot in spots {
+    while path is [.., from, to] and not Edge { from, to, support: :free }.has_on_left(spot) {
+      _ = path.pop()
+    }
+
+    path.push(spot)
+  }
+
+  path
+}

@@ -32,6 +32,28 @@ pub fn Prop.corners(self) -> List<Spot> {
 
 pub fn Prop.footprint(self) -> List<Point> { @corners().map(corner => corner.point()) }
 
+// A wall has one on each side, and a point column has none.
+pub fn Prop.faces(self) -> List<Edge> {
+  corners = @corners()
+  List
+    .filled_by(corners.size, i => Edge {
+      from: corners[i],
+      to: corners[(i + 1) % corners.size],
+      support: :fixed,
+    })
+    .filter(face => face.from != face.to)
+}
+
+pub fn Prop.nearest_to(self, at: Point) -> Point {
+  match self {
+    :point_column(spot) => spot.point()
+    :cast_column(low, high) => at.max(low.point()).min(high.point())
+    :wall(from, to) => Edge { from, to, support: :simple }.nearest_to(at)
+  }
+}
+
+pub fn Prop.distance_to(self, at: Point) -> F64 { (@nearest_to(at) - at).length() }
+
 // Whether a wall or a cast-in column has shrunk to nothing.
 pub fn Prop.has_vanished(self) -> Bool {
   match self {

@@ -3,7 +3,9 @@ import ./geometry { Rectangle }
 import ./outline { Corner, Grains, Outline, Spot, Support, grains_per_micron, microns_per_meter }
 import ./prop { Prop }
 import ./slab { Load, Slab, Steel, Strength }
-import ./snap { ended_at_edges, prop_on_slab, stands_on_supports, without_dents }
+import ./snap {
+  ended_at_edges, prop_on_slab, stands_on_supports, with_props_joined, without_dents, would_tip,
+}
 
 // These keep every product of a load, a strength and some lengths well inside a float's range.
 const least_amount = 1e-6
@@ -209,8 +211,8 @@ pub fn parse(text: Str) -> Slab {
     }
   }
 
-  outline = outline_of(straightened(corners))
-  props = props_on(outline, given_props)
+  bare = outline_of(straightened(corners))
+  (outline, props) = with_props_joined(bare, props_on(bare, given_props))
   steel = Steel { bottom: only_strength(:bottom, bottoms), top: only_strength(:top, tops) }
   var loads = List<Load>()
   for (line, given, reach) in given_loads {
@@ -225,12 +227,16 @@ pub fn parse(text: Str) -> Slab {
     fail Mistake { line: none, message: "every edge is free, so nothing holds the slab up" }
   }
 
-  bending = loads.filter(load => not stands_on_supports(outline, load))
+  if not props.is_empty() and would_tip(outline, props) {
+    fail Mistake { line: none, message: "the supports all lie on one line, so the slab would tip" }
+  }
+
+  bending = loads.filter(load => not stands_on_supports(outline, props, load))
   if bending.is_empty() {
     fail Mistake { line: none, message: "a slab needs a load that isn't standing on a support" }
   }
 
   load_on_supports =
-    loads.filter(load => stands_on_supports(outline, load)).sum(load => load.force(outline))
+    loads.filter(load => stands_on_supports(outline, props, load)).sum(load => load.force(outline))
   Slab { outline, props, steel, loads: bending, load_on_supports }
 }

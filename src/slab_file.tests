@@ -1,6 +1,7 @@
 import math { tau }
 import random
 import ./geometry { Point, point }
+import ./samples { slab_of }
 
 const unloaded = """
   corner 0 0 fixed  # The wall.
@@ -271,4 +272,97 @@ test "a column or a wall that's up to 1 mm off the slab ends at its edge" {
     ("column 0.4 by 0.4 at 0.1995 2.8005", "column 0.3995 by 0.3995 at 0.19975 2.80025"),
   )
   expect props_of(off) == props_of(on)
+}
+
+// `south` has the corners of the south side, but for its east end.
+fn with_south(south: Str, props: Str) -> Slab {
+  slab_of(
+    "{south}; corner 6 0 free; corner 6 4 simple; corner 0 4 free; bottom 1 1; top 1 1; uniform 1; {props}"
+  )
+}
+
+test "a wall beside a side joins it, and a point column on a support is left out" {
+  (south, props, as_corners) = each(
+    ("corner 0 0 free", "wall from 6 0.001 to 0 -0.001", "corner 0 0 simple"),
+    ("corner 0 0 fixed", "wall from 1 0.001 to 5 0.001; column at 0.5 0.001", "corner 0 0 fixed"),
+    (
+      "corner 0 0 free",
+      "column at 3.001 0; wall from 1 0 to 2 0; wall from 3 0 to 2 0; wall from 1.5 0 to 2.5 0",
+      "corner 0 0 free; corner 1 0 simple; corner 3 0 free",
+    ),
+    (
+      "corner 0 0 free; corner 2 0 fixed; corner 3 0 free; corner 4 0 free",
+      "wall from 1 0 to 5 0",
+      "corner 0 0 free; corner 1 0 simple; corner 2 0 fixed; corner 3 0 simple; corner 4 0 simple; corner 5 0 free",
+    ),
+    ("corner 0 0 free", "wall from 3 0 to 3 0.001", "corner 0 0 free"),
+  )
+  expect with_south(south, props) == with_south(as_corners, "")
+}
+
+test "what's any further from a side remains" {
+  prop = each(
+    "wall from 1 0 to 5 0.001001",
+    "wall from 0 1 to 1 0",
+    "column at 3 3.998999",
+    "column at 3 0",
+    "column 0.001 by 0.001 at 3 3.9995",
+  )
+  slab = with_south("corner 0 0 free", "column at 3 2; {prop}")
+  expect slab.props.size == 2 and slab.outline.edges.size == 4
+}
+
+test "a wall joins any side just as its corners would" (seed: u32, a: Inset, b: Inset) {
+  wedge = any_wedge(seed)
+  (gap, start, end) = (
+    wedge.at(0.2, 0.5),
+    wedge.at(0.4, 0.002 + F64(a).abs() / 1001.0),
+    wedge.at(0.7, 0.002 + F64(b).abs() / 1001.0),
+  )
+  expect parse(wedge.text([gap], "wall from {words_for(end)} to {words_for(start)}"))
+    == parse(wedge.text([gap, start, end], ""))
+}
+
+fn tips(south: Str, props: Str) -> Bool {
+  text = floor.replace("corner 0 0 free", "corner 0 0 {south}")
+    + "uniform 1\n"
+    + props.replace(";", "\n")
+  refusal(text) == "0: the supports all lie on one line, so the slab would tip"
+}
+
+test tips {
+  "free", "column at 3 2"                                      => true
+  "free", "wall from 1 1 to 5 3; column at 3 2"                => true
+  "free", "column at 0 2; wall from 2 2 to 4 2; column at 6 2.001" => true
+  "free", "column at 0 2; column at 3 2.002; column at 6 2"    => true
+  "free", "column at 0 2; column at 3 2.002001; column at 6 2" => false
+  "free", "column 0.001 by 0.001 at 3 2"                       => false
+  "simple", "column at 3 0.002"                                => true
+  "simple", "column at 3 0.003"                                => false
+  "fixed", "column at 3 0.002"                                 => false
+  "free", "wall from 0 0 to 6 0"                               => false
+}
+
+fn fate_among_props(load: Str) -> Text {
+  props = "column 0.4 by 0.6 at 1 2\ncolumn 0.4 by 0.6 at 1.4 2\ncolumn at 3 1\n"
+    + "wall from 2 2 to 3 2\nwall from 3 2 to 3.5 2\ncolumn 1 by 1 at 3.5 0.5\n"
+  fate_of(props + load)
+}
+
+test fate_among_props {
+  "point 1 at 2.999 1"                   => "stands"
+  "point 1 at 2.9992 1.0008"             => "bends"
+  "point 1 at 1 2"                       => "stands"
+  "point 1 at 0.799 2"                   => "stands"
+  "point 1 at 2.5 2.001"                 => "stands"
+  "point 1 at 2.5 2.001001"              => "bends"
+  "line 1 from 2 2.001 to 3.501 2"       => "stands"
+  "line 1 from 0.799 1.8 to 1.6 2.2"     => "stands"
+  "line 1 from 1 2 to 3 2"               => "bends"
+  "line 1 from 2.9995 1 to 3 1.0005"     => "stands"
+  "patch 1 from 0.8 1.7 to 1.2 2.3"      => "stands"
+  "patch 1 from 0.799 1.7 to 1.6 2.301"  => "stands"
+  "patch 1 from 0.8 1.7 to 1.2 2.301001" => "bends"
+  "patch 1 from 3 -0.001 to 4 1"         => "stands"
+  "patch 1 from 2 1.9995 to 3 2.0005"    => "bends"
 }

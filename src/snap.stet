@@ -1,7 +1,9 @@
 // The 1 mm rule. Positions are written to the millimeter, and so are seldom exactly on a slanted
 // side. What's that near to a side is taken to be on it.
-import ./geometry { Plane, Point, Rectangle }
-import ./outline { Corner, Edge, Outline, Spot, grains_per_micron, microns_per_meter }
+import ./geometry { Plane, Point, Rectangle, area_of, clip }
+import ./outline {
+  Corner, Edge, Outline, Spot, Support, convex_hull, grains_per_micron, microns_per_meter,
+}
 import ./prop { Prop }
 import ./slab { Load }
 import ./work { Interval }
@@ -14,7 +16,7 @@ fn is_near(edge: Edge, at: Point) -> Bool { (edge.nearest_to(at) - at).length() 
 // Moves each corner that dents the outline by 1 mm or less onto the straight side. That side runs
 // between corners that bulge, and they stay where they are, so dents can't add up.
 pub fn without_dents(corners: [Corner]) -> List<Corner> {
-  hull = convex_hull(corners.map(corner => corner.at))
+  hull = Set.of(convex_hull(corners.map(corner => corner.at)))
   List.filled_by(corners.size, i => {
     at = corners[i].at
     if hull.size < 3 or hull.has(at) { return corners[i] }
@@ -26,25 +28,6 @@ pub fn without_dents(corners: [Corner]) -> List<Corner> {
       at: if is_near(side, at.point()) { side.spot_nearest_to(at) } else { at },
     }
   })
-}
-
-// The spots that a string around them all would bend at.
-fn convex_hull(spots: [Spot]) -> Set<Spot> {
-  in_order = spots.sorted_by(spot => (spot.x, spot.y))
-  Set.of(left_turns(in_order) + left_turns(in_order.reversed()))
-}
-
-fn left_turns(spots: [Spot]) -> List<Spot> {
-  var path = List<Spot>()
-  for spot in spots {
-    while path is [.., from, to] and not Edge { from, to, support: :free }.has_on_left(spot) {
-      _ = path.pop()
-    }
-
-    path.push(spot)
-  }
-
-  path
 }
 
 // Returns none if the spot is over 1 mm off the slab.
@@ -96,31 +79,142 @@ fn micron_below(meters: F64) -> Int {
   microns * grains_per_micron
 }
 
-// A load that's wholly within 1 mm of supports goes straight into them.
-pub fn stands_on_supports(outline: Outline, load: Load) -> Bool {
-  supports = outline.edges.filter(edge => edge.is_supported())
-  match load {
-    :uniform(_) | :patch(_, _) => false
-    :point(_, at) => supports.any(edge => is_near(edge, at.point()))
-    :line(_, from, to) =>
-      are_whole(supports.flat_map(edge => parts_near(edge, from.point(), to.point())))
+// Makes each wall that's wholly within 1 mm of a side part of the outline, and then leaves out each
+// point column that's that near to a supported edge. Returns the outline and the props that remain.
+pub fn with_props_joined(outline: Outline, props: [Prop]) -> (Outline, List<Prop>) {
+  sides = outline.sides()
+  stretches = props.filter_map(prop => stretch_beside(sides, prop))
+  joined = if stretches.is_empty() {
+    outline
+  } else {
+    Outline(outline.edges.flat_map(edge => corners_along(edge, stretches))) catch _ {
+      panic("corners along its sides spoiled an outline")
+    }
   }
+
+  (
+    joined,
+    props.filter(prop => match prop {
+      :point_column(at) => not joined.walls().any(wall => is_near(wall, at.point()))
+      :cast_column(_, _) => true
+      :wall(_, _) => stretch_beside(sides, prop) is none
+    }),
+  )
+}
+
+// The stretch of a side that a wall joins, if it does. It runs the way that the side does.
+fn stretch_beside(sides: [Edge], prop: Prop) -> Edge? {
+  :wall(from, to) = prop else return none
+  stretches = sides
+    .filter(side => is_near(side, from.point()) and is_near(side, to.point()))
+    .map(side => {
+      ends =
+        [side.spot_nearest_to(from), side.spot_nearest_to(to)].sorted_by(end => side.rank_of(end))
+      Edge { from: ends[0], to: ends[1], support: :simple }
+    })
+
+  // Only a tiny wall in a corner is near two.
+  stretches.max_by(stretch => stretch.length())
+}
+
+// An edge's first corner, and one more wherever the stretches change its support.
+fn corners_along(edge: Edge, stretches: [Edge]) -> List<Corner> {
+  beside = stretches.filter(stretch => edge.support == :free and edge.is_in_line_with(stretch))
+  ends = beside
+    .flat_map(stretch => [stretch.from, stretch.to])
+    .filter(end => 0 < edge.rank_of(end) < edge.rank_of(edge.to))
+  var corners = List<Corner>()
+  for at in (ends + [edge.from]).sorted_by(end => edge.rank_of(end)) {
+    is_walled =
+      beside.any(each => edge.rank_of(each.from) <= edge.rank_of(at) < edge.rank_of(each.to))
+    support: Support = if is_walled { :simple } else { edge.support }
+    if corners.last()?.support != support { corners.push(Corner { at, support }) }
+  }
+
+  corners
+}
+
+// Whether the slab could turn about all of its supports at once, since they're within 1 mm of one
+// line, and none is fixed or cast in.
+pub fn would_tip(outline: Outline, props: [Prop]) -> Bool {
+  if outline.edges.any(edge => edge.support == :fixed) { return false }
+  if props.any(prop => prop is :cast_column(_, _)) { return false }
+
+  ends = outline.walls().flat_map(wall => [wall.from, wall.to])
+  hull = convex_hull(ends + props.flat_map(prop => prop.corners()))
+  if hull.size < 3 { return true }
+
+  // The narrowest strip that holds them runs along a side of their hull.
+  places = hull.map(spot => spot.point())
+  for i, from in hull {
+    side = Edge { from, to: hull[(i + 1) % hull.size], support: :free }
+    if side.clearance(places) <= 2.0 * reach { return true }
+  }
+
+  false
+}
+
+// A load that's wholly within 1 mm of supports goes straight into them.
+pub fn stands_on_supports(outline: Outline, props: [Prop], load: Load) -> Bool {
+  edges = outline.edges.filter(edge => edge.is_supported())
+  match load {
+    :uniform(_) => is_on_columns(outline.corners(), props)
+    :patch(_, area) => is_on_columns(outline.part_of(area.corners()), props)
+    :point(_, at) => edges.any(edge => is_near(edge, at.point()))
+      or props.any(prop => prop.distance_to(at.point()) <= reach)
+    :line(_, from, to) => are_whole(
+      edges.flat_map(edge => parts_near(edge, from.point(), to.point()))
+        + props.flat_map(prop => parts_on(prop, from.point(), to.point()))
+    )
+  }
+}
+
+// Whether nothing is left of a convex polygon, once the cast-in columns are taken from it.
+fn is_on_columns(corners: [Point], props: [Prop]) -> Bool {
+  var left: List<List<Point>> = [copy corners]
+  for prop in props {
+    if prop is not :cast_column(_, _) { continue }
+    fences =
+      Rectangle.around(prop.footprint()).fences().map(fence => fence.plus(Plane.level(reach)))
+    left = left.flat_map(part => parts_outside(part, fences))
+  }
+
+  left.is_empty()
+}
+
+// The parts of a convex polygon where some fence is negative.
+fn parts_outside(corners: [Point], fences: [Plane]) -> List<List<Point>> {
+  var parts = List<List<Point>>(), rest = copy corners
+  for fence in fences {
+    beyond = clip(rest, fence.times(-1.0))
+    if area_of(beyond).total > 0.0 { parts.push(beyond) }
+    rest = clip(rest, fence)
+  }
+
+  if rest.is_empty() { [copy corners] } else { parts }
+}
+
+// The parts of a line that are on a prop, or within reach of it.
+fn parts_on(prop: Prop, from: Point, to: Point) -> List<Interval> {
+  if prop is :point_column(at) { return [part_around(at.point(), from, to) else return []] }
+
+  near = prop.faces().flat_map(face => parts_near(face, from, to))
+  if prop is :wall(_, _) { return near }
+  near + [Interval.within(Rectangle.around(prop.footprint()).fences(), from, to)]
 }
 
 // The parts of a line that are within reach beside an edge, and around each of its ends.
 fn parts_near(edge: Edge, from: Point, to: Point) -> List<Interval> {
   (start, end, inward) = (edge.from.point(), edge.to.point(), edge.inward())
-  var beside = Interval { start: 0.0, end: 1.0 }
-  for fence in [
+  fences = [
     Plane.level(reach).plus(inward),
     Plane.level(reach).minus(inward),
     Plane.through(start, 0.0, end - start),
     Plane.through(end, 0.0, start - end),
-  ] {
-    beside = beside.where_positive(fence.drop_at(from), fence.drop_at(to))
-  }
+  ]
 
-  [beside] + [start, end].filter_map(center => part_around(center, from, to))
+  [Interval.within(fences, from, to)]
+    + [start, end].filter_map(center => part_around(center, from, to))
 }
 
 fn part_around(center: Point, from: Point, to: Point) -> Interval? {

@@ -153,6 +153,16 @@ fn length_on(facets: [Facet], index: Int, from: Point, to: Point) -> Resultant {
 // A part of a line that runs from 0 to 1. It's empty unless it starts before it ends.
 pub data Interval { start: F64, end: F64 }
 
+// The part of a line where all of the fences are positive.
+pub fn Interval.within(fences: [Plane], from: Point, to: Point) -> Interval {
+  var part = Interval { start: 0.0, end: 1.0 }
+  for fence in fences {
+    part = part.where_positive(fence.drop_at(from), fence.drop_at(to))
+  }
+
+  part
+}
+
 pub fn Interval.length_along(self, from: Point, to: Point) -> Resultant {
   middle = from.mix(to, (@start + @end) / 2.0)
   Resultant.at(middle, (to - from).length() * max(@end - @start, 0.0))
