@@ -4,7 +4,7 @@ import ./geometry { Plane, Point, Resultant, point }
 import ./minimize { Sample, minimize }
 import ./net { Folding }
 import ./relief { Relief }
-import ./sketch { Sketch, Tilt, pivot }
+import ./sketch { Sketch, Tilt, foremost, pivot }
 import ./slab { Slab }
 import ./survey { survey }
 import ./trace { traced }
@@ -99,7 +99,7 @@ fn knob_count(tilt: Tilt) -> Size {
   match tilt {
     :still => 0
     :about_wall(_, _) => 1
-    :about_wall_end(_, _) | :about_spot(_, _) => 2
+    :about_wall_end(_, _) | :about_spot(_, _) | :against(_, _) => 2
     :loose(_) => 3
   }
 }
@@ -115,6 +115,7 @@ fn Knobs.sketch_at(self, turns: [F64]) -> Sketch {
       :about_spot(spot, slope) => {
         :about_spot(spot, slope + point(rest[0], rest[1]) * slope.length())
       }
+      :against(spots, slope) => :against(spots, slope + point(rest[0], rest[1]) * slope.length())
       :still => :still
       :loose(plane) => {
         swing = point(rest[0], rest[1]) * plane.slope.length()
@@ -142,6 +143,10 @@ fn Knobs.gradient(self, sketch: Sketch, by_plane: [Resultant]) -> List<F64> {
       }
       :about_spot(spot, _) => {
         swing = pull.moment_about(spot.point()) * steepness
+        gradient.extend([swing.x, swing.y])
+      }
+      :against(spots, slope) => {
+        swing = pull.moment_about(foremost(spots, slope)) * steepness
         gradient.extend([swing.x, swing.y])
       }
       :still => {}

@@ -84,6 +84,8 @@ fn Graze.slope_about_edge(self, tilt: Tilt) -> F64? {
     return none
   }
 
+  if tilt is :against(_, _) { return none }
+
   plane = tilt.plane()
   slope = plane.slope.dot(@edge.inward().slope)
   if @ends.all(end => plane.drop_at(end).abs() < slope * @reach) { slope } else { none }

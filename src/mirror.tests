@@ -3,6 +3,7 @@ import ./geometry { Plane, Point, Rectangle, point }
 import ./graze { has_graze }
 import ./outline { Corner, Edge, Outline, Spot }
 import ./pattern { Pattern }
+import ./prop { Prop }
 import ./reinforcement { Layer }
 import ./relief { Relief }
 import ./samples { any_slab, any_slab_on_broken_walls, on_a_wall_and_a_pier, on_four_pads, slab_of }
@@ -42,12 +43,27 @@ fn Mirror.load(self, load: Load) -> Load {
   }
 }
 
+fn Mirror.prop(self, prop: Prop) -> Prop {
+  match prop {
+    :point_column(at) => :point_column(@spot(at))
+    :wall(from, to) => :wall(@spot(from), @spot(to))
+    :cast_column(low, high) => {
+      (a, b) = (@spot(low), @spot(high))
+      :cast_column(
+        Spot { x: min(a.x, b.x), y: min(a.y, b.y) },
+        Spot { x: max(a.x, b.x), y: max(a.y, b.y) },
+      )
+    }
+  }
+}
+
 // The corners now run clockwise.
 fn Mirror.slab(self, slab: Slab) -> Slab {
   corners = slab.outline.edges.map(edge => Corner { at: @spot(edge.from), support: edge.support })
   Slab {
     ..slab,
     outline: Outline(corners),
+    props: slab.props.map(prop => @prop(prop)),
     steel: Steel { bottom: @bars(slab.steel.bottom), top: @bars(slab.steel.top) },
     loads: slab.loads.map(load => @load(load)),
   }
@@ -63,6 +79,7 @@ fn Mirror.tilt(self, tilt: Tilt) -> Tilt {
     :about_wall(wall, slope) => :about_wall(@wall(wall), slope)
     :about_wall_end(wall, slope) => :about_wall_end(@wall(wall), @vector(slope))
     :about_spot(spot, slope) => :about_spot(@spot(spot), @vector(slope))
+    :against(spots, slope) => :against(spots.map(spot => @spot(spot)), @vector(slope))
     :loose(plane) => :loose(Plane { ..plane, slope: @vector(plane.slope) })
     :still => :still
   }

@@ -23,6 +23,7 @@ pub fn slab_of(lines: Str) -> Slab {
 
 pub const all_simple = "simple simple simple simple"
 pub const all_fixed = "fixed fixed fixed fixed"
+pub const all_free = "free free free free"
 pub const unit_steel_and_load = "bottom 1 1; top 1 1; uniform 1"
 
 // A slab of three to six sides, with any supports, uneven steel and one to three kinds of load.
@@ -184,4 +185,48 @@ pub fn any_slab_on_piers(seed: u32) -> Slab {
   }
 
   slab_of(lines.join(";"))
+}
+
+// A rectangle with `bottom 30 30`, `top 30 30` and `uniform 10`.
+pub fn floor_on(width: F64, depth: F64, supports: Str, props: Str) -> Slab {
+  rectangle(width, depth, supports, "bottom 30 30; top 30 30; uniform 10; {props}")
+}
+
+// Rows of columns that are 5 m apart, from (first, first). `size` is as in "0.4 by 0.4", or blank.
+pub fn columns(across: Int, up: Int, first: F64, size: Str) -> Text {
+  List
+    .filled_by(
+      across * up,
+      i => "column {size} at {first + 5.0 * F64(i % across)} {first + 5.0 * F64(i / across)}",
+    )
+    .join(";")
+}
+
+// A rectangle with any edges, on two to five columns and walls. They stand on whole meters, so they
+// often touch, cross, overlap or line up.
+pub fn any_slab_on_props(seed: u32) -> Slab {
+  var rng = random.new(seed)
+  (width, depth) = (rng.between(5, 9), rng.between(4, 7))
+  supports = List.filled_by(4, _ => ["simple", "fixed", "free", "free"][rng.below(4)])
+
+  // This one keeps it from tipping.
+  var lines: List<Text> = [
+    "column 0.4 by 0.6 at {rng.between(1, width - 1)} {rng.between(1, depth - 1)}",
+  ]
+  for _ in 0..rng.between(1, 4) {
+    (x, y) = (rng.between(1, width - 1), rng.between(1, depth - 1))
+    lines.push(match rng.below(4) {
+      0 => "column at {rng.between(0, width)} {rng.between(0, depth)}"
+      1 => "column {rng.between(1, 2)} by 0.5 at {x} {y}"
+      2 => "wall from {x} {y} to {x} {rng.between(y + 1, depth)}"
+      else => "wall from {x} {y} to {rng.below(x)} {rng.between(0, depth)}"
+    })
+  }
+
+  lines.push("bottom {rng.between(10, 50)} {rng.between(10, 50)}")
+  lines.push("top {10 * rng.below(6)} {10 * rng.between(1, 5)}; uniform 5")
+  lines.push(
+    ["", "point 80 at 2.5 1.5", "line 30 from 0 1 to 4 3", "patch 20 from 1 0 to 4 3"][rng.below(4)]
+  )
+  rectangle(F64(width), F64(depth), supports.join(" "), lines.join(";"))
 }

@@ -2,7 +2,8 @@
 import math { pi }
 import random
 import ./samples {
-  all_fixed, all_simple, any_slab_on_piers, rectangle, slab_of, unit_steel_and_load,
+  all_fixed, all_free, all_simple, any_slab_on_piers, columns, floor_on, rectangle, slab_of,
+  unit_steel_and_load,
 }
 
 fn lowest(slab: Slab) -> F64 { weakest(search(slab), 1)[0].load_factor }
@@ -252,4 +253,28 @@ test "no pattern of any kind on a fine net is much weaker than what the search f
   loaded = slab.loads.filter_map(load => load.footprint()).flat_map(places => places)
   finest = weakest_folding(slab, Knots(slab.outline, 150, loaded)) else panic("no load moves")
   expect excess(slab, finest.load_factor) < 0.2
+}
+
+test "a row of bays folds as a beam would, between columns or walls" {
+  corners = "column at 0 0; column at 6 0; column at 6 6; column at 0 6"
+  expect excess(floor_on(6.0, 6.0, all_free, corners), 24.0 / 36.0) == 0.0
+
+  propped = (6.0 + 4.0 * F64(2).sqrt()) * 3.0 / 25.0
+  expect excess(floor_on(10.0, 4.0, "free simple free simple", "wall from 5 0 to 5 4"), propped)
+    == 0.0
+}
+
+test "an overhang snaps off along a wall, or the faces of a row of columns" {
+  (props, reach) = each(("wall from 5 0 to 5 6", 4.0), ("column 0.4 by 6 at 5 3", 3.8))
+  expect excess(floor_on(9.0, 6.0, "free free free fixed", props), 6.0 / reach / reach) == 0.0
+}
+
+test "a point load among columns makes its own fan" {
+  slab = rectangle(
+    10.0,
+    10.0,
+    all_fixed,
+    "bottom 3 3; top 2 2; point 1 at 3 4; {columns(2, 2, 2.5, "")}",
+  )
+  expect 0.0 < excess(slab, 2.0 * pi * 5.0) < 0.4
 }

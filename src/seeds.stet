@@ -1,8 +1,10 @@
 // First guesses at how a slab might fold. Each drops by about 1 where it's aimed.
 import math { tau }
 import random
+import ./bays { across_rows, bands, bays, fences }
+import ./estimate { estimate }
 import ./geometry { Plane, Point, Rectangle, area_of, point }
-import ./outline { Edge, Outline, Spot, microns_per_meter }
+import ./outline { Edge, Outline, Spot, convex_hull, microns_per_meter }
 import ./sketch { Sketch, Tilt }
 import ./slab { Slab }
 
@@ -24,6 +26,9 @@ const sliver_reach = 0.05
 
 const scattered_guesses = 96
 
+// Only so many of the weakest folds across a slab on props are worth adjusting.
+const most_folds = 48
+
 // The corners of a place that a guess is aimed at: a point, a line or a rectangle.
 type Target = List<Point>
 
@@ -32,19 +37,53 @@ fn middle_of(target: Target) -> Point { Rectangle.around(target).center() }
 pub fn seeds(slab: Slab) -> List<Sketch> {
   outline = slab.outline
   loaded = slab.loads.filter_map(load => load.footprint())
-  var sketches = break_offs(outline) + break_offs_along_bars(outline)
-  for target in weak_spots(outline) + loaded {
-    sketches.push_unique(envelope(outline, target))
-    sketches.push_unique(swung_envelope(outline, target, 1.0))
-    for radius in fan_radii(outline, target) { sketches.push_unique(fan(slab, target, radius)) }
+  var sketches = if slab.props.is_empty() {
+    break_offs(outline) + break_offs_along_bars(outline)
+  } else {
+    folds_across(slab)
+  }
+
+  for target in weak_spots(outline) + bays(slab).map(bay => [bay.middle]) + loaded {
+    add_fenced(edit sketches, slab, target, envelope(outline, target))
+    add_fenced(edit sketches, slab, target, swung_envelope(outline, target, 1.0))
+    for radius in fan_radii(slab, target) {
+      add_fenced(edit sketches, slab, target, fan(slab, target, radius))
+    }
   }
 
   for target in loaded {
-    for radius in radii_past_walls(slab, target) { sketches.push_unique(fan(slab, target, radius)) }
-    if sliver(outline, target) is some(sketch) { sketches.push_unique(sketch) }
+    for radius in radii_past_walls(slab, target) {
+      add_fenced(edit sketches, slab, target, fan(slab, target, radius))
+    }
+
+    if sliver(outline, target) is some(sketch) { add_fenced(edit sketches, slab, target, sketch) }
   }
 
-  sketches + List.filled_by(scattered_guesses, i => scattered(outline, i))
+  sketches + List.filled_by(scattered_guesses, i => scattered(slab, i)).filter_map(sketch => sketch)
+}
+
+// Adds a sketch that's aimed at the target, with what it needs to stay on the props.
+fn add_fenced(edit sketches: List<Sketch>, slab: Slab, target: Target, sketch: Sketch) {
+  if fences(slab.props, middle_of(target), out_of_play) is some(more) {
+    sketches.push_unique(sketch + more)
+  }
+}
+
+// A whole row of bays sags between the props on either side, or all that's beyond the last support
+// snaps off.
+fn folds_across(slab: Slab) -> List<Sketch> {
+  ends = slab.outline.walls().flat_map(wall => [wall.from, wall.to])
+  supports = convex_hull(ends + slab.props.flat_map(prop => prop.corners()))
+  var sketches = List<Sketch>()
+  for across in across_rows(slab) {
+    for outward in [across, -across] { sketches.push([:against(supports, outward)]) }
+    for band in bands(slab, across) {
+      sketches.push(swung_envelope(slab.outline, [band.middle], 1.0) + band.fences)
+    }
+  }
+
+  weighed = sketches.filter_map(sketch => ((try estimate(slab, sketch)).load_factor, sketch))
+  weighed.sorted_by(each => each.0).first_items(most_folds).map(each => each.1)
 }
 
 // The middle of the slab, and that of each free edge.
@@ -148,14 +187,15 @@ fn fan(slab: Slab, target: Target, radius: F64) -> Sketch {
 }
 
 // One fan fits well inside the nearest support, and the other spreads over much of the slab.
-fn fan_radii(outline: Outline, target: Target) -> [F64; 2] {
+fn fan_radii(slab: Slab, target: Target) -> [F64; 2] {
   middle = middle_of(target)
-  wide = area_of(outline.corners()).total.sqrt() / 2.0
+  wide = area_of(slab.outline.corners()).total.sqrt() / 2.0
   var clear = wide
-  for wall in outline.walls() {
+  for wall in slab.outline.walls() {
     clear = min(clear, (middle - wall.nearest_to(middle)).length())
   }
 
+  for prop in slab.props { clear = min(clear, prop.distance_to(middle)) }
   [clear / 2.0, wide]
 }
 
@@ -188,9 +228,9 @@ fn sliver(outline: Outline, target: Target) -> Sketch? {
 
 // Finds what the guesses above miss: an envelope that's aimed anywhere, with up to three top cracks
 // across it. The same `index` always gives the same guess.
-fn scattered(outline: Outline, index: Int) -> Sketch {
+fn scattered(slab: Slab, index: Int) -> Sketch? {
   var rng = random.new(index)
-  corners = outline.corners()
+  (outline, corners) = (slab.outline, slab.outline.corners())
   aim = area_of(corners).center().mix(corners[rng.below(corners.size)], rng.float())
   var sketch = if rng.chance(0.5) {
     envelope(outline, [aim])
@@ -204,7 +244,7 @@ fn scattered(outline: Outline, index: Int) -> Sketch {
     sketch.push(:loose(Plane.through(aim, 1.0, outward * (-1.0 / to_crack))))
   }
 
-  sketch
+  sketch + try fences(slab.props, aim, 1.0)
 }
 
 fn heading(angle: F64) -> Point { point(angle.cos(), angle.sin()) }

@@ -6,8 +6,8 @@ import ./ranking { weakest }
 import ./reinforcement { Layer, governing }
 import ./relief { Relief }
 import ./samples {
-  any_relief, any_slab, any_slab_on_a_grid, any_slab_on_broken_walls, any_slab_on_piers, rectangle,
-  slab_of,
+  any_relief, any_slab, any_slab_on_a_grid, any_slab_on_broken_walls, any_slab_on_piers,
+  any_slab_on_props, rectangle, slab_of,
 }
 import ./search { search }
 import ./seeds { seeds }
@@ -78,6 +78,16 @@ fn expect_joined_and_supported(slab: Slab, pattern: Pattern) {
     if edge.support == :free { continue }
     expect mean_over(50, t => drop_at(pattern, edge.from.point().mix(edge.to.point(), t)).abs())
       < 1e-6
+  }
+
+  // This looks along the sides and the diagonals of each prop.
+  for corners in slab.props.map(prop => prop.footprint()) {
+    for i, from in corners {
+      for to in corners[i..] {
+        expect drop_at(pattern, from).abs() < 1e-6
+        expect mean_over(20, t => drop_at(pattern, from.mix(to, t)).abs()) < 1e-6
+      }
+    }
   }
 }
 
@@ -279,6 +289,18 @@ test "every pattern is a true mechanism, whose work balances" {
   patterns = search(slab)
   expect not patterns.is_empty()
   for pattern in patterns { expect_sound(slab, pattern) }
+}
+
+test "on columns and walls too, every pattern is a true mechanism, whose work balances" {
+  set_time_limit(120s)
+  slab = any_slab_on_props(u32(each(0..12)))
+  patterns = search(slab)
+  expect not patterns.is_empty()
+  for pattern in patterns {
+    expect_sound(slab, pattern)
+    dishes = pattern.relief.exact_dishes()
+    expect supported_tiling(slab.outline, slab.props, dishes).dishes == dishes
+  }
 }
 
 // These cross sagging hinges with hogging ones, and some of them lift.
