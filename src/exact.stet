@@ -62,6 +62,17 @@ pub fn Point.is_on(self, edge: Edge) -> Bool {
     and is_between(@y, @w, edge.from.y, edge.to.y)
 }
 
+// Whether this is on the straight way from one point to another, and at neither end.
+pub fn Point.splits(self, from: Point, to: Point) -> Bool {
+  claim result == ideal.splits(@ideal(), from.ideal(), to.ideal())
+
+  line = Plane.left_of(from, to)
+  aside = Point { x: line.a, y: line.b, w: line.c }
+  line.sign_at(self) == 0
+    and Plane.left_of(from, self).sign_at(aside) > 0
+    and Plane.left_of(self, to).sign_at(aside) > 0
+}
+
 // Whether top / bottom is between two numbers, for a positive `bottom`.
 fn is_between(top: Integer, bottom: Integer, a: Int, b: Int) -> Bool {
   claim result == (min(a, b) * bottom.value() <= top.value() <= max(a, b) * bottom.value())

@@ -38,7 +38,7 @@ pub fn supported_tiling(outline: Outline, props: [Prop], dishes: [Dish]) -> Tili
   claim result.outline == outline and stays_on_supports(result) and stays_on_props(result, props)
 
   held = held_down(outline, props, dishes.map(dish => held_up(outline, propped(props, dish))))
-  tiling = Tiling(outline, held)
+  tiling = Tiling(outline, held, if props.is_empty() { :everywhere } else { :where_needed })
   prove every edge in outline.edges {
     every piece in tiling.pieces {
       every at: Triple {

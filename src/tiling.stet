@@ -6,6 +6,7 @@
 part proofs/tiling
 
 import ./exact { Plane, Point, Polygon, ideal_points }
+import ./geometry { Rectangle }
 import ./ideal { Triple, next, turn }
 import ./outline { Edge, Outline }
 
@@ -144,12 +145,19 @@ pub spec fn Piece.is_in_place(self, outline: Outline, dishes: [Dish]) -> Bool {
   }
 }
 
-pub fn Tiling.new(outline: Outline, dishes: [Dish]) -> Tiling {
+// Where a dish cuts the slab. The panels and hinges are the same either way, but the pieces aren't,
+// nor is the order in which a report has hinges that absorb the same work.
+pub type Cutting =
+  | everywhere    // The pieces grow as the square of the dishes.
+  | where_needed  // This suits a floor of many bays, each with a few dishes of its own.
+
+pub fn Tiling.new(outline: Outline, dishes: [Dish], cutting: Cutting) -> Tiling {
   require dishes.size > 0 and dishes.all(dish => dish.size > 0)
 
   claim result.outline == outline and result.dishes == dishes
 
-  pieces = as_pieces(cut_into_regions(outline, dishes))
+  apart = as_pieces(cut_into_regions(outline, dishes, cutting))
+  pieces = if cutting == :everywhere { apart } else { with_shared_corners(apart) }
   seams = checked_seams(outline, pieces) else panic("the panels don't cover the slab exactly once")
   prove every seam in seams {
     if seam.beyond is :panel(_) { seam.is_inside(outline) }
@@ -163,9 +171,9 @@ pub fn Tiling.new(outline: Outline, dishes: [Dish]) -> Tiling {
 // A piece that's still being cut.
 data Region { plane: Plane, polygon: Polygon }
 
-// Each dish cuts the whole slab, even where another drops further. That makes more pieces than the
-// panels need, but no corner of one is then partway along a side of another.
-fn cut_into_regions(outline: Outline, dishes: [Dish]) -> List<Region> {
+// If each dish cuts the whole slab, even where another drops further, that makes more pieces than
+// the panels need. But no corner of one is then partway along a side of another.
+fn cut_into_regions(outline: Outline, dishes: [Dish], cutting: Cutting) -> List<Region> {
   proved require dishes.size > 0 and every dish in dishes { dish.size > 0 }
 
   claim every region in result { region.follows(outline, dishes, dishes.size) }
@@ -184,7 +192,7 @@ fn cut_into_regions(outline: Outline, dishes: [Dish]) -> List<Region> {
         }
       }
 
-      parts.append(deepened(region, dishes[done]))
+      parts.append(deepened(region, dishes[done], cutting))
     }
 
     regions = parts
@@ -194,7 +202,7 @@ fn cut_into_regions(outline: Outline, dishes: [Dish]) -> List<Region> {
 }
 
 // Cuts a region wherever one more dish folds, or drops further than it does.
-fn deepened(region: Region, dish: Dish) -> List<Region> {
+fn deepened(region: Region, dish: Dish, cutting: Cutting) -> List<Region> {
   proved require dish.size > 0
 
   claim every part in result { part.deepens(region, dish) }
@@ -203,6 +211,8 @@ fn deepened(region: Region, dish: Dish) -> List<Region> {
       layers(result, at) == layer(region.polygon, at)
     }
   }
+
+  if cutting == :where_needed and stays_above(dish, region) { return [region] }
 
   var parts = List<Region>()
   rivals = divided(region.polygon, dish)
@@ -217,6 +227,11 @@ fn deepened(region: Region, dish: Dish) -> List<Region> {
   }
 
   parts
+}
+
+// Whether a dish drops no further than a region does, anywhere in it.
+fn stays_above(dish: Dish, region: Region) -> Bool {
+  dish.has(region.plane) or where_lowest(region.polygon, dish, region.plane).is_empty()
 }
 
 // Splits a rival's region between its plane and the given one, by which of them drops further.
@@ -303,6 +318,48 @@ fn as_pieces(regions: [Region]) -> List<Piece> {
   }
 
   pieces
+}
+
+// In meters. Rounding moves a corner by far less, even 10 km from the origin.
+const hair = 1e-9
+
+// Gives each piece a corner wherever another has one on its side, so that their sides pair up.
+fn with_shared_corners(pieces: [Piece]) -> List<Piece> {
+  corners = Set.of(pieces.flat_map(piece => piece.corners)).map(at => (at.rounded(), at))
+  var joined = List<Piece>()
+  for piece in pieces { joined.push(with_corners(piece, near_sides(piece, corners))) }
+  joined
+}
+
+// Floats rule out most of the corners, which saves time. Each comes with its rounded position.
+fn near_sides(piece: Piece, corners: [(geometry.Point, Point)]) -> List<Point> {
+  own = piece.corners.map(corner => corner.rounded())
+  bounds = Rectangle.around(own)
+  var near = List<Point>()
+  for (at, corner) in corners {
+    if (at - at.max(bounds.low).min(bounds.high)).max_abs_component() > hair { continue }
+    for i, from in own {
+      side = own[(i + 1) % own.size] - from
+      if side.cross(at - from).abs() <= hair * (side.length() + hair) { near.push(corner) }
+    }
+  }
+
+  near.filter(corner => not piece.corners.has(corner))
+}
+
+// Adds those of the points that are partway along a side.
+fn with_corners(piece: Piece, points: [Point]) -> Piece {
+  var corners = copy piece.corners
+  for point in points {
+    for i in 0..corners.size {
+      if point.splits(corners[i], corners[(i + 1) % corners.size]) {
+        corners.insert(i + 1, point)
+        break
+      }
+    }
+  }
+
+  Piece { plane: piece.plane, corners }
 }
 
 // Returns each side once, with what lies on both sides of it, or none unless the pieces cover the

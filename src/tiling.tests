@@ -10,7 +10,10 @@ type Offset = Int where -4 <= it <= 8
 type Coefficients = List<(Small, Small, Offset)> where 1 <= it.size <= 8
 type Dishes = List<Coefficients> where 1 <= it.size <= 4
 
-test "every point is in one piece, which follows the deepest dish" (given: Dishes) {
+test "every point is in one piece, which follows the deepest dish" (
+  given: Dishes,
+  cutting: Cutting,
+) {
   outline = slab_of(
     "corner 0 0 simple; corner 2 0 free; corner 4 0 free; corner 4 2 free; corner 2 4 free;"
       + "corner 0 4 free; {unit_steel_and_load}"
@@ -20,7 +23,7 @@ test "every point is in one piece, which follows the deepest dish" (given: Dishe
     offset: F64(offset),
   }))
 
-  tiling = Tiling(outline, dishes.map(dish => dish.map(plane => Plane.near(plane))))
+  tiling = Tiling(outline, dishes.map(dish => dish.map(plane => Plane.near(plane))), cutting)
   shapes = tiling.pieces.map(piece => piece.corners.map(corner => corner.rounded()))
   expect shapes.sum(shape => area_of(shape).total).is_near(14.0, 1e-9)
 
@@ -31,6 +34,18 @@ test "every point is in one piece, which follows the deepest dish" (given: Dishe
     drops = dishes.filter_map(dish => dish.map(plane => plane.drop_at(at)).min())
     expect tiling.pieces[found].plane.rounded().drop_at(at) == drops.max()
   }
+}
+
+test "dishes that are apart needn't cut one another" {
+  var dishes: List<Dish> = [[Plane.still()]]
+  for i in 0..25 {
+    middle = point(F64(i % 5) * 0.7 + F64(i) / 50.0 + 0.4, F64(i / 5) * 0.7 + 0.4)
+    slopes: List<geometry.Point> = [point(9.0, 1.0), point(-5.0, 8.0), point(-4.0, -9.0)]
+    dishes.push(slopes.map(slope => Plane.near(geometry.Plane.through(middle, 1.0, slope))))
+  }
+
+  spared = Tiling(square(), dishes, :where_needed).pieces.size
+  expect 75 < spared and 2 * spared < Tiling(square(), dishes, :everywhere).pieces.size
 }
 
 fn surrounds(shape: [geometry.Point], at: geometry.Point) -> Bool {

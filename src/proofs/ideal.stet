@@ -323,3 +323,9 @@ pub proof fn same_corners_surround(corners: [Triple], others: [Triple], point: T
     same_ends_same_turn(corners[i], corners[j], others[i], others[j], point)
   }
 }
+
+// Whether a point is in line with two others, and the way to it and on from it is the same.
+pub spec fn splits(point: Triple, from: Triple, to: Triple) -> Bool {
+  spec line = line_through(from, to)
+  turn(from, to, point) == 0 and turn(from, point, line) > 0 and turn(point, to, line) > 0
+}
