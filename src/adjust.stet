@@ -80,7 +80,7 @@ fn Draft.minimized(self, slab: Slab) -> Draft? {
 fn simplest(slab: Slab, facets: [Facet], load_factor: F64) -> Draft? {
   var drafts = List<Draft>()
   for blur in blurs {
-    relief = traced(slab.outline, facets, blur) else continue
+    relief = traced(slab, facets, blur) else continue
     found = survey(slab, relief) else continue
     drafts.push(Draft { relief, found })
     if drafts[drafts.size - 1].found.load_factor <= load_factor * (1.0 + price_of_simplicity) {

@@ -102,6 +102,10 @@ pub fn Rectangle.extent(self) -> Point { @high - @low }
 
 pub fn Rectangle.center(self) -> Point { @low.mix(@high, 0.5) }
 
+pub fn Rectangle.grown(self, margin: F64) -> Rectangle {
+  Rectangle { low: @low - point(margin, margin), high: @high + point(margin, margin) }
+}
+
 // Each of these is positive on the rectangle's side of one of its four sides.
 pub fn Rectangle.fences(self) -> [Plane; 4] {
   [

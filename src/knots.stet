@@ -1,18 +1,24 @@
 // The places between which a net's hinges may run.
 import ./geometry { Point, Rectangle, area_of, point }
 import ./outline { Edge, Outline, Support }
+import ./prop { Prop }
+import ./work { Interval }
 
 // As fractions of the grid's spacing: a place that's asked for is left out if it's this near to
 // another knot, and the grid's own give way sooner.
 const least_gap = 0.02
 const least_grid_gap = 0.3
 
+// A prop's own knots give way only if they're all but in the same place.
+const least_prop_gap = 0.001
+
 // A free edge may cut across corners that are within this fraction of the slab's mean radius.
 const greatest_shortcut = 0.01
 
 // The first knots run counterclockwise around the outline, and `rim` has the edge that leads on
 // from each of those. The rest are inside.
-pub data Knots { corners: List<Point>, places: List<Point>, rim: List<Edge> }
+// What's within `hair` of a prop is on it.
+pub data Knots { corners: List<Point>, places: List<Point>, rim: List<Edge>, hair: F64 }
 
 pub fn Knots.after(self, knot: Int) -> Int { (knot + 1) % @rim.size }
 
@@ -31,40 +37,94 @@ fn Knots.edges_at(self, knot: Int) -> [Edge; 2] {
   [edge, if is_corner { @rim[(knot + @rim.size - 1) % @rim.size] } else { edge }]
 }
 
-// There's a knot at each main corner and each of the `wanted` places, among a grid of about
-// `count`.
-pub fn Knots.new(outline: Outline, count: Int, wanted: [Point]) -> Knots {
-  (spacing, edges) = (spacing_for(outline, count), main_edges(outline))
+// Whether a hinge between two knots would cross a wall or a column, which can't bend.
+pub fn Knots.is_blocked(self, a: Int, b: Int, prop: Prop) -> Bool {
+  (from, to) = (@places[a], @places[b])
+  match prop {
+    :point_column(_) => false
+    :wall(start, end) => @are_parted(from, to, start.point(), end.point())
+      and @are_parted(start.point(), end.point(), from, to)
+    :cast_column(low, high) => {
+      core = Rectangle { low: low.point(), high: high.point() }.grown(-@hair)
+      part = Interval.within(core.fences(), from, to)
+      part.start < part.end
+    }
+  }
+}
+
+// Whether two places are clearly on opposite sides of a line.
+fn Knots.are_parted(self, a: Point, b: Point, from: Point, to: Point) -> Bool {
+  (left, right) = ((to - from).cross(a - from), (to - from).cross(b - from))
+  left * right < 0.0 and min(left.abs(), right.abs()) > @hair * (to - from).length()
+}
+
+// There's a knot at each main corner, around each prop and at each of the `wanted` places, among a
+// grid of about `count`.
+pub fn Knots.new(outline: Outline, count: Int, wanted: [Point], props: [Prop] = []) -> Knots {
+  (spacing, edges) = (spacing_for(outline, count), main_edges(outline, props))
+  hair = least_prop_gap * spacing
+  pins = props.flat_map(prop => corners_of(prop, props, outline))
+  faces = props.flat_map(prop => if prop is :wall(_, _) { [prop.faces()[0]] } else { prop.faces() })
+  on_faces = faces.flat_map(face => along(face, spacing, pins, wanted))
   var places = List<Point>(), rim = List<Edge>()
   for edge in edges {
-    for at in along(edge, spacing, wanted) {
+    for at in along(edge, spacing, pins, wanted) {
       places.push(at)
       rim.push(edge)
     }
   }
 
+  for at in pins + on_faces {
+    if is_inside(edges, at, hair) { add_if_clear(edit places, at, hair) }
+  }
+
   for (more, gap) in [(copy wanted, least_gap), (grid(outline, spacing), least_grid_gap)] {
     for at in more {
-      if edges.all(edge => edge.inward().drop_at(at) > gap * spacing) {
+      if is_inside(edges, at, gap * spacing)
+          and props.all(prop => prop.distance_to(at) > gap * spacing) {
         add_if_clear(edit places, at, gap * spacing)
       }
     }
   }
 
-  Knots { corners: edges.map(edge => edge.from.point()), places, rim }
+  Knots { corners: edges.map(edge => edge.from.point()), places, rim, hair: 2.0 * hair }
+}
+
+fn is_inside(edges: [Edge], at: Point, gap: F64) -> Bool {
+  edges.all(edge => edge.inward().drop_at(at) > gap)
+}
+
+// The corners of a prop's part that's on the slab, and wherever its faces cross those of others.
+fn corners_of(prop: Prop, props: [Prop], outline: Outline) -> List<Point> {
+  var corners = outline.part_of(prop.footprint())
+  for face in prop.faces() {
+    for other in props.flat_map(each => each.faces()) {
+      (from, to) = (other.from.point(), other.to.point())
+      (here, there) = (face.inward().drop_at(from), face.inward().drop_at(to))
+      crossing = from.mix(to, here / (here - there))
+      if here < 0.0 < there
+          and 0.0 < face.progress(crossing) < 1.0
+          and not face.is_in_line_with(other) {
+        corners.push(crossing)
+      }
+    }
+  }
+
+  corners
 }
 
 // A net takes a time that grows as the cube of its knots, so a corner that hardly matters gets
 // none.
-pub fn main_edges(outline: Outline) -> List<Edge> {
+pub fn main_edges(outline: Outline, props: [Prop] = []) -> List<Edge> {
   radius = 2.0 * area_of(outline.corners()).total / outline.edges.sum(edge => edge.length())
   var edges = List<Edge>(), skipped = List<Point>()
   for edge in outline.edges {
     skipped.push(edge.from.point())
     if edit edges.last() is some(last) and last.support == edge.support {
       outward = Edge { ..last, from: edge.to, to: last.from }
-      is_free_curve =
-        not edge.is_supported() and outward.clearance(skipped) <= greatest_shortcut * radius
+      is_free_curve = not edge.is_supported()
+        and outward.clearance(skipped) <= greatest_shortcut * radius
+        and props.all(prop => not prop.corners().any(corner => outward.has_on_left(corner)))
       if is_free_curve or edge.is_in_line_with(last) {
         last.to = edge.to
         continue
@@ -96,12 +156,14 @@ fn divisions(length: F64, spacing: F64, fewest: Int) -> List<F64> {
 }
 
 // These are in order, from the edge's start to short of its end.
-fn along(edge: Edge, spacing: F64, wanted: [Point]) -> List<Point> {
+fn along(edge: Edge, spacing: F64, pins: [Point], wanted: [Point]) -> List<Point> {
   (from, to) = (edge.from.point(), edge.to.point())
   var places: List<Point> = [to, from]
-  for at in wanted {
-    if (edge.nearest_to(at) - at).length() <= least_gap * spacing {
-      add_if_clear(edit places, edge.nearest_to(at), least_gap * spacing)
+  for (more, gap) in [(pins, least_prop_gap * spacing), (wanted, least_gap * spacing)] {
+    for at in more {
+      if (edge.nearest_to(at) - at).length() <= gap {
+        add_if_clear(edit places, edge.nearest_to(at), gap)
+      }
     }
   }
 

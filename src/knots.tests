@@ -1,5 +1,5 @@
 import math { pi }
-import ./samples { all_simple, rectangle, slab_of, unit_steel_and_load }
+import ./samples { all_simple, floor_on, rectangle, slab_of, unit_steel_and_load }
 
 fn knots_of(count: Int, wanted: [Point]) -> Knots {
   Knots(rectangle(4.0, 2.0, all_simple, unit_steel_and_load).outline, count, wanted)
@@ -29,4 +29,19 @@ test "corners along a wall get no knots, and a free curve gets few" {
 
   edges = main_edges(slab_of((wall + arc + [unit_steel_and_load]).join(";")).outline)
   expect edges[0].length() == 10.0 and 10 < edges.size < 20
+}
+
+test "walls get a knot where they cross, and no hinge crosses them anywhere else" {
+  slab = floor_on(4.0, 2.0, all_simple, "wall from 0.3 0.7 to 3.3 0.7; wall from 1.7 0 to 1.7 1.5")
+  knots = Knots(slab.outline, 14, [], slab.props)
+  [crossing, foot, tip, corner] = [
+    point(1.7, 0.7),
+    point(1.7, 0.0),
+    point(1.7, 1.5),
+    point(4.0, 0.0),
+  ].map(at => knots.places.find_where(place => (place - at).length() < 1e-9) else panic("no knot"))
+    else panic("there are four places")
+  expect foot < knots.rim.size and not slab.props.any(wall => knots.is_blocked(crossing, tip, wall))
+  expect knots.is_blocked(tip, corner, slab.props[0])
+    and not knots.is_blocked(tip, corner, slab.props[1])
 }

@@ -6,7 +6,10 @@ import ./pattern { Pattern }
 import ./prop { Prop }
 import ./reinforcement { Layer }
 import ./relief { Relief }
-import ./samples { any_slab, any_slab_on_broken_walls, on_a_wall_and_a_pier, on_four_pads, slab_of }
+import ./samples {
+  all_free, all_simple, any_slab, any_slab_on_broken_walls, columns, floor_on, on_a_wall_and_a_pier,
+  on_four_pads, slab_of,
+}
 import ./search { search }
 import ./sketch { Tilt }
 import ./slab { Load, Slab, Steel, Strength }
@@ -140,4 +143,29 @@ test "slabs on piers and short walls come within 2% of their known loads, as do 
   slab = if each(true, false) { each(Mirror.all).slab(slab_of(lines)) } else { slab_of(lines) }
   lowest = search(slab).map(pattern => pattern.load_factor).min() else panic("no pattern was found")
   expect lowest <= 1.02 * known
+}
+
+// These are the owner's own floors, each with a load at which it's known to fail.
+fn on_props(index: Int) -> (Slab, F64) {
+  corners = "column at 0 0; column at 6 0; column at 6 6; column at 0 6"
+  thirty = columns(6, 5, 0.0, "")
+  match index {
+    0 => (floor_on(6.0, 6.0, all_free, corners), 0.6667)
+    1 => (floor_on(10.0, 4.0, "free simple free simple", "wall from 5 0 to 5 4"), 1.399)
+    2 => (floor_on(10.0, 8.0, all_simple, "wall from 5 0 to 5 4"), 2.188)
+    3 => (floor_on(10.0, 10.0, all_simple, "column at 5 5"), 1.504)
+    4 => (floor_on(6.0, 6.0, all_free, "column 0.4 by 0.4 at 3 3"), 0.7653)
+    5 => (floor_on(16.0, 11.0, all_free, columns(4, 3, 0.5, "0.4 by 0.4")), 2.026)
+    6 => (floor_on(25.0, 20.0, all_free, thirty), 1.399)
+    else => (floor_on(25.0, 20.0, all_free, "{thirty}; patch 30 from 10 5 to 15 10"), 0.777)
+  }
+}
+
+test "slabs on columns and walls come within 3% of their known loads, as do their images" {
+  set_time_limit(120s)
+  index = each(0..8)
+  (given, known) = on_props(index)
+  slab = if each(true, false) { Mirror.all[index % 3].slab(given) } else { given }
+  lowest = search(slab).map(pattern => pattern.load_factor).min() else panic("no pattern was found")
+  expect lowest <= 1.03 * known
 }

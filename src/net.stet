@@ -35,16 +35,18 @@ pub fn weakest_folding(slab: Slab, knots: Knots) -> Folding? {
   load = slab.loads.sum(each => each.force(slab.outline)) * size
   moment = strongest(slab) * size
 
-  // The slope comes back to itself around each knot, which takes two equations. The last one is for
-  // the loads' work.
+  // The slope comes back to itself around each knot, which takes two equations. The next one is for
+  // the loads' work, and then there's one for each knot that a prop holds.
   last = 2 * knots.places.size
+  held = knots.places.filter(at => slab.props.any(prop => prop.distance_to(at) <= knots.hair))
   unknowns = moves.map(move => Unknown {
     terms: slope_terms(move)
-      + [Term { equation: last, weight: move.steps.sum(step => step.work(slab, knots)) / load }],
+      + [Term { equation: last, weight: move.steps.sum(step => step.work(slab, knots)) / load }]
+      + drop_terms(move, knots, held, size),
     cost: Cost { up: move.cost.up / moment, down: move.cost.down / moment },
   })
 
-  amounts = try cheapest(unknowns, List.filled(last, 0.0) + [1.0])
+  amounts = try cheapest(unknowns, List.filled(last, 0.0) + [1.0] + held.map(_ => 0.0))
   most = try amounts.map(amount => amount.abs()).max_by(amount => amount)
   var steps = List<Step>(), work = 0.0
   for i, move in moves {
@@ -69,7 +71,10 @@ fn turns(slab: Slab, knots: Knots) -> List<Move> {
     }
 
     for to in 0..from {
-      if not knots.share_a_side(from, to) { moves.push(turn(slab, knots, from, to, :fixed)) }
+      if knots.share_a_side(from, to) { continue }
+      if not slab.props.any(prop => knots.is_blocked(from, to, prop)) {
+        moves.push(turn(slab, knots, from, to, :fixed))
+      }
     }
   }
 
@@ -127,6 +132,24 @@ fn slope_terms(move: Move) -> List<Term> {
     Term { equation: 2 * step.to, weight: -step.rise.slope.x },
     Term { equation: 2 * step.to + 1, weight: -step.rise.slope.y },
   ])
+}
+
+// How far a move drops each of the places that are held, as a fraction of the slab's size.
+fn drop_terms(move: Move, knots: Knots, held: [Point], size: F64) -> List<Term> {
+  var terms = List<Term>()
+  if held.is_empty() { return terms }
+
+  for shadow in move.steps.filter_map(step => step.shadow(knots)) {
+    for i, at in held {
+      if not shadow.covers(at) { continue }
+      terms.push(Term {
+        equation: 2 * knots.places.size + 1 + i,
+        weight: shadow.rise.drop_at(at) / size,
+      })
+    }
+  }
+
+  terms
 }
 
 // The part of the slab that's reached by crossing a step, and what that adds to its plane. `far` is

@@ -1,7 +1,9 @@
-import ./samples { all_fixed, all_simple, on_four_pads, rectangle, slab_of, unit_steel_and_load }
+import ./samples {
+  all_fixed, all_simple, any_slab_on_props, on_four_pads, rectangle, slab_of, unit_steel_and_load,
+}
 
 fn folded(slab: Slab, count: Int, wanted: List<Point> = []) -> Folding {
-  weakest_folding(slab, Knots(slab.outline, count, wanted)) else panic("no load moves")
+  weakest_folding(slab, Knots(slab.outline, count, wanted, slab.props)) else panic("no load moves")
 }
 
 test "a net finds a square's diagonals, and the corner levers of a fixed one" {
@@ -29,4 +31,28 @@ test "a net lets the ends of a slab lift between its pads" {
   expect found.load_factor.is_near(1.0, 0.001)
   expect found.facets.sum(facet => area_of(facet.corners).total).is_near(32.0, 1e-9)
   expect found.facets.any(facet => facet.corners.any(at => facet.plane.drop_at(at) < -1e-3))
+}
+
+test "a net's folding stays on columns and walls, even where they cross or overlap" {
+  slab = any_slab_on_props(u32(each(0..40)))
+  facets = folded(slab, 40).facets
+  for corners in slab.props.map(prop => prop.footprint()) {
+    for step in 0..=10 {
+      at = corners[0].mix(corners[corners.size / 2], F64(step) / 10.0)
+      facet =
+        facets.max_by(each => depth_within(each.corners, at)) else panic("there are no facets")
+      expect facet.plane.drop_at(at).abs() < 1e-5 * work.greatest_drop(facets)
+    }
+  }
+}
+
+// How far a point is inside a convex polygon.
+fn depth_within(corners: [Point], at: Point) -> F64 {
+  var least = F64.infinity()
+  for i, from in corners {
+    along = (corners[(i + 1) % corners.size] - from).normalize() else continue
+    least = min(least, along.cross(at - from))
+  }
+
+  least
 }

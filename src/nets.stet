@@ -15,11 +15,13 @@ const most_bent_hinges = 16
 
 pub fn first_nets(slab: Slab) -> List<Knots> {
   grids = coarse_grids.filter(grid => suits(grid, slab)) + [finest_grid]
-  grids.map(grid => Knots(slab.outline, grid, loaded_places(slab)))
+  grids.map(grid => Knots(slab.outline, grid, loaded_places(slab), slab.props))
 }
 
 // A grid adds little to an outline that has far more corners, and the net would still be slow.
-fn suits(grid: Int, slab: Slab) -> Bool { 2 * main_edges(slab.outline).size <= 3 * grid }
+fn suits(grid: Int, slab: Slab) -> Bool {
+  2 * main_edges(slab.outline, slab.props).size <= 3 * grid
+}
 
 fn loaded_places(slab: Slab) -> List<Point> {
   heaviest = slab.loads.sorted_by(load => -load.force(slab.outline))
@@ -49,5 +51,5 @@ pub fn net_around(slab: Slab, pattern: Pattern, refinement: Refinement) -> Knots
     wanted.append([from.mix(to, 0.5) + aside, from.mix(to, 0.5) - aside])
   }
 
-  Knots(slab.outline, refinement.grid, loaded_places(slab) + wanted)
+  Knots(slab.outline, refinement.grid, loaded_places(slab) + wanted, slab.props)
 }

@@ -123,7 +123,7 @@ fn search_reliefs(slab: Slab, to_beat: F64) -> List<Pattern> {
     }
   }
 
-  if to_beat == 0.0 or not slab.props.is_empty() { return [] }
+  if to_beat == 0.0 { return [] }
 
   var found = develop(slab, first_nets(slab).map(knots => Guess.net(knots)))
   for round in relief_rounds {

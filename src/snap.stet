@@ -174,8 +174,7 @@ fn is_on_columns(corners: [Point], props: [Prop]) -> Bool {
   var left: List<List<Point>> = [copy corners]
   for prop in props {
     if prop is not :cast_column(_, _) { continue }
-    fences =
-      Rectangle.around(prop.footprint()).fences().map(fence => fence.plus(Plane.level(reach)))
+    fences = Rectangle.around(prop.footprint()).grown(reach).fences()
     left = left.flat_map(part => parts_outside(part, fences))
   }
 

@@ -44,12 +44,15 @@ pub fn survey(slab: Slab, relief: Relief) -> Estimate? {
 
 // No dish may drop along a support, and one of them mustn't lift there.
 fn is_held(slab: Slab, planes: [Plane], dishes: [Dish]) -> Bool {
-  slab.outline.edges.all(edge => {
-    ends = [edge.from.point(), edge.to.point()]
-    not edge.is_supported()
-      or (dishes.all(dish => dish.any(i => ends.all(end => planes[i].drop_at(end) <= hair)))
-        and dishes.any(dish => dish.all(i => ends.all(end => planes[i].drop_at(end) >= -hair))))
-  })
+  slab.outline.edges.all(
+    edge => not edge.is_supported()
+      or is_held_at([edge.from.point(), edge.to.point()], planes, dishes)
+  ) and slab.props.all(prop => is_held_at(prop.footprint(), planes, dishes))
+}
+
+fn is_held_at(ends: [Point], planes: [Plane], dishes: [Dish]) -> Bool {
+  dishes.all(dish => dish.any(i => ends.all(end => planes[i].drop_at(end) <= hair)))
+    and dishes.any(dish => dish.all(i => ends.all(end => planes[i].drop_at(end) >= -hair)))
 }
 
 fn cut_into_cells(slab: Slab, planes: [Plane], dishes: [Dish]) -> List<Cell> {

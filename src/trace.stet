@@ -1,9 +1,11 @@
 // Finds a relief that has the shape of some facets. The relief can then be adjusted, and built
 // exactly, though the facets only fit together to within rounding.
-import ./geometry { Plane, Point, area_of, clip, mean_of }
-import ./outline { Edge, Outline, Spot }
+import ./geometry { Plane, Point, area_of, clip, mean_of, point }
+import ./outline { Edge, Spot, convex_hull }
+import ./prop { Prop }
 import ./relief { Dish, Relief }
 import ./sketch { Tilt }
+import ./slab { Slab }
 import ./work { Facet, greatest_drop }
 
 // A plane that's only there to hold a support is this many times steeper than any panel, so that
@@ -14,11 +16,15 @@ const guard_steepness = 3.0
 // dishes times their planes. This many take up to half a second.
 const greatest_intricacy = 2000
 
+// On props, a dish only cuts what it changes.
+const greatest_intricacy_on_props = 40_000
+
 // The facets have to cover the slab. Drops that differ by less than the fraction `blur` of the
 // greatest are taken to be the same. Returns none if that blurs them too much to follow, or leaves
 // them too intricate.
-pub fn traced(outline: Outline, facets: [Facet], blur: F64) -> Relief? {
-  var tracing = Tracing(outline, facets, blur)
+pub fn traced(slab: Slab, facets: [Facet], blur: F64) -> Relief? {
+  limit = if slab.props.is_empty() { greatest_intricacy } else { greatest_intricacy_on_props }
+  var tracing = Tracing(slab, facets, blur)
   var dishes = List<Dish>(), missed = copy tracing.facets
   while missed.find_max_by(facet => area_of(facet.corners).total) is some(largest) {
     dish = try tracing.dish_at(mean_of(missed[largest].corners), missed[largest].panel)
@@ -26,12 +32,18 @@ pub fn traced(outline: Outline, facets: [Facet], blur: F64) -> Relief? {
 
     missed = missed.flat_map(facet => tracing.outside(dish, facet))
     dishes.push(dish)
-    if dishes.size * dishes.sum(each => each.size) > greatest_intricacy { return none }
+    if dishes.size * dishes.sum(each => each.size) > limit { return none }
   }
 
   for edge in copy tracing.supports {
-    if not dishes.any(dish => dish.all(i => tracing.holds_down(i, edge))) {
-      dishes.push(tracing.anchor(edge))
+    if not dishes.any(dish => dish.all(i => tracing.holds_down(i, [edge.from, edge.to]))) {
+      dishes.push(tracing.anchor(tracing.guards(edge)))
+    }
+  }
+
+  for prop in slab.props {
+    if not dishes.any(dish => dish.all(i => tracing.holds_down(i, prop.corners()))) {
+      dishes.push(tracing.anchor(tracing.guards_around(prop)))
     }
   }
 
@@ -46,6 +58,7 @@ pub fn traced(outline: Outline, facets: [Facet], blur: F64) -> Relief? {
 // Each facet's panel is a position among the tilts, and there's a plane for each of those.
 type Tracing {
   supports: List<Edge>,
+  props: List<Prop>,
   blur: F64,
   tilts: List<Tilt> = [],
   planes: List<Plane> = [],
@@ -53,9 +66,10 @@ type Tracing {
 }
 
 // The largest facets come first, since a smaller one may be taken to lie in the same plane.
-fn Tracing.new(outline: Outline, facets: [Facet], blur: F64) -> Tracing {
-  var tracing = Tracing { supports: outline.edges.filter(edge => edge.is_supported()), blur }
-  (scale, corners) = (1.0 / greatest_drop(facets), outline.corners())
+fn Tracing.new(slab: Slab, facets: [Facet], blur: F64) -> Tracing {
+  supports = slab.outline.edges.filter(edge => edge.is_supported())
+  var tracing = Tracing { supports, props: slab.props, blur }
+  (scale, corners) = (1.0 / greatest_drop(facets), slab.outline.corners())
   for facet in facets.sorted_by(each => -area_of(each.corners).total) {
     plane = facet.plane.times(scale)
     panel = tracing.planes.find_where(other => is_level(other.minus(plane), corners, blur))
@@ -81,15 +95,21 @@ fn Tracing.add(edit self, tilt: Tilt) -> Int {
 fn Tracing.tilt_like(self, plane: Plane, corners: [Point]) -> Tilt {
   if is_level(plane, corners, @blur) { return :still }
 
-  ends = @supports
-    .flat_map(edge => [edge.from, edge.to])
-    .filter(end => is_level(plane, [end.point()], @blur))
+  ends = (
+    @supports.flat_map(edge => [edge.from, edge.to]) + @props.flat_map(prop => prop.corners())
+  ).filter(end => is_level(plane, [end.point()], @blur))
   along = plane.slope.perpendicular()
   from = ends.min_by(end => along.dot(end.point())) else return :loose(plane)
   to = ends.max_by(end => along.dot(end.point())) else return :loose(plane)
   if from == to { return :about_spot(from, plane.slope) }
 
   axis = Edge { from, to, support: :fixed }
+
+  // A row of columns that's written to the millimeter is seldom quite straight.
+  if not @props.is_empty() and ends.any(end => not axis.is_in_line_with(Edge { ..axis, to: end })) {
+    return :against(convex_hull(ends), plane.slope)
+  }
+
   :about_wall(axis, plane.slope.dot(axis.inward().slope))
 }
 
@@ -102,28 +122,50 @@ fn Tracing.drop_at(self, tilt: Int, end: Spot) -> F64 {
   }
 }
 
-fn Tracing.holds_up(self, tilt: Int, edge: Edge) -> Bool {
-  @drop_at(tilt, edge.from) <= 0.0 and @drop_at(tilt, edge.to) <= 0.0
+fn Tracing.holds_up(self, tilt: Int, ends: [Spot]) -> Bool {
+  ends.all(end => @drop_at(tilt, end) <= 0.0)
 }
 
-fn Tracing.holds_down(self, tilt: Int, edge: Edge) -> Bool {
-  @drop_at(tilt, edge.from) >= 0.0 and @drop_at(tilt, edge.to) >= 0.0
+// One that's against several spots may swing from one to another, and so holds none of them down.
+fn Tracing.holds_down(self, tilt: Int, ends: [Spot]) -> Bool {
+  ends.all(
+    end => @drop_at(tilt, end) >= 0.0
+      and not (@tilts[tilt] is :against(spots, _) and spots.has(end))
+  )
+}
+
+fn Tracing.guard_slope(self) -> F64 {
+  var steepest = 0.0
+  for facet in @facets { steepest = max(steepest, facet.plane.slope.length()) }
+  guard_steepness * steepest
 }
 
 // Three steep planes: one that drops inward from a support, and one past each of its ends.
 fn Tracing.guards(self, edge: Edge) -> List<Tilt> {
-  var steepest = 0.0
-  for facet in @facets { steepest = max(steepest, facet.plane.slope.length()) }
-
-  slope = guard_steepness * steepest
+  slope = @guard_slope()
   backward = edge.inward().slope.perpendicular() * slope
   [:about_wall(edge, slope), :about_spot(edge.from, backward), :about_spot(edge.to, -backward)]
 }
 
-// A dish that's level along a support, and rises steeply all around it.
-fn Tracing.anchor(edit self, edge: Edge) -> Dish {
+// The same on every side of a prop.
+fn Tracing.guards_around(self, prop: Prop) -> List<Tilt> {
+  (slope, faces) = (@guard_slope(), prop.faces())
+  match prop {
+    :point_column(at) => [point(1.0, 0.1), point(-0.6, 0.8), point(-0.4, -0.9)].map(
+      way => Tilt.about_spot(at, way * slope)
+    )
+    :cast_column(_, _) => faces.map(face => Tilt.about_wall(face, -slope))
+    :wall(_, _) => @guards(faces[0]) + [Tilt.about_wall(faces[1], slope)]
+  }
+}
+
+// A dish that's level on a support, and rises steeply all around it.
+fn Tracing.anchor(edit self, guards: [Tilt]) -> Dish {
   var dish = Dish()
-  for guard in @guards(edge) { dish.push(@add(guard.times(-1.0))) }
+  for guard in guards { dish.push(@add(guard.times(-1.0))) }
+
+  // This is the top of a column, and keeps the dish from dropping through any prop.
+  if not @props.is_empty() { dish.push(@add(:still)) }
   dish
 }
 
@@ -151,17 +193,32 @@ fn Tracing.dish_at(edit self, at: Point, own: Int) -> Dish? {
   }
 
   for edge in copy @supports {
-    if dish.any(i => @holds_up(i, edge)) { continue }
-    holders = List
-      .filled_by(@tilts.size, i => i)
-      .filter(i => @holds_up(i, edge) and @planes[i].drop_at(at) >= drop)
+    if dish.any(i => @holds_up(i, [edge.from, edge.to])) { continue }
     dish.push(
-      holders.max_by(i => @planes[i].drop_at(at))
+      @holder([edge.from, edge.to], at, drop)
         else @add(try @guards(edge).max_by(guard => guard.plane().drop_at(at)))
     )
   }
 
+  for prop in @props.sorted_by(each => each.distance_to(at)) {
+    if dish.any(i => @holds_up(i, prop.corners())) { continue }
+    dish.push(@holder(prop.corners(), at, drop) else @add(try @guard_facing(prop, at)))
+  }
+
   dish
+}
+
+// A plane that holds a support up, and still drops as far as `drop` at a point.
+fn Tracing.holder(self, ends: [Spot], at: Point, drop: F64) -> Int? {
+  List
+    .filled_by(@tilts.size, i => i)
+    .filter(i => @holds_up(i, ends) and @planes[i].drop_at(at) >= drop)
+    .max_by(i => @planes[i].drop_at(at))
+}
+
+// Returns none if the point is on the prop.
+fn Tracing.guard_facing(self, prop: Prop, at: Point) -> Tilt? {
+  :against(prop.corners(), (try (at - prop.nearest_to(at)).normalize()) * @guard_slope())
 }
 
 // Drops have been moved by up to `blur` already, so a dish has to be out by more to matter.

@@ -12,7 +12,7 @@ test "a net's folding is traced with the same shape and load, and stays on its s
   for seed in 0..200 {
     slab = if seed % 2 == 0 { any_slab(u32(seed)) } else { any_slab_on_broken_walls(u32(seed)) }
     folding = weakest_folding(slab, Knots(slab.outline, 40, [])) else panic("no load moves")
-    relief = traced(slab.outline, folding.facets, 1e-7) else continue
+    relief = traced(slab, folding.facets, 1e-7) else continue
     expect_same_shape(relief.surface(), folding.facets)
     expect supported_tiling(slab.outline, slab.props, relief.exact_dishes()).dishes
       == relief.exact_dishes()
@@ -42,6 +42,6 @@ test "planes that all but turn about supports are made to" {
   slab = slab_of(on_four_pads)
   found = survey(slab, lifting_between_pads(slab)) else panic("no load moves")
   lowered = found.facets.map(facet => Facet { ..facet, plane: facet.plane.plus(Plane.level(1e-5)) })
-  relief = traced(slab.outline, lowered, 1e-4) else panic("it can't be traced")
+  relief = traced(slab, lowered, 1e-4) else panic("it can't be traced")
   expect relief.tilts.size == 4 and relief.tilts.all(tilt => tilt is :about_wall(_, _))
 }
