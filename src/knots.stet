@@ -3,6 +3,7 @@ import ./geometry { Point, Rectangle, area_of, point }
 import ./outline { Edge, Outline, Support }
 import ./prop { Prop }
 import ./work { Interval }
+import ./zone { Zone }
 
 // As fractions of the grid's spacing: a place that's asked for is left out if it's this near to
 // another knot, and the grid's own give way sooner.
@@ -16,9 +17,23 @@ const least_prop_gap = 0.001
 const greatest_shortcut = 0.01
 
 // The first knots run counterclockwise around the outline, and `rim` has the edge that leads on
-// from each of those. The rest are inside.
-// What's within `hair` of a prop is on it.
-pub data Knots { corners: List<Point>, places: List<Point>, rim: List<Edge>, hair: F64 }
+// from each of those. The rest are inside. No hinge reaches one that's outside the zone.
+pub data Knots {
+  corners: List<Point>,
+  places: List<Point>,
+  rim: List<Edge>,
+  zone: Zone,
+
+  // The props that reach into the zone. What's within `hair` of one is on it.
+  props: List<Prop>,
+  hair: F64,
+}
+
+pub fn Knots.is_in_play(self, knot: Int) -> Bool { @zone.has(@places[knot]) }
+
+pub fn Knots.is_on_a_prop(self, at: Point) -> Bool {
+  @props.any(prop => prop.distance_to(at) <= @hair)
+}
 
 pub fn Knots.after(self, knot: Int) -> Int { (knot + 1) % @rim.size }
 
@@ -58,36 +73,57 @@ fn Knots.are_parted(self, a: Point, b: Point, from: Point, to: Point) -> Bool {
   left * right < 0.0 and min(left.abs(), right.abs()) > @hair * (to - from).length()
 }
 
-// There's a knot at each main corner, around each prop and at each of the `wanted` places, among a
-// grid of about `count`.
-pub fn Knots.new(outline: Outline, count: Int, wanted: [Point], props: [Prop] = []) -> Knots {
-  (spacing, edges) = (spacing_for(outline, count), main_edges(outline, props))
+// There's a knot at each main corner and each of the `wanted` places, among a grid of about
+// `count`.
+pub fn Knots.new(outline: Outline, count: Int, wanted: [Point]) -> Knots {
+  Knots.within(Zone.whole(outline), outline, [], count, wanted)
+}
+
+// The same, with more around each prop.
+pub fn Knots.within(
+  zone: Zone,
+  outline: Outline,
+  all_props: [Prop],
+  count: Int,
+  wanted: [Point],
+) -> Knots {
+  props = all_props.filter(prop => zone.meets(prop))
+  (spacing, edges) = (spacing_for(zone, count), main_edges(outline, all_props))
   hair = least_prop_gap * spacing
-  pins = props.flat_map(prop => corners_of(prop, props, outline))
-  faces = props.flat_map(prop => if prop is :wall(_, _) { [prop.faces()[0]] } else { prop.faces() })
-  on_faces = faces.flat_map(face => along(face, spacing, pins, wanted))
+  pins = props.flat_map(prop => corners_of(prop, props, outline)).filter(at => zone.has(at))
+  asked =
+    (wanted + if zone.fences.is_empty() { [] } else { zone.corners }).filter(at => zone.has(at))
   var places = List<Point>(), rim = List<Edge>()
   for edge in edges {
-    for at in along(edge, spacing, pins, wanted) {
+    for at in along(edge, zone, spacing, pins, asked) {
       places.push(at)
       rim.push(edge)
     }
   }
 
-  for at in pins + on_faces {
-    if is_inside(edges, at, hair) { add_if_clear(edit places, at, hair) }
+  faces = props.flat_map(prop => if prop is :wall(_, _) { [prop.faces()[0]] } else { prop.faces() })
+  for at in pins + faces.flat_map(face => along(face, zone, spacing, pins, asked)) {
+    if zone.has(at) and is_inside(edges, at, hair) { add_if_clear(edit places, at, hair) }
   }
 
-  for (more, gap) in [(copy wanted, least_gap), (grid(outline, spacing), least_grid_gap)] {
+  for (more, gap) in [(asked, least_gap), (grid(outline, zone, spacing), least_grid_gap)] {
     for at in more {
-      if is_inside(edges, at, gap * spacing)
+      if zone.has(at)
+          and is_inside(edges, at, gap * spacing)
           and props.all(prop => prop.distance_to(at) > gap * spacing) {
         add_if_clear(edit places, at, gap * spacing)
       }
     }
   }
 
-  Knots { corners: edges.map(edge => edge.from.point()), places, rim, hair: 2.0 * hair }
+  Knots {
+    corners: edges.map(edge => edge.from.point()),
+    places,
+    rim,
+    zone,
+    props,
+    hair: 2.0 * hair,
+  }
 }
 
 fn is_inside(edges: [Edge], at: Point, gap: F64) -> Bool {
@@ -139,9 +175,8 @@ pub fn main_edges(outline: Outline, props: [Prop] = []) -> List<Edge> {
 }
 
 // By Pick's theorem, the knots number the squares within, and half the steps around.
-fn spacing_for(outline: Outline, count: Int) -> F64 {
-  area = area_of(outline.corners()).total
-  half_way = outline.edges.sum(edge => edge.length()) / 2.0
+fn spacing_for(zone: Zone, count: Int) -> F64 {
+  (area, half_way) = (zone.area(), zone.perimeter() / 2.0)
   (half_way + (half_way.powi(2) + 4.0 * area * F64(count)).sqrt()) / (2.0 * F64(count))
 }
 
@@ -156,7 +191,7 @@ fn divisions(length: F64, spacing: F64, fewest: Int) -> List<F64> {
 }
 
 // These are in order, from the edge's start to short of its end.
-fn along(edge: Edge, spacing: F64, pins: [Point], wanted: [Point]) -> List<Point> {
+fn along(edge: Edge, zone: Zone, spacing: F64, pins: [Point], wanted: [Point]) -> List<Point> {
   (from, to) = (edge.from.point(), edge.to.point())
   var places: List<Point> = [to, from]
   for (more, gap) in [(pins, least_prop_gap * spacing), (wanted, least_gap * spacing)] {
@@ -167,19 +202,26 @@ fn along(edge: Edge, spacing: F64, pins: [Point], wanted: [Point]) -> List<Point
     }
   }
 
-  for fraction in divisions(edge.length(), spacing, 1) {
-    add_if_clear(edit places, from.mix(to, fraction), least_grid_gap * spacing)
+  Interval { start, end } = zone.part_of(from, to)
+  if start < end {
+    for fraction in [0.0, 1.0] + divisions(edge.length() * (end - start), spacing, 1) {
+      add_if_clear(
+        edit places,
+        from.mix(to, start + fraction * (end - start)),
+        least_grid_gap * spacing,
+      )
+    }
   }
 
   places[1..].sorted_by(at => edge.progress(at))
 }
 
 // Its rows run along the longest edge. Some of it may be off the slab.
-fn grid(outline: Outline, spacing: F64) -> List<Point> {
+fn grid(outline: Outline, zone: Zone, spacing: F64) -> List<Point> {
   longest = outline.edges.max_by(edge => edge.length()) else panic("an outline has edges")
   inward = longest.inward().slope
   onward = -inward.perpendicular()
-  bounds = Rectangle.around(outline.corners().map(at => point(at.dot(onward), at.dot(inward))))
+  bounds = Rectangle.around(zone.corners.map(at => point(at.dot(onward), at.dot(inward))))
   divisions(bounds.extent().y, spacing, 2).flat_map(row => {
     divisions(bounds.extent().x, spacing, 2).map(column => {
       at = bounds.low + bounds.extent().times(point(column, row))

@@ -33,7 +33,7 @@ test "corners along a wall get no knots, and a free curve gets few" {
 
 test "walls get a knot where they cross, and no hinge crosses them anywhere else" {
   slab = floor_on(4.0, 2.0, all_simple, "wall from 0.3 0.7 to 3.3 0.7; wall from 1.7 0 to 1.7 1.5")
-  knots = Knots(slab.outline, 14, [], slab.props)
+  knots = Knots.within(Zone.whole(slab.outline), slab.outline, slab.props, 14, [])
   [crossing, foot, tip, corner] = [
     point(1.7, 0.7),
     point(1.7, 0.0),

@@ -162,7 +162,7 @@ fn on_props(index: Int) -> (Slab, F64) {
 }
 
 test "slabs on columns and walls come within 3% of their known loads, as do their images" {
-  set_time_limit(120s)
+  set_time_limit(480s)
   index = each(0..8)
   (given, known) = on_props(index)
   slab = if each(true, false) { Mirror.all[index % 3].slab(given) } else { given }

@@ -36,9 +36,9 @@ pub fn weakest_folding(slab: Slab, knots: Knots) -> Folding? {
   moment = strongest(slab) * size
 
   // The slope comes back to itself around each knot, which takes two equations. The next one is for
-  // the loads' work, and then there's one for each knot that a prop holds.
+  // the loads' work, and then there's one for each knot inside that a prop holds.
   last = 2 * knots.places.size
-  held = knots.places.filter(at => slab.props.any(prop => prop.distance_to(at) <= knots.hair))
+  held = knots.places[knots.rim.size..].filter(at => knots.is_on_a_prop(at))
   unknowns = moves.map(move => Unknown {
     terms: slope_terms(move)
       + [Term { equation: last, weight: move.steps.sum(step => step.work(slab, knots)) / load }]
@@ -66,13 +66,14 @@ fn strongest(slab: Slab) -> F64 {
 fn turns(slab: Slab, knots: Knots) -> List<Move> {
   var moves = List<Move>()
   for from in 0..knots.places.size {
-    if from < knots.rim.size {
+    if not knots.is_in_play(from) { continue }
+    if from < knots.rim.size and knots.is_in_play(knots.after(from)) {
       moves.push(turn(slab, knots, from, knots.after(from), knots.support(from)))
     }
 
     for to in 0..from {
-      if knots.share_a_side(from, to) { continue }
-      if not slab.props.any(prop => knots.is_blocked(from, to, prop)) {
+      if knots.share_a_side(from, to) or not knots.is_in_play(to) { continue }
+      if not knots.props.any(prop => knots.is_blocked(from, to, prop)) {
         moves.push(turn(slab, knots, from, to, :fixed))
       }
     }
@@ -105,6 +106,10 @@ fn drops(knots: Knots) -> List<Move> {
     if knots.support(before) != :free or knots.support(knot) != :free { continue }
 
     (at, after) = (knots.places[knot], knots.after(knot))
+    if not [before, knot, after].all(each => knots.is_in_play(each)) or knots.is_on_a_prop(at) {
+      continue
+    }
+
     (back, on) = (at - knots.places[before], at - knots.places[after])
     drop = min(back.length(), on.length())
     steps: List<Step> = [

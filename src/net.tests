@@ -1,9 +1,13 @@
 import ./samples {
   all_fixed, all_simple, any_slab_on_props, on_four_pads, rectangle, slab_of, unit_steel_and_load,
 }
+import ./zone { Zone }
 
 fn folded(slab: Slab, count: Int, wanted: List<Point> = []) -> Folding {
-  weakest_folding(slab, Knots(slab.outline, count, wanted, slab.props)) else panic("no load moves")
+  weakest_folding(
+    slab,
+    Knots.within(Zone.whole(slab.outline), slab.outline, slab.props, count, wanted),
+  ) else panic("no load moves")
 }
 
 test "a net finds a square's diagonals, and the corner levers of a fixed one" {

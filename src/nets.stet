@@ -3,6 +3,7 @@ import ./geometry { Point }
 import ./knots { Knots, main_edges }
 import ./pattern { Pattern }
 import ./slab { Slab }
+import ./zone { Zone }
 
 // Each grid suits some patterns better than others, so several coarse ones beat one that's fine.
 const coarse_grids = [24, 34, 48, 64, 84]
@@ -13,9 +14,36 @@ const most_loaded_places = 12
 const most_hinges = 40
 const most_bent_hinges = 16
 
+// A zone's grid has at least this many knots for each prop in it, up to the finest grid.
+const grid_per_prop = 8
+
+// A net on props that would need more knots than this is left out.
+const most_knots = 250
+
 pub fn first_nets(slab: Slab) -> List<Knots> {
   grids = coarse_grids.filter(grid => suits(grid, slab)) + [finest_grid]
-  grids.map(grid => Knots(slab.outline, grid, loaded_places(slab), slab.props))
+  grids.filter_map(grid => net_in(Zone.whole(slab.outline), slab, grid, []))
+}
+
+fn net_in(zone: Zone, slab: Slab, grid: Int, wanted: [Point]) -> Knots? {
+  knots = Knots.within(zone, slab.outline, slab.props, grid, loaded_places(slab) + wanted)
+  if slab.props.is_empty() or knots.places.size <= most_knots { knots } else { none }
+}
+
+// On props, the weakest dishes show which bays and rows are worth a finer look.
+pub fn nets_around_dishes(slab: Slab, dishes: [Pattern]) -> List<Knots> {
+  if slab.props.is_empty() { return [] }
+
+  var nets = List<Knots>(), zones = List<Zone>()
+  for dish in dishes.sorted_by(each => each.load_factor) {
+    zone = Zone.around(slab.outline, dish)
+    if zones.any(other => other.is_like(zone)) { continue }
+    zones.push(zone)
+    if net_around(slab, dish, Refinement { grid: 60, bend: 0.1 }) is some(net) { nets.push(net) }
+    if zones.size >= 6 + slab.props.size / 4 { break }
+  }
+
+  nets
 }
 
 // A grid adds little to an outline that has far more corners, and the net would still be slow.
@@ -51,5 +79,19 @@ pub fn net_around(slab: Slab, pattern: Pattern, refinement: Refinement) -> Knots
     wanted.append([from.mix(to, 0.5) + aside, from.mix(to, 0.5) - aside])
   }
 
-  Knots(slab.outline, refinement.grid, loaded_places(slab) + wanted, slab.props)
+  zone = if slab.props.is_empty() {
+    Zone.whole(slab.outline)
+  } else {
+    Zone.around(slab.outline, pattern)
+  }
+
+  net_in(
+    zone,
+    slab,
+    max(
+      refinement.grid,
+      min(grid_per_prop * slab.props.count(prop => zone.meets(prop)), finest_grid),
+    ),
+    wanted,
+  )
 }

@@ -5,7 +5,7 @@ import ./fork { forked }
 import ./graze { has_graze, straightened }
 import ./knots { Knots }
 import ./net { weakest_folding }
-import ./nets { Refinement, first_nets, net_around }
+import ./nets { Refinement, first_nets, net_around, nets_around_dishes }
 import ./pattern { Pattern }
 import ./ranking { weakest }
 import ./seeds { seeds }
@@ -62,7 +62,7 @@ pub fn search(slab: Slab) -> List<Pattern> {
   dishes = search_dishes(slab)
   shown = without_grazes(slab, dishes)
   to_beat = lowest_of(shown) else return shown
-  reliefs = search_reliefs(slab, to_beat)
+  reliefs = search_reliefs(slab, dishes, to_beat)
 
   // A net often finds a dish again, only less neatly.
   if reliefs.all(relief => to_beat <= relief.load_factor * greatest_rise) { return shown }
@@ -116,7 +116,7 @@ fn search_dishes(slab: Slab) -> List<Pattern> {
 
 // These may crack on top anywhere, and lift. They're refined for as long as they might get below
 // `to_beat`.
-fn search_reliefs(slab: Slab, to_beat: F64) -> List<Pattern> {
+fn search_reliefs(slab: Slab, dishes: [Pattern], to_beat: F64) -> List<Pattern> {
   claim every develop(_, _) returned developed {
     every each in developed {
       any kept in result { identical(kept, each) }
@@ -125,7 +125,8 @@ fn search_reliefs(slab: Slab, to_beat: F64) -> List<Pattern> {
 
   if to_beat == 0.0 { return [] }
 
-  var found = develop(slab, first_nets(slab).map(knots => Guess.net(knots)))
+  first = first_nets(slab) + nets_around_dishes(slab, dishes)
+  var found = develop(slab, first.map(knots => Guess.net(knots)))
   for round in relief_rounds {
     invariant every develop(_, _) returned developed {
       every each in developed {

@@ -264,6 +264,18 @@ test "a row of bays folds as a beam would, between columns or walls" {
     == 0.0
 }
 
+test "the end row of a large floor folds as a propped span does, at any angle" {
+  set_time_limit(240s)
+  (cos, sin) = each((1.0, 0.0), (0.877583, 0.479426))
+  place = List.filled_by(30, i => {
+    (x, y) = (5.0 * F64(i % 6), 5.0 * F64(i / 6))
+    "{(x * cos - y * sin).to_fixed(3)} {(x * sin + y * cos).to_fixed(3)}"
+  })
+
+  lines = [0, 5, 29, 24].map(i => "corner {place[i]} free") + place.map(at => "column at {at}")
+  expect excess(slab_of("{lines.join(";")}; bottom 30 30; top 30 30; uniform 10"), 1.399) < 0.1
+}
+
 test "an overhang snaps off along a wall, or the faces of a row of columns" {
   (props, reach) = each(("wall from 5 0 to 5 6", 4.0), ("column 0.4 by 6 at 5 3", 3.8))
   expect excess(floor_on(9.0, 6.0, "free free free fixed", props), 6.0 / reach / reach) == 0.0

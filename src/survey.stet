@@ -1,13 +1,16 @@
 // Estimates a relief's collapse load, as estimate.stet does that of one dish. A panel needn't be
 // convex here, so it may be several cells.
 import ./estimate { Cell, Estimate, Fence, Side, cut, greatest_cancellation, normal, whole_slab }
-import ./geometry { Plane, Point, Resultant, point }
+import ./geometry { Plane, Point, Rectangle, Resultant, point }
 import ./relief { Dish, Relief }
 import ./slab { Slab, Strength }
 import ./work { Facet }
 
 // Drops that differ by less than this are the same. A relief drops by about 1.
 const hair = 1e-9
+
+// In meters. Sides that are this near are on one line.
+const near = 1e-7
 
 // A hinge's two sides may differ by this fraction of the longest side, since hairs are left out.
 const greatest_mismatch = 1e-4
@@ -21,7 +24,11 @@ pub fn survey(slab: Slab, relief: Relief) -> Estimate? {
   if not is_held(slab, planes, relief.dishes) { return none }
 
   cells = cut_into_cells(slab, planes, relief.dishes)
-  if not is_paired(planes.size, cells) { return none }
+  hinges = try if slab.props.is_empty() {
+    if is_paired(planes.size, cells) { stretches(slab, planes, cells) } else { none }
+  } else {
+    facing_stretches(slab, planes, cells)
+  }
 
   facets = cells.map(cell => cell.facet(planes))
   carried = work.loads_on_surface(surface, facets, slab.loads)
@@ -29,9 +36,7 @@ pub fn survey(slab: Slab, relief: Relief) -> Estimate? {
   if not (load_work > 0.0 and work.is_resolved(facets, greatest_cancellation)) { return none }
 
   var gradient = List.filled(planes.size, Resultant.zero()), absorbed = 0.0
-  for stretch in stretches(slab, planes, cells) {
-    absorbed += stretch.add_to(edit gradient, slab, planes)
-  }
+  for stretch in hinges { absorbed += stretch.add_to(edit gradient, slab, planes) }
 
   // This is the quotient rule.
   load_factor = absorbed / load_work
@@ -148,33 +153,93 @@ data End { at: Point, fence: Fence }
 // A part of a cell's side, and the moments along it. Sagging ones are positive.
 data Stretch { tilt: Int, fence: Fence, from: End, to: End, moments: Strength }
 
-// Each of a hinge's two panels has half of its work.
-fn stretches(slab: Slab, planes: [Plane], cells: [Cell]) -> List<Stretch> {
-  (bottom, top) = (slab.steel.bottom, slab.steel.top)
-  var sagging = List<Stretch>(), hogging = List<Stretch>()
+// Each side of each cell, with no moments yet, but for those where the slab turns freely.
+fn sides_of(slab: Slab, cells: [Cell]) -> List<Stretch> {
+  var sides = List<Stretch>()
   for cell in cells {
     count = cell.sides.size
     for i, side in cell.sides {
       if side.fence is :edge(edge) and slab.outline.edges[edge].support != :fixed { continue }
 
       (before, after) = (cell.sides[(i + count - 1) % count], cell.sides[(i + 1) % count])
-      (from, to) =
-        (End { at: side.from, fence: before.fence }, End { at: after.from, fence: after.fence })
-      share = if side.fence is :edge(_) { 1.0 } else { 0.5 }
-      stretch = Stretch {
+      sides.push(Stretch {
         tilt: cell.tilt,
         fence: side.fence,
-        from,
-        to,
-        moments: bottom.times(share),
-      }
-
-      if stretch.kink(planes).cross(to.at - from.at) > 0.0 {
-        sagging.push(stretch)
-      } else {
-        hogging.push(Stretch { ..stretch, moments: top.times(-share) })
-      }
+        from: End { at: side.from, fence: before.fence },
+        to: End { at: after.from, fence: after.fence },
+        moments: Strength { x: 0.0, y: 0.0 },
+      })
     }
+  }
+
+  sides
+}
+
+fn Stretch.span(self) -> Point { @to.at - @from.at }
+
+fn Stretch.sags(self, planes: [Plane]) -> Bool { @kink(planes).cross(@span()) > 0.0 }
+
+// Each of a hinge's two panels has half of its work.
+fn Stretch.yielding(self, slab: Slab, planes: [Plane]) -> Stretch {
+  share = if @fence is :edge(_) { 1.0 } else { 0.5 }
+  moments = if @sags(planes) {
+    slab.steel.bottom.times(share)
+  } else {
+    slab.steel.top.times(-share)
+  }
+
+  Stretch { ..self, moments }
+}
+
+// On props, many planes turn about one wall or row of columns, so a side's fence needn't be the
+// panel that's beyond it. This goes by which sides face each other, and returns none if some don't.
+fn facing_stretches(slab: Slab, planes: [Plane], cells: [Cell]) -> List<Stretch>? {
+  sides = sides_of(slab, cells)
+  var found = sides.filter(side => side.fence is :edge(_))
+  inner = sides
+    .filter(side => side.fence is not :edge(_))
+    .map(side => (Rectangle.around([side.from.at, side.to.at]).grown(near), side))
+    .sorted_by(each => each.0.low.x)
+  var unmatched = inner.map(each => each.1.span().length())
+  longest = sides.map(side => side.span().length()).max() else 0.0
+  for i, (bounds, one) in inner {
+    for j in i + 1..inner.size {
+      (beside, other) = inner[j]
+      if beside.low.x > bounds.high.x { break }
+      if beside.low.y > bounds.high.y or beside.high.y < bounds.low.y { continue }
+
+      shared = one.facing(other) else continue
+      unmatched[i] -= shared.span().length()
+      unmatched[j] -= shared.span().length()
+      if one.tilt != other.tilt { found.append([shared, other.facing(one) else continue]) }
+    }
+  }
+
+  if unmatched.any(length => length > greatest_mismatch * longest) { return none }
+  found.map(stretch => stretch.yielding(slab, planes))
+}
+
+// The part of this side that another one runs back along.
+fn Stretch.facing(self, other: Stretch) -> Stretch? {
+  if @span().dot(other.span()) >= 0.0 { return none }
+
+  // Sides that only meet at a corner absorb nothing, but would spoil the gradient.
+  shared = try @beside(other)
+  if shared.span().length() <= near { return none }
+
+  is_close = [shared.from.at, shared.to.at].all(
+    at => [self, other].all(
+      side => side.span().cross(at - side.from.at).abs() <= near * side.span().length()
+    )
+  )
+  if is_close { Stretch { ..shared, fence: :neighbor(other.tilt) } } else { none }
+}
+
+fn stretches(slab: Slab, planes: [Plane], cells: [Cell]) -> List<Stretch> {
+  var sagging = List<Stretch>(), hogging = List<Stretch>()
+  for side in sides_of(slab, cells) {
+    edit kind = if side.sags(planes) { sagging } else { hogging }
+    kind.push(side.yielding(slab, planes))
   }
 
   var inner = List<Stretch>()
@@ -193,13 +258,16 @@ fn stretches(slab: Slab, planes: [Plane], cells: [Cell]) -> List<Stretch> {
 
 // Where two cells of one panel lie on either side of a line, there's no hinge between them.
 fn Stretch.canceling(self, other: Stretch) -> Stretch? {
-  along = @to.at - @from.at
+  moments = Strength { x: other.moments.x - @moments.x, y: other.moments.y - @moments.y }
+  Stretch { ..try @beside(other), moments }
+}
+
+// The part of this stretch that's level with another, which runs the opposite way.
+fn Stretch.beside(self, other: Stretch) -> Stretch? {
+  along = @span()
   from = if along.dot(other.to.at - @from.at) > 0.0 { other.to } else { @from }
   to = if along.dot(other.from.at - @to.at) < 0.0 { other.from } else { @to }
-  if along.dot(to.at - from.at) <= 0.0 { return none }
-
-  moments = Strength { x: other.moments.x - @moments.x, y: other.moments.y - @moments.y }
-  Stretch { ..self, from, to, moments }
+  if along.dot(to.at - from.at) <= 0.0 { none } else { Stretch { ..self, from, to } }
 }
 
 fn Stretch.kink(self, planes: [Plane]) -> Point {

@@ -61,3 +61,24 @@ test "a relief with three planes along one hinge is refused" {
   expect survey(slab, Relief { tilts, dishes: [[0], [1], [2]] }) is none
   expect surveyed(slab, Relief { tilts, dishes: [[0], [2]] }).load_factor.is_near(2.0, 1e-9)
 }
+
+test "on props, three planes may meet along one hinge" {
+  slab = rectangle(4.0, 2.0, "free free free fixed", "{unit_steel_and_load}; wall from 3 0 to 3 2")
+  gentle = Plane.through(point(3.0, 0.0), 0.0, point(1.0, 0.0))
+  tilts: List<Tilt> = [:still, :loose(gentle), :loose(gentle.times(2.0))]
+  expect surveyed(slab, Relief { tilts, dishes: [[0], [1], [2]] }).load_factor.is_near(2.0, 1e-9)
+}
+
+test "pairing sides by where they lie gives the same load and gradient" (seed: u32) {
+  slab = any_slab(seed)
+  relief = any_relief(slab, seed)
+
+  // A column on a wall holds nothing more.
+  propped = Slab { ..slab, props: [:point_column(slab.outline.walls()[0].from)] }
+  (known, found) = (surveyed(slab, relief), surveyed(propped, relief))
+  expect found.load_factor.is_near(known.load_factor, 1e-9 * (1.0 + known.load_factor))
+  for i, tilt in relief.tilts {
+    expect found.gradient[i].work_on(tilt.plane())
+      .is_near(known.gradient[i].work_on(tilt.plane()), 1e-6 * (1.0 + known.load_factor))
+  }
+}

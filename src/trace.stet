@@ -17,7 +17,7 @@ const guard_steepness = 3.0
 const greatest_intricacy = 2000
 
 // On props, a dish only cuts what it changes.
-const greatest_intricacy_on_props = 40_000
+const greatest_intricacy_on_props = 15_000
 
 // The facets have to cover the slab. Drops that differ by less than the fraction `blur` of the
 // greatest are taken to be the same. Returns none if that blurs them too much to follow, or leaves
@@ -176,7 +176,10 @@ fn Tracing.anchor(edit self, guards: [Tilt]) -> Dish {
 fn Tracing.dish_at(edit self, at: Point, own: Int) -> Dish? {
   drop = @planes[own].drop_at(at)
   var dish: Dish = [own]
-  for facet in @facets.sorted_by(each => (mean_of(each.corners) - at).length()) {
+  nearest_first =
+    List.filled_by(@facets.size, i => i).sorted_by(i => (mean_of(@facets[i].corners) - at).length())
+  for index in nearest_first {
+    facet = @facets[index]
     while @overshoot(dish, facet) is some(far) {
       margins = @planes.map(
         plane => min(plane.drop_at(at) - drop, facet.plane.drop_at(far) - plane.drop_at(far))
@@ -201,8 +204,9 @@ fn Tracing.dish_at(edit self, at: Point, own: Int) -> Dish? {
   }
 
   for prop in @props.sorted_by(each => each.distance_to(at)) {
-    if dish.any(i => @holds_up(i, prop.corners())) { continue }
-    dish.push(@holder(prop.corners(), at, drop) else @add(try @guard_facing(prop, at)))
+    corners = prop.corners()
+    if dish.any(i => @holds_up(i, corners)) { continue }
+    dish.push(@holder(corners, at, drop) else @add(try @guard_facing(prop, at)))
   }
 
   dish
