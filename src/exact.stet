@@ -142,6 +142,12 @@ pub fn Plane.minus(self, other: Plane) -> Plane {
   Plane { a: @a.sub(other.a), b: @b.sub(other.b), c: @c.sub(other.c) }
 }
 
+pub fn Plane.upturned(self) -> Plane {
+  claim every at: Triple { result.drop(at) == -@drop(at) }
+
+  Plane { a: @a.neg(), b: @b.neg(), c: @c.neg() }
+}
+
 // The plane of whatever stays still.
 pub fn Plane.still() -> Plane {
   claim every at: Triple { result.drop(at) == 0 }

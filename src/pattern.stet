@@ -152,7 +152,7 @@ pub fn Pattern.from_relief(slab: Slab, relief: Relief) -> Pattern? {
     every border in pattern.borders { is_priced(border, pattern.surface.planes, slab.steel) }
   }
 
-  tiling = supported_tiling(slab.outline, slab.props, relief.exact_dishes())
+  tiling = supported_tiling(slab.outline, slab.props, relief.exact_dishes(), relief.exact_funnels())
   (names, surface) = try unit_surface(tiling)
   facets = moving_facets(tiling.pieces, names, surface.planes)
   load_work = work_of_loads(slab, relief, surface, facets)
@@ -221,13 +221,14 @@ fn unit_surface(tiling: Tiling) -> (List<exact.Plane>, Surface)? {
     slope.y.atan2(slope.x)
   })
 
-  for dish in tiling.dishes {
-    for plane in dish { names.push_unique(plane) }
+  for group in tiling.dishes + tiling.funnels {
+    for plane in group { names.push_unique(plane) }
   }
 
   planes = names.map(plane => plane.rounded().times(1.0 / depth))
   dishes = tiling.dishes.map(dish => dish.map(plane => panel_of(names, plane)))
-  (names, Surface { planes, dishes })
+  funnels = tiling.funnels.map(funnel => funnel.map(plane => panel_of(names, plane)))
+  (names, Surface { planes, dishes, funnels })
 }
 
 fn moving_facets(pieces: [Piece], names: [exact.Plane], planes: [Plane]) -> List<Facet> {

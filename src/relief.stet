@@ -3,6 +3,9 @@
 // In a dish, the slab follows the plane that drops least, so all of its hinges sag. A relief
 // follows whichever of its dishes drops furthest, and hogs where two of them meet. Any way to fold
 // into flat panels can be written so, and no choice of planes can tear the slab.
+//
+// A fan around each of many columns would take a great many dishes, so a relief may also have
+// funnels. Each follows its plane that drops furthest, and the slab never drops below it.
 import ./geometry { Plane, Point }
 import ./sketch { Sketch, Tilt }
 import ./tiling
@@ -10,7 +13,10 @@ import ./tiling
 // Positions among a relief's tilts. Dishes may share them.
 pub type Dish = List<Int>
 
-pub data Relief { tilts: List<Tilt>, dishes: List<Dish> }
+// One of its tilts has to be the still one, so that it lifts nothing off a support.
+pub type Funnel = List<Int>
+
+pub data Relief { tilts: List<Tilt>, dishes: List<Dish>, funnels: List<Funnel> = [] }
 
 // A sketch is one dish, which stays still wherever it would rise.
 pub fn Relief.of(sketch: Sketch) -> Relief {
@@ -27,7 +33,7 @@ pub fn Relief.sketch(self) -> Sketch? {
 }
 
 pub fn Relief.surface(self) -> Surface {
-  Surface { planes: @tilts.map(tilt => tilt.plane()), dishes: @dishes }
+  Surface { planes: @tilts.map(tilt => tilt.plane()), dishes: @dishes, funnels: @funnels }
 }
 
 pub fn Relief.exact_dishes(self) -> List<tiling.Dish> {
@@ -35,8 +41,12 @@ pub fn Relief.exact_dishes(self) -> List<tiling.Dish> {
   @dishes.map(dish => dish.map(i => planes[i]))
 }
 
+pub fn Relief.exact_funnels(self) -> List<tiling.Funnel> {
+  @funnels.map(funnel => funnel.map(i => @tilts[i].exact_plane()))
+}
+
 // A relief's planes, in floats.
-pub data Surface { planes: List<Plane>, dishes: List<Dish> }
+pub data Surface { planes: List<Plane>, dishes: List<Dish>, funnels: List<Funnel> }
 
 // The position of the plane that the slab follows at a point.
 pub fn Surface.leader_at(self, at: Point) -> Int {
@@ -45,6 +55,12 @@ pub fn Surface.leader_at(self, at: Point) -> Int {
     least = dish.min_by(i => @planes[i].drop_at(at)) else panic("a dish has no planes")
     drop = @planes[least].drop_at(at)
     if drop > deepest { (leader, deepest) = (least, drop) }
+  }
+
+  for funnel in @funnels {
+    most = funnel.max_by(i => @planes[i].drop_at(at)) else panic("a funnel has no planes")
+    drop = @planes[most].drop_at(at)
+    if drop < deepest { (leader, deepest) = (most, drop) }
   }
 
   leader

@@ -230,3 +230,26 @@ pub fn any_slab_on_props(seed: u32) -> Slab {
   )
   rectangle(F64(width), F64(depth), supports.join(" "), lines.join(";"))
 }
+
+// Adds a column near the origin, and a funnel of any shape around it.
+pub fn with_any_funnel(slab: Slab, take relief: Relief, rng_seed: Int) -> (Slab, Relief) {
+  var rng = random.new(rng_seed)
+  size = ["", "0.3 by 0.2"][rng.below(2)]
+  column = floor_on(
+    4.0,
+    4.0,
+    all_fixed,
+    "column {size} at {0.2 + rng.float()} {0.2 + 0.3 * rng.float()}",
+  ).props[0]
+  still = relief.tilts.find(:still) else relief.tilts.size
+  relief.tilts.push_unique(:still)
+  relief.funnels.push([still] + List.filled_by(5, i => relief.tilts.size + i))
+  for i in 0..5 {
+    angle = tau * (F64(i) + 0.5 * rng.float()) / 5.0
+    relief.tilts.push(
+      :against(column.corners(), point(angle.cos(), angle.sin()) * (1.0 + rng.float()))
+    )
+  }
+
+  (Slab { ..slab, props: slab.props + [column] }, relief)
+}

@@ -7,7 +7,7 @@ import ./reinforcement { Layer, governing }
 import ./relief { Relief }
 import ./samples {
   any_relief, any_slab, any_slab_on_a_grid, any_slab_on_broken_walls, any_slab_on_piers,
-  any_slab_on_props, rectangle, slab_of,
+  any_slab_on_props, rectangle, slab_of, with_any_funnel,
 }
 import ./search { search }
 import ./seeds { seeds }
@@ -299,7 +299,8 @@ test "on columns and walls too, every pattern is a true mechanism, whose work ba
   for pattern in patterns {
     expect_sound(slab, pattern)
     dishes = pattern.relief.exact_dishes()
-    expect supported_tiling(slab.outline, slab.props, dishes).dishes == dishes
+    expect supported_tiling(slab.outline, slab.props, dishes, pattern.relief.exact_funnels()).dishes
+      == dishes
   }
 }
 
@@ -307,6 +308,17 @@ test "on columns and walls too, every pattern is a true mechanism, whose work ba
 test "any relief is a true mechanism, whose load is what a survey estimates" (seed: u32) {
   slab = any_slab(seed)
   relief = any_relief(slab, seed)
+  pattern = Pattern.from_relief(slab, relief) else panic("no load moves")
+  expect_sound(slab, pattern)
+
+  found = survey(slab, relief) else panic("no load moves")
+  expect found.load_factor.is_near(pattern.load_factor, 1e-9 * (1.0 + pattern.load_factor))
+}
+
+test "so is one with funnels, which may overlap" (seed: u32) {
+  bare = any_slab(seed)
+  (once, funneled) = with_any_funnel(bare, any_relief(bare, seed), seed)
+  (slab, relief) = with_any_funnel(once, funneled, Int(seed) + 1)
   pattern = Pattern.from_relief(slab, relief) else panic("no load moves")
   expect_sound(slab, pattern)
 
@@ -375,7 +387,7 @@ test "every sketch of the search holds the slab on its supports, with no panel a
   slab = if each(true, false) { any_slab(seed) } else { any_slab_on_broken_walls(seed) }
   for relief in seeds(slab).map(seed_sketch => Relief.of(seed_sketch))
       + search(slab).map(pattern => pattern.relief) {
-    expect supported_tiling(slab.outline, slab.props, relief.exact_dishes()).dishes
+    expect supported_tiling(slab.outline, slab.props, relief.exact_dishes(), []).dishes
       == relief.exact_dishes()
   }
 }

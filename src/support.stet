@@ -3,7 +3,7 @@ import ./exact { Plane, Point }
 import ./ideal { Triple }
 import ./outline { Edge, Outline }
 import ./prop { Prop }
-import ./tiling { Dish, Tiling, leads }
+import ./tiling { Dish, Funnel, Tiling, leads }
 
 // Whether no piece drops or lifts at any point of a supported edge.
 pub spec fn stays_on_supports(tiling: Tiling) -> Bool {
@@ -32,13 +32,23 @@ pub spec fn stays_on_props(tiling: Tiling, props: [Prop]) -> Bool {
 }
 
 // One plane is enough to keep a dish from dropping through a support, and one dish to keep the slab
-// from lifting off it. Whatever the search proposes has them. If a caller's dishes don't, they get
-// a panel that turns about the edge, or one that stays still.
-pub fn supported_tiling(outline: Outline, props: [Prop], dishes: [Dish]) -> Tiling {
+// from lifting off it. A funnel can keep all the dishes up on a prop. Whatever the search proposes
+// has them. If a caller's dishes don't, they get a panel that turns about the edge, or one that
+// stays still.
+pub fn supported_tiling(
+  outline: Outline,
+  props: [Prop],
+  dishes: [Dish],
+  funnels: [Funnel],
+) -> Tiling {
   claim result.outline == outline and stays_on_supports(result) and stays_on_props(result, props)
 
-  held = held_down(outline, props, dishes.map(dish => held_up(outline, propped(props, dish))))
-  tiling = Tiling(outline, held, if props.is_empty() { :everywhere } else { :where_needed })
+  floored =
+    funnels.map(funnel => if funnel.has(Plane.still()) { funnel } else { funnel + [Plane.still()] })
+  bare = props.filter(prop => not floored.any(funnel => funnel.all(plane => keeps_up(plane, prop))))
+  held = held_down(outline, props, dishes.map(dish => held_up(outline, propped(bare, dish))))
+  tiling =
+    Tiling(outline, held, floored, if props.is_empty() { :everywhere } else { :where_needed })
   prove every edge in outline.edges {
     every piece in tiling.pieces {
       every at: Triple {
@@ -49,7 +59,7 @@ pub fn supported_tiling(outline: Outline, props: [Prop], dishes: [Dish]) -> Tili
     }
   } by {
     if edge.support != :free and edge.passes_through(at) and piece.covers(at) {
-      stays_level(edge, held, piece.plane, at)
+      stays_level(edge, held, floored, piece.plane, at)
     }
   }
 
@@ -136,9 +146,9 @@ spec fn is_held_down(edge: Edge, dishes: [Dish]) -> Bool {
   }
 }
 
-proof fn stays_level(edge: Edge, dishes: [Dish], leader: Plane, at: Triple) {
+proof fn stays_level(edge: Edge, dishes: [Dish], funnels: [Funnel], leader: Plane, at: Triple) {
   require edge.support != :free, edge.from != edge.to, edge.passes_through(at)
-  require leads(leader, dishes, at), is_held_down(edge, dishes)
+  require leads(leader, dishes, funnels, at), is_held_down(edge, dishes)
   require every dish in dishes { is_held_up(edge, dish) }
   claim leader.drop(at) == 0
 

@@ -2,7 +2,7 @@
 // convex here, so it may be several cells.
 import ./estimate { Cell, Estimate, Fence, Side, cut, greatest_cancellation, normal, whole_slab }
 import ./geometry { Plane, Point, Rectangle, Resultant, point }
-import ./relief { Dish, Relief }
+import ./relief { Dish, Relief, Surface }
 import ./slab { Slab, Strength }
 import ./work { Facet }
 
@@ -21,9 +21,9 @@ pub fn survey(slab: Slab, relief: Relief) -> Estimate? {
   surface = relief.surface()
   planes = surface.planes
   if not planes.all(plane => plane.slope.is_finite() and plane.offset.is_finite()) { return none }
-  if not is_held(slab, planes, relief.dishes) { return none }
+  if not is_held(slab, surface) { return none }
 
-  cells = cut_into_cells(slab, planes, relief.dishes)
+  cells = funneled(cut_into_cells(slab, planes, relief.dishes), slab, surface)
   hinges = try if slab.props.is_empty() {
     if is_paired(planes.size, cells) { stretches(slab, planes, cells) } else { none }
   } else {
@@ -47,16 +47,17 @@ pub fn survey(slab: Slab, relief: Relief) -> Estimate? {
   Estimate { load_factor, cells, facets, gradient }
 }
 
-// No dish may drop along a support, and one of them mustn't lift there.
-fn is_held(slab: Slab, planes: [Plane], dishes: [Dish]) -> Bool {
+fn is_held(slab: Slab, surface: Surface) -> Bool {
   slab.outline.edges.all(
-    edge => not edge.is_supported()
-      or is_held_at([edge.from.point(), edge.to.point()], planes, dishes)
-  ) and slab.props.all(prop => is_held_at(prop.footprint(), planes, dishes))
+    edge => not edge.is_supported() or is_held_at([edge.from.point(), edge.to.point()], surface)
+  ) and slab.props.all(prop => is_held_at(prop.footprint(), surface))
 }
 
-fn is_held_at(ends: [Point], planes: [Plane], dishes: [Dish]) -> Bool {
-  dishes.all(dish => dish.any(i => ends.all(end => planes[i].drop_at(end) <= hair)))
+// No dish may drop on a support, unless a funnel stops it, and one of them mustn't lift there.
+fn is_held_at(ends: [Point], surface: Surface) -> Bool {
+  Surface { planes, dishes, funnels } = surface
+  (funnels.any(funnel => funnel.all(i => ends.all(end => planes[i].drop_at(end) <= hair)))
+      or dishes.all(dish => dish.any(i => ends.all(end => planes[i].drop_at(end) <= hair))))
     and dishes.any(dish => dish.all(i => ends.all(end => planes[i].drop_at(end) >= -hair)))
 }
 
@@ -82,6 +83,58 @@ fn cut_into_cells(slab: Slab, planes: [Plane], dishes: [Dish]) -> List<Cell> {
   }
 
   cells
+}
+
+// Takes from the dishes' cells whatever drops below a funnel, and adds the funnels' own.
+fn funneled(take cells: List<Cell>, slab: Slab, surface: Surface) -> List<Cell> {
+  if surface.funnels.is_empty() { return cells }
+
+  Surface { planes, dishes, funnels } = surface
+  (whole, upturned) = (whole_slab(slab), planes.map(plane => plane.times(-1.0)))
+  var spare = List<Side>()
+  for funnel in funnels {
+    for i in reverse 0..cells.size {
+      if not funnel.has(cells[i].tilt) { cut_out(edit cells, i, edit spare, upturned, funnel) }
+    }
+  }
+
+  for index, funnel in funnels {
+    for tilt in funnel {
+      var highest = Cell { tilt, sides: whole }
+      for other in funnel { keep_above(edit highest, edit spare, upturned, other) }
+
+      var parts = parts_above(highest, edit spare, planes, dishes)
+      for other_index, other in funnels {
+        if other_index < index or not other.has(tilt) {
+          for i in reverse 0..parts.size { cut_out(edit parts, i, edit spare, upturned, other) }
+        }
+      }
+
+      cells.append(parts)
+    }
+  }
+
+  cells
+}
+
+// The parts of a cell where some dish drops further than it does.
+fn parts_above(cell: Cell, edit spare: List<Side>, planes: [Plane], dishes: [Dish]) -> List<Cell> {
+  deeper = dishes.filter(dish => not dish.has(cell.tilt))
+  var found = List<Cell>()
+  for index, dish in deeper {
+    var part = copy cell
+    for other in dish { keep_above(edit part, edit spare, planes, other) }
+    if part.sides.is_empty() { continue }
+
+    var parts: List<Cell> = [part]
+    for earlier in deeper[..index] {
+      for i in reverse 0..parts.size { cut_out(edit parts, i, edit spare, planes, earlier) }
+    }
+
+    found.append(parts)
+  }
+
+  found
 }
 
 // Keeps the part where `line` is positive. One that's along a side is left out, or else rounding

@@ -1,6 +1,7 @@
 import ./estimate { estimate }
 import ./samples {
   any_relief, any_slab, lifting_between_pads, on_four_pads, rectangle, slab_of, unit_steel_and_load,
+  with_any_funnel,
 }
 import ./sketch { Tilt }
 
@@ -37,8 +38,13 @@ fn factor_after(slab: Slab, take relief: Relief, index: Int, change: Plane) -> F
 }
 
 test "the gradient predicts what a small move does" (seed: u32) {
-  slab = any_slab(seed)
-  relief = any_relief(slab, seed)
+  bare = any_slab(seed)
+  (slab, relief) = if each(true, false) {
+    with_any_funnel(bare, any_relief(bare, seed), seed)
+  } else {
+    (bare, any_relief(bare, seed))
+  }
+
   here = surveyed(slab, relief)
   for i, tilt in relief.tilts {
     direction = if tilt is :loose(_) {

@@ -3,6 +3,9 @@
 // Each panel lies in a plane, and the planes are grouped in dishes. At every point a dish follows
 // its plane that drops least, and the slab follows the dish that drops furthest. So the slab never
 // tears, and its panels and hinges follow from the dishes alone.
+//
+// A funnel is a dish that's upside down. It follows its plane that drops furthest, and the slab
+// never drops below it. So one funnel props a floor up at a column, however the rest of it moves.
 part proofs/tiling
 
 import ./exact { Plane, Point, Polygon, ideal_points }
@@ -11,6 +14,7 @@ import ./ideal { Triple, next, turn }
 import ./outline { Edge, Outline }
 
 pub type Dish = List<Plane>
+pub type Funnel = List<Plane>
 
 // A convex polygon. All the pieces that lie in one plane are one panel, even if they're apart, and
 // so is all that stays still.
@@ -22,12 +26,20 @@ pub spec fn Piece.covers(self, at: Triple) -> Bool {
   at.w > 0 and ideal.surrounds(ideal_points(@corners), at)
 }
 
-// Whether the slab drops as far as this plane does at a point: no dish drops further, and one of
-// them drops that far.
-pub spec fn leads(plane: Plane, dishes: [Dish], at: Triple) -> Bool {
-  (every dish in dishes {
-    any other in dish { other.drop(at) <= plane.drop(at) }
-  }) and any dish in dishes { is_lowest(plane, dish, at) }
+// Whether the slab drops as far as this plane does at a point. Some dish drops that far, and so
+// does every funnel. Either no dish drops further, or some funnel doesn't.
+pub spec fn leads(plane: Plane, dishes: [Dish], funnels: [Funnel], at: Triple) -> Bool {
+  (any dish in dishes { is_lowest(plane, dish, at) })
+    and (every funnel in funnels {
+      any other in funnel { plane.drop(at) <= other.drop(at) }
+    })
+    and ((every dish in dishes {
+      any other in dish { other.drop(at) <= plane.drop(at) }
+    }) or any funnel in funnels { is_highest(plane, funnel, at) })
+}
+
+pub spec fn is_highest(plane: Plane, planes: [Plane], at: Triple) -> Bool {
+  every other in planes { other.drop(at) <= plane.drop(at) }
 }
 
 pub spec fn is_lowest(plane: Plane, planes: [Plane], at: Triple) -> Bool {
@@ -105,18 +117,19 @@ spec fn has_every_side(seams: [Seam], pieces: [Piece]) -> Bool {
 pub type Tiling {
   pub readonly outline: Outline,
   pub readonly dishes: List<Dish>,
+  pub readonly funnels: List<Funnel>,
   pub readonly pieces: List<Piece>,
   pub readonly seams: List<Seam>,
 }
   // The pieces cover the slab, with no gap and no overlap.
   claim every at: Triple {
-    if at.w > 0 and @outline.covers(at) and not is_on_crease(@dishes, at) {
+    if at.w > 0 and @outline.covers(at) and not is_on_crease(@dishes + @funnels, at) {
       @pieces.count(piece => piece.covers(at)) == 1
     }
   }
 
   // No piece reaches off the slab, or past where the slab follows its plane.
-  claim every piece in @pieces { piece.is_in_place(@outline, @dishes) }
+  claim every piece in @pieces { piece.is_in_place(@outline, @dishes, @funnels) }
 
   // The panels stay joined: wherever two pieces touch, they drop by the same amount.
   claim every at: Triple {
@@ -139,9 +152,9 @@ pub type Tiling {
   // No Tiling exists that hasn't passed the check.
   claim checked_seams(@outline, @pieces) == @seams
 
-pub spec fn Piece.is_in_place(self, outline: Outline, dishes: [Dish]) -> Bool {
+pub spec fn Piece.is_in_place(self, outline: Outline, dishes: [Dish], funnels: [Funnel]) -> Bool {
   (every corner in @corners { corner.ideal().w > 0 }) and every at: Triple {
-    if @covers(at) { outline.covers(at) and leads(@plane, dishes, at) }
+    if @covers(at) { outline.covers(at) and leads(@plane, dishes, funnels, at) }
   }
 }
 
@@ -151,21 +164,22 @@ pub type Cutting =
   | everywhere    // The pieces grow as the square of the dishes.
   | where_needed  // This suits a floor of many bays, each with a few dishes of its own.
 
-pub fn Tiling.new(outline: Outline, dishes: [Dish], cutting: Cutting) -> Tiling {
+pub fn Tiling.new(outline: Outline, dishes: [Dish], funnels: [Funnel], cutting: Cutting) -> Tiling {
   require dishes.size > 0 and dishes.all(dish => dish.size > 0)
+  require funnels.all(funnel => funnel.size > 0)
 
-  claim result.outline == outline and result.dishes == dishes
+  claim result.outline == outline and result.dishes == dishes and result.funnels == funnels
 
-  apart = as_pieces(cut_into_regions(outline, dishes, cutting))
+  apart = as_pieces(funneled(cut_into_regions(outline, dishes, cutting), funnels, cutting))
   pieces = if cutting == :everywhere { apart } else { with_shared_corners(apart) }
   seams = checked_seams(outline, pieces) else panic("the panels don't cover the slab exactly once")
   prove every seam in seams {
     if seam.beyond is :panel(_) { seam.is_inside(outline) }
   } by {
-    shared_side_is_inside(outline, dishes, pieces, seam)
+    shared_side_is_inside(outline, dishes, funnels, pieces, seam)
   }
 
-  Tiling { outline, dishes, pieces, seams }
+  Tiling { outline, dishes, funnels, pieces, seams }
 }
 
 // A piece that's still being cut.
@@ -200,6 +214,23 @@ fn cut_into_regions(outline: Outline, dishes: [Dish], cutting: Cutting) -> List<
 
   regions
 }
+
+// Raises the regions wherever they'd drop below a funnel.
+fn funneled(take regions: List<Region>, funnels: [Funnel], cutting: Cutting) -> List<Region> {
+  for funnel in funnels {
+    upturned = funnel.map(plane => plane.upturned())
+    var parts = List<Region>()
+    for region in regions {
+      parts.append(deepened(region.upturned(), upturned, cutting).map(part => part.upturned()))
+    }
+
+    regions = parts
+  }
+
+  regions
+}
+
+fn Region.upturned(self) -> Region { Region { plane: @plane.upturned(), polygon: @polygon } }
 
 // Cuts a region wherever one more dish folds, or drops further than it does.
 fn deepened(region: Region, dish: Dish, cutting: Cutting) -> List<Region> {

@@ -10,20 +10,30 @@ type Offset = Int where -4 <= it <= 8
 type Coefficients = List<(Small, Small, Offset)> where 1 <= it.size <= 8
 type Dishes = List<Coefficients> where 1 <= it.size <= 4
 
-test "every point is in one piece, which follows the deepest dish" (
+type Funnels = List<Coefficients> where it.size <= 2
+
+fn planes_of(given: Coefficients) -> List<geometry.Plane> {
+  given.map(((x, y, offset)) => geometry.Plane {
+    slope: point(F64(x), F64(y)),
+    offset: F64(offset),
+  })
+}
+
+fn exactly(groups: [List<geometry.Plane>]) -> List<Dish> {
+  groups.map(group => group.map(plane => Plane.near(plane)))
+}
+
+test "every point is in one piece, which follows the deepest dish unless a funnel stops it" (
   given: Dishes,
+  stops: Funnels,
   cutting: Cutting,
 ) {
   outline = slab_of(
     "corner 0 0 simple; corner 2 0 free; corner 4 0 free; corner 4 2 free; corner 2 4 free;"
       + "corner 0 4 free; {unit_steel_and_load}"
   ).outline
-  dishes = given.map(dish => dish.map(((x, y, offset)) => geometry.Plane {
-    slope: point(F64(x), F64(y)),
-    offset: F64(offset),
-  }))
-
-  tiling = Tiling(outline, dishes.map(dish => dish.map(plane => Plane.near(plane))), cutting)
+  (dishes, funnels) = (given.map(planes_of), stops.map(planes_of))
+  tiling = Tiling(outline, exactly(dishes), exactly(funnels), cutting)
   shapes = tiling.pieces.map(piece => piece.corners.map(corner => corner.rounded()))
   expect shapes.sum(shape => area_of(shape).total).is_near(14.0, 1e-9)
 
@@ -32,7 +42,9 @@ test "every point is in one piece, which follows the deepest dish" (
     expect shapes.count(shape => surrounds(shape, at)) == if at.x + at.y < 6.0 { 1 } else { 0 }
     found = shapes.find_where(shape => surrounds(shape, at)) else continue
     drops = dishes.filter_map(dish => dish.map(plane => plane.drop_at(at)).min())
-    expect tiling.pieces[found].plane.rounded().drop_at(at) == drops.max()
+    limits = funnels.filter_map(funnel => funnel.map(plane => plane.drop_at(at)).max())
+    deepest = drops.max() else panic("there are no dishes")
+    expect tiling.pieces[found].plane.rounded().drop_at(at) == (limits + [deepest]).min()
   }
 }
 
@@ -44,8 +56,8 @@ test "dishes that are apart needn't cut one another" {
     dishes.push(slopes.map(slope => Plane.near(geometry.Plane.through(middle, 1.0, slope))))
   }
 
-  spared = Tiling(square(), dishes, :where_needed).pieces.size
-  expect 75 < spared and 2 * spared < Tiling(square(), dishes, :everywhere).pieces.size
+  spared = Tiling(square(), dishes, [], :where_needed).pieces.size
+  expect 75 < spared and 2 * spared < Tiling(square(), dishes, [], :everywhere).pieces.size
 }
 
 fn surrounds(shape: [geometry.Point], at: geometry.Point) -> Bool {

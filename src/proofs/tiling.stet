@@ -168,8 +168,17 @@ proof fn no_side_is_lost(
 }
 
 // A side along an edge runs the way that the edge does, or its piece would be off the slab.
-proof fn side_runs_with_edge(outline: Outline, dishes: [Dish], piece: Piece, i: Int, edge: Edge) {
-  require piece.is_in_place(outline, dishes), piece.is_convex(), 0 <= i < piece.corners.size
+proof fn side_runs_with_edge(
+  outline: Outline,
+  dishes: [Dish],
+  funnels: [Funnel],
+  piece: Piece,
+  i: Int,
+  edge: Edge,
+) {
+  require piece.is_in_place(outline, dishes, funnels),
+    piece.is_convex(),
+    0 <= i < piece.corners.size
 
   spec corners = ideal_points(piece.corners)
   spec (from, to) = (corners[i], corners[next(i, corners.size)])
@@ -191,12 +200,17 @@ proof fn side_runs_with_edge(outline: Outline, dishes: [Dish], piece: Piece, i: 
 proof fn pieces_face_apart(
   outline: Outline,
   dishes: [Dish],
+  funnels: [Funnel],
   left: Piece,
   right: Piece,
   seam: Seam,
 ) {
-  require left.is_in_place(outline, dishes), left.is_convex(), left.has_side(seam.from, seam.to)
-  require right.is_in_place(outline, dishes), right.is_convex(), right.has_side(seam.to, seam.from)
+  require left.is_in_place(outline, dishes, funnels),
+    left.is_convex(),
+    left.has_side(seam.from, seam.to)
+  require right.is_in_place(outline, dishes, funnels),
+    right.is_convex(),
+    right.has_side(seam.to, seam.from)
   claim seam.is_inside(outline)
 
   spec (from, to) = (seam.from.ideal(), seam.to.ideal())
@@ -217,15 +231,24 @@ proof fn pieces_face_apart(
 
     prove every edge in outline.edges { edge.inset(from) != 0 or edge.inset(to) != 0 } by {
       if edge.inset(from) == 0 and edge.inset(to) == 0 {
-        side_runs_with_edge(outline, dishes, left, i, edge)
-        side_runs_with_edge(outline, dishes, right, j, edge)
+        side_runs_with_edge(outline, dishes, funnels, left, i, edge)
+        side_runs_with_edge(outline, dishes, funnels, right, j, edge)
       }
     }
   }
 }
 
-proof fn shared_side_is_inside(outline: Outline, dishes: [Dish], pieces: [Piece], seam: Seam) {
-  require every piece in pieces { piece.is_in_place(outline, dishes) and piece.is_convex() }
+proof fn shared_side_is_inside(
+  outline: Outline,
+  dishes: [Dish],
+  funnels: [Funnel],
+  pieces: [Piece],
+  seam: Seam,
+) {
+  require every piece in pieces {
+    piece.is_in_place(outline, dishes, funnels) and piece.is_convex()
+  }
+
   require seam.is_true_to(outline, pieces)
   claim if seam.beyond is :panel(_) { seam.is_inside(outline) }
 
@@ -236,6 +259,6 @@ proof fn shared_side_is_inside(outline: Outline, dishes: [Dish], pieces: [Piece]
       }
     }
   } by {
-    pieces_face_apart(outline, dishes, left, right, seam)
+    pieces_face_apart(outline, dishes, funnels, left, right, seam)
   }
 }
