@@ -31,13 +31,29 @@ const price_of_simplicity = 1e-4
 // minutes.
 const effort = 2_500_000
 
+// The minimizer's first step, as a multiple of the gradient.
+const first_step = 0.1
+
+// A relief with funnels gets this many fresh starts, each of this many surveys, however large it
+// is.
+const starts_with_funnels = 4
+const samples_with_funnels = 200
+
+// A hundred columns stay under this, but not dozens of walls that all cross.
+const most_cells_with_funnels = 8000
+
 // Returns none if no load moves in the sketch that's given, or if floats can't resolve it.
 pub fn adjusted(slab: Slab, sketch: Sketch) -> Sketch? {
   // No guess is lost on the way, however weak it turns out to be.
   claim (result is none) == (estimate(slab, sketch) is none)
 
-  (best, load_factor) =
-    minimized(sketch, try estimate(slab, sketch), Int.max_value(), moved => estimate(slab, moved))
+  (best, load_factor) = minimized(
+    sketch,
+    try estimate(slab, sketch),
+    Int.max_value(),
+    first_step,
+    moved => estimate(slab, moved),
+  )
   without_idle_panels(slab, best, load_factor)
 }
 
@@ -56,6 +72,32 @@ pub fn adjusted_relief(slab: Slab, folding: Folding) -> Relief? {
   best.relief
 }
 
+// Tracing would turn the funnels into dishes, so the relief keeps its planes. Returns none if
+// it's too intricate, or floats can't follow it.
+pub fn adjusted_with_funnels(slab: Slab, relief: Relief) -> Relief? {
+  // Each funnel has only a share of the work, and so of the gradient.
+  step = first_step * F64(relief.funnels.size)
+  var best = Draft { relief, found: try survey(slab, relief) }
+  if best.found.cells.size > most_cells_with_funnels { return none }
+
+  for _ in 0..starts_with_funnels {
+    before = best.found.load_factor
+    (tilts, _) = minimized(
+      best.relief.tilts,
+      best.found,
+      samples_with_funnels,
+      step,
+      moved => survey(slab, Relief { ..relief, tilts: moved }),
+    )
+    next = Relief { ..relief, tilts }
+    found = survey(slab, next) else break
+    if found.load_factor < before { best = Draft { relief: next, found } }
+    if found.load_factor > before * (1.0 - price_of_simplicity) { break }
+  }
+
+  best.relief
+}
+
 data Draft { relief: Relief, found: Estimate }
 
 // A survey takes about as long as this product says, so each relief gets about the same time.
@@ -66,10 +108,13 @@ fn Draft.samples(self, slab: Slab) -> Int {
 
 fn Draft.minimized(self, slab: Slab) -> Draft? {
   dishes = @relief.dishes
-  (tilts, _) = minimized(@relief.tilts, @found, @samples(slab), moved => survey(slab, Relief {
-    tilts: moved,
-    dishes,
-  }))
+  (tilts, _) = minimized(
+    @relief.tilts,
+    @found,
+    @samples(slab),
+    first_step,
+    moved => survey(slab, Relief { tilts: moved, dishes }),
+  )
 
   last = try survey(slab, Relief { tilts, dishes })
   simplest(slab, last.facets, last.load_factor)
@@ -97,7 +142,7 @@ data Knobs { start: Sketch, deepest: Point, depth: F64 }
 
 fn knob_count(tilt: Tilt) -> Size {
   match tilt {
-    :still => 0
+    :level(_) | :still => 0
     :about_wall(_, _) => 1
     :about_wall_end(_, _) | :about_spot(_, _) | :against(_, _) => 2
     :loose(_) => 3
@@ -116,7 +161,7 @@ fn Knobs.sketch_at(self, turns: [F64]) -> Sketch {
         :about_spot(spot, slope + point(rest[0], rest[1]) * slope.length())
       }
       :against(spots, slope) => :against(spots, slope + point(rest[0], rest[1]) * slope.length())
-      :still => :still
+      :level(_) | :still => tilt
       :loose(plane) => {
         swing = point(rest[0], rest[1]) * plane.slope.length()
         :loose(plane.plus(Plane.through(@deepest, rest[2] * @depth, swing)))
@@ -149,7 +194,7 @@ fn Knobs.gradient(self, sketch: Sketch, by_plane: [Resultant]) -> List<F64> {
         swing = pull.moment_about(foremost(spots, slope)) * steepness
         gradient.extend([swing.x, swing.y])
       }
-      :still => {}
+      :level(_) | :still => {}
       :loose(_) => {
         swing = pull.moment_about(@deepest) * steepness
         gradient.extend([swing.x, swing.y, pull.total * @depth])
@@ -166,12 +211,13 @@ fn minimized(
   start: Sketch,
   first: Estimate,
   most_samples: Int,
+  step: F64,
   measure: fn(Sketch) -> Estimate?,
 ) -> (Sketch, F64) {
   lowest = first.facets.max_by(facet => facet.greatest_drop()) else panic("no panel moves")
   knobs = Knobs { start, deepest: lowest.deepest_corner(), depth: lowest.greatest_drop() }
   nudges = List.filled_by(start.sum(knob_count), i => nudge * F64(i + 1).sin())
-  turns = minimize(nudges, most_samples, at => {
+  turns = minimize(nudges, most_samples, step, at => {
     if at.any(turn => turn.abs() > greatest_turn) { return none }
     sketch = knobs.sketch_at(at)
     found = try measure(sketch)

@@ -5,7 +5,6 @@
 const sufficient_decrease = 1e-4
 const sufficient_flattening = 0.9
 const trials_per_line = 40
-const first_step = 0.1
 
 // The search ends when a round of steps lowers the value by less than this.
 const least_gain = 1e-7
@@ -26,10 +25,15 @@ fn moved(from: [F64], direction: [F64], distance: F64) -> List<F64> {
 }
 
 // `measure` returns none where the function isn't defined. The result is no higher than `start`.
-// No step is begun once it has taken `most_samples`.
-pub fn minimize(start: [F64], most_samples: Int, measure: fn([F64]) -> Sample?) -> List<F64>? {
+// No step is begun once it has taken `most_samples`. The first is `first_step` times the gradient.
+pub fn minimize(
+  start: [F64],
+  most_samples: Int,
+  first_step: F64,
+  measure: fn([F64]) -> Sample?,
+) -> List<F64>? {
   var here = Visit { at: start, sample: try measure(start) }
-  var curvature = InverseHessian(start.size)
+  var curvature = InverseHessian(start.size, first_step)
   var samples = 1
   for _ in 0..max_rounds {
     before = here.sample.value
@@ -81,7 +85,7 @@ fn search_line(from: Visit, direction: [F64], measure: fn([F64]) -> Sample?) -> 
 
 type InverseHessian { rows: List<List<F64>> }
 
-fn InverseHessian.new(size: Size) -> InverseHessian {
+fn InverseHessian.new(size: Size, first_step: F64) -> InverseHessian {
   var rows = List.filled(size, List.filled(size, 0.0))
   for i in 0..size { rows[i][i] = first_step }
   InverseHessian { rows }

@@ -84,7 +84,7 @@ fn Mirror.tilt(self, tilt: Tilt) -> Tilt {
     :about_spot(spot, slope) => :about_spot(@spot(spot), @vector(slope))
     :against(spots, slope) => :against(spots.map(spot => @spot(spot)), @vector(slope))
     :loose(plane) => :loose(Plane { ..plane, slope: @vector(plane.slope) })
-    :still => :still
+    :level(_) | :still => tilt
   }
 }
 

@@ -1,13 +1,15 @@
 // Searches for the patterns in which a slab is weakest.
 import parallel
-import ./adjust { adjusted, adjusted_relief }
+import ./adjust { adjusted, adjusted_relief, adjusted_with_funnels }
 import ./fork { forked }
+import ./funnels { sinkings }
 import ./graze { has_graze, straightened }
 import ./knots { Knots }
 import ./net { weakest_folding }
 import ./nets { Refinement, first_nets, net_around, nets_around_dishes }
 import ./pattern { Pattern }
 import ./ranking { weakest }
+import ./relief { Relief }
 import ./seeds { seeds }
 import ./sketch { Sketch }
 import ./slab { Slab }
@@ -125,8 +127,11 @@ fn search_reliefs(slab: Slab, dishes: [Pattern], to_beat: F64) -> List<Pattern> 
 
   if to_beat == 0.0 { return [] }
 
-  first = first_nets(slab) + nets_around_dishes(slab, dishes)
-  var found = develop(slab, first.map(knots => Guess.net(knots)))
+  nets = first_nets(slab) + nets_around_dishes(slab, dishes)
+  var found = develop(
+    slab,
+    sinkings(slab).map(relief => Guess.sinking(relief)) + nets.map(knots => Guess.net(knots)),
+  )
   for round in relief_rounds {
     invariant every develop(_, _) returned developed {
       every each in developed {
@@ -136,12 +141,12 @@ fn search_reliefs(slab: Slab, dishes: [Pattern], to_beat: F64) -> List<Pattern> 
 
     hopefuls = weakest(found, relief_contenders)
       .filter(pattern => pattern.load_factor < to_beat * round.reach)
-    nets = hopefuls.flat_map(
+    finer = hopefuls.flat_map(
       pattern => round.refinements.filter_map(
         each => Guess.net(try net_around(slab, pattern, each))
       )
     )
-    found.extend(develop(slab, nets))
+    found.extend(develop(slab, finer))
   }
 
   found
@@ -172,7 +177,7 @@ fn without_grazes(slab: Slab, found: [Pattern]) -> List<Pattern> {
   kept
 }
 
-type Guess = sketch(Sketch) | net(Knots)
+type Guess = sketch(Sketch) | sinking(Relief) | net(Knots)
 
 fn develop(slab: Slab, guesses: [Guess]) -> List<Pattern> {
   claim every guess in guesses {
@@ -187,6 +192,7 @@ fn develop(slab: Slab, guesses: [Guess]) -> List<Pattern> {
 fn best_pattern(slab: Slab, guess: Guess) -> Pattern? {
   match guess {
     :sketch(sketch) => Pattern.from_sketch(slab, try adjusted(slab, sketch))
+    :sinking(relief) => Pattern.from_relief(slab, try adjusted_with_funnels(slab, relief))
     :net(knots) =>
       Pattern.from_relief(slab, try adjusted_relief(slab, try weakest_folding(slab, knots)))
   }

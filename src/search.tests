@@ -2,9 +2,10 @@
 import math { pi }
 import random
 import ./samples {
-  all_fixed, all_free, all_simple, any_slab_on_piers, columns, floor_on, rectangle, slab_of,
-  unit_steel_and_load,
+  all_fixed, all_free, all_simple, any_slab_on_piers, any_slab_on_props, columns, floor_on,
+  rectangle, slab_of, unit_steel_and_load,
 }
+import ./zone { Zone }
 
 fn lowest(slab: Slab) -> F64 { weakest(search(slab), 1)[0].load_factor }
 
@@ -289,4 +290,21 @@ test "a point load among columns makes its own fan" {
     "bottom 3 3; top 2 2; point 1 at 3 4; {columns(2, 2, 2.5, "")}",
   )
   expect 0.0 < excess(slab, 2.0 * pi * 5.0) < 0.4
+}
+
+// The middle drops level, with a tiny fan at each column, and panels 2.8 m wide turn about the
+// edges.
+test "a whole floor sinks between fans around its columns" {
+  set_time_limit(240s)
+  absorbed = 9.0 * 2.0 * pi * 60.0 + 4.0 * 60.0 * 20.0 / 2.8
+  done = 10.0 * (400.0 - 40.0 * 2.8 + 4.0 * 2.8 * 2.8 / 3.0)
+  expect excess(floor_on(20.0, 20.0, all_fixed, columns(3, 3, 5.0, "")), absorbed / done) < 1.0
+}
+
+test "on props too, no pattern on a fine net is much weaker than what the search finds" {
+  set_time_limit(240s)
+  slab = any_slab_on_props(u32(each(20..26)))
+  loaded = slab.loads.filter_map(load => load.footprint()).flat_map(places => places)
+  knots = Knots.within(Zone.whole(slab.outline), slab.outline, slab.props, 140, loaded)
+  expect excess(slab, (weakest_folding(slab, knots) else panic("no load moves")).load_factor) < 1.0
 }

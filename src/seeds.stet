@@ -105,7 +105,7 @@ fn envelope(outline: Outline, target: Target) -> Sketch {
 
 // The same, but if the target is past a wall's free end, that panel's axis swings round to face it.
 // This is how a slab sags over an opening in a wall.
-fn swung_envelope(outline: Outline, target: Target, drop: F64) -> Sketch {
+pub fn swung_envelope(outline: Outline, target: Target, drop: F64) -> Sketch {
   var sketch = Sketch()
   middle = middle_of(target)
   for wall in outline.walls() {

@@ -10,6 +10,7 @@ pub type Tilt =
   | about_spot(Spot, slope: Point)
   | against(spots: List<Spot>, slope: Point)  // It turns about one spot, and drops at none.
   | loose(Plane)
+  | level(drop: F64)  // It isn't adjusted, and so sets the scale for the rest.
   | still
 
 // A sketch needs a tilt about each wall or one of its ends. That plane doesn't drop anywhere on the
@@ -47,6 +48,7 @@ pub fn Tilt.plane(self) -> Plane {
     :about_spot(spot, slope) => Plane.through(spot.point(), 0.0, slope)
     :against(spots, slope) => Plane.through(foremost(spots, slope), 0.0, slope)
     :loose(plane) => plane
+    :level(drop) => Plane.level(drop)
     :still => Plane.level(0.0)
   }
 }
@@ -57,7 +59,7 @@ pub fn Tilt.exact_plane(self) -> exact.Plane {
     :about_wall_end(wall, slope) => exact.Plane.through(pivot(wall, slope), slope)
     :about_spot(spot, slope) => exact.Plane.through(spot, slope)
     :against(spots, slope) => exactly_against(spots, slope)
-    :loose(_) | :still => exact.Plane.near(@plane())
+    :loose(_) | :level(_) | :still => exact.Plane.near(@plane())
   }
 }
 
@@ -68,6 +70,7 @@ pub fn Tilt.times(self, factor: F64) -> Tilt {
     :about_spot(spot, slope) => :about_spot(spot, slope * factor)
     :against(spots, slope) => :against(spots, slope * factor)
     :loose(plane) => :loose(plane.times(factor))
+    :level(drop) => :level(drop * factor)
     :still => :still
   }
 }
