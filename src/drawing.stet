@@ -1,10 +1,11 @@
 // Draws a pattern's plan in SVG.
 import markup
 import ./border { Border }
-import ./geometry { Point, Rectangle, point }
+import ./geometry { Point, Rectangle, mean_of, point }
 import ./outline { Edge }
 import ./panel { Panel }
 import ./pattern { Pattern }
+import ./prop { Prop }
 import ./slab { Load, Slab }
 import ./wording { numbered_hinges, panel_name }
 
@@ -19,6 +20,7 @@ const least_shaded_drop = 1e-3
 const sagging_color = "#1558b0"
 const hogging_color = "#c5301c"
 const load_color = "#1c7a4a"
+const prop_color = "#7b3fa0"
 
 // Where on the page a plan goes.
 pub type View { bounds: Rectangle, top_left: Point, pixels_per_meter: F64 }
@@ -102,6 +104,24 @@ fn View.load(self, load: Load) -> Html {
   }
 }
 
+// A point column is a ring, which hides little of a small fan, and is unlike a point load.
+fn View.prop(self, prop: Prop) -> Html {
+  match prop {
+    :point_column(at) => {
+      center = @locate(at.point())
+      "<circle cx='{center.x}' cy='{center.y}' r='7' fill='none' stroke-width='3'/>\n"
+    }
+    :cast_column(_, _) => "<polygon points='{@points(prop.footprint())}' stroke-width='2'/>\n"
+    :wall(_, _) =>
+      "<polyline points='{@points(prop.footprint())}' stroke-width='10' opacity='0.5'/>\n"
+  }
+}
+
+fn View.props(self, props: [Prop]) -> Html {
+  if props.is_empty() { return "" }
+  "<g fill='{prop_color}' stroke='{prop_color}'>{props.map(prop => @prop(prop))}</g>\n"
+}
+
 fn color_of(hinge: Border) -> Text {
   if hinge.sags() { sagging_color } else { hogging_color }
 }
@@ -117,8 +137,9 @@ fn View.hinge(self, hinge: Border, most_work: F64) -> Html {
 }
 
 // Numbers the hinges and names the panels, wherever there's room.
-fn View.labels(self, pattern: Pattern) -> List<Html> {
-  var taken = List<Point>(), labels = List<Html>()
+fn View.labels(self, slab: Slab, pattern: Pattern) -> List<Html> {
+  columns = slab.props.filter(prop => prop is not :wall(_, _))
+  var taken = columns.map(column => @locate(mean_of(column.footprint()))), labels = List<Html>()
   for panel in pattern.panels() {
     area = panel.room_for_name()
     if area.total * @pixels_per_meter.powi(2) < least_labeled_area { continue }
@@ -152,9 +173,9 @@ pub fn View.plan(self, slab: Slab, pattern: Pattern, id: Str) -> Html {
   """
     <polygon points="{@points(slab.outline.corners())}" fill="#e4e6e9"/>
     {panels}{slab.outline.edges.map(edge => @edge(edge))}
-    {hinges.map(hinge => @hinge(hinge, hinges[0].work.total()))}
+    {@props(slab.props)}{hinges.map(hinge => @hinge(hinge, hinges[0].work.total()))}
     <g fill="{load_color}" stroke="{load_color}">{slab.loads.map(load => @load(load))}</g>
-    <g text-anchor="middle">{@labels(pattern)}</g>
+    <g text-anchor="middle">{@labels(slab, pattern)}</g>
 
     """
 }

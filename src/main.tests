@@ -1,5 +1,6 @@
 // These tests run the real main on a simulated machine.
 import server/scenarios { CommandResult, read_file, run_command }
+import ./samples { on_a_wall_and_a_pier }
 
 // As a beam, this carries 8 (30 + 10) / 4² = 20 kN/m².
 const span = """
@@ -265,5 +266,72 @@ test "what's further from a slanted side is refused, as is a slab whose one load
   with_tool(() => {
     expect run_command("", input: slab.replace(";", "\n"))
       == CommandResult { exit_code: 1, stderr: "slabfold: {message}\n" }
+  })
+}
+
+const punching = "Punching shear at the columns isn't checked, and may govern."
+
+test "both reports draw and explain columns and walls, and warn of punching if a column remains"
+    with scenarios {
+  set_time_limit(120s)
+  (prop, shape, warns) = each(
+    ("column at 1 0.5", "r='7' fill='none'", true),
+    ("column 0.2 by 0.2 at 1 0.5", "<polygon points='224.5,", true),
+    ("wall from 1 0 to 1 1", "stroke-width='10' opacity", false),
+  )
+  with_tool(() => {
+    lines = lines_of("--show 1 --svg out.svg", "{span}; {prop}; column at 0.001 0.5")
+    svg = read_file("out.svg") else panic("nothing was saved")
+    summary = lines[..lines.find("") else panic("the summary has no end")]
+    expect (summary.last() == punching) == warns and svg.contains("Punching shear") == warns
+    expect lines.any(line => line.starts_with("Under the slab, o is a point column"))
+    expect svg.contains("a purple ring is a point column") and svg.count(shape) == 1
+  })
+}
+
+const free_floor =
+  "corner 0 0 free; corner 6 0 free; corner 6 4 free; corner 0 4 free; bottom 30 30; top 30 30"
+
+test "walls and columns that join the edges give the report that the corners would" with scenarios {
+  set_time_limit(120s)
+  steel = "bottom 30 30; top 30 30"
+  balcony =
+    "corner 0 0 fixed; corner 6 0 free; corner 6 2 free; corner 0 2 free; {steel}; uniform 10"
+  (given, as_corners, load) = each(
+    (
+      "{free_floor}; uniform 5; wall from 0 0 to 0 4; wall from 6 0 to 6 4",
+      "corner 0 0 free; corner 6 0 simple; corner 6 4 free; corner 0 4 simple; {steel}; uniform 5",
+      "160.0 kN, 1.333",
+    ),
+    ("{balcony}; wall from 1 0.001 to 5 0.001; column at 0.5 0.001", balcony, "180.0 kN, 1.500"),
+    (
+      "corner 0 0 simple; corner 10 0 free; corner 10 4 free; corner 0 4 free; {steel}; uniform 8;"
+        + "wall from 4.75 4.001 to 5.25 4; point 100 at 5 4",
+      "{on_a_wall_and_a_pier}; point 100 at 5 4",
+      "464.8 kN, 1.107",
+    ),
+  )
+  with_tool(() => {
+    lines = lines_of("--show 1", given)
+    expect lines[0].starts_with("Collapse load: {load} x")
+      and lines == lines_of("--show 1", as_corners)
+  })
+}
+
+test "a mistake in the columns or walls exits with 1, and says what it is" with scenarios {
+  (lines, words) = each(
+    ("uniform 5; column at 0 2; wall from 2 2 to 4 2; column at 6 2.001", "tip"),
+    ("uniform 5; column at 0 0; column at 6 0; column 0.4 by 0.4 at 3 3.802", "reaches"),
+    (
+      "column 0.4 by 0.6 at 1 2; column at 3 1; wall from 5 0 to 5 4; patch 50 from 0.8 1.7 to 1.2 2.3;"
+        + "point 40 at 3.001 1; line 10 from 5 1 to 4.999 3",
+      "standing on a support",
+    ),
+    ("uniform 5; wall from 0 0 to 0 4; column 0.4 by 0 at 5 2", "size"),
+    ("uniform 5; column 0.4 by 0.4 at 3 2; wall from 5 2 to 5 2", "length"),
+  )
+  with_tool(() => {
+    result = run_command("", input: "{free_floor}; {lines}".replace(";", "\n"))
+    expect result.exit_code == 1 and result.stdout.is_empty() and result.stderr.contains(words)
   })
 }

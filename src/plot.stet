@@ -2,20 +2,29 @@
 import ./geometry { Point, Rectangle, point }
 import ./outline { Edge }
 import ./pattern { Pattern }
+import ./prop { Prop }
 import ./slab { Slab }
 import ./wording { panel_name }
 
-pub const legend = """
+const plain_legend = """
   In the plans, x runs right and y runs up. Letters name the panels that move, and * is a point load.
   Hinges are solid if they sag (bottom bars yield), and dashed if they hog (top bars yield).
   Edges are dotted if free, solid if simply supported, and hatched if fixed.
   """
+
+const props_legend =
+  "Under the slab, o is a point column, # is a cast-in column, and a row of = is a wall."
+
+pub fn legend(slab: Slab) -> Text {
+  if slab.props.is_empty() { plain_legend } else { "{plain_legend}\n{props_legend}" }
+}
 
 // These are in dots.
 const room = point(132.0, 80.0)
 const margin = 4.0
 const hatch_spacing = 4.0
 const hatch_length = 3.0
+const wall_mark_spacing = 8.0
 const least_labeled_area = 60.0
 
 // Of every `period` dots along a line, the first `inked` are drawn.
@@ -28,7 +37,7 @@ table Stroke | inked: Int | period: Int {
 const blank_braille: u32 = 0x2800
 const dot_bits: [[u8; 2]; 4] = [[0x01, 0x08], [0x02, 0x10], [0x04, 0x20], [0x40, 0x80]]
 
-type Cell = dots(u8) | letter(Char)
+type Cell = dots(u8) | letter(Char) | prop(Char)
 
 type Canvas { top_left: Point, dots_per_meter: F64, rows: List<List<Cell>> }
 
@@ -59,14 +68,35 @@ fn Canvas.line(edit self, from: Point, to: Point, stroke: Stroke) {
   }
 }
 
-// A label that would run into another is left out.
+// A label that would run into another, or hide a column, is left out.
 fn Canvas.label(edit self, at: Point, text: Str) {
   (x, y) = @locate(at)
   start = x / 2 - text.size / 2
   edit row = @rows[y / 4]
   if row[start - 1..].first_items(text.size + 2).any(cell => cell is :letter(_)) { return }
+  if row[start..].first_items(text.size).any(cell => cell is :prop('o' | '#')) { return }
   for i, letter in text.char_list() { row[start + i] = :letter(letter) }
 }
+
+// A wall's marks are spaced out, so that a hinge over it shows between them.
+fn Canvas.prop(edit self, prop: Prop) {
+  match prop {
+    :point_column(at) => @mark(@locate(at.point()), 'o')
+    :cast_column(low, high) => {
+      ((left, bottom), (right, top)) = (@locate(low.point()), @locate(high.point()))
+      for y in top..=bottom {
+        for x in left..=right { @mark((x, y), '#') }
+      }
+    }
+    :wall(start, end) => {
+      (from, to) = (start.point(), end.point())
+      gaps = max(whole((to - from).length() * @dots_per_meter / wall_mark_spacing), 1)
+      for i in 0..=gaps { @mark(@locate(from.mix(to, F64(i) / F64(gaps))), '=') }
+    }
+  }
+}
+
+fn Canvas.mark(edit self, dot: (Int, Int), mark: Char) { @rows[dot.1 / 4][dot.0 / 2] = :prop(mark) }
 
 fn Canvas.edge(edit self, edge: Edge) {
   (from, to) = (edge.from.point(), edge.to.point())
@@ -83,7 +113,7 @@ fn Canvas.edge(edit self, edge: Edge) {
 
 fn Cell.char(self) -> Char {
   match self {
-    :letter(letter) => letter
+    :letter(letter) | :prop(letter) => letter
     :dots(0) => ' '
     :dots(bits) => Char.of(blank_braille + u32(bits)) else panic("Braille has 256 characters")
   }
@@ -101,6 +131,9 @@ pub fn plot(slab: Slab, pattern: Pattern) -> Text {
     if crack.kind is :edge(_) { continue }
     canvas.line(crack.course.from, crack.course.to, if crack.sags() { :solid } else { :dashed })
   }
+
+  // A column is drawn over any wall that it stands in.
+  for prop in slab.props.sorted_by(each => each is not :wall(_, _)) { canvas.prop(prop) }
 
   for load in slab.loads {
     if load is :point(_, at) { canvas.label(at.point(), "*") }

@@ -25,3 +25,18 @@ test "a plan of any proportions fits in a terminal" {
     .map(line => line.char_count())
   expect 1 <= lines.size <= 24 and lines.all(width => width <= 80)
 }
+
+test "a plan shows columns and walls, and a hinge over a wall" {
+  props = "column at 1 0.5; column 0.5 by 0.5 at 3 1.5; wall from 8 0 to 8 2; point 1 at 10 1"
+  slab = rectangle(11.0, 2.0, "free free free free", "bottom 1 1; top 1 1; {props}")
+  overhang = Tilt.against(slab.props[2].corners(), point(1.0, 0.0))
+  expect plot(slab, Pattern.from_sketch(slab, [overhang]) else panic("no load moves")).lines() == [
+    "  ⠁ ⠁ ⠁ ⠁ ⠁ ⠁ ⠁ ⠁ ####⠁ ⠁ ⠁ ⠁ ⠁ ⠁ ⠁ ⠁ ⠁ ⠁ ⠁ ⠁ ⠁ ⠁ = ⠁ ⠁ ⠁ ⠁ ⠁ ⠁ ⠁ ⠁ ⠁",
+    "  ⠁               ####                            ⡆                 ⠁",
+    "  ⠁               ####                            =                 ⠁",
+    "  ⠁                                               ⡁        A  *     ⠁",
+    "  ⠁     o                                         =                 ⠁",
+    "  ⠁                                               ⠇                 ⠁",
+    "  ⠁ ⠁ ⠁ ⠁ ⠁ ⠁ ⠁ ⠁ ⠁ ⠁ ⠁ ⠁ ⠁ ⠁ ⠁ ⠁ ⠁ ⠁ ⠁ ⠁ ⠁ ⠁ ⠁ ⠁ = ⠁ ⠁ ⠁ ⠁ ⠁ ⠁ ⠁ ⠁ ⠁",
+  ]
+}

@@ -33,7 +33,7 @@ fn opening(slab: Slab, governing: Pattern) -> Text {
   claim result.starts_with("Collapse load: {wording.collapse_load(slab, governing)}")
 
   summary = wording.summary(slab, governing)
-  "{summary[0]}\n{summary[1..].join("\n")}\n\n{legend}\n"
+  "{summary[0]}\n{summary[1..].join("\n")}\n\n{legend(slab)}\n"
 }
 
 fn details(slab: Slab, pattern: Pattern) -> Text {

@@ -20,6 +20,8 @@ const legend = """
   Edges are dotted if free, gray if simply supported, and black if fixed.
   """
 
+const props_legend = "Under the slab, a purple ring is a point column, a purple block is a cast-in column, and a purple band is a wall."
+
 // `y` is how far down the page has been filled. It widens to hold its widest table.
 type Page { parts: List<Html> = [], y: F64 = 0.0, width: F64 = least_width }
 
@@ -79,6 +81,7 @@ pub fn sheet(slab: Slab, patterns: [Pattern]) -> Text {
   for line in summary[1..] { page.line(line) }
   page.y += line_height
   for line in legend.lines() { page.line(line) }
+  if not slab.props.is_empty() { page.line(props_legend) }
   for rank, pattern in patterns { page.pattern(rank, slab, pattern) }
 
   height = page.y + margin

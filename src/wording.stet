@@ -60,7 +60,14 @@ pub fn summary(slab: Slab, governing: Pattern) -> List<Text> {
     "This doesn't show that the slab is safe: a pattern that wasn't found may be weaker."
   }
 
-  ["Collapse load: " + collapse_load(slab, governing), verdict] + governing_steel(governing)
+  ["Collapse load: " + collapse_load(slab, governing), verdict]
+    + governing_steel(governing)
+    + warnings(slab)
+}
+
+fn warnings(slab: Slab) -> List<Text> {
+  if slab.props.all(prop => prop is :wall(_, _)) { return [] }
+  ["Punching shear at the columns isn't checked, and may govern."]
 }
 
 fn governing_steel(pattern: Pattern) -> List<Text> {
