@@ -64,11 +64,12 @@ pub fn Point.is_on(self, edge: Edge) -> Bool {
 
 // Whether this is on the straight way from one point to another, and at neither end.
 pub fn Point.splits(self, from: Point, to: Point) -> Bool {
-  claim result == ideal.splits(@ideal(), from.ideal(), to.ideal())
+  claim result == (@ideal().w > 0 and ideal.splits(@ideal(), from.ideal(), to.ideal()))
 
   line = Plane.left_of(from, to)
   aside = Point { x: line.a, y: line.b, w: line.c }
-  line.sign_at(self) == 0
+  @w.sign() > 0
+    and line.sign_at(self) == 0
     and Plane.left_of(from, self).sign_at(aside) > 0
     and Plane.left_of(self, to).sign_at(aside) > 0
 }
@@ -143,7 +144,7 @@ pub fn Plane.minus(self, other: Plane) -> Plane {
 }
 
 pub fn Plane.upturned(self) -> Plane {
-  claim every at: Triple { result.drop(at) == -@drop(at) }
+  claim result.is_opposite(self)
 
   Plane { a: @a.neg(), b: @b.neg(), c: @c.neg() }
 }

@@ -1,8 +1,8 @@
 // Keeps the slab on its supports, whatever planes the search proposes.
 import ./exact { Plane, Point }
 import ./ideal { Triple }
-import ./outline { Edge, Outline }
-import ./prop { Prop }
+import ./outline { Edge, Outline, Spot }
+import ./prop { Prop, is_in_box }
 import ./tiling { Dish, Funnel, Tiling, leads }
 
 // Whether no piece drops or lifts at any point of a supported edge.
@@ -43,10 +43,14 @@ pub fn supported_tiling(
 ) -> Tiling {
   claim result.outline == outline and stays_on_supports(result) and stays_on_props(result, props)
 
-  floored =
-    funnels.map(funnel => if funnel.has(Plane.still()) { funnel } else { funnel + [Plane.still()] })
-  bare = props.filter(prop => not floored.any(funnel => funnel.all(plane => keeps_up(plane, prop))))
-  held = held_down(outline, props, dishes.map(dish => held_up(outline, propped(bare, dish))))
+  floored = funnels.map(funnel => with_still(funnel))
+  bare = without_funnels(props, floored)
+  held =
+    held_down(outline, props, dishes.map(dish => propped(outline, bare, held_up(outline, dish))))
+  prove every dish in held {
+    every prop in bare { is_kept_up(prop, dish) }
+  }
+
   tiling =
     Tiling(outline, held, floored, if props.is_empty() { :everywhere } else { :where_needed })
   prove every edge in outline.edges {
@@ -63,14 +67,40 @@ pub fn supported_tiling(
     }
   }
 
+  prove every prop in props {
+    every piece in tiling.pieces {
+      every at: Triple {
+        if prop.covers(at) and piece.covers(at) { piece.plane.drop(at) == 0 }
+      }
+    }
+  } by {
+    if prop.covers(at) and piece.covers(at) { stays_level_on(prop, held, floored, piece.plane, at) }
+  }
+
   tiling
+}
+
+// Such a funnel lifts nothing.
+fn with_still(take funnel: Funnel) -> Funnel {
+  claim never_lifts(result)
+
+  if funnel.has(Plane.still()) { funnel } else { funnel + [Plane.still()] }
+}
+
+// The props that are left for the dishes to hold up.
+fn without_funnels(props: [Prop], funnels: [Funnel]) -> List<Prop> {
+  claim every prop in props { result.has(prop) or is_in_a_funnel(prop, funnels) }
+
+  props.filter(prop => not funnels.any(funnel => funnel.all(plane => keeps_up(plane, prop))))
 }
 
 fn held_down(outline: Outline, props: [Prop], take dishes: List<Dish>) -> List<Dish> {
   proved require every dish in dishes { is_held_up_all_around(outline, dish) }
 
   claim every dish in result { is_held_up_all_around(outline, dish) }
+  claim every dish in result { (old dishes).has(dish) or dish == [Plane.still()] }
   claim every edge in outline.edges { is_held_down(edge, result) }
+  claim every prop in props { is_kept_down(prop, result) }
 
   for edge in outline.edges {
     if edge.is_supported() and not dishes.any(dish => dish.all(plane => holds_down(plane, edge))) {
@@ -85,16 +115,25 @@ fn held_down(outline: Outline, props: [Prop], take dishes: List<Dish>) -> List<D
   dishes + [[Plane.still()]]
 }
 
-fn propped(props: [Prop], take dish: Dish) -> Dish {
+fn propped(outline: Outline, props: [Prop], take dish: Dish) -> Dish {
+  proved require is_held_up_all_around(outline, dish)
+
+  claim is_held_up_all_around(outline, result)
+  claim every prop in props { is_kept_up(prop, result) }
+
   if props.all(prop => dish.any(plane => keeps_up(plane, prop))) { return dish }
   dish + [Plane.still()]
 }
 
 fn keeps_up(plane: Plane, prop: Prop) -> Bool {
+  claim result == is_up_at_corners(plane.ideal(), prop)
+
   prop.corners().all(corner => plane.sign_at(Point.at(corner)) <= 0)
 }
 
 fn keeps_down(plane: Plane, prop: Prop) -> Bool {
+  claim result == is_down_at_corners(plane.ideal(), prop)
+
   prop.corners().all(corner => plane.sign_at(Point.at(corner)) >= 0)
 }
 
@@ -146,10 +185,101 @@ spec fn is_held_down(edge: Edge, dishes: [Dish]) -> Bool {
   }
 }
 
+spec fn never_lifts(funnel: [Plane]) -> Bool {
+  any plane in funnel {
+    every at: Triple { plane.drop(at) == 0 }
+  }
+}
+
+spec fn is_up_at_corners(plane: Triple, prop: Prop) -> Bool {
+  every corner in prop.corners() { plane.at(corner.ideal()) <= 0 }
+}
+
+spec fn is_down_at_corners(plane: Triple, prop: Prop) -> Bool {
+  every corner in prop.corners() { plane.at(corner.ideal()) >= 0 }
+}
+
+spec fn is_kept_up(prop: Prop, dish: [Plane]) -> Bool {
+  any plane in dish { is_up_at_corners(plane.ideal(), prop) }
+}
+
+spec fn is_in_a_funnel(prop: Prop, funnels: [Funnel]) -> Bool {
+  any funnel in funnels {
+    every plane in funnel { is_up_at_corners(plane.ideal(), prop) }
+  }
+}
+
+spec fn is_kept_down(prop: Prop, dishes: [Dish]) -> Bool {
+  any dish in dishes {
+    every plane in dish { is_down_at_corners(plane.ideal(), prop) }
+  }
+}
+
+proof fn stays_level_on(prop: Prop, dishes: [Dish], funnels: [Funnel], leader: Plane, at: Triple) {
+  require prop.covers(at), leads(leader, dishes, funnels, at), is_kept_down(prop, dishes)
+  require is_in_a_funnel(prop, funnels) or every dish in dishes { is_kept_up(prop, dish) }
+  require every funnel in funnels { never_lifts(funnel) }
+  claim leader.drop(at) == 0
+
+  prove every plane: Plane {
+    (not is_up_at_corners(plane.ideal(), prop) or plane.drop(at) <= 0)
+      and (not is_down_at_corners(plane.ideal(), prop) or plane.drop(at) >= 0)
+  } by {
+    corners_decide(prop, plane.ideal(), at)
+  }
+}
+
+// A plane that drops at no corner of a prop drops nowhere on it, and likewise for lifting.
+proof fn corners_decide(prop: Prop, plane: Triple, at: Triple) {
+  require prop.covers(at)
+  claim if is_up_at_corners(plane, prop) { plane.at(at) <= 0 }
+  claim if is_down_at_corners(plane, prop) { plane.at(at) >= 0 }
+
+  match prop {
+    :point_column(spot) => box_is_between(spot, spot, plane, at)
+    :cast_column(low, high) => box_is_between(low, high, plane, at)
+    :wall(from, to) => {
+      spec line = Edge { from, to, support: :simple }
+      if from == to {
+        box_is_between(from, to, plane, at)
+      } else {
+        if is_up_at_corners(plane, prop) { ends_decide(line, plane, at) }
+        if is_down_at_corners(plane, prop) { lifts_nowhere(line, plane, at) }
+      }
+    }
+  }
+}
+
+// On a box, a plane drops most at one corner, and least at the opposite one.
+proof fn box_is_between(low: Spot, high: Spot, plane: Triple, at: Triple) {
+  require is_in_box(low, high, at)
+
+  spec most = Spot {
+    x: if plane.x > 0 { high.x } else { low.x },
+    y: if plane.y > 0 { high.y } else { low.y },
+  }
+
+  spec least = Spot {
+    x: if plane.x > 0 { low.x } else { high.x },
+    y: if plane.y > 0 { low.y } else { high.y },
+  }
+
+  claim if plane.at(most.ideal()) <= 0 { plane.at(at) <= 0 }
+  claim if plane.at(least.ideal()) >= 0 { plane.at(at) >= 0 }
+
+  prove plane.at(at) - at.w * plane.at(most.ideal())
+    == plane.x * (at.x - most.x * at.w) + plane.y * (at.y - most.y * at.w)
+  prove plane.at(at) - at.w * plane.at(least.ideal())
+    == plane.x * (at.x - least.x * at.w) + plane.y * (at.y - least.y * at.w)
+  prove plane.x * (at.x - most.x * at.w) <= 0 and plane.y * (at.y - most.y * at.w) <= 0
+  prove plane.x * (at.x - least.x * at.w) >= 0 and plane.y * (at.y - least.y * at.w) >= 0
+}
+
 proof fn stays_level(edge: Edge, dishes: [Dish], funnels: [Funnel], leader: Plane, at: Triple) {
   require edge.support != :free, edge.from != edge.to, edge.passes_through(at)
   require leads(leader, dishes, funnels, at), is_held_down(edge, dishes)
   require every dish in dishes { is_held_up(edge, dish) }
+  require every funnel in funnels { never_lifts(funnel) }
   claim leader.drop(at) == 0
 
   prove every dish in dishes {

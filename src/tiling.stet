@@ -170,7 +170,7 @@ pub fn Tiling.new(outline: Outline, dishes: [Dish], funnels: [Funnel], cutting: 
 
   claim result.outline == outline and result.dishes == dishes and result.funnels == funnels
 
-  apart = as_pieces(funneled(cut_into_regions(outline, dishes, cutting), funnels, cutting))
+  apart = as_pieces(funneled(outline, dishes, funnels, cutting))
   pieces = if cutting == :everywhere { apart } else { with_shared_corners(apart) }
   seams = checked_seams(outline, pieces) else panic("the panels don't cover the slab exactly once")
   prove every seam in seams {
@@ -215,13 +215,37 @@ fn cut_into_regions(outline: Outline, dishes: [Dish], cutting: Cutting) -> List<
   regions
 }
 
-// Raises the regions wherever they'd drop below a funnel.
-fn funneled(take regions: List<Region>, funnels: [Funnel], cutting: Cutting) -> List<Region> {
-  for funnel in funnels {
+// The dishes' regions, raised wherever they'd drop below a funnel.
+fn funneled(outline: Outline, dishes: [Dish], funnels: [Funnel], cutting: Cutting) -> List<Region> {
+  proved require dishes.size > 0 and every dish in dishes { dish.size > 0 }
+  proved require every funnel in funnels { funnel.size > 0 }
+
+  claim every region in result { region.is_funneled(outline, dishes, funnels, funnels.size) }
+  claim covers_once(result, outline, dishes + funnels)
+
+  var regions = cut_into_regions(outline, dishes, cutting)
+  proof creases_add_up(dishes, funnels)
+  for done, funnel in funnels {
+    invariant every region in regions { region.is_funneled(outline, dishes, funnels, done) }
+    invariant covers_once(regions, outline, dishes + funnels)
+
     upturned = funnel.map(plane => plane.upturned())
     var parts = List<Region>()
-    for region in regions {
-      parts.append(deepened(region.upturned(), upturned, cutting).map(part => part.upturned()))
+    for i, region in regions {
+      invariant every part in parts { part.is_funneled(outline, dishes, funnels, done + 1) }
+      invariant every at: Triple {
+        if at.w > 0 and not is_on_crease(dishes + funnels, at) {
+          layers(parts, at) == layers(regions[..i], at)
+        }
+      }
+
+      more = raised(region, funnel, upturned, cutting)
+      prove every part in more { part.is_funneled(outline, dishes, funnels, done + 1) } by {
+        one_more_funnel(part, region, outline, dishes, funnels, done)
+      }
+
+      proof funnel_has_no_crease(region, outline, dishes, funnels, done)
+      parts.append(more)
     }
 
     regions = parts
@@ -230,7 +254,38 @@ fn funneled(take regions: List<Region>, funnels: [Funnel], cutting: Cutting) -> 
   regions
 }
 
-fn Region.upturned(self) -> Region { Region { plane: @plane.upturned(), polygon: @polygon } }
+// With the slab upside down, a funnel is one more dish.
+fn raised(region: Region, funnel: Funnel, upturned: Dish, cutting: Cutting) -> List<Region> {
+  proved require funnel.size > 0 and are_opposite(upturned, funnel)
+
+  claim every part in result { part.rises(region, funnel) }
+  claim every at: Triple {
+    if at.w > 0 and not has_tie(funnel, at) and not crosses(region.plane, funnel, at) {
+      layers(result, at) == layer(region.polygon, at)
+    }
+  }
+
+  under = region.upturned()
+  deeper = deepened(under, upturned, cutting)
+  var parts = List<Region>()
+  for i, part in deeper {
+    invariant every each in parts { each.rises(region, funnel) }
+    invariant every at: Triple { layers(parts, at) == layers(deeper[..i], at) }
+
+    righted = part.upturned()
+    proof deepening_rises(righted, part, region, under, funnel, upturned)
+    parts.push(righted)
+  }
+
+  proof opposites_cross_alike(region.plane, under.plane, funnel, upturned)
+  parts
+}
+
+fn Region.upturned(self) -> Region {
+  claim result.is_opposite(self)
+
+  Region { plane: @plane.upturned(), polygon: @polygon }
+}
 
 // Cuts a region wherever one more dish folds, or drops further than it does.
 fn deepened(region: Region, dish: Dish, cutting: Cutting) -> List<Region> {
@@ -262,6 +317,8 @@ fn deepened(region: Region, dish: Dish, cutting: Cutting) -> List<Region> {
 
 // Whether a dish drops no further than a region does, anywhere in it.
 fn stays_above(dish: Dish, region: Region) -> Bool {
+  claim if result { region.deepens(region, dish) }
+
   dish.has(region.plane) or where_lowest(region.polygon, dish, region.plane).is_empty()
 }
 
@@ -356,9 +413,24 @@ const hair = 1e-9
 
 // Gives each piece a corner wherever another has one on its side, so that their sides pair up.
 fn with_shared_corners(pieces: [Piece]) -> List<Piece> {
+  proved require every piece in pieces { has_finite_corners(piece.corners) }
+
+  claim result.size == pieces.size and every i, piece in result { piece.is_same_as(pieces[i]) }
+  claim every at: Triple {
+    result.count(piece => piece.covers(at)) == pieces.count(piece => piece.covers(at))
+  }
+
   corners = Set.of(pieces.flat_map(piece => piece.corners)).map(at => (at.rounded(), at))
   var joined = List<Piece>()
-  for piece in pieces { joined.push(with_corners(piece, near_sides(piece, corners))) }
+  for i, piece in pieces {
+    invariant joined.size == i and every j, each in joined { each.is_same_as(pieces[j]) }
+    invariant every at: Triple {
+      joined.count(each => each.covers(at)) == pieces[..i].count(each => each.covers(at))
+    }
+
+    joined.push(with_corners(piece, near_sides(piece, corners)))
+  }
+
   joined
 }
 
@@ -380,17 +452,41 @@ fn near_sides(piece: Piece, corners: [(geometry.Point, Point)]) -> List<Point> {
 
 // Adds those of the points that are partway along a side.
 fn with_corners(piece: Piece, points: [Point]) -> Piece {
+  proved require has_finite_corners(piece.corners)
+
+  claim result.is_same_as(piece)
+
   var corners = copy piece.corners
   for point in points {
-    for i in 0..corners.size {
-      if point.splits(corners[i], corners[(i + 1) % corners.size]) {
-        corners.insert(i + 1, point)
-        break
-      }
-    }
+    invariant has_finite_corners(corners) and surround_alike(corners, piece.corners)
+
+    corners = with_corner(corners, point)
   }
 
   Piece { plane: piece.plane, corners }
+}
+
+fn with_corner(corners: [Point], point: Point) -> List<Point> {
+  proved require has_finite_corners(corners)
+
+  claim has_finite_corners(result) and surround_alike(result, corners)
+
+  for i, from in corners {
+    following = (i + 1) % corners.size
+    if not point.splits(from, corners[following]) { continue }
+
+    more = corners[..i + 1] + [point] + corners[i + 1..]
+    prove following == next(i, corners.size)
+    prove every at: Triple {
+      ideal.surrounds(ideal_points(more), at) == ideal.surrounds(ideal_points(corners), at)
+    } by {
+      ideal.split_surrounds(ideal_points(corners), ideal_points(more), i, at)
+    }
+
+    return more
+  }
+
+  copy corners
 }
 
 // Returns each side once, with what lies on both sides of it, or none unless the pieces cover the

@@ -54,6 +54,11 @@ pub fn summary(slab: Slab, governing: Pattern) -> List<Text> {
   // A slab that's known to be too weak is always called out, and no other is.
   claim (result[1] == "The slab CANNOT CARRY the given loads.") == (governing.load_factor < 1.0)
 
+  // The summary ends with the warning if any column remains.
+  claim if any prop in slab.props { prop is not :wall(_, _) } {
+    result[result.size - 1] == "Punching shear at the columns isn't checked, and may govern."
+  }
+
   verdict = if governing.load_factor < 1.0 {
     "The slab CANNOT CARRY the given loads."
   } else {

@@ -307,3 +307,27 @@ proof fn leaves_along_fence(uncut: [Side], i: Int, exit: Triple, fence: Triple) 
     ideal.fence_runs_on(exit, to, uncut[i].line.ideal(), fence, entry)
   }
 }
+
+// Whether one plane rises just as the other drops.
+pub spec fn Plane.is_opposite(self, other: Plane) -> Bool {
+  @a.value() == -other.a.value()
+    and @b.value() == -other.b.value()
+    and @c.value() == -other.c.value()
+}
+
+pub proof fn opposites_agree(a: Plane, opposite_a: Plane, b: Plane, opposite_b: Plane) {
+  require opposite_a.is_opposite(a), opposite_b.is_opposite(b)
+  claim (a == b) == (opposite_a == opposite_b)
+
+  a.a.equals_by_value(b.a)
+  a.b.equals_by_value(b.b)
+  a.c.equals_by_value(b.c)
+  opposite_a.a.equals_by_value(opposite_b.a)
+  opposite_a.b.equals_by_value(opposite_b.b)
+  opposite_a.c.equals_by_value(opposite_b.c)
+}
+
+pub proof fn opposite_drops(plane: Plane, opposite: Plane) {
+  require opposite.is_opposite(plane)
+  claim every at: Triple { opposite.drop(at) == -plane.drop(at) }
+}

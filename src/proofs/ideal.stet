@@ -329,3 +329,49 @@ pub spec fn splits(point: Triple, from: Triple, to: Triple) -> Bool {
   spec line = line_through(from, to)
   turn(from, to, point) == 0 and turn(from, point, line) > 0 and turn(point, to, line) > 0
 }
+
+// Both parts of a side that's split have the same points on their left as the whole side does.
+proof fn parts_agree(point: Triple, from: Triple, to: Triple, at: Triple) {
+  require splits(point, from, to)
+  claim (turn(from, point, at) >= 0) == (turn(from, to, at) >= 0)
+  claim (turn(point, to, at) >= 0) == (turn(from, to, at) >= 0)
+
+  spec line = line_through(from, to)
+  turns_agree(from, to, at)
+  turns_agree(from, to, point)
+  turns_agree(from, to, from)
+  turns_agree(from, to, to)
+  prove line.x != 0 or line.y != 0 or line.w != 0
+  prove line.at(line) > 0
+  cramer(line, from, point, line, at)
+  cramer(line, point, to, line, at)
+  prove turn(from, point, line) * line.at(at) == turn(from, point, at) * line.at(line)
+  prove turn(point, to, line) * line.at(at) == turn(point, to, at) * line.at(line)
+}
+
+// So a polygon is the same with one more corner on its side `i`.
+pub proof fn split_surrounds(corners: [Triple], more: [Triple], i: Int, at: Triple) {
+  require 0 <= i < corners.size, more.size == corners.size + 1
+  require splits(more[i + 1], corners[i], corners[next(i, corners.size)])
+  require every j in 0..=i { more[j] == corners[j] }
+  require every j in i + 1..corners.size { more[j + 1] == corners[j] }
+  claim surrounds(more, at) == surrounds(corners, at)
+
+  parts_agree(more[i + 1], corners[i], corners[next(i, corners.size)], at)
+  prove more[next(i + 1, more.size)] == corners[next(i, corners.size)]
+  if surrounds(more, at) {
+    prove every j in 0..corners.size {
+      turn(corners[j], corners[next(j, corners.size)], at) >= 0
+    } by {
+      spec k = if j <= i { j } else { j + 1 }
+      prove turn(more[k], more[next(k, more.size)], at) >= 0
+    }
+  }
+
+  if surrounds(corners, at) {
+    prove every k in 0..more.size { turn(more[k], more[next(k, more.size)], at) >= 0 } by {
+      spec j = if k <= i { k } else { k - 1 }
+      prove turn(corners[j], corners[next(j, corners.size)], at) >= 0
+    }
+  }
+}

@@ -77,6 +77,148 @@ spec fn Region.follows(self, outline: Outline, dishes: [Dish], count: Int) -> Bo
   }
 }
 
+// Whether this is a part of `whole`, and drops as far as the higher of that and the funnel.
+spec fn Region.rises(self, whole: Region, funnel: [Plane]) -> Bool {
+  (@plane == whole.plane or funnel.has(@plane)) and every at: Triple {
+    if at.w > 0 and @polygon.covers(at) {
+      whole.polygon.covers(at)
+        and @plane.drop(at) <= whole.plane.drop(at)
+        and (any other in funnel { @plane.drop(at) <= other.drop(at) })
+        and (@plane.drop(at) == whole.plane.drop(at) or is_highest(@plane, funnel, at))
+    }
+  }
+}
+
+// Whether a region is on the slab, and follows the dishes and the first `count` funnels.
+spec fn Region.is_funneled(
+  self,
+  outline: Outline,
+  dishes: [Dish],
+  funnels: [Funnel],
+  count: Int,
+) -> Bool {
+  0 <= count <= funnels.size
+    and ((any dish in dishes { dish.has(@plane) }) or any funnel in funnels { funnel.has(@plane) })
+    and every at: Triple {
+      if at.w > 0 and @polygon.covers(at) {
+        outline.covers(at) and leads(@plane, dishes, funnels[..count], at)
+      }
+    }
+}
+
+proof fn one_more_funnel(
+  part: Region,
+  whole: Region,
+  outline: Outline,
+  dishes: [Dish],
+  funnels: [Funnel],
+  done: Int,
+) {
+  require 0 <= done < funnels.size, whole.is_funneled(outline, dishes, funnels, done)
+  require part.rises(whole, funnels[done])
+  claim part.is_funneled(outline, dishes, funnels, done + 1)
+
+  prove funnels[..done + 1] == funnels[..done] + [funnels[done]]
+}
+
+proof fn creases_add_up(dishes: [Dish], funnels: [Funnel]) {
+  claim every at: Triple {
+    if is_on_crease(dishes, at) { is_on_crease(dishes + funnels, at) }
+  }
+
+  prove every dish in dishes { (dishes + funnels).has(dish) }
+}
+
+proof fn funnel_has_no_crease(
+  region: Region,
+  outline: Outline,
+  dishes: [Dish],
+  funnels: [Funnel],
+  done: Int,
+) {
+  require 0 <= done < funnels.size, region.is_funneled(outline, dishes, funnels, done)
+  claim every at: Triple {
+    if not is_on_crease(dishes + funnels, at) {
+      not has_tie(funnels[done], at) and not crosses(region.plane, funnels[done], at)
+    }
+  }
+
+  prove every dish in dishes { (dishes + funnels).has(dish) }
+  prove every funnel in funnels { (dishes + funnels).has(funnel) }
+}
+
+spec fn are_opposite(planes: [Plane], others: [Plane]) -> Bool {
+  planes.size == others.size and every i, plane in planes { plane.is_opposite(others[i]) }
+}
+
+spec fn Region.is_opposite(self, other: Region) -> Bool {
+  @plane.is_opposite(other.plane) and identical(@polygon, other.polygon)
+}
+
+proof fn deepening_rises(
+  part: Region,
+  under_part: Region,
+  whole: Region,
+  under: Region,
+  funnel: [Plane],
+  dish: [Plane],
+) {
+  require part.is_opposite(under_part), under.is_opposite(whole), are_opposite(dish, funnel)
+  require under_part.deepens(under, dish)
+  claim part.rises(whole, funnel)
+
+  exact.opposite_drops(under_part.plane, part.plane)
+  exact.opposite_drops(whole.plane, under.plane)
+  exact.opposites_agree(part.plane, under_part.plane, whole.plane, under.plane)
+  prove every i, plane in funnel {
+    (plane == part.plane) == (dish[i] == under_part.plane)
+      and every at: Triple { dish[i].drop(at) == -plane.drop(at) }
+  } by {
+    exact.opposites_agree(plane, dish[i], part.plane, under_part.plane)
+    exact.opposite_drops(plane, dish[i])
+  }
+}
+
+proof fn opposites_cross_alike(plane: Plane, opposite: Plane, funnel: [Plane], dish: [Plane]) {
+  require opposite.is_opposite(plane), are_opposite(dish, funnel)
+  claim every at: Triple {
+    (not has_tie(dish, at) or has_tie(funnel, at))
+      and (not crosses(opposite, dish, at) or crosses(plane, funnel, at))
+  }
+
+  exact.opposite_drops(plane, opposite)
+  prove every i, one in funnel {
+    (one == plane) == (dish[i] == opposite)
+      and every at: Triple { dish[i].drop(at) == -one.drop(at) }
+  } by {
+    exact.opposites_agree(one, dish[i], plane, opposite)
+    exact.opposite_drops(one, dish[i])
+  }
+
+  prove every i, one in funnel {
+    every j, other in funnel { (one == other) == (dish[i] == dish[j]) }
+  } by {
+    exact.opposites_agree(one, dish[i], other, dish[j])
+  }
+}
+
+spec fn has_finite_corners(corners: [Point]) -> Bool {
+  every corner in corners { corner.ideal().w > 0 }
+}
+
+spec fn surround_alike(corners: [Point], others: [Point]) -> Bool {
+  every at: Triple {
+    ideal.surrounds(ideal_points(corners), at) == ideal.surrounds(ideal_points(others), at)
+  }
+}
+
+// Whether two pieces differ only by corners along their sides.
+spec fn Piece.is_same_as(self, other: Piece) -> Bool {
+  @plane == other.plane
+    and has_finite_corners(@corners)
+    and every at: Triple { @covers(at) == other.covers(at) }
+}
+
 spec fn Piece.is_made_of(self, region: Region) -> Bool {
   @plane == region.plane
     and (every corner in @corners { corner.ideal().w > 0 })
