@@ -14,14 +14,22 @@ const most_loaded_places = 12
 const most_hinges = 40
 const most_bent_hinges = 16
 
+// A grid over the whole slab that has fewer knots than this for each prop would miss the bays.
+const least_grid_per_prop = 5
+
 // A zone's grid has at least this many knots for each prop in it, up to the finest grid.
 const grid_per_prop = 8
 
 // A net on props that would need more knots than this is left out.
-const most_knots = 250
+const most_knots = 200
+
+// Any more fans than this would be too intricate to trace from a net.
+const most_funnels = 4
 
 pub fn first_nets(slab: Slab) -> List<Knots> {
-  grids = coarse_grids.filter(grid => suits(grid, slab)) + [finest_grid]
+  grids = coarse_grids.filter(
+    grid => suits(grid, slab) and grid >= least_grid_per_prop * slab.props.size
+  ) + [finest_grid]
   grids.filter_map(grid => net_in(Zone.whole(slab.outline), slab, grid, []))
 }
 
@@ -65,7 +73,7 @@ pub data Refinement { grid: Int, bend: F64 }
 // open into a fan, and a sagging one curve into an arc. Returns none if the grid is too coarse for
 // the outline.
 pub fn net_around(slab: Slab, pattern: Pattern, refinement: Refinement) -> Knots? {
-  if not suits(refinement.grid, slab) { return none }
+  if not suits(refinement.grid, slab) or pattern.relief.funnels.size > most_funnels { return none }
 
   hinges = pattern.hinges()
   var wanted = List<Point>()

@@ -146,7 +146,12 @@ fn search_reliefs(slab: Slab, dishes: [Pattern], to_beat: F64) -> List<Pattern> 
         each => Guess.net(try net_around(slab, pattern, each))
       )
     )
+    before = lowest_of(found) else break
     found.extend(develop(slab, finer))
+
+    // Nets on props are slow, and seldom gain anything after a round that didn't.
+    has_gained = found.any(pattern => pattern.load_factor * greatest_rise < before)
+    if not (has_gained or slab.props.is_empty()) { break }
   }
 
   found

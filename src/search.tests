@@ -308,3 +308,9 @@ test "on props too, no pattern on a fine net is much weaker than what the search
   knots = Knots.within(Zone.whole(slab.outline), slab.outline, slab.props, 140, loaded)
   expect excess(slab, (weakest_folding(slab, knots) else panic("no load moves")).load_factor) < 1.0
 }
+
+// Each half of the load is all but a point load, and one of them makes a fan beside the wall.
+test "a short load that straddles a wall, and is the only one, still breaks the slab" {
+  loading = "bottom 1 1; top 1 1; wall from 1 1 to 1 2; line 100 from 0.99 1.5 to 1.01 1.5"
+  expect 4.0 * pi / 2.0 < lowest(rectangle(30.0, 30.0, all_fixed, loading)) < 40.0
+}

@@ -36,7 +36,8 @@ fn middle_of(target: Target) -> Point { Rectangle.around(target).center() }
 
 pub fn seeds(slab: Slab) -> List<Sketch> {
   outline = slab.outline
-  loaded = slab.loads.filter_map(load => load.footprint())
+  loaded =
+    slab.loads.filter_map(load => load.footprint()).flat_map(target => clear_of_props(slab, target))
   var sketches = if slab.props.is_empty() {
     break_offs(outline) + break_offs_along_bars(outline)
   } else {
@@ -60,6 +61,15 @@ pub fn seeds(slab: Slab) -> List<Sketch> {
   }
 
   sketches + List.filled_by(scattered_guesses, i => scattered(slab, i)).filter_map(sketch => sketch)
+}
+
+// No dish can be aimed at a prop, so a load that straddles one is aimed at by its ends or corners.
+fn clear_of_props(slab: Slab, target: Target) -> List<Target> {
+  if slab.props.all(prop => prop.distance_to(middle_of(target)) > 1.0 / microns_per_meter) {
+    return [target]
+  }
+
+  target.map(corner => [corner])
 }
 
 // Adds a sketch that's aimed at the target, with what it needs to stay on the props.
