@@ -38,5 +38,5 @@
 - Of patterns whose drops differ by less than 8% of the greatest drop, only the weakest is shown, so there may be fewer than `--show` asks for.
 - Layers of bars whose work is within 0.1% of the greatest all govern.
 - A hinge that's under 0.5 mm long and absorbs at most 0.01% of the work has no row, but counts in the total. If such hinges add up to more than that, they share a row.
-- A plan leaves out a label that it has no room for.
+- A plan leaves out a label that it has no room for. In the terminal, a column is drawn in place of a point load or a wall at the same spot.
 - `--svg` replaces its file, unless that's the slab's own or an exact copy of it, even if the slab came on standard input.

@@ -52,6 +52,9 @@ The slab comes from a file such as [examples/mezzanine.slab](examples/mezzanine.
 | Line | Meaning |
 |-|-|
 | `corner X Y SUPPORT` | The corners of a convex outline, in order, either way around. The edge to the next corner is `free`, `simple` or `fixed`. To change the support partway along a side, put a corner there. |
+| `column at X Y` | A point, on which the slab turns freely. |
+| `column W by D at X Y` | Cast in, W along x and D along y about that center. The slab stays still over all of it. |
+| `wall from X Y to X Y` | A line. The slab runs on over it, and may turn about it. |
 | `bottom MX MY` | Sagging strength in kNm/m, from the bars that run along x and those along y. |
 | `top MX MY` | Hogging strength, likewise. It applies over the whole slab and at fixed edges. With no top bars, write `top 0 0`. |
 | `uniform Q` | kN/m² on the whole slab. Self-weight isn't added for you. |
@@ -70,6 +73,67 @@ A deeper dent, or a load that reaches further off, is refused.
 
 It exits with 0 after an analysis, whatever that found, 1 for a mistake in the slab, 2 for a wrong option or an unreadable file, and 3 if output couldn't be written.
 
+## Columns and inner walls
+A slab can stand on up to 100 of them, and then every edge may be free. They may touch, cross or overlap, and they hold the slab down as well as up. [examples/columns.slab](examples/columns.slab) has each kind:
+
+```
+corner 0 0 free
+corner 12 0 free
+corner 12 7 free
+corner 0 7 free
+
+column 0.4 by 0.4 at 1 1         # cast in
+column 0.4 by 0.4 at 6 1
+column 0.4 by 0.4 at 11 1
+column at 1 6                    # steel posts
+column at 6 6
+wall from 10 4.5 to 10 7         # beside the stair
+
+bottom 30 30
+top 30 30
+
+uniform 7.5
+point 40 at 3.5 3.5              # a pallet
+```
+
+```
+Collapse load: 1243 kN, 1.855 x the given loads (upper bound on the true strength)
+This doesn't show that the slab is safe: a pattern that wasn't found may be weaker.
+Governing reinforcement: bottom bars along x (43.6% of the work)
+Punching shear at the columns isn't checked, and may govern.
+
+Under the slab, o is a point column, # is a cast-in column, and a row of = is a wall.
+
+  ⠁ ⠁ ⠁ ⠁ ⠁ ⠁ ⠁ ⠁ ⠁ ⠁⢀⠇ ⠁ ⠁ ⠁ ⠁ ⠁⠸⠁ ⠁ ⠁ ⠁ ⠁ ⠁ ⠁ ⠁ ⠁ ⠁ ⠁ ⠁=⠁ ⠁ ⠁ ⠁ ⠁ ⠃
+  ⠁                  ⢸            ⢢                                 ⠂
+  ⠁    o             ⡸             o                     =          ⠂
+  ⠁                  ⡇             ⢁                                ⠂
+  ⠁        D        ⢀⠇             ⠈⠂                    =          ⠂
+  ⠁                 ⢸       B       ⠸                               ⠂
+  ⠁                 ⢸                ⡆                              ⠂
+  ⠁                 ⡇                ⠠⡀                  =          ⠂
+  ⠁          ⢀⣀⣀⠤⠤⠤⠒⢇           ⣀⣀⣀⣀⠤⠤⢅                             ⠂
+  ⢁⣀⣀⠤⠤⠤⠒⠒⠊⠉⠉⠁      ⠈*⣤⣤⣤⣒⣒⣒⣊⣉⣉⣉A⣀⣀⣀⣀⣀⣈                             ⠂
+  ⠁                  ⢸  ⠉⠉⠑⠒⠒⠤⠤⢄H⣀    ⠊                             ⠂
+  ⠁                  ⢸            ⠉⠉⠉⢲⠃                             ⠂
+  ⠣⡀         F        ⡇             ⢀⠄                              ⠂
+  ⠁ ⢄                 ⡇             ⡈                               ⠂
+  ⠁  ⠁⢀⡀              ⢣     G      ⠘                                ⠂
+  ⠁ C  ⡜⢄  ⣀⡀⢀⣀ ⡠⠄⠠⠤ ⠤⢼           ⠸                                 ⠂
+  ⠁  ⡠###⠏            ⢸          ⡰###                        ###    ⠂
+  ⢁⠔⠉ ### ⠒⠄     E    ⠸⡀        ⢠ ###                        ###    ⠂
+  ⠁         ⢆          ⡇       ⢀⠁                                   ⠂
+  ⠃ ⠂ ⠂ ⠂ ⠂ ⠂ ⠂ ⠂ ⠂ ⠂ ⠂⠃⠂ ⠂ ⠂ ⠂⠊⠂ ⠂ ⠂ ⠂ ⠂ ⠂ ⠂ ⠂ ⠂ ⠂ ⠂ ⠂ ⠂ ⠂ ⠂ ⠂ ⠂ ⠂ ⠂
+```
+
+In the SVG they're purple. A hinge over a wall or at a column's face is inside the slab, so it borders two panels and absorbs work.
+
+The 1 mm rule covers them:
+- One that reaches off the slab by 1 mm or less ends at its edge. One that reaches further is refused.
+- Loads stand on them as on other supports, and so does a patch that's wholly on cast-in columns.
+- A wall that's wholly within 1 mm of one side joins it: free stretches become simple, and supported ones stay. A point column within 1 mm of a supported edge is left out. The report is just as if the corners had said so.
+- If any remain, but all the supports lie within 1 mm of one line, and none is fixed or cast in, the slab would tip and is refused.
+
 ## What it searches
 It first tries patterns in which one convex part of the slab dishes downward: panels that turn about the supports, corner levers and corner fans, fans around loads, into supports and at free edges, sagging over openings in walls, and overhangs, corners and slivers of a free edge that snap off.
 
@@ -77,10 +141,15 @@ It then tries patterns of any shape, with **top cracks between moving panels, an
 
 A top crack between moving panels is a hogging hinge that names both. A load does negative work where it's lifted, and supports still hold the slab down. If a panel rises anywhere by over 1 mm as the deepest point drops 1 m, both reports have a line such as `Panels that lift: A, C` under the sentence on work.
 
+On columns and inner walls it also tries folds across whole rows of bays, overhangs that snap off, and a dish in each bay and under each load. It lays a finer net over each of the weakest rows and bays. And it lets the floor sink between **fans around its columns** and the ends of its walls: all of it at once, or what's around the widest bay or one of the three heaviest loads.
+
 **What's still not tried:**
 - Top cracks between moving panels, or lifting, in a pattern that no net hints at, such as one that's much smaller than a net's spacing and away from the corners and the heaviest loads. Only twelve places of loads get a point of their own.
-- Such patterns that are very intricate, with over about 50 panels. A fan of top cracks gets only a few panels, so a finer one may be a little weaker.
+- Such patterns that are very intricate, with over about 50 panels, or about 100 on columns and walls. A fan of top cracks gets only a few panels, so a finer one may be a little weaker.
 - Refining such a pattern if it starts over 5% stronger than the weakest dish, or if the outline has over 90 main corners. Those are its corners but for most of those along a straight side or a free curve.
+- Punching shear, and a column or a wall that crushes, bends or settles.
+- A net of over 200 points. So on more than about 25 cast-in columns, or walls that cross often, no net covers the whole floor. Only the weakest rows and bays get one: six, and one more for every four columns and walls.
+- Fans around many columns at once, other than the groups above, or with over 16 panels each. A finer fan is up to 1.3% weaker, and a floor of dozens of fans may stop a few percent short of its best shape. With dozens of walls that all cross, the whole floor isn't let sink.
 - Curved hinges, and a slab that comes away from its supports.
 
 | Case | Theory | Found |
@@ -91,8 +160,10 @@ A top crack between moving panels is a hogging hinge that names both. A load doe
 | Point load near a simple support, by a partial fan | (3π + 2) m | under 0.4% more |
 | Point load on a free edge, by a partial fan | (π + 2) m | under 0.4% more |
 | Four corner pads, by one crack and lifting ends | worked by hand | under 0.2% more, or less |
+| End row of a floor on point columns, as a propped span | (6 + 4√2) m/L² | under 0.1% more |
+| Nine point columns, by a fan around each | worked by hand | under 1% more |
 
-On four cores, an ordinary slab takes about half a second and seldom over 1.5 s, and one with 400 point loads about 2 s. An outline of 200 supported sides takes from half a minute to a few minutes, and the time grows about as the cube of their number. For a round slab, 48 sides come within 0.5% in 2 s.
+On four cores, an ordinary slab takes about half a second and seldom over 1.5 s, and one with 400 point loads about 2 s. An outline of 200 supported sides takes from half a minute to a few minutes, and the time grows about as the cube of their number. For a round slab, 48 sides come within 0.5% in 2 s. Twelve columns and walls take 1 to 5 s, thirty up to about 20 s, and a hundred up to about 70 s.
 
 ## Hinges along an edge
 A slab turns freely at a simple support or a free edge. If a pattern has a hinge along one, the pattern is left out. If it's one dish, its panel is first made to turn about the edge itself, and it's adjusted again.
@@ -106,13 +177,13 @@ Panels and hinges are worked out exactly, and then rounded to floats for the wor
 
 **Proved, for every slab and whatever the search tries, lifting or not:**
 - The panels cover the slab with no gap or overlap: every point of it is in exactly one panel, unless it's on a line where two of the pattern's planes cross. No panel reaches off the slab.
-- Wherever two panels touch, they drop by the same amount, and no point of a supported edge drops or lifts.
+- Wherever two panels touch, they drop by the same amount, and no point of a supported edge, a column or an inner wall drops or lifts. That's where the 1 mm rule has put them, which is only tested.
 - The moving panels that a pattern holds, for its loads and its plans, are made of those panels' convex pieces, with their corners rounded. Rounding and scaling their slopes is only tested, as is saying which of them lift.
 - The load factor is the hinges' work over the loads' work. Each hinge absorbs what Johansen's rule gives for the slab's bars and the turn between the panels that it names, from the bottom bars if it sags and the top ones if it hogs. Which of those it does follows exactly from its two panels' planes. That it names the right panels and is counted once is only tested, as are joining its stretches into one row of the table, and working out the loads' work and their total.
 - The search returns at most one pattern with a hinge along a simple support or a free edge, and only if all its others are over 0.1% stronger. Deciding which hinges are near enough to count as along an edge is only tested.
 - No pattern that the search builds is lost, unless one that it returns is as weak, to within 0.1%. A guess can be dropped before it's built, because it moves no load, it's too intricate or floats can't resolve it. That this spares the weakest is only tested.
 - Every run that succeeds prints a report that opens with the lowest load that the search returned, and gives that load under "Pattern 1 governs". In both reports, the summary and a heading that says "governs" are only ever made for a pattern with the lowest load. The patterns are ranked from weakest to strongest. Writing a number's digits, and putting the text on the SVG page, are only tested.
-- The summary's first line and every pattern's heading end with "(upper bound on the true strength)", and the summary says "CANNOT CARRY" just when the load factor is below 1.
+- The summary's first line and every pattern's heading end with "(upper bound on the true strength)", and the summary says "CANNOT CARRY" just when the load factor is below 1. If a column remains, it ends with the warning on punching shear.
 
 **Checked on every pattern as the program runs:** that the sides of the panels' pieces pair up, and that those left over run around the outline. It would stop rather than report a pattern that failed. That none fails is only tested, but it's proved that in one that passes:
 - Each stretch of a hinge inside the slab is a whole side of exactly two pieces, of two different panels. Every side of a moving piece is a hinge, lies on an edge, or is shared with another piece of its own panel.
@@ -120,6 +191,6 @@ Panels and hinges are worked out exactly, and then rounded to floats for the wor
 
 The proofs also rest on a check, each time that a corner is put in lowest terms, that the division is exact.
 
-**Only tested:** the loads' work, against an independent model, for every pattern of some 80 slabs; which bars govern; reading the file, and the 1 mm rule; the tables and the drawings; and how low the search gets, against textbook results, finer nets and mirror images.
+**Only tested:** the loads' work, against an independent model, for every pattern of some 90 slabs; which bars govern; reading the file, the 1 mm rule and whether a slab would tip; the tables and the drawings; and how low the search gets, against textbook results, finer nets and mirror images.
 
 **A slab and its mirror image can get different loads,** since the search can settle in a different pattern for each. Both are upper bounds, so the lower is the better answer. Of the 300 four-sided slabs in slow/mirror.sh, one differs by over 1%, and none by over 2%. Two that agree can both be too high.
