@@ -267,10 +267,7 @@ proof fn box_is_between(low: Spot, high: Spot, plane: Triple, at: Triple) {
   claim if plane.at(most.ideal()) <= 0 { plane.at(at) <= 0 }
   claim if plane.at(least.ideal()) >= 0 { plane.at(at) >= 0 }
 
-  prove plane.at(at) - at.w * plane.at(most.ideal())
-    == plane.x * (at.x - most.x * at.w) + plane.y * (at.y - most.y * at.w)
-  prove plane.at(at) - at.w * plane.at(least.ideal())
-    == plane.x * (at.x - least.x * at.w) + plane.y * (at.y - least.y * at.w)
+  // These are what the plane gains along x and along y, on the way from each corner to the point.
   prove plane.x * (at.x - most.x * at.w) <= 0 and plane.y * (at.y - most.y * at.w) <= 0
   prove plane.x * (at.x - least.x * at.w) >= 0 and plane.y * (at.y - least.y * at.w) >= 0
 }

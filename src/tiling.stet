@@ -224,15 +224,12 @@ fn funneled(outline: Outline, dishes: [Dish], funnels: [Funnel], cutting: Cuttin
   claim covers_once(result, outline, dishes + funnels)
 
   var regions = cut_into_regions(outline, dishes, cutting)
-  proof creases_add_up(dishes, funnels)
   for done, funnel in funnels {
     invariant every region in regions { region.is_funneled(outline, dishes, funnels, done) }
-    invariant covers_once(regions, outline, dishes + funnels)
 
     upturned = funnel.map(plane => plane.upturned())
     var parts = List<Region>()
     for i, region in regions {
-      invariant every part in parts { part.is_funneled(outline, dishes, funnels, done + 1) }
       invariant every at: Triple {
         if at.w > 0 and not is_on_crease(dishes + funnels, at) {
           layers(parts, at) == layers(regions[..i], at)
@@ -244,7 +241,6 @@ fn funneled(outline: Outline, dishes: [Dish], funnels: [Funnel], cutting: Cuttin
         one_more_funnel(part, region, outline, dishes, funnels, done)
       }
 
-      proof funnel_has_no_crease(region, outline, dishes, funnels, done)
       parts.append(more)
     }
 
@@ -269,7 +265,6 @@ fn raised(region: Region, funnel: Funnel, upturned: Dish, cutting: Cutting) -> L
   deeper = deepened(under, upturned, cutting)
   var parts = List<Region>()
   for i, part in deeper {
-    invariant every each in parts { each.rises(region, funnel) }
     invariant every at: Triple { layers(parts, at) == layers(deeper[..i], at) }
 
     righted = part.upturned()
@@ -424,9 +419,6 @@ fn with_shared_corners(pieces: [Piece]) -> List<Piece> {
   var joined = List<Piece>()
   for i, piece in pieces {
     invariant joined.size == i and every j, each in joined { each.is_same_as(pieces[j]) }
-    invariant every at: Triple {
-      joined.count(each => each.covers(at)) == pieces[..i].count(each => each.covers(at))
-    }
 
     joined.push(with_corners(piece, near_sides(piece, corners)))
   }
@@ -457,11 +449,7 @@ fn with_corners(piece: Piece, points: [Point]) -> Piece {
   claim result.is_same_as(piece)
 
   var corners = copy piece.corners
-  for point in points {
-    invariant has_finite_corners(corners) and surround_alike(corners, piece.corners)
-
-    corners = with_corner(corners, point)
-  }
+  for point in points { corners = with_corner(corners, point) }
 
   Piece { plane: piece.plane, corners }
 }
@@ -476,7 +464,6 @@ fn with_corner(corners: [Point], point: Point) -> List<Point> {
     if not point.splits(from, corners[following]) { continue }
 
     more = corners[..i + 1] + [point] + corners[i + 1..]
-    prove following == next(i, corners.size)
     prove every at: Triple {
       ideal.surrounds(ideal_points(more), at) == ideal.surrounds(ideal_points(corners), at)
     } by {

@@ -326,8 +326,3 @@ pub proof fn opposites_agree(a: Plane, opposite_a: Plane, b: Plane, opposite_b: 
   opposite_a.b.equals_by_value(opposite_b.b)
   opposite_a.c.equals_by_value(opposite_b.c)
 }
-
-pub proof fn opposite_drops(plane: Plane, opposite: Plane) {
-  require opposite.is_opposite(plane)
-  claim every at: Triple { opposite.drop(at) == -plane.drop(at) }
-}

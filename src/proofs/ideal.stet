@@ -345,8 +345,6 @@ proof fn parts_agree(point: Triple, from: Triple, to: Triple, at: Triple) {
   prove line.at(line) > 0
   cramer(line, from, point, line, at)
   cramer(line, point, to, line, at)
-  prove turn(from, point, line) * line.at(at) == turn(from, point, at) * line.at(line)
-  prove turn(point, to, line) * line.at(at) == turn(point, to, at) * line.at(line)
 }
 
 // So a polygon is the same with one more corner on its side `i`.
@@ -358,20 +356,4 @@ pub proof fn split_surrounds(corners: [Triple], more: [Triple], i: Int, at: Trip
   claim surrounds(more, at) == surrounds(corners, at)
 
   parts_agree(more[i + 1], corners[i], corners[next(i, corners.size)], at)
-  prove more[next(i + 1, more.size)] == corners[next(i, corners.size)]
-  if surrounds(more, at) {
-    prove every j in 0..corners.size {
-      turn(corners[j], corners[next(j, corners.size)], at) >= 0
-    } by {
-      spec k = if j <= i { j } else { j + 1 }
-      prove turn(more[k], more[next(k, more.size)], at) >= 0
-    }
-  }
-
-  if surrounds(corners, at) {
-    prove every k in 0..more.size { turn(more[k], more[next(k, more.size)], at) >= 0 } by {
-      spec j = if k <= i { k } else { k - 1 }
-      prove turn(corners[j], corners[next(j, corners.size)], at) >= 0
-    }
-  }
 }

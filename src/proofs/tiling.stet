@@ -117,34 +117,6 @@ proof fn one_more_funnel(
   require 0 <= done < funnels.size, whole.is_funneled(outline, dishes, funnels, done)
   require part.rises(whole, funnels[done])
   claim part.is_funneled(outline, dishes, funnels, done + 1)
-
-  prove funnels[..done + 1] == funnels[..done] + [funnels[done]]
-}
-
-proof fn creases_add_up(dishes: [Dish], funnels: [Funnel]) {
-  claim every at: Triple {
-    if is_on_crease(dishes, at) { is_on_crease(dishes + funnels, at) }
-  }
-
-  prove every dish in dishes { (dishes + funnels).has(dish) }
-}
-
-proof fn funnel_has_no_crease(
-  region: Region,
-  outline: Outline,
-  dishes: [Dish],
-  funnels: [Funnel],
-  done: Int,
-) {
-  require 0 <= done < funnels.size, region.is_funneled(outline, dishes, funnels, done)
-  claim every at: Triple {
-    if not is_on_crease(dishes + funnels, at) {
-      not has_tie(funnels[done], at) and not crosses(region.plane, funnels[done], at)
-    }
-  }
-
-  prove every dish in dishes { (dishes + funnels).has(dish) }
-  prove every funnel in funnels { (dishes + funnels).has(funnel) }
 }
 
 spec fn are_opposite(planes: [Plane], others: [Plane]) -> Bool {
@@ -167,15 +139,12 @@ proof fn deepening_rises(
   require under_part.deepens(under, dish)
   claim part.rises(whole, funnel)
 
-  exact.opposite_drops(under_part.plane, part.plane)
-  exact.opposite_drops(whole.plane, under.plane)
   exact.opposites_agree(part.plane, under_part.plane, whole.plane, under.plane)
   prove every i, plane in funnel {
     (plane == part.plane) == (dish[i] == under_part.plane)
       and every at: Triple { dish[i].drop(at) == -plane.drop(at) }
   } by {
     exact.opposites_agree(plane, dish[i], part.plane, under_part.plane)
-    exact.opposite_drops(plane, dish[i])
   }
 }
 
@@ -186,13 +155,11 @@ proof fn opposites_cross_alike(plane: Plane, opposite: Plane, funnel: [Plane], d
       and (not crosses(opposite, dish, at) or crosses(plane, funnel, at))
   }
 
-  exact.opposite_drops(plane, opposite)
   prove every i, one in funnel {
     (one == plane) == (dish[i] == opposite)
       and every at: Triple { dish[i].drop(at) == -one.drop(at) }
   } by {
     exact.opposites_agree(one, dish[i], plane, opposite)
-    exact.opposite_drops(one, dish[i])
   }
 
   prove every i, one in funnel {
