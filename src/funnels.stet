@@ -29,6 +29,9 @@ const shapes = [
 // The panels at the rim of what sinks start this wide, as a fraction of the nearest bay's radius.
 const rim_width = 0.7
 
+// A column is at a free edge if it's within this fraction of its fan's reach.
+const at_an_edge = 0.25
+
 pub fn sinkings(slab: Slab) -> List<Relief> {
   all_bays = bays(slab)
   if all_bays.is_empty() { return [] }
@@ -82,14 +85,47 @@ fn sinking(slab: Slab, sunk: [Prop], shape: Shape, all_bays: [Bay]) -> Relief? {
 // One panel turns about each of the prop's faces, and the rest about its corners.
 fn fan(slab: Slab, prop: Prop, panels: Int, reach: F64) -> List<Tilt> {
   faces = prop.faces()
-  first = if faces.first() is some(face) { -face.inward().slope } else { point(1.0, 0.0) }
+  if faces.is_empty() {
+    return ways_from(slab, prop, panels, reach)
+      .map(way => Tilt.against(prop.corners(), slope_of(slab, way, reach)))
+  }
+
+  ways = around(-faces[0].inward().slope, panels)
   List.filled_by(panels, i => {
-    angle = tau * F64(i) / F64(panels)
-    slope = first.rotate(point(angle.cos(), angle.sin())).over(slab.steel.stretch()) * (1.0 / reach)
-    if faces.size > 0 and i * faces.size % panels == 0 {
+    slope = slope_of(slab, ways[i], reach)
+    if i * faces.size % panels == 0 {
       :about_wall(faces[i * faces.size / panels], -slope.length())
     } else {
       :against(prop.corners(), slope)
     }
   })
+}
+
+fn slope_of(slab: Slab, way: Point, reach: F64) -> Point {
+  way.over(slab.steel.stretch()) * (1.0 / reach)
+}
+
+fn around(first: Point, count: Int) -> List<Point> {
+  List.filled_by(count, i => {
+    angle = tau * F64(i) / F64(count)
+    first.rotate(point(angle.cos(), angle.sin()))
+  })
+}
+
+// The ways that a point column's panels slope. At a free edge, a fan is weakest if they're all
+// near to straight in: within 45° if the top and bottom bars are alike. A corner may have just one.
+fn ways_from(slab: Slab, column: Prop, panels: Int, reach: F64) -> List<Point> {
+  at = mean_of(column.footprint())
+  inwards = slab.outline.edges
+    .filter(
+      edge => not edge.is_supported() and (edge.nearest_to(at) - at).length() < at_an_edge * reach
+    )
+    .map(edge => edge.inward().slope)
+  if inwards.is_empty() { return around(point(1.0, 0.0), panels) }
+
+  (bottom, top) = (slab.steel.bottom.x + slab.steel.bottom.y, slab.steel.top.x + slab.steel.top.y)
+  least_cosine = 0.99 * (top / (bottom + top)).sqrt()
+  middle = mean_of(inwards).normalize() else return around(inwards[0], panels)
+  around(middle, panels)
+    .filter(way => way == middle or inwards.all(inward => way.dot(inward) > least_cosine))
 }

@@ -314,3 +314,11 @@ test "a short load that straddles a wall, and is the only one, still breaks the 
   loading = "bottom 1 1; top 1 1; wall from 1 1 to 1 2; line 100 from 0.99 1.5 to 1.01 1.5"
   expect 4.0 * pi / 2.0 < lowest(rectangle(30.0, 30.0, all_fixed, loading)) < 40.0
 }
+
+// The floor drops level, with a tiny fan at each of two inner columns and a partial one at each of
+// six on the edges. Each corner snaps off at twice the top strength.
+test "columns on free edges get the partial fans that suit them" {
+  set_time_limit(240s)
+  absorbed = 30.0 * (2.0 * 4.0 * pi + 6.0 * (pi + 2.0) + 4.0 * 2.0)
+  expect excess(floor_on(15.0, 10.0, all_free, columns(4, 3, 0.0, "")), absorbed / 1500.0) < 1.5
+}
