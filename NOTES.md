@@ -1,7 +1,7 @@
 # Notes
 
 ## Open questions about the spec
-- **May a patch that stands on a column overhang it by 1 mm?** The ticket says "wholly on a column", and also that the 1 mm rule covers columns. I took it that it may, and that columns which touch count as one.
+- **Should `--hinges N` leave out the governing pattern, if it has more than N hinges?** The ticket makes no exception, but rule 4 says that the lowest load governs, and a plainer Pattern 1 would overstate the slab's strength. So it stays as Pattern 1, and only the others are left out.
 
 ## Rules that must always hold
 1. The panels of every pattern, lifting or not, cover my slab, with no gap and no overlap.
@@ -25,6 +25,7 @@
 - A hinge along a fixed edge isn't inside the slab, and borders one panel and the support. One over an inner wall or at a column's face is inside it, and borders two panels, of which one may be the still one.
 - Positions are rounded to a micron, and must be within 10 km of the origin. Loads and strengths are from 1e-6 to 1e9, and a strength may be 0.
 - The 1 mm rule is in README.md. A corner, a load, a point column or a wall's end that it moves goes to the nearest point of the side, so a line load or a wall may swing a little. A patch never stands on an edge or a wall.
+- A patch that stands on a column may overhang it by 1 mm, and columns that touch count as one.
 - An edge, a load, a wall or a cast-in column that the 1 mm rule leaves with no size is left out.
 - A wall that joins a side adds a corner only where the support changes. It joins before any point column is left out.
 - The limit of 100 columns and walls counts every one that's written, even if it joins a side or is left out.
@@ -35,7 +36,9 @@
 - A load on a support does no work, but counts in the total.
 - A crack doesn't count as along an edge if it's under half a micron long, or overlaps the edge by at most 1% of the shorter of the two.
 - Before a pattern is ranked, panels that lower its load by less than a millionth are taken out.
-- Of patterns whose drops differ by less than 8% of the greatest drop, only the weakest is shown, so there may be fewer than `--show` asks for.
+- Of patterns whose drops differ by less than 8% of the greatest drop, only the weakest is shown, so there may be fewer than `--show` asks for. With `--hinges N`, it's the weakest of them that has N hinges or fewer, even if it looks like the governing pattern.
+- `--hinges` counts the numbered rows of a pattern's table, and so not the row that tiny hinges share. Like `--show`, it refuses a number that doesn't fit in 64 bits.
+- A governing pattern with too many hinges counts toward `--show`, and a line on standard error says why it's shown. If a pattern with few enough has exactly the same load, that one governs in its place.
 - Layers of bars whose work is within 0.1% of the greatest all govern.
 - A hinge that's under 0.5 mm long and absorbs at most 0.01% of the work has no row, but counts in the total. If such hinges add up to more than that, they share a row.
 - A plan leaves out a label that it has no room for. In the terminal, a column is drawn in place of a point load or a wall at the same spot.
