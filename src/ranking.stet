@@ -1,5 +1,6 @@
 // Chooses the pattern that governs, and the runners-up that are worth showing.
 import ./pattern { Pattern }
+import ./wording { hinge_count }
 
 // Patterns whose drops never differ by this fraction of the greatest drop are versions of one.
 const least_difference = 0.08
@@ -23,6 +24,19 @@ pub fn weakest(found: [Pattern], count: Int) -> List<Pattern> {
   }
 
   kept
+}
+
+// The weakest patterns that have at most `most_hinges`. But the lowest load always governs, so if
+// none of them is that weak, the pattern that is comes first.
+pub fn weakest_plain(found: [Pattern], count: Int, most_hinges: Int) -> List<Pattern> {
+  require count >= 1
+
+  governing = found.min_by(each => each.load_factor) else return []
+
+  // Look-alikes are dropped afterward, so that an intricate pattern can't hide a plain one.
+  plain = weakest(found.filter(each => hinge_count(each) <= most_hinges), count)
+  if plain.first() is some(first) and first.load_factor <= governing.load_factor { return plain }
+  [governing] + plain.first_items(count - 1)
 }
 
 fn look_alike(a: Pattern, b: Pattern) -> Bool { follows(a, b) and follows(b, a) }

@@ -110,6 +110,8 @@ pub fn numbered_hinges(pattern: Pattern) -> List<Border> {
   pattern.hinges().filter(hinge => not is_negligible(hinge, pattern))
 }
 
+pub fn hinge_count(pattern: Pattern) -> Int { numbered_hinges(pattern).size }
+
 // The first row has the titles. The first `text_columns` columns hold words, and the rest numbers.
 pub data Table { rows: List<List<Text>>, text_columns: Int }
 

@@ -21,6 +21,7 @@ test "a hinge that's under 0.5 mm long has no row, but counts in the total" {
   sketch = slab.outline.walls().map(wall => Tilt.about_wall(wall, 1.0))
   pattern = Pattern.from_sketch(slab, sketch) else panic("no load moves")
   expect pattern.hinges().size == 5
+  expect hinge_count(pattern) == if ridge < 0.0005 { 4 } else { 5 }
   expect pattern.absorbed_work().is_near(8.0 + ridge, 1e-9)
   expect hinge_table(pattern).rows[1..].map(row => row[1])
     == List<Text>.filled(if ridge < 0.0005 { 4 } else { 5 }, "sagging") + ["total"]
