@@ -7,6 +7,7 @@ Finds how a concrete slab would give way, by yield-line analysis. It builds patt
     stet build -o tmp/slabfold
     tmp/slabfold examples/mezzanine.slab
     tmp/slabfold examples/mezzanine.slab --show 1 --svg tmp/mezzanine.svg
+    tmp/slabfold examples/mezzanine.slab --hinges 12
 
 It shows up to three patterns, unless `--show` says otherwise. `--svg` also saves the report with color plans. This is part of what it prints:
 
@@ -45,6 +46,14 @@ No.  Hinge    Between    From            To              Length m  Turn rad  Wor
 2    hogging  K/support  (4.693, 5.000)  (2.030, 5.000)     2.663    0.2000     21.30   11.0%
 3    hogging  A/still    (6.592, 4.009)  (8.000, 2.000)     2.453    0.2094     13.66    7.1%
 ```
+
+## Patterns to check by hand
+`--hinges N` leaves out the patterns with more than N hinges, which are the numbered rows of a pattern's table. N is a whole number, 1 or more. The search is the same, and so are each pattern's load, plan and tables.
+- The patterns that remain are shown weakest first, and numbered without gaps. `--show` counts only those, so there may be fewer than it asks for.
+- Of patterns that look alike, it shows the weakest that has N hinges or fewer. So it can show a plainer version of a pattern, which would otherwise be hidden.
+- `--svg` saves the same patterns, under the same numbers.
+
+**The pattern that governs is never left out,** since a plainer one would overstate the slab's strength. If it has more than N hinges, it's still Pattern 1 and counts toward `--show`, and a line on standard error says so. With `--hinges 12`, the mezzanine above shows its 41 hinges at 555.0 kN, and then two patterns that are short enough, at 559.5 and 570.5 kN.
 
 ## Describing a slab
 The slab comes from a file such as [examples/mezzanine.slab](examples/mezzanine.slab), or from standard input. Units are m and kN, and `#` starts a comment.

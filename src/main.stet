@@ -1,9 +1,9 @@
-// slabfold [FILE] [--show N] [--svg FILE]
+// slabfold [FILE] [--show N] [--hinges N] [--svg FILE]
 import cli
 import io
 import system
 import ./pattern { Pattern }
-import ./ranking { weakest }
+import ./ranking { weakest, weakest_plain }
 import ./report { announces, report }
 import ./search { search }
 import ./sheet { sheet }
@@ -29,6 +29,7 @@ type Count = Int where it >= 1
 data Options {
   file: cli.File?,
   show: Count = 3,  // show up to N of the weakest patterns
+  hinges: Count?,   // leave out the patterns with more than N hinges, but for the one that governs
   svg: cli.File?,   // also save the report, with color plans, as an SVG file
 }
 
@@ -102,7 +103,12 @@ fn run(options: Options) {
   }
 
   slab = read_slab(options)
-  patterns = weakest(search(slab), options.show)
+  found = search(slab)
+  patterns = match options.hinges {
+    some(most) => weakest_plain(found, options.show, most)
+    none => weakest(found, options.show)
+  }
+
   if patterns.is_empty() {
     fail Failure.bad_slab("the slab is too narrow, or its loads too near a support, to analyze")
   }
@@ -115,6 +121,14 @@ fn run(options: Options) {
   }
 
   print_report(slab, patterns)
+  if options.hinges is some(most) { explain_excess(patterns[0], most) }
+}
+
+fn explain_excess(governing: Pattern, most_hinges: Int) {
+  hinges = wording.hinge_count(governing)
+  if hinges > most_hinges {
+    Log.line("slabfold: pattern 1 has {hinges} hinges, but is shown because it governs")
+  }
 }
 
 fn report_error(exit_code: u8, message: Str) -> u8 {

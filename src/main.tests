@@ -335,3 +335,107 @@ test "a mistake in the columns or walls exits with 1, and says what it is" with 
     expect result.exit_code == 1 and result.stdout.is_empty() and result.stderr.contains(words)
   })
 }
+
+// The text of each pattern in a report, from its load on. They have to be numbered without gaps.
+fn sections_of(lines: [Text]) -> List<Text> {
+  var sections = List<Text>()
+  for i, section in lines.join("\n").split_text("\nPattern ").list()[1..] {
+    label = if i == 0 { "1 governs: " } else { "{i + 1}: " }
+    sections.push((section.strip_prefix(label) else panic("there's no pattern {label}")).trim())
+  }
+
+  sections
+}
+
+fn row_count(section: Str) -> Int { hinge_rows(section.lines().map(line => "{line}")).size }
+
+// Each pattern's load factor, and how many hinges it has.
+fn factors_and_hinges(lines: [Text]) -> List<(F64, Int)> {
+  sections_of(lines).map(section => (number_after("kN,", section), row_count(section)))
+}
+
+const usual_bars_and_load = "bottom 30 30; top 30 30; uniform 10"
+
+const on_two_walls = "corner 0 0 free; corner 11 0 free; corner 11 4 free; corner 0 4 free;"
+  + "{usual_bars_and_load}; wall from 3 0 to 3 4; wall from 9 0 to 9 4"
+
+const propped_balcony = "corner 0 0 free; corner 9 0 free; corner 9 4 free; corner 0 4 fixed;"
+  + "{usual_bars_and_load}; column at 6 0; column at 6 4"
+
+const on_corner_columns = "corner 0 0 free; corner 8 0 free; corner 8 5 free; corner 0 5 free;"
+  + "{usual_bars_and_load}; column at 0 0; column at 0 5; column at 8 0; column at 8 5"
+
+// Its third pattern has ten hinges, and hides one that has five.
+const on_a_wall_and_two_columns =
+  "corner 0 0 free; corner 7 0 free; corner 7 6 free; corner 0 6 simple;"
+    + "{usual_bars_and_load}; column at 4 0; column at 4 6"
+
+const plain_reports: List<(Text, Text, List<(F64, Int)>)> = [
+  (on_two_walls, "--hinges 3", [(0.6667, 1), (1.333, 3), (1.5, 1)]),
+  (on_two_walls, "--hinges 1 --show 2", [(0.6667, 1), (1.5, 1)]),
+  (propped_balcony, "--hinges 2", [(0.6667, 1)]),
+  (on_corner_columns, "--hinges 1", [(0.375, 1), (0.96, 1)]),
+  (on_a_wall_and_two_columns, "--hinges 5", [(0.6667, 1), (1.094, 3), (1.3, 5)]),
+]
+
+test "--hinges shows the weakest patterns that have so few, in both reports" with scenarios {
+  set_time_limit(120s)
+  (slab, options, expected) = plain_reports[each(0..plain_reports.size)]
+  with_tool(() => {
+    lines = lines_of("{options} --svg out.svg", slab)
+    expect factors_and_hinges(lines) == expected
+
+    svg = read_file("out.svg") else panic("nothing was saved")
+    headings = lines.filter(line => line.starts_with("Pattern "))
+    expect svg.count(">Pattern ") == headings.size
+    expect headings.all(heading => svg.contains(">{heading}<"))
+  })
+}
+
+test "--hinges changes no pattern, and nothing above them" with scenarios {
+  set_time_limit(120s)
+  with_tool(() => {
+    (usual, plain) = (lines_of("", on_two_walls), lines_of("--hinges 1", on_two_walls))
+    expect sections_of(plain) == [sections_of(usual)[0], sections_of(usual)[2]]
+    expect plain[..10] == usual[..10]
+  })
+}
+
+test "the lowest load governs in both reports, however many hinges it has" with scenarios {
+  set_time_limit(120s)
+  with_tool(() => {
+    usual = lines_of("--show 1", mezzanine)
+    plain = lines_of("--hinges 12 --svg out.svg", mezzanine)
+    expect plain[..usual.size] == usual
+
+    counts = sections_of(plain).map(section => row_count(section))
+    expect counts.size == 3 and counts[0] > 12 and counts[1] <= 12 and counts[2] <= 12
+
+    svg = read_file("out.svg") else panic("nothing was saved")
+    expect svg.contains(">{usual[0]}<") and svg.count(">Pattern ") == 3
+    expect svg.contains(">{usual[0].replace("Collapse load", "Pattern 1 governs")}<")
+  })
+}
+
+test "a governing pattern with too many hinges is explained" with scenarios {
+  with_tool(() => {
+    governing = run_command("span.slab --show 1")
+    expect run_command("span.slab --show 1 --hinges 3") == governing
+    expect run_command("span.slab --hinges 1") == CommandResult {
+      ..governing,
+      stderr: "slabfold: pattern 1 has 3 hinges, but is shown because it governs\n",
+    }
+  })
+}
+
+test "--hinges takes a whole number from 1 up, and is in the help" with scenarios {
+  with_tool(() => {
+    for value in ["0", "-1", "2.5", "many", ""] {
+      result = run_command("span.slab --hinges {value}".trim())
+      expect result.exit_code == 2 and result.stdout.is_empty()
+      expect result.stderr.contains("--hinges")
+    }
+
+    expect run_command("--help").stdout.contains("--hinges N")
+  })
+}

@@ -29,3 +29,10 @@ floor 6 5 0 '' | expect_factor 60 1.35 1.4
 
 # Any row of these bays would fold at 2.268, but the whole floor sinks first.
 floor 6 5 0.5 '0.4 by 0.4' | expect_factor 60 1.95 2.1
+
+# The governing pattern is the only one that may have more hinges than were asked for.
+floor 6 5 0.5 '0.4 by 0.4' | timeout 60 "$PROGRAM" --hinges 12 > plain 2> err
+[ "$(head -n 1 plain)" = "$(head -n 1 out)" ]
+grep -qF 'is shown because it governs' err
+awk '$1 == "Pattern" { n++ } n > 1 && $2 ~ /^(sagg|hogg)ing$/ && $1 > 12 { long++ }
+  END { exit long || n != 3 }' plain
