@@ -192,6 +192,7 @@ Panels and hinges are worked out exactly, and then rounded to floats for the wor
 - The search returns at most one pattern with a hinge along a simple support or a free edge, and only if all its others are over 0.1% stronger. Deciding which hinges are near enough to count as along an edge is only tested.
 - No pattern that the search builds is lost, unless one that it returns is as weak, to within 0.1%. A guess can be dropped before it's built, because it moves no load, it's too intricate or floats can't resolve it. That this spares the weakest is only tested.
 - Every run that succeeds prints a report that opens with the lowest load that the search returned, and gives that load under "Pattern 1 governs". In both reports, the summary and a heading that says "governs" are only ever made for a pattern with the lowest load. The patterns are ranked from weakest to strongest. Writing a number's digits, and putting the text on the SVG page, are only tested.
+- That holds with `--hinges N` too, and no pattern after the first is printed with over N hinges. The choice is among the search's own patterns, unchanged. It starts with one that has over N only if all those with N or fewer are stronger. Unless it has filled `--show`, each pattern with N or fewer is chosen, or else one with N or fewer that looks like it and is as weak. Counting a table's rows, judging what looks alike, which runners-up fill `--show`, and that the SVG has the same patterns are only tested.
 - The summary's first line and every pattern's heading end with "(upper bound on the true strength)", and the summary says "CANNOT CARRY" just when the load factor is below 1. If a column remains, it ends with the warning on punching shear.
 
 **Checked on every pattern as the program runs:** that the sides of the panels' pieces pair up, and that those left over run around the outline. It would stop rather than report a pattern that failed. That none fails is only tested, but it's proved that in one that passes:

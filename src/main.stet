@@ -102,6 +102,13 @@ fn run(options: Options) {
     }
   }
 
+  // Only the pattern that governs may be printed with more hinges than were asked for.
+  claim before print_report(_, shown) {
+    if options.hinges is some(most) {
+      every i in 1..shown.size { wording.hinge_count(shown[i]) <= most }
+    }
+  }
+
   slab = read_slab(options)
   found = search(slab)
   patterns = match options.hinges {
