@@ -182,25 +182,40 @@ A hinge counts as **along an edge** if the stretch of it that's beside the edge 
 There's one exception: a crack along an edge may govern if nothing else is as weak. Where a layer of bars has no strength, the weakest crack really can be that near: a slab with `bottom 30 0` tears beside its north and south walls, and one with `top 0 0` sheds a sliver of a loaded free edge. The same goes for a slab that's only millimeters wide. If every pattern without such a crack is over 0.1% stronger, the weakest one governs and is shown as it is. No other pattern is excepted.
 
 ## How far it's checked
-Panels and hinges are worked out exactly, and then rounded to floats for the work and the drawings. The proofs about geometry stop at that rounding.
+Panels and hinges are worked out exactly, and then rounded to floats for the work and the drawings. The proofs about geometry stop at that rounding. They take the slab as it stands after the 1 mm rule. None of them says that a run will finish, or how much time or memory it needs.
 
-**Proved, for every slab and whatever the search tries, lifting or not:**
-- The panels cover the slab with no gap or overlap: every point of it is in exactly one panel, unless it's on a line where two of the pattern's planes cross. No panel reaches off the slab.
-- Wherever two panels touch, they drop by the same amount, and no point of a supported edge, a column or an inner wall drops or lifts. That's where the 1 mm rule has put them, which is only tested.
-- The moving panels that a pattern holds, for its loads and its plans, are made of those panels' convex pieces, with their corners rounded. Rounding and scaling their slopes is only tested, as is saying which of them lift.
-- The load factor is the hinges' work over the loads' work. Each hinge absorbs what Johansen's rule gives for the slab's bars and the turn between the panels that it names, from the bottom bars if it sags and the top ones if it hogs. Which of those it does follows exactly from its two panels' planes. That it names the right panels and is counted once is only tested, as are joining its stretches into one row of the table, and working out the loads' work and their total.
-- The search returns at most one pattern with a hinge along a simple support or a free edge, and only if all its others are over 0.1% stronger. Deciding which hinges are near enough to count as along an edge is only tested.
-- No pattern that the search builds is lost, unless one that it returns is as weak, to within 0.1%. A guess can be dropped before it's built, because it moves no load, it's too intricate or floats can't resolve it. That this spares the weakest is only tested.
-- Every run that succeeds prints a report that opens with the lowest load that the search returned, and gives that load under "Pattern 1 governs". In both reports, the summary and a heading that says "governs" are only ever made for a pattern with the lowest load. The patterns are ranked from weakest to strongest. Writing a number's digits, and putting the text on the SVG page, are only tested.
-- That holds with `--hinges N` too, and no pattern after the first is printed with over N hinges. The choice is among the search's own patterns, unchanged. It starts with one that has over N only if all those with N or fewer are stronger. Unless it has filled `--show`, each pattern with N or fewer is chosen, or else one with N or fewer that looks like it and is as weak. Counting a table's rows, judging what looks alike, which runners-up fill `--show`, and that the SVG has the same patterns are only tested.
-- The summary's first line and every pattern's heading end with "(upper bound on the true strength)", and the summary says "CANNOT CARRY" just when the load factor is below 1. If a column remains, it ends with the warning on punching shear.
+**Proved of every pattern, lifting or not:**
+- The panels cover the slab with no gap or overlap, and none reaches off it. Every point is in exactly one panel, unless it's on a line where two of the pattern's planes cross.
+- Wherever two panels touch, they drop by the same amount. No point of a supported edge, a column or an inner wall drops or lifts.
+- The loads' work is taken on those same panels. Working it out is only tested, as are scaling the deepest drop to 1 m and saying which panels lift.
+- The load factor is the hinges' work over the loads' work.
+- Each hinge absorbs what Johansen's rule gives for the turn between the two panels that it names. Their planes decide exactly whether it sags, and uses the bottom bars, or hogs, and uses the top ones. That it names the right panels and is counted once is only tested.
 
-**Checked on every pattern as the program runs:** that the sides of the panels' pieces pair up, and that those left over run around the outline. It would stop rather than report a pattern that failed. That none fails is only tested, but it's proved that in one that passes:
-- Each stretch of a hinge inside the slab is a whole side of exactly two pieces, of two different panels. Every side of a moving piece is a hinge, lies on an edge, or is shared with another piece of its own panel.
-- A side is given an edge's support only if it lies on that edge, between its ends, and any other side is clear of the outline. A side that's given a free edge or a simple support absorbs no work.
+**Proved of the search:**
+- It returns at most one pattern with a hinge along a simple support or a free edge, and only if all its others are over 0.1% stronger. Deciding which hinges count as along an edge is only tested.
+- The lowest load that it returns is within 0.1% of the weakest pattern that it built. A guess is dropped before it's built if it moves no load, is too intricate, or can't be resolved in floats. That this spares the weakest is only tested.
+
+**Proved of the report, whatever the options:**
+- Every run that succeeds prints a report that opens with the lowest load that the search returned, and gives that load under "Pattern 1 governs". In the SVG too, the summary and the word "governs" only go to a pattern with that load.
+- With `--hinges N`, no pattern after the first has over N hinges.
+- The summary's first line and every pattern's heading end with "(upper bound on the true strength)".
+- The summary says "CANNOT CARRY" just when the load factor is below 1. If the slab stands on a column, it ends with the warning on punching shear.
+
+The opening load and the heading of Pattern 1 are proved to reach the terminal. That the rest is printed, these two warnings included, and that any of it reaches the SVG, is only tested.
+
+**Proved of the choice of patterns:**
+- The patterns are chosen unchanged, and ranked from weakest to strongest.
+- With `--hinges N`, the first has over N hinges only if all those with N or fewer are stronger.
+- An intricate pattern doesn't hide a plain one. Unless `--show` is filled, each pattern with N or fewer hinges is chosen, or else a look-alike that's as weak and also has N or fewer.
+
+These rules hold among the patterns that the choice is given. It's only tested that it's given all that the search returned, and your `--show` and N. So are counting a table's rows, judging what looks alike, and which runners-up fill `--show`.
+
+**Checked on every pattern as the program runs:** each panel is made of convex pieces, whose sides must pair up, or else run around the outline. The program would stop rather than report a pattern that failed. That none fails is only tested, but it's proved that in one that passes:
+- Each stretch of a hinge inside the slab borders exactly two panels. Every side of a moving piece is a hinge, lies on an edge, or is shared with another piece of its own panel.
+- A side has an edge's support only if it lies on that edge. One on a free edge or a simple support absorbs no work.
 
 The proofs also rest on a check, each time that a corner is put in lowest terms, that the division is exact.
 
-**Only tested:** the loads' work, against an independent model, for every pattern of some 90 slabs; which bars govern; reading the file, the 1 mm rule and whether a slab would tip; the tables and the drawings; and how low the search gets, against textbook results, finer nets and mirror images.
+**Only tested:** the loads' work, against an independent model, for every pattern of some 90 slabs; the total load; which bars govern; reading the file, the 1 mm rule and whether a slab would tip; the tables, their digits and the drawings; and how low the search gets, against textbook results, finer nets and mirror images.
 
-**A slab and its mirror image can get different loads,** since the search can settle in a different pattern for each. Both are upper bounds, so the lower is the better answer. Of the 300 four-sided slabs in slow/mirror.sh, one differs by over 1%, and none by over 2%. Two that agree can both be too high.
+**A slab and its mirror image can get different loads,** since the search can settle in a different pattern for each. Both are upper bounds, so the lower is the better answer. Of the 300 four-sided slabs in slow/mirror.sh, one differs by over 1%, and none by over 2%. On columns and walls, a difference of 9% has been seen. Two that agree can both be too high.
