@@ -439,3 +439,42 @@ test "--hinges takes a whole number from 1 up, and is in the help" with scenario
     expect run_command("--help").stdout.contains("--hinges N")
   })
 }
+
+// Its loads' center is 1 m beyond the second wall.
+const overhanging = "corner 0 0 free; corner 6 0 free; corner 6 4 free; corner 0 4 free;"
+  + "wall from 0.2 0 to 0.2 4; wall from 2 0 to 2 4; bottom 60 60; top 60 60; uniform 5"
+
+// Each has a row of its governing pattern's tables.
+const rows_to_check: List<(Text, Text)> = [
+  (overhanging, "top bars along y 60.00 0 0.0%"),
+  (
+    "corner 0 0 simple; corner 6 0 simple; corner 6 4 simple; corner 0 4 simple; bottom 30 0;"
+      + "top 30 30; uniform 10",
+    "2 sagging C/B (3.000, 0.000) (0.000, 0.000) 3.000 tears 0 0.0%",
+  ),
+  (
+    "corner 0 0 fixed; corner 200 0 free; corner 200 300 free; corner 0 300 free; bottom 900 900;"
+      + "top 900 900; uniform 0.01",
+    "1 hogging A/support (0.000, 0.000) (200.000, 0.000) 200.000 0.003333 600.0 100.0%",
+  ),
+  (
+    "corner 0 0 simple; corner 4 0 free; corner 4 4 free; corner 0 4 simple; bottom 30 30; top 0 0;"
+      + "point 50 at 1.5 1.5",
+    "1 sagging A/C (1.000, 1.000) (2.000, 2.000) 1.414 3.317e-7 0.00001407 100.0%",
+  ),
+]
+
+// The same as a line of the SVG's, with a space between its cells.
+fn cells_of(svg_line: Str) -> Text {
+  svg_line.split_text("</text>").filter_map(cell => cell.cut_last('>').1).join(" ").trim()
+}
+
+test "in both reports, the tables leave out noise, and give a small turn in full" with scenarios {
+  set_time_limit(120s)
+  (slab, row) = rows_to_check[each(0..rows_to_check.size)]
+  with_tool(() => {
+    expect lines_of("--show 1 --svg out.svg", slab).has(row)
+    svg = read_file("out.svg") else panic("nothing was saved")
+    expect svg.lines().any(line => cells_of(line) == row)
+  })
+}
