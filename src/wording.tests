@@ -1,4 +1,7 @@
-import ./samples { all_simple, lifting_between_pads, on_four_pads, rectangle, slab_of }
+import ./samples {
+  all_simple, any_slab_on_a_grid, lifting_between_pads, on_four_pads, rectangle, slab_of,
+}
+import ./search { search }
 import ./sketch { Tilt }
 
 test "figures have four significant digits" {
@@ -44,4 +47,34 @@ test "a top crack between moving panels hogs, and names both" {
       .map(row => "{row[1]} {row[2].split('/').list().sorted().join("/")}")
       .sorted()
     == ["hogging A/B", "hogging A/D", "hogging B/C", "hogging C/D", "sagging B/D"]
+}
+
+fn expect_work_reads_as(printed: Str, work: F64, pattern: Pattern) {
+  if work * 1e6 < pattern.absorbed_work() {
+    expect printed == "0"
+  } else {
+    expect printed.to_float()?.is_near(work, 0.0005 * work) == true
+  }
+}
+
+// Some layers of these slabs' bars have no strength, so their figures are of every size.
+test "any figure in any table is noise that's left out, or else is good to three digits" {
+  set_time_limit(120s)
+  slab = any_slab_on_a_grid(u32(each(0..16)))
+  for pattern in search(slab) {
+    (hinge_rows, steel_rows) = (hinge_table(pattern).rows, steel_table(slab, pattern).rows)
+    for i, hinge in numbered_hinges(pattern) {
+      (row, turn) = (hinge_rows[i + 1], hinge.course.kink.length())
+      expect_work_reads_as(row[7], hinge.work.x + hinge.work.y, pattern)
+      if row[7] == "0" and turn.round_to(4) > 1000.0 {
+        expect row[6] == "tears"
+      } else {
+        expect row[6].to_float()?.is_near(turn, 0.005 * turn) == true
+      }
+    }
+
+    for i, layer in Layer.all {
+      expect_work_reads_as(steel_rows[i + 1][2], layer.work_in(pattern), pattern)
+    }
+  }
 }
