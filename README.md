@@ -47,6 +47,8 @@ No.  Hinge    Between    From            To              Length m  Turn rad  Wor
 3    hogging  A/still    (6.592, 4.009)  (8.000, 2.000)     2.453    0.2094     13.66    7.1%
 ```
 
+In the tables, a hinge's or a layer's work is `0` if it's under a millionth of the pattern's total. If such a hinge turns by over 1,000 rad, its turn is `tears`. A turn under 0.01 rad has four significant digits, as work does.
+
 ## Patterns to check by hand
 `--hinges N` leaves out the patterns with more than N hinges, which are the numbered rows of a pattern's table. N is a whole number, 1 or more. The search is the same, and so are each pattern's load, plan and tables.
 - The patterns that remain are shown weakest first, and numbered without gaps. `--show` counts only those, so there may be fewer than it asks for.

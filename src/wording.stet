@@ -26,6 +26,23 @@ fn share(work: F64, pattern: Pattern) -> Text {
   if total == 0.0 { "-" } else { "{(100.0 * work / total).to_fixed(1)}%" }
 }
 
+// Work that's under this share of its pattern's total is only rounding.
+const least_work_share = 1e-6
+
+fn work_figure(work: F64, pattern: Pattern) -> Text {
+  if work < least_work_share * pattern.absorbed_work() { "0" } else { figure(work) }
+}
+
+// In radians. Each has a margin, so that rounding can't take 0.01 or 1,000 itself past it.
+const small_turn = 0.01 - 1e-12
+const tearing_turn = 1000.0 + 5e-5
+
+fn turn_figure(hinge: Border, pattern: Pattern) -> Text {
+  turn = hinge.course.rotation()
+  if turn > tearing_turn and work_figure(hinge.work.total(), pattern) == "0" { return "tears" }
+  if turn < small_turn { figure(turn) } else { turn.to_fixed(4) }
+}
+
 // A to Z, and then AA, AB and so on.
 pub fn panel_name(panel: Int) -> Text {
   require panel >= 0
@@ -130,8 +147,8 @@ fn hinge_row(number: Int, hinge: Border, pattern: Pattern) -> List<Text> {
     position(course.from),
     position(course.to),
     meters(course.length()),
-    course.rotation().to_fixed(4),
-    figure(work),
+    turn_figure(hinge, pattern),
+    work_figure(work, pattern),
     share(work, pattern),
   ]
 }
@@ -160,7 +177,8 @@ pub fn steel_table(slab: Slab, pattern: Pattern) -> Table {
   var rows: List<List<Text>> = [["Reinforcement", "Strength kNm/m", "Work kNm", "Share"]]
   for layer in Layer.all {
     work = layer.work_in(pattern)
-    rows.push([layer.title, figure(layer.strength(slab.steel)), figure(work), share(work, pattern)])
+    strength = figure(layer.strength(slab.steel))
+    rows.push([layer.title, strength, work_figure(work, pattern), share(work, pattern)])
   }
 
   Table { rows, text_columns: 1 }

@@ -1,3 +1,4 @@
+import ./geometry { Plane, point }
 import ./samples {
   all_simple, any_slab_on_a_grid, lifting_between_pads, on_four_pads, rectangle, slab_of,
 }
@@ -77,4 +78,28 @@ test "any figure in any table is noise that's left out, or else is good to three
       expect_work_reads_as(steel_rows[i + 1][2], layer.work_in(pattern), pattern)
     }
   }
+}
+
+// A strip that's as long as `reach` snaps off its fixed edge, and turns by 1 / `reach`.
+fn turn_of_cantilever(reach: F64, top: Int) -> Text {
+  slab = rectangle(4.0, reach, "fixed free free free", "bottom 1 1; top {top} {top}; uniform 1")
+  pattern =
+    Pattern.from_sketch(slab, [:about_wall(slab.outline.edges[0], 1.0)]) else panic("no load moves")
+  hinge_table(pattern).rows[1][6]
+}
+
+test turn_of_cantilever {
+  100.0, 1 => "0.0100"
+  100.1, 1 => "0.009990"
+  100.1, 0 => "0.009990"
+}
+
+test "a hinge tears if it turns by over 1,000 rad, and absorbs nothing" {
+  (gap, top) = (each(0.001, 0.0009), each(0, 1))
+  slab = rectangle(4.0, 3.0, "fixed free free free", "bottom 1 1; top {top} {top}; uniform 1")
+  strip = Tilt.loose(Plane.through(point(0.0, 3.0 - gap), 0.0, point(0.0, 1.0)))
+  pattern = Pattern.from_sketch(slab, [:about_wall(slab.outline.edges[0], 1.0), strip])
+    else panic("no load moves")
+  expect hinge_table(pattern).rows[1][6]
+    == if gap == 0.001 { "1000.0000" } else if top == 0 { "tears" } else { "1111.1111" }
 }
