@@ -478,3 +478,32 @@ test "in both reports, the tables leave out noise, and give a small turn in full
     expect svg.lines().any(line => cells_of(line) == row)
   })
 }
+
+// With no top bars, a bulge in the east side would snap off under any load.
+fn with_east_side(corners: Str) -> Text {
+  "corner 0 0 simple; corner 6 0 free; {corners}; corner 6 4 simple; corner 0 4 free; bottom 30 30;"
+    + "top 0 0; uniform 5"
+}
+
+test "a free side that bulges by 1 mm gets the report of a straight one" with scenarios {
+  set_time_limit(120s)
+  slanted_side = "corner 0 0 simple; corner 6 0 simple; corner 6 3 free; corner 4 3.667 free;"
+    + "corner 0 5 simple; bottom 30 30; top 0 0; uniform 5"
+  (bulging, straight, load) = each(
+    (with_east_side("corner 6.001 2 free"), with_east_side(""), "360.0 kN"),
+    (slanted_side, slanted_side.replace("corner 4 3.667 free", ""), "281.4 kN"),
+  )
+  with_tool(() => {
+    lines = lines_of("", bulging)
+    expect lines[0].contains(load) and lines == lines_of("", straight)
+  })
+}
+
+test "a bulge of 2 mm stays, and with no top bars it snaps off" with scenarios {
+  with_tool(() => {
+    lines = lines_of("--show 1", with_east_side("corner 6.002 2 free"))
+    expect lines[0].starts_with("Collapse load: 0 kN, 0 x")
+    expect hinge_rows(lines)
+      == ["1 hogging A/still (6.000, 4.000) (6.000, 0.000) 4.000 500.0000 0 -"]
+  })
+}
