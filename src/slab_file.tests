@@ -137,6 +137,57 @@ test "a corner that bulges stays, and dents don't add up to over 1 mm" (seed: u3
   expect refusal(wedge.text([wedge.at(0.5, 1.002)], "")).ends_with("the outline isn't convex here")
 }
 
+// How the wedge's other two sides are held, and where its list of corners starts.
+data Writing { by_walls: Bool, first: u8 }
+
+// The side is free, and has the `more` corners. Those that aren't `written` are left blank, so that
+// the rest stay in the same order.
+fn Wedge.with_free_side(self, more: [Point], written: Bool, writing: Writing) -> Text {
+  corners = [@apex, @from] + more + [@to]
+  held = if writing.by_walls { "free" } else { "simple" }
+  lines = List.filled_by(corners.size, step => {
+    i = (Int(writing.first) + if @is_clockwise { -step } else { step }).floor_mod(corners.size)
+    is_held = i == 0 or i == if @is_clockwise { 1 } else { corners.size - 1 }
+    line = "corner {words_for(corners[i])} {if is_held { held } else { "free" }}"
+    if written or not more.has(corners[i]) { line } else { "" }
+  })
+
+  walls = [@from, @to].map(end => "wall from {words_for(end)} to {words_for(@apex)}")
+  (lines + if writing.by_walls { walls } else { [] }).join("\n")
+    + "\nbottom 1 1\ntop 1 1\nuniform 1\npoint 1 at {words_for(@at(0.5, -0.9))}"
+}
+
+test "any free side that bulges by up to 1 mm is read as if it were straight" (
+  seed: u32,
+  a: Inset,
+  b: Inset,
+  c: Inset,
+  writing: Writing,
+) {
+  wedge = any_wedge(seed)
+
+  // Walls only join an outline that's convex, to within 1 mm.
+  most = if writing.by_walls { 0.495 } else { 0.998 }
+  more = [
+    wedge.at(0.2, most * F64(a) / 998.0),
+    wedge.at(0.5, -max(most * F64(b).abs() / 998.0, 0.002)),
+    wedge.at(0.7, most * F64(c) / 998.0),
+  ]
+  expect parse(wedge.with_free_side(more, true, writing))
+    == parse(wedge.with_free_side(more, false, writing))
+}
+
+test "a free side keeps all its corners if one bulges further, or if none does" (
+  seed: u32,
+  writing: Writing,
+) {
+  wedge = any_wedge(seed)
+  for (first, second) in [(-0.8, -1.002), (0.3, 0.9)] {
+    more = [wedge.at(0.2, first), wedge.at(0.5, second)]
+    expect parse(wedge.with_free_side(more, true, writing)).outline.edges.size == 5
+  }
+}
+
 test "a load within 1 mm of any wall stands on it, and no other does" (
   seed: u32,
   a: Inset,
