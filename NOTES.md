@@ -27,6 +27,8 @@
 - The 1 mm rule is in README.md. A corner, a load, a point column or a wall's end that it moves goes to the nearest point of the side, so a line load or a wall may swing a little. A patch never stands on an edge or a wall.
 - A patch that stands on a column may overhang it by 1 mm, and columns that touch count as one.
 - An edge, a load, a wall or a cast-in column that the 1 mm rule leaves with no size is left out.
+- A run of free edges that bulges slightly is made straight before anything else, so loads, columns and walls are measured from the straight edge. If that leaves the slab no area, it's refused.
+- A wall that joins a side is a supported edge, and so ends a run of free edges. But it only joins an outline that has no dent of over 1 mm. A column or an inner wall ends no run.
 - A wall that joins a side adds a corner only where the support changes. It joins before any point column is left out.
 - The limit of 100 columns and walls counts every one that's written, even if it joins a side or is left out.
 - A column's W and D are rounded to a micron, and one that rounds to 0 isn't positive.

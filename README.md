@@ -76,7 +76,8 @@ The slab comes from a file such as [examples/mezzanine.slab](examples/mezzanine.
 There may be any number of loads. They all act downward, and grow together until the slab collapses. Supports hold the slab down as well as up.
 
 **What's within 1 mm of a side is on it,** on any side, so positions can be written to the millimeter:
-- A corner that dents the outline by 1 mm or less lies on the straight side. That side runs between the corners that bulge, which stay where they are, so dents don't add up to more.
+- A corner that dents the outline by 1 mm or less lies on the straight side. That side runs between the corners that bulge, so dents don't add up to more.
+- A run of free edges from one supported edge to the next is one straight edge, if any of its corners bulges and all are within 1 mm of the line between its ends. The report is as if those corners weren't written. Other bulges stay.
 - A load that reaches off the slab by 1 mm or less ends at its edge.
 - A point load, or a whole line load, within 1 mm of supports stands on them. It counts in the total, but doesn't bend the slab.
 

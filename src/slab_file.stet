@@ -4,7 +4,8 @@ import ./outline { Corner, Grains, Outline, Spot, Support, grains_per_micron, mi
 import ./prop { Prop }
 import ./slab { Load, Slab, Steel, Strength }
 import ./snap {
-  ended_at_edges, prop_on_slab, stands_on_supports, with_props_joined, without_dents, would_tip,
+  ended_at_edges, prop_on_slab, slight_bulges, stands_on_supports, with_props_joined, without_dents,
+  would_tip,
 }
 
 // These keep every product of a load, a strength and some lengths well inside a float's range.
@@ -147,6 +148,10 @@ fn statements(text: Str) -> List<(Int, Statement)> {
   found
 }
 
+fn without<T: Copy>(items: [T], positions: [Int]) -> List<T> {
+  List.filled_by(items.size, i => i).filter(i => not positions.has(i)).map(i => copy items[i])
+}
+
 // An edge that only ran into a dent has no length once that's gone, and is left out.
 fn straightened(given: [(Int, Corner)]) -> List<(Int, Corner)> {
   moved = without_dents(given.map(numbered => numbered.1))
@@ -197,6 +202,29 @@ fn props_on(outline: Outline, given: [(Int, Prop)]) -> List<Prop> {
   props
 }
 
+// The outline and the props that remain, once the 1 mm rule has no more to do.
+fn outline_and_props(written: [(Int, Corner)], given: [(Int, Prop)]) -> (Outline, List<Prop>) {
+  corners = straightened(without(written, slight_bulges(written.map(numbered => numbered.1))))
+  var bare = outline_of(corners)
+
+  // A wall that joins a side ends a run of free edges, and a run that's made straight can take one.
+  loop {
+    (outline, props) = with_props_joined(bare, props_on(bare, given))
+    joined = outline.edges.map(edge => Corner { at: edge.from, support: edge.support })
+    kept = without(joined, slight_bulges(joined))
+    if kept.size == joined.size { return (outline, props) }
+
+    // The search depends on which corner is first, so that's still the first that was written.
+    first = corners
+        .filter_map(((_, corner)) => kept.find_where(each => each.at == corner.at))
+        .first()
+      else 0
+    bare = Outline(kept[first..] + kept[..first]) catch _ {
+      fail Mistake { line: none, message: "the corners all lie on one line" }
+    }
+  }
+}
+
 pub fn parse(text: Str) -> Slab {
   var corners = List<(Int, Corner)>(), given_loads = List<(Int, Load, List<Spot>)>()
   var bottoms = List<(Int, Strength)>(), tops = List<(Int, Strength)>()
@@ -211,8 +239,7 @@ pub fn parse(text: Str) -> Slab {
     }
   }
 
-  bare = outline_of(straightened(corners))
-  (outline, props) = with_props_joined(bare, props_on(bare, given_props))
+  (outline, props) = outline_and_props(corners, given_props)
   steel = Steel { bottom: only_strength(:bottom, bottoms), top: only_strength(:top, tops) }
   var loads = List<Load>()
   for (line, given, reach) in given_loads {

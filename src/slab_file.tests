@@ -417,3 +417,37 @@ test fate_among_props {
   "patch 1 from 3 -0.001 to 4 1"         => "stands"
   "patch 1 from 2 1.9995 to 3 2.0005"    => "bends"
 }
+
+// The east side runs from (6, 0) to (6, 4), by way of `east`.
+fn with_east(south: Str, east: Str, rest: Str) -> Text {
+  lines = "corner 0 0 {south}; corner 6 0 free; {east}; corner 6 4 simple; corner 0 4 free;"
+    + "bottom 1 1; top 1 1; uniform 1; {rest}"
+  lines.replace(";", "\n")
+}
+
+test "walls, columns and loads meet a side that's been made straight" {
+  rest =
+    each("wall from 6 0 to 6 4", "wall from 6 0 to 6 1", "column at 6.001 2; point 1 at 6.001 2")
+  expect parse(with_east("simple", "corner 6.001 2 free", rest))
+    == parse(with_east("simple", "", rest))
+  expect refusal(with_east("simple", "corner 6.001 2 free", "point 1 at 6.0015 2"))
+    == "9: this load reaches off the slab"
+}
+
+test "a bulge stays unless the whole run of free edges is straight" {
+  (south, east, rest, stays) = each(
+    ("free", "corner 6.001 2 free", "", true),
+    ("simple", "corner 6.001001 2 free", "", true),
+    ("simple", "corner 6.001 2 simple", "", true),
+    ("free", "corner 6.001 2 free", "wall from 6 0.5 to 6 1", false),
+    ("simple", "corner 6.001 2 free", "wall from 3 2 to 6 2", false),
+  )
+  corners = parse(with_east(south, east, rest)).outline.corners()
+  expect corners.any(at => at.x > 6.0009) == stays
+}
+
+test "nothing is left of a slab that's only a 1 mm bulge" {
+  lines = floor.replace("6 4", "6 0.001").replace("0 4", "0 0.001") + "uniform 1\n"
+  expect refusal(lines.replace("0 0 free", "0 0 fixed")) == "0: a slab needs at least three corners"
+  expect refusal(lines + "wall from 0 0 to 6 0") == "0: the corners all lie on one line"
+}

@@ -30,6 +30,33 @@ pub fn without_dents(corners: [Corner]) -> List<Corner> {
   })
 }
 
+// The positions of the corners to do without. They're those within each run of free edges that
+// bulges, but stays within 1 mm of the straight line from one supported edge to the next.
+pub fn slight_bulges(corners: [Corner]) -> List<Int> {
+  is_clockwise = area_of(corners.map(corner => corner.at.point())).total < 0.0
+  var spare = List<Int>()
+  for i, corner in corners {
+    start = (i + 1) % corners.size
+    if corner.support == :free or corners[start].support != :free { continue }
+
+    var within = List<Int>(), end = (start + 1) % corners.size
+    while corners[end].support == :free {
+      within.push(end)
+      end = (end + 1) % corners.size
+    }
+
+    // What bulges is on this line's left.
+    (from, to) = if is_clockwise { (start, end) } else { (end, start) }
+    line = Edge { from: corners[from].at, to: corners[to].at, support: :free }
+    spots = within.map(each => corners[each].at)
+    if spots.any(at => line.has_on_left(at)) and spots.all(at => is_near(line, at.point())) {
+      spare.append(within)
+    }
+  }
+
+  spare
+}
+
 // Returns none if the spot is over 1 mm off the slab.
 fn on_slab(outline: Outline, at: Spot) -> Spot? {
   if outline.contains(at) { return at }
