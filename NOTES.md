@@ -14,7 +14,7 @@
 
 ## Other rules
 - All the loads grow by one factor, self-weight included, and the collapse load is their total at that factor.
-- A support holds the slab down, so nothing lifts off it. A slab that merely rests on its walls can be weaker.
+- A support holds the slab down, so nothing lifts off it. A slab that merely rests on its walls can be weaker, even if it isn't warned that it would tip over. That warning goes by the supports and loads as the 1 mm rule leaves them.
 - A slab and its mirror image needn't get the same load.
 - Patterns with top cracks between moving panels, or panels that lift, are shown only if one of them is over 0.1% weaker than every pattern without.
 - A slab whose load factor is 1, to within rounding, may or may not be told that it CANNOT CARRY its loads.

@@ -83,6 +83,8 @@ There may be any number of loads. They all act downward, and grow together until
 
 A deeper dent, or a load that reaches further off, is refused.
 
+**A slab that merely rests on its supports may tip over.** The third line of both summaries is `The slab would tip over unless its supports hold it down.` if the center of all the loads, including those on supports, is over 1 mm outside the smallest convex shape around the supports. It's left out if an edge is fixed, a column is cast in, or the collapse load is 0. The loads and patterns still take the slab to be held down.
+
 It exits with 0 after an analysis, whatever that found, 1 for a mistake in the slab, 2 for a wrong option or an unreadable file, and 3 if output couldn't be written.
 
 ## Columns and inner walls

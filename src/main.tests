@@ -507,3 +507,24 @@ test "a bulge of 2 mm stays, and with no top bars it snaps off" with scenarios {
       == ["1 hogging A/still (6.000, 4.000) (6.000, 0.000) 4.000 500.0000 0 -"]
   })
 }
+
+const would_tip_over = "The slab would tip over unless its supports hold it down."
+
+test "both reports warn of a slab that would tip over, unless it carries nothing" with scenarios {
+  set_time_limit(120s)
+  (slab, load, tips) = each(
+    (overhanging, "180.0 kN, 1.500", true),
+    ("{overhanging}; line 25 from 0.2 0 to 0.2 4", "330.0 kN, 1.500", false),
+    (on_a_wall_and_two_columns.replace("column at 4", "column at 3"), "157.5 kN, 0.3750", true),
+    (overhanging.replace("top 60 60", "top 0 0"), "0 kN, 0", false),
+  )
+  with_tool(() => {
+    lines = lines_of("--show 1 --svg out.svg", slab)
+    expect lines[0].starts_with("Collapse load: {load} x")
+    expect lines.find(would_tip_over) == if tips { 2 } else { none }
+
+    svg = read_file("out.svg") else panic("nothing was saved")
+    texts = svg.lines().filter(line => line.starts_with("<text")).map(line => cells_of(line))
+    expect texts.find(would_tip_over) == lines.find(would_tip_over)
+  })
+}

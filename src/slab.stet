@@ -1,5 +1,5 @@
 // A slab, with its steel and its loads. Forces are in kN.
-import ./geometry { Point, Rectangle, area_of, point }
+import ./geometry { Point, Rectangle, Resultant, area_of, point }
 import ./outline { Outline, Spot }
 import ./prop { Prop }
 
@@ -34,16 +34,27 @@ pub data Slab {
   loads: List<Load>,
 
   // The rest are only added up, so that rounding can't make them seem to do work.
-  load_on_supports: F64,
+  load_on_supports: Resultant,
 }
 
-pub fn Load.force(self, outline: Outline) -> F64 {
+pub fn Load.resultant(self, outline: Outline) -> Resultant {
   match self {
-    :uniform(pressure) => pressure * area_of(outline.corners()).total
-    :point(force, _) => force
-    :line(per_meter, from, to) => per_meter * (to.point() - from.point()).length()
-    :patch(pressure, area) => pressure * area_of(outline.part_of(area.corners())).total
+    :uniform(pressure) => area_of(outline.corners()).times(pressure)
+    :point(force, at) => Resultant.at(at.point(), force)
+    :line(per_meter, from, to) => {
+      (start, end) = (from.point(), to.point())
+      Resultant.at(start.mix(end, 0.5), per_meter * (end - start).length())
+    }
+    :patch(pressure, area) => area_of(outline.part_of(area.corners())).times(pressure)
   }
+}
+
+pub fn Load.force(self, outline: Outline) -> F64 { @resultant(outline).total }
+
+pub fn resultant_of(loads: [Load], outline: Outline) -> Resultant {
+  var sum = Resultant.zero()
+  for load in loads { sum = sum.plus(load.resultant(outline)) }
+  sum
 }
 
 // The corners of the place where a load stands, or none if it's everywhere.
@@ -56,4 +67,7 @@ pub fn Load.footprint(self) -> List<Point>? {
   }
 }
 
-pub fn Slab.total_load(self) -> F64 { @load_on_supports + @loads.sum(load => load.force(@outline)) }
+// This includes the loads that stand on supports.
+pub fn Slab.resultant(self) -> Resultant { @load_on_supports.plus(resultant_of(@loads, @outline)) }
+
+pub fn Slab.total_load(self) -> F64 { @resultant().total }

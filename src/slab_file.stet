@@ -2,7 +2,7 @@
 import ./geometry { Rectangle }
 import ./outline { Corner, Grains, Outline, Spot, Support, grains_per_micron, microns_per_meter }
 import ./prop { Prop }
-import ./slab { Load, Slab, Steel, Strength }
+import ./slab { Load, Slab, Steel, Strength, resultant_of }
 import ./snap {
   ended_at_edges, prop_on_slab, slight_bulges, stands_on_supports, with_props_joined, without_dents,
   would_tip,
@@ -264,6 +264,6 @@ pub fn parse(text: Str) -> Slab {
   }
 
   load_on_supports =
-    loads.filter(load => stands_on_supports(outline, props, load)).sum(load => load.force(outline))
+    resultant_of(loads.filter(load => stands_on_supports(outline, props, load)), outline)
   Slab { outline, props, steel, loads: bending, load_on_supports }
 }

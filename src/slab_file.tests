@@ -198,7 +198,7 @@ test "a load within 1 mm of any wall stands on it, and no other does" (
     (words_for(wedge.at(0.2, F64(a) / 1000.0)), words_for(wedge.at(0.7, F64(b) / 1000.0)))
   slab = parse(wedge.text([], "point 5 at {start}\nline 2 from {start} to {end}"))
   expect slab.loads == [:uniform(1.0)]
-  expect slab.load_on_supports.is_near(5.0 + (wedge.to - wedge.from).length(), 1e-4)
+  expect slab.load_on_supports.total.is_near(5.0 + (wedge.to - wedge.from).length(), 1e-4)
 
   (inside, outside) = (words_for(wedge.at(0.5, 1.002)), words_for(wedge.at(0.5, -1.002)))
   for load in ["point 5 at", "line 2 from {start} to"] {
@@ -229,7 +229,7 @@ fn fate_of(load: Str) -> Text {
   slab = parse(part_wall + "uniform 1\n" + load) catch _ { return "refused" }
   if slab.loads.size > 1 {
     "bends"
-  } else if slab.load_on_supports > 0.0 {
+  } else if slab.load_on_supports.total > 0.0 {
     "stands"
   } else {
     "gone"

@@ -5,7 +5,7 @@ import ./outline {
   Corner, Edge, Outline, Spot, Support, convex_hull, grains_per_micron, microns_per_meter,
 }
 import ./prop { Prop }
-import ./slab { Load }
+import ./slab { Load, Slab }
 import ./work { Interval }
 
 // In meters. The extra nanometer is for rounding, so that 1 mm itself is within reach.
@@ -161,24 +161,44 @@ fn corners_along(edge: Edge, stretches: [Edge]) -> List<Corner> {
   corners
 }
 
+// Whether an edge is fixed, or a column is cast in.
+fn is_clamped(outline: Outline, props: [Prop]) -> Bool {
+  outline.edges.any(edge => edge.support == :fixed) or props.any(prop => prop is :cast_column(_, _))
+}
+
+// The sides of the smallest convex shape around the supports. There are only two if that's a line,
+// and none if it's a point.
+fn around_supports(outline: Outline, props: [Prop]) -> List<Edge> {
+  ends = outline.walls().flat_map(wall => [wall.from, wall.to])
+  hull = convex_hull(ends + props.flat_map(prop => prop.corners()))
+  List
+    .filled_by(hull.size, i => Edge {
+      from: hull[i],
+      to: hull[(i + 1) % hull.size],
+      support: :free,
+    })
+    .filter(side => side.from != side.to)
+}
+
 // Whether the slab could turn about all of its supports at once, since they're within 1 mm of one
 // line, and none is fixed or cast in.
 pub fn would_tip(outline: Outline, props: [Prop]) -> Bool {
-  if outline.edges.any(edge => edge.support == :fixed) { return false }
-  if props.any(prop => prop is :cast_column(_, _)) { return false }
+  if is_clamped(outline, props) { return false }
 
-  ends = outline.walls().flat_map(wall => [wall.from, wall.to])
-  hull = convex_hull(ends + props.flat_map(prop => prop.corners()))
-  if hull.size < 3 { return true }
+  // The narrowest strip that holds them runs along one of these sides.
+  sides = around_supports(outline, props)
+  places = sides.map(side => side.from.point())
+  sides.size < 3 or sides.any(side => side.clearance(places) <= 2.0 * reach)
+}
 
-  // The narrowest strip that holds them runs along a side of their hull.
-  places = hull.map(spot => spot.point())
-  for i, from in hull {
-    side = Edge { from, to: hull[(i + 1) % hull.size], support: :free }
-    if side.clearance(places) <= 2.0 * reach { return true }
-  }
+// Whether the slab would tip over if it merely rested on its supports, since the center of its
+// loads is over 1 mm outside them, and none is fixed or cast in.
+pub fn is_off_balance(slab: Slab) -> Bool {
+  if is_clamped(slab.outline, slab.props) { return false }
 
-  false
+  (sides, center) = (around_supports(slab.outline, slab.props), slab.resultant().center())
+  is_inside = sides.size >= 3 and sides.all(side => side.inward().drop_at(center) >= 0.0)
+  not (is_inside or sides.any(side => is_near(side, center)))
 }
 
 // A load that's wholly within 1 mm of supports goes straight into them.

@@ -4,6 +4,7 @@ import ./geometry { Point }
 import ./pattern { Pattern }
 import ./reinforcement { Layer }
 import ./slab { Slab }
+import ./snap { is_off_balance }
 
 // Four significant figures, or all the whole digits if there are more.
 fn figure(value: F64) -> Text {
@@ -71,6 +72,10 @@ pub fn summary(slab: Slab, governing: Pattern) -> List<Text> {
   // A slab that's known to be too weak is always called out, and no other is.
   claim (result[1] == "The slab CANNOT CARRY the given loads.") == (governing.load_factor < 1.0)
 
+  // A slab that's off balance is called out next, unless it carries nothing anyway.
+  claim (result[2] == "The slab would tip over unless its supports hold it down.")
+    == (governing.load_factor != 0.0 and is_off_balance(slab))
+
   // The summary ends with the warning if any column remains.
   claim if any prop in slab.props { prop is not :wall(_, _) } {
     result[result.size - 1] == "Punching shear at the columns isn't checked, and may govern."
@@ -83,8 +88,14 @@ pub fn summary(slab: Slab, governing: Pattern) -> List<Text> {
   }
 
   ["Collapse load: " + collapse_load(slab, governing), verdict]
+    + tipping(slab, governing)
     + governing_steel(governing)
     + warnings(slab)
+}
+
+fn tipping(slab: Slab, governing: Pattern) -> List<Text> {
+  if governing.load_factor == 0.0 or not is_off_balance(slab) { return [] }
+  ["The slab would tip over unless its supports hold it down."]
 }
 
 fn warnings(slab: Slab) -> List<Text> {
