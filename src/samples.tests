@@ -253,3 +253,30 @@ pub fn with_any_funnel(slab: Slab, take relief: Relief, rng_seed: Int) -> (Slab,
 
   (Slab { ..slab, props: slab.props + [column] }, relief)
 }
+
+// A free slab with no top bars, that overhangs two walls or four columns. Its one load runs right
+// up to the lines between them, and `beyond` meters past the east one.
+pub fn any_slab_loaded_to_its_props(seed: u32, beyond: F64) -> Slab {
+  var rng = random.new(seed)
+  (origin, overhang) = ([0.0, -0.15, 100.0, 9000.0][rng.below(4)], 0.05 * F64(rng.between(2, 20)))
+  (west, south) = (origin + overhang, origin + overhang)
+  (east, north) = (west + F64(rng.between(3, 6)), south + F64(rng.between(3, 6)))
+  (far_east, far_north) = (east + overhang, north + overhang)
+  props = if rng.chance(0.5) {
+    [west, east].map(x => "wall from {x} {south} to {x} {north}")
+  } else {
+    [west, east].map(x => "column at {x} {south}; column at {x} {north}")
+  }
+
+  load = [
+    "patch 5 from {west} {south} to {east + beyond} {north}",
+    "line 10 from {west} {north} to {east + beyond} {south}",
+    "line 10 from {west} {south} to {east + beyond} {south}",
+    "point 50 at {east - 1.0} {north}; line 1 from {west} {south} to {east + beyond} {south + 1.0}",
+  ][rng.below(4)]
+  slab_of(
+    "corner {origin} {origin} free; corner {far_east} {origin} free;"
+      + "corner {far_east} {far_north} free; corner {origin} {far_north} free;"
+      + "bottom 30 30; top 0 0; {props.join(";")}; {load}"
+  )
+}

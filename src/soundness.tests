@@ -6,11 +6,12 @@ import ./ranking { weakest }
 import ./reinforcement { Layer, governing }
 import ./relief { Relief }
 import ./samples {
-  any_relief, any_slab, any_slab_on_a_grid, any_slab_on_broken_walls, any_slab_on_piers,
-  any_slab_on_props, rectangle, slab_of, with_any_funnel,
+  any_relief, any_slab, any_slab_loaded_to_its_props, any_slab_on_a_grid, any_slab_on_broken_walls,
+  any_slab_on_piers, any_slab_on_props, rectangle, slab_of, with_any_funnel,
 }
 import ./search { search }
 import ./seeds { seeds }
+import ./sketch { Tilt }
 import ./slab { Load, Slab }
 import ./support { supported_tiling }
 import ./survey { survey }
@@ -389,5 +390,31 @@ test "every sketch of the search holds the slab on its supports, with no panel a
       + search(slab).map(pattern => pattern.relief) {
     expect supported_tiling(slab.outline, slab.props, relief.exact_dishes(), []).dishes
       == relief.exact_dishes()
+  }
+}
+
+// Without a sagging hinge, the slab can only drop outside the shape that its supports surround.
+test "with no top bars, a slab carries nothing just if a load reaches past its supports" {
+  set_time_limit(240s)
+  (seed, beyond) = (u32(each(0..8)), each(0.0, 1e-6))
+  patterns = search(any_slab_loaded_to_its_props(seed, beyond))
+  expect not patterns.is_empty()
+  expect patterns.any(pattern => pattern.load_factor == 0.0) == (beyond > 0.0)
+}
+
+test "an overhang that snaps off at any angle counts only if a load is on it" (
+  seed: u32,
+  degrees: u16,
+) {
+  (angle, east) = (F64(degrees).to_radians(), point(1.0, 0.0))
+  for (beyond, outward) in [(0.0, point(angle.cos(), angle.sin())), (0.0, east), (1e-6, east)] {
+    slab = any_slab_loaded_to_its_props(seed, beyond)
+    sketch = [Tilt.against(slab.props.flat_map(prop => prop.corners()), outward)]
+    load_factor: F64? = if beyond > 0.0 { 0.0 } else { none }
+    expect Pattern.from_sketch(slab, sketch)?.load_factor == load_factor
+
+    // The loads' work is worked out another way for a relief that isn't one plain dish.
+    relief = Relief { ..Relief.of(sketch), dishes: [[1], [0]] }
+    expect Pattern.from_relief(slab, relief)?.load_factor == load_factor
   }
 }
