@@ -2,6 +2,7 @@
 
 ## Open questions about the spec
 - **Should `--hinges N` leave out the governing pattern, if it has more than N hinges?** The ticket makes no exception, but rule 4 says that the lowest load governs, and a plainer Pattern 1 would overstate the slab's strength. So it stays as Pattern 1, and only the others are left out.
+- **Should the slab on four columns with `top 0 0` get about 3.2 x, as the ticket on false zeros says?** It gets 2.559 x. 3.225 x is only its weakest dish, and fans around its columns are weaker. With `top 1e-6 1e-6` it gets 2.507 x, so it can't carry more with no top bars at all. Rule 4 says that the lowest load governs, so it stays at 2.559 x.
 
 ## Rules that must always hold
 1. The panels of every pattern, lifting or not, cover my slab, with no gap and no overlap.
@@ -11,6 +12,7 @@
 5. That load is always labeled an upper bound on the true strength.
 6. It really is an upper bound: the panels stay joined, the slab stays on its supports, and the hinges absorb just the work that the loads do.
 7. In no pattern does any point of a column or a wall drop or lift.
+8. The collapse load is 0 only if a load really drops while the hinges absorb nothing.
 
 ## Other rules
 - All the loads grow by one factor, self-weight included, and the collapse load is their total at that factor.
@@ -34,7 +36,7 @@
 - A column's W and D are rounded to a micron, and one that rounds to 0 isn't positive.
 - The legends only explain columns and walls if one remains.
 - A slab is refused if a load reaches over 1 mm off it, if it has no support, or if all of its loads stand on supports. So is one that floats can't resolve, which is about a billion times narrower than its distance from the origin.
-- A pattern is left out if it has a panel so steep that floats can't give its drop to about five digits. Its load doesn't count as found.
+- A pattern is left out if it has a panel so steep that floats can't give its drop to about five digits, or if its loads drop so little that floats can't give their work to about four. Its load doesn't count as found.
 - A load on a support does no work, but counts in the total.
 - A crack doesn't count as along an edge if it's under half a micron long, or overlaps the edge by at most 1% of the shorter of the two.
 - Before a pattern is ranked, panels that lower its load by less than a millionth are taken out.

@@ -18,6 +18,10 @@ import ./work { Facet }
 // its work. This leaves five good digits, and is looser than the limit that the search works to.
 const greatest_cancellation = 1e10
 
+// The same for the loads' work. It's looser, since a load may drop far less than the deepest point
+// does, and leaves about four digits. Work that's nothing but rounding has over 1e15.
+const greatest_work_cancellation = 1e12
+
 // The deepest point drops by 1 m, and so work is in kNm.
 pub type Pattern {
   pub readonly relief: Relief,
@@ -144,7 +148,8 @@ pub fn Pattern.from_relief(slab: Slab, relief: Relief) -> Pattern? {
 
   // The loads' work is that of all the slab's loads, on the very panels that are reported.
   claim if result is some(pattern) {
-    identical(pattern.load_work, work_of_loads(slab, relief, pattern.surface, pattern.facets))
+    work_of_loads(slab, relief, pattern.surface, pattern.facets) is some(done)
+      and identical(pattern.load_work, done)
   }
 
   // The hinges' work is that of the slab's bars, as those panels turn against each other.
@@ -155,7 +160,7 @@ pub fn Pattern.from_relief(slab: Slab, relief: Relief) -> Pattern? {
   tiling = supported_tiling(slab.outline, slab.props, relief.exact_dishes(), relief.exact_funnels())
   (names, surface) = try unit_surface(tiling)
   facets = moving_facets(tiling.pieces, names, surface.planes)
-  load_work = work_of_loads(slab, relief, surface, facets)
+  load_work = try work_of_loads(slab, relief, surface, facets)
   if not (load_work > 0.0 and work.is_resolved(facets, greatest_cancellation)) { return none }
 
   borders = tiling.seams.filter_map(seam => border_along(seam, slab, names, surface.planes))
@@ -176,14 +181,20 @@ pub fn Pattern.from_relief(slab: Slab, relief: Relief) -> Pattern? {
   }
 }
 
-// Either way would do for a sketch. But its last digit decides which of two equal patterns is shown
-// and refined, and so changes what the search finds.
-fn work_of_loads(slab: Slab, relief: Relief, surface: Surface, facets: [Facet]) -> F64 {
-  if relief.sketch() is none {
-    work.done_on(work.loads_on_surface(surface, facets, slab.loads), surface.planes)
+// Returns none if it may be only rounding. A load that ends on a panel's axis does no work, but
+// floats can put a hair of it on the panel.
+fn work_of_loads(slab: Slab, relief: Relief, surface: Surface, facets: [Facet]) -> F64? {
+  // Either way would do for a sketch. But its last digit decides which of two equal patterns is
+  // shown and refined, and so changes what the search finds.
+  (carried, planes) = if relief.sketch() is none {
+    (work.loads_on_surface(surface, facets, slab.loads), copy surface.planes)
   } else {
-    work.done_by(work.loads_on(facets, slab.loads), facets)
+    (work.loads_on(facets, slab.loads), facets.map(facet => facet.plane))
   }
+
+  done = work.done_on(carried, planes)
+  terms = work.size_of_terms(carried, planes, slab.outline)
+  if terms < done * greatest_work_cancellation { done } else { none }
 }
 
 fn total_work(borders: [Border]) -> F64 { borders.sum(border => border.work.total()) }

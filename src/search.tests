@@ -326,15 +326,7 @@ test "columns on free edges get the partial fans that suit them" {
 // Simple strips from wall to wall carry 8 × 30 / 4² = 15 kN/m², with no top bars.
 test "with no top bars, a slab isn't brought down by a corner that has no load on it" {
   set_time_limit(120s)
-  (depth, props, least, most) = each(
-    (5.3, "wall from 0.15 0.15 to 0.15 5.15; wall from 4.15 0.15 to 4.15 5.15", 3.0, 3.19),
-    (
-      4.3,
-      "column at 0.15 0.15; column at 0.15 4.15; column at 4.15 0.15; column at 4.15 4.15",
-      3.0,
-      3.23,
-    ),
-  )
-  loading = "bottom 30 30; top 0 0; {props}; patch 5 from 0.15 0.15 to 4.15 {depth - 0.15}"
-  expect least <= lowest(rectangle(4.3, depth, all_free, loading)) <= most
+  loading = "bottom 30 30; top 0 0; patch 5 from 0.15 0.15 to 4.15 5.15;"
+    + "wall from 0.15 0.15 to 0.15 5.15; wall from 4.15 0.15 to 4.15 5.15"
+  expect 3.0 <= lowest(rectangle(4.3, 5.3, all_free, loading)) <= 3.19
 }

@@ -6,8 +6,9 @@ import ./ranking { weakest }
 import ./reinforcement { Layer, governing }
 import ./relief { Relief }
 import ./samples {
-  any_relief, any_slab, any_slab_loaded_to_its_props, any_slab_on_a_grid, any_slab_on_broken_walls,
-  any_slab_on_piers, any_slab_on_props, rectangle, slab_of, with_any_funnel,
+  all_free, any_relief, any_slab, any_slab_loaded_to_its_props, any_slab_on_a_grid,
+  any_slab_on_broken_walls, any_slab_on_piers, any_slab_on_props, rectangle, slab_of,
+  with_any_funnel,
 }
 import ./search { search }
 import ./seeds { seeds }
@@ -417,4 +418,16 @@ test "an overhang that snaps off at any angle counts only if a load is on it" (
     relief = Relief { ..Relief.of(sketch), dishes: [[1], [0]] }
     expect Pattern.from_relief(slab, relief)?.load_factor == load_factor
   }
+}
+
+// Its weakest dish is at 3.225 x. But with no top bars, a quarter fan at a corner column absorbs
+// only π/2 times the bottom strength, so four of them give way at about 2π × 30 / 80 = 2.356 x.
+test "on four columns with no top bars, a true mechanism with fans governs, and not a bare corner" {
+  set_time_limit(120s)
+  loading = "bottom 30 30; top 0 0; patch 5 from 0.15 0.15 to 4.15 4.15;"
+    + "column at 0.15 0.15; column at 0.15 4.15; column at 4.15 0.15; column at 4.15 4.15"
+  slab = rectangle(4.3, 4.3, all_free, loading)
+  governing = weakest(search(slab), 1)[0]
+  expect_sound(slab, governing)
+  expect 2.356 < governing.load_factor < 2.6
 }

@@ -1,5 +1,6 @@
 // The two sides of the work equation: what the loads do, and what the steel absorbs.
 import ./geometry { Plane, Point, Rectangle, Resultant, area_of, clip, point }
+import ./outline { Outline }
 import ./relief { Surface }
 import ./slab { Load, Strength }
 
@@ -100,6 +101,17 @@ pub fn done_on(carried: [Resultant], planes: [Plane]) -> F64 {
   var work = 0.0
   for i, plane in planes { work += carried[i].work_on(plane) }
   work
+}
+
+// The size of the terms that add up to that work. Its rounding is in proportion to this.
+pub fn size_of_terms(carried: [Resultant], planes: [Plane], outline: Outline) -> F64 {
+  var per_meter = 0.0
+  for i, plane in planes {
+    per_meter += carried[i].total.abs() * plane.slope.max_abs_component()
+  }
+
+  per_meter
+    * (outline.corners().map(at => at.max_abs_component()).max() else panic("there are no corners"))
 }
 
 // A side that ends within this fraction of its length of a line may still reach it, but for
