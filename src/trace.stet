@@ -19,6 +19,9 @@ const greatest_intricacy = 2000
 // On props, a dish only cuts what it changes.
 const greatest_intricacy_on_props = 15_000
 
+// What's still to be traced is seldom in over 1,000 parts. This many take a few megabytes.
+const most_parts = 20_000
+
 // The facets have to cover the slab. Drops that differ by less than the fraction `blur` of the
 // greatest are taken to be the same. Returns none if that blurs them too much to follow, or leaves
 // them too intricate.
@@ -30,7 +33,7 @@ pub fn traced(slab: Slab, facets: [Facet], blur: F64) -> Relief? {
     dish = try tracing.dish_at(mean_of(missed[largest].corners), missed[largest].panel)
     if dishes.has(dish) { return none }
 
-    missed = missed.flat_map(facet => tracing.outside(dish, facet))
+    missed = try tracing.missed_by(dish, missed)
     dishes.push(dish)
     if dishes.size * dishes.sum(each => each.size) > limit { return none }
   }
@@ -239,6 +242,14 @@ fn Tracing.overshoot(self, dish: Dish, facet: Facet) -> Point? {
   }
 
   mean_of(corners)
+}
+
+// What's left of the facets to trace, once there's this dish.
+fn Tracing.missed_by(self, dish: Dish, facets: [Facet]) -> List<Facet>? {
+  // However rounding cuts them, the parts can't multiply from one dish to the next without end.
+  claim if result is some(parts) { parts.size <= most_parts }
+
+  facets.flat_map(facet => @outside(dish, facet))
 }
 
 // The parts of a facet where the dish doesn't drop as far as it does.

@@ -45,3 +45,22 @@ test "planes that all but turn about supports are made to" {
   relief = traced(slab, lowered, 1e-4) else panic("it can't be traced")
   expect relief.tilts.size == 4 and relief.tilts.all(tilt => tilt is :about_wall(_, _))
 }
+
+type Whole = Int where -2 <= it <= 2
+
+// Whole numbers often put corners exactly where planes cross, as the cuts for earlier dishes do.
+test "no part of a facet is left to trace twice, even if it has no area" (
+  corners: [(Whole, Whole); 3],
+  slopes: List<(Whole, Whole)>,
+) {
+  planes = slopes.map(((x, y)) => Plane { slope: point(F64(x), F64(y)), offset: 0.0 })
+  tracing = Tracing { supports: [], props: [], blur: 0.0, planes }
+  facet = Facet {
+    panel: 0,
+    plane: Plane.level(0.0),
+    corners: corners.map(((x, y)) => point(F64(x), F64(y))),
+  }
+
+  parts = tracing.outside(List.filled_by(planes.size, i => i), facet)
+  expect parts.all(part => parts.count(other => other == part) == 1)
+}
