@@ -244,12 +244,19 @@ fn Tracing.overshoot(self, dish: Dish, facet: Facet) -> Point? {
   mean_of(corners)
 }
 
-// What's left of the facets to trace, once there's this dish.
+// What's left of the facets to trace, once there's this dish. Returns none if it's in too many
+// parts.
 fn Tracing.missed_by(self, dish: Dish, facets: [Facet]) -> List<Facet>? {
   // However rounding cuts them, the parts can't multiply from one dish to the next without end.
   claim if result is some(parts) { parts.size <= most_parts }
 
-  facets.flat_map(facet => @outside(dish, facet))
+  var parts = List<Facet>()
+  for facet in facets {
+    parts.append(@outside(dish, facet))
+    if parts.size > most_parts { return none }
+  }
+
+  parts
 }
 
 // The parts of a facet where the dish doesn't drop as far as it does.
@@ -258,7 +265,9 @@ fn Tracing.outside(self, dish: Dish, facet: Facet) -> List<Facet> {
   for i in dish {
     fence = @planes[i].minus(facet.plane).plus(@slack())
     corners = clip(rest, fence.times(-1.0))
-    if not corners.is_empty() { parts.push(Facet { ..facet, corners }) }
+
+    // A part that has no area can be on both sides of a fence, and so turn up again at the next.
+    if not corners.is_empty() { parts.push_unique(Facet { ..facet, corners }) }
     rest = clip(rest, fence)
     if rest.is_empty() { return [copy facet] }
   }
