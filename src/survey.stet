@@ -15,9 +15,15 @@ const near = 1e-7
 // A hinge's two sides may differ by this fraction of the longest side, since hairs are left out.
 const greatest_mismatch = 1e-4
 
+// A hundred columns stay under this, but not dozens of long walls whose fans all overlap. A survey
+// of this many cells takes about 30 MB.
+const most_cells = 8000
+
 // Returns none if the slab would leave a support, if the loads do no work, or if floats can't
 // resolve the pattern.
 pub fn survey(slab: Slab, relief: Relief) -> Estimate? {
+  claim if result is some(found) { found.cells.size <= most_cells }
+
   surface = relief.surface()
   planes = surface.planes
   if not planes.all(plane => plane.slope.is_finite() and plane.offset.is_finite()) { return none }

@@ -114,6 +114,10 @@ spec fn has_every_side(seams: [Seam], pieces: [Piece]) -> Bool {
   }
 }
 
+// A floor of a hundred columns has about 3,500 pieces. This many take about 120 MB to cut and
+// check.
+const most_pieces = 25_000
+
 pub type Tiling {
   pub readonly outline: Outline,
   pub readonly dishes: List<Dish>,
@@ -148,6 +152,8 @@ pub type Tiling {
   claim every seam in @seams {
     if seam.beyond is :panel(_) { seam.is_inside(@outline) }
   }
+
+  claim @pieces.size <= most_pieces
 
   // No Tiling exists that hasn't passed the check.
   claim checked_seams(@outline, @pieces) == @seams
