@@ -39,9 +39,6 @@ const first_step = 0.1
 const starts_with_funnels = 4
 const samples_with_funnels = 200
 
-// A hundred columns stay under this, but not dozens of walls that all cross.
-const most_cells_with_funnels = 8000
-
 // Returns none if no load moves in the sketch that's given, or if floats can't resolve it.
 pub fn adjusted(slab: Slab, sketch: Sketch) -> Sketch? {
   // No guess is lost on the way, however weak it turns out to be.
@@ -78,8 +75,6 @@ pub fn adjusted_with_funnels(slab: Slab, relief: Relief) -> Relief? {
   // Each funnel has only a share of the work, and so of the gradient.
   step = first_step * F64(relief.funnels.size)
   var best = Draft { relief, found: try survey(slab, relief) }
-  if best.found.cells.size > most_cells_with_funnels { return none }
-
   for _ in 0..starts_with_funnels {
     before = best.found.load_factor
     (tilts, _) = minimized(

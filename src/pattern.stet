@@ -139,8 +139,8 @@ pub fn Pattern.from_sketch(slab: Slab, sketch: Sketch) -> Pattern? {
   Pattern.from_relief(slab, Relief.of(sketch))
 }
 
-// Returns none if the loads do no work, since nothing would then drive the collapse, or if floats
-// can't resolve the pattern.
+// Returns none if the loads do no work, since nothing would then drive the collapse, if floats
+// can't resolve the pattern, or if it's too intricate.
 pub fn Pattern.from_relief(slab: Slab, relief: Relief) -> Pattern? {
   claim if result is some(pattern) {
     pattern.tiling.outline == slab.outline and pattern.props == slab.props
@@ -157,7 +157,7 @@ pub fn Pattern.from_relief(slab: Slab, relief: Relief) -> Pattern? {
     every border in pattern.borders { is_priced(border, pattern.surface.planes, slab.steel) }
   }
 
-  tiling = supported_tiling(slab.outline, slab.props, relief.exact_dishes(), relief.exact_funnels())
+  tiling = try supported_tiling(slab.outline, slab.props, relief.exact_dishes(), relief.exact_funnels())
   (names, surface) = try unit_surface(tiling)
   facets = moving_facets(tiling.pieces, names, surface.planes)
   load_work = try work_of_loads(slab, relief, surface, facets)

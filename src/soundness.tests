@@ -301,7 +301,7 @@ test "on columns and walls too, every pattern is a true mechanism, whose work ba
   for pattern in patterns {
     expect_sound(slab, pattern)
     dishes = pattern.relief.exact_dishes()
-    expect supported_tiling(slab.outline, slab.props, dishes, pattern.relief.exact_funnels()).dishes
+    expect supported_tiling(slab.outline, slab.props, dishes, pattern.relief.exact_funnels())?.dishes
       == dishes
   }
 }
@@ -389,7 +389,7 @@ test "every sketch of the search holds the slab on its supports, with no panel a
   slab = if each(true, false) { any_slab(seed) } else { any_slab_on_broken_walls(seed) }
   for relief in seeds(slab).map(seed_sketch => Relief.of(seed_sketch))
       + search(slab).map(pattern => pattern.relief) {
-    expect supported_tiling(slab.outline, slab.props, relief.exact_dishes(), []).dishes
+    expect supported_tiling(slab.outline, slab.props, relief.exact_dishes(), [])?.dishes
       == relief.exact_dishes()
   }
 }

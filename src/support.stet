@@ -34,14 +34,16 @@ pub spec fn stays_on_props(tiling: Tiling, props: [Prop]) -> Bool {
 // One plane is enough to keep a dish from dropping through a support, and one dish to keep the slab
 // from lifting off it. A funnel can keep all the dishes up on a prop. Whatever the search proposes
 // has them. If a caller's dishes don't, they get a panel that turns about the edge, or one that
-// stays still.
+// stays still. Returns none if there'd be too many pieces.
 pub fn supported_tiling(
   outline: Outline,
   props: [Prop],
   dishes: [Dish],
   funnels: [Funnel],
-) -> Tiling {
-  claim result.outline == outline and stays_on_supports(result) and stays_on_props(result, props)
+) -> Tiling? {
+  claim if result is some(tiling) {
+    tiling.outline == outline and stays_on_supports(tiling) and stays_on_props(tiling, props)
+  }
 
   floored = funnels.map(funnel => with_still(funnel))
   bare = without_funnels(props, floored)
@@ -52,7 +54,7 @@ pub fn supported_tiling(
   }
 
   tiling =
-    Tiling(outline, held, floored, if props.is_empty() { :everywhere } else { :where_needed })
+    try Tiling(outline, held, floored, if props.is_empty() { :everywhere } else { :where_needed })
   prove every edge in outline.edges {
     every piece in tiling.pieces {
       every at: Triple {

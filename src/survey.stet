@@ -19,8 +19,10 @@ const greatest_mismatch = 1e-4
 // of this many cells takes about 30 MB.
 const most_cells = 8000
 
-// Returns none if the slab would leave a support, if the loads do no work, or if floats can't
-// resolve the pattern.
+type TooManyCells {}
+
+// Returns none if the slab would leave a support, if the loads do no work, if floats can't resolve
+// the pattern, or if it's too intricate.
 pub fn survey(slab: Slab, relief: Relief) -> Estimate? {
   claim if result is some(found) { found.cells.size <= most_cells }
 
@@ -29,7 +31,10 @@ pub fn survey(slab: Slab, relief: Relief) -> Estimate? {
   if not planes.all(plane => plane.slope.is_finite() and plane.offset.is_finite()) { return none }
   if not is_held(slab, surface) { return none }
 
-  cells = funneled(cut_into_cells(slab, planes, relief.dishes), slab, surface)
+  cells = funneled(cut_into_cells(slab, planes, relief.dishes), slab, surface) catch _ {
+    return none
+  }
+
   hinges = try if slab.props.is_empty() {
     if is_paired(planes.size, cells) { stretches(slab, planes, cells) } else { none }
   } else {
@@ -67,7 +72,15 @@ fn is_held_at(ends: [Point], surface: Surface) -> Bool {
     and dishes.any(dish => dish.all(i => ends.all(end => planes[i].drop_at(end) >= -hair)))
 }
 
+// Every list of cells grows here, so that cutting stops as soon as there are too many.
+fn add_cells(edit cells: List<Cell>, take more: List<Cell>) {
+  if cells.size + more.size > most_cells { fail TooManyCells {} }
+  cells.append(more)
+}
+
 fn cut_into_cells(slab: Slab, planes: [Plane], dishes: [Dish]) -> List<Cell> {
+  claim if succeeds { result.size <= most_cells }
+
   whole = whole_slab(slab)
   var cells = List<Cell>(), spare = List<Side>()
   for index, dish in dishes {
@@ -84,7 +97,7 @@ fn cut_into_cells(slab: Slab, planes: [Plane], dishes: [Dish]) -> List<Cell> {
         }
       }
 
-      cells.append(parts)
+      add_cells(edit cells, parts)
     }
   }
 
@@ -93,6 +106,10 @@ fn cut_into_cells(slab: Slab, planes: [Plane], dishes: [Dish]) -> List<Cell> {
 
 // Takes from the dishes' cells whatever drops below a funnel, and adds the funnels' own.
 fn funneled(take cells: List<Cell>, slab: Slab, surface: Surface) -> List<Cell> {
+  proved require cells.size <= most_cells
+
+  claim if succeeds { result.size <= most_cells }
+
   if surface.funnels.is_empty() { return cells }
 
   Surface { planes, dishes, funnels } = surface
@@ -116,7 +133,7 @@ fn funneled(take cells: List<Cell>, slab: Slab, surface: Surface) -> List<Cell> 
         }
       }
 
-      cells.append(parts)
+      add_cells(edit cells, parts)
     }
   }
 
@@ -137,7 +154,7 @@ fn parts_above(cell: Cell, edit spare: List<Side>, planes: [Plane], dishes: [Dis
       for i in reverse 0..parts.size { cut_out(edit parts, i, edit spare, planes, earlier) }
     }
 
-    found.append(parts)
+    add_cells(edit found, parts)
   }
 
   found
@@ -167,6 +184,8 @@ fn cut_out(
   planes: [Plane],
   dish: Dish,
 ) {
+  claim parts.size <= max((old parts).size, most_cells)
+
   tilt = parts[index].tilt
   is_clear = dish.any(other => {
     gap = planes[other].minus(planes[tilt])
@@ -186,7 +205,7 @@ fn cut_out(
   }
 
   _ = parts.swap_remove(index)
-  parts.append(left)
+  add_cells(edit parts, left)
 }
 
 // Whether each hinge is as long from one side as from the other. Where three planes meet along one

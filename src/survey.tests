@@ -1,7 +1,9 @@
+import random
 import ./estimate { estimate }
+import ./funnels { sinkings }
 import ./samples {
-  any_relief, any_slab, lifting_between_pads, on_four_pads, rectangle, slab_of, unit_steel_and_load,
-  with_any_funnel,
+  all_free, any_relief, any_slab, lifting_between_pads, on_four_pads, rectangle, slab_of,
+  unit_steel_and_load, with_any_funnel,
 }
 import ./sketch { Tilt }
 
@@ -86,5 +88,24 @@ test "pairing sides by where they lie gives the same load and gradient" (seed: u
   for i, tilt in relief.tilts {
     expect found.gradient[i].work_on(tilt.plane())
       .is_near(known.gradient[i].work_on(tilt.plane()), 1e-6 * (1.0 + known.load_factor))
+  }
+}
+
+test "a floor that sinks between a hundred crossing walls is too intricate to survey" {
+  set_time_limit(120s)
+  var rng = random.new(1)
+  count = each(6, 100)
+  walls = List.filled_by(count, _ => {
+    ends = List.filled_by(2, _ => "{40.0 * rng.float()} {40.0 * rng.float()}")
+    "wall from {ends.join(" to ")}"
+  })
+
+  slab = rectangle(40.0, 40.0, all_free, "{unit_steel_and_load}; {walls.join(";")}")
+  surface = sinkings(slab)[0].surface()
+  cells = cut_into_cells(slab, surface.planes, surface.dishes)
+  if count == 100 {
+    expect funneled(cells, slab, surface) fails TooManyCells {}
+  } else {
+    expect funneled(cells, slab, surface).size > cells.size
   }
 }

@@ -170,13 +170,21 @@ pub type Cutting =
   | everywhere    // The pieces grow as the square of the dishes.
   | where_needed  // This suits a floor of many bays, each with a few dishes of its own.
 
-pub fn Tiling.new(outline: Outline, dishes: [Dish], funnels: [Funnel], cutting: Cutting) -> Tiling {
+// Returns none if that would take too many pieces.
+pub fn Tiling.new(
+  outline: Outline,
+  dishes: [Dish],
+  funnels: [Funnel],
+  cutting: Cutting,
+) -> Tiling? {
   require dishes.size > 0 and dishes.all(dish => dish.size > 0)
   require funnels.all(funnel => funnel.size > 0)
 
-  claim result.outline == outline and result.dishes == dishes and result.funnels == funnels
+  claim if result is some(tiling) {
+    tiling.outline == outline and tiling.dishes == dishes and tiling.funnels == funnels
+  }
 
-  apart = as_pieces(funneled(outline, dishes, funnels, cutting))
+  apart = as_pieces(try funneled(outline, dishes, funnels, cutting))
   pieces = if cutting == :everywhere { apart } else { with_shared_corners(apart) }
   seams = checked_seams(outline, pieces) else panic("the panels don't cover the slab exactly once")
   prove every seam in seams {
@@ -193,13 +201,20 @@ data Region { plane: Plane, polygon: Polygon }
 
 // If each dish cuts the whole slab, even where another drops further, that makes more pieces than
 // the panels need. But no corner of one is then partway along a side of another.
-fn cut_into_regions(outline: Outline, dishes: [Dish], cutting: Cutting) -> List<Region> {
+fn cut_into_regions(outline: Outline, dishes: [Dish], cutting: Cutting) -> List<Region>? {
   proved require dishes.size > 0 and every dish in dishes { dish.size > 0 }
 
-  claim every region in result { region.follows(outline, dishes, dishes.size) }
-  claim covers_once(result, outline, dishes)
+  claim if result is some(cut) {
+    every region in cut { region.follows(outline, dishes, dishes.size) }
+  }
+
+  claim if result is some(cut) {
+    covers_once(cut, outline, dishes) and cut.size <= most_pieces
+  }
 
   var regions = divided(Polygon(outline), dishes[0])
+  if regions.size > most_pieces { return none }
+
   for done in 1..dishes.size {
     invariant every region in regions { region.follows(outline, dishes, done) }
 
@@ -213,6 +228,7 @@ fn cut_into_regions(outline: Outline, dishes: [Dish], cutting: Cutting) -> List<
       }
 
       parts.append(deepened(region, dishes[done], cutting))
+      if parts.size > most_pieces { return none }
     }
 
     regions = parts
@@ -222,14 +238,24 @@ fn cut_into_regions(outline: Outline, dishes: [Dish], cutting: Cutting) -> List<
 }
 
 // The dishes' regions, raised wherever they'd drop below a funnel.
-fn funneled(outline: Outline, dishes: [Dish], funnels: [Funnel], cutting: Cutting) -> List<Region> {
+fn funneled(
+  outline: Outline,
+  dishes: [Dish],
+  funnels: [Funnel],
+  cutting: Cutting,
+) -> List<Region>? {
   proved require dishes.size > 0 and every dish in dishes { dish.size > 0 }
   proved require every funnel in funnels { funnel.size > 0 }
 
-  claim every region in result { region.is_funneled(outline, dishes, funnels, funnels.size) }
-  claim covers_once(result, outline, dishes + funnels)
+  claim if result is some(cut) {
+    every region in cut { region.is_funneled(outline, dishes, funnels, funnels.size) }
+  }
 
-  var regions = cut_into_regions(outline, dishes, cutting)
+  claim if result is some(cut) {
+    covers_once(cut, outline, dishes + funnels) and cut.size <= most_pieces
+  }
+
+  var regions = try cut_into_regions(outline, dishes, cutting)
   for done, funnel in funnels {
     invariant every region in regions { region.is_funneled(outline, dishes, funnels, done) }
 
@@ -248,6 +274,7 @@ fn funneled(outline: Outline, dishes: [Dish], funnels: [Funnel], cutting: Cuttin
       }
 
       parts.append(more)
+      if parts.size > most_pieces { return none }
     }
 
     regions = parts

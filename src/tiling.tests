@@ -34,6 +34,7 @@ test "every point is in one piece, which follows the deepest dish unless a funne
   ).outline
   (dishes, funnels) = (given.map(planes_of), stops.map(planes_of))
   tiling = Tiling(outline, exactly(dishes), exactly(funnels), cutting)
+    else panic("there are too many pieces")
   shapes = tiling.pieces.map(piece => piece.corners.map(corner => corner.rounded()))
   expect shapes.sum(shape => area_of(shape).total).is_near(14.0, 1e-9)
 
@@ -56,8 +57,36 @@ test "dishes that are apart needn't cut one another" {
     dishes.push(slopes.map(slope => Plane.near(geometry.Plane.through(middle, 1.0, slope))))
   }
 
-  spared = Tiling(square(), dishes, [], :where_needed).pieces.size
-  expect 75 < spared and 2 * spared < Tiling(square(), dishes, [], :everywhere).pieces.size
+  spared = piece_count(dishes, [], :where_needed) else panic("there are too many pieces")
+  expect 75 < spared and piece_count(dishes, [], :everywhere) is some(all) and 2 * spared < all
+}
+
+fn piece_count(dishes: [Dish], funnels: [Funnel], cutting: Cutting) -> Int? {
+  Tiling(square(), dishes, funnels, cutting)?.pieces.size
+}
+
+// Each group's planes touch a parabola that's clear of the slab, so two groups cut it into a grid.
+test "cutting stops if there'd be too many pieces" {
+  set_time_limit(120s)
+  (lines, as_funnels) = (each(8, 160), each(false, true))
+  sign = if as_funnels { 1.0 } else { -1.0 }
+  groups = [point(1.0, 0.0), point(0.0, 1.0)].map(slope => {
+    tangents = List.filled_by(lines, i => {
+      at = 4.0 * (F64(i) + 0.5) / F64(lines)
+      geometry.Plane { slope: slope * (2.0 * at), offset: 1.0 - at * at }.times(sign)
+    })
+
+    tangents.map(plane => Plane.near(plane))
+  })
+
+  still: List<Dish> = [[Plane.still()]]
+  count = if as_funnels {
+    piece_count(still, groups, :everywhere)
+  } else {
+    piece_count(still + groups, [], :everywhere)
+  }
+
+  expect count == if lines == 8 { 64 } else { none }
 }
 
 fn surrounds(shape: [geometry.Point], at: geometry.Point) -> Bool {

@@ -14,7 +14,7 @@ test "a net's folding is traced with the same shape and load, and stays on its s
     folding = weakest_folding(slab, Knots(slab.outline, 40, [])) else panic("no load moves")
     relief = traced(slab, folding.facets, 1e-7) else continue
     expect_same_shape(relief.surface(), folding.facets)
-    expect supported_tiling(slab.outline, slab.props, relief.exact_dishes(), []).dishes
+    expect supported_tiling(slab.outline, slab.props, relief.exact_dishes(), [])?.dishes
       == relief.exact_dishes()
 
     found = survey(slab, relief) else continue
