@@ -32,12 +32,20 @@ const rim_width = 0.7
 // A column is at a free edge if it's within this fraction of its fan's reach.
 const at_an_edge = 0.25
 
+// Each takes up to about 2.5 MB while its relief is being adjusted and built.
+const most_funnels_at_once = 350
+
 pub fn sinkings(slab: Slab) -> List<Relief> {
   all_bays = bays(slab)
   if all_bays.is_empty() { return [] }
 
   groups(slab, all_bays[0])
     .flat_map(sunk => shapes.filter_map(shape => sinking(slab, sunk, shape, all_bays)))
+}
+
+// Whether the sinkings could take a gigabyte, if each had a core of its own at the same time.
+pub fn are_too_large_together(slab: Slab) -> Bool {
+  sinkings(slab).sum(relief => relief.funnels.size) > most_funnels_at_once
 }
 
 // The props that the slab may sink around: all of them, or those of a load or the widest bay.

@@ -1,7 +1,9 @@
 // slabfold [FILE] [--show N] [--hinges N] [--svg FILE]
 import cli
+import cores
 import io
 import system
+import ./funnels
 import ./pattern { Pattern }
 import ./ranking { weakest, weakest_plain }
 import ./report { announces, report }
@@ -12,6 +14,9 @@ import ./slab_file
 import ./wording
 
 type Count = Int where it >= 1
+
+// No guess takes much over 150 MB, so this many at once leave room for the patterns in 1 GB.
+const cores_for_large_floors = 4
 
 // Finds the yield-line patterns along which a concrete slab would collapse.
 // The slab is read from FILE, or from standard input. Its lines are, in m and kN:
@@ -110,6 +115,8 @@ fn run(options: Options) {
   }
 
   slab = read_slab(options)
+  if funnels.are_too_large_together(slab) { cores.at_most(cores_for_large_floors) }
+
   found = search(slab)
   patterns = match options.hinges {
     some(most) => weakest_plain(found, options.show, most)
