@@ -36,7 +36,7 @@
 - A column's W and D are rounded to a micron, and one that rounds to 0 isn't positive.
 - The legends only explain columns and walls if one remains.
 - A slab is refused if a load reaches over 1 mm off it, if it has no support, or if all of its loads stand on supports. So is one that floats can't resolve, which is about a billion times narrower than its distance from the origin.
-- A pattern is left out if it has a panel so steep that floats can't give its drop to about five digits, or if its loads drop so little that floats can't give their work to about four. Its load doesn't count as found.
+- A pattern is left out if it has a panel so steep that floats can't give its drop to about five digits, or if its loads drop so little that floats can't give their work to about three. Its load doesn't count as found.
 - A load on a support does no work, but counts in the total.
 - A crack doesn't count as along an edge if it's under half a micron long, or overlaps the edge by at most 1% of the shorter of the two.
 - Before a pattern is ranked, panels that lower its load by less than a millionth are taken out.

@@ -19,8 +19,8 @@ import ./work { Facet }
 const greatest_cancellation = 1e10
 
 // The same for the loads' work. It's looser, since a load may drop far less than the deepest point
-// does, and leaves about four digits. Work that's nothing but rounding has over 1e15.
-const greatest_work_cancellation = 1e12
+// does, and leaves about three digits. Work that's nothing but rounding has over 1e15.
+const greatest_work_cancellation = 1e13
 
 // The deepest point drops by 1 m, and so work is in kNm.
 pub type Pattern {
