@@ -1,7 +1,6 @@
 # Notes
 
 ## Open questions about the spec
-- **Should `--hinges N` leave out the governing pattern, if it has more than N hinges?** The ticket makes no exception, but rule 4 says that the lowest load governs, and a plainer Pattern 1 would overstate the slab's strength. So it stays as Pattern 1, and only the others are left out.
 - **Should the slab on four columns with `top 0 0` get about 3.2 x, as the ticket on false zeros says?** It gets 2.559 x. 3.225 x is only its weakest dish, and fans around its columns are weaker. With `top 1e-6 1e-6` it gets 2.507 x, so it can't carry more with no top bars at all. Rule 4 says that the lowest load governs, so it stays at 2.559 x.
 
 ## Rules that must always hold
@@ -13,11 +12,14 @@
 6. It really is an upper bound: the panels stay joined, the slab stays on its supports, and the hinges absorb just the work that the loads do.
 7. In no pattern does any point of a column or a wall drop or lift.
 8. The collapse load is 0 only if a load really drops while the hinges absorb nothing.
+9. The governing pattern stays under `--hinges`, however many hinges it has.
+10. No slab with up to 100 each of corners, loads and inner supports takes over 1 GB, however its lines are ordered.
 
 ## Other rules
 - All the loads grow by one factor, self-weight included, and the collapse load is their total at that factor.
 - A support holds the slab down, so nothing lifts off it. A slab that merely rests on its walls can be weaker, even if it isn't warned that it would tip over. That warning goes by the supports and loads as the 1 mm rule leaves them.
-- A slab and its mirror image needn't get the same load.
+- A slab and its mirror image needn't get the same load, so only one of them may be told that it CANNOT CARRY its loads. Nor need the same lines in another order. README.md says how far apart they've been.
+- A large floor can get a load that's 10% above that of a pattern within a part of it.
 - Patterns with top cracks between moving panels, or panels that lift, are shown only if one of them is over 0.1% weaker than every pattern without.
 - A slab whose load factor is 1, to within rounding, may or may not be told that it CANNOT CARRY its loads.
 - The reinforcement that governs is the layer of bars (bottom or top, along x or y) that absorbs the most work in the weakest pattern.
@@ -39,7 +41,7 @@
 - A pattern is left out if it has a panel so steep that floats can't give its drop to about five digits, or if its loads drop so little that floats can't give their work to about three. Its load doesn't count as found.
 - A load on a support does no work, but counts in the total.
 - A crack doesn't count as along an edge if it's under half a micron long, or overlaps the edge by at most 1% of the shorter of the two.
-- Before a pattern is ranked, panels that lower its load by less than a millionth are taken out.
+- A pattern can keep idle panels, which all but lie in a neighbor's plane. Their hinges absorb next to nothing, but have rows, and count against `--hinges`. Only a pattern that's one dish loses the panels that lower its load by less than a millionth, and then only those that turn about no support.
 - Of patterns whose drops differ by less than 8% of the greatest drop, only the weakest is shown, so there may be fewer than `--show` asks for. With `--hinges N`, it's the weakest of them that has N hinges or fewer, even if it looks like the governing pattern.
 - `--hinges` counts the numbered rows of a pattern's table, and so not the row that tiny hinges share. Like `--show`, it refuses a number that doesn't fit in 64 bits.
 - A governing pattern with too many hinges counts toward `--show`, and a line on standard error says why it's shown. If a pattern with few enough has exactly the same load, that one governs in its place.

@@ -54,6 +54,7 @@ In the tables, a hinge's or a layer's work is `0` if it's under a millionth of t
 - The patterns that remain are shown weakest first, and numbered without gaps. `--show` counts only those, so there may be fewer than it asks for.
 - Of patterns that look alike, it shows the weakest that has N hinges or fewer. So it can show a plainer version of a pattern, which would otherwise be hidden.
 - `--svg` saves the same patterns, under the same numbers.
+- A pattern can keep **idle panels**, which all but lie in a neighbor's plane. Their hinges turn by next to nothing, but still have rows. So `--hinges` can leave out a pattern that would be plain enough without them. About one slab in seven has had such rows among its first 30 patterns.
 
 **The pattern that governs is never left out,** since a plainer one would overstate the slab's strength. If it has more than N hinges, it's still Pattern 1 and counts toward `--show`, and a line on standard error says so. With `--hinges 12`, the mezzanine above shows its 41 hinges at 555.0 kN, and then two patterns that are short enough, at 559.5 and 570.5 kN.
 
@@ -163,7 +164,7 @@ On columns and inner walls it also tries folds across whole rows of bays, overha
 - Refining such a pattern if it starts over 5% stronger than the weakest dish, or if the outline has over 90 main corners. Those are its corners but for most of those along a straight side or a free curve.
 - Punching shear, and a column or a wall that crushes, bends or settles.
 - A net of over 200 points. So on more than about 25 cast-in columns, or walls that cross often, no net covers the whole floor. Only the weakest rows and bays get one: six, and one more for every four columns and walls.
-- Fans around many columns at once, other than the groups above, or with over 16 panels each. A finer fan is up to 1.3% weaker, and a floor of dozens of fans may stop a few percent short of its best shape. With dozens of walls that all cross, the whole floor isn't let sink.
+- Fans around many columns at once, other than the groups above, or with over 16 panels each. A finer fan is up to 1.3% weaker, and a floor of dozens of fans may stop short of its best shape. With dozens of long walls that cross or stand close together, the whole floor isn't let sink.
 - Curved hinges, and a slab that comes away from its supports.
 
 | Case | Theory | Found |
@@ -223,4 +224,9 @@ The proofs also rest on a check, each time that a corner is put in lowest terms,
 
 **Only tested:** the loads' work, against an independent model, for every pattern of some 90 slabs; the total load; which bars govern; reading the file, the 1 mm rule and whether a slab would tip; the tables, their digits and the drawings; and how low the search gets, against textbook results, finer nets and mirror images.
 
-**A slab and its mirror image can get different loads,** since the search can settle in a different pattern for each. Both are upper bounds, so the lower is the better answer. Of the 300 four-sided slabs in slow/mirror.sh, one differs by over 1%, and none by over 2%. On columns and walls, a difference of 9% has been seen. Two that agree can both be too high.
+**A slab and its mirror image can get different loads,** since the search can settle in a different pattern for each, and so can the same lines in another order. Both are upper bounds, so the lower is the better answer. Two that agree can both be too high.
+- Of the 300 four-sided slabs in slow/mirror.sh, which have no columns or inner walls, and bars in every layer, one differs by over 1%, and none by over 2%.
+- On columns and walls, few differ by over 4%, but 9% has been seen. That slab got 0.9477 x and "CANNOT CARRY", and its image got 1.029 x and no warning.
+- Where a layer of bars has no strength, one can be several times the other. The worst have had no top bars, and a point or line load right on the line between two supports.
+
+**A large floor can be given 10% too much.** One on 25 columns, with a heavy patch over one of them, gets 2.225 x, though a part of it alone has a pattern at 2.019 x. Of 98 such floors, three were over 3% too high. So also try the part around a heavy load by itself, with fixed edges where it's cut off, and take the lower factor.
