@@ -178,7 +178,7 @@ On columns and inner walls it also tries folds across whole rows of bays, overha
 | End row of a floor on point columns, as a propped span | (6 + 4√2) m/L² | under 0.1% more |
 | Nine point columns, by a fan around each | worked by hand | under 1% more |
 
-On four cores, an ordinary slab takes about half a second and seldom over 1.5 s, and one with 400 point loads about 2 s. An outline of 200 supported sides takes from half a minute to a few minutes, and the time grows about as the cube of their number. For a round slab, 48 sides come within 0.5% in 2 s. Twelve columns and walls take 1 to 5 s, thirty up to about 20 s, and a hundred up to about 70 s.
+On four cores, an ordinary slab takes about half a second and seldom over 1.5 s, and one with 400 point loads about 2 s. An outline of 200 supported sides takes from half a minute to a few minutes, and the time grows about as the cube of their number. For a round slab, 48 sides come within 0.5% in 2 s. Twelve columns and walls take 1 to 5 s, thirty up to about 20 s, and a hundred up to about 70 s, or two minutes if they're long walls. With 100 corners and 100 loads as well, it can take over ten minutes.
 
 ## Hinges along an edge
 A slab turns freely at a simple support or a free edge. If a pattern has a hinge along one, the pattern is left out. If it's one dish, its panel is first made to turn about the edge itself, and it's adjusted again.
@@ -205,9 +205,10 @@ Panels and hinges are worked out exactly, and then rounded to floats for the wor
 - Every run that succeeds prints a report that opens with the lowest load that the search returned, and gives that load under "Pattern 1 governs". In the SVG too, the summary and the word "governs" only go to a pattern with that load.
 - With `--hinges N`, no pattern after the first has over N hinges.
 - The summary's first line and every pattern's heading end with "(upper bound on the true strength)".
+- The summary's third line warns of tipping just when the load factor isn't 0 and the slab was found to be off balance. Finding that is only tested.
 - The summary says "CANNOT CARRY" just when the load factor is below 1. If the slab stands on a column, it ends with the warning on punching shear.
 
-The opening load and the heading of Pattern 1 are proved to reach the terminal. That the rest is printed, these two warnings included, and that any of it reaches the SVG, is only tested.
+The opening load and the heading of Pattern 1 are proved to reach the terminal. That the rest is printed, these three warnings included, and that any of it reaches the SVG, is only tested.
 
 **Proved of the choice of patterns:**
 - The patterns are chosen unchanged, and ranked from weakest to strongest.
@@ -220,9 +221,11 @@ These rules hold among the patterns that the choice is given. It's only tested t
 - Each stretch of a hinge inside the slab borders exactly two panels. Every side of a moving piece is a hinge, lies on an edge, or is shared with another piece of its own panel.
 - A side has an edge's support only if it lies on that edge. One on a free edge or a simple support absorbs no work.
 
+**Memory is measured, and not proved.** A small slab takes about 25 MB. Of those that were tried on four cores, with up to 100 each of corners, loads and inner supports, none took over 500 MB, and slow/memory.sh checks some of the hardest. Three limits are checked as the program runs, and a guess that passes one is dropped: 20,000 parts left to trace, 8,000 cells in a survey, and 25,000 pieces in a pattern. A floor on dozens of columns and walls that can sink in many ways uses at most four cores, since each core takes memory of its own.
+
 The proofs also rest on a check, each time that a corner is put in lowest terms, that the division is exact.
 
-**Only tested:** the loads' work, against an independent model, for every pattern of some 90 slabs; the total load; which bars govern; reading the file, the 1 mm rule and whether a slab would tip; the tables, their digits and the drawings; and how low the search gets, against textbook results, finer nets and mirror images.
+**Only tested:** the loads' work, against an independent model, for every pattern of some 90 slabs; that the collapse load is 0 only if a load really drops, and not by rounding; the total load; which bars govern; reading the file, the 1 mm rule and whether a slab would tip or is off balance; the tables, their digits and the drawings; and how low the search gets, against textbook results, finer nets and mirror images.
 
 **A slab and its mirror image can get different loads,** since the search can settle in a different pattern for each, and so can the same lines in another order. Both are upper bounds, so the lower is the better answer. Two that agree can both be too high.
 - Of the 300 four-sided slabs in slow/mirror.sh, which have no columns or inner walls, and bars in every layer, one differs by over 1%, and none by over 2%.

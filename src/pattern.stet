@@ -157,7 +157,8 @@ pub fn Pattern.from_relief(slab: Slab, relief: Relief) -> Pattern? {
     every border in pattern.borders { is_priced(border, pattern.surface.planes, slab.steel) }
   }
 
-  tiling = try supported_tiling(slab.outline, slab.props, relief.exact_dishes(), relief.exact_funnels())
+  tiling =
+    try supported_tiling(slab.outline, slab.props, relief.exact_dishes(), relief.exact_funnels())
   (names, surface) = try unit_surface(tiling)
   facets = moving_facets(tiling.pieces, names, surface.planes)
   load_work = try work_of_loads(slab, relief, surface, facets)

@@ -301,8 +301,12 @@ test "on columns and walls too, every pattern is a true mechanism, whose work ba
   for pattern in patterns {
     expect_sound(slab, pattern)
     dishes = pattern.relief.exact_dishes()
-    expect supported_tiling(slab.outline, slab.props, dishes, pattern.relief.exact_funnels())?.dishes
-      == dishes
+    expect supported_tiling(
+      slab.outline,
+      slab.props,
+      dishes,
+      pattern.relief.exact_funnels(),
+    )?.dishes == dishes
   }
 }
 
