@@ -178,7 +178,7 @@ On columns and inner walls it also tries folds across whole rows of bays, overha
 | End row of a floor on point columns, as a propped span | (6 + 4√2) m/L² | under 0.1% more |
 | Nine point columns, by a fan around each | worked by hand | under 1% more |
 
-On four cores, an ordinary slab takes about half a second and seldom over 1.5 s, and one with 400 point loads about 2 s. An outline of 200 supported sides takes from half a minute to a few minutes, and the time grows about as the cube of their number. For a round slab, 48 sides come within 0.5% in 2 s. Twelve columns and walls take 1 to 5 s, thirty up to about 20 s, and a hundred up to about 70 s, or two minutes if they're long walls. With 100 corners and 100 loads as well, it can take over ten minutes.
+On four cores, an ordinary slab takes about half a second and seldom over 1.5 s, and one with 400 point loads about 2 s. An outline of 200 supported sides takes from half a minute to a few minutes, and the time grows about as the cube of their number. For a round slab, 48 sides come within 0.5% in 2 s. Twelve columns and walls take 1 to 5 s, thirty up to about 20 s, and a hundred up to about 70 s, or two minutes if they're long walls. With 100 corners and 100 loads as well, it can take five minutes.
 
 ## Hinges along an edge
 A slab turns freely at a simple support or a free edge. If a pattern has a hinge along one, the pattern is left out. If it's one dish, its panel is first made to turn about the edge itself, and it's adjusted again.

@@ -1,6 +1,6 @@
 #!/bin/sh
-# Checks the memory that hard slabs take, with their lines in several orders. It takes about a
-# quarter of an hour, so run it by hand, in an empty folder, with $PROGRAM set to the built program.
+# Checks the memory that hard slabs take, with their lines in several orders. It takes about
+# five minutes, so run it by hand, in an empty folder, with $PROGRAM set to the built program.
 set -eu
 
 # Runs the file named slab, and stops it if it takes over MEGABYTES or SECONDS.
